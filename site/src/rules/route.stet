@@ -2,6 +2,7 @@
 // one. It's all in whole numbers, so that the rules about it can be proved.
 import shading { Vec2, round, vec2 }
 import ./airports { Airport }
+import ./chart { Chart, Sector }
 import ./grid { Cell }
 
 pub const minutes_per_tick = 2
@@ -55,7 +56,7 @@ pub fn Route.through(take fixes: List<Fix>, to: Airport) -> Route? {
 }
 
 // A route at a time. The aircraft is at the route's first fix at the tick `start`.
-pub data Passage { route: Frozen<Route>, start: Int }
+pub data Passage { route: Frozen<Route>, start: Size }
 
 // The first tick at which the aircraft is at its new gate.
 pub fn Passage.arrival(self) -> Int { @start + @route.fixes.size }
@@ -66,4 +67,8 @@ pub fn Passage.fix_at(self, tick: Int) -> Fix {
   require @is_under_way(tick)
 
   @route.fixes[tick - @start]
+}
+
+pub fn Passage.is_in(self, chart: Chart, sector: Sector, tick: Int) -> Bool {
+  @is_under_way(tick) and chart.owner(@fix_at(tick).cell) == sector
 }

@@ -1,0 +1,30 @@
+// Small worlds for the rules' tests.
+import shading { Vec2 }
+import ./airports { Airport }
+import ./chart { Chart, Limit, Sector, sector_count }
+import ./grid
+import ./route { Fix, Passage, Route, gate_of }
+
+// A route of straight legs, from a place through each of `turns` to an airport.
+pub fn route_from(start: Fix, turns: [Vec2], to: Airport) -> Frozen<Route> {
+  var fixes: List<Fix> = [start], at = start.place()
+  for goal in turns + [to.place()] {
+    while (goal - at).length() > route.stride {
+      at += (goal - at).normalize_or_zero() * route.stride
+      fixes.push(Fix.at(at))
+    }
+  }
+
+  fixes.push(gate_of(to))
+  Frozen.of(Route.through(fixes, to) else panic("the route is too long"))
+}
+
+pub fn straight(from: Airport, to: Airport) -> Frozen<Route> { route_from(gate_of(from), [], to) }
+
+// The whole sky is one sector, the Alps.
+pub fn one_sector(limit: Limit) -> Chart {
+  Chart {
+    owners: List.filled(grid.cell_count, Sector.alps),
+    limits: List.filled(sector_count, limit),
+  }
+}

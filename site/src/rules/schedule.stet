@@ -1,0 +1,87 @@
+// The fleet, and the places that it has booked in the sectors. Nothing can overfill a sector,
+// since other modules can only change a Schedule through these methods.
+import ./aircraft { Aircraft }
+import ./airports { Airport }
+import ./chart { Chart, Sector }
+import ./ledger { Ledger, horizon }
+import ./route { Passage }
+
+pub type Schedule {
+  pub readonly chart: Chart,
+  pub readonly fleet: List<Aircraft>,
+  pub readonly ledger: Ledger,
+}
+  // Every aircraft is at a gate or in the air.
+  claim every craft in @fleet { is_sound(craft, @ledger.now) }
+  // The ledger counts the aircraft that really are in each sector, or are booked to be.
+  claim every sector: Sector {
+    every tick in @ledger.now..@ledger.now + horizon {
+      @ledger.count(sector, tick) == @fleet.count(craft => craft.is_in(@chart, sector, tick))
+    }
+  }
+  // No sector is over its limit, or is booked to be.
+  claim every sector: Sector {
+    every tick in @ledger.now..@ledger.now + horizon {
+      @ledger.count(sector, tick) <= @chart.limit(sector)
+    }
+  }
+
+pub fn is_sound(craft: Aircraft, now: Size) -> Bool {
+  craft.is_accounted_for(now)
+    and not (craft.passage() is some(passage) and passage.arrival() > now + horizon)
+}
+
+// A schedule with one aircraft parked at each of these airports.
+pub fn Schedule.new(take chart: Chart, bases: [Airport], now: Size) -> Schedule {
+  claim result.chart == chart and result.now() == now
+  claim result.fleet == bases.map(base => Aircraft.parked(base))
+
+  Schedule { chart, fleet: bases.map(base => Aircraft.parked(base)), ledger: Ledger.new(now) }
+}
+
+pub fn Schedule.now(self) -> Size { @ledger.now }
+
+// Whether each sector that the passage has yet to cross will have a place for this aircraft. A
+// place that the aircraft has already booked counts as free.
+pub fn Schedule.has_room(self, id: Size, passage: Passage) -> Bool {
+  require id < @fleet.size
+  claim result
+    == (passage.arrival() <= @now() + horizon
+      and every tick in max(passage.start, @now())..passage.arrival() {
+        @has_place(id, @chart.owner(passage.fix_at(tick).cell), tick)
+      })
+
+  if passage.arrival() > @now() + horizon { return false }
+  for tick in max(passage.start, @now())..passage.arrival() {
+    if not @has_place(id, @chart.owner(passage.fix_at(tick).cell), tick) { return false }
+  }
+
+  true
+}
+
+pub fn Schedule.has_place(self, id: Size, sector: Sector, tick: Int) -> Bool {
+  require id < @fleet.size, @now() <= tick < @now() + horizon
+
+  @ledger.count(sector, tick) < @chart.limit(sector) or @fleet[id].is_in(@chart, sector, tick)
+}
+
+// Gives an aircraft a new state, and moves its bookings to match.
+pub fn Schedule.assign(edit self, id: Size, take craft: Aircraft) {
+  proved require id < @fleet.size and craft.is_accounted_for(@now())
+  proved require if craft.passage() is some(passage) { @has_room(id, passage) }
+  claim @fleet == (old @fleet).with_item_at(id, craft)
+  claim @chart == old @chart and @now() == old @now()
+
+  if @fleet[id].passage() is some(passage) { @ledger.add(passage, @chart, -1) }
+  if craft.passage() is some(passage) { @ledger.add(passage, @chart, 1) }
+  @fleet[id] = craft
+}
+
+// Moves on by one tick, at which flights take off and land.
+pub fn Schedule.advance(edit self) {
+  claim @chart == old @chart and @now() == old @now() + 1
+  claim @fleet == (old @fleet).map(craft => craft.at_tick(@now()))
+
+  @ledger.advance()
+  @fleet = @fleet.map(craft => craft.at_tick(@ledger.now))
+}
