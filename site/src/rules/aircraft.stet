@@ -47,3 +47,8 @@ pub fn Aircraft.at_tick(self, tick: Int) -> Aircraft {
     else => self
   }
 }
+
+// The aircraft as it would be if its booking were canceled. A flight in the air can't be.
+pub fn Aircraft.unbooked(self) -> Aircraft {
+  if self is :booked(airport, _) { :parked(airport) } else { self }
+}

@@ -2,6 +2,7 @@
 import shading { Vec2 }
 import ./airports { Airport }
 import ./chart { Chart, Limit, Sector, sector_count }
+import ./forecast { Forecast }
 import ./grid
 import ./route { Fix, Passage, Route, gate_of }
 
@@ -27,4 +28,14 @@ pub fn one_sector(limit: Limit) -> Chart {
     owners: List.filled(grid.cell_count, Sector.alps),
     limits: List.filled(sector_count, limit),
   }
+}
+
+// Ash around a place for the first few periods, and clear skies everywhere else.
+pub fn ash_over(at: Vec2, radius: F32, periods: Int = forecast.period_count) -> Forecast {
+  var ash = Forecast.clear(0)
+  for period in 0..periods {
+    grid.each_cell_near(at, radius, cell => ash.close(cell, period))
+  }
+
+  ash
 }

@@ -1,15 +1,15 @@
 // How many aircraft are booked into each sector, at each tick from now to the horizon.
 import ./chart { Chart, Sector, sector_count }
-import ./route { Passage }
+import ./route { Passage, Tick }
 
 // Nothing is booked further ahead than this many ticks, which is six hours.
 pub const horizon = 180
 
 type Row = List<Int> where it.size == sector_count
 
-pub type Ledger { pub readonly now: Size, rows: List<Row> } where rows.size == horizon
+pub type Ledger { pub readonly now: Tick, rows: List<Row> } where rows.size == horizon
 
-pub fn Ledger.new(now: Size) -> Ledger {
+pub fn Ledger.new(now: Tick) -> Ledger {
   claim result.now == now
   claim every sector: Sector {
     every tick in now..now + horizon { result.count(sector, tick) == 0 }

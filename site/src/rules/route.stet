@@ -5,6 +5,9 @@ import ./airports { Airport }
 import ./chart { Chart, Sector }
 import ./grid { Cell }
 
+// The clock could run for thousands of years before it reached this limit.
+pub type Tick = Int where 0 <= it <= 1_000_000_000_000
+
 pub const minutes_per_tick = 2
 
 // An aircraft flies this many kilometers in a tick, which is well under the width of a cell.

@@ -4,7 +4,7 @@ import ./aircraft { Aircraft }
 import ./airports { Airport }
 import ./chart { Chart, Sector }
 import ./ledger { Ledger, horizon }
-import ./route { Passage }
+import ./route { Passage, Tick }
 
 pub type Schedule {
   pub readonly chart: Chart,
@@ -26,20 +26,20 @@ pub type Schedule {
     }
   }
 
-pub fn is_sound(craft: Aircraft, now: Size) -> Bool {
+pub fn is_sound(craft: Aircraft, now: Tick) -> Bool {
   craft.is_accounted_for(now)
     and not (craft.passage() is some(passage) and passage.arrival() > now + horizon)
 }
 
 // A schedule with one aircraft parked at each of these airports.
-pub fn Schedule.new(take chart: Chart, bases: [Airport], now: Size) -> Schedule {
+pub fn Schedule.new(take chart: Chart, bases: [Airport], now: Tick) -> Schedule {
   claim result.chart == chart and result.now() == now
   claim result.fleet == bases.map(base => Aircraft.parked(base))
 
   Schedule { chart, fleet: bases.map(base => Aircraft.parked(base)), ledger: Ledger.new(now) }
 }
 
-pub fn Schedule.now(self) -> Size { @ledger.now }
+pub fn Schedule.now(self) -> Tick { @ledger.now }
 
 // Whether each sector that the passage has yet to cross will have a place for this aircraft. A
 // place that the aircraft has already booked counts as free.

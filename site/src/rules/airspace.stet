@@ -1,0 +1,156 @@
+// Air traffic control. The rest of the program only proposes routes, forecasts and borders. This
+// module decides what's allowed, so its claims hold whatever is proposed.
+import ./aircraft { Aircraft }
+import ./airports { Airport }
+import ./chart { Chart }
+import ./forecast { Forecast }
+import ./route { Fix, Passage, Route, Tick, gate_of }
+import ./schedule { Schedule }
+
+// A flight can book a takeoff up to this many ticks ahead, which is an hour and a half.
+pub const longest_wait = 45
+
+pub type Airspace { pub readonly schedule: Schedule, pub readonly forecast: Forecast }
+  // No departure is booked into forecast ash.
+  claim every craft in @schedule.fleet { keeps_clear(craft, @forecast) }
+  // No aircraft appears or vanishes.
+  claim every method { @schedule.fleet.size == old @schedule.fleet.size }
+  // Only the clock moves an aircraft, or takes it between a gate and the air.
+  claim every method except [advance] {
+    @now() == old @now() and every id, craft in old @schedule.fleet {
+      @fix_of(id) == craft.fix(@now())
+        and (@schedule.fleet[id] is :flying(_)) == (craft is :flying(_))
+    }
+  }
+
+fn keeps_clear(craft: Aircraft, forecast: Forecast) -> Bool {
+  not (craft is :booked(_, passage) and not forecast.clears(passage))
+}
+
+// An airspace with one aircraft parked at each of these airports.
+pub fn Airspace.new(
+  take chart: Chart,
+  take forecast: Forecast,
+  bases: [Airport],
+  now: Tick,
+) -> Airspace {
+  Airspace { schedule: Schedule.new(chart, bases, now), forecast }
+}
+
+pub fn Airspace.now(self) -> Tick { @schedule.now() }
+
+pub fn Airspace.fix_of(self, id: Size) -> Fix {
+  require id < @schedule.fleet.size
+
+  @schedule.fleet[id].fix(@now())
+}
+
+// Moves on by one tick.
+pub fn Airspace.advance(edit self) {
+  claim @now() == old @now() + 1
+
+  // No aircraft jumps.
+  claim every id, craft in old @schedule.fleet {
+    @fix_of(id).is_within_a_stride_of(craft.fix(old @now()))
+  }
+
+  // Whatever takes off is clear of the latest forecast all the way.
+  claim every id, craft in old @schedule.fleet {
+    if craft is not :flying(_) and @schedule.fleet[id] is :flying(passage) {
+      @forecast.clears(passage)
+    }
+  }
+
+  @schedule.advance()
+}
+
+// ## Departures
+
+// Whether a passage leaves from this gate, meets no ash, and has a place in every sector.
+pub fn Airspace.can_clear(self, id: Size, from: Airport, passage: Passage) -> Bool {
+  require id < @schedule.fleet.size
+
+  passage.route.fixes[0] == gate_of(from)
+    and @forecast.clears(passage)
+    and @schedule.has_room(id, passage)
+}
+
+// The first tick at which an aircraft could take off on a route, if there's one soon enough.
+pub fn Airspace.first_slot(self, id: Size, from: Airport, route: Frozen<Route>) -> Size? {
+  require id < @schedule.fleet.size
+  claim if result is some(start) {
+    @now() < start <= @now() + longest_wait and @can_clear(id, from, Passage { route, start })
+  }
+
+  claim every start in @now() + 1..=@now() + longest_wait {
+    if @can_clear(id, from, Passage { route, start }) { result is some(first) and first <= start }
+  }
+
+  for start in @now() + 1..@now() + longest_wait + 1 {
+    if @can_clear(id, from, Passage { route, start }) { return start }
+  }
+
+  none
+}
+
+// Books a parked aircraft on whichever route and takeoff time arrives first, which is how a detour
+// is weighed against a wait. It stays parked if no route can be cleared.
+pub fn Airspace.book(edit self, id: Size, from: Airport, routes: [Frozen<Route>]) {
+  require id < @schedule.fleet.size, @schedule.fleet[id] == :parked(from)
+
+  // It's booked on one of the routes or left as it was, and no other aircraft is touched.
+  claim match @schedule.fleet[id] {
+    :booked(_, taken) => routes.has(taken.route) and (old self).can_clear(id, from, taken)
+    else => identical(self, old self)
+  }
+
+  claim @schedule.fleet == (old @schedule.fleet).with_item_at(id, @schedule.fleet[id])
+
+  // If any of the routes could be cleared after any wait, it's booked to arrive at least as early.
+  claim every route in routes {
+    every start in @now() + 1..=@now() + longest_wait {
+      if (old self).can_clear(id, from, Passage { route, start }) {
+        @schedule.fleet[id] is :booked(_, taken) and taken.arrival() <= start + route.fixes.size
+      }
+    }
+  }
+
+  var best: Passage? = none
+  for route in routes {
+    start = @first_slot(id, from, route) else continue
+    passage = Passage { route, start }
+    if best is some(rival) and rival.arrival() <= passage.arrival() { continue }
+    best = passage
+  }
+
+  if best is some(passage) { @schedule.assign(id, :booked(from, passage)) }
+}
+
+// Gives up an aircraft's booking, if it hasn't taken off.
+pub fn Airspace.cancel(edit self, id: Size) {
+  require id < @schedule.fleet.size
+
+  if @schedule.fleet[id] is :booked(airport, _) { @schedule.assign(id, :parked(airport)) }
+}
+
+// Replaces the forecast, and cancels the departures that it puts in ash.
+pub fn Airspace.issue(edit self, take forecast: Forecast) {
+  claim @forecast == forecast
+  claim every id, craft in old @schedule.fleet {
+    @schedule.fleet[id] == if keeps_clear(craft, forecast) { craft } else { craft.unbooked() }
+  }
+
+  for id in 0..@schedule.fleet.size {
+    invariant @schedule.now() == old @now() and @schedule.fleet.size == old @schedule.fleet.size
+    invariant every other, craft in old @schedule.fleet {
+      @schedule.fleet[other]
+        == if other >= id or keeps_clear(craft, forecast) { craft } else { craft.unbooked() }
+    }
+
+    if @schedule.fleet[id] is :booked(airport, passage) and not forecast.clears(passage) {
+      @schedule.assign(id, :parked(airport))
+    }
+  }
+
+  @forecast = forecast
+}

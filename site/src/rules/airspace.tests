@@ -1,0 +1,70 @@
+import shading { Vec2, vec2 }
+import ./fixtures { ash_over, one_sector, route_from, straight }
+
+const halfway: Vec2 = Airport.london.place().mix(Airport.milan.place(), 0.5)
+
+fn direct() -> Frozen<Route> { straight(:london, :milan) }
+
+// This is eleven ticks longer than the direct route.
+fn detour() -> Frozen<Route> {
+  route_from(gate_of(:london), [halfway + vec2(-310, 310)], :milan)
+}
+
+fn two_in_london(limit: chart.Limit, take ash: Forecast) -> Airspace {
+  Airspace.new(one_sector(limit), ash, [:london, :london], 0)
+}
+
+fn booked(route: Frozen<Route>, start: Size) -> Aircraft {
+  :booked(:london, Passage { route, start })
+}
+
+test "under clear skies a flight leaves at once, by the shortest route" {
+  var airspace = two_in_london(1, Forecast.clear(0))
+  airspace.book(0, :london, [detour(), direct()])
+  expect airspace.schedule.fleet[0] == booked(direct(), 1)
+}
+
+test "a flight waits for ash that will soon be gone, and goes around ash that will stay" {
+  var brief = two_in_london(1, ash_over(halfway, 100, periods: 3))
+  brief.book(0, :london, [detour(), direct()])
+  expect brief.schedule.fleet[0] is :booked(_, waited)
+    and waited.route == direct()
+    and waited.start > 1
+
+  var lasting = two_in_london(1, ash_over(halfway, 100, periods: 6))
+  lasting.book(0, :london, [direct(), detour()])
+  expect lasting.schedule.fleet[0] == booked(detour(), 1)
+}
+
+test "a flight waits until the one before it has left a full sector" {
+  var airspace = two_in_london(1, Forecast.clear(0))
+  airspace.book(0, :london, [direct()])
+  airspace.book(1, :london, [direct()])
+  expect airspace.schedule.fleet[1] == booked(direct(), 1 + direct().fixes.size)
+}
+
+test "a flight stays parked if its destination is under ash, or it has no route from its gate" {
+  var airspace = two_in_london(1, ash_over(Airport.milan.place(), 60))
+  airspace.book(0, :london, [direct(), detour(), straight(:paris, :madrid)])
+  airspace.book(1, :london, [])
+  expect airspace.schedule.fleet == [:parked(:london), :parked(:london)]
+}
+
+test "a new forecast cancels just the departures that it puts in ash" {
+  var airspace = two_in_london(2, Forecast.clear(0))
+  airspace.book(0, :london, [direct()])
+  airspace.book(1, :london, [detour()])
+  airspace.issue(ash_over(halfway, 100))
+  expect airspace.schedule.fleet == [:parked(:london), booked(detour(), 1)]
+}
+
+test "canceling frees a booked place, but doesn't recall a flight" {
+  var airspace = two_in_london(1, Forecast.clear(0))
+  airspace.book(0, :london, [direct()])
+  airspace.cancel(0)
+  airspace.book(1, :london, [direct()])
+  airspace.advance()
+  airspace.cancel(1)
+  expect airspace.schedule.fleet
+    == [:parked(:london), :flying(Passage { route: direct(), start: 1 })]
+}

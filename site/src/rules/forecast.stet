@@ -1,0 +1,67 @@
+// Which cells are expected to have ash in them, and when.
+import ./grid { Cell }
+import ./route { Passage, Tick }
+
+// The forecast is for this many periods, each of several ticks.
+pub const period_count = 32
+pub const period_ticks = 6
+
+pub type Period = Int where 0 <= it < period_count
+
+// Each cell has a bit for each period, from the one that begins at the tick `first`.
+pub type Forecast { pub readonly first: Size, pub readonly closed: List<u32> }
+  where closed.size == grid.cell_count
+
+// A forecast of clear skies, which starts with the period that `now` is in.
+pub fn Forecast.clear(now: Tick) -> Forecast {
+  Forecast { first: now - now % period_ticks, closed: List.filled(grid.cell_count, 0) }
+}
+
+pub fn Forecast.close(edit self, cell: Cell, period: Period) { @closed[cell] |= u32(1) << period }
+
+// A time that the forecast doesn't reach counts as ash, so that nobody is cleared into the unknown.
+pub fn Forecast.has_ash(self, cell: Cell, tick: Int) -> Bool {
+  if not (@first <= tick < @first + period_count * period_ticks) { return true }
+  ((@closed[cell] >> ((tick - @first) / period_ticks)) & 1) == 1
+}
+
+// Whether a passage stays out of the ash from takeoff to landing.
+pub fn Forecast.clears(self, passage: Passage) -> Bool {
+  claim result == every i, fix in passage.route.fixes { not @has_ash(fix.cell, passage.start + i) }
+
+  for i, fix in passage.route.fixes {
+    if @has_ash(fix.cell, passage.start + i) { return false }
+  }
+
+  true
+}
+
+// How many ticks a passage has yet to spend in ash.
+pub fn Forecast.exposure(self, passage: Passage, now: Tick) -> Int {
+  claim result == range_list(0, passage.route.fixes.size).count(i => @is_exposed(passage, i, now))
+
+  var ticks = 0
+  for i in 0..passage.route.fixes.size {
+    if @is_exposed(passage, i, now) { ticks += 1 }
+  }
+
+  ticks
+}
+
+fn Forecast.is_exposed(self, passage: Passage, i: Size, now: Tick) -> Bool {
+  require i < passage.route.fixes.size
+
+  passage.start + i >= now and @has_ash(passage.route.fixes[i].cell, passage.start + i)
+}
+
+test "ash closes one cell for the whole of one period" {
+  var forecast = Forecast.clear(62)
+  forecast.close(100, 2)
+  expect [71, 72, 77, 78].map(tick => forecast.has_ash(100, tick)) == [false, true, true, false]
+  expect not forecast.has_ash(101, 72)
+}
+
+test "a time that isn't forecast counts as ash" {
+  forecast = Forecast.clear(62)
+  expect [59, 60, 251, 252].map(tick => forecast.has_ash(0, tick)) == [true, false, false, true]
+}
