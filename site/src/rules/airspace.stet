@@ -13,6 +13,8 @@ pub const longest_wait = 45
 pub type Airspace { pub readonly schedule: Schedule, pub readonly forecast: Forecast }
   // No departure is booked into forecast ash.
   claim every craft in @schedule.fleet { keeps_clear(craft, @forecast) }
+  // Only `issue` changes the forecast.
+  claim every method except [issue] { @forecast == old @forecast }
   // No aircraft appears or vanishes.
   claim every method { @schedule.fleet.size == old @schedule.fleet.size }
   // Only the clock moves an aircraft, or takes it between a gate and the air.
@@ -153,4 +155,60 @@ pub fn Airspace.issue(edit self, take forecast: Forecast) {
   }
 
   @forecast = forecast
+}
+
+// ## Changes of plan
+
+// Whether an aircraft could turn onto a route from where it is now, without overfilling a sector.
+pub fn Airspace.can_turn_onto(self, id: Size, route: Frozen<Route>) -> Bool {
+  require id < @schedule.fleet.size
+
+  route.fixes[0] == @fix_of(id) and @schedule.has_room(id, Passage { route, start: @now() })
+}
+
+// Turns a flight onto whichever route spends least time in ash, and among those, arrives first. It
+// keeps the passage that it has unless one is better.
+pub fn Airspace.reroute(edit self, id: Size, current: Passage, routes: [Frozen<Route>]) {
+  require id < @schedule.fleet.size, @schedule.fleet[id] == :flying(current)
+  claim @schedule.fleet == (old @schedule.fleet).with_item_at(id, @schedule.fleet[id])
+  claim @schedule.fleet[id] is :flying(taken) and (taken == current or routes.has(taken.route))
+
+  // A change of route never leads into more ash.
+  claim @schedule.fleet[id] is :flying(taken)
+    and @forecast.exposure(taken, @now()) <= @forecast.exposure(current, @now())
+  claim every route in routes {
+    if (old self).can_turn_onto(id, route) {
+      @schedule.fleet[id] is :flying(taken)
+        and not @forecast.prefers(Passage { route, start: @now() }, taken, @now())
+    }
+  }
+
+  best = @best_turn(id, current, routes)
+  if best != current { @schedule.assign(id, :flying(best)) }
+}
+
+fn Airspace.best_turn(self, id: Size, current: Passage, routes: [Frozen<Route>]) -> Passage {
+  require id < @schedule.fleet.size
+  claim result == current
+    or (result.start == @now() and routes.has(result.route) and @can_turn_onto(id, result.route))
+  claim not @forecast.prefers(current, result, @now())
+  claim every route in routes {
+    not (@can_turn_onto(id, route)
+      and @forecast.prefers(Passage { route, start: @now() }, result, @now()))
+  }
+
+  var best = current
+  for route in routes {
+    passage = Passage { route, start: @now() }
+    if @can_turn_onto(id, route) and @forecast.prefers(passage, best, @now()) { best = passage }
+  }
+
+  best
+}
+
+// Changes the borders and limits, unless flights in the air would then overfill a sector.
+pub fn Airspace.redraw(edit self, chart: Chart) -> Bool {
+  claim if result { @schedule.chart == chart } else { identical(self, old self) }
+
+  @schedule.redraw(chart)
 }

@@ -1,4 +1,5 @@
 import shading { Vec2, vec2 }
+import ./chart
 import ./fixtures { ash_over, one_sector, route_from, straight }
 
 const halfway: Vec2 = Airport.london.place().mix(Airport.milan.place(), 0.5)
@@ -67,4 +68,37 @@ test "canceling frees a booked place, but doesn't recall a flight" {
   airspace.cancel(1)
   expect airspace.schedule.fleet
     == [:parked(:london), :flying(Passage { route: direct(), start: 1 })]
+}
+
+// The first aircraft has just taken off for Milan, by the direct route.
+fn just_airborne(limit: chart.Limit) -> (Airspace, Passage) {
+  var airspace = two_in_london(limit, Forecast.clear(0))
+  airspace.book(0, :london, [direct()])
+  airspace.advance()
+  (airspace, Passage { route: direct(), start: 1 })
+}
+
+test "a flight turns to avoid new ash, though it will arrive later" {
+  var (airspace, current) = just_airborne(1)
+  airspace.issue(ash_over(halfway, 100))
+  airspace.reroute(0, current, [direct(), detour()])
+  expect airspace.schedule.fleet[0] == :flying(Passage { route: detour(), start: 1 })
+}
+
+test "a flight can't turn onto a route that would take another's place, or that begins elsewhere" {
+  var (airspace, current) = just_airborne(1)
+  airspace.book(1, :london, [straight(:london, :dublin)])
+  airspace.issue(ash_over(halfway, 100))
+  airspace.reroute(0, current, [detour(), straight(:paris, :madrid)])
+  expect airspace.schedule.fleet[0] == :flying(current)
+}
+
+test "a lower limit cancels the bookings that don't fit, and can't shut out a flight" {
+  var (airspace, current) = just_airborne(2)
+  airspace.book(1, :london, [direct()])
+  expect airspace.redraw(one_sector(3)) and airspace.schedule.fleet[1] == booked(direct(), 2)
+  expect airspace.redraw(one_sector(1))
+  expect airspace.schedule.fleet == [:flying(current), :parked(:london)]
+  expect not airspace.redraw(one_sector(0))
+  expect airspace.schedule.chart == one_sector(1)
 }

@@ -48,6 +48,12 @@ pub fn Forecast.exposure(self, passage: Passage, now: Tick) -> Int {
   ticks
 }
 
+// Less time in ash always counts for more than an earlier arrival.
+pub fn Forecast.prefers(self, passage: Passage, rival: Passage, now: Tick) -> Bool {
+  (ash, rival_ash) = (@exposure(passage, now), @exposure(rival, now))
+  ash < rival_ash or (ash == rival_ash and passage.arrival() < rival.arrival())
+}
+
 fn Forecast.is_exposed(self, passage: Passage, i: Size, now: Tick) -> Bool {
   require i < passage.route.fixes.size
 

@@ -55,3 +55,17 @@ pub fn Ledger.advance(edit self) {
   @rows = @rows[1..] + [List.filled(sector_count, 0)]
   @now += 1
 }
+
+pub fn Ledger.is_within_limits(self, chart: Chart) -> Bool {
+  claim result == every sector: Sector {
+    every tick in @now..@now + horizon { @count(sector, tick) <= chart.limit(sector) }
+  }
+
+  for sector in Sector.all {
+    for tick in @now..@now + horizon {
+      if @count(sector, tick) > chart.limit(sector) { return false }
+    }
+  }
+
+  true
+}

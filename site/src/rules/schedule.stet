@@ -85,3 +85,61 @@ pub fn Schedule.advance(edit self) {
   @ledger.advance()
   @fleet = @fleet.map(craft => craft.at_tick(@ledger.now))
 }
+
+// How many aircraft that are already in the air would be in a sector of this chart at a tick.
+pub spec fn airborne_in(fleet: [Aircraft], chart: Chart, sector: Sector, tick: Int) -> Int {
+  fleet.count(craft => craft is :flying(_) and craft.is_in(chart, sector, tick))
+}
+
+// Changes the borders and limits, and returns whether it could. Flights in the air can't be
+// recalled, so it's refused if they would overfill a sector. A booking that no longer fits is
+// canceled.
+pub fn Schedule.redraw(edit self, chart: Chart) -> Bool {
+  claim if result { @chart == chart } else { identical(self, old self) }
+  claim result == every sector: Sector {
+    every tick in @now()..@now() + horizon {
+      airborne_in(old @fleet, chart, sector, tick) <= chart.limit(sector)
+    }
+  }
+
+  claim @now() == old @now() and @fleet.size == old @fleet.size
+  claim every id, craft in old @fleet { @fleet[id] == craft or @fleet[id] == craft.unbooked() }
+
+  var next = @with_only_flights(chart) else return false
+  for id, craft in @fleet {
+    if craft is :booked(_, passage) and next.has_room(id, passage) { next.assign(id, craft) }
+  }
+
+  self = next
+  true
+}
+
+// This schedule without its bookings, under another chart, unless that would overfill a sector.
+fn Schedule.with_only_flights(self, chart: Chart) -> Schedule? {
+  claim if result is some(next) {
+    next.chart == chart
+      and next.now() == @now()
+      and next.fleet == @fleet.map(craft => craft.unbooked())
+  }
+
+  claim (result is not none) == every sector: Sector {
+    every tick in @now()..@now() + horizon {
+      airborne_in(@fleet, chart, sector, tick) <= chart.limit(sector)
+    }
+  }
+
+  var counts = Ledger.new(@now())
+  for id, craft in @fleet {
+    invariant counts.now == @now()
+    invariant every sector: Sector {
+      every tick in @now()..@now() + horizon {
+        counts.count(sector, tick) == airborne_in(@fleet[..id], chart, sector, tick)
+      }
+    }
+
+    if craft is :flying(passage) { counts.add(passage, chart, 1) }
+  }
+
+  if not counts.is_within_limits(chart) { return none }
+  Schedule { chart, fleet: @fleet.map(craft => craft.unbooked()), ledger: counts }
+}
