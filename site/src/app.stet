@@ -5,7 +5,12 @@ import graphics
 import shading { vec2 }
 import ./picture/camera { Camera }
 import ./picture/scene { Scene }
+import ./world { World }
 
+const step_ms = 1000.0 / 60.0
+const longest_gap_ms = 100.0
+
+var world = World.new()
 var screen: HTMLCanvasElement? = none
 var has_gpu: Bool? = none
 
@@ -26,9 +31,19 @@ task play {
   run while @has_gpu == true and @screen is some(canvas)
 
   var scene = Scene.new(canvas, fit(canvas))
+  var last_frame = await Window.next_frame(), unspent = step_ms / 4
   loop {
-    _ = await Window.next_frame()
-    scene.draw(canvas, fit(canvas))
+    now = await Window.next_frame()
+
+    // Steps are all the same length. A hidden tab gets no frames, so the gap is limited.
+    unspent += min(now - last_frame, longest_gap_ms)
+    last_frame = now
+    while unspent >= step_ms {
+      @world.step()
+      unspent -= step_ms
+    }
+
+    scene.draw(canvas, fit(canvas), @world)
   }
 }
 

@@ -32,3 +32,13 @@ test "the map has land and sea where Europe does" {
   expect [sahara, russia].all(place => color_at(tab, place).r > 24)
   expect [atlantic, black_sea].all(place => color_at(tab, place).r < 16)
 }
+
+fn is_crimson(color: TestColor) -> Bool { color.r > 60 and color.r > color.g * 3 / 2 }
+
+test "the cloud is crimson where its puffs are, and nowhere else" {
+  set_time_limit(2m)
+  tab = open_world()
+  grown = World.new().plume.puffs.filter(puff => 60 < puff.age < 220)
+  expect grown.size > 20 and grown.all(puff => is_crimson(color_at(tab, puff.at)))
+  expect not is_crimson(color_at(tab, grid.project(44, 60)))
+}
