@@ -1,0 +1,20 @@
+// What an airline knows of one aircraft's next or present flight.
+import ../rules/airports { Airport }
+import ../rules/route { Tick }
+
+pub type Manner = direct | detour | diverted
+
+// `ready` is the tick at which it was meant to take off, and `next_look` is when the dispatcher
+// should next think about it. `lane` is how far its own idea of a straight line bulges, so that
+// flights between the same cities don't all leave the same trail.
+pub data Flight {
+  from: Airport,
+  to: Airport,
+  ready: Int,
+  next_look: Int,
+  lane: F32,
+  manner: Manner = :direct,
+}
+
+// Whether a flight that's still at its gate should have left by now.
+pub fn Flight.is_late(self, now: Tick) -> Bool { now > @ready }

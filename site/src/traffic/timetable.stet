@@ -1,0 +1,26 @@
+// Where the airlines want to fly.
+import random { Rng }
+import ../rules/airports { Airport }
+
+const shortest_flight: F32 = 450
+const longest_flight: F32 = 2500
+
+pub fn is_served(from: Airport, to: Airport) -> Bool {
+  shortest_flight <= from.distance_to(to) <= longest_flight
+}
+
+// Busier airports are picked more often.
+pub fn any_airport(edit rng: Rng) -> Airport { pick(edit rng, Airport.all) }
+
+pub fn destination(edit rng: Rng, from: Airport) -> Airport {
+  pick(edit rng, Airport.all.filter(to => is_served(from, to)))
+}
+
+fn pick(edit rng: Rng, airports: [Airport]) -> Airport {
+  weights = airports.map(airport => F64(airport.traffic))
+  airports[rng.weighted(weights) else panic("there's nowhere to fly")]
+}
+
+test "every airport has several places to fly to" {
+  expect Airport.all.all(from => Airport.all.count(to => is_served(from, to)) >= 5)
+}
