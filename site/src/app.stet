@@ -30,7 +30,7 @@ task find_gpu {
 task play {
   run while @has_gpu == true and @screen is some(canvas)
 
-  var scene = Scene.new(canvas, fit(canvas))
+  var scene = Scene.new(canvas, fit(canvas), @world)
   var last_frame = await Window.next_frame(), unspent = step_ms / 4
   loop {
     now = await Window.next_frame()

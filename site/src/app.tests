@@ -1,6 +1,8 @@
 import shading { Vec2, vec2 }
 import test_tabs { BrowserTab, TestColor, css, open_blank_tab, open_tab, wait }
 import ./rules/grid
+import ./traffic/flight { Manner }
+import ./traffic/trails { Stroke }
 
 with test_tabs
 
@@ -41,4 +43,45 @@ test "the cloud is crimson where its puffs are, and nowhere else" {
   grown = World.new().plume.puffs.filter(puff => 60 < puff.age < 220)
   expect grown.size > 20 and grown.all(puff => is_crimson(color_at(tab, puff.at)))
   expect not is_crimson(color_at(tab, grid.project(44, 60)))
+}
+
+// The brightest pixel at or next to a place, since a thin mark may fall between pixels.
+fn brightest_near(tab: BrowserTab, place: Vec2) -> TestColor {
+  reach = Camera { window }.scale()
+  [vec2(0, 0), vec2(1, 0), vec2(0, 1), vec2(-1, 0), vec2(0, -1)]
+      .map(offset => color_at(tab, place + offset * reach))
+      .max_by(color => color.r + color.g + color.b)
+    else TestColor {}
+}
+
+// A few strokes of this age and manner, which have no others near them.
+fn lone_strokes(twin: World, age: Int, manner: Manner) -> List<Stroke> {
+  strokes = twin.trails.past + twin.trails.present
+  chosen = strokes
+    .filter(stroke => stroke.tick == F32(twin.now() - age) and stroke.manner == manner)
+    .filter(
+      stroke => strokes.all(
+        other => other.id == stroke.id or (other.fix - stroke.fix).length() > 30
+      )
+    )
+  expect chosen.size >= 2
+  chosen[..min(chosen.size, 4)]
+}
+
+test "aircraft are where the world has them, with a blue trail if direct and a gold one if not" {
+  set_time_limit(2m)
+  (tab, twin) = (open_world(), World.new())
+  for stroke in lone_strokes(twin, 0, :direct) {
+    expect brightest_near(tab, stroke.place(0.15)).r > 150
+  }
+
+  for stroke in lone_strokes(twin, 3, :direct) {
+    color = brightest_near(tab, stroke.fix)
+    expect color.b > 100 and color.b > color.r + 20
+  }
+
+  for stroke in lone_strokes(twin, 3, :detour) {
+    color = brightest_near(tab, stroke.fix)
+    expect color.r > 100 and color.r > color.b + 10
+  }
 }

@@ -1,28 +1,40 @@
 // Everything that moves, and the clock that moves it.
-import ./rules/forecast { Forecast, period_ticks }
+import ./rules/airspace { Airspace }
+import ./rules/forecast { period_ticks }
 import ./rules/route { Tick }
+import ./traffic/dispatcher { Dispatcher }
+import ./traffic/trails { Trails }
 import ./weather/plume { Plume }
+
+pub const fleet_size = 440
 
 // The page takes 60 steps a second, so there are nearly four ticks in a second.
 pub const steps_per_tick = 16
+const plans_per_step = 3
 
-// The volcano has been erupting for this many periods when the page opens.
-const head_start = 60
+// When the page opens, the volcano has been erupting for some periods, and then the fleet has been
+// flying for some ticks.
+const eruption_periods = 42
+const flying_ticks = 72
 
 pub type World {
   pub readonly plume: Plume,
-  pub readonly forecast: Forecast,
-  tick: Tick,
+  pub readonly dispatcher: Dispatcher,
+  pub readonly trails: Trails = Trails.new(),
   step_in_tick: Int = 0,
 }
 
 pub fn World.new() -> World {
   var plume = Plume.new([:eyjafjallajokull])
-  for _ in 0..head_start { plume.advance() }
-  World { forecast: plume.forecast(), tick: plume.first, plume }
+  for _ in 0..eruption_periods { plume.advance() }
+  var world = World { dispatcher: Dispatcher.new(fleet_size, plume.forecast(), seed: 2010), plume }
+  for _ in 0..flying_ticks * steps_per_tick { world.step() }
+  world
 }
 
-pub fn World.now(self) -> Tick { @tick }
+pub fn World.airspace(self) -> read Airspace { @dispatcher.airspace }
+
+pub fn World.now(self) -> Tick { @dispatcher.now() }
 
 // How much of the present tick has passed, from 0 to 1.
 pub fn World.progress(self) -> F32 { F32(@step_in_tick) / steps_per_tick }
@@ -31,11 +43,19 @@ pub fn World.progress(self) -> F32 { F32(@step_in_tick) / steps_per_tick }
 pub fn World.since(self) -> F32 { F32(@now() - @plume.first) + @progress() }
 
 pub fn World.step(edit self) {
+  for _ in 0..plans_per_step {
+    if not @dispatcher.serve_one() { break }
+  }
+
   @step_in_tick = (@step_in_tick + 1) % steps_per_tick
-  if @step_in_tick > 0 { return }
-  @tick += 1
-  if @tick % period_ticks == 0 {
+  if @step_in_tick == 0 { @advance() }
+}
+
+fn World.advance(edit self) {
+  @dispatcher.advance()
+  @trails.record(@dispatcher)
+  if @now() % period_ticks == 0 {
     @plume.advance()
-    @forecast = @plume.forecast()
+    @dispatcher.issue(@plume.forecast())
   }
 }

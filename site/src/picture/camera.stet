@@ -20,3 +20,7 @@ pub fn Camera.bounds(self) -> Camera2d {
 pub fn Camera.pixel_size(self, canvas: HTMLCanvasElement) -> F32 {
   @bounds().size.y / F32(max(canvas.height, 1))
 }
+
+// The size of the marks on the map, in kilometers. It's a CSS pixel on a laptop's screen, and grows
+// more slowly than the map does.
+pub fn Camera.unit(self) -> F32 { @scale() * (4.5 / @scale()).pow(0.45) }

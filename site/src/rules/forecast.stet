@@ -19,6 +19,17 @@ pub fn Forecast.clear(now: Tick) -> Forecast {
 
 pub fn Forecast.close(edit self, cell: Cell, period: Period) { @closed[cell] |= u32(1) << period }
 
+// The same forecast, with each closed cell's neighbors closed too.
+pub fn Forecast.widened(self) -> Forecast {
+  var wider = copy self
+  grid.each_side((a, b) => {
+    wider.closed[a] |= @closed[b]
+    wider.closed[b] |= @closed[a]
+  })
+
+  wider
+}
+
 // A time that the forecast doesn't reach counts as ash, so that nobody is cleared into the unknown.
 pub fn Forecast.has_ash(self, cell: Cell, tick: Int) -> Bool {
   if not (@first <= tick < @first + period_count * period_ticks) { return true }

@@ -8,6 +8,7 @@ import ../rules/forecast { Forecast }
 import ../rules/route { Tick }
 import ./flight { Flight }
 import ./planner
+import ./scout { Scout }
 import ./timetable
 
 // A flight that's held asks again this often, in case something better has opened.
@@ -20,6 +21,7 @@ const patience_ticks = 120
 pub type Dispatcher {
   pub readonly airspace: Airspace,
   pub readonly flights: List<Flight>,
+  scout: Scout,
   rng: Rng,
 }
 
@@ -28,7 +30,8 @@ pub fn Dispatcher.new(fleet_size: Size, take forecast: Forecast, seed: Int) -> D
   now = forecast.first
   bases = List.filled_by(fleet_size, _ => timetable.any_airport(edit rng))
   flights = bases.map(base => next_flight(edit rng, base, now + 1 + rng.below(50)))
-  Dispatcher { airspace: Airspace.new(Chart.usual(), forecast, bases, now), flights, rng }
+  scout = Scout.new(forecast)
+  Dispatcher { airspace: Airspace.new(Chart.usual(), forecast, bases, now), flights, scout, rng }
 }
 
 fn next_flight(edit rng: Rng, from: Airport, ready: Int) -> Flight {
@@ -52,7 +55,10 @@ pub fn Dispatcher.advance(edit self) {
   }
 }
 
-pub fn Dispatcher.issue(edit self, take forecast: Forecast) { @airspace.issue(forecast) }
+pub fn Dispatcher.issue(edit self, take forecast: Forecast) {
+  @scout.brief(forecast)
+  @airspace.issue(forecast)
+}
 
 // Deals with the flight that has waited longest for attention, and returns false if none needs any.
 // Planning is slow, so the world spreads these calls over its steps.
@@ -75,7 +81,7 @@ fn Dispatcher.plan_departure(edit self, id: Size) {
   }
 
   // A route that's already booked is offered again, so that asking never makes things worse.
-  var routes = planner.departures(@flights[id])
+  var routes = planner.departures(@scout, @airspace, id, @flights[id])
   if @fleet()[id] is :booked(_, passage) and not routes.has(passage.route) {
     routes.push(passage.route)
   }

@@ -5,8 +5,9 @@ import shading { Vec2, clamp, direction, sin }
 import ../rules/airports { Airport }
 import ../rules/route { Fix, Route, gate_of, most_fixes, stride }
 
-// It steers for the point of its course that's this many kilometers ahead.
+// It steers for a target that keeps this many kilometers ahead, moving along the course in steps.
 const lookahead: F32 = 130
+const target_step: F32 = 8
 
 // The most that it turns in a tick, in radians. A full circle takes twelve ticks.
 const sharpest_turn: F32 = tau / 12
@@ -27,32 +28,33 @@ pub fn Pilot.in_flight(here: Fix, next: Fix) -> Pilot {
   }
 }
 
-// Flies in circles, which is the only way to wait in the air.
-pub fn Pilot.circling(take self, laps: Int) -> Pilot {
+// The pilot as it would be after flying in circles, which is the only way to wait in the air.
+pub fn Pilot.after_circling(self, laps: Int) -> Pilot {
+  var pilot = copy self
   for _ in 0..laps * 12 {
-    @fly_along((@heading else direction(0)).rotate(direction(sharpest_turn)))
+    pilot.fly_along((pilot.heading else direction(0)).rotate(direction(sharpest_turn)))
   }
 
-  self
+  pilot
 }
 
-// Returns none if the way is too long for one flight.
-pub fn Pilot.fly(take self, waypoints: [Vec2], to: Airport) -> Frozen<Route>? {
+// The route that it would fly from here, or none if that's too long for one flight.
+pub fn Pilot.fly(self, waypoints: [Vec2], to: Airport) -> Frozen<Route>? {
   course = waypoints + [to.place()]
-  var target = @at, leg = 0
-  while (to.place() - @at).length() > stride {
-    if @fixes.size >= most_fixes { return none }
-    while leg < course.size and (target - @at).length() < lookahead {
+  var pilot = copy self, target = @at, leg = 0
+  while (to.place() - pilot.at).length() > stride {
+    if pilot.fixes.size >= most_fixes { return none }
+    while leg < course.size and (target - pilot.at).length() < lookahead {
       ahead = course[leg] - target
-      if ahead.length() <= 8 { leg += 1 }
-      target += ahead.normalize_or_zero() * min(ahead.length(), 8)
+      if ahead.length() <= target_step { leg += 1 }
+      target += ahead.normalize_or_zero() * min(ahead.length(), target_step)
     }
 
-    @steer_for(target)
+    pilot.steer_for(target)
   }
 
-  @fixes.push(gate_of(to))
-  Frozen.of(try Route.through(@fixes, to))
+  pilot.fixes.push(gate_of(to))
+  Frozen.of(try Route.through(pilot.fixes, to))
 }
 
 fn Pilot.steer_for(edit self, target: Vec2) {

@@ -34,5 +34,5 @@ test "a flight can reach an airport from nearby, whichever way it's heading" (
 
 test "a lap ends where it began" {
   pilot = Pilot.in_flight(Fix.at(vec2(1000, 1000)), Fix.at(vec2(1028, 1000)))
-  expect (pilot.circling(2).at - pilot.at).length() < 1
+  expect (pilot.after_circling(2).at - pilot.at).length() < 1
 }
