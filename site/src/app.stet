@@ -36,13 +36,15 @@ task play {
     now = await Window.next_frame()
 
     // Steps are all the same length. A hidden tab gets no frames, so the gap is limited.
-    unspent += min(now - last_frame, longest_gap_ms)
+    gap = min(now - last_frame, longest_gap_ms)
+    unspent += gap
     last_frame = now
     while unspent >= step_ms {
       @world.step()
       unspent -= step_ms
     }
 
+    scene.follow(@world, F32(gap / 1000))
     scene.draw(canvas, fit(canvas), @world)
   }
 }

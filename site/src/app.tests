@@ -1,6 +1,8 @@
 import shading { Vec2, vec2 }
 import test_tabs { BrowserTab, TestColor, css, open_blank_tab, open_tab, wait }
+import ./picture/aprons
 import ./rules/grid
+import ./traffic/census { Census }
 import ./traffic/flight { Manner }
 import ./traffic/trails { Stroke }
 
@@ -84,4 +86,19 @@ test "aircraft are where the world has them, with a blue trail if direct and a g
     color = brightest_near(tab, stroke.fix)
     expect color.r > 100 and color.r > color.b + 10
   }
+}
+
+test "the airport that holds most flights is a swollen disc, with an orange dot for each" {
+  set_time_limit(2m)
+  (tab, twin) = (open_world(), World.new())
+  apron = Census.of(twin.dispatcher).aprons.max_by(each => each.held) else panic("no airports")
+  unit = Camera { window }.unit()
+  expect apron.held > 12
+  for dot in aprons.dots_of([apron]) {
+    color = brightest_near(tab, dot.place(unit))
+    expect if dot.is_held { color.r > 200 and color.b < 110 } else { color.b > 150 }
+  }
+
+  radius = aprons.radius_for(F32(apron.held + apron.boarding)) * unit
+  expect brightest_near(tab, apron.airport.place() + vec2(radius, 0)).r > 170
 }

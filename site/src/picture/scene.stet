@@ -2,9 +2,12 @@
 import browser
 import gpu
 import graphics as g
-import shading { black, vec2 }
+import shading { black, exp, vec2 }
+import ../rules/airports { Airport }
+import ../traffic/census { Apron, Census }
 import ../traffic/trails { Stroke }
 import ../world { World }
+import ./aprons { Disc, Dot }
 import ./camera { Camera }
 import ./cloud
 import ./flights
@@ -12,21 +15,44 @@ import ./lens { Lens }
 import ./terrain { Terrain }
 
 // What's kept on the GPU from one frame to the next. It's made again if the GPU is lost.
-pub type Scene { terrain: Terrain, snapshot: Snapshot }
+pub type Scene { terrain: Terrain, snapshot: Snapshot, discs: List<Disc> }
 
 // The parts of the world that only change at a tick.
-data Snapshot { tick: Int, contrails: gpu.Buffer<Stroke>, aircraft: gpu.Buffer<Stroke> }
+data Snapshot {
+  tick: Int,
+  contrails: gpu.Buffer<Stroke>,
+  aircraft: gpu.Buffer<Stroke>,
+  aprons: List<Apron>,
+  dots: gpu.Buffer<Dot>,
+}
 
 fn Snapshot.of(world: World) -> Snapshot {
+  census = Census.of(world.dispatcher)
   Snapshot {
     tick: world.now(),
     contrails: gpu.Buffer.of(world.trails.past + world.trails.present),
     aircraft: gpu.Buffer.of(world.trails.present),
+    dots: gpu.Buffer.of(aprons.dots_of(census.aprons)),
+    aprons: census.aprons,
   }
 }
 
 pub fn Scene.new(canvas: HTMLCanvasElement, camera: Camera, world: World) -> Scene {
-  Scene { terrain: Terrain.new(camera.pixel_size(canvas)), snapshot: Snapshot.of(world) }
+  var scene = Scene {
+    terrain: Terrain.new(camera.pixel_size(canvas)),
+    snapshot: Snapshot.of(world),
+    discs: Airport.all.map(airport => Disc { at: airport.place() }),
+  }
+
+  scene.follow(world, seconds: 10)
+  scene
+}
+
+// Catches up with the world, after this many seconds. What would otherwise jump at a tick is eased.
+pub fn Scene.follow(edit self, world: World, seconds: F32) {
+  if @snapshot.tick != world.now() { @snapshot = Snapshot.of(world) }
+  ease = 1 - exp(-seconds * 7)
+  for k, apron in @snapshot.aprons { @discs[k].follow(apron, ease) }
 }
 
 pub fn Scene.draw(edit self, canvas: HTMLCanvasElement, camera: Camera, world: World) {
@@ -39,7 +65,6 @@ pub fn Scene.draw(edit self, canvas: HTMLCanvasElement, camera: Camera, world: W
   }
 
   if not @terrain.is_sharp_enough(lens.pixel) { @terrain = Terrain.new(lens.pixel) }
-  if @snapshot.tick != world.now() { @snapshot = Snapshot.of(world) }
 
   var frame = g.Frame.new(canvas)
   pile = cloud.pile_up(edit frame, lens.bounds, world.plume.puffs, world.since())
@@ -50,5 +75,7 @@ pub fn Scene.draw(edit self, canvas: HTMLCanvasElement, camera: Camera, world: W
     flights.draw_contrails(edit pass, lens, @snapshot.contrails)
     pass.fill_with_alpha(:premultiplied, pixel => cloud.color_at(pile, pixel.uv, sunward))
     flights.draw_aircraft(edit pass, lens, @snapshot.aircraft)
+    aprons.draw_discs(edit pass, lens, @discs)
+    aprons.draw_dots(edit pass, lens, @snapshot.dots)
   })
 }
