@@ -1,6 +1,8 @@
 import shading { Vec2, vec2 }
 import test_tabs { BrowserTab, TestColor, css, open_blank_tab, open_tab, wait }
 import ./picture/aprons
+import ./picture/sectors
+import ./rules/chart { Chart, Sector }
 import ./rules/grid
 import ./traffic/census { Census }
 import ./traffic/flight { Manner }
@@ -33,8 +35,8 @@ test "the map has land and sea where Europe does" {
   tab = open_world()
   (sahara, russia) = (grid.project(0, 34.8), grid.project(44, 60))
   (atlantic, black_sea) = (grid.project(-20, 45), grid.project(36, 43.3))
-  expect [sahara, russia].all(place => color_at(tab, place).r > 24)
-  expect [atlantic, black_sea].all(place => color_at(tab, place).r < 16)
+  expect [sahara, russia].all(place => color_at(tab, place).r > 19)
+  expect [atlantic, black_sea].all(place => color_at(tab, place).r < 13)
 }
 
 fn is_crimson(color: TestColor) -> Bool { color.r > 60 and color.r > color.g * 3 / 2 }
@@ -79,7 +81,7 @@ test "aircraft are where the world has them, with a blue trail if direct and a g
 
   for stroke in lone_strokes(twin, 3, :direct) {
     color = brightest_near(tab, stroke.fix)
-    expect color.b > 100 and color.b > color.r + 20
+    expect color.b > 80 and color.b > color.r + 20
   }
 
   for stroke in lone_strokes(twin, 3, :detour) {
@@ -93,7 +95,7 @@ test "the airport that holds most flights is a swollen disc, with an orange dot 
   (tab, twin) = (open_world(), World.new())
   apron = Census.of(twin.dispatcher).aprons.max_by(each => each.held) else panic("no airports")
   unit = Camera { window }.unit()
-  expect apron.held > 12
+  expect apron.held > 5
   for dot in aprons.dots_of([apron]) {
     color = brightest_near(tab, dot.place(unit))
     expect if dot.is_held { color.r > 200 and color.b < 110 } else { color.b > 150 }
@@ -101,4 +103,43 @@ test "the airport that holds most flights is a swollen disc, with an orange dot 
 
   radius = aprons.radius_for(F32(apron.held + apron.boarding)) * unit
   expect brightest_near(tab, apron.airport.place() + vec2(radius, 0)).r > 170
+}
+
+fn is_green(color: TestColor, at_least: Int) -> Bool {
+  color.g >= at_least and color.g > color.r + 25
+}
+
+test "borders are drawn between the sectors, and glow around a full one" {
+  set_time_limit(2m)
+  (tab, twin) = (open_world(), World.new())
+  heats = Sector.all.map(sector => sectors.heat_of(twin.airspace(), sector))
+  borders = sectors.borders_of(Chart.usual())
+  quiet = borders.filter(
+    border => border.left == Int(Sector.atlantic) and border.right == Int(Sector.portugal)
+  )
+  full = borders.filter(border => heats[border.left] == 1 and 300 < border.line.from.y < 3600)
+  expect quiet.size > 9 and full.size > 9
+
+  color = brightest_near(tab, quiet[quiet.size / 2].line.from)
+  expect is_green(color, 55) and not is_green(color, 110)
+  expect List
+      .filled_by(9, k => full[k * full.size / 9].line.from)
+      .count(place => is_green(brightest_near(tab, place), 110))
+    >= 5
+}
+
+test "the sky is hatched in red where ash is about to come" {
+  set_time_limit(2m)
+  (tab, twin) = (open_world(), World.new())
+  (ash, now) = (twin.airspace().forecast, twin.now())
+  ahead = List.filled_by(grid.cell_count, cell => grid.center(cell)).filter(place => {
+    ash.has_ash(grid.cell_at(place), now + 12)
+      and ash.has_ash(grid.cell_at(place), now + 6)
+      and twin.plume.puffs.all(puff => (puff.at - place).length() > puff.radius(0) + 90)
+  })
+
+  expect ahead.size > 3
+  for place in ahead[..3] {
+    expect [-12.0, 0, 12].any(shift => brightest_near(tab, place + F32(shift)).r > 45)
+  }
 }

@@ -14,7 +14,7 @@ const plans_per_step = 3
 
 // When the page opens, the volcano has been erupting for some periods, and then the fleet has been
 // flying for some ticks.
-const eruption_periods = 42
+const eruption_periods = 62
 const flying_ticks = 72
 
 pub type World {

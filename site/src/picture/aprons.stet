@@ -11,7 +11,7 @@ const closed_color: Rgb = srgb(0xff9aa6)
 const tarmac: Rgb = srgb(0x0a0f18)
 
 // In the lens's units.
-const dot_spacing: F32 = 2.5
+const dot_spacing: F32 = 2.9
 
 // `crowd` follows the number of aircraft smoothly, and `strain` goes from 0 to 1 as more are held.
 pub data Disc { at: Vec2, crowd: F32 = 0, strain: F32 = 0, is_closed: Bool = false }
@@ -70,7 +70,7 @@ pub fn draw_dots(edit pass: g.RenderPass, lens: Lens, dots: gpu.Buffer<Dot>) {
     :alpha,
     dot => Quad.square(dot.place(lens.unit), lens.unit * 3),
     (pixel, dot) => {
-      outside = (pixel.position_2d() - dot.place(lens.unit)).length() - lens.unit * 1.45
+      outside = (pixel.position_2d() - dot.place(lens.unit)).length() - lens.unit * 1.7
       (if dot.is_held { held_color } else { boarding_color }).with_alpha(lens.coverage(outside))
     },
   )

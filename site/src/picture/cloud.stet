@@ -36,7 +36,7 @@ fn thickness(puff: Puff, since: F32, offset: Vec2) -> Rgba? {
   turned = offset.rotate(direction(age * (puff.seed - 0.5) * 0.03))
   lumps = billows(turned * 1.7 + puff.seed * 97)
   body = smoothstep(1, 0, offset.length() + (1 - lumps) * 0.42)
-  fade = smoothstep(0, 70, puff.life - age)
+  fade = smoothstep(0, 35, puff.life - age)
   depth = body * (0.35 + lumps) * fade
   haze = smoothstep(1, 0.3, offset.length()) * (0.3 + lumps) * fade
   rgba(depth, depth * smoothstep(45, 8, puff.radius(since)) * smoothstep(40, 0, age), haze, 0)

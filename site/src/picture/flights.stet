@@ -49,8 +49,12 @@ fn ribbon_corner(lens: Lens, stroke: Stroke, corner: Size) -> (Vec4, Vapor) {
   width = lens.unit * (0.8 + age * 1.5)
   drawn_width = max(width, lens.pixel * 1.2)
   strength = (1 - age).powi(2) * (0.2 + 0.5 * exp(-age * 7)) * width / drawn_width
+  emphasis: F32 = if stroke.manner == :direct { 0.45 } else { 1.1 }
   place = center + wander + stroke.heading(along).perpendicular() * (across * drawn_width)
-  (lens.bounds.project(place), Vapor { color: color_of(stroke.manner) * strength, across })
+  (
+    lens.bounds.project(place),
+    Vapor { color: color_of(stroke.manner) * (strength * emphasis), across },
+  )
 }
 
 pub fn draw_aircraft(edit pass: g.RenderPass, lens: Lens, strokes: gpu.Buffer<Stroke>) {

@@ -2,8 +2,9 @@
 import browser
 import gpu
 import graphics as g
-import shading { black, exp, vec2 }
+import shading { black, exp, mix, vec2 }
 import ../rules/airports { Airport }
+import ../rules/chart { Sector }
 import ../traffic/census { Apron, Census }
 import ../traffic/trails { Stroke }
 import ../world { World }
@@ -12,10 +13,11 @@ import ./camera { Camera }
 import ./cloud
 import ./flights
 import ./lens { Lens }
+import ./sectors { Overlay }
 import ./terrain { Terrain }
 
 // What's kept on the GPU from one frame to the next. It's made again if the GPU is lost.
-pub type Scene { terrain: Terrain, snapshot: Snapshot, discs: List<Disc> }
+pub type Scene { terrain: Terrain, snapshot: Snapshot, discs: List<Disc>, heats: List<F32> }
 
 // The parts of the world that only change at a tick.
 data Snapshot {
@@ -24,6 +26,7 @@ data Snapshot {
   aircraft: gpu.Buffer<Stroke>,
   aprons: List<Apron>,
   dots: gpu.Buffer<Dot>,
+  overlay: Overlay,
 }
 
 fn Snapshot.of(world: World) -> Snapshot {
@@ -34,6 +37,7 @@ fn Snapshot.of(world: World) -> Snapshot {
     aircraft: gpu.Buffer.of(world.trails.present),
     dots: gpu.Buffer.of(aprons.dots_of(census.aprons)),
     aprons: census.aprons,
+    overlay: Overlay.of(world.airspace()),
   }
 }
 
@@ -42,6 +46,7 @@ pub fn Scene.new(canvas: HTMLCanvasElement, camera: Camera, world: World) -> Sce
     terrain: Terrain.new(camera.pixel_size(canvas)),
     snapshot: Snapshot.of(world),
     discs: Airport.all.map(airport => Disc { at: airport.place() }),
+    heats: List.filled(chart.sector_count, 0),
   }
 
   scene.follow(world, seconds: 10)
@@ -53,6 +58,9 @@ pub fn Scene.follow(edit self, world: World, seconds: F32) {
   if @snapshot.tick != world.now() { @snapshot = Snapshot.of(world) }
   ease = 1 - exp(-seconds * 7)
   for k, apron in @snapshot.aprons { @discs[k].follow(apron, ease) }
+  for k, sector in Sector.all {
+    @heats[k] = mix(@heats[k], sectors.heat_of(world.airspace(), sector), 1 - exp(-seconds * 2.5))
+  }
 }
 
 pub fn Scene.draw(edit self, canvas: HTMLCanvasElement, camera: Camera, world: World) {
@@ -67,11 +75,18 @@ pub fn Scene.draw(edit self, canvas: HTMLCanvasElement, camera: Camera, world: W
   if not @terrain.is_sharp_enough(lens.pixel) { @terrain = Terrain.new(lens.pixel) }
 
   var frame = g.Frame.new(canvas)
+  heats = gpu.Buffer.of(@heats)
+  wash = @snapshot.overlay.wash(edit frame, heats)
   pile = cloud.pile_up(edit frame, lens.bounds, world.plume.puffs, world.since())
   sunward = vec2(-5, -6) / lens.bounds.size
   frame.render_to_screen(black, (edit pass) => {
     pass.camera = lens.bounds
-    pass.fill(pixel => @terrain.color_at(pixel.position_2d(), lens.pixel))
+    pass.fill(pixel => {
+      at = pixel.position_2d()
+      @terrain.color_at(at, lens.pixel) + sectors.glow_at(wash, lens, at)
+    })
+
+    @snapshot.overlay.draw_borders(edit pass, lens, heats)
     flights.draw_contrails(edit pass, lens, @snapshot.contrails)
     pass.fill_with_alpha(:premultiplied, pixel => cloud.color_at(pile, pixel.uv, sunward))
     flights.draw_aircraft(edit pass, lens, @snapshot.aircraft)

@@ -162,10 +162,10 @@ fn height_at(at: Vec2, ridge: F32) -> F32 {
   ridge * ridge * (0.3 + crags * 0.7) + clouds(at / 170) * 0.3
 }
 
-const deep_sea: Rgb = srgb(0x08131f)
-const shallows: Rgb = srgb(0x0e2637)
-const lowland: Rgb = srgb(0x22323a)
-const highland: Rgb = srgb(0x4a565e)
+const deep_sea: Rgb = srgb(0x060e19)
+const shallows: Rgb = srgb(0x0a1c2c)
+const lowland: Rgb = srgb(0x1a2731)
+const highland: Rgb = srgb(0x36424e)
 const shoreline: Rgb = srgb(0x54788a)
 
 pub fn Terrain.color_at(self, at: Vec2, pixel_size: F32) -> Rgb {

@@ -2,40 +2,40 @@
 import shading { Vec2 }
 import ./grid { Cell }
 
-pub const highest_limit = 40
+pub const highest_limit = 60
 
 pub type Limit = Int where 0 <= it <= highest_limit
 
 // At first a sector has the cells that are nearest to its longitude and latitude.
 pub table Sector | title: Str      | longitude: F32 | latitude: F32 | usual_limit: Limit {
-  iceland        | "Iceland"       | -21            | 63            | 10
+  iceland        | "Iceland"       | -21            | 63            | 8
   atlantic       | "Atlantic"      | -24            | 50            | 10
   norwegian_sea  | "Norwegian Sea" | -2             | 65            | 8
-  scotland       | "Scotland"      | -6             | 58            | 10
-  ireland        | "Ireland"       | -10            | 51.5          | 10
-  england        | "England"       | -1             | 52            | 18
-  north_sea      | "North Sea"     | 5              | 57            | 14
+  scotland       | "Scotland"      | -6             | 58            | 12
+  ireland        | "Ireland"       | -10            | 51.5          | 12
+  england        | "England"       | -1             | 52            | 26
+  north_sea      | "North Sea"     | 5              | 57            | 22
   nordland       | "Nordland"      | 16             | 65            | 8
-  sweden         | "Sweden"        | 14             | 58.5          | 16
+  sweden         | "Sweden"        | 14             | 58.5          | 26
   finland        | "Finland"       | 29             | 63            | 8
-  baltic         | "Baltic"        | 25             | 56            | 16
+  baltic         | "Baltic"        | 25             | 56            | 20
   muscovy        | "Muscovy"       | 37             | 55            | 14
   volga          | "Volga"         | 52             | 56            | 8
-  rhine          | "Rhine"         | 7.5            | 51            | 22
-  poland         | "Poland"        | 17             | 52            | 22
-  ukraine        | "Ukraine"       | 29             | 49.5          | 14
+  rhine          | "Rhine"         | 7.5            | 51            | 38
+  poland         | "Poland"        | 17             | 52            | 34
+  ukraine        | "Ukraine"       | 29             | 49.5          | 20
   caucasus       | "Caucasus"      | 41             | 45            | 8
-  biscay         | "Biscay"        | -7             | 45.5          | 12
-  france         | "France"        | 2.5            | 46.5          | 22
-  alps           | "Alps"          | 11             | 45.8          | 22
-  danube         | "Danube"        | 20.5           | 45.8          | 20
-  bosporus       | "Bosporus"      | 29             | 42.5          | 14
+  biscay         | "Biscay"        | -7             | 45.5          | 16
+  france         | "France"        | 2.5            | 46.5          | 36
+  alps           | "Alps"          | 11             | 45.8          | 36
+  danube         | "Danube"        | 20.5           | 45.8          | 30
+  bosporus       | "Bosporus"      | 29             | 42.5          | 22
   anatolia       | "Anatolia"      | 35             | 37            | 8
-  portugal       | "Portugal"      | -12            | 38.5          | 10
-  spain          | "Spain"         | -3             | 39            | 18
-  balearics      | "Balearics"     | 5.5            | 39.5          | 16
-  tyrrhenian     | "Tyrrhenian"    | 14             | 39.5          | 16
-  aegean         | "Aegean"        | 23             | 38            | 14
+  portugal       | "Portugal"      | -12            | 38.5          | 8
+  spain          | "Spain"         | -3             | 39            | 22
+  balearics      | "Balearics"     | 5.5            | 39.5          | 22
+  tyrrhenian     | "Tyrrhenian"    | 14             | 39.5          | 20
+  aegean         | "Aegean"        | 23             | 38            | 16
 }
 
 pub const sector_count = Sector.all.size
@@ -64,5 +64,5 @@ test "at first every sector has a share of the sky, around the place that it's n
   chart = Chart.usual()
   expect Sector.all.all(sector => chart.owners.count(owner => owner == sector) > 50)
   expect chart.owner(grid.cell_at(grid.project(-0.1, 51.5))) == :england
-  expect chart.limit(:england) == 18
+  expect chart.limit(:england) == 26
 }

@@ -7,7 +7,8 @@ pub const horizon = 180
 
 type Row = List<Int> where it.size == sector_count
 
-pub type Ledger { pub readonly now: Tick, rows: List<Row> } where rows.size == horizon
+pub type Ledger { pub readonly now: Tick, rows: List<Row> }
+  claim @rows.size == horizon
 
 pub fn Ledger.new(now: Tick) -> Ledger {
   claim result.now == now
@@ -52,7 +53,8 @@ pub fn Ledger.advance(edit self) {
 
   claim every sector: Sector { @count(sector, @now + horizon - 1) == 0 }
 
-  @rows = @rows[1..] + [List.filled(sector_count, 0)]
+  @rows.remove_range(0, 1)
+  @rows.push(List.filled(sector_count, 0))
   @now += 1
 }
 

@@ -4,7 +4,7 @@ import ./dispatcher { Dispatcher }
 import ./flight { Manner }
 
 // A contrail lasts this many ticks.
-pub const life = 34
+pub const life = 48
 
 // One aircraft's path during one tick. It's a curve from halfway between the last fix and this one,
 // to halfway between this one and the next, so that the curves join without corners.

@@ -46,8 +46,8 @@ pub type Plume {
 pub fn Plume.new(take erupting: List<Volcano>) -> Plume { Plume { erupting } }
 
 // A volcano erupts in bursts, and the pauses leave gaps in its plume for flights to slip through.
-const cycle_periods = 38
-const burst_periods = 25
+const cycle_periods = 30
+const burst_periods = 16
 
 // Moves on to the next period.
 pub fn Plume.advance(edit self) {
@@ -70,7 +70,7 @@ fn Plume.erupt(edit self, volcano: Volcano, seed: Int) {
       at: volcano.place(),
       velocity: Vec2.zero(),
       age: 0,
-      life: 290 + random(k * 3) * 90,
+      life: 350 + random(k * 3) * 80,
       first_radius: 4,
       full_radius: 95 + random(k * 3 + 1) * 75,
       seed: random(k * 3 + 2),
