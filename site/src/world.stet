@@ -1,10 +1,12 @@
 // Everything that moves, and the clock that moves it.
+import shading { Vec2 }
 import ./rules/airspace { Airspace }
 import ./rules/forecast { period_ticks }
 import ./rules/route { Tick }
 import ./traffic/dispatcher { Dispatcher }
 import ./traffic/trails { Trails }
 import ./weather/plume { Plume }
+import ./weather/volcano { Volcano }
 
 pub const fleet_size = 440
 
@@ -17,15 +19,18 @@ const plans_per_step = 3
 const eruption_periods = 62
 const flying_ticks = 72
 
+// `revision` goes up at each tick, and whenever the forecast or the chart changes.
 pub type World {
   pub readonly plume: Plume,
   pub readonly dispatcher: Dispatcher,
   pub readonly trails: Trails = Trails.new(),
+  pub readonly revision: Int = 0,
   step_in_tick: Int = 0,
+  is_forecast_stale: Bool = false,
 }
 
 pub fn World.new() -> World {
-  var plume = Plume.new([:eyjafjallajokull])
+  var plume = Plume.new(:eyjafjallajokull)
   for _ in 0..eruption_periods { plume.advance() }
   var world = World { dispatcher: Dispatcher.new(fleet_size, plume.forecast(), seed: 2010), plume }
   for _ in 0..flying_ticks * steps_per_tick { world.step() }
@@ -48,6 +53,9 @@ pub fn World.step(edit self) {
   }
 
   @step_in_tick = (@step_in_tick + 1) % steps_per_tick
+
+  // A forecast is too slow to make at every step of a drag, but it's always fresh for takeoffs.
+  if @step_in_tick % (steps_per_tick / 2) == 0 { @revise_forecast() }
   if @step_in_tick == 0 { @advance() }
 }
 
@@ -56,6 +64,34 @@ fn World.advance(edit self) {
   @trails.record(@dispatcher)
   if @now() % period_ticks == 0 {
     @plume.advance()
-    @dispatcher.issue(@plume.forecast())
+    @is_forecast_stale = true
+    @revise_forecast()
   }
+
+  @revision += 1
+}
+
+pub fn World.revise_forecast(edit self) {
+  if not replace(edit @is_forecast_stale, false) { return }
+  @dispatcher.issue(@plume.forecast())
+  @revision += 1
+}
+
+// ## What the viewer can do
+
+pub fn World.smear(edit self, from: Vec2, to: Vec2) {
+  @plume.smear(from, to, @since())
+  @is_forecast_stale = true
+}
+
+pub fn World.end_stroke(edit self) { @plume.end_stroke() }
+
+pub fn World.wipe(edit self, from: Vec2, to: Vec2) {
+  @plume.wipe(from, to, @since())
+  @is_forecast_stale = true
+}
+
+pub fn World.toggle(edit self, volcano: Volcano) {
+  @plume.toggle(volcano)
+  @is_forecast_stale = true
 }

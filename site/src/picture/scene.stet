@@ -19,9 +19,9 @@ import ./terrain { Terrain }
 // What's kept on the GPU from one frame to the next. It's made again if the GPU is lost.
 pub type Scene { terrain: Terrain, snapshot: Snapshot, discs: List<Disc>, heats: List<F32> }
 
-// The parts of the world that only change at a tick.
+// The parts of the world that only change with its revision.
 data Snapshot {
-  tick: Int,
+  revision: Int,
   contrails: gpu.Buffer<Stroke>,
   aircraft: gpu.Buffer<Stroke>,
   aprons: List<Apron>,
@@ -32,7 +32,7 @@ data Snapshot {
 fn Snapshot.of(world: World) -> Snapshot {
   census = Census.of(world.dispatcher)
   Snapshot {
-    tick: world.now(),
+    revision: world.revision,
     contrails: gpu.Buffer.of(world.trails.past + world.trails.present),
     aircraft: gpu.Buffer.of(world.trails.present),
     dots: gpu.Buffer.of(aprons.dots_of(census.aprons)),
@@ -55,7 +55,7 @@ pub fn Scene.new(canvas: HTMLCanvasElement, camera: Camera, world: World) -> Sce
 
 // Catches up with the world, after this many seconds. What would otherwise jump at a tick is eased.
 pub fn Scene.follow(edit self, world: World, seconds: F32) {
-  if @snapshot.tick != world.now() { @snapshot = Snapshot.of(world) }
+  if @snapshot.revision != world.revision { @snapshot = Snapshot.of(world) }
   ease = 1 - exp(-seconds * 7)
   for k, apron in @snapshot.aprons { @discs[k].follow(apron, ease) }
   for k, sector in Sector.all {

@@ -59,6 +59,18 @@ pub fn Forecast.exposure(self, passage: Passage, now: Tick) -> Int {
   ticks
 }
 
+// Whether a passage will run into ash, or land in it. Ash that it's just flying out of doesn't count.
+pub fn Forecast.blocks(self, passage: Passage, now: Tick) -> Bool {
+  var was_in_ash = true
+  for tick in max(now, passage.start)..passage.arrival() {
+    is_in_ash = @has_ash(passage.fix_at(tick).cell, tick)
+    if is_in_ash and not was_in_ash { return true }
+    was_in_ash = is_in_ash
+  }
+
+  was_in_ash
+}
+
 // Less time in ash always counts for more than an earlier arrival.
 pub fn Forecast.prefers(self, passage: Passage, rival: Passage, now: Tick) -> Bool {
   (ash, rival_ash) = (@exposure(passage, now), @exposure(rival, now))

@@ -16,6 +16,8 @@ pub const stride: F32 = 28
 // This is a stride in meters, with a little to spare for rounding.
 const longest_stride = 28_100
 
+pub fn ticks_to_fly(kilometers: F32) -> Int { (kilometers / stride).to_int_clamped(0, 999) }
+
 pub const most_fixes = 130
 
 type Meters = Int where 0 <= it <= 6_000_000

@@ -5,7 +5,7 @@ import ../rules/airports { Airport }
 import ../rules/airspace { Airspace }
 import ../rules/chart { Chart }
 import ../rules/forecast { Forecast }
-import ../rules/route { Tick }
+import ../rules/route { Passage, Tick }
 import ./flight { Flight }
 import ./planner
 import ./scout { Scout }
@@ -13,6 +13,9 @@ import ./timetable
 
 // A flight that's held asks again this often, in case something better has opened.
 const retry_ticks = 8
+
+// The same for a flight that hasn't yet found a way clear of the ash.
+const escape_retry_ticks = 4
 
 // After this long with no booking, a flight is called off, and its aircraft is given another.
 const patience_ticks = 120
@@ -55,24 +58,40 @@ pub fn Dispatcher.advance(edit self) {
   }
 }
 
+// Replaces the forecast, and notes which flights now need another plan.
 pub fn Dispatcher.issue(edit self, take forecast: Forecast) {
   @scout.brief(forecast)
   @airspace.issue(forecast)
+  for id, craft in @airspace.schedule.fleet {
+    :flying(passage) = craft else continue
+    edit flight = @flights[id]
+    is_threatened = @airspace.forecast.exposure(passage, @airspace.now()) > 0
+    if is_threatened and not flight.is_threatened { flight.next_look = @airspace.now() }
+    flight.is_threatened = is_threatened
+  }
 }
 
-// Deals with the flight that has waited longest for attention, and returns false if none needs any.
-// Planning is slow, so the world spreads these calls over its steps.
+// Deals with the flight that most needs attention, and returns false if none needs any. Planning is
+// slow, so the world spreads these calls over its steps.
 pub fn Dispatcher.serve_one(edit self) -> ignorable Bool {
+  id = @most_urgent() else return false
+  if @flights[id].is_threatened { @plan_escape(id) } else { @plan_departure(id) }
+  true
+}
+
+// Threatened flights come first, and then whichever has waited longest.
+fn Dispatcher.most_urgent(self) -> Size? {
   var chosen: Size? = none
   for id, flight in @flights {
-    if flight.next_look > @now() or @fleet()[id] is :flying(_) { continue }
-    if chosen is some(rival) and @flights[rival].next_look <= flight.next_look { continue }
+    if flight.next_look > @now() or (@fleet()[id] is :flying(_) and not flight.is_threatened) {
+      continue
+    }
+
+    if chosen is some(rival) and not flight.goes_before(@flights[rival]) { continue }
     chosen = id
   }
 
-  id = chosen else return false
-  @plan_departure(id)
-  true
+  chosen
 }
 
 fn Dispatcher.plan_departure(edit self, id: Size) {
@@ -94,4 +113,43 @@ fn Dispatcher.plan_departure(edit self, id: Size) {
   if @airspace.schedule.fleet[id] is :booked(_, passage) {
     flight.manner = if passage.route == routes[0] { :direct } else { :detour }
   }
+}
+
+// A flight keeps its destination if it can, and otherwise tries the airports nearby.
+fn Dispatcher.plan_escape(edit self, id: Size) {
+  destination = @passage_of(id).route.to
+  @offer_escapes(id, [destination])
+  if @is_blocked(@passage_of(id)) {
+    @offer_escapes(id, planner.alternates(@airspace, @airspace.fix_of(id).place(), destination))
+  }
+
+  @flights[id].is_threatened = @airspace.forecast.exposure(@passage_of(id), @now()) > 0
+  @flights[id].next_look = @now() + escape_retry_ticks
+}
+
+fn Dispatcher.offer_escapes(edit self, id: Size, airports: [Airport]) {
+  current = @passage_of(id)
+  routes =
+    airports.flat_map(to => planner.escapes(@scout, @airspace, current, to, @flights[id].lane))
+  @airspace.reroute(id, current, routes)
+
+  // If there's a way that only lacks room, the flights at the gates have to give up their places.
+  if @is_blocked(@passage_of(id))
+      and routes.any(route => not @is_blocked(Passage { route, start: @now() })) {
+    for other in 0..@flights.size { @airspace.cancel(other) }
+    @airspace.reroute(id, @passage_of(id), routes)
+  }
+
+  taken = @passage_of(id)
+  if taken != current {
+    @flights[id].manner = if taken.route.to == @flights[id].to { :detour } else { :diverted }
+  }
+}
+
+fn Dispatcher.passage_of(self, id: Size) -> Passage {
+  @fleet()[id].passage() else panic("only a flight in the air is threatened")
+}
+
+fn Dispatcher.is_blocked(self, passage: Passage) -> Bool {
+  @airspace.forecast.blocks(passage, @now())
 }

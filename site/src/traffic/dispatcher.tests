@@ -1,4 +1,5 @@
 import ../rules/fixtures { ash_over }
+import ../rules/grid
 
 fn run(edit dispatcher: Dispatcher, ticks: Int) {
   for _ in 0..ticks {
@@ -35,4 +36,60 @@ test "nothing leaves an airport that's under ash, or sets out for one" {
   expect stuck > 0 and dispatcher.fleet().count(craft => craft == :parked(:london)) == stuck
   expect not dispatcher.fleet().any(craft => craft.passage()?.route.to == :london)
   expect dispatcher.flights.any(flight => flight.manner == :detour)
+}
+
+fn is_in_ash(dispatcher: Dispatcher, id: Size) -> Bool {
+  dispatcher.fleet()[id] is :flying(passage)
+    and dispatcher.airspace.forecast.has_ash(
+      passage.fix_at(dispatcher.now()).cell,
+      dispatcher.now(),
+    )
+}
+
+// The flights that are bound for Madrid, and are still well away from it.
+fn bound_for_madrid(dispatcher: Dispatcher) -> List<Size> {
+  var ids = List<Size>()
+  for id, craft in dispatcher.fleet() {
+    distance = (dispatcher.airspace.fix_of(id).place() - Airport.madrid.place()).length()
+    if craft is :flying(passage) and passage.route.to == :madrid and distance > 350 { ids.push(id) }
+  }
+
+  ids
+}
+
+test "when a destination closes, its flights divert, keep out of the ash and land elsewhere" {
+  var dispatcher = Dispatcher.new(200, Forecast.clear(0), 1)
+  run(edit dispatcher, 30)
+  inbound = bound_for_madrid(dispatcher)
+  expect inbound.size >= 3
+
+  dispatcher.issue(ash_over(Airport.madrid.place(), 150))
+  run(edit dispatcher, 1)
+  expect inbound.all(id => dispatcher.flights[id].manner == :diverted)
+  for _ in 0..50 {
+    run(edit dispatcher, 1)
+    expect not inbound.any(id => is_in_ash(dispatcher, id))
+  }
+
+  expect inbound.all(
+    id => dispatcher.flights[id].ready > 30 and dispatcher.flights[id].from != :madrid
+  )
+}
+
+test "ash that only lies across the way is flown around, and nobody diverts" {
+  var dispatcher = Dispatcher.new(300, Forecast.clear(0), 1)
+  run(edit dispatcher, 30)
+  dispatcher.issue(ash_over(grid.project(5.6, 47.3), 120))
+  threatened = dispatcher.flights.count(flight => flight.is_threatened)
+  run(edit dispatcher, 10)
+  expect threatened > 10 and not dispatcher.flights.any(flight => flight.is_threatened)
+  expect not dispatcher.flights.any(flight => flight.manner == :diverted)
+}
+
+test "when the whole sky closes, nothing takes off and every flight still lands" {
+  var dispatcher = Dispatcher.new(60, Forecast.clear(0), 1)
+  run(edit dispatcher, 30)
+  dispatcher.issue(ash_over(Airport.berlin.place(), 9000))
+  run(edit dispatcher, 100)
+  expect dispatcher.fleet().size == 60 and dispatcher.fleet().all(craft => craft is :parked(_))
 }

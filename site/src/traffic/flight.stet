@@ -6,7 +6,8 @@ pub type Manner = direct | detour | diverted
 
 // `ready` is the tick at which it was meant to take off, and `next_look` is when the dispatcher
 // should next think about it. `lane` is how far its own idea of a straight line bulges, so that
-// flights between the same cities don't all leave the same trail.
+// flights between the same cities don't all leave the same trail. It's threatened if it's in the
+// air, and the forecast has put ash in its way.
 pub data Flight {
   from: Airport,
   to: Airport,
@@ -14,7 +15,12 @@ pub data Flight {
   next_look: Int,
   lane: F32,
   manner: Manner = :direct,
+  is_threatened: Bool = false,
 }
 
 // Whether a flight that's still at its gate should have left by now.
 pub fn Flight.is_late(self, now: Tick) -> Bool { now > @ready }
+
+pub fn Flight.goes_before(self, other: Flight) -> Bool {
+  (not @is_threatened, @next_look) < (not other.is_threatened, other.next_look)
+}

@@ -1,7 +1,8 @@
 // Thinks of routes for a flight to consider. They're only proposals, which the airspace checks.
 import shading { Vec2, direction }
+import ../rules/airports { Airport }
 import ../rules/airspace { Airspace, longest_wait }
-import ../rules/route { Passage, Route, gate_of, stride }
+import ../rules/route { Passage, Route, gate_of, ticks_to_fly }
 import ./flight { Flight }
 import ./pilot { Pilot, arch }
 import ./scout { Quest, Scout }
@@ -36,7 +37,7 @@ pub fn departures(
 // The first tick at which a flight could leave and find both of its airports open. If there's none,
 // a search would be wasted.
 fn first_chance(airspace: Airspace, flight: Flight) -> Int? {
-  ticks_aloft = (flight.from.distance_to(flight.to) / stride).to_int_clamped(0, 999)
+  ticks_aloft = ticks_to_fly(flight.from.distance_to(flight.to))
   for start in airspace.now() + 1..=airspace.now() + longest_wait {
     is_shut = airspace.forecast.has_ash(gate_of(flight.from).cell, start)
       or airspace.forecast.has_ash(gate_of(flight.to).cell, start + ticks_aloft)
@@ -44,6 +45,43 @@ fn first_chance(airspace: Airspace, flight: Flight) -> Int? {
   }
 
   none
+}
+
+// Other ways for a flight in the air to reach an airport. It may circle first, to let ash go by.
+pub fn escapes(scout: Scout, airspace: Airspace, current: Passage, to: Airport, lane: F32) -> List<Frozen<Route>> {
+  now = airspace.now()
+  if not current.is_under_way(now + 1) { return [] }
+  pilot = Pilot.in_flight(current.fix_at(now), current.fix_at(now + 1))
+  var routes = bulges.filter_map(bulge => pilot.fly(arch(pilot.at, to.place(), bulge), to))
+  for laps in 1..=2 {
+    if pilot.after_circling(laps).fly([], to) is some(route) { routes.push(route) }
+  }
+
+  for minds_traffic in [false, true] {
+    waypoints = scout.search(airspace, Quest { from: pilot.at, to: to.place(), start: now + 1, minds_traffic })
+    if pilot.fly(in_lane(waypoints, lane), to) is some(route) { routes.push(route) }
+  }
+
+  routes
+}
+
+// Where a flight might land instead: the two airports that are nearest to it, and the two that are
+// nearest to its destination, of those that would be open when it got there.
+pub fn alternates(airspace: Airspace, at: Vec2, destination: Airport) -> List<Airport> {
+  open = Airport.all.filter(airport => {
+    arrival = airspace.now() + ticks_to_fly((airport.place() - at).length()) + 3
+    airport != destination and not airspace.forecast.has_ash(gate_of(airport).cell, arrival)
+  })
+
+  var chosen = List<Airport>()
+  for place in [at, destination.place()] {
+    nearest = open.sorted_by(airport => (airport.place() - place).length())
+    for airport in nearest[..min(nearest.size, 2)] {
+      if not chosen.has(airport) { chosen.push(airport) }
+    }
+  }
+
+  chosen
 }
 
 // Moves each waypoint a little, and differently for each lane, so that the flights along one airway

@@ -5,7 +5,7 @@ import ../rules/airspace { Airspace }
 import ../rules/forecast { Forecast }
 import ../rules/grid { Cell }
 import ../rules/ledger { horizon }
-import ../rules/route { stride }
+import ../rules/route { ticks_to_fly }
 import ./airways { Airway, Airways }
 
 // How many kilometers it would go out of its way to avoid one cell that has each trouble.
@@ -76,7 +76,7 @@ fn Scout.follow(
   for k, cell in airway.cells {
     if cost >= to_beat { return }
     flown = so_far.length + airway.length * F32(k + 1) / F32(airway.cells.size)
-    cost += @trouble(airspace, quest, cell, quest.start + (flown / stride).to_int_clamped(0, 999))
+    cost += @trouble(airspace, quest, cell, quest.start + ticks_to_fly(flown))
   }
 
   if cost >= to_beat { return }

@@ -1,6 +1,6 @@
 import ../rules/airports { Airport }
 import ../rules/chart { Chart, Sector }
-import ../rules/route { Passage }
+import ../rules/route { Passage, stride }
 import ./pilot { Pilot }
 
 fn scouted(airspace: Airspace, from: Airport, to: Airport, minds_traffic: Bool = false) -> Passage {

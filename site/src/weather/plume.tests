@@ -1,5 +1,5 @@
 fn erupted(periods: Int) -> Plume {
-  var plume = Plume.new([:eyjafjallajokull])
+  var plume = Plume.new(:eyjafjallajokull)
   for _ in 0..periods { plume.advance() }
   plume
 }
@@ -32,4 +32,45 @@ test "the plume closes a part of the sky, and doesn't build up without end" {
     expect 150 < closed < grid.cell_count / 5
     expect plume.puffs.size < 130
   }
+}
+
+fn covers(plume: Plume, at: Vec2) -> Bool {
+  plume.forecast().has_ash(grid.cell_at(at), plume.first + 3)
+}
+
+test "a stroke across a clear sky leaves an unbroken band of ash, and wiping removes it" {
+  var plume = erupted(0)
+  (from, to) = (grid.project(-5, 42), grid.project(30, 55))
+  plume.smear(from, to, 3)
+  for k in 0..=50 { expect covers(plume, from.mix(to, F32(k) / 50)) }
+  expect not covers(plume, grid.project(15, 38))
+  plume.wipe(from, to, 3)
+  expect plume.puffs.is_empty()
+}
+
+test "a stroke drags the ash that it passes over, and leaves the rest" {
+  before = erupted(30)
+  var after = copy before
+  grabbed = before.puffs[0].at
+  after.smear(grabbed, grabbed + Vec2 { x: 0, y: 200 }, 0)
+  expect after.puffs[0].at.y > grabbed.y + 60 and after.puffs[0].at.x == grabbed.x
+  expect after.puffs[before.puffs.size - 1] == before.puffs[before.puffs.size - 1]
+}
+
+test "no amount of scribbling makes too many puffs" {
+  var plume = erupted(0)
+  for row in 0..40 {
+    plume.smear(Vec2 { x: 0, y: F32(row) * 95 }, Vec2 { x: grid.size.x, y: F32(row) * 95 }, 0)
+  }
+
+  expect plume.puffs.size == most_puffs
+}
+
+test "a volcano that's woken erupts at once, and one that's stilled doesn't" {
+  var plume = erupted(20)
+  plume.toggle(:vesuvius)
+  plume.toggle(:eyjafjallajokull)
+  for _ in 0..12 { plume.advance() }
+  expect covers(plume, Volcano.vesuvius.place())
+  expect not covers(plume, Volcano.eyjafjallajokull.place())
 }
