@@ -1,18 +1,17 @@
-// The page: it finds a GPU, and draws the world on each frame.
+// The page: it finds a GPU, lays out the map and its panels, and passes on the pointer and keys.
 import browser
 import gpu
-import graphics
-import shading { vec2 }
-import ./picture/camera { Camera }
-import ./picture/scene { Scene }
-import ./world { World }
+import extra/gestures
+import widgets/shortcuts
+import widgets/tooltips { Tooltips }
+import ./page/board { Board }
+import ./page/controls { Toolbar }
+import ./page/session
 
-const step_ms = 1000.0 / 60.0
-const longest_gap_ms = 100.0
-
-var world = World.new()
 var screen: HTMLCanvasElement? = none
 var has_gpu: Bool? = none
+var pointers = gestures.Pointers.new()
+var listener = shortcuts.Listener()
 
 // A browser may take its GPU away, as after a long sleep, and then have none for a while.
 task find_gpu {
@@ -30,33 +29,52 @@ task find_gpu {
 task play {
   run while @has_gpu == true and @screen is some(canvas)
 
-  var scene = Scene.new(canvas, fit(canvas), @world)
-  var last_frame = await Window.next_frame(), unspent = step_ms / 4
-  loop {
-    now = await Window.next_frame()
-
-    // Steps are all the same length. A hidden tab gets no frames, so the gap is limited.
-    gap = min(now - last_frame, longest_gap_ms)
-    unspent += gap
-    last_frame = now
-    while unspent >= step_ms {
-      @world.step()
-      unspent -= step_ms
-    }
-
-    scene.follow(@world, F32(gap / 1000))
-    scene.draw(canvas, fit(canvas), @world)
-  }
-}
-
-fn fit(canvas: HTMLCanvasElement) -> Camera {
-  graphics.resize_to_display(canvas)
-  Camera { window: vec2(F32(canvas.client_width), F32(canvas.client_height)) }
+  await session.play(canvas)
 }
 
 view Page() {
-  <main>
-    <canvas role="img" aria-label="A map of Europe" on.mount={@screen = element}></canvas>
-    if @has_gpu == false { <p>"This page needs WebGPU."</p> }
+  <main
+    class="dark"
+    on.keydown={
+      if @listener.press(event, controls.commands) is some(action) { controls.run(action) }
+    }
+  >
+    <Map/>
+    if @has_gpu == false {
+      <p class="no-gpu panel">"This page needs WebGPU."</p>
+    } else {
+      <div class="side-panels">
+        <Board/>
+        <Toolbar/>
+      </div>
+    }
+    <Tooltips/>
   </main>
+}
+
+view Map() {
+  <canvas
+    class="tool-{session.tool.name}"
+    role="img"
+    aria-label="A map of Europe, where aircraft fly around a crimson cloud of volcanic ash"
+    tabindex="0"
+    on.mount={@screen = element}
+    on.pointerdown={if event.button == 0 { @pointers.press(event) }}
+    on.pointermove={if @pointers.move(event) is some(motion) { session.follow(motion) }}
+    on.pointerup={
+      @pointers.lift(event)
+      session.end_drag()
+    }
+    on.pointercancel={
+      @pointers.cancel(event)
+      session.end_drag()
+    }
+    on.wheel.prevent={session.follow(gestures.wheel(event, always_zooms: true))}
+    on.keydown={
+      window_size = session.camera.window.to_f64()
+      if gestures.key(event, window_size.x, window_size.y) is some(motion) {
+        session.follow(motion)
+      }
+    }
+  ></canvas>
 }

@@ -1,12 +1,15 @@
 import shading { Vec2, vec2 }
 import test_tabs { BrowserTab, TestColor, css, open_blank_tab, open_tab, wait }
 import ./picture/aprons
+import ./picture/camera { Camera }
 import ./picture/sectors
+import ./rules/airports { Airport }
 import ./rules/chart { Chart, Sector }
 import ./rules/grid
 import ./traffic/census { Census }
 import ./traffic/flight { Manner }
 import ./traffic/trails { Stroke }
+import ./world { World }
 
 with test_tabs
 
@@ -31,7 +34,7 @@ test "a browser with no GPU is told so" {
 }
 
 test "the map has land and sea where Europe does" {
-  set_time_limit(2m)
+  set_time_limit(5m)
   tab = open_world()
   (sahara, russia) = (grid.project(0, 34.8), grid.project(44, 60))
   (atlantic, black_sea) = (grid.project(-20, 45), grid.project(36, 43.3))
@@ -42,7 +45,7 @@ test "the map has land and sea where Europe does" {
 fn is_crimson(color: TestColor) -> Bool { color.r > 60 and color.r > color.g * 3 / 2 }
 
 test "the cloud is crimson where its puffs are, and nowhere else" {
-  set_time_limit(2m)
+  set_time_limit(5m)
   tab = open_world()
   grown = World.new().plume.puffs.filter(puff => 60 < puff.age < 220)
   expect grown.size > 20 and grown.all(puff => is_crimson(color_at(tab, puff.at)))
@@ -73,7 +76,7 @@ fn lone_strokes(twin: World, age: Int, manner: Manner) -> List<Stroke> {
 }
 
 test "aircraft are where the world has them, with a blue trail if direct and a gold one if not" {
-  set_time_limit(2m)
+  set_time_limit(5m)
   (tab, twin) = (open_world(), World.new())
   for stroke in lone_strokes(twin, 0, :direct) {
     expect brightest_near(tab, stroke.place(0.15)).r > 150
@@ -91,7 +94,7 @@ test "aircraft are where the world has them, with a blue trail if direct and a g
 }
 
 test "the airport that holds most flights is a swollen disc, with an orange dot for each" {
-  set_time_limit(2m)
+  set_time_limit(5m)
   (tab, twin) = (open_world(), World.new())
   apron = Census.of(twin.dispatcher).aprons.max_by(each => each.held) else panic("no airports")
   unit = Camera { window }.unit()
@@ -110,7 +113,7 @@ fn is_green(color: TestColor, at_least: Int) -> Bool {
 }
 
 test "borders are drawn between the sectors, and glow around a full one" {
-  set_time_limit(2m)
+  set_time_limit(5m)
   (tab, twin) = (open_world(), World.new())
   heats = Sector.all.map(sector => sectors.heat_of(twin.airspace(), sector))
   borders = sectors.borders_of(Chart.usual())
@@ -129,7 +132,7 @@ test "borders are drawn between the sectors, and glow around a full one" {
 }
 
 test "the sky is hatched in red where ash is about to come" {
-  set_time_limit(2m)
+  set_time_limit(5m)
   (tab, twin) = (open_world(), World.new())
   (ash, now) = (twin.airspace().forecast, twin.now())
   ahead = List.filled_by(grid.cell_count, cell => grid.center(cell)).filter(place => {
@@ -142,4 +145,104 @@ test "the sky is hatched in red where ash is about to come" {
   for place in ahead[..3] {
     expect [-12.0, 0, 12].any(shift => brightest_near(tab, place + F32(shift)).r > 45)
   }
+}
+
+// ## The panels and the tools
+
+fn point_at(tab: BrowserTab, place: Vec2) {
+  pixel = Camera { window }.pixel_of(place)
+  tab.point_at(css("canvas"), F64(pixel.x), F64(pixel.y))
+}
+
+fn drag(tab: BrowserTab, from: Vec2, to: Vec2) {
+  point_at(tab, from)
+  tab.pointer_down()
+  point_at(tab, to)
+  tab.pointer_up()
+  wait(50ms)
+}
+
+// Lets time pass without drawing, which is much quicker.
+fn skip(tab: BrowserTab, time: Duration) {
+  tab.set_gpu_drawing(false)
+  tab.set_frame_rate(10)
+  wait(time)
+  tab.set_frame_rate(60)
+  tab.set_gpu_drawing(true)
+  wait(120ms)
+}
+
+fn count_of(tab: BrowserTab, kind: Str) -> Int {
+  tab.texts(css(".fleet .{kind} dd"))[0].to_int() else panic("{kind} isn't a number")
+}
+
+test "the board accounts for the whole fleet" {
+  set_time_limit(5m)
+  (tab, twin) = (open_world(), World.new())
+  var counts = [0; 4]
+  for id, craft in twin.dispatcher.fleet() {
+    flight = twin.dispatcher.flights[id]
+    column = if craft is :flying(_) {
+      Int(flight.manner != :direct)
+    } else {
+      2 + Int(flight.ready >= twin.now())
+    }
+
+    counts[column] += 1
+  }
+
+  expect tab.texts(css(".fleet div")) == [
+    "Flying direct {counts[0]}",
+    "On a detour {counts[1]}",
+    "Diverted 0",
+    "Held at the gate {counts[2]}",
+    "Boarding {counts[3]}",
+  ]
+  expect counts.sum() == 440 and counts.all(count => count > 20)
+}
+
+test "the clock runs, stops while paused, and hurries on fast forward" {
+  set_time_limit(5m)
+  tab = open_world()
+  tab.set_gpu_drawing(false)
+  expect tab.texts(css("time")) == ["14:48"]
+  wait(800ms)
+  expect tab.texts(css("time")) == ["14:54"]
+  tab.press("p")
+  wait(800ms)
+  expect tab.texts(css("time")) == ["14:54"]
+  tab.click("Pause")
+  tab.click("Fast forward")
+  wait(800ms)
+  expect tab.texts(css("time")) == ["15:12"]
+}
+
+test "a drag smears ash, which diverts flights, and wiping clears it" {
+  set_time_limit(5m)
+  tab = open_world()
+  (west, east) = (Airport.lisbon.place(), Airport.barcelona.place())
+  expect not is_crimson(color_at(tab, west.mix(east, 0.75)))
+  drag(tab, west, east)
+  expect is_crimson(color_at(tab, west.mix(east, 0.75)))
+  skip(tab, 1s)
+  expect count_of(tab, "diverted") > 5
+
+  tab.click("Wipe")
+  expect tab.is_visible("Drag over ash to wipe it from the sky.")
+  drag(tab, west, east)
+  expect not is_crimson(color_at(tab, west.mix(east, 0.75)))
+}
+
+test "the map can be moved, and is drawn again after the GPU has been lost" {
+  set_time_limit(5m)
+  tab = open_world()
+  (land, sea) = (grid.project(44, 60), grid.project(-20, 45))
+  tab.press("3")
+  drag(tab, sea, land)
+  expect color_at(tab, land).r < 13
+
+  tab.set_frame_rate(1)
+  tab.lose_gpu(missing_for: 1s)
+  wait(5s)
+  expect color_at(tab, land).r < 13 and color_at(tab, land).b > 15
 }

@@ -7,5 +7,7 @@ const longest_shift: F32 = 25
 // `dab` is given where each move ends, and the move itself.
 pub fn each_dab(from: Vec2, to: Vec2, dab: fn(Vec2, Vec2)) {
   count = ((to - from).length() / longest_shift).to_int_clamped(0, 999) + 1
-  for k in 1..=count { dab(from.mix(to, F32(k) / F32(count)), (to - from) / F32(count)) }
+  for k in 1..=count {
+    dab(from.mix(to, F32(k) / F32(count)), (to - from) / F32(count))
+  }
 }

@@ -1,16 +1,34 @@
 // The part of the map that the window shows.
 import browser
-import shading { Camera2d, Vec2, vec2 }
+import shading { Camera2d, Vec2, clamp, vec2 }
+import ../rules/grid
 
-// `window` is in CSS pixels, and `middle` is the place that's in the middle of it.
-pub data Camera { window: Vec2 = vec2(1280, 800), middle: Vec2 = vec2(2640, 1990), zoom: F32 = 1 }
+const widest_zoom: F32 = 0.8
+const closest_zoom: F32 = 5
 
-// How many kilometers one CSS pixel covers. At first the map's height fills the window.
-pub fn Camera.scale(self) -> F32 { max(3900 / @window.y, 2400 / @window.x) / @zoom }
+// These match style.css, which puts the panels down the left of a window unless it's narrow.
+const narrow_window: F32 = 700
+const panel_width: F32 = 288
 
-pub fn Camera.place_at(self, pixel: Vec2) -> Vec2 { @middle + (pixel - @window / 2) * @scale() }
+// `window` is in CSS pixels, and `middle` is the place that's in the middle of the room for the
+// map.
+pub data Camera { window: Vec2 = vec2(1280, 800), middle: Vec2 = vec2(3080, 1990), zoom: F32 = 1 }
 
-pub fn Camera.pixel_of(self, place: Vec2) -> Vec2 { @window / 2 + (place - @middle) / @scale() }
+fn Camera.is_narrow(self) -> Bool { @window.x <= narrow_window }
+
+fn Camera.middle_pixel(self) -> Vec2 {
+  (@window + vec2(if @is_narrow() { 0 } else { panel_width }, 0)) / 2
+}
+
+// How many kilometers one CSS pixel covers. At first the busy part of the map just fits.
+pub fn Camera.scale(self) -> F32 {
+  across = if @is_narrow() { 2700 / @window.x } else { 4000 / (@window.x - panel_width) }
+  max(3900 / @window.y, across) / @zoom
+}
+
+pub fn Camera.place_at(self, pixel: Vec2) -> Vec2 { @middle + (pixel - @middle_pixel()) * @scale() }
+
+pub fn Camera.pixel_of(self, place: Vec2) -> Vec2 { @middle_pixel() + (place - @middle) / @scale() }
 
 pub fn Camera.bounds(self) -> Camera2d {
   Camera2d { top_left: @place_at(Vec2.zero()), size: @window * @scale() }
@@ -24,3 +42,22 @@ pub fn Camera.pixel_size(self, canvas: HTMLCanvasElement) -> F32 {
 // The size of the marks on the map, in kilometers. It's a CSS pixel on a laptop's screen, and grows
 // more slowly than the map does.
 pub fn Camera.unit(self) -> F32 { @scale() * (4.5 / @scale()).pow(0.45) }
+
+// Zooms by a factor, and then brings a place under a pixel. The map can't be lost off the screen.
+pub fn Camera.carry(edit self, place: Vec2, pixel: Vec2, factor: F32) {
+  @zoom = clamp(@zoom * factor, widest_zoom, closest_zoom)
+  @middle = (@middle + place - @place_at(pixel)).max(Vec2.zero()).min(grid.size)
+}
+
+test "what's under the pointer stays under it through a zoom" {
+  var camera = Camera {}
+  (pixel, place) = (vec2(900, 200), camera.place_at(vec2(900, 200)))
+  camera.carry(place, pixel, 2)
+  expect camera.zoom == 2 and (camera.pixel_of(place) - pixel).length() < 0.01
+}
+
+test "the camera can't zoom without limit, or leave the map" {
+  var camera = Camera {}
+  camera.carry(vec2(-9000, 90_000), Vec2.zero(), 1000)
+  expect camera.zoom == closest_zoom and camera.middle == vec2(0, grid.size.y)
+}

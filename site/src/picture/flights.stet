@@ -21,16 +21,22 @@ fn color_of(manner: Manner) -> Rgb {
   }
 }
 
-// Each stroke is drawn as a ribbon with this many pairs of corners.
-const ribbon_joints = 4
+// Each stroke is a ribbon of this many quads, which are two triangles each.
+const ribbon_quads = 2
+const corners_per_stroke = ribbon_quads * 6
 
+// The ribbons are one long list of triangles, since GPUs are slow at many tiny instances.
 pub fn draw_contrails(edit pass: g.RenderPass, lens: Lens, strokes: gpu.Buffer<Stroke>) {
   pass.draw(
-    :triangle_strip,
-    ribbon_joints * 2,
-    strokes.size,
+    :triangles,
+    strokes.size * corners_per_stroke,
+    1,
     :add,
-    (corner, k) => ribbon_corner(lens, try strokes.items().get(k), corner),
+    (vertex, _) => {
+      stroke = try strokes.items().get(vertex / corners_per_stroke)
+      (quad, corner) = (vertex % corners_per_stroke / 6, vertex % 6)
+      ribbon_corner(lens, stroke, quad * 2 + corner / 3 + corner % 3)
+    },
     (_, vapor, _) => vapor.color.with_alpha(smoothstep(1, 0, abs(vapor.across))),
   )
 }
@@ -38,10 +44,11 @@ pub fn draw_contrails(edit pass: g.RenderPass, lens: Lens, strokes: gpu.Buffer<S
 // `across` runs from -1 to 1 between a ribbon's edges.
 data Vapor { color: Rgb, across: F32 }
 
-// A contrail starts thin and bright, and then spreads, wanders and fades.
+// A contrail starts thin and bright, and then spreads, wanders and fades. Its corners are
+// numbered in pairs along it.
 fn ribbon_corner(lens: Lens, stroke: Stroke, corner: Size) -> (Vec4, Vapor) {
   flown = saturate(lens.time - stroke.tick)
-  along = F32(corner / 2) / (ribbon_joints - 1) * flown
+  along = F32(corner / 2) / ribbon_quads * flown
   across = F32(corner % 2) * 2 - 1
   age = saturate((lens.time - stroke.tick - along) / trails.life)
   center = stroke.place(along)

@@ -59,7 +59,8 @@ pub fn Forecast.exposure(self, passage: Passage, now: Tick) -> Int {
   ticks
 }
 
-// Whether a passage will run into ash, or land in it. Ash that it's just flying out of doesn't count.
+// Whether a passage will run into ash, or land in it. Ash that it's just flying out of doesn't
+// count.
 pub fn Forecast.blocks(self, passage: Passage, now: Tick) -> Bool {
   var was_in_ash = true
   for tick in max(now, passage.start)..passage.arrival() {

@@ -48,7 +48,13 @@ fn first_chance(airspace: Airspace, flight: Flight) -> Int? {
 }
 
 // Other ways for a flight in the air to reach an airport. It may circle first, to let ash go by.
-pub fn escapes(scout: Scout, airspace: Airspace, current: Passage, to: Airport, lane: F32) -> List<Frozen<Route>> {
+pub fn escapes(
+  scout: Scout,
+  airspace: Airspace,
+  current: Passage,
+  to: Airport,
+  lane: F32,
+) -> List<Frozen<Route>> {
   now = airspace.now()
   if not current.is_under_way(now + 1) { return [] }
   pilot = Pilot.in_flight(current.fix_at(now), current.fix_at(now + 1))
@@ -58,7 +64,13 @@ pub fn escapes(scout: Scout, airspace: Airspace, current: Passage, to: Airport, 
   }
 
   for minds_traffic in [false, true] {
-    waypoints = scout.search(airspace, Quest { from: pilot.at, to: to.place(), start: now + 1, minds_traffic })
+    waypoints = scout.search(airspace, Quest {
+      from: pilot.at,
+      to: to.place(),
+      start: now + 1,
+      minds_traffic,
+    })
+
     if pilot.fly(in_lane(waypoints, lane), to) is some(route) { routes.push(route) }
   }
 

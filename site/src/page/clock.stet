@@ -1,0 +1,13 @@
+// Ticks, in a traveler's words.
+import ../rules/route { minutes_per_tick }
+
+const minutes_per_day = 24 * 60
+
+pub fn minute_of_day(tick: Int) -> Int { (tick * minutes_per_tick).floor_mod(minutes_per_day) }
+
+pub fn time_of(tick: Int) -> Text {
+  minute = minute_of_day(tick)
+  "{(minute / 60).zero_pad(2)}:{(minute % 60).zero_pad(2)}"
+}
+
+expect [0, 37, 719, 725].map(time_of) == ["00:00", "01:14", "23:58", "00:10"]

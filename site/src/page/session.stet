@@ -1,0 +1,81 @@
+// The page's state: the world, the camera on it, and what the viewer is doing to them.
+import browser
+import graphics
+import shading { Vec2, vec2 }
+import extra/gestures { Motion }
+import ../picture/camera { Camera }
+import ../picture/scene { Scene }
+import ../traffic/census { Census }
+import ../world { World }
+import ./tool { Tool }
+
+const step_ms = 1000.0 / 60.0
+const longest_gap_ms = 100.0
+const fast_forward = 3
+
+var world = World.new()
+pub var camera = Camera {}
+pub var tool = Tool.smear
+pub var is_paused = false
+pub var is_fast = false
+
+// The views read this and not the world, which changes at every frame.
+pub var census = Census.of(@world.dispatcher)
+
+// Steps the world 60 times a second, and draws it on each frame.
+pub fn play(canvas: HTMLCanvasElement) {
+  fit_camera(canvas)
+  var scene = Scene.new(canvas, @camera, @world)
+  var last_frame = await Window.next_frame(), unspent = step_ms / 4, reported = @world.revision
+  loop {
+    now = await Window.next_frame()
+
+    // Steps are all the same length. A hidden tab gets no frames, so the gap is limited.
+    gap = min(now - last_frame, longest_gap_ms)
+    last_frame = now
+    unspent += gap
+    while unspent >= step_ms {
+      step()
+      unspent -= step_ms
+    }
+
+    if replace(edit reported, @world.revision) != @world.revision { report() }
+    fit_camera(canvas)
+    scene.follow(@world, F32(gap / 1000))
+    scene.draw(canvas, @camera, @world)
+  }
+}
+
+fn step() {
+  if @is_paused { return @world.revise_forecast() }
+  for _ in 0..(if @is_fast { fast_forward } else { 1 }) { @world.step() }
+}
+
+fn report() { @census = Census.of(@world.dispatcher) }
+
+fn fit_camera(canvas: HTMLCanvasElement) {
+  graphics.resize_to_display(canvas)
+  size = vec2(F32(max(canvas.client_width, 1)), F32(max(canvas.client_height, 1)))
+  if size != @camera.window { @camera.window = size }
+}
+
+// ## What the viewer does
+
+pub fn choose(chosen: Tool) { @tool = chosen }
+
+pub fn toggle_pause() { @is_paused = not @is_paused }
+
+pub fn toggle_speed() { @is_fast = not @is_fast }
+
+// One pointer uses the tool. Two fingers, a wheel or a key move the map.
+pub fn follow(motion: Motion) {
+  (pixel, shift) = (vec2(F32(motion.x), F32(motion.y)), vec2(F32(motion.dx), F32(motion.dy)))
+  (from, to) = (@camera.place_at(pixel - shift), @camera.place_at(pixel))
+  match if motion.pointer_count == 1 { @tool } else { Tool.move } {
+    :smear => @world.smear(from, to)
+    :wipe => @world.wipe(from, to)
+    :move => @camera.carry(from, pixel, F32(motion.scale))
+  }
+}
+
+pub fn end_drag() { @world.end_stroke() }
