@@ -1,13 +1,14 @@
 @import "stet/look";
 @palette { color: #e0304f; gray: cool }
 
-/* The first five match the colors on the map. */
+/* The first six match the colors on the map. */
 :root {
   --direct: #8fd3ff;
   --detour: #ffc65c;
   --diverted: #e08bff;
   --held: #ff8a3d;
   --boarding: #a9bccb;
+  --full: #2cf0c4;
   --ink: #e6edf3;
   --faint: #93a4b5;
   --radius: 8px;
@@ -19,6 +20,20 @@ main { color: var(--ink); background: none; font-variant-numeric: tabular-nums; 
 
 canvas { position: fixed; inset: 0; width: 100%; height: 100%; max-width: none; touch-action: none; outline-offset: -2px; cursor: crosshair; }
 canvas.tool-move { cursor: grab; }
+
+.labels { position: fixed; inset: 0; overflow: hidden; pointer-events: none; }
+.pin { position: absolute; }
+.pin > * { position: absolute; white-space: nowrap; }
+.city { translate: -50% 1px; color: #c3d0dc; font-size: 11px; text-shadow: 0 0 3px #000, 0 0 3px #000, 0 0 2px #000; transition: top 0.3s; }
+.city.minor { color: var(--faint); font-size: 10px; }
+.city.closed { color: #ffb3bd; font-style: italic; }
+.far .city.minor { display: none; }
+.sector { translate: -50% -50%; padding: 0 5px; border-radius: 9px; background: #06141acc; color: #6fb9bb; font-size: 11px; line-height: 16px; }
+.far .sector { font-size: 9px; line-height: 13px; }
+.sector.full { background: var(--full); color: #03241d; font-weight: 700; }
+.volcano { translate: -50% -50%; display: grid; place-items: center; width: 24px; height: 24px; min-height: 0; padding: 0; pointer-events: auto; }
+.volcano svg { width: 15px; fill: #1a0a10; stroke: #f0566a; stroke-width: 1.3; stroke-linejoin: round; }
+.volcano:hover svg, .volcano[aria-pressed="true"] svg { stroke: #ffd9a0; }
 
 .panel { padding: 14px 16px; border: 1px solid #ffffff14; border-radius: 12px; background: #070d17d9; pointer-events: auto; }
 .no-gpu { position: fixed; top: 40%; left: 50%; translate: -50%; }

@@ -6,6 +6,7 @@ import widgets/shortcuts
 import widgets/tooltips { Tooltips }
 import ./page/board { Board }
 import ./page/controls { Toolbar }
+import ./page/labels { Labels }
 import ./page/session
 
 var screen: HTMLCanvasElement? = none
@@ -43,6 +44,7 @@ view Page() {
     if @has_gpu == false {
       <p class="no-gpu panel">"This page needs WebGPU."</p>
     } else {
+      <Labels/>
       <div class="side-panels">
         <Board/>
         <Toolbar/>

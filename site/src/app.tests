@@ -9,6 +9,8 @@ import ./rules/grid
 import ./traffic/census { Census }
 import ./traffic/flight { Manner }
 import ./traffic/trails { Stroke }
+import ./weather/volcano { Volcano }
+import ./weather/wind
 import ./world { World }
 
 with test_tabs
@@ -20,7 +22,10 @@ fn open_world() -> BrowserTab {
   tab.add_gpu()
   tab.resize(960, 600)
   tab.visit("/")
-  wait(50ms)
+  wait(40ms)
+
+  // The GPU is drawn in software, so each frame is slow.
+  tab.set_frame_rate(10)
   tab
 }
 
@@ -34,7 +39,7 @@ test "a browser with no GPU is told so" {
 }
 
 test "the map has land and sea where Europe does" {
-  set_time_limit(5m)
+  set_time_limit(10m)
   tab = open_world()
   (sahara, russia) = (grid.project(0, 34.8), grid.project(44, 60))
   (atlantic, black_sea) = (grid.project(-20, 45), grid.project(36, 43.3))
@@ -45,7 +50,7 @@ test "the map has land and sea where Europe does" {
 fn is_crimson(color: TestColor) -> Bool { color.r > 60 and color.r > color.g * 3 / 2 }
 
 test "the cloud is crimson where its puffs are, and nowhere else" {
-  set_time_limit(5m)
+  set_time_limit(10m)
   tab = open_world()
   grown = World.new().plume.puffs.filter(puff => 60 < puff.age < 220)
   expect grown.size > 20 and grown.all(puff => is_crimson(color_at(tab, puff.at)))
@@ -76,7 +81,7 @@ fn lone_strokes(twin: World, age: Int, manner: Manner) -> List<Stroke> {
 }
 
 test "aircraft are where the world has them, with a blue trail if direct and a gold one if not" {
-  set_time_limit(5m)
+  set_time_limit(10m)
   (tab, twin) = (open_world(), World.new())
   for stroke in lone_strokes(twin, 0, :direct) {
     expect brightest_near(tab, stroke.place(0.15)).r > 150
@@ -94,17 +99,17 @@ test "aircraft are where the world has them, with a blue trail if direct and a g
 }
 
 test "the airport that holds most flights is a swollen disc, with an orange dot for each" {
-  set_time_limit(5m)
+  set_time_limit(10m)
   (tab, twin) = (open_world(), World.new())
   apron = Census.of(twin.dispatcher).aprons.max_by(each => each.held) else panic("no airports")
   unit = Camera { window }.unit()
   expect apron.held > 5
-  for dot in aprons.dots_of([apron]) {
+  for dot in aprons.dots_of(apron) {
     color = brightest_near(tab, dot.place(unit))
     expect if dot.is_held { color.r > 200 and color.b < 110 } else { color.b > 150 }
   }
 
-  radius = aprons.radius_for(F32(apron.held + apron.boarding)) * unit
+  radius = aprons.radius_for(aprons.crowd_of(apron)) * unit
   expect brightest_near(tab, apron.airport.place() + vec2(radius, 0)).r > 170
 }
 
@@ -113,7 +118,7 @@ fn is_green(color: TestColor, at_least: Int) -> Bool {
 }
 
 test "borders are drawn between the sectors, and glow around a full one" {
-  set_time_limit(5m)
+  set_time_limit(10m)
   (tab, twin) = (open_world(), World.new())
   heats = Sector.all.map(sector => sectors.heat_of(twin.airspace(), sector))
   borders = sectors.borders_of(Chart.usual())
@@ -132,7 +137,7 @@ test "borders are drawn between the sectors, and glow around a full one" {
 }
 
 test "the sky is hatched in red where ash is about to come" {
-  set_time_limit(5m)
+  set_time_limit(10m)
   (tab, twin) = (open_world(), World.new())
   (ash, now) = (twin.airspace().forecast, twin.now())
   ahead = List.filled_by(grid.cell_count, cell => grid.center(cell)).filter(place => {
@@ -159,17 +164,15 @@ fn drag(tab: BrowserTab, from: Vec2, to: Vec2) {
   tab.pointer_down()
   point_at(tab, to)
   tab.pointer_up()
-  wait(50ms)
+  wait(100ms)
 }
 
 // Lets time pass without drawing, which is much quicker.
 fn skip(tab: BrowserTab, time: Duration) {
   tab.set_gpu_drawing(false)
-  tab.set_frame_rate(10)
   wait(time)
-  tab.set_frame_rate(60)
   tab.set_gpu_drawing(true)
-  wait(120ms)
+  wait(100ms)
 }
 
 fn count_of(tab: BrowserTab, kind: Str) -> Int {
@@ -177,7 +180,7 @@ fn count_of(tab: BrowserTab, kind: Str) -> Int {
 }
 
 test "the board accounts for the whole fleet" {
-  set_time_limit(5m)
+  set_time_limit(10m)
   (tab, twin) = (open_world(), World.new())
   var counts = [0; 4]
   for id, craft in twin.dispatcher.fleet() {
@@ -202,7 +205,7 @@ test "the board accounts for the whole fleet" {
 }
 
 test "the clock runs, stops while paused, and hurries on fast forward" {
-  set_time_limit(5m)
+  set_time_limit(10m)
   tab = open_world()
   tab.set_gpu_drawing(false)
   expect tab.texts(css("time")) == ["14:48"]
@@ -218,7 +221,7 @@ test "the clock runs, stops while paused, and hurries on fast forward" {
 }
 
 test "a drag smears ash, which diverts flights, and wiping clears it" {
-  set_time_limit(5m)
+  set_time_limit(10m)
   tab = open_world()
   (west, east) = (Airport.lisbon.place(), Airport.barcelona.place())
   expect not is_crimson(color_at(tab, west.mix(east, 0.75)))
@@ -234,7 +237,7 @@ test "a drag smears ash, which diverts flights, and wiping clears it" {
 }
 
 test "the map can be moved, and is drawn again after the GPU has been lost" {
-  set_time_limit(5m)
+  set_time_limit(10m)
   tab = open_world()
   (land, sea) = (grid.project(44, 60), grid.project(-20, 45))
   tab.press("3")
@@ -245,4 +248,34 @@ test "the map can be moved, and is drawn again after the GPU has been lost" {
   tab.lose_gpu(missing_for: 1s)
   wait(5s)
   expect color_at(tab, land).r < 13 and color_at(tab, land).b > 15
+}
+
+test "each sector's label counts the aircraft in it, and a city under ash is marked" {
+  set_time_limit(10m)
+  (tab, twin) = (open_world(), World.new())
+  usual = Chart.usual()
+  expect tab.texts(css(".sector")) == Sector.all.map(sector => {
+    inside = twin.dispatcher.fleet().count(
+      craft => craft is :flying(passage) and usual.owner(passage.fix_at(twin.now()).cell) == sector
+    )
+    "{inside}/{sector.usual_limit}"
+  })
+
+  expect tab.texts(css(".city.closed")) == ["Oslo"]
+  (label, pixel) = (
+    tab.bounding_box(css(".city", text: "Rome")),
+    Camera { window }.pixel_of(Airport.rome.place()).to_f64(),
+  )
+  expect label.x < pixel.x < label.x + label.width and 0 < label.y - pixel.y < 25
+}
+
+test "a volcano that's woken sends up a plume" {
+  set_time_limit(10m)
+  tab = open_world()
+  downwind = Volcano.vesuvius.place() + wind.at(Volcano.vesuvius.place(), World.new().now()) * 8
+  expect not is_crimson(color_at(tab, downwind))
+  tab.click("Vesuvius")
+  expect tab.attribute("Vesuvius", "aria-pressed") == "true"
+  skip(tab, 8s)
+  expect is_crimson(color_at(tab, downwind))
 }

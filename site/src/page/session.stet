@@ -6,6 +6,7 @@ import extra/gestures { Motion }
 import ../picture/camera { Camera }
 import ../picture/scene { Scene }
 import ../traffic/census { Census }
+import ../weather/volcano { Volcano }
 import ../world { World }
 import ./tool { Tool }
 
@@ -19,8 +20,9 @@ pub var tool = Tool.smear
 pub var is_paused = false
 pub var is_fast = false
 
-// The views read this and not the world, which changes at every frame.
+// The views read these and not the world, which changes at every frame.
 pub var census = Census.of(@world.dispatcher)
+pub var erupting = erupting_in(@world)
 
 // Steps the world 60 times a second, and draws it on each frame.
 pub fn play(canvas: HTMLCanvasElement) {
@@ -51,7 +53,14 @@ fn step() {
   for _ in 0..(if @is_fast { fast_forward } else { 1 }) { @world.step() }
 }
 
-fn report() { @census = Census.of(@world.dispatcher) }
+fn report() {
+  @census = Census.of(@world.dispatcher)
+  @erupting = erupting_in(@world)
+}
+
+fn erupting_in(seen: World) -> List<Volcano> {
+  seen.plume.eruptions.map(eruption => eruption.volcano)
+}
 
 fn fit_camera(canvas: HTMLCanvasElement) {
   graphics.resize_to_display(canvas)
@@ -66,6 +75,11 @@ pub fn choose(chosen: Tool) { @tool = chosen }
 pub fn toggle_pause() { @is_paused = not @is_paused }
 
 pub fn toggle_speed() { @is_fast = not @is_fast }
+
+pub fn toggle_volcano(volcano: Volcano) {
+  @world.toggle(volcano)
+  report()
+}
 
 // One pointer uses the tool. Two fingers, a wheel or a key move the map.
 pub fn follow(motion: Motion) {

@@ -11,14 +11,19 @@ const closed_color: Rgb = srgb(0xff9aa6)
 const tarmac: Rgb = srgb(0x0a0f18)
 
 // In the lens's units.
-const dot_spacing: F32 = 2.9
+const dot_spacing: F32 = 4.1
 
-// `crowd` follows the number of aircraft smoothly, and `strain` goes from 0 to 1 as more are held.
+// A flight that's boarding takes this share of the room that a held one does.
+const boarding_room: F32 = 0.3
+
+pub fn crowd_of(apron: Apron) -> F32 { F32(apron.held) + F32(apron.boarding) * boarding_room }
+
+// `crowd` follows `crowd_of` smoothly, and `strain` goes from 0 to 1 as more are held.
 pub data Disc { at: Vec2, crowd: F32 = 0, strain: F32 = 0, is_closed: Bool = false }
 
 // `ease` is how much of the way to go, from 0 to 1.
 pub fn Disc.follow(edit self, apron: Apron, ease: F32) {
-  @crowd = mix(@crowd, F32(apron.held + apron.boarding), ease)
+  @crowd = mix(@crowd, crowd_of(apron), ease)
   @strain = mix(@strain, smoothstep(0, 12, F32(apron.held)), ease)
   @is_closed = apron.is_closed
 }
@@ -46,31 +51,32 @@ fn Disc.color_at(self, lens: Lens, at: Vec2) -> Rgba {
     .mix(rim.opaque(), lens.coverage(abs(outside) - lens.unit * 0.5))
 }
 
-// One aircraft at a gate. `seat` counts outward from the middle of the disc.
-pub data Dot { airport: Vec2, seat: F32, is_held: Bool }
-
-pub fn dots_of(aprons: [Apron]) -> List<Dot> {
-  aprons.flat_map(apron => List.filled_by(apron.held + apron.boarding, seat => Dot {
-    airport: apron.airport.place(),
-    seat: F32(seat),
-    is_held: seat < apron.held,
-  }))
-}
+// One aircraft at a gate. `offset` is from the middle of its airport, in the lens's units.
+pub data Dot { airport: Vec2, offset: Vec2, is_held: Bool }
 
 // Turning by this much from each dot to the next packs them evenly, like a sunflower's seeds.
 const golden_angle: F32 = 2.39996
 
-pub fn Dot.place(self, unit: F32) -> Vec2 {
-  @airport + direction(@seat * golden_angle) * (sqrt(@seat + 0.3) * dot_spacing * unit)
+// The held flights are in the middle, and those that are boarding are around them.
+pub fn dots_of(apron: Apron) -> List<Dot> {
+  List.filled_by(apron.held + apron.boarding, k => {
+    held_inside = min(k, apron.held)
+    crowd_inside = F32(held_inside) + F32(k - held_inside) * boarding_room
+    offset = direction(F32(k) * golden_angle) * (sqrt(crowd_inside + 0.2) * dot_spacing)
+    Dot { airport: apron.airport.place(), offset, is_held: k < apron.held }
+  })
 }
+
+pub fn Dot.place(self, unit: F32) -> Vec2 { @airport + @offset * unit }
 
 pub fn draw_dots(edit pass: g.RenderPass, lens: Lens, dots: gpu.Buffer<Dot>) {
   pass.draw_quads(
     dots,
     :alpha,
-    dot => Quad.square(dot.place(lens.unit), lens.unit * 3),
+    dot => Quad.square(dot.place(lens.unit), lens.unit * 4),
     (pixel, dot) => {
-      outside = (pixel.position_2d() - dot.place(lens.unit)).length() - lens.unit * 1.7
+      radius = lens.unit * (if dot.is_held { 2.3 } else { 1.2 })
+      outside = (pixel.position_2d() - dot.place(lens.unit)).length() - radius
       (if dot.is_held { held_color } else { boarding_color }).with_alpha(lens.coverage(outside))
     },
   )

@@ -35,7 +35,7 @@ fn Snapshot.of(world: World) -> Snapshot {
     revision: world.revision,
     contrails: gpu.Buffer.of(world.trails.past + world.trails.present),
     aircraft: gpu.Buffer.of(world.trails.present),
-    dots: gpu.Buffer.of(aprons.dots_of(census.aprons)),
+    dots: gpu.Buffer.of(census.aprons.flat_map(aprons.dots_of)),
     aprons: census.aprons,
     overlay: Overlay.of(world.airspace()),
   }
