@@ -1,6 +1,7 @@
 // Everything that moves, and the clock that moves it.
 import shading { Vec2 }
 import ./rules/airspace { Airspace }
+import ./rules/chart { Limit, Sector }
 import ./rules/forecast { period_ticks }
 import ./rules/route { Tick }
 import ./traffic/dispatcher { Dispatcher }
@@ -14,10 +15,8 @@ pub const fleet_size = 440
 pub const steps_per_tick = 16
 const plans_per_step = 3
 
-// When the page opens, the volcano has been erupting for some periods, and then the fleet has been
-// flying for some ticks.
+// The volcano has been erupting for this many periods before the first flight.
 const eruption_periods = 62
-const flying_ticks = 72
 
 // `revision` goes up at each tick, and whenever the forecast or the chart changes.
 pub type World {
@@ -27,12 +26,14 @@ pub type World {
   pub readonly revision: Int = 0,
   step_in_tick: Int = 0,
   is_forecast_stale: Bool = false,
+  is_chart_stale: Bool = false,
 }
 
-pub fn World.new() -> World {
+// The fleet has already been flying for a while, so that the first picture is a busy one.
+pub fn World.new(fleet: Size = fleet_size, flying_ticks: Int = 72) -> World {
   var plume = Plume.new(:eyjafjallajokull)
   for _ in 0..eruption_periods { plume.advance() }
-  var world = World { dispatcher: Dispatcher.new(fleet_size, plume.forecast(), seed: 2010), plume }
+  var world = World { dispatcher: Dispatcher.new(fleet, plume.forecast(), seed: 2010), plume }
   for _ in 0..flying_ticks * steps_per_tick { world.step() }
   world
 }
@@ -54,8 +55,8 @@ pub fn World.step(edit self) {
 
   @step_in_tick = (@step_in_tick + 1) % steps_per_tick
 
-  // A forecast is too slow to make at every step of a drag, but it's always fresh for takeoffs.
-  if @step_in_tick % (steps_per_tick / 2) == 0 { @revise_forecast() }
+  // This is too slow for every step of a drag, but it's always done just before takeoffs.
+  if @step_in_tick % 4 == 0 { @take_edits() }
   if @step_in_tick == 0 { @advance() }
 }
 
@@ -71,7 +72,19 @@ fn World.advance(edit self) {
   @revision += 1
 }
 
-pub fn World.revise_forecast(edit self) {
+// Puts the viewer's changes to the ash and the chart into force.
+pub fn World.take_edits(edit self) {
+  @revise_forecast()
+  @revise_chart()
+}
+
+fn World.revise_chart(edit self) {
+  if not replace(edit @is_chart_stale, false) { return }
+  @dispatcher.press_handover()
+  @revision += 1
+}
+
+fn World.revise_forecast(edit self) {
   if not replace(edit @is_forecast_stale, false) { return }
   @dispatcher.issue(@plume.forecast())
   @revision += 1
@@ -94,4 +107,19 @@ pub fn World.wipe(edit self, from: Vec2, to: Vec2) {
 pub fn World.toggle(edit self, volcano: Volcano) {
   @plume.toggle(volcano)
   @is_forecast_stale = true
+}
+
+pub fn World.extend(edit self, sector: Sector, from: Vec2, to: Vec2) {
+  @dispatcher.handover.extend(sector, from, to)
+  @is_chart_stale = true
+}
+
+pub fn World.set_limit(edit self, sector: Sector, limit: Limit) {
+  @dispatcher.handover.set_limit(sector, limit)
+  @is_chart_stale = true
+}
+
+pub fn World.restore_chart(edit self) {
+  @dispatcher.handover.restore()
+  @is_chart_stale = true
 }

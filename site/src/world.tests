@@ -1,4 +1,5 @@
 import ./rules/grid
+import ./traffic/census { Census }
 
 fn run(edit world: World, ticks: Int) {
   for _ in 0..ticks * steps_per_tick { world.step() }
@@ -39,4 +40,66 @@ test "flights that are caught under a smear get out, and the rest keep out" {
   }
 
   expect ticks_in_ash == 0
+}
+
+type Spot { x: u8, y: u8 }
+
+fn Spot.place(self) -> Vec2 { Vec2 { x: 1200 + F32(@x) * 13, y: F32(@y) * 15 } }
+
+type Act =
+  | smear(Spot, Spot)
+  | wipe(Spot, Spot)
+  | toggle(Volcano)
+  | extend(Sector, Spot, Spot)
+  | set_limit(Sector, Limit)
+  | restore
+
+fn perform(edit world: World, act: Act) {
+  match act {
+    :smear(from, to) => world.smear(from.place(), to.place())
+    :wipe(from, to) => world.wipe(from.place(), to.place())
+    :toggle(volcano) => world.toggle(volcano)
+    :extend(sector, from, to) => world.extend(sector, from.place(), to.place())
+    :set_limit(sector, limit) => world.set_limit(sector, limit)
+    :restore => world.restore_chart()
+  }
+
+  world.end_stroke()
+}
+
+// This counts by where the aircraft are drawn, and doesn't use the ledger.
+fn is_any_sector_overfilled(world: World) -> Bool {
+  chart = world.airspace().schedule.chart
+  inside = world.trails.present.map(stroke => chart.owner(grid.cell_at(stroke.fix)))
+  Sector.all.any(sector => inside.count(each => each == sector) > chart.limit(sector))
+}
+
+test "whatever the viewer does, no sector is overfilled and every aircraft is counted" (
+  acts: [Act; 4],
+) {
+  set_time_limit(5m)
+  var world = World.new(fleet: 120, flying_ticks: 12)
+  for act in acts {
+    perform(edit world, act)
+    for _ in 0..3 {
+      run(edit world, 1)
+      census = Census.of(world.dispatcher)
+      expect not is_any_sector_overfilled(world)
+      expect world.trails.present.size + census.held() + census.boarding() == 120
+    }
+  }
+}
+
+test "a border that's drawn around too many aircraft comes into force once they've gone" {
+  set_time_limit(2m)
+  var world = World.new()
+  world.extend(:biscay, grid.project(-3, 46), grid.project(14, 47))
+  run(edit world, 1)
+  expect world.dispatcher.handover.draining == [:biscay]
+  for _ in 0..80 {
+    run(edit world, 1)
+    expect not is_any_sector_overfilled(world)
+  }
+
+  expect world.airspace().schedule.chart.owner(grid.cell_at(grid.project(14, 47))) == :biscay
 }

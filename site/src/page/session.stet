@@ -49,7 +49,7 @@ pub fn play(canvas: HTMLCanvasElement) {
 }
 
 fn step() {
-  if @is_paused { return @world.revise_forecast() }
+  if @is_paused { return @world.take_edits() }
   for _ in 0..(if @is_fast { fast_forward } else { 1 }) { @world.step() }
 }
 

@@ -7,6 +7,7 @@ import ../rules/chart { Chart }
 import ../rules/forecast { Forecast }
 import ../rules/route { Passage, Tick }
 import ./flight { Flight }
+import ./handover { Handover }
 import ./planner
 import ./scout { Scout }
 import ./timetable
@@ -24,6 +25,7 @@ const patience_ticks = 120
 pub type Dispatcher {
   pub readonly airspace: Airspace,
   pub readonly flights: List<Flight>,
+  pub handover: Handover = Handover.new(),
   scout: Scout,
   rng: Rng,
 }
@@ -56,7 +58,11 @@ pub fn Dispatcher.advance(edit self) {
       @flights[id] = next_flight(edit @rng, airport, @now() + turnaround)
     }
   }
+
+  @press_handover()
 }
+
+pub fn Dispatcher.press_handover(edit self) { @handover.press(edit @airspace) }
 
 // Replaces the forecast, and notes which flights now need another plan.
 pub fn Dispatcher.issue(edit self, take forecast: Forecast) {
@@ -101,6 +107,8 @@ fn Dispatcher.plan_departure(edit self, id: Size) {
 
   // A route that's already booked is offered again, so that asking never makes things worse.
   var routes = planner.departures(@scout, @airspace, id, @flights[id])
+  direct = copy routes.first()
+  routes.retain(route => @handover.admits(route.value))
   if @fleet()[id] is :booked(_, passage) and not routes.has(passage.route) {
     routes.push(passage.route)
   }
@@ -111,7 +119,7 @@ fn Dispatcher.plan_departure(edit self, id: Size) {
   edit flight = @flights[id]
   flight.next_look = @airspace.now() + retry_ticks
   if @airspace.schedule.fleet[id] is :booked(_, passage) {
-    flight.manner = if passage.route == routes[0] { :direct } else { :detour }
+    flight.manner = if passage.route == direct { :direct } else { :detour }
   }
 }
 

@@ -1,0 +1,43 @@
+import ../rules/airports { Airport }
+import ../rules/fixtures { straight }
+import ../rules/forecast { Forecast }
+
+// One flight has just left London for Rome, and a second is booked to follow.
+fn two_for_rome() -> Airspace {
+  var airspace = Airspace.new(Chart.usual(), Forecast.clear(0), [:london, :london], 0)
+  airspace.book(0, :london, [straight(:london, :rome)])
+  airspace.advance()
+  airspace.book(1, :london, [straight(:london, :rome)])
+  airspace
+}
+
+test "a border that overfills nothing moves at once, and can be restored" {
+  var airspace = two_for_rome(), handover = Handover.new()
+  paris = grid.cell_at(Airport.paris.place())
+  handover.extend(:england, Airport.london.place(), Airport.paris.place())
+  handover.press(edit airspace)
+  expect airspace.schedule.chart.owner(paris) == :england and handover.draining.is_empty()
+  expect airspace.schedule.fleet[1] is :booked(_, _)
+
+  handover.restore()
+  handover.press(edit airspace)
+  expect airspace.schedule.chart == Chart.usual()
+}
+
+test "a sector drains before its limit falls, and doesn't hold up another's change" {
+  var airspace = two_for_rome(), handover = Handover.new()
+  handover.set_limit(:alps, 0)
+  handover.set_limit(:spain, 3)
+  handover.press(edit airspace)
+  expect handover.draining == [:alps] and airspace.schedule.chart.limit(:spain) == 3
+  expect airspace.schedule.fleet[1] == :parked(:london)
+  expect not handover.admits(straight(:london, :rome).value)
+    and handover.admits(straight(:london, :oslo).value)
+
+  for _ in 0..50 {
+    airspace.advance()
+    handover.press(edit airspace)
+  }
+
+  expect airspace.schedule.chart == handover.wanted and handover.draining.is_empty()
+}
