@@ -31,11 +31,12 @@ canvas.tool-move { cursor: grab; }
 .sector { translate: -50% -50%; padding: 0 5px; border-radius: 9px; background: #06141acc; color: #6fb9bb; font-size: 11px; line-height: 16px; }
 .far .sector { font-size: 9px; line-height: 13px; }
 .sector.full { background: var(--full); color: #03241d; font-weight: 700; }
+.sector.draining { background: #e8fffa; color: #03241d; }
 .volcano { translate: -50% -50%; display: grid; place-items: center; width: 24px; height: 24px; min-height: 0; padding: 0; pointer-events: auto; }
 .volcano svg { width: 15px; fill: #1a0a10; stroke: #f0566a; stroke-width: 1.3; stroke-linejoin: round; }
 .volcano:hover svg, .volcano[aria-pressed="true"] svg { stroke: #ffd9a0; }
 
-.panel { padding: 14px 16px; border: 1px solid #ffffff14; border-radius: 12px; background: #070d17d9; pointer-events: auto; }
+.panel { padding: 14px 16px; border: 1px solid #ffffff14; border-radius: 12px; background: #070d17f0; pointer-events: auto; }
 .no-gpu { position: fixed; top: 40%; left: 50%; translate: -50%; }
 .side-panels { position: fixed; inset: 16px auto 16px 16px; width: 272px; display: flex; flex-direction: column; gap: 10px; pointer-events: none; }
 
@@ -55,6 +56,20 @@ h1 { margin: 0; font: italic 400 23px/1.15 Georgia, "Times New Roman", serif; le
 .diverted { --mark: var(--diverted); }
 .held { --mark: var(--held); }
 .boarding { --mark: var(--boarding); }
+
+.chosen { display: grid; align-content: start; gap: 9px; min-height: 0; padding-top: 9px; overflow-y: auto; font-size: 13px; }
+.chosen header { display: flex; align-items: center; justify-content: space-between; margin-right: -8px; }
+.chosen h2 { margin: 0; font-size: 15px; font-weight: 600; }
+.chosen p { margin: 0; color: var(--faint); line-height: 1.45; }
+.chosen .link { justify-self: start; color: var(--faint); font-size: 12px; }
+
+.bookings { margin: 0; }
+.bookings svg { display: block; width: 100%; height: 56px; border-top: 1px dashed var(--full); fill: #2f7079; }
+.bookings .full { fill: var(--full); }
+.bookings figcaption { display: flex; justify-content: space-between; margin-top: 3px; color: var(--faint); font-size: 11px; }
+.limit { display: flex; align-items: center; gap: 10px; font-size: inherit; }
+.limit input { flex: 1; min-width: 0; --primary: #5fb0b4; }
+.limit output { width: 2ch; text-align: right; }
 
 .toolbar { margin-top: auto; padding: 8px; }
 .tools { display: flex; gap: 4px; }

@@ -1,12 +1,14 @@
 // The page: it finds a GPU, lays out the map and its panels, and passes on the pointer and keys.
 import browser
 import gpu
+import shading { vec2 }
 import extra/gestures
 import widgets/shortcuts
 import widgets/tooltips { Tooltips }
 import ./page/board { Board }
 import ./page/controls { Toolbar }
 import ./page/labels { Labels }
+import ./page/sector_card { SectorCard }
 import ./page/session
 
 var screen: HTMLCanvasElement? = none
@@ -47,6 +49,7 @@ view Page() {
       <Labels/>
       <div class="side-panels">
         <Board/>
+        if session.outlook is some(outlook) { <SectorCard outlook={outlook}/> }
         <Toolbar/>
       </div>
     }
@@ -64,7 +67,7 @@ view Map() {
     on.pointerdown={if event.button == 0 { @pointers.press(event) }}
     on.pointermove={if @pointers.move(event) is some(motion) { session.follow(motion) }}
     on.pointerup={
-      @pointers.lift(event)
+      if @pointers.lift(event) { session.tap(vec2(F32(event.x), F32(event.y))) }
       session.end_drag()
     }
     on.pointercancel={

@@ -1,5 +1,5 @@
 import shading { Vec2, vec2 }
-import test_tabs { BrowserTab, TestColor, css, open_blank_tab, open_tab, wait }
+import test_tabs { BrowserTab, TestColor, becomes_true, css, open_blank_tab, open_tab, wait }
 import ./picture/aprons
 import ./picture/camera { Camera }
 import ./picture/sectors
@@ -121,7 +121,7 @@ test "borders are drawn between the sectors, and glow around a full one" {
   set_time_limit(10m)
   (tab, twin) = (open_world(), World.new())
   heats = Sector.all.map(sector => sectors.heat_of(twin.airspace(), sector))
-  borders = sectors.borders_of(Chart.usual())
+  borders = sectors.borders_of(Chart.usual(), (_, _) => true)
   quiet = borders.filter(
     border => border.left == Int(Sector.atlantic) and border.right == Int(Sector.portugal)
   )
@@ -240,7 +240,7 @@ test "the map can be moved, and is drawn again after the GPU has been lost" {
   set_time_limit(10m)
   tab = open_world()
   (land, sea) = (grid.project(44, 60), grid.project(-20, 45))
-  tab.press("3")
+  tab.press("4")
   drag(tab, sea, land)
   expect color_at(tab, land).r < 13
 
@@ -278,4 +278,53 @@ test "a volcano that's woken sends up a plume" {
   expect tab.attribute("Vesuvius", "aria-pressed") == "true"
   skip(tab, 8s)
   expect is_crimson(color_at(tab, downwind))
+}
+
+fn tap(tab: BrowserTab, place: Vec2) {
+  point_at(tab, place)
+  tab.pointer_down()
+  tab.pointer_up()
+  wait(100ms)
+}
+
+// Whether a white line crosses the stretch between two places.
+fn is_crossed_in_white(tab: BrowserTab, from: Vec2, to: Vec2) -> Bool {
+  count = ((to - from).length() / Camera { window }.scale()).to_int_clamped(1, 99)
+  List
+    .filled_by(count, k => color_at(tab, from.mix(to, F32(k) / F32(count))))
+    .any(color => color.r > 150 and color.b > 150)
+}
+
+test "a drag pushes a sector's border, and the card can restore it" {
+  set_time_limit(10m)
+  tab = open_world()
+  (inside, outside) = (grid.project(-10, 46), grid.project(-21, 47))
+  new_edge = (outside - vec2(0, 170), outside - vec2(0, 60))
+  expect not is_crossed_in_white(tab, new_edge.0, new_edge.1)
+  tab.click("Borders")
+  drag(tab, inside, outside)
+  expect tab.is_visible("Biscay sector")
+  expect is_crossed_in_white(tab, new_edge.0, new_edge.1)
+
+  tab.click("Restore every border and limit")
+  wait(100ms)
+  expect not is_crossed_in_white(tab, new_edge.0, new_edge.1)
+}
+
+test "a sector's card shows its bookings, and a lower limit waits for it to drain" {
+  set_time_limit(10m)
+  (tab, twin) = (open_world(), World.new())
+  tab.set_gpu_drawing(false)
+  tap(tab, grid.project(-10, 46))
+  count = twin.airspace().schedule.ledger.count(:biscay, twin.now())
+  expect count > 4 and tab.texts(css(".summary")) == ["{count} in the air, of 16 allowed."]
+  expect tab.attribute(css(".bookings rect:first-of-type"), "height") == "{count}"
+
+  tab.type("Limit", "2")
+  wait(300ms)
+  expect tab.count(css(".sector.draining")) == 1 and tab.has_text(css(".chosen"), "would overfill")
+  expect becomes_true(20s, () => tab.count(css(".sector.draining")) == 0)
+  expect tab.has_text(css(".summary"), "of 2 allowed")
+  tab.click("Close")
+  expect tab.count(css(".chosen")) == 0
 }

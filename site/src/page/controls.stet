@@ -20,7 +20,7 @@ fn key_of(tool: Tool) -> Text { "{Int(tool) + 1}" }
 
 pub fn run(action: Action) {
   match action {
-    :use(tool) => session.choose(tool)
+    :use(tool) => session.pick_up(tool)
     :pause => session.toggle_pause()
     :hurry => session.toggle_speed()
   }
@@ -50,6 +50,7 @@ view ToolIcon(tool: Tool) {
   match tool {
     :smear => <Icon name={icons.cloudy}/>
     :wipe => <Icon name={icons.eraser}/>
+    :border => <Icon name={icons.pen_tool}/>
     :move => <Icon name={icons.hand}/>
   }
 }

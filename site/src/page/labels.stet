@@ -26,8 +26,9 @@ view Pin(place: Vec2, children: view()) {
 
 view SectorLabel(load: Load, place: Vec2) {
   <Pin place={place}>
-    <span class="sector" class.full={load.count == load.limit} data-sector={load.sector.name}>
+    <span class="sector" class.full={load.count == load.limit} class.draining={load.is_draining}>
       "{load.count}/{load.limit}"
+      if load.is_draining { " draining" }
     </span>
   </Pin>
 }

@@ -5,9 +5,12 @@ import shading { Vec2, vec2 }
 import extra/gestures { Motion }
 import ../picture/camera { Camera }
 import ../picture/scene { Scene }
+import ../rules/chart { Limit, Sector }
+import ../rules/grid
 import ../traffic/census { Census }
 import ../weather/volcano { Volcano }
 import ../world { World }
+import ./sector_card { Outlook }
 import ./tool { Tool }
 
 const step_ms = 1000.0 / 60.0
@@ -19,10 +22,13 @@ pub var camera = Camera {}
 pub var tool = Tool.smear
 pub var is_paused = false
 pub var is_fast = false
+var chosen: Sector? = none
+var is_dragging = false
 
 // The views read these and not the world, which changes at every frame.
 pub var census = Census.of(@world.dispatcher)
 pub var erupting = erupting_in(@world)
+pub var outlook: Outlook? = none
 
 // Steps the world 60 times a second, and draws it on each frame.
 pub fn play(canvas: HTMLCanvasElement) {
@@ -44,7 +50,7 @@ pub fn play(canvas: HTMLCanvasElement) {
     if replace(edit reported, @world.revision) != @world.revision { report() }
     fit_camera(canvas)
     scene.follow(@world, F32(gap / 1000))
-    scene.draw(canvas, @camera, @world)
+    scene.draw(canvas, @camera, @world, @chosen)
   }
 }
 
@@ -56,6 +62,7 @@ fn step() {
 fn report() {
   @census = Census.of(@world.dispatcher)
   @erupting = erupting_in(@world)
+  @outlook = @chosen.map(sector => Outlook.of(@world, sector))
 }
 
 fn erupting_in(seen: World) -> List<Volcano> {
@@ -70,7 +77,7 @@ fn fit_camera(canvas: HTMLCanvasElement) {
 
 // ## What the viewer does
 
-pub fn choose(chosen: Tool) { @tool = chosen }
+pub fn pick_up(picked: Tool) { @tool = picked }
 
 pub fn toggle_pause() { @is_paused = not @is_paused }
 
@@ -88,8 +95,45 @@ pub fn follow(motion: Motion) {
   match if motion.pointer_count == 1 { @tool } else { Tool.move } {
     :smear => @world.smear(from, to)
     :wipe => @world.wipe(from, to)
+    :border => push_border(from, to)
     :move => @camera.carry(from, pixel, F32(motion.scale))
   }
 }
 
-pub fn end_drag() { @world.end_stroke() }
+// The sector in which a drag begins is the one that grows.
+fn push_border(from: Vec2, to: Vec2) {
+  if not replace(edit @is_dragging, true) { choose_sector_at(from) }
+  if @chosen is some(sector) { @world.extend(sector, from, to) }
+}
+
+pub fn end_drag() {
+  @is_dragging = false
+  @world.end_stroke()
+}
+
+pub fn tap(pixel: Vec2) { choose_sector_at(@camera.place_at(pixel)) }
+
+fn choose_sector_at(place: Vec2) {
+  @chosen = if grid.is_inside(place) {
+    @world.dispatcher.handover.wanted.owner(grid.cell_at(place))
+  } else {
+    none
+  }
+
+  report()
+}
+
+pub fn choose_nothing() {
+  @chosen = none
+  report()
+}
+
+pub fn set_limit(sector: Sector, limit: Limit) {
+  @world.set_limit(sector, limit)
+  report()
+}
+
+pub fn restore_chart() {
+  @world.restore_chart()
+  report()
+}

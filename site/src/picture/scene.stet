@@ -37,7 +37,7 @@ fn Snapshot.of(world: World) -> Snapshot {
     aircraft: gpu.Buffer.of(world.trails.present),
     dots: gpu.Buffer.of(census.aprons.flat_map(aprons.dots_of)),
     aprons: census.aprons,
-    overlay: Overlay.of(world.airspace()),
+    overlay: Overlay.of(world.airspace(), world.dispatcher.handover.wanted),
   }
 }
 
@@ -63,7 +63,13 @@ pub fn Scene.follow(edit self, world: World, seconds: F32) {
   }
 }
 
-pub fn Scene.draw(edit self, canvas: HTMLCanvasElement, camera: Camera, world: World) {
+pub fn Scene.draw(
+  edit self,
+  canvas: HTMLCanvasElement,
+  camera: Camera,
+  world: World,
+  chosen: Sector?,
+) {
   lens = Lens {
     bounds: camera.bounds(),
     pixel: camera.pixel_size(canvas),
@@ -86,7 +92,7 @@ pub fn Scene.draw(edit self, canvas: HTMLCanvasElement, camera: Camera, world: W
       @terrain.color_at(at, lens.pixel) + sectors.glow_at(wash, lens, at)
     })
 
-    @snapshot.overlay.draw_borders(edit pass, lens, heats)
+    @snapshot.overlay.draw_borders(edit pass, lens, heats, chosen)
     flights.draw_contrails(edit pass, lens, @snapshot.contrails)
     pass.fill_with_alpha(:premultiplied, pixel => cloud.color_at(pile, pixel.uv, sunward))
     flights.draw_aircraft(edit pass, lens, @snapshot.aircraft)

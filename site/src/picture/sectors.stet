@@ -15,6 +15,7 @@ import ./shapes { Line }
 
 const border_color: Rgb = srgb(0x5fb0b4)
 const full_color: Rgb = srgb(0x2cf0c4)
+const chosen_color: Rgb = srgb(0xe8fffa)
 const ash_color: Rgb = srgb(0xff3355)
 
 // Ash is hatched this many periods before it comes, which is two hours.
@@ -23,21 +24,26 @@ const warning_periods = 10
 // `threat` is 1 if the cell is closed now, and less the later that it will be.
 pub data Tile { sector: u8, threat: F32 }
 
-// A piece of border, and the sectors on its two sides.
-pub data Border { line: Line, left: u8, right: u8 }
+// A piece of border, and the sectors on its two sides. It's pending, and is drawn dotted, if the
+// viewer has asked for it and it isn't yet in force.
+pub data Border { line: Line, left: u8, right: u8, is_pending: Bool = false }
 
 pub type Overlay { tiles: gpu.Buffer<Tile>, borders: gpu.Buffer<Border> }
 
-pub fn Overlay.of(airspace: Airspace) -> Overlay {
+pub fn Overlay.of(airspace: Airspace, wanted: Chart) -> Overlay {
   tiles = List.filled_by(grid.cell_count, cell => Tile {
     sector: number_of(airspace.schedule.chart.owner(cell)),
     threat: threat_to(cell, airspace),
   })
 
-  Overlay {
-    tiles: gpu.Buffer.of(tiles),
-    borders: gpu.Buffer.of(borders_of(airspace.schedule.chart)),
-  }
+  chart = airspace.schedule.chart
+  pending = borders_of(
+    wanted,
+    (a, b) => chart.owner(a) != wanted.owner(a) or chart.owner(b) != wanted.owner(b),
+  )
+  borders =
+    borders_of(chart, (_, _) => true) + pending.map(border => Border { ..border, is_pending: true })
+  Overlay { tiles: gpu.Buffer.of(tiles), borders: gpu.Buffer.of(borders) }
 }
 
 fn number_of(sector: Sector) -> u8 { u8(Int(sector)) }
@@ -52,11 +58,12 @@ fn threat_to(cell: Cell, airspace: Airspace) -> F32 {
   0
 }
 
-pub fn borders_of(chart: Chart) -> List<Border> {
+// A chart's borders, between the pairs of cells that pass a test.
+pub fn borders_of(chart: Chart, include: fn(Cell, Cell) -> Bool) -> List<Border> {
   var borders = List<Border>()
   grid.each_side((a, b) => {
     (left, right) = (number_of(chart.owner(a)), number_of(chart.owner(b)))
-    if left != right {
+    if left != right and include(a, b) {
       borders.push(Border { line: side_between(a, b), left, right })
     }
   })
@@ -106,19 +113,39 @@ fn inside_sky(at: Vec2) -> F32 {
   smoothstep(0, 160, min(room.x, room.y))
 }
 
-pub fn Overlay.draw_borders(self, edit pass: g.RenderPass, lens: Lens, heats: gpu.Buffer<F32>) {
+pub fn Overlay.draw_borders(
+  self,
+  edit pass: g.RenderPass,
+  lens: Lens,
+  heats: gpu.Buffer<F32>,
+  chosen: Sector?,
+) {
+  chosen_number = chosen.map(number_of) else u8.max_value()
   pass.draw_quads(
     @borders,
     :max,
     border => border.line.quad(lens.unit * 7),
     (pixel, border) => {
+      at = pixel.position_2d()
       heat = max(heat_in(heats, border.left), heat_in(heats, border.right))
-      distance = border.line.distance_to(pixel.position_2d())
-      line = lens.coverage(distance - lens.unit * (0.5 + heat * 0.15)) * (0.24 + heat * 0.2)
-      halo = smoothstep(lens.unit * 7, 0, distance).powi(2) * heat * 0.09
-      (
-        border_color.mix(full_color, heat) * (max(line, halo) * inside_sky(pixel.position_2d()))
-      ).opaque()
+      is_chosen = border.left == chosen_number or border.right == chosen_number
+      (border.color_at(lens, at, heat, is_chosen) * inside_sky(at)).opaque()
     },
   )
+}
+
+fn Border.color_at(self, lens: Lens, at: Vec2, heat: F32, is_chosen: Bool) -> Rgb {
+  distance = @line.distance_to(at) / lens.unit
+  if @is_pending {
+    nearest_end = min((at - @line.from).length(), (at - @line.to).length())
+    return chosen_color * lens.coverage(nearest_end - lens.unit * 1.6)
+  }
+
+  halo = smoothstep(7, 0, distance).powi(2)
+  if is_chosen {
+    return chosen_color * max(lens.coverage((distance - 0.8) * lens.unit) * 0.8, halo * 0.1)
+  }
+
+  line = lens.coverage((distance - 0.5 - heat * 0.15) * lens.unit) * (0.24 + heat * 0.2)
+  border_color.mix(full_color, heat) * max(line, halo * heat * 0.09)
 }

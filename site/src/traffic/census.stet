@@ -11,7 +11,7 @@ import ./dispatcher { Dispatcher }
 pub data Apron { airport: Airport, is_closed: Bool, held: Size = 0, boarding: Size = 0 }
 
 // The aircraft in the air in one sector. It has no `middle` if it has lost all of its cells.
-pub data Load { sector: Sector, count: Int, limit: Int, middle: Vec2? }
+pub data Load { sector: Sector, count: Int, limit: Int, is_draining: Bool, middle: Vec2? }
 
 pub data Census {
   now: Tick,
@@ -35,6 +35,7 @@ pub fn Census.of(dispatcher: Dispatcher) -> Census {
     sector,
     count: ledger.count(sector, now),
     limit: chart.limit(sector),
+    is_draining: dispatcher.handover.draining.has(sector),
     middle: middles[Int(sector)],
   })
 
