@@ -71,6 +71,16 @@ h1 { margin: 0; font: italic 400 23px/1.15 Georgia, "Times New Roman", serif; le
 .limit input { flex: 1; min-width: 0; --primary: #5fb0b4; }
 .limit output { width: 2ch; text-align: right; }
 
+.chosen .summary { color: var(--ink); }
+.key span { color: var(--mark); }
+.options { display: grid; gap: 1px; margin: 0 -6px; padding: 0; list-style: none; color: var(--faint); font-size: 12px; }
+.options li { display: grid; grid-template-columns: 4.4em 1fr 2.9em; align-items: center; gap: 6px; margin: 0; padding: 1px 6px; border-radius: 5px; }
+.options li > :last-child { text-align: right; }
+.options .taken { background: #ffffff17; color: #fff; font-weight: 600; }
+.bars { display: flex; height: 5px; opacity: 0.55; }
+.taken .bars { opacity: 1; }
+.bars i { background: var(--mark); }
+
 .toolbar { margin-top: auto; padding: 8px; }
 .tools { display: flex; gap: 4px; }
 .tools button { flex: 1; display: grid; justify-items: center; gap: 3px; padding: 8px 0 6px; border-radius: 8px; color: var(--faint); font-size: 12px; }
@@ -89,4 +99,7 @@ h1 { margin: 0; font: italic 400 23px/1.15 Georgia, "Times New Roman", serif; le
   .fleet div { flex-direction: column-reverse; gap: 0; }
   .fleet div::before { display: none; }
   .fleet dd { font-size: 14px; }
+  .chosen { margin-top: auto; max-height: 36vh; }
+  .chosen + .toolbar { margin-top: 0; }
+  .chosen + .toolbar .hint { display: none; }
 }

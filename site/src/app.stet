@@ -7,6 +7,7 @@ import widgets/shortcuts
 import widgets/tooltips { Tooltips }
 import ./page/board { Board }
 import ./page/controls { Toolbar }
+import ./page/flight_card { FlightCard }
 import ./page/labels { Labels }
 import ./page/sector_card { SectorCard }
 import ./page/session
@@ -50,6 +51,7 @@ view Page() {
       <div class="side-panels">
         <Board/>
         if session.outlook is some(outlook) { <SectorCard outlook={outlook}/> }
+        if session.story is some(story) { <FlightCard story={story}/> }
         <Toolbar/>
       </div>
     }

@@ -1,5 +1,6 @@
 import shading { Vec2, vec2 }
 import test_tabs { BrowserTab, TestColor, becomes_true, css, open_blank_tab, open_tab, wait }
+import ./page/clock
 import ./picture/aprons
 import ./picture/camera { Camera }
 import ./picture/sectors
@@ -327,4 +328,32 @@ test "a sector's card shows its bookings, and a lower limit waits for it to drai
   expect tab.has_text(css(".summary"), "of 2 allowed")
   tab.click("Close")
   expect tab.count(css(".chosen")) == 0
+}
+
+test "a tap on an aircraft shows its route ahead, and that it took the earliest arrival" {
+  set_time_limit(10m)
+  (tab, twin) = (open_world(), World.new())
+  stroke = lone_strokes(twin, 0, :detour).max_by(each => each.fix.x) else panic("there are none")
+  flight = twin.dispatcher.flights[stroke.id]
+  passage = twin.dispatcher.fleet()[stroke.id].passage() else panic("it's in the air")
+  ahead = passage.fix_at((twin.now() + passage.arrival()) / 2).place()
+  expect brightest_near(tab, ahead).b < 240
+  tap(tab, stroke.fix)
+  expect brightest_near(tab, ahead).b >= 240
+
+  landing = clock.time_of(passage.arrival())
+  expect tab.texts(css("h2")) == ["{flight.from.city} to {flight.to.city}"]
+  expect tab.texts(css(".summary")) == ["On a detour, to land at {landing}."]
+  expect tab.texts(css(".options .taken > :last-child")) == [landing]
+  expect tab.texts(css(".options li > :last-child")).min() == landing
+  tab.press("escape")
+  expect tab.count(css(".chosen")) == 0
+}
+
+test "a tap on a closed airport shows a flight that's held there" {
+  set_time_limit(10m)
+  tab = open_world()
+  tap(tab, Airport.copenhagen.place())
+  expect tab.texts(css("h2"))[0].starts_with("Copenhagen to ")
+  expect tab.texts(css(".summary"))[0].starts_with("Held ")
 }

@@ -10,4 +10,10 @@ pub fn time_of(tick: Int) -> Text {
   "{(minute / 60).zero_pad(2)}:{(minute % 60).zero_pad(2)}"
 }
 
+pub fn duration_of(ticks: Int) -> Text {
+  minutes = ticks * minutes_per_tick
+  if minutes < 60 { "{minutes} min" } else { "{minutes / 60} h {(minutes % 60).zero_pad(2)}" }
+}
+
+expect [0, 29, 30, 64].map(duration_of) == ["0 min", "58 min", "1 h 00", "2 h 08"]
 expect [0, 37, 719, 725].map(time_of) == ["00:00", "01:14", "23:58", "00:10"]

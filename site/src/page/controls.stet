@@ -4,7 +4,7 @@ import widgets/shortcuts { Command }
 import ./session
 import ./tool { Tool }
 
-pub type Action = use(Tool) | pause | hurry
+pub type Action = use(Tool) | pause | hurry | close
 
 pub const commands: List<Command<Action>> = Tool.all.map(tool => Command {
   id: Action.use(tool),
@@ -14,6 +14,7 @@ pub const commands: List<Command<Action>> = Tool.all.map(tool => Command {
   + [
     Command { id: Action.pause, label: "Pause", keys: "p" },
     Command { id: Action.hurry, label: "Fast forward", keys: "f" },
+    Command { id: Action.close, label: "Close the card", keys: "escape" },
   ]
 
 fn key_of(tool: Tool) -> Text { "{Int(tool) + 1}" }
@@ -23,6 +24,7 @@ pub fn run(action: Action) {
     :use(tool) => session.pick_up(tool)
     :pause => session.toggle_pause()
     :hurry => session.toggle_speed()
+    :close => session.choose(none)
   }
 }
 
@@ -43,6 +45,9 @@ pub view Toolbar() {
       }
     </div>
     <p class="hint">{session.tool.hint}</p>
+    <p class="hint wide-only">
+      "Tap a flight, an airport or a sector to look into it, or a volcano to wake it."
+    </p>
   </div>
 }
 

@@ -44,7 +44,9 @@ pub view SectorCard(outlook: Outlook) {
       <output>{outlook.wanted_limit}</output>
     </label>
     if outlook.is_draining {
-      <p role="status">"Your change would overfill it, so it takes no departures until it has drained."</p>
+      <p role="status">
+        "Your change would overfill it, so it takes no departures until it has drained."
+      </p>
     }
     <button class="link" on.click={session.restore_chart()}>
       "Restore every border and limit"

@@ -4,12 +4,13 @@ import graphics
 import shading { Vec2, vec2 }
 import extra/gestures { Motion }
 import ../picture/camera { Camera }
+import ../picture/choice { Choice, choice_at, sector_at }
 import ../picture/scene { Scene }
 import ../rules/chart { Limit, Sector }
-import ../rules/grid
 import ../traffic/census { Census }
 import ../weather/volcano { Volcano }
 import ../world { World }
+import ./flight_card { Story }
 import ./sector_card { Outlook }
 import ./tool { Tool }
 
@@ -22,13 +23,14 @@ pub var camera = Camera {}
 pub var tool = Tool.smear
 pub var is_paused = false
 pub var is_fast = false
-var chosen: Sector? = none
+var chosen: Choice? = none
 var is_dragging = false
 
 // The views read these and not the world, which changes at every frame.
 pub var census = Census.of(@world.dispatcher)
 pub var erupting = erupting_in(@world)
 pub var outlook: Outlook? = none
+pub var story: Story? = none
 
 // Steps the world 60 times a second, and draws it on each frame.
 pub fn play(canvas: HTMLCanvasElement) {
@@ -62,7 +64,8 @@ fn step() {
 fn report() {
   @census = Census.of(@world.dispatcher)
   @erupting = erupting_in(@world)
-  @outlook = @chosen.map(sector => Outlook.of(@world, sector))
+  @outlook = if @chosen is some(:sector(sector)) { Outlook.of(@world, sector) } else { none }
+  @story = if @chosen is some(:flight(id)) { Story.of(@world, id) } else { none }
 }
 
 fn erupting_in(seen: World) -> List<Volcano> {
@@ -102,8 +105,11 @@ pub fn follow(motion: Motion) {
 
 // The sector in which a drag begins is the one that grows.
 fn push_border(from: Vec2, to: Vec2) {
-  if not replace(edit @is_dragging, true) { choose_sector_at(from) }
-  if @chosen is some(sector) { @world.extend(sector, from, to) }
+  if not replace(edit @is_dragging, true) {
+    choose(sector_at(from, @world).map(sector => Choice.sector(sector)))
+  }
+
+  if @chosen is some(:sector(sector)) { @world.extend(sector, from, to) }
 }
 
 pub fn end_drag() {
@@ -111,20 +117,10 @@ pub fn end_drag() {
   @world.end_stroke()
 }
 
-pub fn tap(pixel: Vec2) { choose_sector_at(@camera.place_at(pixel)) }
+pub fn tap(pixel: Vec2) { choose(choice_at(@camera.place_at(pixel), @world, @camera)) }
 
-fn choose_sector_at(place: Vec2) {
-  @chosen = if grid.is_inside(place) {
-    @world.dispatcher.handover.wanted.owner(grid.cell_at(place))
-  } else {
-    none
-  }
-
-  report()
-}
-
-pub fn choose_nothing() {
-  @chosen = none
+pub fn choose(picked: Choice?) {
+  @chosen = picked
   report()
 }
 

@@ -10,8 +10,10 @@ import ../traffic/trails { Stroke }
 import ../world { World }
 import ./aprons { Disc, Dot }
 import ./camera { Camera }
+import ./choice { Choice }
 import ./cloud
 import ./flights
+import ./highlight
 import ./lens { Lens }
 import ./sectors { Overlay }
 import ./terrain { Terrain }
@@ -68,7 +70,7 @@ pub fn Scene.draw(
   canvas: HTMLCanvasElement,
   camera: Camera,
   world: World,
-  chosen: Sector?,
+  chosen: Choice?,
 ) {
   lens = Lens {
     bounds: camera.bounds(),
@@ -80,6 +82,7 @@ pub fn Scene.draw(
 
   if not @terrain.is_sharp_enough(lens.pixel) { @terrain = Terrain.new(lens.pixel) }
 
+  chosen_sector = if chosen is some(:sector(sector)) { sector } else { none }
   var frame = g.Frame.new(canvas)
   heats = gpu.Buffer.of(@heats)
   wash = @snapshot.overlay.wash(edit frame, heats)
@@ -92,11 +95,12 @@ pub fn Scene.draw(
       @terrain.color_at(at, lens.pixel) + sectors.glow_at(wash, lens, at)
     })
 
-    @snapshot.overlay.draw_borders(edit pass, lens, heats, chosen)
+    @snapshot.overlay.draw_borders(edit pass, lens, heats, chosen_sector)
     flights.draw_contrails(edit pass, lens, @snapshot.contrails)
     pass.fill_with_alpha(:premultiplied, pixel => cloud.color_at(pile, pixel.uv, sunward))
     flights.draw_aircraft(edit pass, lens, @snapshot.aircraft)
     aprons.draw_discs(edit pass, lens, @discs)
     aprons.draw_dots(edit pass, lens, @snapshot.dots)
+    if chosen is some(:flight(id)) { highlight.draw(edit pass, lens, world, id) }
   })
 }

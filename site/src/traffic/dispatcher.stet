@@ -2,11 +2,11 @@
 import random { Rng }
 import ../rules/aircraft { Aircraft }
 import ../rules/airports { Airport }
-import ../rules/airspace { Airspace }
+import ../rules/airspace { Airspace, longest_wait }
 import ../rules/chart { Chart }
 import ../rules/forecast { Forecast }
-import ../rules/route { Passage, Tick }
-import ./flight { Flight }
+import ../rules/route { Passage, Route, Tick }
+import ./flight { Flight, Option, Slot }
 import ./handover { Handover }
 import ./planner
 import ./scout { Scout }
@@ -114,13 +114,27 @@ fn Dispatcher.plan_departure(edit self, id: Size) {
   }
 
   @airspace.cancel(id)
+  options =
+    routes.map(route => Option { route, slot: @slot_for(id, route), is_direct: route == direct })
   @airspace.book(id, @flights[id].from, routes)
 
-  edit flight = @flights[id]
-  flight.next_look = @airspace.now() + retry_ticks
-  if @airspace.schedule.fleet[id] is :booked(_, passage) {
-    flight.manner = if passage.route == direct { :direct } else { :detour }
+  is_direct = @fleet()[id].passage()?.route == direct
+  @flights[id] = Flight {
+    ..@flights[id],
+    manner: if is_direct { :direct } else { :detour },
+    next_look: @now() + retry_ticks,
+    options,
+    asked: @now(),
   }
+}
+
+fn Dispatcher.slot_for(self, id: Size, route: Frozen<Route>) -> Slot {
+  if @airspace.first_slot(id, @flights[id].from, route) is some(start) { return :at(start) }
+  for start in @now() + 1..=@now() + longest_wait {
+    if @airspace.forecast.clears(Passage { route, start }) { return :full }
+  }
+
+  :ash
 }
 
 // A flight keeps its destination if it can, and otherwise tries the airports nearby.
@@ -151,6 +165,7 @@ fn Dispatcher.offer_escapes(edit self, id: Size, airports: [Airport]) {
   taken = @passage_of(id)
   if taken != current {
     @flights[id].manner = if taken.route.to == @flights[id].to { :detour } else { :diverted }
+    @flights[id].options.clear()
   }
 }
 

@@ -93,3 +93,16 @@ test "when the whole sky closes, nothing takes off and every flight still lands"
   run(edit dispatcher, 100)
   expect dispatcher.fleet().size == 60 and dispatcher.fleet().all(craft => craft is :parked(_))
 }
+
+test "each booking arrives as early as the best of the options that are shown for it" {
+  var dispatcher = Dispatcher.new(600, ash_over(grid.project(5.6, 47.3), 200, periods: 8), 1)
+  run(edit dispatcher, 45)
+  for id, craft in dispatcher.fleet() {
+    passage = craft.passage() else continue
+    expect passage.arrival()
+      == dispatcher.flights[id].options.filter_map(option => option.arrival()).min()
+  }
+
+  expect dispatcher.fleet()
+    .any(craft => craft is :booked(_, passage) and passage.start > dispatcher.now() + 3)
+}

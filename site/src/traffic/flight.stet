@@ -1,13 +1,24 @@
 // What an airline knows of one aircraft's next or present flight.
 import ../rules/airports { Airport }
-import ../rules/route { Tick }
+import ../rules/route { Route, Tick }
 
 pub type Manner = direct | detour | diverted
+
+// When a route could be flown, or else what rules it out for as long as a flight can book ahead.
+pub type Slot = at(Size) | ash | full
+
+// A route that a flight considered.
+pub data Option { route: Frozen<Route>, slot: Slot, is_direct: Bool }
+
+pub fn Option.arrival(self) -> Int? {
+  if @slot is :at(start) { start + @route.fixes.size } else { none }
+}
 
 // `ready` is the tick at which it was meant to take off, and `next_look` is when the dispatcher
 // should next think about it. `lane` is how far its own idea of a straight line bulges, so that
 // flights between the same cities don't all leave the same trail. It's threatened if it's in the
-// air, and the forecast has put ash in its way.
+// air, and the forecast has put ash in its way. `options` are what it considered at the
+// tick `asked`, and are only kept for the viewer.
 pub data Flight {
   from: Airport,
   to: Airport,
@@ -16,6 +27,8 @@ pub data Flight {
   lane: F32,
   manner: Manner = :direct,
   is_threatened: Bool = false,
+  options: List<Option> = [],
+  asked: Tick = 0,
 }
 
 // Whether a flight that's still at its gate should have left by now.

@@ -1,0 +1,51 @@
+import ../rules/airports { Airport }
+import ../rules/fixtures { route_from, straight }
+import ../rules/route { Passage, gate_of }
+import ../traffic/flight { Slot }
+
+const to_paris: Flight = Flight {
+  from: :london,
+  to: :paris,
+  ready: 10,
+  next_look: 9,
+  lane: 0,
+  asked: 9,
+}
+
+// This is 14 fixes long.
+fn direct() -> Passage { Passage { route: straight(:london, :paris), start: 30 } }
+
+// This is 29 fixes long.
+fn by_amsterdam() -> Passage {
+  Passage { route: route_from(gate_of(:london), [Airport.amsterdam.place()], :paris), start: 10 }
+}
+
+test "the rows go from the shortest route, with a bar for the wait and one for the flight" {
+  options: List<Option> = [
+    Option { route: by_amsterdam().route, slot: :at(10), is_direct: false },
+    Option { route: direct().route, slot: :at(30), is_direct: true },
+  ]
+
+  expect rows_of(Flight { ..to_paris, options }, :booked(:london, by_amsterdam())) == [
+    Row { name: "Direct", outcome: "01:28", is_taken: false, wait: 58, flying: 41 },
+    Row { name: "+30 min", outcome: "01:18", is_taken: true, wait: 0, flying: 85 },
+  ]
+}
+
+test "a route that can't be flown says why" {
+  options =
+    [Slot.ash, Slot.full].map(slot => Option { route: direct().route, slot, is_direct: true })
+  expect rows_of(Flight { ..to_paris, options }, :parked(:london)).map(row => row.outcome)
+    == ["ash", "full"]
+  expect rows_of(to_paris, :parked(:london)).is_empty()
+}
+
+test "the status says what the flight is doing" {
+  expect status_of(to_paris, :parked(:london), 5) == "Boarding, to leave at 00:20."
+  expect status_of(to_paris, :parked(:london), 15) == "Held for 10 min, with no way open."
+  expect status_of(to_paris, :booked(:london, direct()), 15) == "Held at the gate until 01:00."
+  expect status_of(to_paris, :booked(:london, by_amsterdam()), 9) == "Cleared for takeoff."
+  expect status_of(to_paris, :flying(direct()), 31) == "Flying direct, to land at 01:28."
+  expect status_of(Flight { ..to_paris, to: :rome, manner: :diverted }, :flying(direct()), 31)
+    == "Diverted to Paris, to land at 01:28."
+}

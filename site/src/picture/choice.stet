@@ -1,0 +1,54 @@
+// What the viewer has picked out on the map.
+import shading { Vec2 }
+import ../rules/chart { Sector }
+import ../rules/grid
+import ../traffic/census { Census }
+import ../world { World }
+import ./aprons
+import ./camera { Camera }
+
+pub type Choice = flight(Size) | sector(Sector)
+
+// How near a tap has to be to a label or an aircraft, in CSS pixels.
+const reach: F32 = 13
+
+// Looks from the top down: at labels, airports, aircraft, and then the sector beneath.
+pub fn choice_at(place: Vec2, world: World, camera: Camera) -> Choice? {
+  census = Census.of(world.dispatcher)
+  near = reach * camera.scale()
+  is_on_label =
+    census.loads.any(load => load.middle is some(middle) and (middle - place).length() < near)
+  if not is_on_label {
+    if first_in_line_at(place, world, census, camera) is some(id) { return :flight(id) }
+    if flying_near(place, world, near) is some(id) { return :flight(id) }
+  }
+
+  sector_at(place, world).map(sector => Choice.sector(sector))
+}
+
+pub fn sector_at(place: Vec2, world: World) -> Sector? {
+  if not grid.is_inside(place) { return none }
+  world.dispatcher.handover.wanted.owner(grid.cell_at(place))
+}
+
+// The aircraft that has waited longest at the airport whose disc covers a place.
+fn first_in_line_at(place: Vec2, world: World, census: Census, camera: Camera) -> Size? {
+  apron = try census.aprons.first_where(each => {
+    (each.airport.place() - place).length()
+      < aprons.radius_for(aprons.crowd_of(each)) * camera.unit()
+  })
+
+  flights = world.dispatcher.flights
+  List<Size>
+    .filled_by(flights.size, id => id)
+    .filter(
+      id => flights[id].from == apron.airport and world.dispatcher.fleet()[id] is not :flying(_)
+    )
+    .min_by(id => flights[id].ready)
+}
+
+fn flying_near(place: Vec2, world: World, near: F32) -> Size? {
+  nearest =
+    try world.trails.present.min_by(stroke => (stroke.place(world.progress()) - place).length())
+  if (nearest.place(world.progress()) - place).length() < near { nearest.id } else { none }
+}
