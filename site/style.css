@@ -24,7 +24,7 @@ canvas.tool-move { cursor: grab; }
 .labels { position: fixed; inset: 0; overflow: hidden; pointer-events: none; }
 .pin { position: absolute; }
 .pin > * { position: absolute; white-space: nowrap; }
-.city { translate: -50% 1px; color: #c3d0dc; font-size: 11px; text-shadow: 0 0 3px #000, 0 0 3px #000, 0 0 2px #000; transition: top 0.3s; }
+.city { translate: -50% 1px; color: #c3d0dc; font-size: 11px; text-shadow: 0 0 3px #000, 0 0 3px #000, 0 0 2px #000; }
 .city.minor { color: var(--faint); font-size: 10px; }
 .city.closed { color: #ffb3bd; font-style: italic; }
 .far .city.minor { display: none; }
@@ -68,7 +68,7 @@ h1 { margin: 0; font: italic 400 23px/1.15 Georgia, "Times New Roman", serif; le
 .bookings .full { fill: var(--full); }
 .bookings figcaption { display: flex; justify-content: space-between; margin-top: 3px; color: var(--faint); font-size: 11px; }
 .limit { display: flex; align-items: center; gap: 10px; font-size: inherit; }
-.limit input { flex: 1; min-width: 0; --primary: #5fb0b4; }
+.limit input { flex: 1; min-width: 0; }
 .limit output { width: 2ch; text-align: right; }
 
 .chosen .summary { color: var(--ink); }
@@ -89,6 +89,11 @@ h1 { margin: 0; font: italic 400 23px/1.15 Georgia, "Times New Roman", serif; le
 .tools svg { width: 20px; height: 20px; }
 .hint { min-height: 2.9em; margin: 8px 8px 2px; color: var(--faint); font-size: 13px; line-height: 1.45; }
 
+/* A card needs the room more than the hints do. */
+@media (max-height: 780px), (max-width: 700px) {
+  .chosen + .toolbar .hint { display: none; }
+}
+
 /* On a narrow screen the panels lie along the top and the bottom. */
 @media (max-width: 700px) {
   .side-panels { inset: 8px; width: auto; gap: 6px; }
@@ -101,5 +106,5 @@ h1 { margin: 0; font: italic 400 23px/1.15 Georgia, "Times New Roman", serif; le
   .fleet dd { font-size: 14px; }
   .chosen { margin-top: auto; max-height: 36vh; }
   .chosen + .toolbar { margin-top: 0; }
-  .chosen + .toolbar .hint { display: none; }
+  .hint { min-height: 0; margin-top: 4px; font-size: 12px; }
 }

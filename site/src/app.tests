@@ -1,4 +1,4 @@
-import shading { Vec2, vec2 }
+import shading { Vec2, direction, vec2 }
 import test_tabs { BrowserTab, TestColor, becomes_true, css, open_blank_tab, open_tab, wait }
 import ./page/clock
 import ./picture/aprons
@@ -356,4 +356,53 @@ test "a tap on a closed airport shows a flight that's held there" {
   tap(tab, Airport.copenhagen.place())
   expect tab.texts(css("h2"))[0].starts_with("Copenhagen to ")
   expect tab.texts(css(".summary"))[0].starts_with("Held ")
+}
+
+test "night darkens the east first, and lights its towns" {
+  set_time_limit(10m)
+  tab = open_world()
+
+  // No gold contrail passes east of Kazan, which an arrow key brings into the window.
+  tab.press_in(css("canvas"), "right")
+  wait(100ms)
+  shift = vec2(window.x / 10 * Camera { window }.scale(), 0)
+  (east, west) = (grid.project(44, 60) - shift, grid.project(-3, 34.3) - shift)
+  suburbs = List.filled_by(
+    30,
+    k => Airport.kazan.place() - shift + direction(F32(k) / 12 - 1.2) * (45 + F32(k % 4) * 10),
+  )
+  expect color_at(tab, east).r > 24 and not suburbs.any(place => is_lamplit(color_at(tab, place)))
+
+  tab.press("f")
+  skip(tab, 10s)
+  expect color_at(tab, east).r < 16 and color_at(tab, west).r > 24
+  expect suburbs.any(place => is_lamplit(color_at(tab, place)))
+}
+
+fn is_lamplit(color: TestColor) -> Bool { color.r > 50 and color.r > color.b }
+
+test "the sky can be wiped quite clean" {
+  set_time_limit(10m)
+  (tab, twin) = (open_world(), World.new())
+  tab.press("p")
+  tab.press("2")
+  tab.set_gpu_drawing(false)
+  point_at(tab, Airport.london.place())
+  tab.pointer_down()
+  for puff in twin.plume.puffs { point_at(tab, puff.at) }
+
+  tab.pointer_up()
+  skip(tab, 200ms)
+  expect not is_crimson(color_at(tab, grid.project(9, 57.6)))
+  expect tab.count(css(".city.closed")) == 0
+}
+
+test "the panels fit a phone, and leave most of it for the map" {
+  set_time_limit(10m)
+  tab = open_world()
+  tab.set_gpu_drawing(false)
+  tab.resize(390, 800)
+  (board, toolbar) = (tab.bounding_box(css(".board")), tab.bounding_box(css(".toolbar")))
+  expect not tab.overflows_horizontally(css(".panel"))
+  expect toolbar.y - (board.y + board.height) > 520 and toolbar.y + toolbar.height <= 800
 }

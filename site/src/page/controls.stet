@@ -45,7 +45,7 @@ pub view Toolbar() {
       }
     </div>
     <p class="hint">{session.tool.hint}</p>
-    <p class="hint wide-only">
+    <p class="hint">
       "Tap a flight, an airport or a sector to look into it, or a volcano to wake it."
     </p>
   </div>

@@ -17,12 +17,12 @@ pub data Camera { window: Vec2 = vec2(1280, 800), middle: Vec2 = vec2(3080, 1990
 fn Camera.is_narrow(self) -> Bool { @window.x <= narrow_window }
 
 fn Camera.middle_pixel(self) -> Vec2 {
-  (@window + vec2(if @is_narrow() { 0 } else { panel_width }, 0)) / 2
+  if @is_narrow() { @window * vec2(0.55, 0.46) } else { (@window + vec2(panel_width, 0)) / 2 }
 }
 
 // How many kilometers one CSS pixel covers. At first the busy part of the map just fits.
 pub fn Camera.scale(self) -> F32 {
-  across = if @is_narrow() { 2700 / @window.x } else { 4000 / (@window.x - panel_width) }
+  across = if @is_narrow() { 3600 / @window.x } else { 4000 / (@window.x - panel_width) }
   max(3900 / @window.y, across) / @zoom
 }
 

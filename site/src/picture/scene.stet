@@ -2,7 +2,7 @@
 import browser
 import gpu
 import graphics as g
-import shading { black, exp, mix, vec2 }
+import shading { black, exp, mix }
 import ../rules/airports { Airport }
 import ../rules/chart { Sector }
 import ../traffic/census { Apron, Census }
@@ -12,6 +12,7 @@ import ./aprons { Disc, Dot }
 import ./camera { Camera }
 import ./choice { Choice }
 import ./cloud
+import ./daylight
 import ./flights
 import ./highlight
 import ./lens { Lens }
@@ -78,6 +79,7 @@ pub fn Scene.draw(
     unit: camera.unit(),
     time: F32(world.now()) + world.progress(),
     progress: world.progress(),
+    turn: daylight.turn_at(world.now(), world.progress()),
   }
 
   if not @terrain.is_sharp_enough(lens.pixel) { @terrain = Terrain.new(lens.pixel) }
@@ -87,17 +89,16 @@ pub fn Scene.draw(
   heats = gpu.Buffer.of(@heats)
   wash = @snapshot.overlay.wash(edit frame, heats)
   pile = cloud.pile_up(edit frame, lens.bounds, world.plume.puffs, world.since())
-  sunward = vec2(-5, -6) / lens.bounds.size
   frame.render_to_screen(black, (edit pass) => {
     pass.camera = lens.bounds
     pass.fill(pixel => {
       at = pixel.position_2d()
-      @terrain.color_at(at, lens.pixel) + sectors.glow_at(wash, lens, at)
+      @terrain.color_at(lens, at) + sectors.glow_at(wash, lens, at)
     })
 
     @snapshot.overlay.draw_borders(edit pass, lens, heats, chosen_sector)
     flights.draw_contrails(edit pass, lens, @snapshot.contrails)
-    pass.fill_with_alpha(:premultiplied, pixel => cloud.color_at(pile, pixel.uv, sunward))
+    pass.fill_with_alpha(:premultiplied, pixel => cloud.color_at(pile, lens, pixel))
     flights.draw_aircraft(edit pass, lens, @snapshot.aircraft)
     aprons.draw_discs(edit pass, lens, @discs)
     aprons.draw_dots(edit pass, lens, @snapshot.dots)

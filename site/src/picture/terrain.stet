@@ -3,11 +3,13 @@
 import gpu
 import graphics as g
 import shading {
-  Camera2d, Quad, Rgb, Rgba, Vec2, abs, fract, mix, modulo, rgba, saturate, smoothstep, srgb,
+  Camera2d, Quad, Rgb, Rgba, Vec2, abs, fract, mix, modulo, noise, rgba, saturate, smoothstep, srgb,
   transparent, vec2,
 }
 import ../rules/airports { Airport }
 import ../rules/grid
+import ./daylight
+import ./lens { Lens }
 import ./shapes { Line, clouds }
 
 const coast_text: [u8] = embed "coasts.txt"
@@ -50,12 +52,14 @@ const coast_reach: F32 = 160
 const ridge_reach: F32 = 170
 const city_reach: F32 = 450
 
+const heartland: Vec2 = grid.project(12, 49)
+
 const sketch_width = 1000
 
 const data_sampler: g.Sampler = g.Sampler { repeats: false, mipmaps: false }
 
 // Each pixel has its distance inland, how much its slope faces the light, its height, and how
-// densely it's settled.
+// brightly it's lit at night.
 pub type Terrain { texture: g.Texture }
 
 // `pixel_size` is how many kilometers one pixel of the picture covers.
@@ -139,7 +143,19 @@ fn add_detail(sketch: g.Texture, at: Vec2) -> Rgba {
   wobble = vec2(clouds(at / 45), clouds(at / 45 + 31.7)) - 0.5
   height = height_at(at, rough.b)
   slope = height - height_at(at - vec2(4, 4), sketch.sample(uv_of(at - vec2(4, 4))).b)
-  rgba(distance_inland(sketch, at + wobble * 34), slope * 6, height, rough.a)
+  inland = distance_inland(sketch, at + wobble * 34)
+  rgba(inland, slope * 6, height, towns_at(at, rough) * smoothstep(0, 6, inland))
+}
+
+// Towns are specks, which crowd around the cities and along the coasts, and avoid the mountains.
+fn towns_at(at: Vec2, sketched: Rgba) -> F32 {
+  settled = saturate(
+    sketched.a * 0.9
+      + sketched.g.powi(6) * 0.12
+      + smoothstep(2300, 600, (at - heartland).length()) * 0.22
+  ) * (1 - sketched.b) * (0.3 + clouds(at / 110) * 1.4)
+  speck = noise(at.rotate(vec2(0.12, 0.07))) * noise(at.rotate(vec2(0.03, 0.085)))
+  smoothstep(0.62 - settled * 0.45, 1, speck) * settled * 0.9 + settled.powi(3) * 0.012
 }
 
 // The sketch only says which side of the coast each whole pixel is on, so this gives each of the
@@ -166,15 +182,16 @@ const deep_sea: Rgb = srgb(0x060e19)
 const shallows: Rgb = srgb(0x0a1c2c)
 const lowland: Rgb = srgb(0x1a2731)
 const highland: Rgb = srgb(0x36424e)
+const lamplight: Rgb = srgb(0xffd9a8)
 const shoreline: Rgb = srgb(0x54788a)
 
-pub fn Terrain.color_at(self, at: Vec2, pixel_size: F32) -> Rgb {
-  Rgba { r: inland, g: slope, b: height, a: _ } = @texture.sample(uv_of(at))
+pub fn Terrain.color_at(self, lens: Lens, at: Vec2) -> Rgb {
+  Rgba { r: inland, g: slope, b: height, a: towns } = @texture.sample(uv_of(at))
   sea = deep_sea.mix(shallows, smoothstep(-coast_reach, 30, inland).powi(2))
   land = lowland.mix(highland, smoothstep(0.2, 1.2, height)) * max(1 + slope * 1.1, 0.3)
-  ground = sea
-    .mix(land, smoothstep(-0.6, 0.6, inland / pixel_size))
-    .mix(shoreline, smoothstep(1.1, 0, abs(inland / pixel_size)) * 0.35)
+  lit = sea.mix(land, lens.coverage(-inland)) * daylight.light_at(lens.turn, at)
+  lamps = lamplight * (towns * daylight.darkness(lens.turn, at))
+  ground = lit.mix(shoreline, smoothstep(1.1, 0, abs(inland / lens.pixel)) * 0.28) + lamps
   (deep_sea * 0.6).mix(ground, smoothstep(margin, 0, distance_outside(at)))
 }
 
