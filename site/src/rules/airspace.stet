@@ -2,8 +2,9 @@
 // module decides what's allowed, so its claims hold whatever is proposed.
 import ./aircraft { Aircraft }
 import ./airports { Airport }
-import ./chart { Chart }
+import ./chart { Chart, Sector }
 import ./forecast { Forecast }
+import ./grid { Cell }
 import ./route { Fix, Passage, Route, Tick, gate_of }
 import ./schedule { Schedule }
 
@@ -47,9 +48,36 @@ pub fn Airspace.fix_of(self, id: Size) -> Fix {
   @schedule.fleet[id].fix(@now())
 }
 
+// The harm that all the booking is meant to prevent: more aircraft in a sector than it can take.
+pub proof fn no_sector_is_overfilled(airspace: Airspace, sector: Sector) {
+  spec chart = airspace.schedule.chart
+  claim airspace.schedule.fleet.count(craft => is_over(craft, chart, sector, airspace.now()))
+    <= chart.limits[Int(sector)]
+
+  spec now = airspace.now()
+  proof count_same(
+    airspace.schedule.fleet,
+    craft => is_over(craft, chart, sector, now),
+    craft => craft.is_in(chart, sector, now),
+  )
+  prove airspace.schedule.ledger.count(sector, now) <= chart.limit(sector)
+}
+
+spec fn is_over(craft: Aircraft, chart: Chart, sector: Sector, now: Tick) -> Bool {
+  craft is :flying(passage)
+    and passage.route.fixes.get(now - passage.start) is some(fix)
+    and chart.owners[fix.cell] == sector
+}
+
 // Moves on by one tick.
 pub fn Airspace.advance(edit self) {
   claim @now() == old @now() + 1
+
+  // A flight leaves at the tick that it booked, and lands when its passage ends.
+  claim every id, craft in old @schedule.fleet {
+    (@schedule.fleet[id] is :flying(_))
+      == (craft.passage() is some(passage) and passage.start <= @now() < passage.arrival())
+  }
 
   // No aircraft jumps.
   claim every id, craft in old @schedule.fleet {
@@ -72,9 +100,23 @@ pub fn Airspace.advance(edit self) {
 pub fn Airspace.can_clear(self, id: Size, from: Airport, passage: Passage) -> Bool {
   require id < @schedule.fleet.size
 
+  // This says the same by counting the fleet, so it doesn't rest on the ledger.
+  claim if @schedule.fleet[id] is :parked(_) and @now() < passage.start <= @now() + longest_wait {
+    result
+      == (passage.route.fixes[0] == gate_of(from) and every i, fix in passage.route.fixes {
+        not @forecast.has_ash(fix.cell, passage.start + i)
+          and not @is_fully_booked(fix.cell, passage.start + i)
+      })
+  }
+
   passage.route.fixes[0] == gate_of(from)
     and @forecast.clears(passage)
     and @schedule.has_room(id, passage)
+}
+
+spec fn Airspace.is_fully_booked(self, cell: Cell, tick: Int) -> Bool {
+  (chart, sector) = (@schedule.chart, @schedule.chart.owners[cell])
+  @schedule.fleet.count(craft => craft.is_in(chart, sector, tick)) >= chart.limits[Int(sector)]
 }
 
 // The first tick at which an aircraft could take off on a route, if there's one soon enough.

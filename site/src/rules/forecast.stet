@@ -74,6 +74,12 @@ pub fn Forecast.blocks(self, passage: Passage, now: Tick) -> Bool {
 
 // Less time in ash always counts for more than an earlier arrival.
 pub fn Forecast.prefers(self, passage: Passage, rival: Passage, now: Tick) -> Bool {
+  claim if @exposure(passage, now) == @exposure(rival, now) {
+    result == (passage.start + passage.route.fixes.size < rival.start + rival.route.fixes.size)
+  } else {
+    result == (@exposure(passage, now) < @exposure(rival, now))
+  }
+
   (ash, rival_ash) = (@exposure(passage, now), @exposure(rival, now))
   ash < rival_ash or (ash == rival_ash and passage.arrival() < rival.arrival())
 }
