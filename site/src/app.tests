@@ -9,6 +9,7 @@ import ./rules/chart { Chart, Sector }
 import ./rules/grid
 import ./traffic/census { Census }
 import ./traffic/flight { Manner }
+import ./traffic/handover { Handover }
 import ./traffic/trails { Stroke }
 import ./weather/volcano { Volcano }
 import ./weather/wind
@@ -221,6 +222,13 @@ test "the clock runs, stops while paused, and hurries on fast forward" {
   expect tab.texts(css("time")) == ["15:12"]
 }
 
+// Whether a diverted flight's contrail crosses a half circle to the north of an airport.
+fn is_reached_in_violet(tab: BrowserTab, airport: Airport) -> Bool {
+  List
+    .filled_by(50, k => color_at(tab, airport.place() + direction(-F32(k) / 16) * 100))
+    .any(color => color.r > color.g + 20 and color.b > color.g + 40)
+}
+
 test "a drag smears ash, which diverts flights, and wiping clears it" {
   set_time_limit(10m)
   tab = open_world()
@@ -228,8 +236,9 @@ test "a drag smears ash, which diverts flights, and wiping clears it" {
   expect not is_crimson(color_at(tab, west.mix(east, 0.75)))
   drag(tab, west, east)
   expect is_crimson(color_at(tab, west.mix(east, 0.75)))
-  skip(tab, 1s)
-  expect count_of(tab, "diverted") > 5
+  expect not is_reached_in_violet(tab, :algiers)
+  skip(tab, 4s)
+  expect count_of(tab, "diverted") > 5 and is_reached_in_violet(tab, :algiers)
 
   tab.click("Wipe")
   expect tab.is_visible("Drag over ash to wipe it from the sky.")
@@ -310,6 +319,29 @@ test "a drag pushes a sector's border, and the card can restore it" {
   tab.click("Restore every border and limit")
   wait(100ms)
   expect not is_crossed_in_white(tab, new_edge.0, new_edge.1)
+}
+
+test "a border that would overfill a sector is dotted, and isn't yet in force" {
+  set_time_limit(10m)
+  tab = open_world()
+  (inside, outside) = (grid.project(-10, 46), Airport.munich.place())
+  var handover = Handover.new()
+  handover.extend(:biscay, inside, outside)
+  dots = sectors
+    .borders_of(
+      handover.wanted,
+      (a, b) => (handover.wanted.owner(a) == :biscay) != (handover.wanted.owner(b) == :biscay),
+    )
+    .map(border => border.line.from)
+    .filter(
+      place => Airport.frankfurt.place().x - 300 < place.x < Airport.frankfurt.place().x - 100
+    )
+
+  tab.press("3")
+  drag(tab, inside, outside)
+  expect tab.texts(css(".sector.draining")) == ["8/16 draining"]
+  expect dots.size > 6
+    and dots.count(place => brightest_near(tab, place).b > 200) > dots.size * 2 / 3
 }
 
 test "a sector's card shows its bookings, and a lower limit waits for it to drain" {
