@@ -51,6 +51,8 @@ h1 { margin: 0; font: italic 400 23px/1.15 Georgia, "Times New Roman", serif; le
 .fleet :is(.held, .boarding)::before { width: 6px; height: 6px; margin: 0 5px; border-radius: 50%; }
 .fleet dt { flex: 1; color: var(--faint); font-size: inherit; font-weight: 400; }
 .fleet dd { margin: 0; color: var(--mark); font-weight: 600; }
+.legend { display: flex; align-items: center; gap: 7px; margin: 8px 0 0; color: var(--faint); font-size: 12px; }
+.legend span { padding: 0 5px; border-radius: 9px; background: var(--full); color: #03241d; font-size: 11px; font-weight: 700; }
 .direct { --mark: var(--direct); }
 .detour { --mark: var(--detour); }
 .diverted { --mark: var(--diverted); }
@@ -90,7 +92,7 @@ h1 { margin: 0; font: italic 400 23px/1.15 Georgia, "Times New Roman", serif; le
 .hint { min-height: 2.9em; margin: 8px 8px 2px; color: var(--faint); font-size: 13px; line-height: 1.45; }
 
 /* A card needs the room more than the hints do. */
-@media (max-height: 780px), (max-width: 700px) {
+@media (max-height: 800px), (max-width: 700px) {
   .chosen + .toolbar .hint { display: none; }
 }
 
@@ -102,7 +104,7 @@ h1 { margin: 0; font: italic 400 23px/1.15 Georgia, "Times New Roman", serif; le
   .clock { margin: 0; gap: 6px; }
   .fleet { grid-column: 1 / -1; display: flex; justify-content: space-between; font-size: 10px; }
   .fleet div { flex-direction: column-reverse; gap: 0; }
-  .fleet div::before { display: none; }
+  .fleet div::before, .legend { display: none; }
   .fleet dd { font-size: 14px; }
   .chosen { margin-top: auto; max-height: 36vh; }
   .chosen + .toolbar { margin-top: 0; }

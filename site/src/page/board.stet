@@ -17,5 +17,6 @@ pub view Board() {
       <div class="held"><dt>"Held at the gate"</dt><dd>{session.census.held()}</dd></div>
       <div class="boarding"><dt>"Boarding"</dt><dd>{session.census.boarding()}</dd></div>
     </dl>
+    <p class="legend"><span>"9/9"</span>"A sector's aircraft, and its limit"</p>
   </header>
 }

@@ -192,7 +192,13 @@ pub fn Terrain.color_at(self, lens: Lens, at: Vec2) -> Rgb {
   lit = sea.mix(land, lens.coverage(-inland)) * daylight.light_at(lens.turn, at)
   lamps = lamplight * (towns * daylight.darkness(lens.turn, at))
   ground = lit.mix(shoreline, smoothstep(1.1, 0, abs(inland / lens.pixel)) * 0.28) + lamps
-  (deep_sea * 0.6).mix(ground, smoothstep(margin, 0, distance_outside(at)))
+  (deep_sea * 0.6).mix(ground, vignette(at))
 }
 
-fn distance_outside(at: Vec2) -> F32 { (at - at.max(Vec2.zero()).min(grid.size)).length() }
+// The map fades out at its edges. A wide window shows the left and right ones, so there it begins
+// further in.
+fn vignette(at: Vec2) -> F32 {
+  inset = vec2(500, 0)
+  outside = (at - at.max(inset).min(grid.size - inset)) / (inset + margin)
+  smoothstep(1, 0, outside.length()).powi(2)
+}
