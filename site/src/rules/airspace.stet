@@ -5,8 +5,9 @@ import ./airports { Airport }
 import ./chart { Chart, Sector }
 import ./forecast { Forecast }
 import ./grid { Cell }
+import ./ledger { horizon }
 import ./route { Fix, Passage, Route, Tick, gate_of }
-import ./schedule { Schedule }
+import ./schedule { Schedule, airborne_in }
 
 // A flight can book a takeoff up to this many ticks ahead, which is an hour and a half.
 pub const longest_wait = 45
@@ -185,7 +186,6 @@ pub fn Airspace.issue(edit self, take forecast: Forecast) {
   }
 
   for id in 0..@schedule.fleet.size {
-    invariant @schedule.now() == old @now() and @schedule.fleet.size == old @schedule.fleet.size
     invariant every other, craft in old @schedule.fleet {
       @schedule.fleet[other]
         == if other >= id or keeps_clear(craft, forecast) { craft } else { craft.unbooked() }
@@ -205,6 +205,13 @@ pub fn Airspace.issue(edit self, take forecast: Forecast) {
 pub fn Airspace.can_turn_onto(self, id: Size, route: Frozen<Route>) -> Bool {
   require id < @schedule.fleet.size
 
+  // A full sector is only open to an aircraft that already has one of its places.
+  claim result
+    == (route.fixes[0] == @fix_of(id) and every i, fix in route.fixes {
+      not @is_fully_booked(fix.cell, @now() + i)
+        or @schedule.fleet[id].is_in(@schedule.chart, @schedule.chart.owners[fix.cell], @now() + i)
+    })
+
   route.fixes[0] == @fix_of(id) and @schedule.has_room(id, Passage { route, start: @now() })
 }
 
@@ -218,6 +225,9 @@ pub fn Airspace.reroute(edit self, id: Size, current: Passage, routes: [Frozen<R
   // A change of route never leads into more ash.
   claim @schedule.fleet[id] is :flying(taken)
     and @forecast.exposure(taken, @now()) <= @forecast.exposure(current, @now())
+
+  // Neither its own passage nor any that it could have turned onto is better than the one it takes.
+  claim @schedule.fleet[id] is :flying(taken) and not @forecast.prefers(current, taken, @now())
   claim every route in routes {
     if (old self).can_turn_onto(id, route) {
       @schedule.fleet[id] is :flying(taken)
@@ -251,6 +261,11 @@ fn Airspace.best_turn(self, id: Size, current: Passage, routes: [Frozen<Route>])
 // Changes the borders and limits, unless flights in the air would then overfill a sector.
 pub fn Airspace.redraw(edit self, chart: Chart) -> Bool {
   claim if result { @schedule.chart == chart } else { identical(self, old self) }
+  claim result or any sector: Sector {
+    any tick in @now()..@now() + horizon {
+      airborne_in(@schedule.fleet, chart, sector, tick) > chart.limit(sector)
+    }
+  }
 
   @schedule.redraw(chart)
 }
