@@ -105,11 +105,10 @@ test "the airport that holds most flights is a swollen disc, with an orange dot 
   (tab, twin) = (open_world(), World.new())
   apron = Census.of(twin.dispatcher).aprons.max_by(each => each.held) else panic("no airports")
   unit = Camera { window }.unit()
-  expect apron.held > 5
-  for dot in aprons.dots_of(apron) {
-    color = brightest_near(tab, dot.place(unit))
-    expect if dot.is_held { color.r > 200 and color.b < 110 } else { color.b > 150 }
-  }
+  expect apron.held > 5 and apron.held != apron.boarding
+  colors = aprons.dots_of(apron).map(dot => brightest_near(tab, dot.place(unit)))
+  expect colors.count(color => color.r > 200 and color.b < 110) == apron.held
+  expect colors.count(color => color.b > 150) == apron.boarding
 
   radius = aprons.radius_for(aprons.crowd_of(apron)) * unit
   expect brightest_near(tab, apron.airport.place() + vec2(radius, 0)).r > 170

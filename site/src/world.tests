@@ -103,3 +103,25 @@ test "a border that's drawn around too many aircraft comes into force once they'
 
   expect world.airspace().schedule.chart.owner(grid.cell_at(grid.project(14, 47))) == :biscay
 }
+
+test "nothing takes off into ash that was smeared in the last moment of a tick" {
+  var world = World.new()
+  for _ in 1..steps_per_tick { world.step() }
+  leaving = world.dispatcher.fleet().filter_map(craft => {
+    if craft is :booked(airport, passage) and passage.start == world.now() + 1 {
+      airport
+    } else {
+      none
+    }
+  })
+
+  for airport in leaving { world.smear(airport.place(), airport.place()) }
+  were_flying = world.dispatcher.fleet().map(craft => craft is :flying(_))
+  world.step()
+  expect not leaving.is_empty()
+  for id, craft in world.dispatcher.fleet() {
+    expect were_flying[id]
+      or craft is not :flying(_)
+      or not leaving.has(world.dispatcher.flights[id].from)
+  }
+}

@@ -68,15 +68,17 @@ pub fn draw_aircraft(edit pass: g.RenderPass, lens: Lens, strokes: gpu.Buffer<St
   pass.draw_quads(
     strokes,
     :alpha,
-    stroke => {
-      forward = stroke.heading(lens.progress) * half_span(lens)
-      Quad { center: stroke.place(lens.progress), across: forward, down: forward.perpendicular() }
-    },
+    stroke => aircraft_quad(lens, stroke),
     (pixel, stroke) => {
       outside = airliner(pixel.uv * 2 - 1) * half_span(lens)
       color_of(stroke.manner).mix(white, 0.55).with_alpha(lens.coverage(outside))
     },
   )
+}
+
+fn aircraft_quad(lens: Lens, stroke: Stroke) -> Quad {
+  forward = stroke.heading(lens.progress) * half_span(lens)
+  Quad { center: stroke.place(lens.progress), across: forward, down: forward.perpendicular() }
 }
 
 fn half_span(lens: Lens) -> F32 { lens.unit * 5.2 }
@@ -89,4 +91,21 @@ fn airliner(at: Vec2) -> F32 {
     Line { from: vec2(0.2, 0), to: vec2(-0.24, 0.8) }.distance_to(half) - (0.16 - half.y * 0.14)
   tail = Line { from: vec2(-0.62, 0), to: vec2(-0.8, 0.3) }.distance_to(half) - 0.05
   min(body, min(wing, tail))
+}
+
+test "an aircraft moves along its stroke nose first, with its wings swept back" {
+  stroke = Stroke {
+    from: vec2(0, 0),
+    fix: vec2(0, 14),
+    to: vec2(0, 28),
+    tick: 0,
+    id: 0,
+    manner: :direct,
+  }
+
+  bounds = shading.Camera2d { top_left: Vec2.zero(), size: vec2(1, 1) }
+  quad =
+    aircraft_quad(Lens { bounds, pixel: 1, unit: 1, time: 0.25, progress: 0.25, turn: 0 }, stroke)
+  expect quad.center == vec2(0, 7) and quad.across == vec2(0, 5.2)
+  expect airliner(vec2(-0.2, 0.72)) < 0 < airliner(vec2(0.2, 0.72))
 }

@@ -1,4 +1,4 @@
-import ../rules/fixtures { ash_over }
+import ../rules/fixtures { ash_over, one_sector, straight }
 import ../rules/grid
 
 fn run(edit dispatcher: Dispatcher, ticks: Int) {
@@ -105,4 +105,21 @@ test "each booking arrives as early as the best of the options that are shown fo
 
   expect dispatcher.fleet()
     .any(craft => craft is :booked(_, passage) and passage.start > dispatcher.now() + 3)
+}
+
+test "a flight at its gate gives up its place to one that has to get around the ash" {
+  var dispatcher = Dispatcher.new(2, Forecast.clear(0), 1)
+  dispatcher.airspace = Airspace.new(one_sector(1), Forecast.clear(0), [:london, :london], 0)
+  for id in 0..2 {
+    dispatcher.flights[id] = Flight { from: :london, to: :milan, ready: 1, next_look: 99, lane: 0 }
+    dispatcher.airspace.book(id, :london, [straight(:london, :milan)])
+  }
+
+  dispatcher.airspace.advance()
+  dispatcher.issue(
+    ash_over(Airport.london.place().mix(Airport.milan.place(), 0.5), 150, periods: 6)
+  )
+  expect dispatcher.fleet()[1] is :booked(_, _) and dispatcher.serve_one()
+  expect dispatcher.flights[0].manner == :detour and not dispatcher.flights[0].is_threatened
+  expect dispatcher.fleet()[1] == :parked(:london)
 }
