@@ -100,6 +100,8 @@ h1 { margin: 0; font: italic 400 23px/1.15 Georgia, "Times New Roman", serif; le
 @media (max-width: 700px) {
   .side-panels { inset: 8px; width: auto; gap: 6px; }
   .board { display: grid; grid-template-columns: 1fr auto; align-items: center; gap: 2px 8px; padding: 8px 12px; }
+  .far .city { font-size: 9px; }
+  .far .sector:not(.full, .draining) { display: none; }
   h1 { font-size: 18px; }
   .clock { margin: 0; gap: 6px; }
   .fleet { grid-column: 1 / -1; display: flex; justify-content: space-between; font-size: 10px; }
