@@ -267,5 +267,10 @@ pub fn Airspace.redraw(edit self, chart: Chart) -> Bool {
     }
   }
 
+  // Flights in the air carry on, and a booking is only canceled if it no longer fits.
+  claim every id, craft in old @schedule.fleet {
+    @schedule.fleet[id] == craft or @schedule.has_crowded_out(id, craft)
+  }
+
   @schedule.redraw(chart)
 }

@@ -102,3 +102,10 @@ test "a lower limit cancels the bookings that don't fit, and can't shut out a fl
   expect not airspace.redraw(one_sector(0))
   expect airspace.schedule.chart == one_sector(1)
 }
+
+test "a lower limit leaves as many bookings as still fit" {
+  var airspace = Airspace.new(one_sector(3), Forecast.clear(0), [:london, :london, :london], 0)
+  for id in 0..3 { airspace.book(id, :london, [direct()]) }
+  expect airspace.redraw(one_sector(2))
+  expect airspace.schedule.fleet == [booked(direct(), 1), booked(direct(), 1), :parked(:london)]
+}

@@ -103,15 +103,49 @@ pub fn Schedule.redraw(edit self, chart: Chart) -> Bool {
   }
 
   claim @now() == old @now() and @fleet.size == old @fleet.size
-  claim every id, craft in old @fleet { @fleet[id] == craft or @fleet[id] == craft.unbooked() }
+  claim every id, craft in old @fleet { @fleet[id] == craft or @has_crowded_out(id, craft) }
 
   var next = @with_only_flights(chart) else return false
-  for id, craft in @fleet {
-    if craft is :booked(_, passage) and next.has_room(id, passage) { next.assign(id, craft) }
-  }
-
+  next.reinstate(@fleet)
   self = next
   true
+}
+
+// Whether an aircraft that was `craft` has lost its booking, and there's no room to give it back.
+pub spec fn Schedule.has_crowded_out(self, id: Size, craft: Aircraft) -> Bool {
+  id < @fleet.size
+    and craft is :booked(airport, passage)
+    and @fleet[id] == :parked(airport)
+    and not @has_room(id, passage)
+}
+
+// Gives back each of an earlier fleet's bookings that there's still room for.
+fn Schedule.reinstate(edit self, earlier: [Aircraft]) {
+  proved require earlier.size == @fleet.size and every id, craft in earlier {
+    if craft is :booked(_, _) { is_sound(craft, @now()) and @fleet[id] == craft.unbooked() }
+  }
+
+  claim @chart == old @chart and @now() == old @now() and @fleet.size == earlier.size
+  claim every id, craft in earlier {
+    if craft is :booked(_, _) {
+      @fleet[id] == craft or @has_crowded_out(id, craft)
+    } else {
+      @fleet[id] == (old @fleet)[id]
+    }
+  }
+
+  for id, craft in earlier {
+    invariant @chart == old @chart and @now() == old @now() and @fleet.size == earlier.size
+    invariant every other, was in earlier {
+      if other < id and was is :booked(_, _) {
+        @fleet[other] == was or @has_crowded_out(other, was)
+      } else {
+        @fleet[other] == (old @fleet)[other]
+      }
+    }
+
+    if craft is :booked(_, passage) and @has_room(id, passage) { @assign(id, craft) }
+  }
 }
 
 // This schedule without its bookings, under another chart, unless that would overfill a sector.
