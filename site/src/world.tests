@@ -1,4 +1,5 @@
 import ./rules/grid
+import ./rules/route { Passage }
 import ./traffic/census { Census }
 
 fn run(edit world: World, ticks: Int) {
@@ -124,4 +125,41 @@ test "nothing takes off into ash that was smeared in the last moment of a tick" 
       or craft is not :flying(_)
       or not leaving.has(world.dispatcher.flights[id].from)
   }
+}
+
+// Whether two passages are ever in one sector at the same tick.
+fn meet(world: World, one: Passage, other: Passage) -> Bool {
+  owners = world.airspace().schedule.chart.owners
+  for i, fix in one.route.fixes {
+    rival = other.route.fixes.get(one.start + i - other.start) else continue
+    if owners[rival.cell] == owners[fix.cell] { return true }
+  }
+
+  false
+}
+
+test "a smear over London only costs the bookings that are in ash, or in a fleeing flight's way" {
+  var world = World.new(), in_ash = 0, in_the_way = 0
+  world.smear(grid.project(-2, 51.5), grid.project(2, 51.5))
+  for _ in 0..steps_per_tick {
+    before = copy world.dispatcher.fleet()
+    world.step()
+    var turned = List<Passage>()
+    for id, craft in world.dispatcher.fleet() {
+      if craft is :flying(passage) and before[id].passage() != passage { turned.push(passage) }
+    }
+
+    for id, craft in before {
+      if craft is :booked(_, passage) and world.dispatcher.fleet()[id] is :parked(_) {
+        if world.airspace().forecast.clears(passage) {
+          expect turned.any(fleeing => meet(world, fleeing, passage))
+          in_the_way += 1
+        } else {
+          in_ash += 1
+        }
+      }
+    }
+  }
+
+  expect in_ash > 0 and 0 < in_the_way < 5
 }

@@ -7,7 +7,7 @@ import ./forecast { Forecast }
 import ./grid { Cell }
 import ./ledger { horizon }
 import ./route { Fix, Passage, Route, Tick, gate_of }
-import ./schedule { Schedule, airborne_in }
+import ./schedule { Schedule, airborne_in, shares_a_sector }
 
 // A flight can book a takeoff up to this many ticks ahead, which is an hour and a half.
 pub const longest_wait = 45
@@ -257,6 +257,103 @@ fn Airspace.best_turn(self, id: Size, current: Passage, routes: [Frozen<Route>])
 
   best
 }
+
+// Whether a flight could turn onto a route if those at the gates gave up their bookings for it.
+pub fn Airspace.can_force_onto(self, id: Size, route: Frozen<Route>) -> Bool {
+  require id < @schedule.fleet.size
+
+  route.fixes[0] == @fix_of(id) and @schedule.has_room_aloft(id, Passage { route, start: @now() })
+}
+
+// Reroutes a flight, which may take the places of flights at the gates if that spares it some ash.
+pub fn Airspace.escape(edit self, id: Size, current: Passage, routes: [Frozen<Route>]) {
+  require id < @schedule.fleet.size, @schedule.fleet[id] == :flying(current)
+  claim @schedule.fleet[id] is :flying(taken) and (taken == current or routes.has(taken.route))
+
+  // It does at least as well as it could without troubling anyone.
+  claim @schedule.fleet[id] is :flying(taken) and not @forecast.prefers(current, taken, @now())
+  claim every route in routes {
+    if (old self).can_turn_onto(id, route) {
+      @schedule.fleet[id] is :flying(taken)
+        and not @forecast.prefers(Passage { route, start: @now() }, taken, @now())
+    }
+  }
+
+  // It's never left in ash for the sake of a flight that hasn't taken off.
+  claim every route in routes {
+    if (old self).can_force_onto(id, route) {
+      @schedule.fleet[id] is :flying(taken) and @ash_ahead(taken) <= @ash_along(route)
+    }
+  }
+
+  // No other flight is touched, except to cancel a booking that's in its way and no longer fits.
+  claim every other, craft in old @schedule.fleet {
+    if other != id and @schedule.fleet[other] != craft {
+      @schedule.has_crowded_out(other, craft)
+        and @schedule.fleet[id] is :flying(taken)
+        and shares_a_sector(craft, taken, @schedule.chart)
+    }
+  }
+
+  // Nobody loses a booking just so that it can land sooner.
+  claim @schedule.fleet == (old @schedule.fleet).with_item_at(id, @schedule.fleet[id])
+    or (@schedule.fleet[id] is :flying(taken)
+      and @ash_ahead(taken) < @ash_ahead(current)
+      and every route in routes {
+        if (old self).can_turn_onto(id, route) { @ash_ahead(taken) < @ash_along(route) }
+      })
+
+  match @forced_turn(id, current, routes) {
+    some(passage) => @schedule.make_way(id, passage)
+    none => @reroute(id, current, routes)
+  }
+}
+
+// The passage that `escape` would take.
+pub fn Airspace.best_escape(self, id: Size, current: Passage, routes: [Frozen<Route>]) -> Passage {
+  require id < @schedule.fleet.size
+
+  @forced_turn(id, current, routes) else @best_turn(id, current, routes)
+}
+
+// The best passage that others could make way for, if it has less ash than any that has room.
+fn Airspace.forced_turn(self, id: Size, current: Passage, routes: [Frozen<Route>]) -> Passage? {
+  require id < @schedule.fleet.size
+  spec least_ash = @ash_ahead(@best_turn(id, current, routes))
+  claim if result is some(best) {
+    best.start == @now()
+      and routes.has(best.route)
+      and @can_force_onto(id, best.route)
+      and @ash_ahead(best) < least_ash
+  }
+
+  claim every route in routes {
+    if @can_force_onto(id, route) and @ash_along(route) < least_ash {
+      result is some(best) and not @forecast.prefers(Passage { route, start: @now() }, best, @now())
+    }
+  }
+
+  to_beat = @ash_ahead(@best_turn(id, current, routes))
+  var best: Passage? = none
+  for route in routes {
+    if @ash_along(route) >= to_beat or not @can_force_onto(id, route) { continue }
+    passage = Passage { route, start: @now() }
+    if best is some(rival) and not @forecast.prefers(passage, rival, @now()) { continue }
+    best = passage
+  }
+
+  best
+}
+
+// How many ticks a passage has yet to spend in forecast ash.
+pub fn Airspace.ash_ahead(self, passage: Passage) -> Int { @forecast.exposure(passage, @now()) }
+
+// The same for a flight that turned onto a route now.
+fn Airspace.ash_along(self, route: Frozen<Route>) -> Int {
+  @ash_ahead(Passage { route, start: @now() })
+}
+
+// ## Borders and limits
 
 // Changes the borders and limits, unless flights in the air would then overfill a sector.
 pub fn Airspace.redraw(edit self, chart: Chart) -> Bool {

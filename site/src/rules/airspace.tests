@@ -93,6 +93,52 @@ test "a flight can't turn onto a route that would take another's place, or that 
   expect airspace.schedule.fleet[0] == :flying(current)
 }
 
+// The first aircraft has just left for Milan, and has found ash in its way. The second is booked to
+// leave as soon as it has landed, and the third as soon as the second has.
+fn with_a_queue_behind() -> (Airspace, Passage) {
+  var airspace = Airspace.new(one_sector(1), Forecast.clear(0), [:london, :london, :london], 0)
+  airspace.book(0, :london, [direct()])
+  for _ in 0..11 { airspace.advance() }
+  for id in 1..3 { airspace.book(id, :london, [straight(:london, :paris)]) }
+  airspace.issue(ash_over(Airport.london.place().mix(Airport.milan.place(), 0.65), 60))
+  (airspace, Passage { route: direct(), start: 1 })
+}
+
+// A way around that ash, from where the first aircraft is.
+fn swerve(airspace: Airspace, kilometers: F32) -> Frozen<Route> {
+  route_from(airspace.fix_of(0), [halfway + vec2(100 - kilometers, 100 + kilometers)], :milan)
+}
+
+test "a flight that escapes the ash takes the place of the booking in its way, and no other" {
+  var (airspace, current) = with_a_queue_behind()
+  before = copy airspace.schedule.fleet
+  (short, long) = (swerve(airspace, 200), swerve(airspace, 400))
+  expect before[1] is :booked(_, _) and before[2] is :booked(_, _)
+  airspace.escape(0, current, [long, short])
+  expect airspace.schedule.fleet
+    == [:flying(Passage { route: short, start: 11 }), :parked(:london), before[2]]
+}
+
+test "nobody gives up a booking for a route that has as much ash" {
+  var (airspace, current) = with_a_queue_behind()
+  airspace.issue(Forecast.clear(0))
+  before = copy airspace.schedule.fleet
+  airspace.escape(0, current, [swerve(airspace, 200)])
+  expect airspace.schedule.fleet == before
+}
+
+test "a flight can't force its way into a closed sector, and nobody gives up a booking for that" {
+  var (airspace, current) = with_a_queue_behind()
+  route = swerve(airspace, 200)
+  var fenced = one_sector(1)
+  fenced.owners[route.fixes[12].cell] = :france
+  fenced.limits[Int(chart.Sector.france)] = 0
+  expect airspace.redraw(fenced)
+  before = copy airspace.schedule.fleet
+  airspace.escape(0, current, [route])
+  expect before[1] is :booked(_, _) and airspace.schedule.fleet == before
+}
+
 test "a lower limit cancels the bookings that don't fit, and can't shut out a flight" {
   var (airspace, current) = just_airborne(2)
   airspace.book(1, :london, [direct()])

@@ -6,6 +6,8 @@ import ./chart { Chart, Sector }
 import ./ledger { Ledger, horizon }
 import ./route { Passage, Tick }
 
+part proofs/schedule
+
 pub type Schedule {
   pub readonly chart: Chart,
   pub readonly fleet: List<Aircraft>,
@@ -89,6 +91,62 @@ pub fn Schedule.advance(edit self) {
 // How many aircraft that are already in the air would be in a sector of this chart at a tick.
 pub spec fn airborne_in(fleet: [Aircraft], chart: Chart, sector: Sector, tick: Int) -> Int {
   fleet.count(craft => craft is :flying(_) and craft.is_in(chart, sector, tick))
+}
+
+// Whether a passage would have room if every flight at a gate gave up its booking.
+pub fn Schedule.has_room_aloft(self, id: Size, passage: Passage) -> Bool {
+  require id < @fleet.size
+  claim result
+    == (passage.arrival() <= @now() + horizon
+      and every tick in max(passage.start, @now())..passage.arrival() {
+        spec sector = @chart.owner(passage.fix_at(tick).cell)
+        airborne_in(@fleet, @chart, sector, tick) < @chart.limit(sector)
+          or @fleet[id].is_in(@chart, sector, tick)
+      })
+
+  if passage.arrival() > @now() + horizon { return false }
+  for tick in max(passage.start, @now())..passage.arrival() {
+    sector = @chart.owner(passage.fix_at(tick).cell)
+    if @has_place(id, sector, tick) { continue }
+    airborne = @fleet.count(craft => craft is :flying(_) and craft.is_in(@chart, sector, tick))
+    if airborne >= @chart.limit(sector) { return false }
+  }
+
+  true
+}
+
+// Turns a flight onto a passage, and cancels just the bookings that it leaves no room for.
+pub fn Schedule.make_way(edit self, id: Size, passage: Passage) {
+  proved require id < @fleet.size and @fleet[id] is :flying(_)
+  proved require passage.is_under_way(@now()) and @has_room_aloft(id, passage)
+  claim @chart == old @chart and @now() == old @now() and @fleet.size == old @fleet.size
+  claim @fleet[id] == :flying(passage)
+  claim every other, craft in old @fleet {
+    other == id or @fleet[other] == craft or @has_crowded_out(other, craft)
+  }
+
+  // Nobody loses a booking that keeps out of this flight's way.
+  claim every other, craft in old @fleet {
+    other == id or @fleet[other] == craft or shares_a_sector(craft, passage, @chart)
+  }
+
+  var next = @with_only_flights(@chart) else panic("the flights in the air already fit")
+  next.assign(id, :flying(passage))
+  next.reinstate(@fleet)
+  prove every other, craft in @fleet {
+    if next.has_crowded_out(other, craft) { shares_a_sector(craft, passage, @chart) }
+  } by {
+    only_the_newcomer_crowds(self, next, passage, other)
+  }
+
+  self = next
+}
+
+// Whether an aircraft would ever be in the same sector as this passage, at the same tick.
+pub spec fn shares_a_sector(craft: Aircraft, passage: Passage, chart: Chart) -> Bool {
+  any tick in passage.start..passage.arrival() {
+    craft.is_in(chart, chart.owner(passage.fix_at(tick).cell), tick)
+  }
 }
 
 // Changes the borders and limits, and returns whether it could. Flights in the air can't be

@@ -71,7 +71,7 @@ pub fn Dispatcher.issue(edit self, take forecast: Forecast) {
   for id, craft in @airspace.schedule.fleet {
     :flying(passage) = craft else continue
     edit flight = @flights[id]
-    is_threatened = @airspace.forecast.exposure(passage, @airspace.now()) > 0
+    is_threatened = @airspace.ash_ahead(passage) > 0
     if is_threatened and not flight.is_threatened { flight.next_look = @airspace.now() }
     flight.is_threatened = is_threatened
   }
@@ -139,40 +139,33 @@ fn Dispatcher.slot_for(self, id: Size, route: Frozen<Route>) -> Slot {
 
 // A flight keeps its destination if it can, and otherwise tries the airports nearby.
 fn Dispatcher.plan_escape(edit self, id: Size) {
-  destination = @passage_of(id).route.to
-  @offer_escapes(id, [destination])
-  if @is_blocked(@passage_of(id)) {
-    @offer_escapes(id, planner.alternates(@airspace, @airspace.fix_of(id).place(), destination))
-  }
-
-  @flights[id].is_threatened = @airspace.forecast.exposure(@passage_of(id), @now()) > 0
-  @flights[id].next_look = @now() + escape_retry_ticks
-}
-
-fn Dispatcher.offer_escapes(edit self, id: Size, airports: [Airport]) {
   current = @passage_of(id)
-  routes =
-    airports.flat_map(to => planner.escapes(@scout, @airspace, current, to, @flights[id].lane))
-  @airspace.reroute(id, current, routes)
-
-  // If there's a way that only lacks room, the flights at the gates have to give up their places.
-  if @is_blocked(@passage_of(id))
-      and routes.any(route => not @is_blocked(Passage { route, start: @now() })) {
-    for other in 0..@flights.size { @airspace.cancel(other) }
-    @airspace.reroute(id, @passage_of(id), routes)
+  var routes = @escapes_to(id, [current.route.to])
+  if @airspace.forecast.blocks(@airspace.best_escape(id, current, routes), @now()) {
+    alternates = planner.alternates(@airspace, @airspace.fix_of(id).place(), current.route.to)
+    routes.append(@escapes_to(id, alternates))
   }
+
+  // It only turns once, so that nobody gives up a booking for a route that isn't flown.
+  @airspace.escape(id, current, routes)
 
   taken = @passage_of(id)
+  edit flight = @flights[id]
   if taken != current {
-    @flights[id].manner = if taken.route.to == @flights[id].to { :detour } else { :diverted }
-    @flights[id].options.clear()
+    flight.manner = if taken.route.to == flight.to { :detour } else { :diverted }
+    flight.options.clear()
   }
+
+  flight.is_threatened = @airspace.ash_ahead(taken) > 0
+  flight.next_look = @airspace.now() + escape_retry_ticks
+}
+
+fn Dispatcher.escapes_to(self, id: Size, airports: [Airport]) -> List<Frozen<Route>> {
+  airports.flat_map(
+    to => planner.escapes(@scout, @airspace, @passage_of(id), to, @flights[id].lane)
+  )
 }
 
 fn Dispatcher.passage_of(self, id: Size) -> Passage {
   @fleet()[id].passage() else panic("only a flight in the air is threatened")
-}
-
-fn Dispatcher.is_blocked(self, passage: Passage) -> Bool {
-  @airspace.forecast.blocks(passage, @now())
 }
