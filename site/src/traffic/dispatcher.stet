@@ -39,8 +39,8 @@ pub fn Dispatcher.new(fleet_size: Size, take forecast: Forecast, seed: Int) -> D
   Dispatcher { airspace: Airspace.new(Chart.usual(), forecast, bases, now), flights, scout, rng }
 }
 
-fn next_flight(edit rng: Rng, from: Airport, ready: Int) -> Flight {
-  to = timetable.destination(edit rng, from)
+fn next_flight(edit rng: Rng, from: Airport, ready: Int, given_up: Airport? = none) -> Flight {
+  to = timetable.destination(edit rng, from, given_up)
   Flight { from, to, ready, next_look: ready - 1, lane: F32(rng.float()) * 0.09 - 0.025 }
 }
 
@@ -102,7 +102,7 @@ fn Dispatcher.most_urgent(self) -> Size? {
 
 fn Dispatcher.plan_departure(edit self, id: Size) {
   if @fleet()[id] is :parked(airport) and @now() > @flights[id].ready + patience_ticks {
-    @flights[id] = next_flight(edit @rng, airport, @now() + 1)
+    @flights[id] = next_flight(edit @rng, airport, @now() + 1, given_up: @flights[id].to)
   }
 
   // A route that's already booked is offered again, so that asking never makes things worse.

@@ -123,3 +123,26 @@ test "a flight at its gate gives up its place to one that has to get around the 
   expect dispatcher.flights[0].manner == :detour and not dispatcher.flights[0].is_threatened
   expect dispatcher.fleet()[1] == :parked(:london)
 }
+
+test "a held flight thinks again every quarter of an hour, and is called off after four hours" {
+  var dispatcher = Dispatcher.new(60, ash_over(Airport.berlin.place(), 9000), 1), called_off = 0
+  for _ in 0..180 {
+    before = copy dispatcher.flights
+    while dispatcher.serve_one() {}
+    for id, flight in dispatcher.flights {
+      minutes_late = (dispatcher.now() - before[id].ready) * 2
+      if flight.ready == before[id].ready {
+        expect flight.to == before[id].to and minutes_late <= 256
+      } else {
+        expect flight.to != before[id].to and flight.from == before[id].from and minutes_late > 240
+        called_off += 1
+      }
+
+      expect not flight.is_late(dispatcher.now()) or (dispatcher.now() - flight.asked) * 2 < 16
+    }
+
+    dispatcher.advance()
+  }
+
+  expect called_off == 60
+}

@@ -12,8 +12,11 @@ pub fn is_served(from: Airport, to: Airport) -> Bool {
 // Busier airports are picked more often.
 pub fn any_airport(edit rng: Rng) -> Airport { pick(edit rng, Airport.all) }
 
-pub fn destination(edit rng: Rng, from: Airport) -> Airport {
-  pick(edit rng, Airport.all.filter(to => is_served(from, to)))
+// `given_up` is where the aircraft had been waiting in vain to go, if anywhere.
+pub fn destination(edit rng: Rng, from: Airport, given_up: Airport?) -> Airport {
+  claim result != given_up
+
+  pick(edit rng, Airport.all.filter(to => to != given_up and is_served(from, to)))
 }
 
 fn pick(edit rng: Rng, airports: [Airport]) -> Airport {
