@@ -15,6 +15,12 @@ pub const longest_wait = 45
 pub type Airspace { pub readonly schedule: Schedule, pub readonly forecast: Forecast }
   // No departure is booked into forecast ash.
   claim every craft in @schedule.fleet { keeps_clear(craft, @forecast) }
+  // No departure is booked further ahead than a flight looks.
+  claim every craft in @schedule.fleet {
+    if craft is :booked(_, passage) { passage.start <= @now() + longest_wait }
+  }
+  // Only `redraw` changes the borders and limits.
+  claim every method except [redraw] { @schedule.chart == old @schedule.chart }
   // Only `issue` changes the forecast.
   claim every method except [issue] { @forecast == old @forecast }
   // No aircraft appears or vanishes.
@@ -174,6 +180,19 @@ pub fn Airspace.book(edit self, id: Size, from: Airport, routes: [Frozen<Route>]
 // Gives up an aircraft's booking, if it hasn't taken off.
 pub fn Airspace.cancel(edit self, id: Size) {
   require id < @schedule.fleet.size
+  claim @schedule.fleet
+    == (old @schedule.fleet).with_item_at(id, (old @schedule.fleet)[id].unbooked())
+
+  // The aircraft could book just what it could before, including the passage that it gave up.
+  claim if (old @schedule.fleet)[id] is :booked(airport, _) {
+    every passage: Passage {
+      @can_clear(id, airport, passage) == (old self).can_clear(id, airport, passage)
+    }
+  }
+
+  claim if (old @schedule.fleet)[id] is :booked(airport, passage) {
+    @can_clear(id, airport, passage)
+  }
 
   if @schedule.fleet[id] is :booked(airport, _) { @schedule.assign(id, :parked(airport)) }
 }

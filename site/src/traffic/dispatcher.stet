@@ -5,7 +5,7 @@ import ../rules/airports { Airport }
 import ../rules/airspace { Airspace, longest_wait }
 import ../rules/chart { Chart }
 import ../rules/forecast { Forecast }
-import ../rules/route { Passage, Route, Tick }
+import ../rules/route { Passage, Route, Tick, minutes_per_tick }
 import ./flight { Flight, Option, Slot }
 import ./handover { Handover }
 import ./planner
@@ -29,17 +29,60 @@ pub type Dispatcher {
   scout: Scout,
   rng: Rng,
 }
+  claim @flights.size == @airspace.schedule.fleet.size
+  claim every id, craft in @airspace.schedule.fleet {
+    is_tracked(craft, @flights[id], @airspace.forecast, @airspace.now())
+  }
+  // No aircraft appears or vanishes.
+  claim every method { @flights.size == old @flights.size }
+  // Only `issue` changes the forecast, and only `advance` moves the clock or lets anything take
+  // off.
+  claim every method except [issue] { @airspace.forecast == old @airspace.forecast }
+  claim every method except [advance] {
+    @airspace.now() == old @airspace.now() and every id, craft in old @airspace.schedule.fleet {
+      (@airspace.schedule.fleet[id] is :flying(_)) == (craft is :flying(_))
+    }
+  }
+  // Whatever is planned for one flight, no booking is lost or made later without a reason. The
+  // exceptions hand over new borders and limits, and have claims of their own.
+  claim every method except [advance, press_handover] {
+    every id, craft in old @airspace.schedule.fleet { is_treated_fairly(craft, id, @airspace) }
+  }
+
+// Whether an aircraft that was `craft` still has as good a booking, or else couldn't fly that one.
+spec fn is_treated_fairly(craft: Aircraft, id: Size, airspace: Airspace) -> Bool {
+  :booked(_, held) = craft else return true
+  if airspace.schedule.fleet.get(id) is some(:booked(_, taken)) {
+    return taken.arrival() <= held.arrival()
+  }
+
+  not airspace.forecast.clears(held) or airspace.schedule.has_crowded_out(id, craft)
+}
+
+// A flight is planned from the gate where its aircraft really is, and ash in its way is noticed.
+spec fn is_tracked(craft: Aircraft, flight: Flight, forecast: Forecast, now: Tick) -> Bool {
+  match craft {
+    :parked(airport) | :booked(airport, _) => flight.from == airport and not flight.is_threatened
+    :flying(passage) => flight.is_threatened or forecast.exposure(passage, now) == 0
+  }
+}
 
 pub fn Dispatcher.new(fleet_size: Size, take forecast: Forecast, seed: Int) -> Dispatcher {
   var rng = random.new(seed)
   now = forecast.first
   bases = List.filled_by(fleet_size, _ => timetable.any_airport(edit rng))
-  flights = bases.map(base => next_flight(edit rng, base, now + 1 + rng.below(50)))
+  var flights = List<Flight>()
+  for base in bases {
+    flights.push(next_flight(edit rng, base, now + 1 + rng.below(50)))
+  }
+
   scout = Scout.new(forecast)
   Dispatcher { airspace: Airspace.new(Chart.usual(), forecast, bases, now), flights, scout, rng }
 }
 
 fn next_flight(edit rng: Rng, from: Airport, ready: Int, given_up: Airport? = none) -> Flight {
+  claim result.from == from and result.to != given_up and not result.is_threatened
+
   to = timetable.destination(edit rng, from, given_up)
   Flight { from, to, ready, next_look: ready - 1, lane: F32(rng.float()) * 0.09 - 0.025 }
 }
@@ -53,9 +96,15 @@ pub fn Dispatcher.advance(edit self) {
   were_flying = @fleet().map(craft => craft is :flying(_))
   @airspace.advance()
   for id, was_flying in were_flying {
-    if was_flying and @fleet()[id] is :parked(airport) {
+    invariant @flights.size == were_flying.size
+    invariant every other, craft in @airspace.schedule.fleet {
+      (other >= id and were_flying[other] and craft is :parked(_))
+        or is_tracked(craft, @flights[other], @airspace.forecast, @airspace.now())
+    }
+
+    if was_flying and @airspace.schedule.fleet[id] is :parked(airport) {
       turnaround = 8 + @rng.below(14)
-      @flights[id] = next_flight(edit @rng, airport, @now() + turnaround)
+      @flights[id] = next_flight(edit @rng, airport, @airspace.now() + turnaround)
     }
   }
 
@@ -66,6 +115,21 @@ pub fn Dispatcher.press_handover(edit self) { @handover.press(edit @airspace) }
 
 // Replaces the forecast, and notes which flights now need another plan.
 pub fn Dispatcher.issue(edit self, take forecast: Forecast) {
+  claim @airspace.forecast == forecast
+  claim every id, craft in old @fleet() {
+    @fleet()[id]
+      == if craft is :booked(airport, passage) and not forecast.clears(passage) {
+        :parked(airport)
+      } else {
+        craft
+      }
+  }
+
+  // A flight that's newly threatened doesn't wait for its turn.
+  claim every id, flight in @flights {
+    if flight.is_threatened and not (old @flights)[id].is_threatened { flight.next_look <= @now() }
+  }
+
   @scout.brief(forecast)
   @airspace.issue(forecast)
   for id, craft in @airspace.schedule.fleet {
@@ -87,6 +151,18 @@ pub fn Dispatcher.serve_one(edit self) -> ignorable Bool {
 
 // Threatened flights come first, and then whichever has waited longest.
 fn Dispatcher.most_urgent(self) -> Size? {
+  claim if result is some(id) { @needs_a_look(id) }
+  claim every id, flight in @flights {
+    if @needs_a_look(id) {
+      result is some(first)
+        and if @flights[first].is_threatened == flight.is_threatened {
+          @flights[first].next_look <= flight.next_look
+        } else {
+          @flights[first].is_threatened
+        }
+    }
+  }
+
   var chosen: Size? = none
   for id, flight in @flights {
     if flight.next_look > @now() or (@fleet()[id] is :flying(_) and not flight.is_threatened) {
@@ -100,19 +176,46 @@ fn Dispatcher.most_urgent(self) -> Size? {
   chosen
 }
 
+spec fn Dispatcher.needs_a_look(self, id: Size) -> Bool {
+  @flights.get(id) is some(flight)
+    and flight.next_look <= @now()
+    and (flight.is_threatened or @fleet()[id] is not :flying(_))
+}
+
 fn Dispatcher.plan_departure(edit self, id: Size) {
+  proved require id < @flights.size and @fleet()[id] is not :flying(_)
+  spec was = old @flights[id]
+  claim @fleet() == (old @fleet()).with_item_at(id, @fleet()[id])
+
+  // Thinking again never costs a flight its booking, or makes it land later.
+  claim if (old @fleet())[id] is :booked(_, held) {
+    @fleet()[id] is :booked(_, taken) and taken.arrival() <= held.arrival()
+  }
+
+  // It's booked on one of the options that are shown for it, and none of them could land sooner.
+  claim if @fleet()[id] is :booked(_, taken) {
+    any option in @flights[id].options {
+      option.route == taken.route and option.slot == :at(taken.start)
+    }
+  }
+
+  claim every option in @flights[id].options {
+    every start in @now() + 1..=@now() + 90 / minutes_per_tick {
+      if (old @airspace).can_clear(id, was.from, Passage { route: option.route, start }) {
+        @fleet()[id] is :booked(_, taken) and taken.arrival() <= start + option.route.fixes.size
+      }
+    }
+  }
+
+  // It's given another destination just when it has no booking after four hours.
+  claim (@flights[id].to != was.to)
+    == ((old @fleet())[id] is :parked(_) and (@now() - was.ready) * minutes_per_tick > 4 * 60)
+
   if @fleet()[id] is :parked(airport) and @now() > @flights[id].ready + patience_ticks {
     @flights[id] = next_flight(edit @rng, airport, @now() + 1, given_up: @flights[id].to)
   }
 
-  // A route that's already booked is offered again, so that asking never makes things worse.
-  var routes = planner.departures(@scout, @airspace, id, @flights[id])
-  direct = copy routes.first()
-  routes.retain(route => @handover.admits(route.value))
-  if @fleet()[id] is :booked(_, passage) and not routes.has(passage.route) {
-    routes.push(passage.route)
-  }
-
+  (routes, direct) = @routes_for(id)
   @airspace.cancel(id)
   options =
     routes.map(route => Option { route, slot: @slot_for(id, route), is_direct: route == direct })
@@ -128,7 +231,28 @@ fn Dispatcher.plan_departure(edit self, id: Size) {
   }
 }
 
+// The routes for a departure to consider, and the direct one, which may not be among them.
+fn Dispatcher.routes_for(self, id: Size) -> (List<Frozen<Route>>, Frozen<Route>?) {
+  require id < @flights.size
+
+  // A route that's already booked is offered again, so that asking never makes things worse.
+  claim if @fleet()[id] is :booked(_, passage) { result.0.has(passage.route) }
+
+  var routes = planner.departures(@scout, @airspace, id, @flights[id])
+  direct = copy routes.first()
+  routes.retain(route => @handover.admits(route.value))
+  if @fleet()[id] is :booked(_, passage) and not routes.has(passage.route) {
+    routes.push(passage.route)
+  }
+
+  (routes, direct)
+}
+
 fn Dispatcher.slot_for(self, id: Size, route: Frozen<Route>) -> Slot {
+  require id < @flights.size
+  claim (if result is :at(start) { some(start) } else { none })
+    == @airspace.first_slot(id, @flights[id].from, route)
+
   if @airspace.first_slot(id, @flights[id].from, route) is some(start) { return :at(start) }
   for start in @now() + 1..=@now() + longest_wait {
     if @airspace.forecast.clears(Passage { route, start }) { return :full }
@@ -139,6 +263,8 @@ fn Dispatcher.slot_for(self, id: Size, route: Frozen<Route>) -> Slot {
 
 // A flight keeps its destination if it can, and otherwise tries the airports nearby.
 fn Dispatcher.plan_escape(edit self, id: Size) {
+  proved require id < @flights.size and @fleet()[id] is :flying(_)
+
   current = @passage_of(id)
   var routes = @escapes_to(id, [current.route.to])
   if @airspace.forecast.blocks(@airspace.best_escape(id, current, routes), @now()) {

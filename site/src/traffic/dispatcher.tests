@@ -146,3 +146,17 @@ test "a held flight thinks again every quarter of an hour, and is called off aft
 
   expect called_off == 60
 }
+
+test "a held flight keeps its booking when it can only think of longer routes" {
+  var dispatcher = Dispatcher.new(1, Forecast.clear(0), 1)
+  dispatcher.airspace =
+    Airspace.new(one_sector(1), ash_over(Airport.london.place(), 80, periods: 3), [:london], 0)
+
+  // In this lane, even the route that it takes for direct is bent.
+  dispatcher.flights[0] = Flight { from: :london, to: :athens, ready: 1, next_look: 0, lane: 0.065 }
+  dispatcher.airspace.book(0, :london, [straight(:london, :athens)])
+  expect dispatcher.serve_one()
+  expect dispatcher.fleet()[0]
+    == :booked(:london, Passage { route: straight(:london, :athens), start: 18 })
+  expect dispatcher.flights[0].options.size > 5
+}
