@@ -28,6 +28,26 @@ pub type World {
   is_forecast_stale: Bool = false,
   is_chart_stale: Bool = false,
 }
+  // Whatever changes the ash has to revise the forecast, or note that it's stale.
+  claim @is_forecast_stale or @dispatcher.airspace.forecast == @plume.forecast()
+  // The ash keeps the same time as the aircraft.
+  claim @plume.first == @dispatcher.now() - @dispatcher.now() % period_ticks
+  // No aircraft appears or vanishes.
+  claim every method { @dispatcher.fleet().size == old @dispatcher.fleet().size }
+  // Nothing that the viewer does moves the clock, or takes an aircraft between a gate and the air.
+  claim every method except [step, advance] {
+    @now() == old @now() and every id, craft in old @dispatcher.fleet() {
+      (@dispatcher.fleet()[id] is :flying(_)) == (craft is :flying(_))
+    }
+  }
+  // Whatever takes off is clear of the forecast for the ash as it is, however lately that changed.
+  claim every method {
+    every id, craft in old @dispatcher.fleet() {
+      if craft is not :flying(_) and @dispatcher.fleet()[id] is :flying(passage) {
+        (old @plume).forecast().clears(passage)
+      }
+    }
+  }
 
 // The fleet has already been flying for a while, so that the first picture is a busy one.
 pub fn World.new(fleet: Size = fleet_size, flying_ticks: Int = 72) -> World {
@@ -61,9 +81,11 @@ pub fn World.step(edit self) {
 }
 
 fn World.advance(edit self) {
+  proved require not @is_forecast_stale
+
   @dispatcher.advance()
   @trails.record(@dispatcher)
-  if @now() % period_ticks == 0 {
+  if @dispatcher.now() % period_ticks == 0 {
     @plume.advance()
     @is_forecast_stale = true
     @revise_forecast()
@@ -74,6 +96,8 @@ fn World.advance(edit self) {
 
 // Puts the viewer's changes to the ash and the chart into force.
 pub fn World.take_edits(edit self) {
+  claim identical(@plume, old @plume) and not @is_forecast_stale
+
   @revise_forecast()
   @revise_chart()
 }
@@ -85,6 +109,11 @@ fn World.revise_chart(edit self) {
 }
 
 fn World.revise_forecast(edit self) {
+  claim identical(@plume, old @plume) and not @is_forecast_stale
+  claim every id, craft in old @dispatcher.fleet() {
+    if craft is :flying(_) { @dispatcher.fleet()[id] == craft }
+  }
+
   if not replace(edit @is_forecast_stale, false) { return }
   @dispatcher.issue(@plume.forecast())
   @revision += 1
@@ -97,7 +126,11 @@ pub fn World.smear(edit self, from: Vec2, to: Vec2) {
   @is_forecast_stale = true
 }
 
-pub fn World.end_stroke(edit self) { @plume.end_stroke() }
+// Drying the ash doesn't move it, but one more forecast is cheap, and keeps the rule simple.
+pub fn World.end_stroke(edit self) {
+  @plume.end_stroke()
+  @is_forecast_stale = true
+}
 
 pub fn World.wipe(edit self, from: Vec2, to: Vec2) {
   @plume.wipe(from, to, @since())

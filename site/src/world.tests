@@ -163,3 +163,18 @@ test "a smear over London only costs the bookings that are in ash, or in a fleei
 
   expect in_ash > 0 and 0 < in_the_way < 5
 }
+
+test "waking a volcano or wiping its ash revises the forecast, even while the clock is stopped" {
+  var world = World.new()
+  (crater, soon) = (grid.cell_at(Volcano.puy_de_dome.place()), world.now() + 12)
+  expect not world.airspace().forecast.has_ash(crater, soon)
+  world.toggle(:puy_de_dome)
+  world.take_edits()
+  expect world.airspace().forecast.has_ash(crater, soon)
+
+  puff = world.plume.puffs[0]
+  expect world.airspace().forecast.has_ash(grid.cell_at(puff.at), world.now())
+  for other in copy world.plume.puffs { world.wipe(other.at, other.at) }
+  world.take_edits()
+  expect not world.airspace().forecast.has_ash(grid.cell_at(puff.at), world.now())
+}

@@ -68,6 +68,9 @@ spec fn is_tracked(craft: Aircraft, flight: Flight, forecast: Forecast, now: Tic
 }
 
 pub fn Dispatcher.new(fleet_size: Size, take forecast: Forecast, seed: Int) -> Dispatcher {
+  claim result.airspace.forecast == forecast and result.now() == forecast.first
+  claim result.fleet().size == fleet_size
+
   var rng = random.new(seed)
   now = forecast.first
   bases = List.filled_by(fleet_size, _ => timetable.any_airport(edit rng))
@@ -93,6 +96,13 @@ pub fn Dispatcher.fleet(self) -> [Aircraft] { @airspace.schedule.fleet }
 
 // Moves on by one tick, and gives each aircraft that has landed its next flight.
 pub fn Dispatcher.advance(edit self) {
+  claim @now() == old @now() + 1
+  claim every id, craft in old @fleet() {
+    if craft is not :flying(_) and @fleet()[id] is :flying(passage) {
+      @airspace.forecast.clears(passage)
+    }
+  }
+
   were_flying = @fleet().map(craft => craft is :flying(_))
   @airspace.advance()
   for id, was_flying in were_flying {
@@ -111,7 +121,13 @@ pub fn Dispatcher.advance(edit self) {
   @press_handover()
 }
 
-pub fn Dispatcher.press_handover(edit self) { @handover.press(edit @airspace) }
+pub fn Dispatcher.press_handover(edit self) {
+  claim every id, craft in old @fleet() {
+    @fleet()[id] == craft or @fleet()[id] == craft.unbooked()
+  }
+
+  @handover.press(edit @airspace)
+}
 
 // Replaces the forecast, and notes which flights now need another plan.
 pub fn Dispatcher.issue(edit self, take forecast: Forecast) {

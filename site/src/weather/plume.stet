@@ -48,6 +48,8 @@ pub type Plume {
   pub readonly puffs: List<Puff> = [],
   pub readonly eruptions: List<Eruption>,
 }
+  claim @first % period_ticks == 0
+  claim every method except [advance] { @first == old @first }
 
 pub fn Plume.new(volcano: Volcano) -> Plume { Plume { eruptions: [Eruption { volcano }] } }
 
@@ -61,6 +63,8 @@ const burst_periods = 16
 
 // Moves on to the next period.
 pub fn Plume.advance(edit self) {
+  claim @first == old @first + period_ticks
+
   @first += period_ticks
   for edit puff in @puffs {
     puff.at = puff.place(period_ticks)
@@ -163,6 +167,8 @@ const safety_margin: F32 = grid.spacing * 0.58 + (wind.speed + 0.5) * period_tic
 
 // Runs a copy of the plume ahead, and notes the cells that it passes over.
 pub fn Plume.forecast(self) -> Forecast {
+  claim result.first == @first
+
   var future = copy self, ash = Forecast.clear(@first)
   for period in 0..period_count {
     for puff in future.puffs {
