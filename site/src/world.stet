@@ -30,6 +30,8 @@ pub type World {
 }
   // Whatever changes the ash has to revise the forecast, or note that it's stale.
   claim @is_forecast_stale or @dispatcher.airspace.forecast == @plume.forecast()
+  // The same goes for the borders and limits.
+  claim @is_chart_stale or @dispatcher.is_pressed()
   // The ash keeps the same time as the aircraft.
   claim @plume.first == @dispatcher.now() - @dispatcher.now() % period_ticks
   // No aircraft appears or vanishes.
@@ -40,11 +42,13 @@ pub type World {
       (@dispatcher.fleet()[id] is :flying(_)) == (craft is :flying(_))
     }
   }
-  // Whatever takes off is clear of the forecast for the ash as it is, however lately that changed.
+  // Whatever takes off is clear of the forecast for the ash as it is, however lately that changed,
+  // and of every sector whose change is waiting.
   claim every method {
     every id, craft in old @dispatcher.fleet() {
       if craft is not :flying(_) and @dispatcher.fleet()[id] is :flying(passage) {
         (old @plume).forecast().clears(passage)
+          and @dispatcher.handover.is_respected_by(passage.route.value, @airspace().schedule.chart)
       }
     }
   }
@@ -81,7 +85,7 @@ pub fn World.step(edit self) {
 }
 
 fn World.advance(edit self) {
-  proved require not @is_forecast_stale
+  proved require not @is_forecast_stale and not @is_chart_stale
 
   @dispatcher.advance()
   @trails.record(@dispatcher)
@@ -96,7 +100,7 @@ fn World.advance(edit self) {
 
 // Puts the viewer's changes to the ash and the chart into force.
 pub fn World.take_edits(edit self) {
-  claim identical(@plume, old @plume) and not @is_forecast_stale
+  claim identical(@plume, old @plume) and not @is_forecast_stale and not @is_chart_stale
 
   @revise_forecast()
   @revise_chart()

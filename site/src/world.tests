@@ -178,3 +178,16 @@ test "waking a volcano or wiping its ash revises the forecast, even while the cl
   world.take_edits()
   expect not world.airspace().forecast.has_ash(grid.cell_at(puff.at), world.now())
 }
+
+test "nothing takes off into a sector that was closed in the last moment of a tick" {
+  var world = World.new()
+  for _ in 1..steps_per_tick { world.step() }
+  id = world.dispatcher.fleet()
+      .find_where(craft => craft is :booked(_, passage) and passage.start == world.now() + 1)
+    else panic("the opening scene is busy")
+  sector = world.airspace().schedule.chart.owner(world.airspace().fix_of(id).cell)
+  world.set_limit(sector, 0)
+  world.step()
+  expect world.dispatcher.handover.draining == [sector]
+  expect world.dispatcher.fleet()[id] is :parked(_)
+}

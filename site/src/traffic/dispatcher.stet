@@ -3,7 +3,7 @@ import random { Rng }
 import ../rules/aircraft { Aircraft }
 import ../rules/airports { Airport }
 import ../rules/airspace { Airspace, longest_wait }
-import ../rules/chart { Chart }
+import ../rules/chart { Chart, Sector }
 import ../rules/forecast { Forecast }
 import ../rules/route { Passage, Route, Tick, minutes_per_tick }
 import ./flight { Flight, Option, Slot }
@@ -69,7 +69,7 @@ spec fn is_tracked(craft: Aircraft, flight: Flight, forecast: Forecast, now: Tic
 
 pub fn Dispatcher.new(fleet_size: Size, take forecast: Forecast, seed: Int) -> Dispatcher {
   claim result.airspace.forecast == forecast and result.now() == forecast.first
-  claim result.fleet().size == fleet_size
+  claim result.fleet().size == fleet_size and result.is_pressed()
 
   var rng = random.new(seed)
   now = forecast.first
@@ -94,12 +94,17 @@ pub fn Dispatcher.now(self) -> Tick { @airspace.now() }
 
 pub fn Dispatcher.fleet(self) -> [Aircraft] { @airspace.schedule.fleet }
 
+// Whether the borders and limits that the viewer wants have been handed over as far as they can be.
+pub spec fn Dispatcher.is_pressed(self) -> Bool { @handover.is_pressed(@airspace) }
+
 // Moves on by one tick, and gives each aircraft that has landed its next flight.
 pub fn Dispatcher.advance(edit self) {
-  claim @now() == old @now() + 1
+  proved require @is_pressed()
+  claim @now() == old @now() + 1 and @is_pressed()
   claim every id, craft in old @fleet() {
     if craft is not :flying(_) and @fleet()[id] is :flying(passage) {
       @airspace.forecast.clears(passage)
+        and @handover.is_respected_by(passage.route.value, @airspace.schedule.chart)
     }
   }
 
@@ -122,6 +127,13 @@ pub fn Dispatcher.advance(edit self) {
 }
 
 pub fn Dispatcher.press_handover(edit self) {
+  claim @is_pressed() and @handover.wanted == old @handover.wanted
+  claim every sector: Sector {
+    if @handover.is_granted(sector, old @airspace.schedule.chart) {
+      @handover.is_granted(sector, @airspace.schedule.chart)
+    }
+  }
+
   claim every id, craft in old @fleet() {
     @fleet()[id] == craft or @fleet()[id] == craft.unbooked()
   }
@@ -132,6 +144,8 @@ pub fn Dispatcher.press_handover(edit self) {
 // Replaces the forecast, and notes which flights now need another plan.
 pub fn Dispatcher.issue(edit self, take forecast: Forecast) {
   claim @airspace.forecast == forecast
+  claim identical(@handover, old @handover)
+    and @airspace.schedule.chart == old @airspace.schedule.chart
   claim every id, craft in old @fleet() {
     @fleet()[id]
       == if craft is :booked(airport, passage) and not forecast.clears(passage) {
@@ -160,6 +174,8 @@ pub fn Dispatcher.issue(edit self, take forecast: Forecast) {
 // Deals with the flight that most needs attention, and returns false if none needs any. Planning is
 // slow, so the world spreads these calls over its steps.
 pub fn Dispatcher.serve_one(edit self) -> ignorable Bool {
+  claim if old @is_pressed() { @is_pressed() }
+
   id = @most_urgent() else return false
   if @flights[id].is_threatened { @plan_escape(id) } else { @plan_departure(id) }
   true
@@ -202,6 +218,7 @@ fn Dispatcher.plan_departure(edit self, id: Size) {
   proved require id < @flights.size and @fleet()[id] is not :flying(_)
   spec was = old @flights[id]
   claim @fleet() == (old @fleet()).with_item_at(id, @fleet()[id])
+  claim if old @is_pressed() { @is_pressed() }
 
   // Thinking again never costs a flight its booking, or makes it land later.
   claim if (old @fleet())[id] is :booked(_, held) {
@@ -250,6 +267,9 @@ fn Dispatcher.plan_departure(edit self, id: Size) {
 // The routes for a departure to consider, and the direct one, which may not be among them.
 fn Dispatcher.routes_for(self, id: Size) -> (List<Frozen<Route>>, Frozen<Route>?) {
   require id < @flights.size
+  claim if @is_pressed() {
+    every route in result.0 { @handover.admits(route.value) }
+  }
 
   // A route that's already booked is offered again, so that asking never makes things worse.
   claim if @fleet()[id] is :booked(_, passage) { result.0.has(passage.route) }
@@ -280,6 +300,7 @@ fn Dispatcher.slot_for(self, id: Size, route: Frozen<Route>) -> Slot {
 // A flight keeps its destination if it can, and otherwise tries the airports nearby.
 fn Dispatcher.plan_escape(edit self, id: Size) {
   proved require id < @flights.size and @fleet()[id] is :flying(_)
+  claim if old @is_pressed() { @is_pressed() }
 
   current = @passage_of(id)
   var routes = @escapes_to(id, [current.route.to])

@@ -6,7 +6,9 @@ import ../brush { each_dab }
 import ../rules/airspace { Airspace }
 import ../rules/chart { Chart, Limit, Sector }
 import ../rules/grid
+import ../rules/ledger { horizon }
 import ../rules/route { Route }
+import ../rules/schedule { airborne_in }
 
 // In kilometers.
 const pen_radius: F32 = 115
@@ -33,16 +35,73 @@ pub fn Handover.set_limit(edit self, sector: Sector, limit: Limit) {
 
 pub fn Handover.restore(edit self) { @wanted = Chart.usual() }
 
+// Whether each sector either has its change or is draining for it, and no departure is booked
+// through one that's draining.
+pub spec fn Handover.is_pressed(self, airspace: Airspace) -> Bool {
+  (every sector: Sector {
+    @draining.has(sector) or @is_granted(sector, airspace.schedule.chart)
+  })
+    and every craft in airspace.schedule.fleet {
+      if craft is :booked(_, passage) { @admits(passage.route.value) }
+    }
+}
+
+// Whether a sector has the limit and all the cells that are wanted for it.
+pub spec fn Handover.is_granted(self, sector: Sector, chart: Chart) -> Bool {
+  chart.limit(sector) == @wanted.limit(sector) and every cell in 0..grid.cell_count {
+    if @wanted.owner(cell) == sector { chart.owner(cell) == sector }
+  }
+}
+
+// Whether a route keeps out of every sector whose new limit or border is still waiting.
+pub spec fn Handover.is_respected_by(self, route: Route, chart: Chart) -> Bool {
+  every fix in route.fixes { @is_granted(@wanted.owner(fix.cell), chart) }
+}
+
 // Puts as much of the wanted chart into force as the airspace allows.
 pub fn Handover.press(edit self, edit airspace: Airspace) {
+  spec fleet = old airspace.schedule.fleet
+  claim @wanted == old @wanted and @is_pressed(airspace)
+  claim airspace.now() == old airspace.now() and airspace.forecast == old airspace.forecast
+
+  // Flights in the air carry on, and no booking is touched unless there's a change to make.
+  claim airspace.schedule.fleet.size == fleet.size and every id, craft in fleet {
+    airspace.schedule.fleet[id] == craft or airspace.schedule.fleet[id] == craft.unbooked()
+  }
+
+  claim if old airspace.schedule.chart == @wanted { airspace.schedule.fleet == fleet }
+
+  // What a sector has been granted is never taken back.
+  claim every sector: Sector {
+    if @is_granted(sector, old airspace.schedule.chart) {
+      @is_granted(sector, airspace.schedule.chart)
+    }
+  }
+
+  // It all comes into force as soon as the flights in the air would fit.
+  claim (airspace.schedule.chart == @wanted and @draining.is_empty()) or any sector: Sector {
+    any tick in airspace.now()..airspace.now() + horizon {
+      airborne_in(fleet, @wanted, sector, tick) > @wanted.limit(sector)
+    }
+  }
+
   @draining.clear()
   if airspace.schedule.chart == @wanted or airspace.redraw(@wanted) { return }
-  for sector in Sector.all {
+  for k, sector in Sector.all {
+    invariant @wanted == old @wanted
+    invariant every done in Sector.all[..k] {
+      @draining.has(done) or @is_granted(done, airspace.schedule.chart)
+    }
+
     next = @with_change_to(sector, airspace.schedule.chart)
     if next != airspace.schedule.chart and not airspace.redraw(next) { @draining.push(sector) }
   }
 
   for id in 0..airspace.schedule.fleet.size {
+    invariant every done, craft in airspace.schedule.fleet {
+      if done < id and craft is :booked(_, passage) { @admits(passage.route.value) }
+    }
+
     if airspace.schedule.fleet[id] is :booked(_, passage) and not @admits(passage.route.value) {
       airspace.cancel(id)
     }
@@ -51,6 +110,11 @@ pub fn Handover.press(edit self, edit airspace: Airspace) {
 
 // A chart in which one sector has its wanted limit, and has gained its wanted cells.
 fn Handover.with_change_to(self, sector: Sector, chart: Chart) -> Chart {
+  claim @is_granted(sector, result)
+  claim every other: Sector {
+    if @is_granted(other, chart) { @is_granted(other, result) }
+  }
+
   var next = copy chart
   next.limits[Int(sector)] = @wanted.limit(sector)
   for cell in 0..grid.cell_count {
@@ -62,5 +126,7 @@ fn Handover.with_change_to(self, sector: Sector, chart: Chart) -> Chart {
 
 // Whether a departure would keep out of the sectors that are draining.
 pub fn Handover.admits(self, route: Route) -> Bool {
+  claim result == every fix in route.fixes { not @draining.has(@wanted.owner(fix.cell)) }
+
   @draining.is_empty() or not route.fixes.any(fix => @draining.has(@wanted.owner(fix.cell)))
 }
