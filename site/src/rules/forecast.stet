@@ -1,6 +1,6 @@
 // Which cells are expected to have ash in them, and when.
 import ./grid { Cell }
-import ./route { Passage, Tick }
+import ./route { Passage, Tick, gate_of }
 
 // The forecast is for this many periods, each of several ticks.
 pub const period_count = 32
@@ -14,10 +14,30 @@ pub type Forecast { pub readonly first: Size, pub readonly closed: List<u32> }
 
 // A forecast of clear skies, which starts with the period that `now` is in.
 pub fn Forecast.clear(now: Tick) -> Forecast {
+  claim every cell: Cell {
+    every tick: Tick {
+      result.has_ash(cell, tick)
+        == not (0 <= tick / period_ticks - now / period_ticks < period_count)
+    }
+  }
+
   Forecast { first: now - now % period_ticks, closed: List.filled(grid.cell_count, 0) }
 }
 
-pub fn Forecast.close(edit self, cell: Cell, period: Period) { @closed[cell] |= u32(1) << period }
+pub fn Forecast.close(edit self, cell: Cell, period: Period) {
+  // It closes that cell for the whole of that period, and changes nothing else.
+  spec begins = (old @first) + period * period_ticks
+  claim @first == old @first
+  claim every other: Cell {
+    every tick: Tick {
+      @has_ash(other, tick)
+        == ((old self).has_ash(other, tick)
+          or (other == cell and begins <= tick < begins + period_ticks))
+    }
+  }
+
+  @closed[cell] |= u32(1) << period
+}
 
 // The same forecast, with each closed cell's neighbors closed too.
 pub fn Forecast.widened(self) -> Forecast {
@@ -51,6 +71,11 @@ pub fn Forecast.clears(self, passage: Passage) -> Bool {
 pub fn Forecast.exposure(self, passage: Passage, now: Tick) -> Int {
   claim result == range_list(0, passage.route.fixes.size).count(i => @is_exposed(passage, i, now))
 
+  // It's 0 just when the rest of the way is clear.
+  claim (result == 0) == every i, fix in passage.route.fixes {
+    passage.start + i < now or not @has_ash(fix.cell, passage.start + i)
+  }
+
   var ticks = 0
   for i in 0..passage.route.fixes.size {
     if @is_exposed(passage, i, now) { ticks += 1 }
@@ -62,14 +87,32 @@ pub fn Forecast.exposure(self, passage: Passage, now: Tick) -> Int {
 // Whether a passage will run into ash, or land in it. Ash that it's just flying out of doesn't
 // count.
 pub fn Forecast.blocks(self, passage: Passage, now: Tick) -> Bool {
+  claim if passage.is_under_way(now) {
+    result
+      == (@has_ash(gate_of(passage.route.to).cell, passage.arrival() - 1)
+        or any tick in now + 1..passage.arrival() { @is_entered(passage, tick) })
+  }
+
   var was_in_ash = true
   for tick in max(now, passage.start)..passage.arrival() {
+    invariant if passage.is_under_way(now) {
+      was_in_ash == (tick == now or @has_ash(passage.fix_at(tick - 1).cell, tick - 1))
+        and every earlier in now + 1..tick { not @is_entered(passage, earlier) }
+    }
+
     is_in_ash = @has_ash(passage.fix_at(tick).cell, tick)
     if is_in_ash and not was_in_ash { return true }
     was_in_ash = is_in_ash
   }
 
   was_in_ash
+}
+
+// Whether a passage goes from clear air into ash at this tick.
+spec fn Forecast.is_entered(self, passage: Passage, tick: Int) -> Bool {
+  passage.start < tick < passage.arrival()
+    and @has_ash(passage.fix_at(tick).cell, tick)
+    and not @has_ash(passage.fix_at(tick - 1).cell, tick - 1)
 }
 
 // Less time in ash always counts for more than an earlier arrival.

@@ -52,6 +52,8 @@ pub type Route { pub readonly fixes: List<Fix>, pub readonly to: Airport }
 
 // Returns none unless an aircraft could fly through these fixes and land at `to`.
 pub fn Route.through(take fixes: List<Fix>, to: Airport) -> Route? {
+  claim if result is some(route) { route.fixes == old fixes and route.to == to }
+
   if not (2 <= fixes.size <= most_fixes) or fixes[fixes.size - 1] != gate_of(to) { return none }
   for i in 1..fixes.size {
     if not fixes[i].is_within_a_stride_of(fixes[i - 1]) { return none }
