@@ -28,12 +28,17 @@ pub type Fix { pub readonly x: Meters, pub readonly y: Meters, pub readonly cell
 // Beyond the edge of the sky, this is the nearest point on that edge.
 pub fn Fix.at(place: Vec2) -> Fix {
   inside = place.max(Vec2.zero()).min(grid.size)
-  Fix { x: to_meters(inside.x), y: to_meters(inside.y), cell: grid.cell_at(inside) }
+  (x, y) = (to_meters(inside.x), to_meters(inside.y))
+
+  // Rounding may have moved it across a cell's side.
+  Fix { x, y, cell: grid.cell_at(place_of(x, y)) }
 }
 
 fn to_meters(kilometers: F32) -> Meters { round(kilometers * 1000).to_int_clamped(0, 6_000_000) }
 
-pub fn Fix.place(self) -> Vec2 { vec2(F32(@x), F32(@y)) / 1000 }
+fn place_of(x: Meters, y: Meters) -> Vec2 { vec2(F32(x), F32(y)) / 1000 }
+
+pub fn Fix.place(self) -> Vec2 { place_of(@x, @y) }
 
 pub fn Fix.is_within_a_stride_of(self, other: Fix) -> Bool {
   (east, south) = (Int(@x) - other.x, Int(@y) - other.y)

@@ -24,3 +24,10 @@ test "a fix keeps its place to the meter, and knows its cell" {
   expect (fix.x, fix.y, fix.cell) == (140_250, 3500, 2)
   expect fix.place() == vec2(140.25, 3.5)
 }
+
+test "a fix within a meter of a cell's side is in the cell of the place that it keeps" {
+  for x in [34.9990, 34.9996, 35.0004] {
+    fix = Fix.at(vec2(F32(x), 0))
+    expect fix.cell == grid.cell_at(fix.place())
+  }
+}
