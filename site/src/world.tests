@@ -1,6 +1,12 @@
+import random { Rng }
+import ./rules/aircraft { Aircraft }
+import ./rules/airports { Airport }
+import ./rules/chart { Chart }
 import ./rules/grid
 import ./rules/route { Passage }
+import ./traffic/audit { Tally, is_any_sector_overbooked, judge_plans }
 import ./traffic/census { Census }
+import ./traffic/timetable
 
 fn run(edit world: World, ticks: Int) {
   for _ in 0..ticks * steps_per_tick { world.step() }
@@ -47,6 +53,16 @@ type Spot { x: u8, y: u8 }
 
 fn Spot.place(self) -> Vec2 { Vec2 { x: 1200 + F32(@x) * 13, y: F32(@y) * 15 } }
 
+fn Spot.near(airport: Airport, edit rng: Rng) -> Spot {
+  at = airport.place() + Vec2 { x: F32(rng.below(400) - 200), y: F32(rng.below(400) - 200) }
+  Spot {
+    x: u8(((at.x - 1200) / 13).to_int_clamped(0, 255)),
+    y: u8((at.y / 15).to_int_clamped(0, 255)),
+  }
+}
+
+type Early = Int where 0 <= it < steps_per_tick
+
 type Act =
   | smear(Spot, Spot)
   | wipe(Spot, Spot)
@@ -75,20 +91,110 @@ fn is_any_sector_overfilled(world: World) -> Bool {
   Sector.all.any(sector => inside.count(each => each == sector) > chart.limit(sector))
 }
 
-test "whatever the viewer does, no sector is overfilled and every aircraft is counted" (
-  acts: [Act; 4],
-) {
-  set_time_limit(5m)
-  var world = World.new(fleet: 120, flying_ticks: 12)
-  for act in acts {
-    perform(edit world, act)
-    for _ in 0..3 {
-      run(edit world, 1)
-      census = Census.of(world.dispatcher)
-      expect not is_any_sector_overfilled(world)
-      expect world.trails.present.size + census.held() + census.boarding() == 120
+// Whether a flight that's taking off will touch a puff, if the viewer does no more. This lets the
+// ash itself drift on, and doesn't use the forecast.
+fn meets_a_puff(world: World, passage: Passage) -> Bool {
+  var plume = copy world.plume
+  for i, fix in passage.route.fixes {
+    if passage.start + i == plume.first + period_ticks { plume.advance() }
+    since = F32(passage.start + i - plume.first)
+    if plume.puffs.any(puff => (puff.place(since) - fix.place()).length() < puff.radius(since)) {
+      return true
     }
   }
+
+  false
+}
+
+// Whether a flight will cross a cell that's waiting for another owner, or for another limit.
+fn crosses_a_waiting_change(world: World, passage: Passage) -> Bool {
+  (chart, wanted) = (world.airspace().schedule.chart, world.dispatcher.handover.wanted)
+  passage.route.fixes.any(fix => {
+    sector = wanted.owner(fix.cell)
+    chart.owner(fix.cell) != sector or chart.limit(sector) != wanted.limit(sector)
+  })
+}
+
+fn place_of(craft: Aircraft, now: Tick) -> Vec2 {
+  match craft {
+    :parked(airport) | :booked(airport, _) => airport.place()
+    :flying(passage) => passage.route.fixes[now - passage.start].place()
+  }
+}
+
+// Takes some steps, and checks the brief's rules at each tick that they reach.
+fn watch(edit world: World, steps: Int, edit tally: Tally) {
+  for _ in 0..steps {
+    (before, then, revision) = (copy world.dispatcher.fleet(), world.now(), world.revision)
+    world.step()
+
+    // After a tick or an edit, a copy makes the plans that the world is about to, one at a time.
+    if world.revision != revision { judge_plans(world.dispatcher, edit tally) }
+    if world.now() == then { continue }
+
+    census = Census.of(world.dispatcher)
+    expect not is_any_sector_overfilled(world) and not is_any_sector_overbooked(world.dispatcher)
+    expect world.trails.present.size + census.held() + census.boarding() == before.size
+    for id, craft in world.dispatcher.fleet() {
+      expect (place_of(craft, world.now()) - place_of(before[id], then)).length() < 28.1
+      if before[id] is not :flying(_) and craft is :flying(passage) {
+        expect not meets_a_puff(world, passage) and not crosses_a_waiting_change(world, passage)
+      }
+    }
+  }
+}
+
+// Each act comes `early` by a few steps, so that acts fall anywhere in a tick.
+test "whatever the viewer does, and whenever, the rules hold" (acts: [(Act, Early); 4]) {
+  set_time_limit(5m)
+  var world = World.new(fleet: 120, flying_ticks: 12), tally = Tally {}
+  for (act, early) in acts {
+    watch(edit world, steps_per_tick - early, edit tally)
+    perform(edit world, act)
+    watch(edit world, 2 * steps_per_tick + early, edit tally)
+  }
+
+  expect world.dispatcher.fleet().size == 120
+}
+
+fn smear_london(edit world: World) { world.smear(grid.project(-2, 51.5), grid.project(2, 51.5)) }
+
+// An act where the traffic is, since most of the map has none.
+fn any_act(edit rng: Rng) -> Act {
+  from = Spot.near(timetable.any_airport(edit rng), edit rng)
+  to = Spot.near(timetable.any_airport(edit rng), edit rng)
+  sector = Chart.usual().owner(grid.cell_at(from.place()))
+  match rng.below(12) {
+    0..=1 => :smear(from, to)
+    2..=3 => :smear(from, from)
+    4..=5 => :wipe(from, to)
+    6 => :toggle(Volcano.all[rng.below(3)])
+    7..=8 => :extend(sector, from, to)
+    9..=10 => :set_limit(sector, rng.below(20))
+    else => :restore
+  }
+}
+
+test "the whole fleet keeps the rules through hours of meddling, and then recovers" {
+  set_time_limit(5m)
+  var rng = random.new(each(1..=6)), world = World.new(), tally = Tally {}
+
+  // Few acts leave a flight short of room to escape, so each run begins with one that does.
+  smear_london(edit world)
+  for _ in 0..30 {
+    watch(edit world, 4 + rng.below(5 * steps_per_tick), edit tally)
+    perform(edit world, any_act(edit rng))
+  }
+
+  expect tally.waits > 0 and tally.detours > 0 and tally.refusals > 0
+  expect tally.turns > 0 and tally.given_up > 0
+
+  for eruption in copy world.plume.eruptions { world.toggle(eruption.volcano) }
+  for puff in copy world.plume.puffs { world.wipe(puff.at, puff.at) }
+  world.restore_chart()
+  watch(edit world, 60 * steps_per_tick, edit tally)
+  expect world.airspace().schedule.chart == Chart.usual() and airborne(world) > fleet_size / 2
+  expect not world.dispatcher.flights.any(flight => flight.is_threatened)
 }
 
 test "a border that's drawn around too many aircraft comes into force once they've gone" {
@@ -140,7 +246,7 @@ fn meet(world: World, one: Passage, other: Passage) -> Bool {
 
 test "a smear over London only costs the bookings that are in ash, or in a fleeing flight's way" {
   var world = World.new(), in_ash = 0, in_the_way = 0
-  world.smear(grid.project(-2, 51.5), grid.project(2, 51.5))
+  smear_london(edit world)
   for _ in 0..steps_per_tick {
     before = copy world.dispatcher.fleet()
     world.step()

@@ -1,0 +1,147 @@
+// A slow and plain judge of the dispatcher's decisions, written from README.md. It counts aircraft
+// by walking their routes, and uses none of the airspace's own checks.
+import ../rules/aircraft { Aircraft }
+import ../rules/chart { Chart, Sector }
+import ../rules/route { Passage }
+import ./dispatcher { Dispatcher }
+import ./flight { Slot }
+
+const ticks_in_ninety_minutes = 45
+
+// No passage ends further ahead than this.
+const ticks_counted = 200
+
+// How many aircraft are in each sector, or are booked to be, at each tick from `now` on.
+type Crowd { chart: Chart, now: Int, counts: List<Int> }
+
+fn Crowd.of(dispatcher: Dispatcher, without: Size? = none) -> Crowd {
+  (chart, now) = (dispatcher.airspace.schedule.chart, dispatcher.now())
+  var counts = List.filled(Sector.all.size * ticks_counted, 0)
+  for id, craft in dispatcher.fleet() {
+    if id == without { continue }
+    passage = craft.passage() else continue
+    for i, fix in passage.route.fixes {
+      ahead = passage.start + i - now
+      if ahead >= 0 {
+        counts[Int(chart.owners[fix.cell]) * ticks_counted + ahead] += 1
+      }
+    }
+  }
+
+  Crowd { chart, now, counts }
+}
+
+fn Crowd.has_room_for(self, passage: Passage) -> Bool {
+  for i, fix in passage.route.fixes {
+    sector = Int(@chart.owners[fix.cell])
+    count = @counts[sector * ticks_counted + passage.start + i - @now]
+    if count >= @chart.limits[sector] { return false }
+  }
+
+  true
+}
+
+pub fn is_any_sector_overbooked(dispatcher: Dispatcher) -> Bool {
+  crowd = Crowd.of(dispatcher)
+  for k, count in crowd.counts {
+    if count > crowd.chart.limits[k / ticks_counted] { return true }
+  }
+
+  false
+}
+
+fn ticks_in_ash(dispatcher: Dispatcher, passage: Passage) -> Int {
+  var ticks = 0
+  for i, fix in passage.route.fixes {
+    tick = passage.start + i
+    if tick >= dispatcher.now() and dispatcher.airspace.forecast.has_ash(fix.cell, tick) {
+      ticks += 1
+    }
+  }
+
+  ticks
+}
+
+// How often each kind of decision was seen, so that a test can tell that it met them all.
+pub data Tally {
+  waits: Int = 0,
+  detours: Int = 0,
+  refusals: Int = 0,
+  turns: Int = 0,
+  given_up: Int = 0,
+}
+
+// Makes every plan that's due, and judges each one.
+pub fn judge_plans(take dispatcher: Dispatcher, edit tally: Tally) {
+  var planning = dispatcher
+  loop {
+    before = copy planning.fleet()
+    looks = planning.flights.map(flight => flight.next_look)
+    if not planning.serve_one() { return }
+    id = List<Size>
+        .filled_by(looks.size, k => k)
+        .first_where(k => planning.flights[k].next_look != looks[k])
+      else panic("no flight was served")
+    if before[id] is :flying(passage) {
+      judge_escape(planning, id, passage, before, edit tally)
+    } else {
+      judge_departure(planning, id, before, edit tally)
+    }
+  }
+}
+
+fn judge_departure(dispatcher: Dispatcher, id: Size, before: [Aircraft], edit tally: Tally) {
+  (crowd, flight, craft) =
+    (Crowd.of(dispatcher, without: id), dispatcher.flights[id], dispatcher.fleet()[id])
+  for option in flight.options {
+    var slot = Slot.ash
+    for wait in reverse 0..ticks_in_ninety_minutes {
+      passage = Passage { route: option.route, start: dispatcher.now() + 1 + wait }
+      if ticks_in_ash(dispatcher, passage) > 0 { continue }
+      if crowd.has_room_for(passage) {
+        slot = :at(passage.start)
+      } else if slot == :ash {
+        slot = :full
+      }
+    }
+
+    expect option.slot == slot and option.route.to == flight.to
+  }
+
+  arrival = craft.passage().map(passage => passage.arrival())
+  expect arrival == flight.options.filter_map(option => option.arrival()).min()
+  if before[id] is :booked(_, held) { expect arrival is some(tick) and tick <= held.arrival() }
+  for other, was in before { expect other == id or dispatcher.fleet()[other] == was }
+
+  :booked(_, taken) = craft else {
+    tally.refusals += 1
+    return
+  }
+
+  expect taken.start >= flight.ready
+  if taken.start > dispatcher.now() + 1 { tally.waits += 1 }
+  if flight.manner == :detour { tally.detours += 1 }
+}
+
+fn judge_escape(
+  dispatcher: Dispatcher,
+  id: Size,
+  current: Passage,
+  before: [Aircraft],
+  edit tally: Tally,
+) {
+  :flying(taken) = dispatcher.fleet()[id] else panic("it left the air")
+  (ash, earlier_ash) = (ticks_in_ash(dispatcher, taken), ticks_in_ash(dispatcher, current))
+  expect (ash, taken.arrival()) <= (earlier_ash, current.arrival())
+  expect dispatcher.flights[id].is_threatened == (ash > 0)
+  expect (dispatcher.flights[id].manner == :diverted)
+    == (taken.route.to != dispatcher.flights[id].to)
+  if taken != current { tally.turns += 1 }
+
+  for other, was in before {
+    if other == id or dispatcher.fleet()[other] == was { continue }
+    expect ash < earlier_ash
+    expect was is :booked(_, lost) and not Crowd.of(dispatcher).has_room_for(lost)
+    tally.given_up += 1
+  }
+}
