@@ -97,11 +97,24 @@ pub fn Handover.press(edit self, edit airspace: Airspace) {
     if next != airspace.schedule.chart and not airspace.redraw(next) { @draining.push(sector) }
   }
 
-  for id in 0..airspace.schedule.fleet.size {
-    invariant every done, craft in airspace.schedule.fleet {
-      if done < id and craft is :booked(_, passage) { @admits(passage.route.value) }
-    }
+  @turn_away(edit airspace)
+}
 
+// Cancels the departures that are booked through a sector that's draining, and no others.
+fn Handover.turn_away(self, edit airspace: Airspace) {
+  spec fleet = old airspace.schedule.fleet
+  claim airspace.now() == old airspace.now() and airspace.forecast == old airspace.forecast
+  claim airspace.schedule.chart == old airspace.schedule.chart
+  claim airspace.schedule.fleet.size == fleet.size and every id, craft in fleet {
+    airspace.schedule.fleet[id]
+      == if craft is :booked(airport, passage) and not @admits(passage.route.value) {
+        :parked(airport)
+      } else {
+        craft
+      }
+  }
+
+  for id in 0..airspace.schedule.fleet.size {
     if airspace.schedule.fleet[id] is :booked(_, passage) and not @admits(passage.route.value) {
       airspace.cancel(id)
     }

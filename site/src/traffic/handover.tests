@@ -41,3 +41,16 @@ test "a sector drains before its limit falls, and doesn't hold up another's chan
 
   expect airspace.schedule.chart == handover.wanted and handover.draining.is_empty()
 }
+
+test "a change that has to wait doesn't cost a booking elsewhere" {
+  var airspace = two_for_rome(), handover = Handover.new()
+  airspace.cancel(1)
+  airspace.book(1, :london, [straight(:london, :oslo)])
+  before = copy airspace.schedule.fleet
+  handover.set_limit(:alps, 0)
+  handover.extend(:aegean, Airport.athens.place(), Airport.istanbul.place())
+  handover.press(edit airspace)
+  expect handover.draining == [:alps]
+  expect airspace.schedule.chart.owner(grid.cell_at(Airport.istanbul.place())) == :aegean
+  expect before[1] is :booked(_, _) and airspace.schedule.fleet == before
+}
