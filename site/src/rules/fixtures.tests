@@ -39,3 +39,16 @@ pub fn ash_over(at: Vec2, radius: F32, periods: Int = forecast.period_count) -> 
 
   ash
 }
+
+// A wall of ash that runs north and south through Munich, with one gap 700 km to the north.
+pub fn wall_with_a_gap() -> Forecast {
+  var wall = Forecast.clear(0)
+  for cell in 0..grid.cell_count {
+    at = grid.center(cell) - Airport.munich.place()
+    if at.x.abs() < 120 and (at.y + 700).abs() > 140 {
+      for period in 0..forecast.period_count { wall.close(cell, period) }
+    }
+  }
+
+  wall
+}

@@ -144,3 +144,11 @@ test "a time that isn't forecast counts as ash" {
   forecast = Forecast.clear(62)
   expect [59, 60, 251, 252].map(tick => forecast.has_ash(0, tick)) == [true, false, false, true]
 }
+
+test "widening closes a cell's six neighbors, for the same period" {
+  var forecast = Forecast.clear(0)
+  forecast.close(100, 2)
+  wider = forecast.widened()
+  expect [20, 21, 99, 100, 101, 180, 181].all(cell => wider.has_ash(cell, 12))
+  expect wider.closed.sum(bits => Int(bits.count_ones())) == 7
+}

@@ -6,6 +6,7 @@ fn west_of_paris(distances: [F32]) -> List<Fix> {
 test "a route may be flown if it has no gaps and ends at its airport" {
   expect Route.through(west_of_paris([60, 32, 4, 0]), :paris) is not none
   expect Route.through(west_of_paris([60, 31, 4, 0]), :paris) is none
+  expect Route.through(west_of_paris([60.2, 32, 4, 0]), :paris) is none
   expect Route.through(west_of_paris([60, 32, 4]), :paris) is none
   expect Route.through(west_of_paris([60, 32, 4, 0]), :london) is none
   expect Route.through([], :paris) is none

@@ -121,6 +121,8 @@ fn judge_departure(dispatcher: Dispatcher, id: Size, before: [Aircraft], edit ta
   expect taken.start >= flight.ready
   if taken.start > dispatcher.now() + 1 { tally.waits += 1 }
   if flight.manner == :detour { tally.detours += 1 }
+  expect (flight.manner == :direct)
+    == flight.options.any(option => option.is_direct and option.route == taken.route)
 }
 
 fn judge_escape(
@@ -136,7 +138,11 @@ fn judge_escape(
   expect dispatcher.flights[id].is_threatened == (ash > 0)
   expect (dispatcher.flights[id].manner == :diverted)
     == (taken.route.to != dispatcher.flights[id].to)
-  if taken != current { tally.turns += 1 }
+  if taken != current {
+    // What it weighed at the gate no longer explains its route.
+    expect dispatcher.flights[id].options.is_empty()
+    tally.turns += 1
+  }
 
   for other, was in before {
     if other == id or dispatcher.fleet()[other] == was { continue }

@@ -1,4 +1,4 @@
-import ../rules/fixtures { ash_over, one_sector, straight }
+import ../rules/fixtures { ash_over, one_sector, straight, wall_with_a_gap }
 import ../rules/grid
 
 fn run(edit dispatcher: Dispatcher, ticks: Int) {
@@ -138,6 +138,10 @@ test "a held flight thinks again every quarter of an hour, and is called off aft
         called_off += 1
       }
 
+      if flight.asked != before[id].asked and not before[id].options.is_empty() {
+        expect (flight.asked - before[id].asked) * 2 == 16
+      }
+
       expect not flight.is_late(dispatcher.now()) or (dispatcher.now() - flight.asked) * 2 < 16
     }
 
@@ -159,4 +163,38 @@ test "a held flight keeps its booking when it can only think of longer routes" {
   expect dispatcher.fleet()[0]
     == :booked(:london, Passage { route: straight(:london, :athens), start: 18 })
   expect dispatcher.flights[0].options.size > 5
+}
+
+// One aircraft under a clear sky, which is ready to leave.
+fn lone_flight(from: Airport, to: Airport) -> Dispatcher {
+  var dispatcher = Dispatcher.new(1, Forecast.clear(0), 1)
+  dispatcher.airspace = Airspace.new(Chart.usual(), Forecast.clear(0), [from], 0)
+  dispatcher.flights[0] = Flight { from, to, ready: 1, next_look: 0, lane: 0 }
+  dispatcher
+}
+
+// Runs until that aircraft has landed, and returns where.
+fn land_clear_of_ash(edit dispatcher: Dispatcher) -> Airport {
+  run(edit dispatcher, 1)
+  for _ in 0..180 {
+    if dispatcher.fleet()[0] is :parked(airport) { return airport }
+    expect not is_in_ash(dispatcher, 0)
+    run(edit dispatcher, 1)
+  }
+
+  panic("it never landed")
+}
+
+test "a flight finds the gap in a new wall of ash, from its gate or from the air" {
+  var dispatcher = lone_flight(:bordeaux, :belgrade)
+  run(edit dispatcher, each(0, 4))
+  dispatcher.issue(wall_with_a_gap())
+  expect land_clear_of_ash(edit dispatcher) == :belgrade
+}
+
+test "a flight circles while ash passes over its destination, and doesn't divert" {
+  var dispatcher = lone_flight(:london, :frankfurt)
+  run(edit dispatcher, 12)
+  dispatcher.issue(ash_over(Airport.frankfurt.place(), 60, periods: 7))
+  expect land_clear_of_ash(edit dispatcher) == :frankfurt
 }

@@ -1,5 +1,6 @@
 import ../rules/airports { Airport }
 import ../rules/chart { Chart, Sector }
+import ../rules/fixtures { wall_with_a_gap }
 import ../rules/route { Passage, stride }
 import ./pilot { Pilot }
 
@@ -15,14 +16,7 @@ test "in a clear sky the way is nearly straight" {
 }
 
 test "it finds the gap in a wall of ash" {
-  var wall = Forecast.clear(0)
-  for cell in 0..grid.cell_count {
-    at = grid.center(cell) - Airport.munich.place()
-    if at.x.abs() < 120 and (at.y + 700).abs() > 140 {
-      for period in 0..forecast.period_count { wall.close(cell, period) }
-    }
-  }
-
+  wall = wall_with_a_gap()
   expect wall.clears(scouted(Airspace.new(Chart.usual(), wall, [], 0), :bordeaux, :belgrade))
 }
 
