@@ -6,6 +6,7 @@ import ./rules/grid
 import ./rules/route { Passage }
 import ./traffic/audit { Tally, is_any_sector_overbooked, judge_plans }
 import ./traffic/census { Census }
+import ./traffic/flight { Manner }
 import ./traffic/timetable
 
 fn run(edit world: World, ticks: Int) {
@@ -122,6 +123,25 @@ fn place_of(craft: Aircraft, now: Tick) -> Vec2 {
   }
 }
 
+// The counts that the viewer reads are those of the aircraft that are drawn.
+fn expect_true_census(world: World) {
+  (census, chart, drawn) =
+    (Census.of(world.dispatcher), world.airspace().schedule.chart, world.trails.present)
+  expect drawn.size + census.held() + census.boarding() == world.dispatcher.fleet().size
+  expect [census.direct, census.detouring, census.diverted]
+    == Manner.all.map(manner => drawn.count(stroke => stroke.manner == manner))
+  inside = drawn.map(stroke => chart.owner(grid.cell_at(stroke.fix)))
+  for load in census.loads {
+    expect load.count == inside.count(sector => sector == load.sector)
+    expect load.limit == chart.limit(load.sector)
+  }
+
+  for apron in census.aprons {
+    expect apron.is_closed
+      == world.airspace().forecast.has_ash(grid.cell_at(apron.airport.place()), world.now())
+  }
+}
+
 // Takes some steps, and checks the brief's rules at each tick that they reach.
 fn watch(edit world: World, steps: Int, edit tally: Tally) {
   for _ in 0..steps {
@@ -132,9 +152,9 @@ fn watch(edit world: World, steps: Int, edit tally: Tally) {
     if world.revision != revision { judge_plans(world.dispatcher, edit tally) }
     if world.now() == then { continue }
 
-    census = Census.of(world.dispatcher)
     expect not is_any_sector_overfilled(world) and not is_any_sector_overbooked(world.dispatcher)
-    expect world.trails.present.size + census.held() + census.boarding() == before.size
+    expect world.dispatcher.fleet().size == before.size
+    expect_true_census(world)
     for id, craft in world.dispatcher.fleet() {
       expect (place_of(craft, world.now()) - place_of(before[id], then)).length() < 28.1
       if before[id] is not :flying(_) and craft is :flying(passage) {
@@ -296,4 +316,34 @@ test "nothing takes off into a sector that was closed in the last moment of a ti
   world.step()
   expect world.dispatcher.handover.draining == [sector]
   expect world.dispatcher.fleet()[id] is :parked(_)
+}
+
+test "late in a period, ash is still smeared, dragged and wiped just where the pointer is" {
+  var world = World.new(fleet: 0, flying_ticks: period_ticks - 1)
+  at = Airport.madrid.place()
+  world.smear(at, at)
+  painted = world.plume.puffs.size - 1
+  expect (world.plume.puffs[painted].place(world.since()) - at).length() < 0.01
+
+  // It only moves under a later stroke.
+  world.end_stroke()
+  world.smear(at, at + Vec2 { x: 20, y: 0 })
+  moved = world.plume.puffs[painted].place(world.since())
+  expect moved.x > at.x + 8
+
+  downwind = world.plume.puffs[painted].velocity.normalize_or_zero()
+  beyond = moved - downwind * (plume.brush_radius + 5)
+  within = moved + downwind * (plume.brush_radius - 5)
+  world.wipe(beyond, beyond)
+  expect world.plume.puffs.size == painted + 1
+  world.wipe(within, within)
+  expect world.plume.puffs.size == painted
+}
+
+test "while the clock is stopped, a new limit comes into force and is shown" {
+  var world = World.new(fleet: 0, flying_ticks: 0)
+  revision = world.revision
+  world.set_limit(:alps, 3)
+  world.take_edits()
+  expect world.airspace().schedule.chart.limit(:alps) == 3 and world.revision > revision
 }

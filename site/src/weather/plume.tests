@@ -74,3 +74,41 @@ test "a volcano that's woken erupts at once, and one that's stilled doesn't" {
   expect covers(plume, Volcano.vesuvius.place())
   expect not covers(plume, Volcano.eyjafjallajokull.place())
 }
+
+type StepInPeriod = Int where 0 <= it < period_ticks * 16
+type Touch = smear(from: (u8, u8), by: (i8, i8), when: StepInPeriod) | toggle(Volcano) | drift
+
+test "whatever the viewer does to the ash, the forecast covers every puff's edge" (
+  touches: [Touch; 4],
+) {
+  set_time_limit(2m)
+  var plume = erupted(0)
+  for touch in touches {
+    match touch {
+      :smear((x, y), (east, south), when) => {
+        from = grid.size * Vec2 { x: F32(x), y: F32(y) } / 255
+        plume.smear(from, from + Vec2 { x: F32(east), y: F32(south) } * 4, F32(when) / 16)
+      }
+      :toggle(volcano) => plume.toggle(volcano)
+      :drift => for _ in 0..9 { plume.advance() }
+    }
+  }
+
+  ash = plume.forecast()
+  for _ in 0..period_count {
+    for puff in plume.puffs {
+      for since in [0, period_ticks - 1] {
+        // The forecast is for the middle of a period, so its ends are where a puff could stick out.
+        outward = puff.velocity.normalize_or_zero() * F32(if since == 0 { -1 } else { 1 })
+        for turn in [F32(-0.5), 0, 0.5] {
+          place = puff.place(F32(since)) + outward.rotate(direction(turn)) * puff.radius(F32(since))
+          expect not grid.is_inside(place) or ash.has_ash(grid.cell_at(place), plume.first + since)
+        }
+      }
+    }
+
+    plume.advance()
+  }
+
+  expect ash.first + period_count * period_ticks == plume.first
+}
