@@ -9,6 +9,8 @@ import ./ledger { horizon }
 import ./route { Fix, Passage, Route, Tick, gate_of }
 import ./schedule { Schedule, airborne_in, shares_a_sector }
 
+must only panic explicitly
+
 // A flight can book a takeoff up to this many ticks ahead, which is an hour and a half.
 pub const longest_wait = 45
 

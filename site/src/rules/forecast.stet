@@ -9,7 +9,7 @@ pub const period_ticks = 6
 pub type Period = Int where 0 <= it < period_count
 
 // Each cell has a bit for each period, from the one that begins at the tick `first`.
-pub type Forecast { pub readonly first: Size, pub readonly closed: List<u32> }
+pub type Forecast { pub readonly first: Tick, pub readonly closed: List<u32> }
   where closed.size == grid.cell_count
 
 // A forecast of clear skies, which starts with the period that `now` is in.

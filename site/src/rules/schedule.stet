@@ -8,6 +8,8 @@ import ./route { Passage, Tick }
 
 part proofs/schedule
 
+must only panic explicitly
+
 pub type Schedule {
   pub readonly chart: Chart,
   pub readonly fleet: List<Aircraft>,

@@ -12,6 +12,8 @@ import ./planner
 import ./scout { Scout }
 import ./timetable
 
+must only panic explicitly
+
 // A flight that's held asks again this often, in case something better has opened.
 const retry_ticks = 8
 
@@ -83,7 +85,7 @@ pub fn Dispatcher.new(fleet_size: Size, take forecast: Forecast, seed: Int) -> D
   Dispatcher { airspace: Airspace.new(Chart.usual(), forecast, bases, now), flights, scout, rng }
 }
 
-fn next_flight(edit rng: Rng, from: Airport, ready: Int, given_up: Airport? = none) -> Flight {
+fn next_flight(edit rng: Rng, from: Airport, ready: Size, given_up: Airport? = none) -> Flight {
   claim result.from == from and result.to != given_up and not result.is_threatened
 
   to = timetable.destination(edit rng, from, given_up)
@@ -244,7 +246,7 @@ fn Dispatcher.plan_departure(edit self, id: Size) {
   claim (@flights[id].to != was.to)
     == ((old @fleet())[id] is :parked(_) and (@now() - was.ready) * minutes_per_tick > 4 * 60)
 
-  if @fleet()[id] is :parked(airport) and @now() > @flights[id].ready + patience_ticks {
+  if @fleet()[id] is :parked(airport) and @now() - patience_ticks > @flights[id].ready {
     @flights[id] = next_flight(edit @rng, airport, @now() + 1, given_up: @flights[id].to)
   }
 
@@ -324,11 +326,15 @@ fn Dispatcher.plan_escape(edit self, id: Size) {
 }
 
 fn Dispatcher.escapes_to(self, id: Size, airports: [Airport]) -> List<Frozen<Route>> {
+  require id < @flights.size
+
   airports.flat_map(
     to => planner.escapes(@scout, @airspace, @passage_of(id), to, @flights[id].lane)
   )
 }
 
 fn Dispatcher.passage_of(self, id: Size) -> Passage {
+  require id < @flights.size
+
   @fleet()[id].passage() else panic("only a flight in the air is threatened")
 }

@@ -10,6 +10,8 @@ import ../rules/ledger { horizon }
 import ../rules/route { Route }
 import ../rules/schedule { airborne_in }
 
+must only panic explicitly
+
 // In kilometers.
 const pen_radius: F32 = 115
 
