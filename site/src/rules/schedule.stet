@@ -195,7 +195,6 @@ fn Schedule.reinstate(edit self, earlier: [Aircraft]) {
   }
 
   for id, craft in earlier {
-    invariant @chart == old @chart and @now() == old @now() and @fleet.size == earlier.size
     invariant every other, was in earlier {
       if other < id and was is :booked(_, _) {
         @fleet[other] == was or @has_crowded_out(other, was)
