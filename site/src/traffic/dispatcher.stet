@@ -5,7 +5,9 @@ import ../rules/airports { Airport }
 import ../rules/airspace { Airspace, longest_wait }
 import ../rules/chart { Chart, Sector }
 import ../rules/forecast { Forecast }
+import ../rules/ledger { horizon }
 import ../rules/route { Passage, Route, Tick, minutes_per_tick }
+import ../rules/schedule { airborne_in }
 import ./flight { Flight, Option, Slot }
 import ./handover { Handover }
 import ./planner
@@ -110,6 +112,9 @@ pub fn Dispatcher.advance(edit self) {
     }
   }
 
+  // The wanted chart is in force, unless the flights that are now in the air would overfill it.
+  claim @airspace.schedule.chart == @handover.wanted or @would_overfill(@handover.wanted)
+
   were_flying = @fleet().map(craft => craft is :flying(_))
   @airspace.advance()
   for id, was_flying in were_flying {
@@ -128,7 +133,16 @@ pub fn Dispatcher.advance(edit self) {
   @press_handover()
 }
 
+pub spec fn Dispatcher.would_overfill(self, chart: Chart) -> Bool {
+  any sector: Sector {
+    any tick in @now()..@now() + horizon {
+      airborne_in(@fleet(), chart, sector, tick) > chart.limit(sector)
+    }
+  }
+}
+
 pub fn Dispatcher.press_handover(edit self) {
+  claim @airspace.schedule.chart == @handover.wanted or @would_overfill(@handover.wanted)
   claim @is_pressed() and @handover.wanted == old @handover.wanted
   claim every sector: Sector {
     if @handover.is_granted(sector, old @airspace.schedule.chart) {
@@ -177,6 +191,14 @@ pub fn Dispatcher.issue(edit self, take forecast: Forecast) {
 // slow, so the world spreads these calls over its steps.
 pub fn Dispatcher.serve_one(edit self) -> ignorable Bool {
   claim if old @is_pressed() { @is_pressed() }
+  claim result or every id in 0..@flights.size { not (old self).needs_a_look(id) }
+
+  // No flight at a gate is planned while a threatened one is due.
+  claim every flight in old @flights {
+    if flight.is_threatened and flight.next_look <= @now() {
+      every other, was in old @flights { was.is_threatened or identical(@flights[other], was) }
+    }
+  }
 
   id = @most_urgent() else return false
   if @flights[id].is_threatened { @plan_escape(id) } else { @plan_departure(id) }
