@@ -1,5 +1,6 @@
 import ../rules/fixtures { ash_over, one_sector, straight, wall_with_a_gap }
-import ../rules/grid
+import ../rules/forecast { period_count }
+import ../rules/grid { Cell }
 
 fn run(edit dispatcher: Dispatcher, ticks: Int) {
   for _ in 0..ticks {
@@ -197,4 +198,38 @@ test "a flight circles while ash passes over its destination, and doesn't divert
   run(edit dispatcher, 12)
   dispatcher.issue(ash_over(Airport.frankfurt.place(), 60, periods: 7))
   expect land_clear_of_ash(edit dispatcher) == :frankfurt
+}
+
+// Ash over each of the cells that pass a test, for as long as the forecast lasts.
+fn ash_where(is_covered: fn(Cell) -> Bool) -> Forecast {
+  var ash = Forecast.clear(0)
+  for cell in 0..grid.cell_count {
+    if not is_covered(cell) { continue }
+    for period in 0..period_count { ash.close(cell, period) }
+  }
+
+  ash
+}
+
+test "a flight that has to cross ash whichever way it goes keeps its destination" {
+  var dispatcher = lone_flight(:madrid, :berlin)
+  run(edit dispatcher, 15)
+  here = dispatcher.airspace.fix_of(0).place()
+  dispatcher.issue(ash_where(cell => 130 < (grid.center(cell) - here).length() < 230))
+  direct = dispatcher.passage_of(0)
+  expect dispatcher.serve_one()
+  taken = dispatcher.passage_of(0)
+  expect 0 < dispatcher.airspace.ash_ahead(taken) == dispatcher.airspace.ash_ahead(direct)
+  expect taken.route.to == :berlin
+}
+
+test "a diverted flight whose alternate closes goes back to its own airport, if that has opened" {
+  var dispatcher = lone_flight(:madrid, :berlin)
+  run(edit dispatcher, 33)
+  dispatcher.issue(ash_over(Airport.berlin.place(), 100))
+  run(edit dispatcher, 1)
+  alternate = dispatcher.passage_of(0).route.to
+  expect alternate != :berlin
+  dispatcher.issue(ash_over(alternate.place(), 100))
+  expect land_clear_of_ash(edit dispatcher) == :berlin
 }
