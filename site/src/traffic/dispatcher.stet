@@ -6,7 +6,7 @@ import ../rules/airspace { Airspace, longest_wait }
 import ../rules/chart { Chart, Sector }
 import ../rules/forecast { Forecast }
 import ../rules/ledger { horizon }
-import ../rules/route { Passage, Route, Tick, minutes_per_tick }
+import ../rules/route { Passage, Route, Tick, gate_of, minutes_per_tick }
 import ../rules/schedule { airborne_in }
 import ./flight { Flight, Option, Slot }
 import ./handover { Handover }
@@ -325,6 +325,7 @@ fn Dispatcher.slot_for(self, id: Size, route: Frozen<Route>) -> Slot {
 fn Dispatcher.plan_escape(edit self, id: Size) {
   proved require id < @flights.size and @fleet()[id] is :flying(_)
   claim if old @is_pressed() { @is_pressed() }
+  claim @fleet()[id] is :flying(flown) and (old self).is_loyal(id, flown)
 
   current = @passage_of(id)
   var routes = @escapes_to(id, [current.route.to])
@@ -345,6 +346,18 @@ fn Dispatcher.plan_escape(edit self, id: Size) {
 
   flight.is_threatened = @airspace.ash_ahead(taken) > 0
   flight.next_look = @airspace.now() + escape_retry_ticks
+}
+
+// Whether a flight keeps to its destination, or to the alternate that it already has, or else has a
+// reason not to: the best way there has more ash than the one that's flown, or lands in ash.
+spec fn Dispatcher.is_loyal(self, id: Size, flown: Passage) -> Bool {
+  some(:flying(current)) = @fleet().get(id) else return false
+  own = @escapes_to(id, @flights[id].airports_on(current))
+  staying = @airspace.best_escape(id, current, own)
+  flown == current
+    or own.has(flown.route)
+    or @airspace.ash_ahead(flown) < @airspace.ash_ahead(staying)
+    or @airspace.forecast.has_ash(gate_of(staying.route.to).cell, staying.arrival() - 1)
 }
 
 fn Dispatcher.escapes_to(self, id: Size, airports: [Airport]) -> List<Frozen<Route>> {

@@ -1,6 +1,6 @@
 // What an airline knows of one aircraft's next or present flight.
 import ../rules/airports { Airport }
-import ../rules/route { Route, Tick }
+import ../rules/route { Passage, Route, Tick }
 
 pub type Manner = direct | detour | diverted
 
@@ -33,6 +33,11 @@ pub data Flight {
 
 // Whether a flight that's still at its gate should have left by now.
 pub fn Flight.is_late(self, now: Tick) -> Bool { now > @ready }
+
+// Its destination, and the alternate that this passage leads to if it's been diverted.
+pub fn Flight.airports_on(self, passage: Passage) -> List<Airport> {
+  if passage.route.to == @to { [@to] } else { [@to, passage.route.to] }
+}
 
 pub fn Flight.goes_before(self, other: Flight) -> Bool {
   (not @is_threatened, @next_look) < (not other.is_threatened, other.next_look)
