@@ -241,7 +241,8 @@ pub fn Airspace.can_turn_onto(self, id: Size, route: Frozen<Route>) -> Bool {
 pub fn Airspace.reroute(edit self, id: Size, current: Passage, routes: [Frozen<Route>]) {
   require id < @schedule.fleet.size, @schedule.fleet[id] == :flying(current)
   claim @schedule.fleet == (old @schedule.fleet).with_item_at(id, @schedule.fleet[id])
-  claim @schedule.fleet[id] is :flying(taken) and (taken == current or routes.has(taken.route))
+  claim @schedule.fleet[id] is :flying(taken)
+    and (taken == current or (routes.has(taken.route) and taken.start == @now()))
 
   // A change of route never leads into more ash.
   claim @schedule.fleet[id] is :flying(taken)
@@ -289,7 +290,8 @@ pub fn Airspace.can_force_onto(self, id: Size, route: Frozen<Route>) -> Bool {
 // Reroutes a flight, which may take the places of flights at the gates if that spares it some ash.
 pub fn Airspace.escape(edit self, id: Size, current: Passage, routes: [Frozen<Route>]) {
   require id < @schedule.fleet.size, @schedule.fleet[id] == :flying(current)
-  claim @schedule.fleet[id] is :flying(taken) and (taken == current or routes.has(taken.route))
+  claim @schedule.fleet[id] is :flying(taken)
+    and (taken == current or (routes.has(taken.route) and taken.start == @now()))
 
   // It does at least as well as it could without troubling anyone.
   claim @schedule.fleet[id] is :flying(taken) and not @forecast.prefers(current, taken, @now())
@@ -370,7 +372,7 @@ fn Airspace.forced_turn(self, id: Size, current: Passage, routes: [Frozen<Route>
 pub fn Airspace.ash_ahead(self, passage: Passage) -> Int { @forecast.exposure(passage, @now()) }
 
 // The same for a flight that turned onto a route now.
-fn Airspace.ash_along(self, route: Frozen<Route>) -> Int {
+pub fn Airspace.ash_along(self, route: Frozen<Route>) -> Int {
   @ash_ahead(Passage { route, start: @now() })
 }
 

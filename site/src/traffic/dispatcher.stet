@@ -328,11 +328,8 @@ fn Dispatcher.plan_escape(edit self, id: Size) {
   claim @fleet()[id] is :flying(flown) and (old self).is_loyal(id, flown)
 
   current = @passage_of(id)
-  var routes = @escapes_to(id, [current.route.to])
-  if @airspace.forecast.blocks(@airspace.best_escape(id, current, routes), @now()) {
-    alternates = planner.alternates(@airspace, @airspace.fix_of(id).place(), current.route.to)
-    routes.append(@escapes_to(id, alternates))
-  }
+  own = @escapes_to(id, @flights[id].airports_on(current))
+  routes = own + @diversions(id, @airspace.best_escape(id, current, own))
 
   // It only turns once, so that nobody gives up a booking for a route that isn't flown.
   @airspace.escape(id, current, routes)
@@ -358,6 +355,20 @@ spec fn Dispatcher.is_loyal(self, id: Size, flown: Passage) -> Bool {
     or own.has(flown.route)
     or @airspace.ash_ahead(flown) < @airspace.ash_ahead(staying)
     or @airspace.forecast.has_ash(gate_of(staying.route.to).cell, staying.arrival() - 1)
+}
+
+// The routes to other airports that a flight should consider, if `staying` is its best way to its
+// own. A nearer airport would win any tie, so one with as much ash is left out.
+fn Dispatcher.diversions(self, id: Size, staying: Passage) -> List<Frozen<Route>> {
+  require id < @flights.size
+  claim @airspace.forecast.has_ash(gate_of(staying.route.to).cell, staying.arrival() - 1)
+    or every route in result { @airspace.ash_along(route) < @airspace.ash_ahead(staying) }
+
+  if not @airspace.forecast.blocks(staying, @now()) { return [] }
+  alternates = planner.alternates(@airspace, @airspace.fix_of(id).place(), staying.route.to)
+  lands_in_ash = @airspace.forecast.has_ash(gate_of(staying.route.to).cell, staying.arrival() - 1)
+  @escapes_to(id, alternates)
+    .filter(route => lands_in_ash or @airspace.ash_along(route) < @airspace.ash_ahead(staying))
 }
 
 fn Dispatcher.escapes_to(self, id: Size, airports: [Airport]) -> List<Frozen<Route>> {
