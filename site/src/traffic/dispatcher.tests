@@ -1,3 +1,4 @@
+import shading { vec2 }
 import ../rules/fixtures { ash_over, one_sector, straight, wall_with_a_gap }
 import ../rules/forecast { period_count }
 import ../rules/grid { Cell }
@@ -232,4 +233,40 @@ test "a diverted flight whose alternate closes goes back to its own airport, if 
   expect alternate != :berlin
   dispatcher.issue(ash_over(alternate.place(), 100))
   expect land_clear_of_ash(edit dispatcher) == :berlin
+}
+
+test "a departure goes around a sector that's closed, or that's draining to be" {
+  var dispatcher = Dispatcher.new(2, Forecast.clear(0), 1)
+  dispatcher.airspace = Airspace.new(Chart.usual(), Forecast.clear(0), [:bordeaux, :frankfurt], 0)
+  dispatcher.flights = [
+    Flight { from: :bordeaux, to: :berlin, ready: 1, next_look: 0, lane: 0 },
+    Flight { from: :frankfurt, to: :rome, ready: 1, next_look: 99, lane: 0 },
+  ]
+  is_occupied = each(false, true)
+  if is_occupied {
+    dispatcher.airspace.book(1, :frankfurt, [straight(:frankfurt, :rome)])
+  }
+
+  dispatcher.airspace.advance()
+  dispatcher.handover.set_limit(:rhine, 0)
+  dispatcher.press_handover()
+  expect dispatcher.handover.draining.has(:rhine) == is_occupied
+  expect dispatcher.serve_one()
+  expect dispatcher.fleet()[0] is :booked(_, _)
+}
+
+test "a flight in the air finds the far gap in the ash, when the near one is in a closed sector" {
+  var dispatcher = lone_flight(:bordeaux, :belgrade)
+  run(edit dispatcher, 4)
+  munich = Airport.munich.place()
+  dispatcher.handover.extend(:atlantic, munich - vec2(0, 60), munich + vec2(0, 60))
+  dispatcher.handover.set_limit(:atlantic, 0)
+  dispatcher.press_handover()
+  expect dispatcher.handover.draining.is_empty()
+
+  wall = wall_with_a_gap()
+  dispatcher.issue(
+    ash_where(cell => wall.has_ash(cell, 0) and (grid.center(cell).y - munich.y).abs() > 140)
+  )
+  expect land_clear_of_ash(edit dispatcher) == :belgrade
 }
