@@ -270,3 +270,32 @@ test "a flight in the air finds the far gap in the ash, when the near one is in 
   )
   expect land_clear_of_ash(edit dispatcher) == :belgrade
 }
+
+// Whether a flight is booked at once, if it has this dispatcher's sky to itself.
+fn finds_a_way(take dispatcher: Dispatcher, from: Airport, to: Airport) -> Bool {
+  var alone = dispatcher
+  alone.airspace = Airspace.new(alone.airspace.schedule.chart, alone.airspace.forecast, [from], 0)
+  alone.flights = [Flight { from, to, ready: 1, next_look: 0, lane: 0 }]
+  alone.serve_one() and alone.fleet()[0] is :booked(_, _)
+}
+
+test "a flight gets around any closed or draining sector that it would get around as ash" {
+  set_time_limit(2m)
+  (sector, usual) = (Sector.all[each(0..Sector.all.size)], Chart.usual())
+  ashy = Dispatcher.new(0, ash_where(cell => usual.owner(cell) == sector), 1)
+  var closed = Dispatcher.new(40, Forecast.clear(0), 1), draining = copy closed
+  closed.handover.set_limit(sector, 0)
+  closed.press_handover()
+  run(edit draining, 40)
+  draining.handover.set_limit(sector, 0)
+  draining.press_handover()
+
+  var rng = random.new(Int(sector))
+  for _ in 0..100 {
+    from = timetable.any_airport(edit rng)
+    to = timetable.destination(edit rng, from, none)
+    if finds_a_way(ashy, from, to) {
+      expect finds_a_way(closed, from, to) and finds_a_way(draining, from, to)
+    }
+  }
+}
