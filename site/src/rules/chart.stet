@@ -60,6 +60,9 @@ pub fn Chart.owner(self, cell: Cell) -> Sector { @owners[cell] }
 
 pub fn Chart.limit(self, sector: Sector) -> Limit { @limits[Int(sector)] }
 
+// Whether a cell is in a sector that takes no aircraft at all.
+pub fn Chart.is_closed(self, cell: Cell) -> Bool { @limit(@owner(cell)) == 0 }
+
 test "at first every sector has a share of the sky, around the place that it's named for" {
   chart = Chart.usual()
   expect Sector.all.all(sector => chart.owners.count(owner => owner == sector) > 50)

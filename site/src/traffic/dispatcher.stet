@@ -298,7 +298,7 @@ fn Dispatcher.routes_for(self, id: Size) -> (List<Frozen<Route>>, Frozen<Route>?
   // A route that's already booked is offered again, so that asking never makes things worse.
   claim if @fleet()[id] is :booked(_, passage) { result.0.has(passage.route) }
 
-  var routes = planner.departures(@scout, @airspace, id, @flights[id])
+  var routes = planner.departures(@scout, @airspace, @handover, id, @flights[id])
   direct = copy routes.first()
   routes.retain(route => @handover.admits(route.value))
   if @fleet()[id] is :booked(_, passage) and not routes.has(passage.route) {

@@ -5,7 +5,7 @@ import shading { Vec2 }
 import ../brush { each_dab }
 import ../rules/airspace { Airspace }
 import ../rules/chart { Chart, Limit, Sector }
-import ../rules/grid
+import ../rules/grid { Cell }
 import ../rules/ledger { horizon }
 import ../rules/route { Route }
 import ../rules/schedule { airborne_in }
@@ -143,5 +143,7 @@ fn Handover.with_change_to(self, sector: Sector, chart: Chart) -> Chart {
 pub fn Handover.admits(self, route: Route) -> Bool {
   claim result == every fix in route.fixes { not @draining.has(@wanted.owner(fix.cell)) }
 
-  @draining.is_empty() or not route.fixes.any(fix => @draining.has(@wanted.owner(fix.cell)))
+  @draining.is_empty() or not route.fixes.any(fix => @is_draining(fix.cell))
 }
+
+pub fn Handover.is_draining(self, cell: Cell) -> Bool { @draining.has(@wanted.owner(cell)) }

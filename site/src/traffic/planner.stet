@@ -3,7 +3,9 @@ import shading { Vec2, direction }
 import ../rules/airports { Airport }
 import ../rules/airspace { Airspace, longest_wait }
 import ../rules/route { Passage, Route, gate_of, ticks_to_fly }
+import ./fence { Fence }
 import ./flight { Flight }
+import ./handover { Handover }
 import ./pilot { Pilot, arch }
 import ./scout { Quest, Scout }
 
@@ -13,6 +15,7 @@ const bulges: [F32; _] = [0, 0.13, -0.13, 0.28, -0.28]
 pub fn departures(
   scout: Scout,
   airspace: Airspace,
+  handover: Handover,
   id: Size,
   flight: Flight,
 ) -> List<Frozen<Route>> {
@@ -20,13 +23,18 @@ pub fn departures(
   pilot = Pilot.at_gate(flight.from)
   var routes = bulges.filter_map(bulge => pilot.fly(arch(from, to, flight.lane + bulge), flight.to))
   is_open = routes.first() is some(route)
+    and handover.admits(route.value)
     and airspace.can_clear(id, flight.from, Passage { route, start: soonest })
   if is_open { return routes }
 
-  // The way around the ash changes as it drifts, so a later one is worth a look too.
   start = first_chance(airspace, flight) else return routes
+  fence =
+    Fence.around(cell => airspace.schedule.chart.is_closed(cell) or handover.is_draining(cell))
+
+  // The way around the ash changes as it drifts, so a later one is worth a look too.
   for (delay, minds_traffic) in [(0, false), (0, true), (14, true)] {
-    waypoints = scout.search(airspace, Quest { from, to, start: start + delay, minds_traffic })
+    waypoints =
+      scout.search(airspace, Quest { from, to, start: start + delay, minds_traffic, fence })
     route = pilot.fly(in_lane(waypoints, flight.lane), flight.to) else continue
     if not routes.has(route) { routes.push(route) }
   }
@@ -63,12 +71,14 @@ pub fn escapes(
     if pilot.after_circling(laps).fly([], to) is some(route) { routes.push(route) }
   }
 
+  fence = Fence.around(cell => airspace.schedule.chart.is_closed(cell))
   for minds_traffic in [false, true] {
     waypoints = scout.search(airspace, Quest {
       from: pilot.at,
       to: to.place(),
       start: now + 1,
       minds_traffic,
+      fence,
     })
 
     if pilot.fly(in_lane(waypoints, lane), to) is some(route) { routes.push(route) }
@@ -82,7 +92,10 @@ pub fn escapes(
 pub fn alternates(airspace: Airspace, at: Vec2, destination: Airport) -> List<Airport> {
   open = Airport.all.filter(airport => {
     arrival = airspace.now() + ticks_to_fly((airport.place() - at).length()) + 3
-    airport != destination and not airspace.forecast.has_ash(gate_of(airport).cell, arrival)
+    cell = gate_of(airport).cell
+    airport != destination
+      and not airspace.forecast.has_ash(cell, arrival)
+      and not airspace.schedule.chart.is_closed(cell)
   })
 
   var chosen = List<Airport>()

@@ -1,5 +1,5 @@
-// Searches the airways for a way around ash and full sectors. It only estimates when a flight would
-// be where, so what it finds may still be refused.
+// Searches the airways for a way around ash, and around full or closed sectors. It only estimates
+// when a flight would be where, so what it finds may still be refused.
 import shading { Vec2 }
 import ../rules/airspace { Airspace }
 import ../rules/forecast { Forecast }
@@ -7,8 +7,11 @@ import ../rules/grid { Cell }
 import ../rules/ledger { horizon }
 import ../rules/route { ticks_to_fly }
 import ./airways { Airway, Airways }
+import ./fence { Fence }
 
 // How many kilometers it would go out of its way to avoid one cell that has each trouble.
+const fence_cost: F32 = 100_000
+const near_fence_cost: F32 = 70
 const ash_cost: F32 = 1500
 const near_ash_cost: F32 = 70
 const full_sector_cost: F32 = 60
@@ -23,7 +26,13 @@ pub fn Scout.new(forecast: Forecast) -> Scout {
 pub fn Scout.brief(edit self, forecast: Forecast) { @near_ash = forecast.widened() }
 
 // `start` is the tick at which the flight would be at `from`.
-pub data Quest { from: Vec2, to: Vec2, start: Int, minds_traffic: Bool }
+pub data Quest {
+  from: Vec2,
+  to: Vec2,
+  start: Int,
+  minds_traffic: Bool,
+  fence: Frozen<Fence>? = none,
+}
 
 // The cheapest way that's known to a beacon. `via` is the beacon before it.
 data Way { cost: F32, length: F32, via: Size? }
@@ -34,6 +43,11 @@ data Lead { beacon: Size, estimate: F32 }
 // Returns the waypoints of the cheapest way, by the A* search. The destination counts as one more
 // beacon, after the real ones.
 pub fn Scout.search(self, airspace: Airspace, quest: Quest) -> List<Vec2> {
+  if quest.fence is some(fence)
+      and [quest.from, quest.to].any(end => fence.encloses(grid.cell_at(end))) {
+    return []
+  }
+
   goal = @airways.beacons.size
   var ways = List<Way?>.filled(goal + 1, none), is_settled = List.filled(goal + 1, false)
   var leads = Heap<Lead>()
@@ -76,13 +90,24 @@ fn Scout.follow(
   for k, cell in airway.cells {
     if cost >= to_beat { return }
     flown = so_far.length + airway.length * F32(k + 1) / F32(airway.cells.size)
-    cost += @trouble(airspace, quest, cell, quest.start + ticks_to_fly(flown))
+    cost += quest.toll(cell) + @trouble(airspace, quest, cell, quest.start + ticks_to_fly(flown))
   }
 
   if cost >= to_beat { return }
   ways[airway.to] = Way { cost, length: so_far.length + airway.length, via: so_far.via }
   left = (quest.to - (@airways.beacons.get(airway.to) else quest.to)).length()
   leads.push(Lead { beacon: airway.to, estimate: cost + left }, is_more_promising)
+}
+
+fn Quest.toll(self, cell: Cell) -> F32 {
+  some(around) = @fence else return 0
+  if around.encloses(cell) {
+    fence_cost
+  } else if around.is_near(cell) {
+    near_fence_cost
+  } else {
+    0
+  }
 }
 
 fn Scout.trouble(self, airspace: Airspace, quest: Quest, cell: Cell, tick: Int) -> F32 {
