@@ -95,6 +95,15 @@ pub spec fn airborne_in(fleet: [Aircraft], chart: Chart, sector: Sector, tick: I
   fleet.count(craft => craft is :flying(_) and craft.is_in(chart, sector, tick))
 }
 
+// Whether the aircraft that are already in the air would ever overfill a sector of this chart.
+pub spec fn overfills(fleet: [Aircraft], chart: Chart, now: Tick) -> Bool {
+  any sector: Sector {
+    any tick in now..now + horizon {
+      airborne_in(fleet, chart, sector, tick) > chart.limit(sector)
+    }
+  }
+}
+
 // Whether a passage would have room if every flight at a gate gave up its booking.
 pub fn Schedule.has_room_aloft(self, id: Size, passage: Passage) -> Bool {
   require id < @fleet.size

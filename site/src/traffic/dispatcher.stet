@@ -5,9 +5,8 @@ import ../rules/airports { Airport }
 import ../rules/airspace { Airspace, longest_wait }
 import ../rules/chart { Chart, Sector }
 import ../rules/forecast { Forecast }
-import ../rules/ledger { horizon }
 import ../rules/route { Passage, Route, Tick, gate_of, minutes_per_tick }
-import ../rules/schedule { airborne_in }
+import ../rules/schedule { overfills }
 import ./flight { Flight, Option, Slot }
 import ./handover { Handover }
 import ./planner
@@ -134,11 +133,7 @@ pub fn Dispatcher.advance(edit self) {
 }
 
 pub spec fn Dispatcher.would_overfill(self, chart: Chart) -> Bool {
-  any sector: Sector {
-    any tick in @now()..@now() + horizon {
-      airborne_in(@fleet(), chart, sector, tick) > chart.limit(sector)
-    }
-  }
+  overfills(@fleet(), chart, @now())
 }
 
 pub fn Dispatcher.press_handover(edit self) {

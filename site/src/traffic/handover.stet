@@ -6,9 +6,8 @@ import ../brush { each_dab }
 import ../rules/airspace { Airspace }
 import ../rules/chart { Chart, Limit, Sector }
 import ../rules/grid { Cell }
-import ../rules/ledger { horizon }
 import ../rules/route { Route }
-import ../rules/schedule { airborne_in }
+import ../rules/schedule { overfills }
 
 must only panic explicitly
 
@@ -73,6 +72,18 @@ pub fn Handover.press(edit self, edit airspace: Airspace) {
 
   claim if old airspace.schedule.chart == @wanted { airspace.schedule.fleet == fleet }
 
+  // A booking is only lost if it crosses a draining sector, or there's no room to give it back.
+  claim every id, craft in fleet {
+    if craft is :booked(_, passage) and @admits(passage.route.value) {
+      airspace.schedule.fleet[id] == craft or airspace.schedule.has_crowded_out(id, craft)
+    }
+  }
+
+  // A sector only drains if its change, on top of those that were made, would overfill a sector.
+  claim every sector in @draining {
+    overfills(fleet, @with_change_to(sector, airspace.schedule.chart), airspace.now())
+  }
+
   // What a sector has been granted is never taken back.
   claim every sector: Sector {
     if @is_granted(sector, old airspace.schedule.chart) {
@@ -81,11 +92,8 @@ pub fn Handover.press(edit self, edit airspace: Airspace) {
   }
 
   // It all comes into force as soon as the flights in the air would fit.
-  claim (airspace.schedule.chart == @wanted and @draining.is_empty()) or any sector: Sector {
-    any tick in airspace.now()..airspace.now() + horizon {
-      airborne_in(fleet, @wanted, sector, tick) > @wanted.limit(sector)
-    }
-  }
+  claim (airspace.schedule.chart == @wanted and @draining.is_empty())
+    or overfills(fleet, @wanted, airspace.now())
 
   @draining.clear()
   if airspace.schedule.chart == @wanted or airspace.redraw(@wanted) { return }
