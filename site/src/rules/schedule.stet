@@ -180,6 +180,13 @@ pub fn Schedule.redraw(edit self, chart: Chart) -> Bool {
   true
 }
 
+// Whether `redraw` would take this chart.
+pub fn Schedule.can_redraw(self, chart: Chart) -> Bool {
+  claim result == not overfills(@fleet, chart, @now())
+
+  @with_only_flights(chart) is not none
+}
+
 // Whether an aircraft that was `craft` has lost its booking, and there's no room to give it back.
 pub spec fn Schedule.has_crowded_out(self, id: Size, craft: Aircraft) -> Bool {
   id < @fleet.size

@@ -7,7 +7,7 @@ import ../rules/airspace { Airspace }
 import ../rules/chart { Chart, Limit, Sector }
 import ../rules/grid { Cell }
 import ../rules/route { Route }
-import ../rules/schedule { overfills }
+import ../rules/schedule { Schedule, overfills }
 
 must only panic explicitly
 
@@ -97,17 +97,38 @@ pub fn Handover.press(edit self, edit airspace: Airspace) {
 
   @draining.clear()
   if airspace.schedule.chart == @wanted or airspace.redraw(@wanted) { return }
-  for k, sector in Sector.all {
-    invariant @wanted == old @wanted
-    invariant every done in Sector.all[..k] {
-      @draining.has(done) or @is_granted(done, airspace.schedule.chart)
-    }
+  next = @as_much_as_fits(airspace.schedule)
+  @draining = Sector.all.filter(sector => @with_change_to(sector, next) != next)
 
-    next = @with_change_to(sector, airspace.schedule.chart)
-    if next != airspace.schedule.chart and not airspace.redraw(next) { @draining.push(sector) }
+  // These go first, so that they don't crowd out a booking that could stay.
+  @turn_away(edit airspace)
+  if next != airspace.schedule.chart and not airspace.redraw(next) {
+    panic("the flights in the air were found to fit")
+  }
+}
+
+// The chart in force, with each sector's change that the flights in the air leave room for. One
+// change can make room for another, so it looks again after each.
+fn Handover.as_much_as_fits(self, schedule: Schedule) -> Chart {
+  claim every sector: Sector {
+    if @is_granted(sector, schedule.chart) { @is_granted(sector, result) }
   }
 
-  @turn_away(edit airspace)
+  claim every sector: Sector {
+    spec further = @with_change_to(sector, result)
+    further == result or overfills(schedule.fleet, further, schedule.now())
+  }
+
+  var chart = copy schedule.chart
+  loop {
+    sector = Sector.all.first_where(each => @can_change(each, chart, schedule)) else return chart
+    chart = @with_change_to(sector, chart)
+  }
+}
+
+fn Handover.can_change(self, sector: Sector, chart: Chart, schedule: Schedule) -> Bool {
+  next = @with_change_to(sector, chart)
+  next != chart and schedule.can_redraw(next)
 }
 
 // Cancels the departures that are booked through a sector that's draining, and no others.
