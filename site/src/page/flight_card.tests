@@ -49,3 +49,20 @@ test "the status says what the flight is doing" {
   expect status_of(Flight { ..to_paris, to: :rome, manner: :diverted }, :flying(direct()), 31)
     == "Diverted to Paris, to land at 01:28."
 }
+
+test "a flight that has lost its booking says so, and no longer shows when it could have landed" {
+  flight = Flight {
+    ..to_paris,
+    options: [Option { route: direct().route, slot: :at(30), is_direct: true }],
+  }
+
+  expect status_of(flight, :parked(:london), 15)
+    == "Its booking was canceled, and it will look for another."
+  expect rows_of(flight, :parked(:london)).is_empty()
+}
+
+test "a diverted flight that's caught by the ash says where it will land" {
+  flight = Flight { ..to_paris, to: :rome, manner: :diverted, is_threatened: true }
+  expect status_of(flight, :flying(direct()), 31)
+    == "Caught by the ash and diverted to Paris, to land at 01:28."
+}
