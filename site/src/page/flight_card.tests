@@ -1,7 +1,9 @@
+import random
 import ../rules/airports { Airport }
 import ../rules/fixtures { route_from, straight }
 import ../rules/route { Passage, gate_of }
 import ../traffic/flight { Slot }
+import ../traffic/timetable
 
 const to_paris: Flight = Flight {
   from: :london,
@@ -65,4 +67,31 @@ test "a diverted flight that's caught by the ash says where it will land" {
   flight = Flight { ..to_paris, to: :rome, manner: :diverted, is_threatened: true }
   expect status_of(flight, :flying(direct()), 31)
     == "Caught by the ash and diverted to Paris, to land at 01:28."
+}
+
+fn expect_true_story(world: World, id: Size) {
+  (story, passage) = (Story.of(world, id), world.dispatcher.fleet()[id].passage())
+  (words, landings) = ("{story.title} {story.status}", story.rows.filter(row => row.flying > 0))
+  some(taken) = passage else {
+    expect landings.is_empty()
+    return
+  }
+
+  expect words.contains("to {taken.route.to.city}")
+  expect story.rows.is_empty() or landings.any(row => row.is_taken)
+  for row in landings {
+    expect not row.is_taken or row.outcome == time_of(taken.arrival())
+  }
+}
+
+test "every card agrees with its aircraft, as ash and limits upset their plans" {
+  set_time_limit(2m)
+  var world = World.new(), rng = random.new(each(1..=3))
+  for _ in 0..8 {
+    (from, to) = (timetable.any_airport(edit rng), timetable.any_airport(edit rng))
+    world.smear(from.place(), to.place())
+    world.set_limit(world.airspace().schedule.chart.owner(gate_of(to).cell), rng.below(20))
+    for _ in 0..4 + rng.below(40) { world.step() }
+    for id in 0..world.dispatcher.fleet().size { expect_true_story(world, id) }
+  }
 }
