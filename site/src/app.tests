@@ -437,3 +437,35 @@ test "the panels fit a phone, and leave most of it for the map" {
   expect not tab.overflows_horizontally(css(".panel"))
   expect toolbar.y - (board.y + board.height) > 520 and toolbar.y + toolbar.height <= 800
 }
+
+// Pinches at a place, and lifts one finger. The other slides ten pixels before it lifts too.
+fn pinch_unevenly(tab: BrowserTab, place: Vec2, last_finger: Int) {
+  pixel = Camera { window }.pixel_of(place).to_f64()
+  other = 3 - last_finger
+  for finger in 1..=2 {
+    tab.finger_down(
+      css("canvas"),
+      pixel.x,
+      pixel.y - (if finger == other { 80.0 } else { 0.0 }),
+      finger: finger,
+    )
+  }
+
+  for spread in [100.0, 80.0] {
+    tab.finger_move(css("canvas"), pixel.x, pixel.y - spread, finger: other)
+  }
+
+  tab.finger_up(finger: other)
+  tab.finger_move(css("canvas"), pixel.x + 10.0, pixel.y, finger: last_finger)
+  tab.finger_up(finger: last_finger)
+  wait(200ms)
+}
+
+test "the last finger of a pinch leaves no ash" {
+  set_time_limit(10m)
+  tab = open_world()
+  tab.set_gpu_drawing(false)
+  tab.press("p")
+  pinch_unevenly(tab, Airport.madrid.place(), last_finger: 1)
+  expect tab.texts(css(".city.closed")) == ["Oslo"]
+}
