@@ -1,6 +1,7 @@
 import shading { Vec2, direction, vec2 }
 import test_tabs { BrowserTab, TestColor, becomes_true, css, open_blank_tab, open_tab, wait }
 import ./page/clock
+import ./page/tool { Tool }
 import ./picture/aprons
 import ./picture/camera { Camera }
 import ./picture/sectors
@@ -468,4 +469,30 @@ test "the last finger of a pinch leaves no ash" {
   tab.press("p")
   pinch_unevenly(tab, Airport.madrid.place(), last_finger: 1)
   expect tab.texts(css(".city.closed")) == ["Oslo"]
+}
+
+fn label_x(tab: BrowserTab, airport: Airport) -> F64 {
+  tab.bounding_box(css(".city", text: airport.city)).x
+}
+
+test "a pinch only moves the map, whichever tool is held and whichever finger lifts first" {
+  set_time_limit(10m)
+  tab = open_world()
+  tab.set_gpu_drawing(false)
+  tab.press("p")
+  (cities, counts) = (tab.texts(css(".city.closed")), tab.texts(css(".sector")))
+  for tool in Tool.all {
+    tab.click(tool.label)
+    for last_finger in 1..=2 {
+      before = label_x(tab, :rome)
+      pinch_unevenly(tab, Airport.paris.place(), last_finger)
+      expect label_x(tab, :rome) == before + 10.0 and tab.count(css(".chosen")) == 0
+      expect tab.texts(css(".city.closed")) == cities and tab.texts(css(".sector")) == counts
+    }
+  }
+
+  // The next drag uses the tool again.
+  tab.click("Borders")
+  drag(tab, Airport.paris.place(), Airport.rome.place())
+  expect tab.count(css(".chosen")) == 1
 }
