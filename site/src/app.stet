@@ -66,7 +66,11 @@ view Map() {
     aria-label="A map of Europe, where aircraft fly around a crimson cloud of volcanic ash"
     tabindex="0"
     on.mount={@screen = element}
-    on.pointerdown={if event.button == 0 { @pointers.press(event) }}
+    on.pointerdown={
+      if event.button != 0 { return }
+      @pointers.press(event)
+      session.press(@pointers.count())
+    }
     on.pointermove={if @pointers.move(event) is some(motion) { session.follow(motion) }}
     on.pointerup={
       if @pointers.lift(event) { session.tap(vec2(F32(event.x), F32(event.y))) }

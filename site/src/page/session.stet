@@ -25,6 +25,7 @@ pub var is_paused = false
 pub var is_fast = false
 var chosen: Choice? = none
 var is_dragging = false
+var is_pinching = false
 
 // The views read these and not the world, which changes at every frame.
 pub var census = Census.of(@world.dispatcher)
@@ -91,11 +92,14 @@ pub fn toggle_volcano(volcano: Volcano) {
   report()
 }
 
+// Fingers seldom lift together, so a pinch lasts until a pointer next goes down alone.
+pub fn press(pointer_count: Size) { @is_pinching = pointer_count > 1 }
+
 // One pointer uses the tool. Two fingers, a wheel or a key move the map.
 pub fn follow(motion: Motion) {
   (pixel, shift) = (vec2(F32(motion.x), F32(motion.y)), vec2(F32(motion.dx), F32(motion.dy)))
   (from, to) = (@camera.place_at(pixel - shift), @camera.place_at(pixel))
-  match if motion.pointer_count == 1 { @tool } else { Tool.move } {
+  match if motion.pointer_count == 1 and not @is_pinching { @tool } else { Tool.move } {
     :smear => @world.smear(from, to)
     :wipe => @world.wipe(from, to)
     :border => push_border(from, to)
