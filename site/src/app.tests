@@ -496,3 +496,15 @@ test "a pinch only moves the map, whichever tool is held and whichever finger li
   drag(tab, Airport.paris.place(), Airport.rome.place())
   expect tab.count(css(".chosen")) == 1
 }
+
+test "the wheel zooms, over the map or over a volcano on it" {
+  set_time_limit(10m)
+  tab = open_world()
+  tab.set_gpu_drawing(false)
+  for target in [css("canvas"), "Puy de Dôme"] {
+    before = label_x(tab, :rome) - label_x(tab, :london)
+    tab.scroll_by(target, 0.0, -200.0)
+    wait(100ms)
+    expect label_x(tab, :rome) - label_x(tab, :london) > before
+  }
+}
