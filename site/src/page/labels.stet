@@ -1,13 +1,15 @@
 // The words on the map: cities, volcanoes, and how full each sector is. They're ordinary elements
 // that lie over the canvas.
 import shading { Vec2 }
+import extra/gestures
 import ../picture/aprons
 import ../traffic/census { Apron, Load }
 import ../weather/volcano { Volcano }
 import ./session
 
 pub view Labels() {
-  <div class="labels" class.far={session.camera.scale() > 5.5}>
+  // A volcano's button takes the wheel from the canvas.
+  <div class="labels" class.far={session.camera.scale() > 5.5} on.wheel.prevent={session.follow(gestures.wheel(event, always_zooms: true))}>
     for load in session.census.loads key load.sector {
       if load.middle is some(middle) { <SectorLabel load={load} place={middle}/> }
     }
