@@ -16,19 +16,23 @@ const reach: F32 = 13
 pub fn choice_at(place: Vec2, world: World, camera: Camera) -> Choice? {
   census = Census.of(world.dispatcher)
   near = reach * camera.scale()
-  is_on_label =
-    census.loads.any(load => load.middle is some(middle) and (middle - place).length() < near)
-  if not is_on_label {
-    if first_in_line_at(place, world, census, camera) is some(id) { return :flight(id) }
-    if flying_near(place, world, near) is some(id) { return :flight(id) }
-  }
-
+  if label_near(place, census, near) is some(sector) { return :sector(sector) }
+  if first_in_line_at(place, world, census, camera) is some(id) { return :flight(id) }
+  if flying_near(place, world, near) is some(id) { return :flight(id) }
   sector_at(place, world).map(sector => Choice.sector(sector))
 }
 
 pub fn sector_at(place: Vec2, world: World) -> Sector? {
   if not grid.is_inside(place) { return none }
   world.dispatcher.handover.wanted.owner(grid.cell_at(place))
+}
+
+fn label_near(place: Vec2, census: Census, near: F32) -> Sector? {
+  labels = census.loads.filter_map(
+    load => load.middle.map(middle => (load.sector, (middle - place).length()))
+  )
+  (sector, distance) = try labels.min_by(label => label.1)
+  if distance < near { sector } else { none }
 }
 
 // The aircraft that has waited longest at the airport whose disc covers a place.
