@@ -508,3 +508,18 @@ test "the wheel zooms, over the map or over a volcano on it" {
     expect label_x(tab, :rome) - label_x(tab, :london) > before
   }
 }
+
+// Whether the card has room for its title and a few lines, with the tools still on the screen.
+fn is_card_usable(tab: BrowserTab, width: Int, height: Int) -> Bool {
+  tab.resize(width, height)
+  (card, toolbar) = (tab.bounding_box(css(".chosen")), tab.bounding_box(css(".toolbar")))
+  card.height >= 120.0 and toolbar.y + toolbar.height <= F64(height)
+}
+
+test "a card can be read on a phone that's held sideways" {
+  set_time_limit(10m)
+  tab = open_world()
+  tab.set_gpu_drawing(false)
+  tap(tab, grid.project(-10, 46))
+  expect is_card_usable(tab, 844, 390)
+}
