@@ -516,10 +516,12 @@ fn is_card_usable(tab: BrowserTab, width: Int, height: Int) -> Bool {
   card.height >= 120.0 and toolbar.y + toolbar.height <= F64(height)
 }
 
-test "a card can be read on a phone that's held sideways" {
+test "a card can be read in a window of any size, down to a phone's either way up" {
   set_time_limit(10m)
   tab = open_world()
   tab.set_gpu_drawing(false)
   tap(tab, grid.project(-10, 46))
-  expect is_card_usable(tab, 844, 390)
+  for width in [360, 667, 701, 844, 1280] {
+    for height in [360, 390, 430, 480, 521, 800] { expect is_card_usable(tab, width, height) }
+  }
 }
