@@ -96,6 +96,11 @@ h1 { margin: 0; font: italic 400 23px/1.15 Georgia, "Times New Roman", serif; le
   .chosen + .toolbar .hint { display: none; }
 }
 
+/* On a phone that's held sideways, it needs the counts' room too. */
+@media (max-height: 520px) and (min-width: 701px) {
+  .board:has(+ .chosen) :is(.fleet, .legend) { display: none; }
+}
+
 /* On a narrow screen the panels lie along the top and the bottom. */
 @media (max-width: 700px) {
   .side-panels { inset: 8px; width: auto; gap: 6px; }
