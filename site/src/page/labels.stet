@@ -9,7 +9,11 @@ import ./session
 
 pub view Labels() {
   // A volcano's button takes the wheel from the canvas.
-  <div class="labels" class.far={session.camera.scale() > 5.5} on.wheel.prevent={session.follow(gestures.wheel(event, always_zooms: true))}>
+  <div
+    class="labels"
+    class.far={session.camera.scale() > 5.5}
+    on.wheel.prevent={session.follow(gestures.wheel(event, always_zooms: true))}
+  >
     for load in session.census.loads key load.sector {
       if load.middle is some(middle) { <SectorLabel load={load} place={middle}/> }
     }
