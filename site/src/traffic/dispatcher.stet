@@ -114,6 +114,11 @@ pub fn Dispatcher.advance(edit self) {
   // The wanted chart is in force, unless the flights that are now in the air would overfill it.
   claim @airspace.schedule.chart == @handover.wanted or @would_overfill(@handover.wanted)
 
+  // No booking is lost without need.
+  claim every id, craft in old @fleet() {
+    @handover.spares(craft.at_tick(@now()), id, @airspace.schedule)
+  }
+
   were_flying = @fleet().map(craft => craft is :flying(_))
   @airspace.advance()
   for id, was_flying in were_flying {
@@ -148,6 +153,8 @@ pub fn Dispatcher.press_handover(edit self) {
   claim every id, craft in old @fleet() {
     @fleet()[id] == craft or @fleet()[id] == craft.unbooked()
   }
+
+  claim every id, craft in old @fleet() { @handover.spares(craft, id, @airspace.schedule) }
 
   @handover.press(edit @airspace)
 }

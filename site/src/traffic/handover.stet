@@ -3,6 +3,7 @@
 // drained.
 import shading { Vec2 }
 import ../brush { each_dab }
+import ../rules/aircraft { Aircraft }
 import ../rules/airspace { Airspace }
 import ../rules/chart { Chart, Limit, Sector }
 import ../rules/grid { Cell }
@@ -59,6 +60,15 @@ pub spec fn Handover.is_respected_by(self, route: Route, chart: Chart) -> Bool {
   every fix in route.fixes { @is_granted(@wanted.owner(fix.cell), chart) }
 }
 
+// Whether an aircraft that was `craft` still has any booking that it had, unless that crosses a
+// draining sector, or there's no room to give it back.
+pub spec fn Handover.spares(self, craft: Aircraft, id: Size, schedule: Schedule) -> Bool {
+  :booked(_, passage) = craft else return true
+  schedule.fleet.get(id) == craft
+    or not @admits(passage.route.value)
+    or schedule.has_crowded_out(id, craft)
+}
+
 // Puts as much of the wanted chart into force as the airspace allows.
 pub fn Handover.press(edit self, edit airspace: Airspace) {
   spec fleet = old airspace.schedule.fleet
@@ -72,12 +82,8 @@ pub fn Handover.press(edit self, edit airspace: Airspace) {
 
   claim if old airspace.schedule.chart == @wanted { airspace.schedule.fleet == fleet }
 
-  // A booking is only lost if it crosses a draining sector, or there's no room to give it back.
-  claim every id, craft in fleet {
-    if craft is :booked(_, passage) and @admits(passage.route.value) {
-      airspace.schedule.fleet[id] == craft or airspace.schedule.has_crowded_out(id, craft)
-    }
-  }
+  // No booking is lost without need.
+  claim every id, craft in fleet { @spares(craft, id, airspace.schedule) }
 
   // A sector only drains if its change, on top of those that were made, would overfill a sector.
   claim every sector in @draining {
