@@ -238,7 +238,7 @@ test "a drag smears ash, which diverts flights, and wiping clears it" {
   expect is_crimson(color_at(tab, west.mix(east, 0.75)))
   expect not is_reached_in_violet(tab, :algiers)
   skip(tab, 4s)
-  expect count_of(tab, "diverted") > 5 and is_reached_in_violet(tab, :algiers)
+  expect count_of(tab, "diverted") == 5 and is_reached_in_violet(tab, :algiers)
 
   tab.click("Wipe")
   expect tab.is_visible("Drag over ash to wipe it from the sky.")
