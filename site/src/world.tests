@@ -347,3 +347,54 @@ test "while the clock is stopped, a new limit comes into force and is shown" {
   world.take_edits()
   expect world.airspace().schedule.chart.limit(:alps) == 3 and world.revision > revision
 }
+
+// ## Thinking again
+
+// The flights that were booked in `before`, and have since been parked.
+fn canceled_since(world: World, before: [Aircraft]) -> List<Size> {
+  List<Size>
+    .filled_by(before.size, id => id)
+    .filter(id => before[id] is :booked(_, _) and world.dispatcher.fleet()[id] is :parked(_))
+}
+
+test "every flight that loses its booking when the Rhine is closed asks again within two minutes" {
+  var world = World.new(), canceled = List<Size>()
+  world.set_limit(:rhine, 0)
+  for _ in 1..steps_per_tick {
+    before = copy world.dispatcher.fleet()
+    world.step()
+    canceled.append(canceled_since(world, before))
+  }
+
+  expect canceled.size == 13
+  for id in canceled {
+    flight = world.dispatcher.flights[id]
+    expect flight.asked == world.now()
+    expect not flight.has_lost_its_booking(world.dispatcher.fleet()[id])
+  }
+}
+
+test "flights that lose their bookings to ash ask after those that flee it, and before the rest" {
+  var world = World.new()
+  before = copy world.dispatcher.fleet()
+  smear_london(edit world)
+  world.take_edits()
+
+  // Each plan is known by whose it is: 0 for a flight in the air, 1 for one that's been canceled.
+  var dispatcher = copy world.dispatcher, turns = List<Int>(), asked = Set<Size>()
+  loop {
+    (fleet, flights) = (copy dispatcher.fleet(), copy dispatcher.flights)
+    if not dispatcher.serve_one() { break }
+    for id, flight in dispatcher.flights {
+      if flight == flights[id] { continue }
+      is_canceled = before[id] is :booked(_, _) and fleet[id] is :parked(_) and not asked.has(id)
+      turns.push(if fleet[id] is :flying(_) { 0 } else if is_canceled { 1 } else { 2 })
+      asked.add(id)
+    }
+  }
+
+  expect turns == turns.sorted() and [0, 1, 2].all(turn => turns.has(turn))
+
+  // Some of those were in the ash, and the others were in a fleeing flight's way.
+  expect turns.count(turn => turn == 1) > canceled_since(world, before).size > 0
+}

@@ -22,7 +22,7 @@ pub fn Story.of(world: World, id: Size) -> Story {
 
 fn status_of(flight: Flight, craft: Aircraft, now: Tick) -> Text {
   match craft {
-    _ if has_lost_its_booking(flight, craft) =>
+    _ if flight.has_lost_its_booking(craft) =>
       "Its booking was canceled, and it will look for another."
     :parked(_) if flight.is_late(now) =>
       "Held for {duration_of(now - flight.ready)}, with no way open."
@@ -45,14 +45,9 @@ fn status_of(flight: Flight, craft: Aircraft, now: Tick) -> Text {
   }
 }
 
-// A flight is always booked if one of its options has a slot.
-fn has_lost_its_booking(flight: Flight, craft: Aircraft) -> Bool {
-  craft is :parked(_) and flight.options.any(option => option.slot is :at(_))
-}
-
 // The bars all begin at the first moment that the flight could have left.
 fn rows_of(flight: Flight, craft: Aircraft) -> List<Row> {
-  if has_lost_its_booking(flight, craft) { return [] }
+  if flight.has_lost_its_booking(craft) { return [] }
   shortest = flight.options.map(option => option.route.fixes.size).min() else return []
   soonest = flight.asked + 1
   span = flight.options

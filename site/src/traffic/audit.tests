@@ -71,28 +71,49 @@ pub data Tally {
   given_up: Int = 0,
 }
 
+// The flight whose turn it is: one with ash ahead, or else one that has lost its booking, or else
+// whichever has waited longest.
+fn next_in_line(dispatcher: Dispatcher) -> Size? {
+  var threatened = List<Size>(), canceled = List<Size>(), routine = List<Size>()
+  for id, flight in dispatcher.flights {
+    is_due = flight.next_look <= dispatcher.now()
+    match dispatcher.fleet()[id] {
+      :flying(_) => if is_due and flight.is_threatened { threatened.push(id) }
+      :parked(_) if flight.options.any(option => option.arrival() is not none) => canceled.push(id)
+      else => if is_due { routine.push(id) }
+    }
+  }
+
+  line = try [threatened, canceled, routine].first_where(ids => not ids.is_empty())
+  line.min_by(id => dispatcher.flights[id].next_look)
+}
+
 // Makes every plan that's due, and judges each one.
 pub fn judge_plans(take dispatcher: Dispatcher, edit tally: Tally) {
   var planning = dispatcher
-  loop {
+  while next_in_line(planning) is some(id) {
     before = copy planning.fleet()
     looks = planning.flights.map(flight => flight.next_look)
-    if not planning.serve_one() { return }
-    id = List<Size>
-        .filled_by(looks.size, k => k)
-        .first_where(k => planning.flights[k].next_look != looks[k])
-      else panic("no flight was served")
+    expect planning.serve_one()
+    for other, flight in planning.flights {
+      expect flight.next_look == looks[other] or other == id
+    }
+
+    expect planning.flights[id].next_look > planning.now()
     if before[id] is :flying(passage) {
       judge_escape(planning, id, passage, before, edit tally)
     } else {
       judge_departure(planning, id, before, edit tally)
     }
   }
+
+  expect not planning.serve_one()
 }
 
 fn judge_departure(dispatcher: Dispatcher, id: Size, before: [Aircraft], edit tally: Tally) {
   (crowd, flight, craft) =
     (Crowd.of(dispatcher, without: id), dispatcher.flights[id], dispatcher.fleet()[id])
+  expect flight.asked == dispatcher.now()
   for option in flight.options {
     var slot = Slot.ash
     for wait in reverse 0..ticks_in_ninety_minutes {

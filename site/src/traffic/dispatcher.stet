@@ -7,7 +7,7 @@ import ../rules/chart { Chart, Sector }
 import ../rules/forecast { Forecast }
 import ../rules/route { Passage, Route, Tick, gate_of, minutes_per_tick }
 import ../rules/schedule { overfills }
-import ./flight { Flight, Option, Slot }
+import ./flight { Flight, Need, Option, Slot }
 import ./handover { Handover }
 import ./planner
 import ./scout { Scout }
@@ -193,7 +193,7 @@ pub fn Dispatcher.issue(edit self, take forecast: Forecast) {
 // slow, so the world spreads these calls over its steps.
 pub fn Dispatcher.serve_one(edit self) -> ignorable Bool {
   claim if old @is_pressed() { @is_pressed() }
-  claim result or every id in 0..@flights.size { not (old self).needs_a_look(id) }
+  claim result or every id in 0..@flights.size { (old self).need_of(id) is none }
 
   // No flight at a gate is planned while a threatened one is due.
   claim every flight in old @flights {
@@ -207,37 +207,44 @@ pub fn Dispatcher.serve_one(edit self) -> ignorable Bool {
   true
 }
 
-// Threatened flights come first, and then whichever has waited longest.
+// The most urgent need comes first, and then whichever flight has waited longest.
 fn Dispatcher.most_urgent(self) -> Size? {
-  claim if result is some(id) { @needs_a_look(id) }
+  claim if result is some(id) { id < @flights.size and @need_of(id) is not none }
   claim every id, flight in @flights {
-    if @needs_a_look(id) {
+    if @need_of(id) is some(need) {
       result is some(first)
-        and if @flights[first].is_threatened == flight.is_threatened {
+        and @need_of(first) is some(greatest)
+        and if greatest == need {
           @flights[first].next_look <= flight.next_look
         } else {
-          @flights[first].is_threatened
+          Int(greatest) < Int(need)
         }
     }
   }
 
-  var chosen: Size? = none
+  var chosen: (Size, Need)? = none
   for id, flight in @flights {
-    if flight.next_look > @now() or (@fleet()[id] is :flying(_) and not flight.is_threatened) {
+    need = @need_of(id) else continue
+    if chosen is some((rival, greatest))
+        and (Int(greatest), @flights[rival].next_look) <= (Int(need), flight.next_look) {
       continue
     }
 
-    if chosen is some(rival) and not flight.goes_before(@flights[rival]) { continue }
-    chosen = id
+    chosen = (id, need)
   }
 
-  chosen
+  chosen?.0
 }
 
-spec fn Dispatcher.needs_a_look(self, id: Size) -> Bool {
-  @flights.get(id) is some(flight)
-    and flight.next_look <= @now()
-    and (flight.is_threatened or @fleet()[id] is not :flying(_))
+// Returns none if a flight isn't due a new plan.
+fn Dispatcher.need_of(self, id: Size) -> Need? {
+  require id < @flights.size
+
+  (flight, craft) = (@flights[id], @fleet()[id])
+  if flight.has_lost_its_booking(craft) { return :lost_booking }
+  if flight.next_look > @now() { return none }
+  if flight.is_threatened { return :ash_ahead }
+  if craft is :flying(_) { none } else { :routine }
 }
 
 fn Dispatcher.plan_departure(edit self, id: Size) {

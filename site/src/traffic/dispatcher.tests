@@ -299,3 +299,21 @@ test "a flight gets around any closed or draining sector that it would get aroun
     }
   }
 }
+
+// ## Thinking again
+
+test "a canceled flight asks at once, and every quarter of an hour if it finds nothing" {
+  var dispatcher = lone_flight(:london, :milan), asked = List<Int>()
+  dispatcher.issue(ash_over(Airport.london.place(), 80, periods: 3))
+  run(edit dispatcher, 2)
+  expect dispatcher.fleet()[0] is :booked(_, _) and not dispatcher.serve_one()
+
+  dispatcher.issue(ash_over(Airport.london.place(), 80))
+  for _ in 0..20 {
+    if dispatcher.serve_one() { asked.push(dispatcher.now()) }
+    expect not dispatcher.serve_one()
+    dispatcher.advance()
+  }
+
+  expect asked == [2, 10, 18]
+}

@@ -1,8 +1,12 @@
 // What an airline knows of one aircraft's next or present flight.
+import ../rules/aircraft { Aircraft }
 import ../rules/airports { Airport }
 import ../rules/route { Passage, Route, Tick }
 
 pub type Manner = direct | detour | diverted
+
+// Why a flight is due a new plan. The most urgent comes first.
+pub type Need = ash_ahead | lost_booking | routine
 
 // When a route could be flown, or else what rules it out for as long as a flight can book ahead.
 pub type Slot = at(Size) | ash | full
@@ -39,6 +43,8 @@ pub fn Flight.airports_on(self, passage: Passage) -> List<Airport> {
   if passage.route.to == @to { [@to] } else { [@to, passage.route.to] }
 }
 
-pub fn Flight.goes_before(self, other: Flight) -> Bool {
-  (not @is_threatened, @next_look) < (not other.is_threatened, other.next_look)
+// A flight is always booked if one of its options has a slot, so this holds from when its booking
+// is canceled, by whatever cause, until it next asks.
+pub fn Flight.has_lost_its_booking(self, craft: Aircraft) -> Bool {
+  craft is :parked(_) and @options.any(option => option.slot is :at(_))
 }
