@@ -237,8 +237,12 @@ test "a drag smears ash, which diverts flights, and wiping clears it" {
   drag(tab, west, east)
   expect is_crimson(color_at(tab, west.mix(east, 0.75)))
   expect not is_reached_in_violet(tab, :algiers)
-  skip(tab, 4s)
-  expect count_of(tab, "diverted") == 5 and is_reached_in_violet(tab, :algiers)
+  skip(tab, 1s)
+  expect count_of(tab, "diverted") == 10
+
+  // Five of those land. Three turn back, as the ash will have left Madrid when they get there.
+  skip(tab, 2900ms)
+  expect count_of(tab, "diverted") == 2 and is_reached_in_violet(tab, :algiers)
 
   tab.click("Wipe")
   expect tab.is_visible("Drag over ash to wipe it from the sky.")

@@ -207,7 +207,7 @@ test "the whole fleet keeps the rules through hours of meddling, and then recove
   }
 
   expect tally.waits > 0 and tally.detours > 0 and tally.refusals > 0
-  expect tally.turns > 0 and tally.given_up > 0
+  expect tally.turns > 0 and tally.given_up > 0 and tally.turned_back > 0
 
   for eruption in copy world.plume.eruptions { world.toggle(eruption.volcano) }
   for puff in copy world.plume.puffs { world.wipe(puff.at, puff.at) }

@@ -4,6 +4,7 @@ import ../rules/fixtures { route_from, straight }
 import ../rules/route { Passage, gate_of }
 import ../traffic/flight { Slot }
 import ../traffic/timetable
+import ../world { steps_per_tick }
 
 const to_paris: Flight = Flight {
   from: :london,
@@ -94,4 +95,27 @@ test "every card agrees with its aircraft, as ash and limits upset their plans" 
     for _ in 0..4 + rng.below(40) { world.step() }
     for id in 0..world.dispatcher.fleet().size { expect_true_story(world, id) }
   }
+}
+
+fn run(edit world: World, ticks: Int) {
+  for _ in 0..ticks * steps_per_tick { world.step() }
+}
+
+test "the card of a flight that has turned back gives its new landing time" {
+  var world = World.new()
+  (west, east) = (Airport.lisbon.place(), Airport.barcelona.place())
+  world.smear(west, east)
+  run(edit world, 4)
+  id = world.dispatcher.flights.find_where(
+    each => each.manner == :diverted and not each.is_threatened
+  ) else panic("the smear diverts flights")
+  diversion = copy world.dispatcher.fleet()[id].passage() else panic("it's in the air")
+  expect Story.of(world, id).status.starts_with("Diverted to {diversion.route.to.city}")
+
+  world.wipe(west, east)
+  run(edit world, 6)
+  taken = world.dispatcher.fleet()[id].passage() else panic("it's in the air")
+  expect taken.route.to == world.dispatcher.flights[id].to
+    and taken.arrival() != diversion.arrival()
+  expect Story.of(world, id).status == "On a detour, to land at {time_of(taken.arrival())}."
 }

@@ -368,6 +368,60 @@ fn Airspace.forced_turn(self, id: Size, current: Passage, routes: [Frozen<Route>
   best
 }
 
+// Turns a flight onto the earliest clear way to its destination that has room, unless it's already
+// bound there and would land as soon. This is no emergency, so nobody makes way for it.
+pub fn Airspace.head_for(
+  edit self,
+  id: Size,
+  current: Passage,
+  destination: Airport,
+  routes: [Frozen<Route>],
+) {
+  require id < @schedule.fleet.size, @schedule.fleet[id] == :flying(current)
+
+  // No other aircraft is touched, so nobody loses a booking.
+  claim @schedule.fleet == (old @schedule.fleet).with_item_at(id, @schedule.fleet[id])
+
+  // A new way is clear of ash and had room, and a shortcut always lands sooner.
+  claim @schedule.fleet[id] is :flying(taken)
+    and (taken == current
+      or (routes.has(taken.route)
+        and taken.start == @now()
+        and (old self).is_way_to(destination, id, taken.route)
+        and (current.route.to != destination or taken.arrival() < current.arrival())))
+
+  // If there's any such way, it lands at its destination, and at least as early.
+  claim every route in routes {
+    if (old self).is_way_to(destination, id, route) {
+      @schedule.fleet[id] is :flying(taken)
+        and taken.route.to == destination
+        and taken.arrival() <= @now() + route.fixes.size
+    }
+  }
+
+  var best = current
+  for route in routes {
+    passage = Passage { route, start: @now() }
+    if best.route.to == destination and best.arrival() <= passage.arrival() { continue }
+    if @is_way_to(destination, id, route) { best = passage }
+  }
+
+  if best != current { @schedule.assign(id, :flying(best)) }
+}
+
+// Whether a flight could turn onto a route now, meet no ash, and land at this airport.
+pub fn Airspace.is_way_to(self, airport: Airport, id: Size, route: Frozen<Route>) -> Bool {
+  require id < @schedule.fleet.size
+  claim result
+    == (route.to == airport
+      and @can_turn_onto(id, route)
+      and every i, fix in route.fixes { not @forecast.has_ash(fix.cell, @now() + i) })
+
+  route.to == airport
+    and @forecast.clears(Passage { route, start: @now() })
+    and @can_turn_onto(id, route)
+}
+
 // How many ticks a passage has yet to spend in forecast ash.
 pub fn Airspace.ash_ahead(self, passage: Passage) -> Int { @forecast.exposure(passage, @now()) }
 

@@ -139,6 +139,24 @@ test "a flight can't force its way into a closed sector, and nobody gives up a b
   expect before[1] is :booked(_, _) and airspace.schedule.fleet == before
 }
 
+test "a flight heads for its destination by the earliest clear way, and keeps its own on a tie" {
+  var (airspace, current) = just_airborne(1)
+  (short, long) = (straight(:london, :paris), straight(:london, :madrid))
+  twin = route_from(gate_of(:london), [halfway + vec2(-5, 5)], :milan)
+  expect twin != direct() and twin.fixes.size == direct().fixes.size
+  airspace.head_for(0, current, :milan, [short, twin, detour()])
+  expect airspace.schedule.fleet[0] == :flying(current)
+
+  around = route_from(gate_of(:london), [Airport.dublin.place()], :madrid)
+  var ashy = copy airspace
+  airspace.head_for(0, current, :madrid, [short, around, long, around])
+  expect airspace.schedule.fleet[0] == :flying(Passage { route: long, start: 1 })
+
+  ashy.issue(ash_over(Airport.london.place().mix(Airport.madrid.place(), 0.4), 60))
+  ashy.head_for(0, current, :madrid, [short, long, around])
+  expect ashy.schedule.fleet[0] == :flying(Passage { route: around, start: 1 })
+}
+
 test "a lower limit cancels the bookings that don't fit, and can't shut out a flight" {
   var (airspace, current) = just_airborne(2)
   airspace.book(1, :london, [direct()])

@@ -5,6 +5,7 @@ import ../rules/chart { Chart, Sector }
 import ../rules/route { Passage }
 import ./dispatcher { Dispatcher }
 import ./flight { Slot }
+import ./pilot { Pilot, arch }
 
 const ticks_in_ninety_minutes = 45
 
@@ -69,22 +70,25 @@ pub data Tally {
   refusals: Int = 0,
   turns: Int = 0,
   given_up: Int = 0,
+  turned_back: Int = 0,
 }
 
 // The flight whose turn it is: one with ash ahead, or else one that has lost its booking, or else
-// whichever has waited longest.
+// one that's diverted, or else whichever has waited longest.
 fn next_in_line(dispatcher: Dispatcher) -> Size? {
-  var threatened = List<Size>(), canceled = List<Size>(), routine = List<Size>()
+  var threatened = List<Size>(), canceled = List<Size>()
+  var diverted = List<Size>(), routine = List<Size>()
   for id, flight in dispatcher.flights {
     is_due = flight.next_look <= dispatcher.now()
     match dispatcher.fleet()[id] {
-      :flying(_) => if is_due and flight.is_threatened { threatened.push(id) }
+      :flying(_) if flight.is_threatened => if is_due { threatened.push(id) }
+      :flying(passage) => if is_due and passage.route.to != flight.to { diverted.push(id) }
       :parked(_) if flight.options.any(option => option.arrival() is not none) => canceled.push(id)
       else => if is_due { routine.push(id) }
     }
   }
 
-  line = try [threatened, canceled, routine].first_where(ids => not ids.is_empty())
+  line = try [threatened, canceled, diverted, routine].first_where(ids => not ids.is_empty())
   line.min_by(id => dispatcher.flights[id].next_look)
 }
 
@@ -101,7 +105,7 @@ pub fn judge_plans(take dispatcher: Dispatcher, edit tally: Tally) {
 
     expect planning.flights[id].next_look > planning.now()
     if before[id] is :flying(passage) {
-      judge_escape(planning, id, passage, before, edit tally)
+      judge_look_aloft(planning, id, passage, before, edit tally)
     } else {
       judge_departure(planning, id, before, edit tally)
     }
@@ -146,7 +150,22 @@ fn judge_departure(dispatcher: Dispatcher, id: Size, before: [Aircraft], edit ta
     == flight.options.any(option => option.is_direct and option.route == taken.route)
 }
 
-fn judge_escape(
+// Whether a flight could take a passage without an emergency's rights.
+fn is_free_way(dispatcher: Dispatcher, id: Size, passage: Passage) -> Bool {
+  handover = dispatcher.handover
+  ticks_in_ash(dispatcher, passage) == 0
+    and Crowd.of(dispatcher, without: id).has_room_for(passage)
+    and not passage.route.fixes.any(fix => handover.draining.has(handover.wanted.owners[fix.cell]))
+}
+
+// The straightest way to its destination that a flight could have turned onto.
+fn beeline(dispatcher: Dispatcher, id: Size, current: Passage) -> Passage? {
+  (now, to) = (dispatcher.now(), dispatcher.flights[id].to)
+  pilot = Pilot.in_flight(current.fix_at(now), try current.route.fixes.get(now + 1 - current.start))
+  Passage { route: try pilot.fly(arch(pilot.at, to.place(), 0), to), start: now }
+}
+
+fn judge_look_aloft(
   dispatcher: Dispatcher,
   id: Size,
   current: Passage,
@@ -154,15 +173,27 @@ fn judge_escape(
   edit tally: Tally,
 ) {
   :flying(taken) = dispatcher.fleet()[id] else panic("it left the air")
+  flight = dispatcher.flights[id]
   (ash, earlier_ash) = (ticks_in_ash(dispatcher, taken), ticks_in_ash(dispatcher, current))
-  expect (ash, taken.arrival()) <= (earlier_ash, current.arrival())
-  expect dispatcher.flights[id].is_threatened == (ash > 0)
-  expect (dispatcher.flights[id].manner == :diverted)
-    == (taken.route.to != dispatcher.flights[id].to)
+  is_turning_back = current.route.to != flight.to
+    and taken.route.to == flight.to
+    and is_free_way(dispatcher, id, taken)
+  if is_turning_back { tally.turned_back += 1 }
+  expect is_turning_back or (ash, taken.arrival()) <= (earlier_ash, current.arrival())
+  expect flight.is_threatened == (ash > 0)
+  expect (flight.manner == :diverted) == (taken.route.to != flight.to)
+  expect taken.route.to == flight.to or (flight.next_look - dispatcher.now()) * 2 <= 10
   if taken != current {
     // What it weighed at the gate no longer explains its route.
-    expect dispatcher.flights[id].options.is_empty()
+    expect flight.options.is_empty()
     tally.turns += 1
+  }
+
+  // No flight passes up a straight way to its destination. Bookings that it has just canceled may
+  // have opened one, though.
+  is_alone = before[..id] == dispatcher.fleet()[..id] and before[id + 1..] == dispatcher.fleet()[id + 1..]
+  if is_alone and beeline(dispatcher, id, current) is some(way) and is_free_way(dispatcher, id, way) {
+    expect taken.route.to == flight.to and taken.arrival() <= way.arrival()
   }
 
   for other, was in before {

@@ -21,6 +21,9 @@ const retry_ticks = 8
 // The same for a flight that hasn't yet found a way clear of the ash.
 const escape_retry_ticks = 4
 
+// A diverted flight looks this often for a way back to its destination.
+const diverted_retry_ticks = 5
+
 // After this long with no booking, a flight is called off, and its aircraft is given another.
 const patience_ticks = 120
 
@@ -203,7 +206,7 @@ pub fn Dispatcher.serve_one(edit self) -> ignorable Bool {
   }
 
   id = @most_urgent() else return false
-  if @flights[id].is_threatened { @plan_escape(id) } else { @plan_departure(id) }
+  if @fleet()[id] is :flying(_) { @plan_aloft(id) } else { @plan_departure(id) }
   true
 }
 
@@ -244,7 +247,11 @@ fn Dispatcher.need_of(self, id: Size) -> Need? {
   if flight.has_lost_its_booking(craft) { return :lost_booking }
   if flight.next_look > @now() { return none }
   if flight.is_threatened { return :ash_ahead }
-  if craft is :flying(_) { none } else { :routine }
+  if craft is not :flying(_) { return :routine }
+  match flight.manner {
+    :diverted => :diverted
+    :direct | :detour => none
+  }
 }
 
 fn Dispatcher.plan_departure(edit self, id: Size) {
@@ -330,6 +337,45 @@ fn Dispatcher.slot_for(self, id: Size, route: Frozen<Route>) -> Slot {
   :ash
 }
 
+// A clear way to its destination beats any way to an alternate, so a diverted flight looks for one
+// first, even if it has ash ahead.
+fn Dispatcher.plan_aloft(edit self, id: Size) {
+  proved require id < @flights.size and @fleet()[id] is :flying(_)
+
+  if @flights[id].manner == :diverted { @reconsider(id) }
+  if @flights[id].is_threatened { @plan_escape(id) }
+}
+
+// Looks for a better way to a flight's own destination, without troubling anyone.
+fn Dispatcher.reconsider(edit self, id: Size) {
+  proved require id < @flights.size and @fleet()[id] is :flying(_)
+
+  current = @passage_of(id)
+  @airspace.head_for(id, current, @flights[id].to, @ways_home(id))
+  note_look(edit @flights[id], current, @passage_of(id), @airspace)
+}
+
+// The routes to its destination that a flight in the air is offered, when it's no emergency.
+fn Dispatcher.ways_home(self, id: Size) -> List<Frozen<Route>> {
+  require id < @flights.size
+
+  (flight, fence) = (@flights[id], planner.usual_fence(@airspace, @handover))
+  planner.escapes(@scout, @airspace, @passage_of(id), flight.to, flight.lane, fence)
+    .filter(route => @handover.admits(route.value))
+}
+
+// Brings a flight up to date, after a look that found it on `current` and left it on `taken`.
+fn note_look(edit flight: Flight, current: Passage, taken: Passage, airspace: Airspace) {
+  if taken != current {
+    flight.manner = if taken.route.to == flight.to { :detour } else { :diverted }
+    flight.options.clear()
+  }
+
+  flight.is_threatened = airspace.ash_ahead(taken) > 0
+  wait = if flight.is_threatened { escape_retry_ticks } else { diverted_retry_ticks }
+  flight.next_look = airspace.now() + wait
+}
+
 // A flight keeps its destination if it can, and otherwise tries the airports nearby.
 fn Dispatcher.plan_escape(edit self, id: Size) {
   proved require id < @flights.size and @fleet()[id] is :flying(_)
@@ -342,16 +388,7 @@ fn Dispatcher.plan_escape(edit self, id: Size) {
 
   // It only turns once, so that nobody gives up a booking for a route that isn't flown.
   @airspace.escape(id, current, routes)
-
-  taken = @passage_of(id)
-  edit flight = @flights[id]
-  if taken != current {
-    flight.manner = if taken.route.to == flight.to { :detour } else { :diverted }
-    flight.options.clear()
-  }
-
-  flight.is_threatened = @airspace.ash_ahead(taken) > 0
-  flight.next_look = @airspace.now() + escape_retry_ticks
+  note_look(edit @flights[id], current, @passage_of(id), @airspace)
 }
 
 // Whether a flight keeps to its destination, or to the alternate that it already has, or else has a
@@ -383,13 +420,14 @@ fn Dispatcher.diversions(self, id: Size, staying: Passage) -> List<Frozen<Route>
 fn Dispatcher.escapes_to(self, id: Size, airports: [Airport]) -> List<Frozen<Route>> {
   require id < @flights.size
 
+  fence = planner.emergency_fence(@airspace)
   airports.flat_map(
-    to => planner.escapes(@scout, @airspace, @passage_of(id), to, @flights[id].lane)
+    to => planner.escapes(@scout, @airspace, @passage_of(id), to, @flights[id].lane, fence)
   )
 }
 
 fn Dispatcher.passage_of(self, id: Size) -> Passage {
   require id < @flights.size
 
-  @fleet()[id].passage() else panic("only a flight in the air is threatened")
+  @fleet()[id].passage() else panic("only a flight in the air changes its route")
 }

@@ -1,7 +1,9 @@
 import shading { vec2 }
-import ../rules/fixtures { ash_over, one_sector, straight, wall_with_a_gap }
+import ../rules/fixtures { ash_over, one_sector, route_from, straight, wall_with_a_gap }
 import ../rules/forecast { period_count }
 import ../rules/grid { Cell }
+import ./census { Census }
+import ./trails { Trails }
 
 fn run(edit dispatcher: Dispatcher, ticks: Int) {
   for _ in 0..ticks {
@@ -316,4 +318,104 @@ test "a canceled flight asks at once, and every quarter of an hour if it finds n
   }
 
   expect asked == [2, 10, 18]
+}
+
+fn ash_over_rome() -> Forecast { ash_over(Airport.rome.place(), 100) }
+
+// Aircraft 0 has just been diverted on its way from Istanbul to Rome. Aircraft 1 is parked in
+// Palermo, and never asks to leave.
+fn diverted_from_rome() -> Dispatcher {
+  var dispatcher = Dispatcher.new(2, Forecast.clear(0), 1)
+  dispatcher.airspace = Airspace.new(Chart.usual(), Forecast.clear(0), [:istanbul, :palermo], 0)
+  dispatcher.flights = [
+    Flight { from: :istanbul, to: :rome, ready: 1, next_look: 0, lane: 0 },
+    Flight { from: :palermo, to: :tunis, ready: 1, next_look: 999, lane: 0 },
+  ]
+  run(edit dispatcher, 20)
+  dispatcher.issue(ash_over_rome())
+  expect dispatcher.serve_one() and dispatcher.flights[0].manner == :diverted
+  expect (dispatcher.passage_of(0).arrival() - dispatcher.now()) * 2 > 20
+  dispatcher
+}
+
+// Runs for some minutes, and makes the plans that are due as they end.
+fn run_minutes(edit dispatcher: Dispatcher, minutes: Int) {
+  run(edit dispatcher, minutes / 2)
+  while dispatcher.serve_one() {}
+}
+
+test "a diverted flight turns back when the ash is wiped, though its alternate is nearer" {
+  var dispatcher = diverted_from_rome(), trails = Trails.new()
+  diversion = dispatcher.passage_of(0)
+  expect Census.of(dispatcher).diverted == 1
+  dispatcher.issue(Forecast.clear(0))
+  run_minutes(edit dispatcher, 10)
+  expect dispatcher.passage_of(0).route.to == :rome
+  expect dispatcher.passage_of(0).arrival() > diversion.arrival()
+  expect Census.of(dispatcher).diverted == 0
+  trails.record(dispatcher)
+  expect trails.present.map(stroke => stroke.manner) == [:detour]
+  expect land_clear_of_ash(edit dispatcher) == :rome
+}
+
+test "while the ash stays, a diverted flight looks every ten minutes, and lands at its alternate" {
+  var dispatcher = diverted_from_rome(), looks = List<Int>()
+  diversion = dispatcher.passage_of(0)
+  while dispatcher.fleet()[0] is :flying(passage) {
+    expect passage == diversion
+    if dispatcher.serve_one() { looks.push(dispatcher.now()) }
+    dispatcher.advance()
+  }
+
+  expect looks == List.filled_by((diversion.arrival() - 21) / 5, k => 25 + k * 5)
+  expect looks.size >= 2 and dispatcher.fleet()[0] == :parked(diversion.route.to)
+}
+
+fn set_limit_at_rome(edit dispatcher: Dispatcher, limit: Int) {
+  dispatcher.handover.set_limit(dispatcher.handover.wanted.owner(gate_of(:rome).cell), limit)
+  dispatcher.press_handover()
+}
+
+// A route from Palermo that wanders about Rome's sector for over three hours.
+fn sightseeing() -> Frozen<Route> {
+  sights = List.filled_by(6, k => (if k % 2 == 0 { Airport.rome } else { :palermo }).place())
+  route_from(gate_of(:palermo), sights, :palermo)
+}
+
+test "a diverted flight takes nobody's booking to turn back, and turns once there's room" {
+  var dispatcher = diverted_from_rome()
+  diversion = dispatcher.passage_of(0)
+  set_limit_at_rome(edit dispatcher, 1)
+
+  // Ash keeps the other flight at its gate through the diverted one's first look.
+  dispatcher.issue(ash_over(Airport.palermo.place(), 60, periods: 5))
+  dispatcher.airspace.book(1, :palermo, [sightseeing()])
+  booking = copy dispatcher.fleet()[1]
+  run_minutes(edit dispatcher, 10)
+  expect dispatcher.passage_of(0) == diversion
+  expect booking is :booked(_, _) and dispatcher.fleet()[1] == booking
+
+  set_limit_at_rome(edit dispatcher, 2)
+  run_minutes(edit dispatcher, 10)
+  expect dispatcher.passage_of(0).route.to == :rome
+  expect dispatcher.fleet()[1].passage() == booking.passage()
+}
+
+test "a diverted flight doesn't turn back into a sector that's draining" {
+  var dispatcher = diverted_from_rome()
+  diversion = dispatcher.passage_of(0)
+  dispatcher.issue(Forecast.clear(0))
+  dispatcher.airspace.book(1, :palermo, [sightseeing()])
+  run(edit dispatcher, 1)
+  set_limit_at_rome(edit dispatcher, 0)
+  expect dispatcher.handover.draining.size == 1
+  expect land_clear_of_ash(edit dispatcher) == diversion.route.to
+}
+
+test "a diverted flight with ash ahead takes a clear way to its destination over its alternate" {
+  var dispatcher = diverted_from_rome()
+  diversion = dispatcher.passage_of(0)
+  dispatcher.issue(ash_over(diversion.fix_at(diversion.arrival() - 7).place(), 50))
+  expect dispatcher.flights[0].is_threatened and dispatcher.serve_one()
+  expect dispatcher.passage_of(0).route.to == :rome and not dispatcher.flights[0].is_threatened
 }

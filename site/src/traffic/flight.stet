@@ -6,7 +6,7 @@ import ../rules/route { Passage, Route, Tick }
 pub type Manner = direct | detour | diverted
 
 // Why a flight is due a new plan. The most urgent comes first.
-pub type Need = ash_ahead | lost_booking | routine
+pub type Need = ash_ahead | lost_booking | diverted | routine
 
 // When a route could be flown, or else what rules it out for as long as a flight can book ahead.
 pub type Slot = at(Size) | ash | full

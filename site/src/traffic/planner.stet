@@ -28,8 +28,7 @@ pub fn departures(
   if is_open { return routes }
 
   start = first_chance(airspace, flight) else return routes
-  fence =
-    Fence.around(cell => airspace.schedule.chart.is_closed(cell) or handover.is_draining(cell))
+  fence = usual_fence(airspace, handover)
 
   // The way around the ash changes as it drifts, so a later one is worth a look too.
   for (delay, minds_traffic) in [(0, false), (0, true), (14, true)] {
@@ -40,6 +39,16 @@ pub fn departures(
   }
 
   routes
+}
+
+// What a flight has to keep out of, unless it's fleeing ash.
+pub fn usual_fence(airspace: Airspace, handover: Handover) -> Frozen<Fence>? {
+  Fence.around(cell => airspace.schedule.chart.is_closed(cell) or handover.is_draining(cell))
+}
+
+// A flight that's fleeing ash may enter a sector that's draining.
+pub fn emergency_fence(airspace: Airspace) -> Frozen<Fence>? {
+  Fence.around(cell => airspace.schedule.chart.is_closed(cell))
 }
 
 // The first tick at which a flight could leave and find both of its airports open. If there's none,
@@ -62,6 +71,7 @@ pub fn escapes(
   current: Passage,
   to: Airport,
   lane: F32,
+  fence: Frozen<Fence>?,
 ) -> List<Frozen<Route>> {
   now = airspace.now()
   if not current.is_under_way(now + 1) { return [] }
@@ -71,7 +81,6 @@ pub fn escapes(
     if pilot.after_circling(laps).fly([], to) is some(route) { routes.push(route) }
   }
 
-  fence = Fence.around(cell => airspace.schedule.chart.is_closed(cell))
   for minds_traffic in [false, true] {
     waypoints = scout.search(airspace, Quest {
       from: pilot.at,
