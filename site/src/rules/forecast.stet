@@ -50,6 +50,17 @@ pub fn Forecast.widened(self) -> Forecast {
   wider
 }
 
+// Whether it has clear sky anywhere, at a time when an earlier forecast had ash there.
+pub fn Forecast.opens_sky_since(self, earlier: Forecast) -> Bool {
+  lag = (@first - earlier.first) / period_ticks
+  if not (0 <= lag < period_count) { return false }
+  for cell in 0..grid.cell_count {
+    if ((earlier.closed[cell] >> lag) & ~@closed[cell]) != 0 { return true }
+  }
+
+  false
+}
+
 // A time that the forecast doesn't reach counts as ash, so that nobody is cleared into the unknown.
 pub fn Forecast.has_ash(self, cell: Cell, tick: Int) -> Bool {
   if not (@first <= tick < @first + period_count * period_ticks) { return true }
@@ -151,4 +162,13 @@ test "widening closes a cell's six neighbors, for the same period" {
   wider = forecast.widened()
   expect [20, 21, 99, 100, 101, 180, 181].all(cell => wider.has_ash(cell, 12))
   expect wider.closed.sum(bits => Int(bits.count_ones())) == 7
+}
+
+test "the sky opens when ash is taken out of the forecast, and not as time passes or ash is added" {
+  var earlier = Forecast.clear(0), later = Forecast.clear(6)
+  for period in [0, 3] { earlier.close(100, period) }
+  later.close(100, 3)
+  expect later.opens_sky_since(earlier)
+  later.close(100, 2)
+  expect not later.opens_sky_since(earlier) and not earlier.opens_sky_since(earlier)
 }

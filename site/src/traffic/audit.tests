@@ -71,6 +71,7 @@ pub data Tally {
   turns: Int = 0,
   given_up: Int = 0,
   turned_back: Int = 0,
+  shortcuts: Int = 0,
 }
 
 // The flight whose turn it is: one with ash ahead, or else one that has lost its booking, or else
@@ -82,7 +83,11 @@ fn next_in_line(dispatcher: Dispatcher) -> Size? {
     is_due = flight.next_look <= dispatcher.now()
     match dispatcher.fleet()[id] {
       :flying(_) if flight.is_threatened => if is_due { threatened.push(id) }
-      :flying(passage) => if is_due and passage.route.to != flight.to { diverted.push(id) }
+      :flying(passage) if passage.route.to != flight.to => if is_due { diverted.push(id) }
+      :flying(_) => {
+        is_timely = dispatcher.opened is some(tick) and (flight.next_look - tick) * 2 <= 30
+        if is_due and is_timely and flight.manner == :detour { routine.push(id) }
+      }
       :parked(_) if flight.options.any(option => option.arrival() is not none) => canceled.push(id)
       else => if is_due { routine.push(id) }
     }
@@ -98,6 +103,7 @@ pub fn judge_plans(take dispatcher: Dispatcher, edit tally: Tally) {
   while next_in_line(planning) is some(id) {
     before = copy planning.fleet()
     looks = planning.flights.map(flight => flight.next_look)
+    was_threatened = planning.flights[id].is_threatened
     expect planning.serve_one()
     for other, flight in planning.flights {
       expect flight.next_look == looks[other] or other == id
@@ -105,7 +111,7 @@ pub fn judge_plans(take dispatcher: Dispatcher, edit tally: Tally) {
 
     expect planning.flights[id].next_look > planning.now()
     if before[id] is :flying(passage) {
-      judge_look_aloft(planning, id, passage, before, edit tally)
+      judge_look_aloft(planning, id, passage, was_threatened, before, edit tally)
     } else {
       judge_departure(planning, id, before, edit tally)
     }
@@ -169,6 +175,7 @@ fn judge_look_aloft(
   dispatcher: Dispatcher,
   id: Size,
   current: Passage,
+  was_threatened: Bool,
   before: [Aircraft],
   edit tally: Tally,
 ) {
@@ -183,6 +190,14 @@ fn judge_look_aloft(
   expect flight.is_threatened == (ash > 0)
   expect (flight.manner == :diverted) == (taken.route.to != flight.to)
   expect taken.route.to == flight.to or (flight.next_look - dispatcher.now()) * 2 <= 10
+
+  // With no ash ahead, it only turns back or cuts its way short, and troubles nobody.
+  if taken != current and not was_threatened {
+    expect taken.route.to == flight.to and is_free_way(dispatcher, id, taken)
+    expect is_turning_back or taken.arrival() < current.arrival()
+    if not is_turning_back { tally.shortcuts += 1 }
+  }
+
   if taken != current {
     // What it weighed at the gate no longer explains its route.
     expect flight.options.is_empty()

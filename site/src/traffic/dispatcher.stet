@@ -15,7 +15,8 @@ import ./timetable
 
 must only panic explicitly
 
-// A flight that's held asks again this often, in case something better has opened.
+// A flight that's held asks again this often, in case something better has opened. So does one on a
+// detour, for a while after the sky has opened.
 const retry_ticks = 8
 
 // The same for a flight that hasn't yet found a way clear of the ash.
@@ -24,16 +25,21 @@ const escape_retry_ticks = 4
 // A diverted flight looks this often for a way back to its destination.
 const diverted_retry_ticks = 5
 
+// That while is half an hour. One look could come too soon, when the viewer had only just begun.
+const opening_ticks = 15
+
 // After this long with no booking, a flight is called off, and its aircraft is given another.
 const patience_ticks = 120
 
-// Each aircraft's flight is at the same index as it is in the fleet.
+// Each aircraft's flight is at the same index as it is in the fleet. `opened` is when the viewer
+// last opened some of the sky.
 pub type Dispatcher {
   pub readonly airspace: Airspace,
   pub readonly flights: List<Flight>,
   pub handover: Handover = Handover.new(),
   scout: Scout,
   rng: Rng,
+  pub readonly opened: Tick? = none,
 }
   claim @flights.size == @airspace.schedule.fleet.size
   claim every id, craft in @airspace.schedule.fleet {
@@ -181,6 +187,7 @@ pub fn Dispatcher.issue(edit self, take forecast: Forecast) {
     if flight.is_threatened and not (old @flights)[id].is_threatened { flight.next_look <= @now() }
   }
 
+  is_opening = forecast.opens_sky_since(@airspace.forecast)
   @scout.brief(forecast)
   @airspace.issue(forecast)
   for id, craft in @airspace.schedule.fleet {
@@ -190,6 +197,27 @@ pub fn Dispatcher.issue(edit self, take forecast: Forecast) {
     if is_threatened and not flight.is_threatened { flight.next_look = @airspace.now() }
     flight.is_threatened = is_threatened
   }
+
+  if is_opening { @open_sky() }
+}
+
+// Has each flight on a detour look for a shortcut. The looks are spread out, so that departures
+// don't wait behind them all. One that's already owed keeps its turn, however often the sky opens.
+fn Dispatcher.open_sky(edit self) {
+  for id, craft in @airspace.schedule.fleet {
+    flight = @flights[id]
+    is_on_a_detour = craft is :flying(_) and flight.manner == :detour and not flight.is_threatened
+    if is_on_a_detour and not is_owed_a_look(flight, @opened) {
+      @flights[id].next_look = @airspace.now() + id % retry_ticks
+    }
+  }
+
+  @opened = @now()
+}
+
+// A look that falls due soon after the sky has opened is owed until it's made, however late.
+fn is_owed_a_look(flight: Flight, opened: Tick?) -> Bool {
+  opened is some(tick) and flight.next_look <= tick + opening_ticks
 }
 
 // Deals with the flight that most needs attention, and returns false if none needs any. Planning is
@@ -250,6 +278,7 @@ fn Dispatcher.need_of(self, id: Size) -> Need? {
   if craft is not :flying(_) { return :routine }
   match flight.manner {
     :diverted => :diverted
+    :detour if is_owed_a_look(flight, @opened) => :routine
     :direct | :detour => none
   }
 }
@@ -342,7 +371,7 @@ fn Dispatcher.slot_for(self, id: Size, route: Frozen<Route>) -> Slot {
 fn Dispatcher.plan_aloft(edit self, id: Size) {
   proved require id < @flights.size and @fleet()[id] is :flying(_)
 
-  if @flights[id].manner == :diverted { @reconsider(id) }
+  if @flights[id].manner == :diverted or not @flights[id].is_threatened { @reconsider(id) }
   if @flights[id].is_threatened { @plan_escape(id) }
 }
 
@@ -372,7 +401,12 @@ fn note_look(edit flight: Flight, current: Passage, taken: Passage, airspace: Ai
   }
 
   flight.is_threatened = airspace.ash_ahead(taken) > 0
-  wait = if flight.is_threatened { escape_retry_ticks } else { diverted_retry_ticks }
+  wait = match flight.manner {
+    _ if flight.is_threatened => escape_retry_ticks
+    :diverted => diverted_retry_ticks
+    :direct | :detour => retry_ticks
+  }
+
   flight.next_look = airspace.now() + wait
 }
 

@@ -419,3 +419,98 @@ test "a diverted flight with ash ahead takes a clear way to its destination over
   expect dispatcher.flights[0].is_threatened and dispatcher.serve_one()
   expect dispatcher.passage_of(0).route.to == :rome and not dispatcher.flights[0].is_threatened
 }
+
+// A wall of ash across the way from Stockholm to Rome.
+fn ash_across_germany() -> Forecast {
+  middle = Airport.stockholm.place().mix(Airport.rome.place(), 0.5)
+  ash_where(cell => {
+    at = grid.center(cell) - middle
+    at.x.abs() < 600 and at.y.abs() < 80
+  })
+}
+
+// Aircraft 0 has just set out from Stockholm to Rome, around that wall. Aircraft 1 is flying direct
+// from Lisbon to Athens, by a route that's bent enough for a straight line to be sooner.
+fn around_the_wall() -> Dispatcher {
+  var dispatcher = Dispatcher.new(2, ash_across_germany(), 1)
+  dispatcher.airspace = Airspace.new(Chart.usual(), ash_across_germany(), [:stockholm, :lisbon], 0)
+  dispatcher.flights = [
+    Flight { from: :stockholm, to: :rome, ready: 1, next_look: 0, lane: 0 },
+    Flight { from: :lisbon, to: :athens, ready: 1, next_look: 8, lane: 0 },
+  ]
+  bent = route_from(gate_of(:lisbon), [Airport.tunis.place()], :athens)
+  dispatcher.airspace.book(1, :lisbon, [bent])
+  run(edit dispatcher, 2)
+  expect dispatcher.fleet().all(craft => craft is :flying(_))
+  expect dispatcher.flights.map(flight => flight.manner) == [:detour, :direct]
+  dispatcher
+}
+
+test "when a wall is wiped, a flight cuts its detour short, and one that's direct keeps its route" {
+  var dispatcher = around_the_wall()
+  (detour, direct) = (dispatcher.passage_of(0), dispatcher.passage_of(1))
+  expect dispatcher.ways_home(1)
+    .any(route => dispatcher.now() + route.fixes.size < direct.arrival())
+  dispatcher.issue(Forecast.clear(0))
+  run_minutes(edit dispatcher, 30)
+  expect dispatcher.passage_of(0).arrival() < detour.arrival() - 5
+  expect dispatcher.passage_of(1) == direct and dispatcher.flights[0].options.is_empty()
+  expect land_clear_of_ash(edit dispatcher) == :rome
+}
+
+test "a flight takes no shortcut through a sector that's draining" {
+  var dispatcher = around_the_wall()
+  detour = dispatcher.passage_of(0)
+  set_limit_at_rome(edit dispatcher, 0)
+  expect dispatcher.handover.draining == [:tyrrhenian]
+  dispatcher.issue(Forecast.clear(0))
+  run_minutes(edit dispatcher, 60)
+  expect dispatcher.passage_of(0) == detour
+}
+
+test "a shortcut goes around a draining sector, if that's still sooner" {
+  var dispatcher = around_the_wall()
+  detour = dispatcher.passage_of(0)
+  (sector, across) = (Sector.iceland, Airport.stockholm.place().mix(Airport.rome.place(), 0.5))
+
+  // The sector drains for the other flight, which will cross a part of it over Sicily.
+  sicily = dispatcher.passage_of(1).fix_at(70).place()
+  dispatcher.handover.extend(sector, sicily, sicily)
+  dispatcher.handover.extend(sector, across - vec2(200, 0), across + vec2(200, 0))
+  dispatcher.handover.set_limit(sector, 0)
+  dispatcher.press_handover()
+  expect dispatcher.handover.draining == [sector]
+  dispatcher.issue(Forecast.clear(0))
+  run_minutes(edit dispatcher, 30)
+  taken = dispatcher.passage_of(0)
+  expect taken.arrival() < detour.arrival() and dispatcher.handover.admits(taken.route.value)
+}
+
+// The ticks at which any flight looks, over the next hour. `meddle` is called before each.
+fn looks_in_an_hour(take start: Dispatcher, meddle: fn(edit Dispatcher)) -> List<Int> {
+  var dispatcher = start, looks = List<Int>()
+  for _ in 0..30 {
+    meddle(edit dispatcher)
+    while dispatcher.serve_one() { looks.push(dispatcher.now()) }
+    dispatcher.advance()
+  }
+
+  looks
+}
+
+test "a flight on a detour only looks for half an hour after the sky opens, and isn't put off" {
+  start = around_the_wall()
+  expect looks_in_an_hour(start, (edit same) => same.issue(ash_across_germany())) == []
+  expect looks_in_an_hour(start, (edit once) => once.issue(Forecast.clear(0))) == [2, 10]
+  expect looks_in_an_hour(start, (edit ever) => {
+    ever.issue(ash_over(Airport.kazan.place(), 100))
+    ever.issue(Forecast.clear(0))
+  }) == [2, 10, 18, 26]
+}
+
+test "a look for a shortcut that has had to wait is still made" {
+  var dispatcher = around_the_wall()
+  dispatcher.issue(Forecast.clear(0))
+  for _ in 0..20 { dispatcher.advance() }
+  expect dispatcher.serve_one() and dispatcher.flights[0].next_look == 30
+}
