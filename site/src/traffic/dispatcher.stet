@@ -5,6 +5,7 @@ import ../rules/airports { Airport }
 import ../rules/airspace { Airspace, longest_wait }
 import ../rules/chart { Chart, Sector }
 import ../rules/forecast { Forecast }
+import ../rules/grid { Cell }
 import ../rules/route { Passage, Route, Tick, gate_of, minutes_per_tick }
 import ../rules/schedule { overfills }
 import ./flight { Flight, Need, Option, Slot }
@@ -32,7 +33,7 @@ const opening_ticks = 15
 const patience_ticks = 120
 
 // Each aircraft's flight is at the same index as it is in the fleet. `opened` is when the viewer
-// last opened some of the sky.
+// last opened some of the sky, and `closed` has the cells that were closed at the last handover.
 pub type Dispatcher {
   pub readonly airspace: Airspace,
   pub readonly flights: List<Flight>,
@@ -40,6 +41,7 @@ pub type Dispatcher {
   scout: Scout,
   rng: Rng,
   pub readonly opened: Tick? = none,
+  closed: List<Cell> = [],
 }
   claim @flights.size == @airspace.schedule.fleet.size
   claim every id, craft in @airspace.schedule.fleet {
@@ -166,6 +168,13 @@ pub fn Dispatcher.press_handover(edit self) {
   claim every id, craft in old @fleet() { @handover.spares(craft, id, @airspace.schedule) }
 
   @handover.press(edit @airspace)
+  if @closed.any(cell => not @is_closed(cell)) { @open_sky() }
+  @closed = List<Cell>.filled_by(grid.cell_count, cell => cell).filter(cell => @is_closed(cell))
+}
+
+// Flights go around a sector from when the viewer closes it, though it may take hours to drain.
+fn Dispatcher.is_closed(self, cell: Cell) -> Bool {
+  @airspace.schedule.chart.is_closed(cell) or @handover.wanted.is_closed(cell)
 }
 
 // Replaces the forecast, and notes which flights now need another plan.

@@ -371,8 +371,8 @@ test "while the ash stays, a diverted flight looks every ten minutes, and lands 
   expect looks.size >= 2 and dispatcher.fleet()[0] == :parked(diversion.route.to)
 }
 
-fn set_limit_at_rome(edit dispatcher: Dispatcher, limit: Int) {
-  dispatcher.handover.set_limit(dispatcher.handover.wanted.owner(gate_of(:rome).cell), limit)
+fn set_limit(edit dispatcher: Dispatcher, sector: Sector, limit: Int) {
+  dispatcher.handover.set_limit(sector, limit)
   dispatcher.press_handover()
 }
 
@@ -385,7 +385,7 @@ fn sightseeing() -> Frozen<Route> {
 test "a diverted flight takes nobody's booking to turn back, and turns once there's room" {
   var dispatcher = diverted_from_rome()
   diversion = dispatcher.passage_of(0)
-  set_limit_at_rome(edit dispatcher, 1)
+  set_limit(edit dispatcher, :tyrrhenian, 1)
 
   // Ash keeps the other flight at its gate through the diverted one's first look.
   dispatcher.issue(ash_over(Airport.palermo.place(), 60, periods: 5))
@@ -395,7 +395,7 @@ test "a diverted flight takes nobody's booking to turn back, and turns once ther
   expect dispatcher.passage_of(0) == diversion
   expect booking is :booked(_, _) and dispatcher.fleet()[1] == booking
 
-  set_limit_at_rome(edit dispatcher, 2)
+  set_limit(edit dispatcher, :tyrrhenian, 2)
   run_minutes(edit dispatcher, 10)
   expect dispatcher.passage_of(0).route.to == :rome
   expect dispatcher.fleet()[1].passage() == booking.passage()
@@ -407,7 +407,7 @@ test "a diverted flight doesn't turn back into a sector that's draining" {
   dispatcher.issue(Forecast.clear(0))
   dispatcher.airspace.book(1, :palermo, [sightseeing()])
   run(edit dispatcher, 1)
-  set_limit_at_rome(edit dispatcher, 0)
+  set_limit(edit dispatcher, :tyrrhenian, 0)
   expect dispatcher.handover.draining.size == 1
   expect land_clear_of_ash(edit dispatcher) == diversion.route.to
 }
@@ -461,7 +461,7 @@ test "when a wall is wiped, a flight cuts its detour short, and one that's direc
 test "a flight takes no shortcut through a sector that's draining" {
   var dispatcher = around_the_wall()
   detour = dispatcher.passage_of(0)
-  set_limit_at_rome(edit dispatcher, 0)
+  set_limit(edit dispatcher, :tyrrhenian, 0)
   expect dispatcher.handover.draining == [:tyrrhenian]
   dispatcher.issue(Forecast.clear(0))
   run_minutes(edit dispatcher, 60)
@@ -513,4 +513,46 @@ test "a look for a shortcut that has had to wait is still made" {
   dispatcher.issue(Forecast.clear(0))
   for _ in 0..20 { dispatcher.advance() }
   expect dispatcher.serve_one() and dispatcher.flights[0].next_look == 30
+}
+
+// Aircraft 0 has just left Bordeaux for Berlin, around the Rhine, whose limit has been set to 0.
+// If aircraft 1 is crossing the Rhine, that's still draining.
+fn around_the_rhine(is_draining: Bool) -> Dispatcher {
+  var dispatcher = Dispatcher.new(2, Forecast.clear(0), 1)
+  dispatcher.airspace = Airspace.new(Chart.usual(), Forecast.clear(0), [:bordeaux, :madrid], 0)
+  dispatcher.flights = [
+    Flight { from: :bordeaux, to: :berlin, ready: 1, next_look: 0, lane: 0 },
+    Flight { from: :madrid, to: :frankfurt, ready: 1, next_look: 999, lane: 0 },
+  ]
+  if is_draining {
+    dispatcher.airspace.book(1, :madrid, [straight(:madrid, :frankfurt)])
+  }
+
+  dispatcher.airspace.advance()
+  set_limit(edit dispatcher, :rhine, 0)
+  run(edit dispatcher, 2)
+  expect dispatcher.handover.draining.has(:rhine) == is_draining
+  expect dispatcher.fleet()[0] is :flying(_) and dispatcher.flights[0].manner == :detour
+  dispatcher
+}
+
+test "a detour is cut short when a sector that's closed, or draining to be, is reopened" {
+  var dispatcher = around_the_rhine(is_draining: each(false, true))
+  detour = dispatcher.passage_of(0)
+  if each(false, true) {
+    dispatcher.handover.restore()
+  } else {
+    dispatcher.handover.set_limit(:rhine, 5)
+  }
+
+  dispatcher.press_handover()
+  run_minutes(edit dispatcher, 30)
+  expect dispatcher.passage_of(0).arrival() < detour.arrival()
+  expect land_clear_of_ash(edit dispatcher) == :berlin
+}
+
+test "closing a sector, or changing the limit of one that's open, sets nobody looking" {
+  var dispatcher = around_the_rhine(is_draining: each(false, true))
+  for limit in [3, 50, 0] { set_limit(edit dispatcher, :volga, limit) }
+  expect dispatcher.opened is none and looks_in_an_hour(dispatcher, (edit _) => {}) == []
 }
