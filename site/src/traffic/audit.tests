@@ -105,9 +105,7 @@ pub fn judge_plans(take dispatcher: Dispatcher, edit tally: Tally) {
     looks = planning.flights.map(flight => flight.next_look)
     was_threatened = planning.flights[id].is_threatened
     expect planning.serve_one()
-    for other, flight in planning.flights {
-      expect flight.next_look == looks[other] or other == id
-    }
+    for other, flight in planning.flights { expect flight.next_look == looks[other] or other == id }
 
     expect planning.flights[id].next_look > planning.now()
     if before[id] is :flying(passage) {
@@ -206,8 +204,11 @@ fn judge_look_aloft(
 
   // No flight passes up a straight way to its destination. Bookings that it has just canceled may
   // have opened one, though.
-  is_alone = before[..id] == dispatcher.fleet()[..id] and before[id + 1..] == dispatcher.fleet()[id + 1..]
-  if is_alone and beeline(dispatcher, id, current) is some(way) and is_free_way(dispatcher, id, way) {
+  is_alone =
+    before[..id] == dispatcher.fleet()[..id] and before[id + 1..] == dispatcher.fleet()[id + 1..]
+  if is_alone
+      and beeline(dispatcher, id, current) is some(way)
+      and is_free_way(dispatcher, id, way) {
     expect taken.route.to == flight.to and taken.arrival() <= way.arrival()
   }
 

@@ -47,6 +47,18 @@ pub type Dispatcher {
   claim every id, craft in @airspace.schedule.fleet {
     is_tracked(craft, @flights[id], @airspace.forecast, @airspace.now())
   }
+  // Whatever cancels a booking, the flight is known to have lost it, and so is due a new plan.
+  claim every id, craft in @airspace.schedule.fleet {
+    if craft is :booked(_, _) { @flights[id].has_lost_its_booking(craft.unbooked()) }
+  }
+  // A flight only counts as diverted while it's bound for some other airport.
+  claim every id, craft in @airspace.schedule.fleet {
+    if @flights[id].manner == :diverted {
+      craft is :flying(passage) and passage.route.to != @flights[id].to
+    }
+  }
+  // The sky wasn't opened in the future, so a look that's owed is due within half an hour.
+  claim if @opened is some(tick) { tick <= @airspace.now() }
   // No aircraft appears or vanishes.
   claim every method { @flights.size == old @flights.size }
   // Only `issue` changes the forecast, and only `advance` moves the clock or lets anything take
@@ -196,6 +208,8 @@ pub fn Dispatcher.issue(edit self, take forecast: Forecast) {
     if flight.is_threatened and not (old @flights)[id].is_threatened { flight.next_look <= @now() }
   }
 
+  claim if forecast.opens_sky_since(old @airspace.forecast) { @has_every_detour_looking() }
+
   is_opening = forecast.opens_sky_since(@airspace.forecast)
   @scout.brief(forecast)
   @airspace.issue(forecast)
@@ -213,6 +227,14 @@ pub fn Dispatcher.issue(edit self, take forecast: Forecast) {
 // Has each flight on a detour look for a shortcut. The looks are spread out, so that departures
 // don't wait behind them all. One that's already owed keeps its turn, however often the sky opens.
 fn Dispatcher.open_sky(edit self) {
+  claim @has_every_detour_looking()
+  claim every id, was in old @flights {
+    identical(@flights[id], Flight { ..was, next_look: @flights[id].next_look })
+      and if was.is_threatened or is_owed_a_look(was, old @opened) {
+        @flights[id].next_look == was.next_look
+      }
+  }
+
   for id, craft in @airspace.schedule.fleet {
     flight = @flights[id]
     is_on_a_detour = craft is :flying(_) and flight.manner == :detour and not flight.is_threatened
@@ -222,6 +244,15 @@ fn Dispatcher.open_sky(edit self) {
   }
 
   @opened = @now()
+}
+
+// Whether each flight on a detour is owed a look within half an hour, unless it has ash ahead.
+spec fn Dispatcher.has_every_detour_looking(self) -> Bool {
+  every id, flight in @flights {
+    if @fleet()[id] is :flying(_) and flight.manner == :detour and not flight.is_threatened {
+      is_owed_a_look(flight, @opened) and (flight.next_look - @now()) * minutes_per_tick <= 30
+    }
+  }
 }
 
 // A look that falls due soon after the sky has opened is owed until it's made, however late.
@@ -242,9 +273,40 @@ pub fn Dispatcher.serve_one(edit self) -> ignorable Bool {
     }
   }
 
+  // Nor does any flight have a routine look while one that has lost its booking is waiting.
+  claim every id, flight in old @flights {
+    if flight.has_lost_its_booking((old @fleet())[id]) {
+      result and every other, was in old @flights {
+        was.is_threatened
+          or was.has_lost_its_booking((old @fleet())[other])
+          or identical(@flights[other], was)
+      }
+    }
+  }
+
+  // With no ash ahead, a flight in the air only turns for the better, and troubles nobody.
+  claim every id, craft in old @fleet() {
+    if craft is :flying(current)
+        and not (old @flights)[id].is_threatened
+        and @fleet()[id] != craft {
+      @has_improved_on(current, id) and @fleet() == (old @fleet()).with_item_at(id, @fleet()[id])
+    }
+  }
+
   id = @most_urgent() else return false
   if @fleet()[id] is :flying(_) { @plan_aloft(id) } else { @plan_departure(id) }
   true
+}
+
+// Whether a flight is now bound for its destination, clear of ash and of draining sectors, and has
+// either turned back or will land sooner than it would have.
+spec fn Dispatcher.has_improved_on(self, earlier: Passage, id: Size) -> Bool {
+  some(:flying(taken)) = @fleet().get(id) else return false
+  taken.route.to == @flights[id].to
+    and @flights[id].manner != :diverted
+    and @airspace.forecast.clears(taken)
+    and @handover.admits(taken.route.value)
+    and (earlier.route.to != @flights[id].to or taken.arrival() < earlier.arrival())
 }
 
 // The most urgent need comes first, and then whichever flight has waited longest.
@@ -264,6 +326,14 @@ fn Dispatcher.most_urgent(self) -> Size? {
 
   var chosen: (Size, Need)? = none
   for id, flight in @flights {
+    invariant if chosen is some((first, greatest)) { first < id and @need_of(first) == greatest }
+    invariant every other in 0..id {
+      if @need_of(other) is some(lesser) {
+        chosen is some((first, greatest))
+          and (Int(greatest), @flights[first].next_look) <= (Int(lesser), @flights[other].next_look)
+      }
+    }
+
     need = @need_of(id) else continue
     if chosen is some((rival, greatest))
         and (Int(greatest), @flights[rival].next_look) <= (Int(need), flight.next_look) {
@@ -331,14 +401,17 @@ fn Dispatcher.plan_departure(edit self, id: Size) {
   options =
     routes.map(route => Option { route, slot: @slot_for(id, route), is_direct: route == direct })
   @airspace.book(id, @flights[id].from, routes)
+  prove if @airspace.schedule.fleet[id] is :booked(_, taken) {
+    any option in options { option.route == taken.route and option.slot is :at(_) }
+  }
 
-  is_direct = @fleet()[id].passage()?.route == direct
+  is_direct = @airspace.schedule.fleet[id].passage()?.route == direct
   @flights[id] = Flight {
     ..@flights[id],
     manner: if is_direct { :direct } else { :detour },
-    next_look: @now() + retry_ticks,
+    next_look: @airspace.now() + retry_ticks,
     options,
-    asked: @now(),
+    asked: @airspace.now(),
   }
 }
 
@@ -379,32 +452,74 @@ fn Dispatcher.slot_for(self, id: Size, route: Frozen<Route>) -> Slot {
 // first, even if it has ash ahead.
 fn Dispatcher.plan_aloft(edit self, id: Size) {
   proved require id < @flights.size and @fleet()[id] is :flying(_)
+  spec was = old @flights[id]
+  claim if @flights[id].manner == :diverted {
+    (@flights[id].next_look - @now()) * minutes_per_tick <= 10
+  }
+
+  // Only a flight with ash ahead troubles anyone, and no other flight in the air changes its route.
+  claim every other, craft in old @fleet() {
+    other == id or craft is not :flying(_) or @fleet()[other] == craft
+  }
+
+  claim if not was.is_threatened {
+    @fleet() == (old @fleet()).with_item_at(id, @fleet()[id])
+      and (old @fleet())[id] is :flying(earlier)
+      and (@fleet()[id] == :flying(earlier) or @has_improved_on(earlier, id))
+  }
+
+  // If it's offered a clear way that has room, it lands at its destination, and at least as early.
+  claim if was.manner == :diverted or not was.is_threatened {
+    every route in (old self).ways_home(id) {
+      if (old @airspace).is_way_to(was.to, id, route) { @lands_as_early_as(route, id) }
+    }
+  }
 
   if @flights[id].manner == :diverted or not @flights[id].is_threatened { @reconsider(id) }
   if @flights[id].is_threatened { @plan_escape(id) }
 }
 
+// Whether a flight will land where a route does, and no later than if it turned onto that now.
+spec fn Dispatcher.lands_as_early_as(self, route: Frozen<Route>, id: Size) -> Bool {
+  @fleet().get(id) is some(:flying(taken))
+    and taken.route.to == route.to
+    and taken.arrival() <= @now() + route.fixes.size
+}
+
 // Looks for a better way to a flight's own destination, without troubling anyone.
 fn Dispatcher.reconsider(edit self, id: Size) {
   proved require id < @flights.size and @fleet()[id] is :flying(_)
+  proved require @flights[id].manner == :diverted or not @flights[id].is_threatened
+  claim @fleet() == (old @fleet()).with_item_at(id, @fleet()[id])
+  claim (old @fleet())[id] is :flying(earlier)
+    and (@fleet()[id] == :flying(earlier) or @has_improved_on(earlier, id))
+  claim every route in (old self).ways_home(id) {
+    if (old @airspace).is_way_to((old @flights)[id].to, id, route) {
+      @lands_as_early_as(route, id) and not @flights[id].is_threatened
+    }
+  }
 
   current = @passage_of(id)
   @airspace.head_for(id, current, @flights[id].to, @ways_home(id))
-  note_look(edit @flights[id], current, @passage_of(id), @airspace)
+  note_look(edit @flights[id], id, current, @airspace)
 }
 
 // The routes to its destination that a flight in the air is offered, when it's no emergency.
 fn Dispatcher.ways_home(self, id: Size) -> List<Frozen<Route>> {
   require id < @flights.size
+  claim every route in result { @handover.admits(route.value) }
 
   (flight, fence) = (@flights[id], planner.usual_fence(@airspace, @handover))
   planner.escapes(@scout, @airspace, @passage_of(id), flight.to, flight.lane, fence)
     .filter(route => @handover.admits(route.value))
 }
 
-// Brings a flight up to date, after a look that found it on `current` and left it on `taken`.
-fn note_look(edit flight: Flight, current: Passage, taken: Passage, airspace: Airspace) {
-  if taken != current {
+// Brings a flight up to date, after a look that found it on the passage `earlier`.
+fn note_look(edit flight: Flight, id: Size, earlier: Passage, airspace: Airspace) {
+  require id < airspace.schedule.fleet.size
+
+  :flying(taken) = airspace.schedule.fleet[id] else panic("a look leaves a flight in the air")
+  if taken != earlier {
     flight.manner = if taken.route.to == flight.to { :detour } else { :diverted }
     flight.options.clear()
   }
@@ -431,7 +546,7 @@ fn Dispatcher.plan_escape(edit self, id: Size) {
 
   // It only turns once, so that nobody gives up a booking for a route that isn't flown.
   @airspace.escape(id, current, routes)
-  note_look(edit @flights[id], current, @passage_of(id), @airspace)
+  note_look(edit @flights[id], id, current, @airspace)
 }
 
 // Whether a flight keeps to its destination, or to the alternate that it already has, or else has a
