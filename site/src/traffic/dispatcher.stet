@@ -26,7 +26,8 @@ const escape_retry_ticks = 4
 // A diverted flight looks this often for a way back to its destination.
 const diverted_retry_ticks = 5
 
-// That while is half an hour. One look could come too soon, when the viewer had only just begun.
+// Flights on a detour go on looking for half an hour after the sky opens. One look could come too
+// soon, such as when the viewer had only begun to slide a limit up from 0.
 const opening_ticks = 15
 
 // After this long with no booking, a flight is called off, and its aircraft is given another.
