@@ -36,6 +36,9 @@ canvas.tool-move { cursor: grab; }
 .volcano svg { width: 15px; fill: #1a0a10; stroke: #f0566a; stroke-width: 1.3; stroke-linejoin: round; }
 .volcano:hover svg, .volcano[aria-pressed="true"] svg { stroke: #ffd9a0; }
 
+.cursor { position: fixed; width: 32px; height: 32px; max-width: none; translate: -50% -50%; fill: none; stroke: #fff; stroke-width: 2; stroke-linecap: round; pointer-events: none; }
+.cursor .edge { stroke: #000; stroke-width: 5.5; }
+
 .panel { padding: 14px 16px; border: 1px solid #ffffff14; border-radius: 12px; background: #070d17f0; pointer-events: auto; }
 .no-gpu { position: fixed; top: 40%; left: 50%; translate: -50%; }
 .side-panels { position: fixed; inset: 16px auto 16px 16px; width: 272px; display: flex; flex-direction: column; gap: 10px; pointer-events: none; }

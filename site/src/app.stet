@@ -7,6 +7,7 @@ import widgets/shortcuts
 import widgets/tooltips { Tooltips }
 import ./page/board { Board }
 import ./page/controls { Toolbar }
+import ./page/cursor { Cursor }
 import ./page/flight_card { FlightCard }
 import ./page/labels { Labels }
 import ./page/sector_card { SectorCard }
@@ -40,6 +41,7 @@ view Page() {
   <main
     class="dark"
     on.keydown={
+      if cursor.is_moved_by(event) { cursor.move(event) }
       if @listener.press(event, controls.commands) is some(action) { controls.run(action) }
     }
   >
@@ -54,6 +56,7 @@ view Page() {
         if session.story is some(story) { <FlightCard story={story}/> }
         <Toolbar/>
       </div>
+      if session.cursor is some(pixel) { <Cursor pixel={pixel}/> }
     }
     <Tooltips/>
   </main>
@@ -61,6 +64,7 @@ view Page() {
 
 view Map() {
   <canvas
+    id="map"
     class="tool-{session.tool.name}"
     role="img"
     aria-label="A map of Europe, where aircraft fly around a crimson cloud of volcanic ash"
@@ -82,6 +86,7 @@ view Map() {
     }
     on.wheel.prevent={session.follow(gestures.wheel(event, always_zooms: true))}
     on.keydown={
+      if cursor.is_moved_by(event) { return }
       window_size = session.camera.window.to_f64()
       if gestures.key(event, window_size.x, window_size.y) is some(motion) {
         session.follow(motion)

@@ -529,3 +529,66 @@ test "a card can be read in a window of any size, down to a phone's either way u
     for height in [360, 390, 430, 480, 521, 800] { expect is_card_usable(tab, width, height) }
   }
 }
+
+// ## The keyboard
+
+// The world with its clock stopped, and nothing drawn.
+fn open_still_world() -> BrowserTab {
+  tab = open_world()
+  tab.set_gpu_drawing(false)
+  tab.press("p")
+  tab
+}
+
+fn cursor_pixel(tab: BrowserTab) -> Vec2 {
+  box = tab.bounding_box(css(".cursor"))
+  vec2(F32(box.x + box.width / 2.0), F32(box.y + box.height / 2.0))
+}
+
+fn is_near(pixel: Vec2, other: Vec2) -> Bool { (pixel - other).length() < 0.1 }
+
+// How many pixels one press of an arrow moves the cursor.
+fn stride() -> F32 { 4 * Camera { window }.unit() / Camera { window }.scale() }
+
+// Holds a key down through a number of repeats.
+fn hold(tab: BrowserTab, key: Str, repeats: Int) {
+  tab.key_down(key)
+  for _ in 0..repeats { tab.key_repeat(key) }
+  tab.key_up(key)
+}
+
+test "C shows a cursor that the arrows move, and while it's hidden they pan the map" {
+  set_time_limit(10m)
+  tab = open_still_world()
+  (middle, rome) = (vec2(624, 300), label_x(tab, :rome))
+  expect tab.count(css(".cursor")) == 0
+  tab.press("c")
+  expect tab.is_focused(css("canvas")) and is_near(cursor_pixel(tab), middle)
+  for key in ["right", "right", "right", "left", "down", "up", "up"] { tab.press(key) }
+  expect is_near(cursor_pixel(tab), middle + vec2(2, -1) * stride())
+
+  // They still do after a button has taken the focus.
+  tab.click("Move")
+  hold(tab, "down", repeats: 2)
+  expect is_near(cursor_pixel(tab), middle + vec2(2, 6) * stride())
+  expect tab.is_focused(css("canvas")) and label_x(tab, :rome) == rome
+
+  tab.press("c")
+  tab.press("right")
+  expect tab.count(css(".cursor")) == 0 and label_x(tab, :rome) == rome - 96.0
+  tab.press("c")
+  expect is_near(cursor_pixel(tab), middle)
+}
+
+test "at the window's edge the map pans, and the cursor stays in a window that shrinks" {
+  set_time_limit(10m)
+  tab = open_still_world()
+  rome = label_x(tab, :rome)
+  tab.press("c")
+  hold(tab, "right", repeats: 40)
+  expect is_near(cursor_pixel(tab), vec2(944, 300))
+  expect (F32(rome - label_x(tab, :rome)) - (121 * stride() - 320)).abs() < 1
+  tab.resize(800, 600)
+  wait(100ms)
+  expect is_near(cursor_pixel(tab), vec2(784, 300))
+}

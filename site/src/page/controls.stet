@@ -4,7 +4,7 @@ import widgets/shortcuts { Command }
 import ./session
 import ./tool { Tool }
 
-pub type Action = use(Tool) | pause | hurry | close
+pub type Action = use(Tool) | pause | hurry | cursor | close
 
 pub const commands: List<Command<Action>> = Tool.all.map(tool => Command {
   id: Action.use(tool),
@@ -14,6 +14,7 @@ pub const commands: List<Command<Action>> = Tool.all.map(tool => Command {
   + [
     Command { id: Action.pause, label: "Pause", keys: "p" },
     Command { id: Action.hurry, label: "Fast forward", keys: "f" },
+    Command { id: Action.cursor, label: "Show or hide the cursor", keys: "c" },
     Command { id: Action.close, label: "Close the card", keys: "escape" },
   ]
 
@@ -24,6 +25,7 @@ pub fn run(action: Action) {
     :use(tool) => session.pick_up(tool)
     :pause => session.toggle_pause()
     :hurry => session.toggle_speed()
+    :cursor => session.toggle_cursor()
     :close => session.choose(none)
   }
 }

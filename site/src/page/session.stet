@@ -23,6 +23,7 @@ pub var camera = Camera {}
 pub var tool = Tool.smear
 pub var is_paused = false
 pub var is_fast = false
+pub var cursor: Vec2? = none  // Where the keyboard's cursor is in the window, while it shows.
 var chosen: Choice? = none
 var is_dragging = false
 var is_pinching = false
@@ -76,7 +77,9 @@ fn erupting_in(seen: World) -> List<Volcano> {
 fn fit_camera(canvas: HTMLCanvasElement) {
   graphics.resize_to_display(canvas)
   size = vec2(F32(max(canvas.client_width, 1)), F32(max(canvas.client_height, 1)))
-  if size != @camera.window { @camera.window = size }
+  if size == @camera.window { return }
+  @camera.window = size
+  @cursor = @cursor.map(pixel => @camera.confine(pixel))
 }
 
 // ## What the viewer does
@@ -136,4 +139,22 @@ pub fn set_limit(sector: Sector, limit: Limit) {
 pub fn restore_chart() {
   @world.restore_chart()
   report()
+}
+
+// ## The keyboard's cursor
+
+pub fn toggle_cursor() {
+  @cursor = if @cursor is none { @camera.middle_pixel() } else { none }
+  focus_cursor()
+}
+
+// Gives the map the focus, if the cursor is showing.
+pub fn focus_cursor() {
+  if @cursor is not none { Window.focus("map") }
+}
+
+// `shift` is in kilometers.
+pub fn move_cursor(shift: Vec2) {
+  pixel = @cursor else return
+  @cursor = @camera.move_cursor(pixel, shift)
 }

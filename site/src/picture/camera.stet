@@ -10,13 +10,16 @@ const closest_zoom: F32 = 5
 const narrow_window: F32 = 700
 const panel_width: F32 = 288
 
+// The keyboard's cursor keeps this many CSS pixels from the window's edge, so that all of it shows.
+const cursor_margin: F32 = 16
+
 // `window` is in CSS pixels, and `middle` is the place that's in the middle of the room for the
 // map.
 pub data Camera { window: Vec2 = vec2(1280, 800), middle: Vec2 = vec2(3080, 1990), zoom: F32 = 1 }
 
 fn Camera.is_narrow(self) -> Bool { @window.x <= narrow_window }
 
-fn Camera.middle_pixel(self) -> Vec2 {
+pub fn Camera.middle_pixel(self) -> Vec2 {
   if @is_narrow() { @window * vec2(0.55, 0.46) } else { (@window + vec2(panel_width, 0)) / 2 }
 }
 
@@ -47,6 +50,33 @@ pub fn Camera.unit(self) -> F32 { @scale() * (4.5 / @scale()).pow(0.45) }
 pub fn Camera.carry(edit self, place: Vec2, pixel: Vec2, factor: F32) {
   @zoom = clamp(@zoom * factor, widest_zoom, closest_zoom)
   @middle = (@middle + place - @place_at(pixel)).max(Vec2.zero()).min(grid.size)
+}
+
+// The nearest pixel to this one where the cursor can be.
+pub fn Camera.confine(self, pixel: Vec2) -> Vec2 {
+  pixel.min(@window - cursor_margin).max(vec2(cursor_margin, cursor_margin))
+}
+
+// Moves the cursor over the map by some kilometers, and returns its new pixel. The map pans by as
+// much of that as the window has no room for.
+pub fn Camera.move_cursor(edit self, pixel: Vec2, shift: Vec2) -> Vec2 {
+  wanted = pixel + shift / @scale()
+  confined = @confine(wanted)
+  if confined != wanted { @carry(@place_at(wanted), confined, 1) }
+  confined
+}
+
+test "the cursor moves evenly over the map, which only pans once it's at the window's edge" {
+  var camera = Camera { zoom: 3 }, pixel = camera.middle_pixel()
+  (start, shift) = (camera.middle, each(vec2(50, 0), vec2(-50, 0), vec2(0, 50), vec2(0, -50)))
+  for k in 1..=40 {
+    pixel = camera.move_cursor(pixel, shift)
+    expect (camera.place_at(pixel) - (start + shift * F32(k))).length() < 0.1
+    is_at_edge = pixel.x == 16 or pixel.x == 1264 or pixel.y == 16 or pixel.y == 784
+    expect (camera.middle != start) == is_at_edge
+  }
+
+  expect camera.middle != start
 }
 
 test "what's under the pointer stays under it through a zoom" {

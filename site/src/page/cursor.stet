@@ -1,0 +1,50 @@
+// The cursor that stands in for a pointer, and the keys that work it.
+import shading { Vec2, vec2 }
+import ./session
+
+// In the camera's units. The smallest airport has a radius of 3, so these steps can't miss one.
+pub const step: F32 = 4
+
+// A key that's held down takes this many steps at a time.
+const steps_per_repeat: F32 = 3
+
+pub fn direction_of(event: KeyEvent) -> Vec2? {
+  if event.ctrl or event.alt or event.meta { return none }
+  match event.key {
+    "ArrowLeft" => vec2(-1, 0)
+    "ArrowRight" => vec2(1, 0)
+    "ArrowUp" => vec2(0, -1)
+    "ArrowDown" => vec2(0, 1)
+    else => none
+  }
+}
+
+// Whether a key moves the cursor.
+pub fn is_moved_by(event: KeyEvent) -> Bool {
+  session.cursor is not none and direction_of(event) is not none
+}
+
+// The arrows work wherever the focus is, unless a card has it.
+pub fn move(event: KeyEvent) {
+  direction = direction_of(event) else return
+  steps: F32 = if event.repeat { steps_per_repeat } else { 1 }
+  event.prevent_default()
+  session.focus_cursor()
+  session.move_cursor(direction * (steps * step * session.camera.unit()))
+}
+
+const crosshair = "M-13 0h7M6 0h7M0-13v7M0 6v7M-8 0a8 8 0 0 0 16 0a8 8 0 0 0-16 0"
+
+// It's white with a black edge, which shows on anything.
+pub view Cursor(pixel: Vec2) {
+  <svg
+    class="cursor"
+    viewBox="-16 -16 32 32"
+    aria-hidden="true"
+    style.left="{pixel.x}px"
+    style.top="{pixel.y}px"
+  >
+    <path class="edge" d={crosshair}/>
+    <path d={crosshair}/>
+  </svg>
+}
