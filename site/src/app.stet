@@ -42,7 +42,9 @@ view Page() {
     class="dark"
     on.keydown={
       if cursor.is_moved_by(event) { cursor.move(event) }
-      if @listener.press(event, controls.commands) is some(action) { controls.run(action) }
+      if @listener.press(cursor.without_shift(event), controls.commands) is some(action) {
+        controls.run(action)
+      }
     }
   >
     <Map/>
@@ -92,5 +94,7 @@ view Map() {
         session.follow(motion)
       }
     }
+    on.keyup={if not event.shift { session.lift_cursor() }}
+    on.blur={session.lift_cursor()}
   ></canvas>
 }

@@ -1,4 +1,4 @@
-import shading { Vec2, direction, vec2 }
+import shading { Vec2, direction, round, vec2 }
 import test_tabs { BrowserTab, TestColor, becomes_true, css, open_blank_tab, open_tab, wait }
 import ./page/clock
 import ./page/tool { Tool }
@@ -548,7 +548,7 @@ fn cursor_pixel(tab: BrowserTab) -> Vec2 {
 fn is_near(pixel: Vec2, other: Vec2) -> Bool { (pixel - other).length() < 0.1 }
 
 // How many pixels one press of an arrow moves the cursor.
-fn stride() -> F32 { 4 * Camera { window }.unit() / Camera { window }.scale() }
+const stride: F32 = 3
 
 // Holds a key down through a number of repeats.
 fn hold(tab: BrowserTab, key: Str, repeats: Int) {
@@ -565,12 +565,12 @@ test "C shows a cursor that the arrows move, and while it's hidden they pan the 
   tab.press("c")
   expect tab.is_focused(css("canvas")) and is_near(cursor_pixel(tab), middle)
   for key in ["right", "right", "right", "left", "down", "up", "up"] { tab.press(key) }
-  expect is_near(cursor_pixel(tab), middle + vec2(2, -1) * stride())
+  expect is_near(cursor_pixel(tab), middle + vec2(2, -1) * stride)
 
   // They still do after a button has taken the focus.
   tab.click("Move")
   hold(tab, "down", repeats: 2)
-  expect is_near(cursor_pixel(tab), middle + vec2(2, 6) * stride())
+  expect is_near(cursor_pixel(tab), middle + vec2(2, 6) * stride)
   expect tab.is_focused(css("canvas")) and label_x(tab, :rome) == rome
 
   tab.press("c")
@@ -587,8 +587,120 @@ test "at the window's edge the map pans, and the cursor stays in a window that s
   tab.press("c")
   hold(tab, "right", repeats: 40)
   expect is_near(cursor_pixel(tab), vec2(944, 300))
-  expect (F32(rome - label_x(tab, :rome)) - (121 * stride() - 320)).abs() < 1
+  expect (F32(rome - label_x(tab, :rome)) - (121 * stride - 320)).abs() < 1
   tab.resize(800, 600)
   wait(100ms)
   expect is_near(cursor_pixel(tab), vec2(784, 300))
+}
+
+// Presses the arrows until the cursor is as near as it can be to a place, across and then down.
+// Returns the pixel that it's at after each press.
+fn walk_to(tab: BrowserTab, place: Vec2) -> List<Vec2> {
+  var pixel = cursor_pixel(tab), path = List<Vec2>()
+  steps = ((Camera { window }.pixel_of(place) - pixel) / stride).map(round)
+  for (key, way) in [
+    ("right", vec2(1, 0)),
+    ("left", vec2(-1, 0)),
+    ("down", vec2(0, 1)),
+    ("up", vec2(0, -1)),
+  ] {
+    for _ in 0..steps.dot(way).to_int_clamped(0, 999) {
+      tab.press(key)
+      pixel += way * stride
+      path.push(pixel)
+    }
+  }
+
+  path
+}
+
+fn stroke_to(tab: BrowserTab, place: Vec2) {
+  tab.key_down("shift")
+  _ = walk_to(tab, place)
+  tab.key_up("shift")
+  wait(200ms)
+}
+
+// What the page says, and the colors along a line of the map.
+fn impression(tab: BrowserTab, from: Vec2, to: Vec2) -> (List<Text>, List<TestColor>) {
+  skip(tab, 200ms)
+  words = tab.texts(css(".labels, .city.closed, .chosen")) + ["{label_x(tab, :rome)}"]
+  (words, List.filled_by(20, k => color_at(tab, from.mix(to, F32(k) / 19))))
+}
+
+fn is_alike(color: TestColor, other: TestColor) -> Bool {
+  (color.r - other.r).abs() + (color.g - other.g).abs() + (color.b - other.b).abs() <= 3
+}
+
+test "a stroke by keyboard does what a pointer does at the same places, with every tool" {
+  set_time_limit(10m)
+  tool = Tool.all[each(0..4)]
+  (from, to) = (Airport.copenhagen.place(), Airport.berlin.place() - vec2(300, 0))
+  keyboard = open_still_world()
+  untouched = impression(keyboard, from, to)
+  keyboard.set_gpu_drawing(false)
+
+  // The pinch before it mustn't turn the stroke into a move of the map.
+  keyboard.finger_down(css("canvas"), 500.0, 500.0, finger: 1)
+  keyboard.finger_down(css("canvas"), 600.0, 500.0, finger: 2)
+  for finger in 1..=2 { keyboard.finger_up(finger: finger) }
+  keyboard.click(tool.label)
+  keyboard.press("c")
+  _ = walk_to(keyboard, from)
+  start = cursor_pixel(keyboard).to_f64()
+  keyboard.key_down("shift")
+  path = walk_to(keyboard, to)
+  keyboard.key_up("shift")
+  by_keys = impression(keyboard, from, to)
+  keyboard.close()
+
+  pointer = open_still_world()
+  pointer.click(tool.label)
+  pointer.point_at(css("canvas"), start.x, start.y)
+  pointer.pointer_down()
+  for pixel in path { pointer.point_at(css("canvas"), F64(pixel.x), F64(pixel.y)) }
+  pointer.pointer_up()
+  by_pointer = impression(pointer, from, to)
+  expect by_keys != untouched and by_keys.0 == by_pointer.0
+  for k, color in by_keys.1 { expect is_alike(color, by_pointer.1[k]) }
+}
+
+type Ending = release | hide | change_tool | leave
+
+test "a stroke ends with Shift, the cursor, a change of tool or the map's focus, and not before" {
+  set_time_limit(10m)
+  tab = open_still_world()
+  tab.press("3")
+  tab.press("c")
+  poland = Camera { window }.middle + vec2(300, 0)
+  for ending in Ending.all {
+    // A stroke pushes the border of the sector that it began in, and opens its card just once.
+    _ = walk_to(tab, poland)
+    tab.key_down("shift")
+    _ = walk_to(tab, poland - vec2(100, 0))
+    expect tab.texts(css("h2")) == ["Poland sector"]
+    tab.press("escape")
+    tab.press("left")
+    expect tab.count(css(".chosen")) == 0
+
+    match ending {
+      :release => {
+        tab.key_up("shift")
+        tab.key_down("shift")
+      }
+      :hide => for count in [0, 1] {
+        tab.press("c")
+        expect tab.count(css(".cursor")) == count
+      }
+      :change_tool => for (key, label) in [("2", "Wipe"), ("3", "Borders")] {
+        tab.press(key)
+        expect tab.attribute(label, "aria-pressed") == "true"
+      }
+      :leave => tab.focus("Pause")
+    }
+
+    tab.press("left")
+    expect tab.count(css(".chosen")) == 1
+    tab.key_up("shift")
+  }
 }

@@ -15,6 +15,7 @@ pub const commands: List<Command<Action>> = Tool.all.map(tool => Command {
     Command { id: Action.pause, label: "Pause", keys: "p" },
     Command { id: Action.hurry, label: "Fast forward", keys: "f" },
     Command { id: Action.cursor, label: "Show or hide the cursor", keys: "c" },
+    Command { id: Action.cursor, label: "Show or hide the cursor", keys: "shift+c" },
     Command { id: Action.close, label: "Close the card", keys: "escape" },
   ]
 

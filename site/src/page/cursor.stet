@@ -1,14 +1,16 @@
 // The cursor that stands in for a pointer, and the keys that work it.
-import shading { Vec2, vec2 }
+import shading { Vec2, floor, vec2 }
+import ../picture/camera { Camera }
 import ./session
-
-// In the camera's units. The smallest airport has a radius of 3, so these steps can't miss one.
-pub const step: F32 = 4
 
 // A key that's held down takes this many steps at a time.
 const steps_per_repeat: F32 = 3
 
-pub fn direction_of(event: KeyEvent) -> Vec2? {
+// The cursor keeps to whole pixels, as a pointer does. The smallest airport has a radius of 3 of
+// the camera's units, so steps of up to 4 can't miss one.
+fn step_in(camera: Camera) -> F32 { max(floor(4 * camera.unit() / camera.scale()), 1) }
+
+fn direction_of(event: KeyEvent) -> Vec2? {
   if event.ctrl or event.alt or event.meta { return none }
   match event.key {
     "ArrowLeft" => vec2(-1, 0)
@@ -30,7 +32,13 @@ pub fn move(event: KeyEvent) {
   steps: F32 = if event.repeat { steps_per_repeat } else { 1 }
   event.prevent_default()
   session.focus_cursor()
-  session.move_cursor(direction * (steps * step * session.camera.unit()))
+  session.move_cursor(direction * (steps * step_in(session.camera)), drags_tool: event.shift)
+}
+
+// Shift is down all through a stroke, so while the cursor shows it makes no odds to a shortcut.
+pub fn without_shift(event: KeyEvent) -> KeyEvent {
+  if session.cursor is none or not event.shift { return event }
+  KeyEvent { ..event, shift: false, key: event.code.strip_prefix("Digit") else event.key }
 }
 
 const crosshair = "M-13 0h7M6 0h7M0-13v7M0 6v7M-8 0a8 8 0 0 0 16 0a8 8 0 0 0-16 0"

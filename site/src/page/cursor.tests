@@ -1,13 +1,12 @@
 import shading { round }
 import ../picture/aprons
-import ../picture/camera { Camera }
 import ../rules/airports { Airport }
 import ../rules/grid
 
 test "the steps can reach every airport, and a sector of one cell, in any window at any zoom" {
   window = each(vec2(360, 360), vec2(390, 800), vec2(1280, 800), vec2(3840, 2160))
   camera = Camera { window, zoom: each(0.8, 1, 5) }
-  stride = step * camera.unit()
+  stride = step_in(camera) * camera.scale()
   for airport in Airport.all {
     nearest = camera.middle + ((airport.place() - camera.middle) / stride).map(round) * stride
     expect (nearest - airport.place()).length() < aprons.radius_for(0) * camera.unit()

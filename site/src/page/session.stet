@@ -1,7 +1,7 @@
 // The page's state: the world, the camera on it, and what the viewer is doing to them.
 import browser
 import graphics
-import shading { Vec2, vec2 }
+import shading { Vec2, round, vec2 }
 import extra/gestures { Motion }
 import ../picture/camera { Camera }
 import ../picture/choice { Choice, choice_at, sector_at }
@@ -27,6 +27,7 @@ pub var cursor: Vec2? = none  // Where the keyboard's cursor is in the window, w
 var chosen: Choice? = none
 var is_dragging = false
 var is_pinching = false
+var is_cursor_down = false
 
 // The views read these and not the world, which changes at every frame.
 pub var census = Census.of(@world.dispatcher)
@@ -84,7 +85,10 @@ fn fit_camera(canvas: HTMLCanvasElement) {
 
 // ## What the viewer does
 
-pub fn pick_up(picked: Tool) { @tool = picked }
+pub fn pick_up(picked: Tool) {
+  lift_cursor()
+  @tool = picked
+}
 
 pub fn toggle_pause() { @is_paused = not @is_paused }
 
@@ -96,17 +100,26 @@ pub fn toggle_volcano(volcano: Volcano) {
 }
 
 // Fingers seldom lift together, so a pinch lasts until a pointer next goes down alone.
-pub fn press(pointer_count: Size) { @is_pinching = pointer_count > 1 }
+pub fn press(pointer_count: Size) {
+  lift_cursor()
+  @is_pinching = pointer_count > 1
+}
 
 // One pointer uses the tool. Two fingers, a wheel or a key move the map.
 pub fn follow(motion: Motion) {
   (pixel, shift) = (vec2(F32(motion.x), F32(motion.y)), vec2(F32(motion.dx), F32(motion.dy)))
-  (from, to) = (@camera.place_at(pixel - shift), @camera.place_at(pixel))
-  match if motion.pointer_count == 1 and not @is_pinching { @tool } else { Tool.move } {
+  used = if motion.pointer_count == 1 and not @is_pinching { @tool } else { Tool.move }
+  drag(used, @camera.place_at(pixel - shift), pixel, zoom: F32(motion.scale))
+}
+
+// Drags a tool from a place on the map to a pixel of the window.
+fn drag(used: Tool, from: Vec2, pixel: Vec2, zoom: F32 = 1) {
+  to = @camera.place_at(pixel)
+  match used {
     :smear => @world.smear(from, to)
     :wipe => @world.wipe(from, to)
     :border => push_border(from, to)
-    :move => @camera.carry(from, pixel, F32(motion.scale))
+    :move => @camera.carry(from, pixel, zoom)
   }
 }
 
@@ -144,7 +157,8 @@ pub fn restore_chart() {
 // ## The keyboard's cursor
 
 pub fn toggle_cursor() {
-  @cursor = if @cursor is none { @camera.middle_pixel() } else { none }
+  lift_cursor()
+  @cursor = if @cursor is none { @camera.middle_pixel().map(round) } else { none }
   focus_cursor()
 }
 
@@ -153,8 +167,18 @@ pub fn focus_cursor() {
   if @cursor is not none { Window.focus("map") }
 }
 
-// `shift` is in kilometers.
-pub fn move_cursor(shift: Vec2) {
+// `shift` is in pixels.
+pub fn move_cursor(shift: Vec2, drags_tool: Bool) {
   pixel = @cursor else return
-  @cursor = @camera.move_cursor(pixel, shift)
+  from = @camera.place_at(pixel)
+  next = @camera.move_cursor(pixel, shift)
+  @cursor = next
+  if not drags_tool { return lift_cursor() }
+  @is_cursor_down = true
+  drag(@tool, from, next)
+}
+
+// Ends the cursor's stroke, if it's making one.
+pub fn lift_cursor() {
+  if replace(edit @is_cursor_down, false) { end_drag() }
 }

@@ -57,10 +57,10 @@ pub fn Camera.confine(self, pixel: Vec2) -> Vec2 {
   pixel.min(@window - cursor_margin).max(vec2(cursor_margin, cursor_margin))
 }
 
-// Moves the cursor over the map by some kilometers, and returns its new pixel. The map pans by as
+// Moves the cursor over the map by some pixels, and returns its new pixel. The map pans by as
 // much of that as the window has no room for.
 pub fn Camera.move_cursor(edit self, pixel: Vec2, shift: Vec2) -> Vec2 {
-  wanted = pixel + shift / @scale()
+  wanted = pixel + shift
   confined = @confine(wanted)
   if confined != wanted { @carry(@place_at(wanted), confined, 1) }
   confined
@@ -68,10 +68,10 @@ pub fn Camera.move_cursor(edit self, pixel: Vec2, shift: Vec2) -> Vec2 {
 
 test "the cursor moves evenly over the map, which only pans once it's at the window's edge" {
   var camera = Camera { zoom: 3 }, pixel = camera.middle_pixel()
-  (start, shift) = (camera.middle, each(vec2(50, 0), vec2(-50, 0), vec2(0, 50), vec2(0, -50)))
+  (start, shift) = (camera.middle, each(vec2(25, 0), vec2(-25, 0), vec2(0, 25), vec2(0, -25)))
   for k in 1..=40 {
     pixel = camera.move_cursor(pixel, shift)
-    expect (camera.place_at(pixel) - (start + shift * F32(k))).length() < 0.1
+    expect (camera.place_at(pixel) - (start + shift * (F32(k) * camera.scale()))).length() < 0.1
     is_at_edge = pixel.x == 16 or pixel.x == 1264 or pixel.y == 16 or pixel.y == 784
     expect (camera.middle != start) == is_at_edge
   }
