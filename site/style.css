@@ -21,7 +21,7 @@ main { color: var(--ink); background: none; font-variant-numeric: tabular-nums; 
 canvas { position: fixed; inset: 0; width: 100%; height: 100%; max-width: none; touch-action: none; outline-offset: -2px; cursor: crosshair; }
 canvas.tool-move { cursor: grab; }
 
-.labels { position: fixed; inset: 0; overflow: hidden; pointer-events: none; }
+.labels { position: fixed; inset: 0; overflow: clip; pointer-events: none; }
 .pin { position: absolute; }
 .pin > * { position: absolute; white-space: nowrap; }
 .city { translate: -50% 1px; color: #c3d0dc; font-size: 11px; text-shadow: 0 0 3px #000, 0 0 3px #000, 0 0 2px #000; }

@@ -89,6 +89,7 @@ view Map() {
     on.wheel.prevent={session.follow(gestures.wheel(event, always_zooms: true))}
     on.keydown={
       if cursor.is_moved_by(event) { return }
+      cursor.press_on_map(event)
       window_size = session.camera.window.to_f64()
       if gestures.key(event, window_size.x, window_size.y) is some(motion) {
         session.follow(motion)

@@ -704,3 +704,115 @@ test "a stroke ends with Shift, the cursor, a change of tool or the map's focus,
     tab.key_up("shift")
   }
 }
+
+// The card, and which volcanoes are awake.
+fn tapped(tab: BrowserTab) -> List<Text> {
+  tab.texts(css(".chosen")) + Volcano.all.map(
+    volcano => tab.attribute(volcano.title, "aria-pressed") else panic("unmarked")
+  )
+}
+
+// Taps with Enter and then with the pointer, and undoes each.
+fn expect_same_tap(tab: BrowserTab) -> List<Text> {
+  (before, pixel) = (tapped(tab), cursor_pixel(tab).to_f64())
+  tab.press_in(css("canvas"), "enter")
+  by_key = tapped(tab)
+  tab.press(if tab.count(css(".chosen")) == 0 { "enter" } else { "escape" })
+  expect by_key != before and tapped(tab) == before
+
+  tab.point_at(css("body"), pixel.x, pixel.y)
+  for is_undoing in [false, true] {
+    tab.pointer_down()
+    tab.pointer_up()
+    expect is_undoing or tapped(tab) == by_key
+    tab.press("escape")
+  }
+
+  expect tapped(tab) == before
+  by_key
+}
+
+test "Enter taps what a pointer would: a sector, a flight, an airport or a volcano" {
+  set_time_limit(10m)
+  (tab, twin) = (open_still_world(), World.new())
+  tab.press_in(css("canvas"), "enter")
+  expect tab.count(css(".chosen")) == 0
+
+  tab.press("c")
+  stroke = lone_strokes(twin, 0, :detour)[0]
+  flight = twin.dispatcher.flights[stroke.id]
+  for (place, words) in [
+    (Airport.copenhagen.place(), "Copenhagen to "),
+    (stroke.fix, "{flight.from.city} to {flight.to.city}"),
+    (grid.project(-10, 46), "Biscay sector"),
+  ] {
+    _ = walk_to(tab, place)
+    expect expect_same_tap(tab)[0].starts_with(words)
+  }
+
+  _ = walk_to(tab, Volcano.puy_de_dome.place())
+  expect expect_same_tap(tab) == ["true", "true", "false"]
+
+  // This goes out past the edge of its button, and then round its corner.
+  var cards = 0
+  for key in [
+    "left", "left", "left", "left", "left", "up", "up", "up", "up", "right", "right", "down",
+  ] {
+    tab.press(key)
+    if expect_same_tap(tab).size == 4 { cards += 1 }
+  }
+
+  expect 0 < cards < 12
+}
+
+test "with keys alone, ash is smeared and wiped, a border is pushed and a limit is changed" {
+  set_time_limit(10m)
+  tab = open_still_world()
+  (west, east) = (Airport.madrid.place() - vec2(150, 0), Airport.madrid.place() + vec2(150, 0))
+  for key in ["1", "c"] { tab.press(key) }
+  _ = walk_to(tab, west)
+  expect tab.texts(css(".city.closed")) == ["Oslo"]
+  stroke_to(tab, east)
+  skip(tab, 100ms)
+  expect tab.texts(css(".city.closed")) == ["Madrid", "Oslo"]
+  expect is_crimson(color_at(tab, west.mix(east, 0.75)))
+
+  tab.set_gpu_drawing(false)
+  tab.press("2")
+  stroke_to(tab, west)
+  skip(tab, 100ms)
+  expect tab.texts(css(".city.closed")) == ["Oslo"]
+  expect not is_crimson(color_at(tab, west.mix(east, 0.75)))
+
+  tab.set_gpu_drawing(false)
+  tab.press("3")
+  (inside, outside) = (grid.project(-10, 46), grid.project(-20, 45))
+  _ = walk_to(tab, inside)
+  stroke_to(tab, outside)
+  tab.press("escape")
+  expect Chart.usual().owner(grid.cell_at(outside)) != :biscay and tab.count(css(".chosen")) == 0
+
+  tab.press("enter")
+  expect tab.texts(css("h2")) == ["Biscay sector"]
+  pixel = cursor_pixel(tab)
+  for control in ["Close", "Limit"] {
+    tab.press("tab")
+    expect tab.is_focused(control)
+  }
+
+  tab.press("right")
+  wait(200ms)
+  expect tab.has_text(css(".summary"), "of 17 allowed") and cursor_pixel(tab) == pixel
+  tab.press("escape")
+  expect tab.count(css(".chosen")) == 0 and tab.is_focused(css("canvas"))
+}
+
+test "the labels stay on their places when Tab goes past a volcano that's out of the window" {
+  set_time_limit(10m)
+  tab = open_still_world()
+  for _ in 0..8 { tab.press_in(css("canvas"), "+") }
+  rome = tab.bounding_box(css(".city", text: "Rome"))
+  expect tab.bounding_box("Vesuvius").y > 600.0
+  for _ in 0..4 { tab.press("tab") }
+  expect tab.is_focused("Pause") and tab.bounding_box(css(".city", text: "Rome")) == rome
+}

@@ -8,7 +8,7 @@ pub view Card(title: Str, children: view()) {
   <section class="chosen panel" on.keydown={if cursor.is_moved_by(event) { event.stop_propagation() }}>
     <header>
       <h2>{title}</h2>
-      <button class="ghost icon small" aria-label="Close" on.click={session.choose(none)}>
+      <button id="close-card" class="ghost icon small" aria-label="Close" on.click={session.close_card()}>
         <Icon name={icons.x}/>
       </button>
     </header>

@@ -27,7 +27,7 @@ pub fn run(action: Action) {
     :pause => session.toggle_pause()
     :hurry => session.toggle_speed()
     :cursor => session.toggle_cursor()
-    :close => session.choose(none)
+    :close => session.close_card()
   }
 }
 

@@ -1,6 +1,7 @@
 // The cursor that stands in for a pointer, and the keys that work it.
 import shading { Vec2, floor, vec2 }
 import ../picture/camera { Camera }
+import ./labels
 import ./session
 
 // A key that's held down takes this many steps at a time.
@@ -33,6 +34,31 @@ pub fn move(event: KeyEvent) {
   event.prevent_default()
   session.focus_cursor()
   session.move_cursor(direction * (steps * step_in(session.camera)), drags_tool: event.shift)
+}
+
+// The keys that only count while the map has the focus.
+pub fn press_on_map(event: KeyEvent) {
+  pixel = session.cursor else return
+  if event.ctrl or event.alt or event.meta { return }
+  match event.key {
+    "Enter" if not event.repeat => tap(pixel)
+
+    // The volcanoes and the clock's buttons would otherwise come before the card.
+    "Tab" if not event.shift and (session.outlook is not none or session.story is not none) => {
+      event.prevent_default()
+      Window.focus("close-card")
+    }
+    else => {}
+  }
+}
+
+// A pointer's tap on a volcano goes to its button, and never reaches the map.
+fn tap(pixel: Vec2) {
+  session.lift_cursor()
+  match labels.volcano_at(pixel) {
+    some(volcano) => session.toggle_volcano(volcano)
+    none => session.tap(pixel)
+  }
 }
 
 // Shift is down all through a stroke, so while the cursor shows it makes no odds to a shortcut.

@@ -1,6 +1,6 @@
 // The words on the map: cities, volcanoes, and how full each sector is. They're ordinary elements
 // that lie over the canvas.
-import shading { Vec2 }
+import shading { Vec2, round }
 import extra/gestures
 import ../picture/aprons
 import ../traffic/census { Apron, Load }
@@ -54,6 +54,17 @@ view CityLabel(apron: Apron) {
       {apron.airport.city}
     </span>
   </Pin>
+}
+
+// This matches style.css, in which a volcano's button is a square of twice this many pixels.
+const volcano_reach: F32 = 12
+
+// The volcano whose button covers a pixel.
+pub fn volcano_at(pixel: Vec2) -> Volcano? {
+  Volcano.all.last_where(volcano => {
+    offset = pixel - session.camera.pixel_of(volcano.place()).map(round)
+    [offset.x, offset.y].all(along => -volcano_reach <= along < volcano_reach)
+  })
 }
 
 view VolcanoButton(volcano: Volcano) {

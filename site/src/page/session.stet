@@ -144,6 +144,11 @@ pub fn choose(picked: Choice?) {
   report()
 }
 
+pub fn close_card() {
+  choose(none)
+  focus_cursor()
+}
+
 pub fn set_limit(sector: Sector, limit: Limit) {
   @world.set_limit(sector, limit)
   report()
