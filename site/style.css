@@ -93,6 +93,7 @@ h1 { margin: 0; font: italic 400 23px/1.15 Georgia, "Times New Roman", serif; le
 .tools button[aria-pressed="true"] { color: #fff; background: #c81e4066; }
 .tools svg { width: 20px; height: 20px; }
 .hint { min-height: 2.9em; margin: 8px 8px 2px; color: var(--faint); font-size: 13px; line-height: 1.45; }
+.hint kbd { padding: 0; border: 0; background: none; box-shadow: none; color: var(--ink); font: inherit; font-weight: 600; }
 
 /* A card needs the room more than the hints do. */
 @media (max-height: 800px), (max-width: 700px) {
@@ -102,6 +103,11 @@ h1 { margin: 0; font: italic 400 23px/1.15 Georgia, "Times New Roman", serif; le
 /* On a phone that's held sideways, it needs the counts' room too. */
 @media (max-height: 520px) and (min-width: 701px) {
   .board:has(+ .chosen) :is(.fleet, .legend) { display: none; }
+}
+
+/* A short window has room for one hint, and someone with a cursor needs the keys. */
+@media (max-height: 520px) {
+  main:has(.cursor) .hint:not(.keys) { display: none; }
 }
 
 /* On a narrow screen the panels lie along the top and the bottom. */

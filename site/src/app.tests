@@ -816,3 +816,13 @@ test "the labels stay on their places when Tab goes past a volcano that's out of
   for _ in 0..4 { tab.press("tab") }
   expect tab.is_focused("Pause") and tab.bounding_box(css(".city", text: "Rome")) == rome
 }
+
+test "the toolbar tells of the keys, in a short window too" {
+  set_time_limit(10m)
+  tab = open_still_world()
+  expect tab.is_visible("C cursor, arrows move, Shift drags, Enter taps, Tab to card.")
+  tab.press("c")
+  tab.resize(844, 390)
+  hint = tab.bounding_box(css(".keys"))
+  expect hint.height > 0.0 and hint.y + hint.height <= 390.0
+}

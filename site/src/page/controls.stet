@@ -51,6 +51,10 @@ pub view Toolbar() {
     <p class="hint">
       "Tap a flight, an airport or a sector to look into it, or a volcano to wake it."
     </p>
+    <p class="hint keys">
+      <kbd>"C"</kbd>" cursor, "<kbd>"arrows"</kbd>" move, "<kbd>"Shift"</kbd>" drags, "
+      <kbd>"Enter"</kbd>" taps, "<kbd>"Tab"</kbd>" to card."
+    </p>
   </div>
 }
 
