@@ -5,10 +5,18 @@ import ./session
 // The panel about whatever the viewer has chosen on the map. It keeps the arrow keys, for its
 // slider and for scrolling.
 pub view Card(title: Str, children: view()) {
-  <section class="chosen panel" on.keydown={if cursor.is_moved_by(event) { event.stop_propagation() }}>
+  <section
+    class="chosen panel"
+    on.keydown={if cursor.is_moved_by(event) { event.stop_propagation() }}
+  >
     <header>
       <h2>{title}</h2>
-      <button id="close-card" class="ghost icon small" aria-label="Close" on.click={session.close_card()}>
+      <button
+        id="close-card"
+        class="ghost icon small"
+        aria-label="Close"
+        on.click={session.close_card()}
+      >
         <Icon name={icons.x}/>
       </button>
     </header>

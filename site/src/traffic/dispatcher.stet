@@ -146,6 +146,7 @@ pub fn Dispatcher.advance(edit self) {
   were_flying = @fleet().map(craft => craft is :flying(_))
   @airspace.advance()
   for id, was_flying in were_flying {
+    // Only the aircraft that have landed, and haven't been reached yet, lack their next flight.
     invariant @flights.size == were_flying.size
     invariant every other, craft in @airspace.schedule.fleet {
       (other >= id and were_flying[other] and craft is :parked(_))
