@@ -236,13 +236,13 @@ test "a drag smears ash, which diverts flights, and wiping clears it" {
   expect not is_crimson(color_at(tab, west.mix(east, 0.75)))
   drag(tab, west, east)
   expect is_crimson(color_at(tab, west.mix(east, 0.75)))
-  expect not is_reached_in_violet(tab, :algiers)
+  expect not is_reached_in_violet(tab, :bordeaux)
   skip(tab, 1s)
   expect count_of(tab, "diverted") == 10
 
-  // Five of those land. Three turn back, as the ash will have left Madrid when they get there.
+  // Five of those land. One turns back, as the ash will have left Lisbon when it gets there.
   skip(tab, 2900ms)
-  expect count_of(tab, "diverted") == 2 and is_reached_in_violet(tab, :algiers)
+  expect count_of(tab, "diverted") == 4 and is_reached_in_violet(tab, :bordeaux)
 
   tab.click("Wipe")
   expect tab.is_visible("Drag over ash to wipe it from the sky.")
@@ -253,7 +253,8 @@ test "a drag smears ash, which diverts flights, and wiping clears it" {
 test "the map can be moved, and is drawn again after the GPU has been lost" {
   set_time_limit(10m)
   tab = open_world()
-  (land, sea) = (grid.project(44, 60), grid.project(-20, 45))
+  (land, sea) = (grid.project(31, 64), grid.project(-20, 45))
+  expect color_at(tab, land).r > 19
   tab.press("4")
   drag(tab, sea, land)
   expect color_at(tab, land).r < 13
@@ -343,7 +344,7 @@ test "a border that would overfill a sector is dotted, and isn't yet in force" {
 
   tab.press("3")
   drag(tab, inside, outside)
-  expect tab.texts(css(".sector.draining")) == ["8/16 draining"]
+  expect tab.texts(css(".sector.draining")) == ["9/16 draining"]
   expect dots.size > 6
     and dots.count(place => brightest_near(tab, place).b > 200) > dots.size * 2 / 3
 }
@@ -775,14 +776,14 @@ test "with keys alone, ash is smeared and wiped, a border is pushed and a limit 
   stroke_to(tab, east)
   skip(tab, 100ms)
   expect tab.texts(css(".city.closed")) == ["Madrid", "Oslo"]
-  expect is_crimson(color_at(tab, west.mix(east, 0.75)))
+  expect is_crimson(color_at(tab, west.mix(east, 0.1)))
 
   tab.set_gpu_drawing(false)
   tab.press("2")
   stroke_to(tab, west)
   skip(tab, 100ms)
   expect tab.texts(css(".city.closed")) == ["Oslo"]
-  expect not is_crimson(color_at(tab, west.mix(east, 0.75)))
+  expect not is_crimson(color_at(tab, west.mix(east, 0.1)))
 
   tab.set_gpu_drawing(false)
   tab.press("3")

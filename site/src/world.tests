@@ -38,7 +38,7 @@ test "left alone for a day, the sky stays busy, and no aircraft ever touches ash
 test "flights that are caught under a smear get out, and the rest keep out" {
   set_time_limit(2m)
   var world = World.new()
-  world.smear(grid.project(-4, 46), grid.project(16, 43))
+  world.smear(grid.project(-4, 46), grid.project(18, 43))
   expect aircraft_in_ash(world) > 15
   run(edit world, 20)
   var ticks_in_ash = 0
@@ -177,7 +177,7 @@ test "whatever the viewer does, and whenever, the rules hold" (acts: [(Act, Earl
   expect world.dispatcher.fleet().size == 120
 }
 
-fn smear_london(edit world: World) { world.smear(grid.project(-2, 51.5), grid.project(2, 51.5)) }
+fn smear_london(edit world: World) { world.smear(grid.project(-2, 51.5), grid.project(3, 51.5)) }
 
 // An act where the traffic is, since most of the map has none.
 fn any_act(edit rng: Rng) -> Act {
@@ -367,7 +367,7 @@ test "every flight that loses its booking when the Rhine is closed asks again wi
     canceled.append(canceled_since(world, before))
   }
 
-  expect canceled.size == 13
+  expect canceled.size == 14
   for id in canceled {
     flight = world.dispatcher.flights[id]
     expect flight.asked == world.now()

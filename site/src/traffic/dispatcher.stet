@@ -12,7 +12,7 @@ import ./flight { Flight, Need, Option, Slot }
 import ./handover { Handover }
 import ./planner
 import ./scout { Scout }
-import ./timetable
+import ./timetable { Leg }
 
 must only panic explicitly
 
@@ -40,7 +40,7 @@ pub type Dispatcher {
   pub readonly flights: List<Flight>,
   pub handover: Handover = Handover.new(),
   scout: Scout,
-  rng: Rng,
+  seed: Int,
   pub readonly opened: Tick? = none,
   closed: List<Cell> = [],
 }
@@ -98,23 +98,44 @@ pub fn Dispatcher.new(fleet_size: Size, take forecast: Forecast, seed: Int) -> D
   claim result.airspace.forecast == forecast and result.now() == forecast.first
   claim result.fleet().size == fleet_size and result.is_pressed()
 
-  var rng = random.new(seed)
   now = forecast.first
-  bases = List.filled_by(fleet_size, _ => timetable.any_airport(edit rng))
-  var flights = List<Flight>()
-  for base in bases {
-    flights.push(next_flight(edit rng, base, now + 1 + rng.below(50)))
-  }
-
+  flights = List.filled_by(fleet_size, id => first_flight(seed, id, now))
+  bases = flights.map(flight => flight.from)
   scout = Scout.new(forecast)
-  Dispatcher { airspace: Airspace.new(Chart.usual(), forecast, bases, now), flights, scout, rng }
+  Dispatcher { airspace: Airspace.new(Chart.usual(), forecast, bases, now), flights, scout, seed }
 }
 
-fn next_flight(edit rng: Rng, from: Airport, ready: Size, given_up: Airport? = none) -> Flight {
+fn first_flight(seed: Int, id: Size, now: Tick) -> Flight {
+  var dice = Leg {}.dice(seed, id)
+  base = timetable.any_airport(edit dice)
+  draw_flight(edit dice, Leg {}, base, now + 1 + dice.below(50))
+}
+
+// The flight that follows a landing, after the aircraft has been turned around.
+fn next_flight(seed: Int, id: Size, flown: Leg, from: Airport, now: Tick) -> Flight {
+  leg = flown.after_landing()
+  var dice = leg.dice(seed, id)
+  draw_flight(edit dice, leg, from, now + 8 + dice.below(14))
+}
+
+// The flight that takes the place of one that's called off.
+fn other_flight(seed: Int, id: Size, called_off: Flight, now: Tick) -> Flight {
+  leg = called_off.leg.after_call_off()
+  var dice = leg.dice(seed, id)
+  draw_flight(edit dice, leg, called_off.from, now + 1, given_up: called_off.to)
+}
+
+fn draw_flight(
+  edit dice: Rng,
+  leg: Leg,
+  from: Airport,
+  ready: Size,
+  given_up: Airport? = none,
+) -> Flight {
   claim result.from == from and result.to != given_up and not result.is_threatened
 
-  to = timetable.destination(edit rng, from, given_up)
-  Flight { from, to, ready, next_look: ready - 1, lane: F32(rng.float()) * 0.09 - 0.025 }
+  to = timetable.destination(edit dice, from, given_up)
+  Flight { from, to, ready, next_look: ready - 1, lane: F32(dice.float()) * 0.09 - 0.025, leg }
 }
 
 pub fn Dispatcher.now(self) -> Tick { @airspace.now() }
@@ -154,8 +175,7 @@ pub fn Dispatcher.advance(edit self) {
     }
 
     if was_flying and @airspace.schedule.fleet[id] is :parked(airport) {
-      turnaround = 8 + @rng.below(14)
-      @flights[id] = next_flight(edit @rng, airport, @airspace.now() + turnaround)
+      @flights[id] = next_flight(@seed, id, @flights[id].leg, airport, @airspace.now())
     }
   }
 
@@ -394,8 +414,8 @@ fn Dispatcher.plan_departure(edit self, id: Size) {
   claim (@flights[id].to != was.to)
     == ((old @fleet())[id] is :parked(_) and (@now() - was.ready) * minutes_per_tick > 4 * 60)
 
-  if @fleet()[id] is :parked(airport) and @now() - patience_ticks > @flights[id].ready {
-    @flights[id] = next_flight(edit @rng, airport, @now() + 1, given_up: @flights[id].to)
+  if @fleet()[id] is :parked(_) and @now() - patience_ticks > @flights[id].ready {
+    @flights[id] = other_flight(@seed, id, @flights[id], @now())
   }
 
   (routes, direct) = @routes_for(id)

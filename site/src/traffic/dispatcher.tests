@@ -556,3 +556,58 @@ test "closing a sector, or changing the limit of one that's open, sets nobody lo
   for limit in [3, 50, 0] { set_limit(edit dispatcher, :volga, limit) }
   expect dispatcher.opened is none and looks_in_an_hour(dispatcher, (edit _) => {}) == []
 }
+
+// ## Each aircraft's own timetable
+
+// What an aircraft was given as it came to a gate.
+data Stop { at: Airport, turnaround: Int, to: Airport, lane: F32 }
+
+// Runs for some ticks, and returns each aircraft's stops.
+fn stops_in(edit dispatcher: Dispatcher, ticks: Int) -> List<List<Stop>> {
+  var stops = List.filled(dispatcher.flights.size, List<Stop>())
+  for _ in 0..ticks {
+    were_flying = dispatcher.fleet().map(craft => craft is :flying(_))
+    run(edit dispatcher, 1)
+    for id, Flight { from, to, ready, lane, .. } in dispatcher.flights {
+      if were_flying[id] and dispatcher.fleet()[id] is not :flying(_) {
+        stops[id].push(Stop { at: from, turnaround: ready - dispatcher.now(), to, lane })
+      }
+    }
+  }
+
+  stops
+}
+
+test "an aircraft's destinations and turnarounds don't depend on its waits, or on other aircraft" {
+  var free = Dispatcher.new(60, Forecast.clear(0), 1)
+  var crowded = Dispatcher.new(90, Forecast.clear(0), 1)
+  for sector in Sector.all { set_limit(edit crowded, sector, 4) }
+  (free_stops, crowded_stops) = (stops_in(edit free, 120), stops_in(edit crowded, 120))
+  var compared = 0
+  for id, stops in free_stops {
+    for k in 0..min(stops.size, crowded_stops[id].size) {
+      expect stops[k] == crowded_stops[id][k] and 8 <= stops[k].turnaround <= 21
+      compared += 1
+    }
+  }
+
+  held_up = List.filled_by(60, id => crowded.flights[id].ready != free.flights[id].ready)
+  expect compared > 50 and held_up.count(it => it) > 20
+}
+
+test "nor do they depend on how many of its flights were called off" {
+  var prompt = lone_flight(:madrid, :rome), delayed = copy prompt
+  delayed.flights[0].leg = Leg { call_offs: 3 }
+  stops = stops_in(edit prompt, 180)
+  expect stops[0].size >= 2 and stops_in(edit delayed, 180) == stops
+}
+
+test "an aircraft whose flights keep being called off doesn't go back and forth between two" {
+  var flight = lone_flight(:madrid, :rome).flights[0], tried = Set<Airport>()
+  for _ in 0..10 {
+    flight = other_flight(1, 0, flight, 0)
+    tried.add(flight.to)
+  }
+
+  expect tried.size > 4
+}

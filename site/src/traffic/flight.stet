@@ -2,6 +2,7 @@
 import ../rules/aircraft { Aircraft }
 import ../rules/airports { Airport }
 import ../rules/route { Passage, Route, Tick }
+import ./timetable { Leg }
 
 pub type Manner = direct | detour | diverted
 
@@ -29,6 +30,7 @@ pub data Flight {
   ready: Int,
   next_look: Int,
   lane: F32,
+  leg: Leg = Leg {},
   manner: Manner = :direct,
   is_threatened: Bool = false,
   options: List<Option> = [],
