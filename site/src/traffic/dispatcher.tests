@@ -5,7 +5,7 @@ import ../rules/grid { Cell }
 import ./census { Census }
 import ./trails { Trails }
 
-fn run(edit dispatcher: Dispatcher, ticks: Int) {
+pub fn run(edit dispatcher: Dispatcher, ticks: Int) {
   for _ in 0..ticks {
     while dispatcher.serve_one() {}
     dispatcher.advance()
@@ -169,13 +169,16 @@ test "a held flight keeps its booking when it can only think of longer routes" {
   expect dispatcher.flights[0].options.size > 5
 }
 
-// One aircraft under a clear sky, which is ready to leave.
-fn lone_flight(from: Airport, to: Airport) -> Dispatcher {
-  var dispatcher = Dispatcher.new(1, Forecast.clear(0), 1)
-  dispatcher.airspace = Airspace.new(Chart.usual(), Forecast.clear(0), [from], 0)
-  dispatcher.flights[0] = Flight { from, to, ready: 1, next_look: 0, lane: 0 }
+// An aircraft for each trip, under a clear sky. They're all due out at the tick `ready`.
+pub fn due_out(trips: [(Airport, Airport)], ready: Int = 1) -> Dispatcher {
+  var dispatcher = Dispatcher.new(trips.size, Forecast.clear(0), 1)
+  dispatcher.airspace = Airspace.new(Chart.usual(), Forecast.clear(0), trips.map(trip => trip.0), 0)
+  dispatcher.flights =
+    trips.map(((from, to)) => Flight { from, to, ready, next_look: ready - 1, lane: 0 })
   dispatcher
 }
+
+pub fn lone_flight(from: Airport, to: Airport) -> Dispatcher { due_out([(from, to)]) }
 
 // Runs until that aircraft has landed, and returns where.
 fn land_clear_of_ash(edit dispatcher: Dispatcher) -> Airport {
@@ -371,7 +374,7 @@ test "while the ash stays, a diverted flight looks every ten minutes, and lands 
   expect looks.size >= 2 and dispatcher.fleet()[0] == :parked(diversion.route.to)
 }
 
-fn set_limit(edit dispatcher: Dispatcher, sector: Sector, limit: Int) {
+pub fn set_limit(edit dispatcher: Dispatcher, sector: Sector, limit: Int) {
   dispatcher.handover.set_limit(sector, limit)
   dispatcher.press_handover()
 }

@@ -11,6 +11,13 @@ import ./scout { Quest, Scout }
 
 const bulges: [F32; _] = [0, 0.13, -0.13, 0.28, -0.28]
 
+// A flight's own idea of a straight line, which its delay in the air is measured against.
+pub fn direct_route(flight: Flight) -> Frozen<Route> {
+  Pilot.at_gate(flight.from)
+      .fly(arch(flight.from.place(), flight.to.place(), flight.lane), flight.to)
+    else panic("the timetable has no flight that's too long to fly")
+}
+
 // The direct route comes first, so that it wins a tie.
 pub fn departures(
   scout: Scout,

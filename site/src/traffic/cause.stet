@@ -1,0 +1,57 @@
+// Why a flight is losing time.
+import ../rules/chart { Sector }
+import ../rules/route { Passage, Route }
+import ./dispatcher { Dispatcher }
+
+pub type Cause = ash | sector(Sector) | waiting | detours
+
+pub fn Cause.title(self) -> Text {
+  match self {
+    :ash => "Ash"
+    :sector(sector) => sector.title
+    :waiting => "Waiting to ask again"
+    :detours => "Detours"
+  }
+}
+
+// Whatever is in the way of a flight's taking off at the tick `start`.
+pub fn Cause.at_gate(
+  dispatcher: Dispatcher,
+  id: Size,
+  direct: Frozen<Route>,
+  start: Size,
+) -> Cause {
+  require id < dispatcher.flights.size
+
+  route = clear_route(dispatcher, id, direct, start) else return :ash
+  for i, fix in route.fixes {
+    if dispatcher.handover.is_draining(fix.cell) {
+      return :sector(dispatcher.handover.wanted.owner(fix.cell))
+    }
+
+    // A closed sector never has a place, and one that the flight has booked counts as free.
+    sector = dispatcher.airspace.schedule.chart.owner(fix.cell)
+    if not dispatcher.airspace.schedule.has_place(id, sector, start + i) { return :sector(sector) }
+  }
+
+  :waiting
+}
+
+// The route that a flight is judged by, unless ash rules that out. The direct one wins a tie.
+fn clear_route(
+  dispatcher: Dispatcher,
+  id: Size,
+  direct: Frozen<Route>,
+  start: Size,
+) -> Frozen<Route>? {
+  require id < dispatcher.flights.size
+
+  routes: List<Frozen<Route>> = match dispatcher.fleet()[id] {
+    :booked(_, passage) => [passage.route]
+    else => [direct] + dispatcher.flights[id].options.map(option => option.route)
+  }
+
+  routes
+    .filter(route => dispatcher.airspace.forecast.clears(Passage { route, start }))
+    .min_by(route => route.fixes.size)
+}
