@@ -5,6 +5,7 @@ import ./rules/chart { Limit, Sector }
 import ./rules/forecast { period_ticks }
 import ./rules/route { Tick }
 import ./traffic/dispatcher { Dispatcher }
+import ./traffic/logbook { Logbook }
 import ./traffic/trails { Trails }
 import ./weather/plume { Plume }
 import ./weather/volcano { Volcano }
@@ -22,6 +23,7 @@ const eruption_periods = 62
 pub type World {
   pub readonly plume: Plume,
   pub readonly dispatcher: Dispatcher,
+  pub readonly logbook: Logbook,
   pub readonly trails: Trails = Trails.new(),
   pub readonly revision: Int = 0,
   step_in_tick: Int = 0,
@@ -57,8 +59,10 @@ pub type World {
 pub fn World.new(fleet: Size = fleet_size, flying_ticks: Int = 72) -> World {
   var plume = Plume.new(:eyjafjallajokull)
   for _ in 0..eruption_periods { plume.advance() }
-  var world = World { dispatcher: Dispatcher.new(fleet, plume.forecast(), seed: 2010), plume }
+  dispatcher = Dispatcher.new(fleet, plume.forecast(), seed: 2010)
+  var world = World { logbook: Logbook.new(dispatcher), dispatcher, plume }
   for _ in 0..flying_ticks * steps_per_tick { world.step() }
+  world.logbook.forget_tolls()
   world
 }
 
@@ -87,6 +91,7 @@ pub fn World.step(edit self) {
 fn World.advance(edit self) {
   proved require not @is_forecast_stale and not @is_chart_stale
 
+  @logbook.record(@dispatcher)
   @dispatcher.advance()
   @trails.record(@dispatcher)
   if @dispatcher.now() % period_ticks == 0 {

@@ -4,10 +4,12 @@ import ./rules/airports { Airport }
 import ./rules/chart { Chart }
 import ./rules/grid
 import ./rules/route { Passage }
-import ./traffic/audit { Tally, is_any_sector_overbooked, judge_plans }
+import ./traffic/audit { Tally, cause_due, is_any_sector_overbooked, judge_plans }
+import ./traffic/cause { Cause }
 import ./traffic/census { Census }
 import ./traffic/flight { Manner }
 import ./traffic/timetable
+import ./traffic/toll { Toll }
 
 fn run(edit world: World, ticks: Int) {
   for _ in 0..ticks * steps_per_tick { world.step() }
@@ -479,4 +481,71 @@ test "flights go on leaving, and held ones go on looking, while the viewer wipes
   expect world.dispatcher.opened is some(tick)
     and tick >= began + (if is_smearing { 29 } else { 0 })
   expect takeoffs.all(count => count > 15)
+}
+
+// ## Delay
+
+test "the count starts as the page opens, though a flight knows what it lost before that" {
+  var world = World.new()
+  expect world.logbook.tolls.is_empty()
+  for id, flight in world.dispatcher.flights {
+    if world.dispatcher.fleet()[id] is :flying(_) { continue }
+    expect world.logbook.lost_by(world.dispatcher, id) == max(world.now() - flight.ready, 0)
+  }
+
+  run(edit world, 3)
+  expect world.logbook.tolls.size == 3 and world.logbook.recent_toll().total() > 3 * 50
+}
+
+// The dispatcher as it will be when the next step ends the tick.
+fn at_end_of_tick(world: World) -> Dispatcher {
+  var ending = copy world
+  for _ in 0..plans_per_step { ending.dispatcher.serve_one() }
+  ending.take_edits()
+  ending.dispatcher
+}
+
+test "through hours of meddling, each tick is charged as a slow model says" {
+  set_time_limit(5m)
+  var rng = random.new(each(1..=2)), world = World.new(flying_ticks: 0)
+  var takeoffs = List.filled(fleet_size, 0), lost = List.filled(fleet_size, 0), tolls = List<Toll>()
+  for _ in 0..200 {
+    began = copy world.dispatcher.flights
+    for _ in 1..steps_per_tick {
+      world.step()
+      if rng.below(4 * steps_per_tick) == 0 { perform(edit world, any_act(edit rng)) }
+    }
+
+    ending = at_end_of_tick(world)
+    world.step()
+    var toll = Toll {}
+    for id, flight in ending.flights {
+      if flight.to != began[id].to { (toll.called_off, lost[id]) = (toll.called_off + 1, 0) }
+      if cause_due(ending, id, takeoffs[id]) is some(cause) {
+        toll.delays[cause] = (toll.delays.get(cause) else 0) + 1
+        lost[id] += 1
+      }
+
+      match (ending.fleet()[id], world.dispatcher.fleet()[id]) {
+        (:booked(_, _), :flying(_)) => takeoffs[id] = world.now()
+        (:flying(_), :parked(airport)) => {
+          if airport != flight.to { toll.landed_elsewhere += 1 }
+          lost[id] = 0
+        }
+        else => {}
+      }
+
+      expect world.logbook.lost_by(world.dispatcher, id) == lost[id]
+    }
+
+    tolls.push(toll)
+    expect world.logbook.tolls == tolls[max(tolls.size - 180, 0)..]
+  }
+
+  (recent, kept) = (world.logbook.recent_toll(), tolls[20..])
+  for cause, ticks in recent.delays { expect ticks == kept.sum(toll => toll.due_to(cause)) }
+  expect recent.total() == kept.sum(toll => toll.total())
+  expect recent.called_off == kept.sum(toll => toll.called_off) > 0
+  expect recent.landed_elsewhere == kept.sum(toll => toll.landed_elsewhere) > 0
+  expect recent.delays.size > 6 and [Cause.ash, :waiting, :detours].all(it => recent.delays.has(it))
 }

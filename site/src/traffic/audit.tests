@@ -2,9 +2,10 @@
 // by walking their routes, and uses none of the airspace's own checks.
 import ../rules/aircraft { Aircraft }
 import ../rules/chart { Chart, Sector }
-import ../rules/route { Passage }
+import ../rules/route { Passage, Route }
+import ./cause { Cause }
 import ./dispatcher { Dispatcher }
-import ./flight { Slot }
+import ./flight { Flight, Slot }
 import ./pilot { Pilot, arch }
 
 const ticks_in_ninety_minutes = 45
@@ -218,4 +219,41 @@ fn judge_look_aloft(
     expect was is :booked(_, lost) and not Crowd.of(dispatcher).has_room_for(lost)
     tally.given_up += 1
   }
+}
+
+// ## Delay
+
+fn direct_route_of(flight: Flight) -> Frozen<Route> {
+  waypoints = arch(flight.from.place(), flight.to.place(), flight.lane)
+  Pilot.at_gate(flight.from).fly(waypoints, flight.to) else panic("it's too far")
+}
+
+// The cause that a flight's present tick is charged to, if it's lost. `takeoff` is when its
+// aircraft last took off.
+pub fn cause_due(dispatcher: Dispatcher, id: Size, takeoff: Int) -> Cause? {
+  (flight, craft, now) = (dispatcher.flights[id], dispatcher.fleet()[id], dispatcher.now())
+  if craft is :flying(_) {
+    direct = Passage { route: direct_route_of(flight), start: takeoff }
+    return if direct.is_under_way(now) { none } else { :detours }
+  }
+
+  if now < flight.ready { return none }
+  var routes: List<Frozen<Route>> = [direct_route_of(flight)]
+  for option in flight.options { routes.push(option.route) }
+  if craft is :booked(_, passage) { routes = [passage.route] }
+  route = routes
+      .sorted_by(each => each.fixes.size)
+      .first_where(each => ticks_in_ash(dispatcher, Passage { route: each, start: now }) == 0)
+    else return :ash
+
+  (crowd, handover) = (Crowd.of(dispatcher, without: id), dispatcher.handover)
+  for i, fix in route.fixes {
+    (sector, heir) = (crowd.chart.owners[fix.cell], handover.wanted.owners[fix.cell])
+    if handover.draining.has(heir) { return :sector(heir) }
+    if crowd.counts[Int(sector) * ticks_counted + i] >= crowd.chart.limits[Int(sector)] {
+      return :sector(sector)
+    }
+  }
+
+  :waiting
 }

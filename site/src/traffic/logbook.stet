@@ -1,0 +1,86 @@
+// Counts the time that a fleet loses. It only watches the dispatcher, and can't change a flight.
+import ../rules/route { Route, minutes_per_tick }
+import ./cause { Cause }
+import ./dispatcher { Dispatcher }
+import ./flight { Flight }
+import ./planner
+import ./timetable { Leg }
+import ./toll { Toll }
+
+pub const ticks_kept = 6 * 60 / minutes_per_tick
+
+// What's known of one flight so far. `aloft` and `lost` are in ticks.
+data Entry { leg: Leg, direct: Frozen<Route>, aloft: Int = 0, lost: Int = 0 }
+
+fn Entry.of(flight: Flight) -> Entry {
+  Entry { leg: flight.leg, direct: planner.direct_route(flight) }
+}
+
+// `entries` has one for each aircraft, and `tolls` has one for each recent tick, oldest first.
+pub type Logbook { entries: List<Entry>, pub readonly tolls: List<Toll> = [] }
+
+// Call this before any flight is due out.
+pub fn Logbook.new(dispatcher: Dispatcher) -> Logbook {
+  Logbook { entries: dispatcher.flights.map(flight => Entry.of(flight)) }
+}
+
+// Charges the present tick. Call this once at each, just before the clock moves on.
+pub fn Logbook.record(edit self, dispatcher: Dispatcher) {
+  require @entries.size == dispatcher.flights.size
+
+  var toll = Toll {}
+  for id, flight in dispatcher.flights {
+    if flight.leg.call_offs > @entries[id].leg.call_offs { toll.called_off += 1 }
+    var entry = @entry_for(id, flight)
+    if entry.cause_of_loss(dispatcher, id) is some(cause) {
+      toll.charge(cause, 1)
+      entry.lost += 1
+    }
+
+    if dispatcher.fleet()[id] is :flying(passage) {
+      entry.aloft += 1
+      is_landing = passage.arrival() == dispatcher.now() + 1
+      if is_landing and passage.route.to != flight.to { toll.landed_elsewhere += 1 }
+    }
+
+    @entries[id] = entry
+  }
+
+  if @tolls.size == ticks_kept { @tolls.remove_range(0, 1) }
+  @tolls.push(toll)
+}
+
+// An aircraft may have been given another flight since the last tick was charged.
+fn Logbook.entry_for(self, id: Size, flight: Flight) -> Entry {
+  require id < @entries.size
+
+  if @entries[id].leg == flight.leg { @entries[id] } else { Entry.of(flight) }
+}
+
+// Returns none if a flight isn't losing the present tick.
+fn Entry.cause_of_loss(self, dispatcher: Dispatcher, id: Size) -> Cause? {
+  require id < dispatcher.flights.size
+
+  if dispatcher.fleet()[id] is :flying(_) {
+    return if @aloft >= @direct.fixes.size { :detours } else { none }
+  }
+
+  if dispatcher.now() < dispatcher.flights[id].ready { return none }
+  Cause.at_gate(dispatcher, id, @direct, dispatcher.now())
+}
+
+// Leaves out the ticks so far. Each flight still knows what it has lost.
+pub fn Logbook.forget_tolls(edit self) { @tolls.clear() }
+
+pub fn Logbook.recent_toll(self) -> Toll {
+  var recent = Toll {}
+  for toll in @tolls { recent.add(toll) }
+  recent
+}
+
+// How many ticks an aircraft's present flight has lost.
+pub fn Logbook.lost_by(self, dispatcher: Dispatcher, id: Size) -> Int {
+  require id < @entries.size, id < dispatcher.flights.size
+
+  @entry_for(id, dispatcher.flights[id]).lost
+}
