@@ -7,6 +7,7 @@ import ./rules/route { Tick }
 import ./traffic/dispatcher { Dispatcher }
 import ./traffic/logbook { Logbook }
 import ./traffic/trails { Trails }
+import ./traffic/unseen_fleet { UnseenFleet }
 import ./weather/plume { Plume }
 import ./weather/volcano { Volcano }
 
@@ -19,13 +20,16 @@ const plans_per_step = 3
 // The volcano has been erupting for this many periods before the first flight.
 const eruption_periods = 62
 
-// `revision` goes up at each tick, and whenever the forecast or the chart changes.
+// `revision` goes up at each tick, and whenever the forecast or the chart changes. The unseen
+// fleet would do just what the real one does until the viewer touches the chart, so there's none to
+// fly until then.
 pub type World {
   pub readonly plume: Plume,
   pub readonly dispatcher: Dispatcher,
   pub readonly logbook: Logbook,
   pub readonly trails: Trails = Trails.new(),
   pub readonly revision: Int = 0,
+  unseen: UnseenFleet? = none,
   step_in_tick: Int = 0,
   is_forecast_stale: Bool = false,
   is_chart_stale: Bool = false,
@@ -70,6 +74,11 @@ pub fn World.airspace(self) -> read Airspace { @dispatcher.airspace }
 
 pub fn World.now(self) -> Tick { @dispatcher.now() }
 
+// The delay of a fleet that has kept the usual borders and limits.
+pub fn World.unseen_logbook(self) -> read Logbook {
+  if @unseen is some(fleet) { fleet.logbook } else { @logbook }
+}
+
 // How much of the present tick has passed, from 0 to 1.
 pub fn World.progress(self) -> F32 { F32(@step_in_tick) / steps_per_tick }
 
@@ -79,6 +88,12 @@ pub fn World.since(self) -> F32 { F32(@now() - @plume.first) + @progress() }
 pub fn World.step(edit self) {
   for _ in 0..plans_per_step {
     if not @dispatcher.serve_one() { break }
+  }
+
+  if edit @unseen is some(fleet) {
+    for _ in 0..plans_per_step {
+      if not fleet.serve_one() { break }
+    }
   }
 
   @step_in_tick = (@step_in_tick + 1) % steps_per_tick
@@ -93,6 +108,7 @@ fn World.advance(edit self) {
 
   @logbook.record(@dispatcher)
   @dispatcher.advance()
+  if edit @unseen is some(fleet) { fleet.advance() }
   @trails.record(@dispatcher)
   if @dispatcher.now() % period_ticks == 0 {
     @plume.advance()
@@ -125,6 +141,7 @@ fn World.revise_forecast(edit self) {
 
   if not replace(edit @is_forecast_stale, false) { return }
   @dispatcher.issue(@plume.forecast())
+  if edit @unseen is some(fleet) { fleet.issue(@dispatcher.airspace.forecast) }
   @revision += 1
 }
 
@@ -152,16 +169,24 @@ pub fn World.toggle(edit self, volcano: Volcano) {
 }
 
 pub fn World.extend(edit self, sector: Sector, from: Vec2, to: Vec2) {
+  @part_ways()
   @dispatcher.handover.extend(sector, from, to)
   @is_chart_stale = true
 }
 
 pub fn World.set_limit(edit self, sector: Sector, limit: Limit) {
+  @part_ways()
   @dispatcher.handover.set_limit(sector, limit)
   @is_chart_stale = true
 }
 
 pub fn World.restore_chart(edit self) {
+  @part_ways()
   @dispatcher.handover.restore()
   @is_chart_stale = true
+}
+
+// Call this before any change to the chart.
+fn World.part_ways(edit self) {
+  if @unseen is none { @unseen = UnseenFleet.new(@dispatcher, @logbook) }
 }

@@ -549,3 +549,114 @@ test "through hours of meddling, each tick is charged as a slow model says" {
   expect recent.landed_elsewhere == kept.sum(toll => toll.landed_elsewhere) > 0
   expect recent.delays.size > 6 and [Cause.ash, :waiting, :detours].all(it => recent.delays.has(it))
 }
+
+// ## The unseen fleet
+
+// The page calls this in place of `step` while it's paused.
+fn pause(edit world: World) { world.take_edits() }
+
+test "a fleet whose chart is touched but not changed agrees with the unseen one at every tick" {
+  set_time_limit(2m)
+  var world = World.new()
+  world.set_limit(:rhine, Sector.rhine.usual_limit)
+  for tick in 0..180 {
+    for step in 0..steps_per_tick {
+      match (tick, step) {
+        (3, 5) => world.smear(Airport.bordeaux.place(), Airport.vienna.place())
+        (9, 15) => world.wipe(Airport.milan.place(), Airport.vienna.place())
+        (40, 2) => world.toggle(:vesuvius)
+        (70, 9) => {
+          smear_london(edit world)
+          pause(edit world)
+        }
+        else => {}
+      }
+
+      world.step()
+    }
+
+    expect world.unseen is some(fleet) and fleet.dispatcher.fleet() == world.dispatcher.fleet()
+    expect world.unseen_logbook().tolls == world.logbook.tolls
+  }
+
+  expect world.logbook.recent_toll().landed_elsewhere > 0
+}
+
+fn is_about_ash(act: Act) -> Bool { act is :smear(_, _) | :wipe(_, _) | :toggle(_) }
+
+test "the unseen fleet flies as in a world with the same ash, where the chart is left alone" {
+  set_time_limit(5m)
+  var rng = random.new(each(1..=2)), world = World.new(), alone = copy world
+  for _ in 0..30 {
+    act = any_act(edit rng)
+    perform(edit world, act)
+    if is_about_ash(act) { perform(edit alone, act) } else { alone.end_stroke() }
+    if rng.below(3) == 0 {
+      pause(edit world)
+      pause(edit alone)
+    }
+
+    for _ in 0..rng.below(4 * steps_per_tick) {
+      world.step()
+      alone.step()
+    }
+
+    expect world.unseen_logbook() == alone.logbook
+  }
+
+  expect world.unseen is some(fleet) and fleet.dispatcher.flights == alone.dispatcher.flights
+  expect world.logbook.tolls != alone.logbook.tolls
+}
+
+test "restoring the chart resets neither fleet" {
+  var world = World.new()
+  world.set_limit(:rhine, 0)
+  run(edit world, 10)
+  (real, unseen) = (copy world.logbook.tolls, copy world.unseen_logbook().tolls)
+  world.restore_chart()
+  run(edit world, 1)
+  expect real != unseen and world.logbook.tolls[..10] == real
+  expect world.unseen_logbook().tolls[..10] == unseen
+}
+
+test "the real fleet flies the same, whatever has been counted and whatever the unseen one does" {
+  set_time_limit(2m)
+  var rng = random.new(7), world = World.new(), other = copy world
+  other.unseen = UnseenFleet.new(World.new(fleet: 5).dispatcher, World.new(fleet: 5).logbook)
+  for _ in 0..20 {
+    act = any_act(edit rng)
+    perform(edit world, act)
+    perform(edit other, act)
+    other.logbook = Logbook.new(other.dispatcher)
+    run(edit world, 2)
+    run(edit other, 2)
+    expect other.dispatcher.fleet() == world.dispatcher.fleet()
+    expect other.dispatcher.flights == world.dispatcher.flights
+  }
+}
+
+fn six_hours_after(act: fn(edit World)) -> World {
+  var world = World.new()
+  act(edit world)
+  run(edit world, 180)
+  world
+}
+
+fn hours_saved(world: World) -> Int {
+  (world.unseen_logbook().recent_toll().total() - world.logbook.recent_toll().total()) / 30
+}
+
+test "halving the Rhine's limit costs time, and the Rhine then has the most delay of any sector" {
+  set_time_limit(2m)
+  world = six_hours_after((edit halved) => halved.set_limit(:rhine, 19))
+  sectors = world.logbook.recent_toll().ranking().filter(((cause, _)) => cause is :sector(_))
+  expect hours_saved(world) < -50 and sectors[0].0 == :sector(:rhine)
+  expect world.unseen_logbook().tolls == six_hours_after((edit _) => {}).logbook.tolls
+}
+
+test "raising every limit to 60 saves time" {
+  set_time_limit(2m)
+  expect hours_saved(six_hours_after((edit world) => {
+    for sector in Sector.all { world.set_limit(sector, 60) }
+  })) > 15
+}
