@@ -68,6 +68,11 @@ h1 { margin: 0; font: italic 400 23px/1.15 Georgia, "Times New Roman", serif; le
 .chosen p { margin: 0; color: var(--faint); line-height: 1.45; }
 .chosen .link { justify-self: start; color: var(--faint); font-size: 12px; }
 
+.facts { display: grid; gap: 2px; margin: 0; }
+.facts div { display: flex; justify-content: space-between; gap: 8px; }
+.facts dt { color: var(--faint); font-size: inherit; font-weight: 400; }
+.facts dd { margin: 0; white-space: nowrap; }
+
 .bookings { margin: 0; }
 .bookings svg { display: block; width: 100%; height: 56px; border-top: 1px dashed var(--full); fill: #2f7079; }
 .bookings .full { fill: var(--full); }

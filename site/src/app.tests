@@ -381,6 +381,8 @@ test "a tap on an aircraft shows its route ahead, and that it took the earliest 
   landing = clock.time_of(passage.arrival())
   expect tab.texts(css("h2")) == ["{flight.from.city} to {flight.to.city}"]
   expect tab.texts(css(".summary")) == ["On a detour, to land at {landing}."]
+  lost = twin.logbook.lost_by(twin.dispatcher, stroke.id)
+  expect tab.texts(css(".facts div")) == ["Time lost {clock.duration_of(lost)}"]
   expect tab.texts(css(".options .taken > :last-child")) == [landing]
   expect tab.texts(css(".options li > :last-child")).min() == landing
   tab.press("escape")

@@ -7,11 +7,12 @@ import ./rules/route { Passage }
 import ./traffic/audit { Tally, cause_due, is_any_sector_overbooked, judge_plans }
 import ./traffic/cause { Cause }
 import ./traffic/census { Census }
+import ./traffic/dispatcher { due_out }
 import ./traffic/flight { Manner }
 import ./traffic/timetable
 import ./traffic/toll { Toll }
 
-fn run(edit world: World, ticks: Int) {
+pub fn run(edit world: World, ticks: Int) {
   for _ in 0..ticks * steps_per_tick { world.step() }
 }
 
@@ -484,6 +485,23 @@ test "flights go on leaving, and held ones go on looking, while the viewer wipes
 }
 
 // ## Delay
+
+// A world with no ash, whose only aircraft are due out on these trips at 00:02.
+pub fn clear_world(trips: [(Airport, Airport)]) -> World {
+  var plume = Plume.new(:vesuvius)
+  plume.toggle(:vesuvius)
+  dispatcher = due_out(trips)
+  World { logbook: Logbook.new(dispatcher), dispatcher, plume }
+}
+
+// It's 00:12. Spain only had room for the flight to Rome, and the one to Paris is still waiting.
+pub fn two_out_of_madrid() -> World {
+  var world = clear_world([(:madrid, :rome), (:madrid, :paris)])
+  world.set_limit(:spain, 1)
+  world.take_edits()
+  run(edit world, 6)
+  world
+}
 
 test "the count starts as the page opens, though a flight knows what it lost before that" {
   var world = World.new()

@@ -23,3 +23,8 @@ pub view Card(title: Str, children: view()) {
     children()
   </section>
 }
+
+// One line of a card's `dl.facts`.
+pub view Fact(name: Str, figure: Str) {
+  <div><dt>{name}</dt><dd>{figure}</dd></div>
+}

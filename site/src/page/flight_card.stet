@@ -1,23 +1,37 @@
 // The card for a chosen flight: what it's doing, and how it weighed each route against a wait.
 import ../rules/aircraft { Aircraft }
 import ../rules/route { Tick }
+import ../traffic/cause { Cause }
 import ../traffic/flight { Flight, Option }
 import ../world { World }
-import ./card { Card }
+import ./card { Card, Fact }
 import ./clock { duration_of, time_of }
 
 // One route that the flight considered. `wait` and `flying` are its two bars, in percent.
 pub data Row { name: Text, outcome: Text, is_taken: Bool, wait: Int = 0, flying: Int = 0 }
 
-pub data Story { title: Text, status: Text, rows: List<Row> }
+// `lost` is in ticks, and there's only a `cause` if the flight is held.
+pub data Story { title: Text, status: Text, cause: Cause?, lost: Int, rows: List<Row> }
 
 pub fn Story.of(world: World, id: Size) -> Story {
   (flight, craft) = (world.dispatcher.flights[id], world.dispatcher.fleet()[id])
   Story {
     title: "{flight.from.city} to {flight.to.city}",
     status: status_of(flight, craft, world.now()),
+    cause: cause_of(world, id),
+    lost: world.logbook.lost_by(world.dispatcher, id),
     rows: rows_of(flight, craft),
   }
+}
+
+// Its card calls a flight held as soon as it has booked a late takeoff.
+fn cause_of(world: World, id: Size) -> Cause? {
+  if world.dispatcher.fleet()[id] is :booked(_, passage)
+      and passage.start > world.dispatcher.flights[id].ready {
+    return world.logbook.cause_at_gate(world.dispatcher, id)
+  }
+
+  world.logbook.held_by(world.dispatcher, id)
 }
 
 fn status_of(flight: Flight, craft: Aircraft, now: Tick) -> Text {
@@ -80,6 +94,10 @@ fn name_of(option: Option, shortest: Int) -> Text {
 pub view FlightCard(story: Story) {
   <Card title={story.title}>
     <p class="summary">{story.status}</p>
+    <dl class="facts">
+      if story.cause is some(cause) { <Fact name="Cause" figure={cause.title()}/> }
+      <Fact name="Time lost" figure={duration_of(story.lost)}/>
+    </dl>
     if not story.rows.is_empty() {
       <p class="key">
         "It weighed "

@@ -4,7 +4,7 @@ import ../rules/fixtures { route_from, straight }
 import ../rules/route { Passage, gate_of }
 import ../traffic/flight { Slot }
 import ../traffic/timetable
-import ../world { steps_per_tick }
+import ../world { clear_world, run, two_out_of_madrid }
 
 const to_paris: Flight = Flight {
   from: :london,
@@ -72,6 +72,8 @@ test "a diverted flight that's caught by the ash says where it will land" {
 
 fn expect_true_story(world: World, id: Size) {
   (story, passage) = (Story.of(world, id), world.dispatcher.fleet()[id].passage())
+  expect story.cause is not none or not story.status.starts_with("Held")
+  expect story.cause is none or world.dispatcher.fleet()[id] is not :flying(_)
   (words, landings) = ("{story.title} {story.status}", story.rows.filter(row => row.flying > 0))
   some(taken) = passage else {
     expect landings.is_empty()
@@ -97,10 +99,6 @@ test "every card agrees with its aircraft, as ash and limits upset their plans" 
   }
 }
 
-fn run(edit world: World, ticks: Int) {
-  for _ in 0..ticks * steps_per_tick { world.step() }
-}
-
 test "the card of a flight that has turned back gives its new landing time" {
   var world = World.new()
   (west, east) = (Airport.lisbon.place(), Airport.barcelona.place())
@@ -118,4 +116,26 @@ test "the card of a flight that has turned back gives its new landing time" {
   expect taken.route.to == world.dispatcher.flights[id].to
     and taken.arrival() != diversion.arrival()
   expect Story.of(world, id).status == "On a detour, to land at {time_of(taken.arrival())}."
+}
+
+test "a held flight's card names its cause, and it keeps its lost time once it has left" {
+  var world = two_out_of_madrid()
+  expect [0, 1].map(id => Story.of(world, id)).map(story => (story.cause?.title(), story.lost))
+    == [(none, 0), (some("Spain"), 5)]
+
+  takeoff = world.dispatcher.fleet()[1].passage()?.start else panic("it's booked")
+  run(edit world, takeoff)
+  expect Story.of(world, 1).cause is none and Story.of(world, 1).lost == takeoff - 1
+}
+
+test "a flight's cause follows the ash while the clock is stopped, and its lost time doesn't move" {
+  var world = clear_world([(:madrid, :rome)])
+  world.set_limit(:spain, 0)
+  run(edit world, 31)
+  expect Story.of(world, 0).cause == Cause.sector(:spain)
+  world.smear(Airport.madrid.place(), Airport.madrid.place())
+  world.take_edits()
+  story = Story.of(world, 0)
+  expect story.status == "Held for 1 h 00, with no way open."
+  expect story.cause == Cause.ash and duration_of(story.lost) == "1 h 00"
 }

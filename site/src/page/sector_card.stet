@@ -1,29 +1,38 @@
 // The card for a chosen sector: how full it is and is booked to be, and a slider for its limit.
 import ../rules/chart { Limit, Sector, highest_limit }
 import ../world { World }
-import ./card { Card }
+import ./card { Card, Fact }
+import ./clock { duration_of, span_before }
 import ./session
 
 // The card looks this many ticks ahead, which is three hours.
 const ticks_ahead = 90
 
-// `booked` has the number of aircraft at each tick, from now on.
+// `booked` has the number of aircraft at each tick, from now on. `delay` is the ticks that were
+// charged to the sector over `span`, and `holding` is how many flights it's keeping at their gates.
 pub data Outlook {
   sector: Sector,
   limit: Limit,
   wanted_limit: Limit,
   is_draining: Bool,
   booked: List<Int>,
+  delay: Int,
+  span: Text,
+  holding: Int,
 }
 
 pub fn Outlook.of(world: World, sector: Sector) -> Outlook {
   (schedule, handover) = (world.airspace().schedule, world.dispatcher.handover)
+  causes = List.filled_by(schedule.fleet.size, id => world.logbook.held_by(world.dispatcher, id))
   Outlook {
     sector,
     limit: schedule.chart.limit(sector),
     wanted_limit: handover.wanted.limit(sector),
     is_draining: handover.draining.has(sector),
     booked: List.filled_by(ticks_ahead, k => schedule.ledger.count(sector, world.now() + k)),
+    delay: world.logbook.tolls.sum(toll => toll.due_to(:sector(sector))),
+    span: span_before(world.now(), world.logbook.tolls.size),
+    holding: causes.count(cause => cause == some(:sector(sector))),
   }
 }
 
@@ -48,6 +57,10 @@ pub view SectorCard(outlook: Outlook) {
         "Your change would overfill it, so it takes no departures until it has drained."
       </p>
     }
+    <dl class="facts">
+      <Fact name="Delay {outlook.span}" figure={duration_of(outlook.delay)}/>
+      <Fact name="Holding now" figure={outlook.holding.with_noun("flight", "flights")}/>
+    </dl>
     <button class="link" on.click={session.restore_chart()}>
       "Restore every border and limit"
     </button>

@@ -84,3 +84,20 @@ pub fn Logbook.lost_by(self, dispatcher: Dispatcher, id: Size) -> Int {
 
   @entry_for(id, dispatcher.flights[id]).lost
 }
+
+// What's in the way of a flight at its gate now, or will be when it's due out.
+pub fn Logbook.cause_at_gate(self, dispatcher: Dispatcher, id: Size) -> Cause {
+  require id < @entries.size, id < dispatcher.flights.size
+
+  flight = dispatcher.flights[id]
+  Cause.at_gate(dispatcher, id, @entry_for(id, flight).direct, max(dispatcher.now(), flight.ready))
+}
+
+// Returns none unless a flight is one of those that the census counts as held.
+pub fn Logbook.held_by(self, dispatcher: Dispatcher, id: Size) -> Cause? {
+  require id < @entries.size, id < dispatcher.flights.size
+
+  is_held =
+    dispatcher.fleet()[id] is not :flying(_) and dispatcher.flights[id].is_late(dispatcher.now())
+  if is_held { @cause_at_gate(dispatcher, id) } else { none }
+}

@@ -4,13 +4,13 @@ import ../rules/forecast { Forecast }
 import ./dispatcher { due_out, lone_flight, set_limit }
 
 // A dispatcher, and the logbook that watches it.
-pub data Watched { dispatcher: Dispatcher, logbook: Logbook }
+data Watched { dispatcher: Dispatcher, logbook: Logbook }
 
-pub fn watched(take dispatcher: Dispatcher) -> Watched {
+fn watched(take dispatcher: Dispatcher) -> Watched {
   Watched { logbook: Logbook.new(dispatcher), dispatcher }
 }
 
-pub fn Watched.run(edit self, minutes: Int) {
+fn Watched.run(edit self, minutes: Int) {
   for _ in 0..minutes / 2 {
     while @dispatcher.serve_one() {}
     @logbook.record(@dispatcher)
@@ -52,15 +52,9 @@ test "twenty minutes under ash are charged to Ash, and are gone six hours after 
   expect sky.causes() == [] and sky.logbook.lost_by(sky.dispatcher, 0) == 0
 }
 
-// Two flights are due out of Madrid together, and Spain only has room for the first.
-pub fn two_out_of_madrid() -> Watched {
+test "all of a wait for a full sector is charged to that sector" {
   var sky = watched(due_out([(:madrid, :rome), (:madrid, :paris)]))
   set_limit(edit sky.dispatcher, :spain, 1)
-  sky
-}
-
-test "all of a wait for a full sector is charged to that sector" {
-  var sky = two_out_of_madrid()
   sky.run(2)
   expect sky.dispatcher.fleet()[0] is :flying(_)
   sky.run_until(is_flying: true, id: 1)
