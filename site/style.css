@@ -73,6 +73,16 @@ h1 { margin: 0; font: italic 400 23px/1.15 Georgia, "Times New Roman", serif; le
 .facts dt { color: var(--faint); font-size: inherit; font-weight: 400; }
 .facts dd { margin: 0; white-space: nowrap; }
 
+/* A table on a card. Its columns keep their widths as the figures change. */
+.rows { min-width: 0; max-width: none; margin: 0 -16px; background: none; }
+.rows table { width: 100%; table-layout: fixed; font-size: 12px; }
+.rows :is(th, td) { height: auto; min-width: 0; padding: 4px 6px; border-color: #ffffff14; vertical-align: baseline; }
+.rows th { background: #070d17; color: var(--faint); }
+.rows tr { --row-background: transparent; }
+.rows tr:has(button):hover { --row-background: #ffffff17; }
+.rows button { min-height: 0; padding: 0; font-size: inherit; }
+.rows th:nth-child(2) { width: 5.4em; }
+
 .bookings { margin: 0; }
 .bookings svg { display: block; width: 100%; height: 56px; border-top: 1px dashed var(--full); fill: #2f7079; }
 .bookings .full { fill: var(--full); }

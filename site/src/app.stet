@@ -5,6 +5,7 @@ import shading { vec2 }
 import extra/gestures
 import widgets/shortcuts
 import widgets/tooltips { Tooltips }
+import ./page/airport_card { AirportCard }
 import ./page/board { Board }
 import ./page/controls { Toolbar }
 import ./page/cursor { Cursor }
@@ -56,6 +57,7 @@ view Page() {
         <Board/>
         if session.outlook is some(outlook) { <SectorCard outlook={outlook}/> }
         if session.story is some(story) { <FlightCard story={story}/> }
+        if session.departures is some(departures) { <AirportCard departures={departures}/> }
         <Toolbar/>
       </div>
       if session.cursor is some(pixel) { <Cursor pixel={pixel}/> }

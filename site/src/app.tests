@@ -389,12 +389,23 @@ test "a tap on an aircraft shows its route ahead, and that it took the earliest 
   expect tab.count(css(".chosen")) == 0
 }
 
-test "a tap on a closed airport shows a flight that's held there" {
+test "a tap on a closed airport shows its board, and a row of that opens a flight that's held" {
   set_time_limit(10m)
-  tab = open_world()
+  (tab, twin) = (open_still_world(), World.new())
+  due = List
+    .filled_by(440, id => (twin.dispatcher.fleet()[id].unbooked(), twin.dispatcher.flights[id]))
+    .filter_map(((craft, flight)) => if craft == :parked(:copenhagen) { flight } else { none })
+    .sorted_by(flight => flight.ready)
+  waits = due.map(flight => clock.duration_of(twin.now() - flight.ready))
   tap(tab, Airport.copenhagen.place())
-  expect tab.texts(css("h2"))[0].starts_with("Copenhagen to ")
+  expect tab.texts(css("h2")) == ["Copenhagen departures"] and due.size > 9
+  expect tab.texts(css("tbody tr"))
+    == List.filled_by(due.size, k => "{due[k].to.city} {waits[k]} Ash")
+
+  tab.click(css("tbody tr:nth-child(2) button"))
+  expect tab.texts(css("h2")) == ["Copenhagen to {due[1].to.city}"] and tab.is_focused("Close")
   expect tab.texts(css(".summary"))[0].starts_with("Held ")
+  expect tab.texts(css(".facts div")) == ["Cause Ash", "Time lost {waits[1]}"]
 }
 
 test "night darkens the east first, and lights its towns" {
@@ -745,7 +756,7 @@ test "Enter taps what a pointer would: a sector, a flight, an airport or a volca
   stroke = lone_strokes(twin, 0, :detour)[0]
   flight = twin.dispatcher.flights[stroke.id]
   for (place, words) in [
-    (Airport.copenhagen.place(), "Copenhagen to "),
+    (Airport.copenhagen.place(), "Copenhagen departures"),
     (stroke.fix, "{flight.from.city} to {flight.to.city}"),
     (grid.project(-10, 46), "Biscay sector"),
   ] {

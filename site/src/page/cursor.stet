@@ -44,7 +44,7 @@ pub fn press_on_map(event: KeyEvent) {
     "Enter" if not event.repeat => tap(pixel)
 
     // The volcanoes and the clock's buttons would otherwise come before the card.
-    "Tab" if not event.shift and (session.outlook is not none or session.story is not none) => {
+    "Tab" if not event.shift and session.has_card => {
       event.prevent_default()
       Window.focus("close-card")
     }

@@ -10,6 +10,7 @@ import ../rules/chart { Limit, Sector }
 import ../traffic/census { Census }
 import ../weather/volcano { Volcano }
 import ../world { World }
+import ./airport_card { Departures }
 import ./flight_card { Story }
 import ./sector_card { Outlook }
 import ./tool { Tool }
@@ -34,6 +35,8 @@ pub var census = Census.of(@world.dispatcher)
 pub var erupting = erupting_in(@world)
 pub var outlook: Outlook? = none
 pub var story: Story? = none
+pub var departures: Departures? = none
+pub live has_card = @chosen is not none
 
 // Steps the world 60 times a second, and draws it on each frame.
 pub fn play(canvas: HTMLCanvasElement) {
@@ -69,6 +72,11 @@ fn report() {
   @erupting = erupting_in(@world)
   @outlook = if @chosen is some(:sector(sector)) { Outlook.of(@world, sector) } else { none }
   @story = if @chosen is some(:flight(id)) { Story.of(@world, id) } else { none }
+  @departures = if @chosen is some(:airport(airport)) {
+    Departures.of(@world, airport)
+  } else {
+    none
+  }
 }
 
 fn erupting_in(seen: World) -> List<Volcano> {
@@ -142,6 +150,12 @@ pub fn tap(pixel: Vec2) { choose(choice_at(@camera.place_at(pixel), @world, @cam
 pub fn choose(picked: Choice?) {
   @chosen = picked
   report()
+}
+
+// Opens a card from a control that the card takes the place of, so it takes the focus too.
+pub fn open_card(picked: Choice) {
+  choose(picked)
+  Window.focus("close-card")
 }
 
 pub fn close_card() {

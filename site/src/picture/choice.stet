@@ -1,5 +1,6 @@
 // What the viewer has picked out on the map.
 import shading { Vec2 }
+import ../rules/airports { Airport }
 import ../rules/chart { Sector }
 import ../rules/grid
 import ../traffic/census { Census }
@@ -7,7 +8,7 @@ import ../world { World }
 import ./aprons
 import ./camera { Camera }
 
-pub type Choice = flight(Size) | sector(Sector)
+pub type Choice = flight(Size) | sector(Sector) | airport(Airport)
 
 // How near a tap has to be to a label or an aircraft, in CSS pixels.
 const reach: F32 = 13
@@ -17,7 +18,7 @@ pub fn choice_at(place: Vec2, world: World, camera: Camera) -> Choice? {
   census = Census.of(world.dispatcher)
   near = reach * camera.scale()
   if label_near(place, census, near) is some(sector) { return :sector(sector) }
-  if first_in_line_at(place, world, census, camera) is some(id) { return :flight(id) }
+  if airport_at(place, census, camera) is some(airport) { return :airport(airport) }
   if flying_near(place, world, near) is some(id) { return :flight(id) }
   sector_at(place, world).map(sector => Choice.sector(sector))
 }
@@ -35,20 +36,12 @@ fn label_near(place: Vec2, census: Census, near: F32) -> Sector? {
   if distance < near { sector } else { none }
 }
 
-// The aircraft that has waited longest at the airport whose disc covers a place.
-fn first_in_line_at(place: Vec2, world: World, census: Census, camera: Camera) -> Size? {
-  apron = try census.aprons.first_where(each => {
+// The airport whose disc covers a place.
+fn airport_at(place: Vec2, census: Census, camera: Camera) -> Airport? {
+  census.aprons.first_where(each => {
     (each.airport.place() - place).length()
       < aprons.radius_for(aprons.crowd_of(each)) * camera.unit()
-  })
-
-  flights = world.dispatcher.flights
-  List<Size>
-    .filled_by(flights.size, id => id)
-    .filter(
-      id => flights[id].from == apron.airport and world.dispatcher.fleet()[id] is not :flying(_)
-    )
-    .min_by(id => flights[id].ready)
+  })?.airport
 }
 
 fn flying_near(place: Vec2, world: World, near: F32) -> Size? {

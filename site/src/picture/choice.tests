@@ -1,5 +1,4 @@
 import random
-import ../rules/airports { Airport }
 import ../traffic/timetable
 
 test "a tap on a sector's label chooses it, though another's border is waiting to cover it" {
@@ -21,6 +20,14 @@ test "every label chooses the sector that it counts, however the borders are pus
     for load in Census.of(seen.dispatcher).loads {
       label = load.middle else continue
       expect choice_at(label, seen, Camera {}) == Choice.sector(load.sector)
+    }
+  }
+}
+
+test "a tap on an airport chooses it, even if its gates are empty" {
+  for seen in [World.new(), World.new(fleet: 0, flying_ticks: 0)] {
+    for airport in Airport.all {
+      expect choice_at(airport.place(), seen, Camera {}) == Choice.airport(airport)
     }
   }
 }
