@@ -83,6 +83,12 @@ h1 { margin: 0; font: italic 400 23px/1.15 Georgia, "Times New Roman", serif; le
 .rows button { min-height: 0; padding: 0; font-size: inherit; }
 .rows th:nth-child(2) { width: 5.4em; }
 
+.verdict strong { color: var(--ink); font-weight: 600; }
+.causes { overflow: visible; }
+.causes th { position: static; }
+.causes th:nth-child(2) { width: 6.4em; }
+.causes button { text-decoration: underline; text-decoration-color: var(--faint); text-underline-offset: 2px; }
+
 .bookings { margin: 0; }
 .bookings svg { display: block; width: 100%; height: 56px; border-top: 1px dashed var(--full); fill: #2f7079; }
 .bookings .full { fill: var(--full); }

@@ -9,6 +9,7 @@ import ./page/airport_card { AirportCard }
 import ./page/board { Board }
 import ./page/controls { Toolbar }
 import ./page/cursor { Cursor }
+import ./page/delays_card { DelaysCard }
 import ./page/flight_card { FlightCard }
 import ./page/labels { Labels }
 import ./page/sector_card { SectorCard }
@@ -58,6 +59,7 @@ view Page() {
         if session.outlook is some(outlook) { <SectorCard outlook={outlook}/> }
         if session.story is some(story) { <FlightCard story={story}/> }
         if session.departures is some(departures) { <AirportCard departures={departures}/> }
+        if session.delays is some(delays) { <DelaysCard delays={delays}/> }
         <Toolbar/>
       </div>
       if session.cursor is some(pixel) { <Cursor pixel={pixel}/> }

@@ -14,7 +14,7 @@ import ./traffic/handover { Handover }
 import ./traffic/trails { Stroke }
 import ./weather/volcano { Volcano }
 import ./weather/wind
-import ./world { World }
+import ./world { World, run }
 
 with test_tabs
 
@@ -839,4 +839,132 @@ test "the toolbar tells of the keys, in a short window too" {
   tab.resize(844, 390)
   hint = tab.bounding_box(css(".keys"))
   expect hint.height > 0.0 and hint.y + hint.height <= 390.0
+}
+
+// ## Delays
+
+// Fast forwards a page that's paused, and pauses it again. Returns how many ticks have passed.
+fn fly_on(tab: BrowserTab, time: Duration) -> Int {
+  before = tab.texts(css("time"))[0]
+  for key in ["f", "p"] { tab.press(key) }
+  wait(time)
+  for key in ["p", "f"] { tab.press(key) }
+  wait(100ms)
+  ticks = [before, tab.texts(css("time"))[0]].map(
+    shown => List.filled_by(720, clock.time_of).find(shown) else panic("{shown} isn't a time")
+  )
+  (ticks[1] - ticks[0]).floor_mod(720)
+}
+
+test "D and the button by the clock open and close the Delays card, and pausing stops its count" {
+  set_time_limit(10m)
+  tab = open_still_world()
+  tab.press("d")
+  expect tab.texts(css(".summary")) == ["0 min lost since 14:48."] and tab.count(css("tr")) == 0
+  expect tab.attribute("Delays", "aria-pressed") == "true"
+
+  var twin = World.new()
+  run(edit twin, fly_on(tab, 1s))
+  (toll, card) = (twin.logbook.recent_toll(), tab.texts(css(".chosen")))
+  expect tab.texts(css(".summary")) == ["{clock.duration_of(toll.total())} lost since 14:48."]
+  expect toll.delays.size > 3
+    and tab.texts(css("tbody tr"))
+      == toll.ranking().map(((cause, ticks)) => "{cause.title()} {clock.duration_of(ticks)}")
+  wait(1s)
+  expect tab.texts(css(".chosen")) == card
+
+  tab.press("d")
+  expect tab.count(css(".chosen")) == 0
+  tab.click("Delays")
+  expect tab.texts(css(".chosen")) == card
+  tab.click("Delays")
+  expect tab.count(css(".chosen")) == 0 and tab.attribute("Delays", "aria-pressed") == "false"
+}
+
+test "the card claims no saving and no cost when only the ash has been changed" {
+  set_time_limit(10m)
+  tab = open_still_world()
+  tab.press("d")
+  drag(tab, Airport.lisbon.place(), Airport.barcelona.place())
+  _ = fly_on(tab, 2s)
+  tab.press("2")
+  drag(tab, Airport.madrid.place(), Airport.barcelona.place())
+  tab.click("Vesuvius")
+  _ = fly_on(tab, 2s)
+  elsewhere = tab.texts(css(".facts dd"))[1]
+  expect elsewhere != "0"
+    and tab.texts(css(".verdict")) == [
+      "Your borders and limits have neither saved nor cost any time. With the usual ones, "
+        + "0 flights would have been called off, and {elsewhere} landed at an alternate.",
+    ]
+}
+
+test "six hours after the Rhine's limit is halved, the cards say what that has cost" {
+  set_time_limit(10m)
+  tab = open_still_world()
+  var twin = World.new(), alone = copy twin
+  tap(tab, Census.of(twin.dispatcher).loads[Int(Sector.rhine)].middle else panic("it has cells"))
+  tab.type("Limit", "19")
+  wait(100ms)
+  ticks = fly_on(tab, 16100ms)
+  tab.press("d")
+  twin.set_limit(:rhine, 19)
+  twin.take_edits()
+  run(edit twin, ticks)
+  run(edit alone, ticks)
+  (real, usual) = (twin.logbook.recent_toll(), alone.logbook.recent_toll())
+  expect tab.texts(css(".summary"))
+    == ["{clock.duration_of(real.total())} lost in the last six hours."]
+  expect tab.texts(css(".facts div"))
+    == ["Called off {real.called_off}", "Landed at an alternate {real.landed_elsewhere}"]
+  expect tab.texts(css(".verdict")) == [
+    "Your borders and limits have cost {clock.duration_of(real.total() - usual.total())}. "
+      + "With the usual ones, {usual.called_off} flights would have been called off, "
+      + "and 0 landed at an alternate.",
+  ]
+
+  expect tab.texts(css("tbody button"))[0] == "Rhine"
+  tab.click("Rhine")
+  facts = tab.texts(css(".facts div"))
+  expect facts[0] == "Delay in the last six hours {clock.duration_of(real.due_to(:sector(:rhine)))}"
+  expect facts[1].starts_with("Holding now ") and facts[1] != "Holding now 0 flights"
+}
+
+test "with keys alone, a sector is opened from the Delays card, and a flight from Milan's board" {
+  set_time_limit(10m)
+  tab = open_still_world()
+  _ = fly_on(tab, 300ms)
+  tab.press("d")
+  sector = tab.texts(css("tbody button"))[0]
+  for key in ["tab", "enter"] { tab.press(key) }
+  expect tab.texts(css("h2")) == ["{sector} sector"] and tab.is_focused("Close")
+
+  tab.press("c")
+  _ = walk_to(tab, Airport.milan.place())
+  tab.press("enter")
+  expect tab.texts(css("h2")) == ["Milan departures"]
+  second = tab.texts(css("tbody button"))[1]
+  for key in ["tab", "tab", "tab", "enter"] { tab.press(key) }
+  expect tab.texts(css("h2")) == ["Milan to {second}"] and tab.is_focused("Close")
+
+  // While the cursor shows, D leaves the arrows to it.
+  tab.press("d")
+  expect tab.texts(css("h2")) == ["Delays"] and tab.is_focused(css("canvas"))
+  tab.press("tab")
+  expect tab.is_focused("Close")
+}
+
+test "a sector keeps the focus while the causes change places around it" {
+  set_time_limit(10m)
+  tab = open_still_world()
+  _ = fly_on(tab, 300ms)
+  tab.press("d")
+  before = tab.texts(css("tbody button"))
+  for sector in before {
+    tab.focus(sector)
+    _ = fly_on(tab, 2s)
+    expect tab.is_focused(sector)
+  }
+
+  expect tab.texts(css("tbody button"))[..before.size] != before
 }

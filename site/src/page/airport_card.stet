@@ -2,7 +2,7 @@
 import fields
 import extra/data_table { Query }
 import ../rules/airports { Airport }
-import ../world { World, fleet_size }
+import ../world { World }
 import ./card { Card }
 import ./clock { duration_of }
 import ./session
@@ -43,8 +43,9 @@ pub view AirportCard(departures: Departures) {
     data_table.column("wait", "Wait", sortable: false, numeric: true),
     data_table.column("cause", "Cause", sortable: false, cell_class: "wrap"),
   ]
-  live table =
-    data_table.table(departures.rows, row => "{row.id}", @columns, Query { page_size: fleet_size })
+  live table = data_table.table(departures.rows, row => "{row.id}", @columns, Query {
+    page_size: max(departures.rows.size, 1),
+  })
 
   <Card title="{departures.airport.city} departures">
     <data_table.Table
@@ -53,6 +54,7 @@ pub view AirportCard(departures: Departures) {
       empty="No flights are at its gates."
       cards={false}
       class="rows"
+      tabindex="-1"
     >
       view cell(row, field) {
         match field {

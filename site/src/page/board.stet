@@ -1,6 +1,6 @@
 // The title, the time, and what the fleet is doing. The counts double as the map's legend.
 import ./clock
-import ./controls { Playback }
+import ./controls { DelaysButton, Playback }
 import ./session
 
 pub view Board() {
@@ -9,6 +9,7 @@ pub view Board() {
     <div class="clock">
       <time>{clock.time_of(session.census.now)}</time>
       <Playback/>
+      <DelaysButton/>
     </div>
     <dl class="fleet">
       <div class="direct"><dt>"Flying direct"</dt><dd>{session.census.direct}</dd></div>

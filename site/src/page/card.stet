@@ -2,7 +2,7 @@ import icons { Icon }
 import ./cursor
 import ./session
 
-// The panel about whatever the viewer has chosen on the map. It keeps the arrow keys, for its
+// The panel about whatever the viewer has chosen. It keeps the arrow keys, for its
 // slider and for scrolling.
 pub view Card(title: Str, children: view()) {
   <section

@@ -4,7 +4,7 @@ import widgets/shortcuts { Command }
 import ./session
 import ./tool { Tool }
 
-pub type Action = use(Tool) | pause | hurry | cursor | close
+pub type Action = use(Tool) | pause | hurry | delays | cursor | close
 
 pub const commands: List<Command<Action>> = Tool.all.map(tool => Command {
   id: Action.use(tool),
@@ -14,6 +14,7 @@ pub const commands: List<Command<Action>> = Tool.all.map(tool => Command {
   + [
     Command { id: Action.pause, label: "Pause", keys: "p" },
     Command { id: Action.hurry, label: "Fast forward", keys: "f" },
+    Command { id: Action.delays, label: "Delays", keys: "d" },
     Command { id: Action.cursor, label: "Show or hide the cursor", keys: "c" },
     Command { id: Action.cursor, label: "Show or hide the cursor", keys: "shift+c" },
     Command { id: Action.close, label: "Close the card", keys: "escape" },
@@ -26,6 +27,7 @@ pub fn run(action: Action) {
     :use(tool) => session.pick_up(tool)
     :pause => session.toggle_pause()
     :hurry => session.toggle_speed()
+    :delays => session.toggle_delays()
     :cursor => session.toggle_cursor()
     :close => session.close_card()
   }
@@ -87,5 +89,18 @@ pub view Playback() {
     on.click={run(:hurry)}
   >
     <Icon name={icons.fast_forward}/>
+  </button>
+}
+
+pub view DelaysButton() {
+  <button
+    class="ghost icon small"
+    aria-label="Delays"
+    aria-pressed={session.delays is not none}
+    data-tip="Delays"
+    data-tip-keys="D"
+    on.click={run(:delays)}
+  >
+    <Icon name={icons.hourglass}/>
   </button>
 }

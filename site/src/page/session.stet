@@ -11,6 +11,7 @@ import ../traffic/census { Census }
 import ../weather/volcano { Volcano }
 import ../world { World }
 import ./airport_card { Departures }
+import ./delays_card { Delays }
 import ./flight_card { Story }
 import ./sector_card { Outlook }
 import ./tool { Tool }
@@ -36,6 +37,7 @@ pub var erupting = erupting_in(@world)
 pub var outlook: Outlook? = none
 pub var story: Story? = none
 pub var departures: Departures? = none
+pub var delays: Delays? = none
 pub live has_card = @chosen is not none
 
 // Steps the world 60 times a second, and draws it on each frame.
@@ -72,6 +74,7 @@ fn report() {
   @erupting = erupting_in(@world)
   @outlook = if @chosen is some(:sector(sector)) { Outlook.of(@world, sector) } else { none }
   @story = if @chosen is some(:flight(id)) { Story.of(@world, id) } else { none }
+  @delays = if @chosen is some(:delays) { Delays.of(@world) } else { none }
   @departures = if @chosen is some(:airport(airport)) {
     Departures.of(@world, airport)
   } else {
@@ -160,6 +163,14 @@ pub fn open_card(picked: Choice) {
 
 pub fn close_card() {
   choose(none)
+  focus_cursor()
+}
+
+// While the cursor shows, the map keeps the focus, as it does after a tap.
+pub fn toggle_delays() {
+  if @chosen is some(:delays) { return close_card() }
+  lift_cursor()
+  open_card(:delays)
   focus_cursor()
 }
 

@@ -1,4 +1,4 @@
-// What the viewer has picked out on the map.
+// What the viewer has picked out to look into.
 import shading { Vec2 }
 import ../rules/airports { Airport }
 import ../rules/chart { Sector }
@@ -8,7 +8,7 @@ import ../world { World }
 import ./aprons
 import ./camera { Camera }
 
-pub type Choice = flight(Size) | sector(Sector) | airport(Airport)
+pub type Choice = flight(Size) | sector(Sector) | airport(Airport) | delays
 
 // How near a tap has to be to a label or an aircraft, in CSS pixels.
 const reach: F32 = 13
