@@ -83,16 +83,28 @@ h1 { margin: 0; font: italic 400 23px/1.15 Georgia, "Times New Roman", serif; le
 .rows button { min-height: 0; padding: 0; font-size: inherit; }
 .rows th:nth-child(2) { width: 5.4em; }
 
-.verdict strong { color: var(--ink); font-weight: 600; }
+.verdict strong { display: block; color: var(--ink); font-weight: 600; text-wrap: balance; }
 .causes { overflow: visible; }
 .causes th { position: static; }
 .causes th:nth-child(2) { width: 6.4em; }
 .causes button { text-decoration: underline; text-decoration-color: var(--faint); text-underline-offset: 2px; }
 
-.bookings { margin: 0; }
+.delay-chart svg { display: block; width: 100%; height: 64px; overflow: visible; border-bottom: 1px solid #ffffff14; }
+.delay-chart polygon { fill: var(--mark); }
+.delay-chart polyline { fill: none; stroke: #fff; stroke-width: 1.5; stroke-linejoin: round; vector-effect: non-scaling-stroke; }
+.chart-key { display: flex; flex-wrap: wrap; gap: 0 10px; margin: -5px 0 0; padding: 0; list-style: none; color: var(--faint); font-size: 11px; }
+.chart-key li { display: flex; align-items: center; gap: 4px; margin: 0; }
+.chart-key li::before { content: ""; width: 8px; height: 8px; background: var(--mark); }
+.chart-key .unseen::before { height: 2px; background: #fff; }
+.band-ash { --mark: #c42a47; }
+.band-sectors { --mark: #22c4a0; }
+.band-detours { --mark: #c9963a; }
+.band-waiting { --mark: #66788a; }
+
+.bookings, .delay-chart { margin: 0; }
 .bookings svg { display: block; width: 100%; height: 56px; border-top: 1px dashed var(--full); fill: #2f7079; }
 .bookings .full { fill: var(--full); }
-.bookings figcaption { display: flex; justify-content: space-between; margin-top: 3px; color: var(--faint); font-size: 11px; }
+:is(.bookings, .delay-chart) figcaption { display: flex; justify-content: space-between; margin-top: 3px; color: var(--faint); font-size: 11px; }
 .limit { display: flex; align-items: center; gap: 10px; font-size: inherit; }
 .limit input { flex: 1; min-width: 0; }
 .limit output { width: 2ch; text-align: right; }
@@ -119,6 +131,11 @@ h1 { margin: 0; font: italic 400 23px/1.15 Georgia, "Times New Roman", serif; le
 /* A card needs the room more than the hints do. */
 @media (max-height: 800px), (max-width: 700px) {
   .chosen + .toolbar .hint { display: none; }
+}
+
+/* A card with a table is long enough to need it in a taller window too. */
+@media (max-height: 1100px) {
+  .chosen:has(.rows, .delay-chart) + .toolbar .hint { display: none; }
 }
 
 /* On a phone that's held sideways, it needs the counts' room too. */

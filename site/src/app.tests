@@ -899,6 +899,10 @@ test "the card claims no saving and no cost when only the ash has been changed" 
     ]
 }
 
+fn points_of(tab: BrowserTab, shape: Str) -> Text {
+  tab.attribute(css(".delay-chart {shape}"), "points") else panic("it has no points")
+}
+
 test "six hours after the Rhine's limit is halved, the cards say what that has cost" {
   set_time_limit(10m)
   tab = open_still_world()
@@ -922,6 +926,11 @@ test "six hours after the Rhine's limit is halved, the cards say what that has c
       + "With the usual ones, {usual.called_off} flights would have been called off, "
       + "and 0 landed at an alternate.",
   ]
+
+  // The chart ends on each fleet's total at the last tick.
+  (top, line) = (twin.logbook.tolls[179].total() * 2, alone.logbook.tolls[179].total() * 2)
+  expect top != line and points_of(tab, "polygon.band-waiting").ends_with(" 180,-{top} 180,0")
+  expect points_of(tab, "polyline").ends_with(" 180,-{line}")
 
   expect tab.texts(css("tbody button"))[0] == "Rhine"
   tab.click("Rhine")

@@ -6,6 +6,7 @@ import ../traffic/toll { Toll }
 import ../world { World }
 import ./card { Card, Fact }
 import ./clock { duration_of, span_before }
+import ./delay_chart { DelayChart, Plot }
 import ./session
 
 // One cause's part of the delay. It has a `sector` if it is one.
@@ -14,13 +15,14 @@ pub data Share { cause: Text, delay: Text, sector: Sector? }
 pub Share is fields.Fields
 
 // `real` and `unseen` are the two fleets' tolls over `span`.
-pub data Delays { span: Text, real: Toll, unseen: Toll }
+pub data Delays { span: Text, real: Toll, unseen: Toll, plot: Plot }
 
 pub fn Delays.of(world: World) -> Delays {
   Delays {
     span: span_before(world.now(), world.logbook.tolls.size),
     real: world.logbook.recent_toll(),
     unseen: world.unseen_logbook().recent_toll(),
+    plot: Plot.of(world.logbook.tolls, world.unseen_logbook().tolls, world.now()),
   }
 }
 
@@ -49,6 +51,7 @@ fn Delays.unseen_counts(self) -> Text {
 pub view DelaysCard(delays: Delays) {
   <Card title="Delays">
     <p class="summary">"{duration_of(delays.real.total())} lost {delays.span}."</p>
+    <DelayChart plot={delays.plot}/>
     <dl class="facts">
       <Fact name="Called off" figure="{delays.real.called_off}"/>
       <Fact name="Landed at an alternate" figure="{delays.real.landed_elsewhere}"/>
