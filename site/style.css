@@ -154,8 +154,9 @@ h1 { margin: 0; font: italic 400 23px/1.15 Georgia, "Times New Roman", serif; le
   .board { display: grid; grid-template-columns: 1fr auto; align-items: center; gap: 2px 8px; padding: 8px 12px; }
   .far .city { font-size: 9px; }
   .far .sector:not(.full, .draining) { display: none; }
-  h1 { font-size: 18px; }
-  .clock { margin: 0; gap: 6px; }
+  h1 { font-size: min(18px, 4.6vw); }
+  .clock { margin: 0; }
+  .clock time { margin-right: 4px; }
   .fleet { grid-column: 1 / -1; display: flex; justify-content: space-between; font-size: 10px; }
   .fleet div { flex-direction: column-reverse; gap: 0; }
   .fleet div::before, .legend { display: none; }
@@ -163,4 +164,18 @@ h1 { margin: 0; font: italic 400 23px/1.15 Georgia, "Times New Roman", serif; le
   .chosen { margin-top: auto; max-height: 36vh; }
   .chosen + .toolbar { margin-top: 0; }
   .hint { min-height: 0; margin-top: 4px; font-size: 12px; }
+}
+
+/* There a card leaves a third of the window's height for the map, and scrolls if it has to. */
+@media (max-width: 700px) and (min-height: 450px) {
+  .board:has(+ .chosen) { margin-bottom: 33.4vh; }
+}
+
+@media (max-width: 700px) and (450px <= height <= 520px) {
+  .board:has(+ .chosen) .fleet { display: none; }
+}
+
+/* Held sideways, a small phone has that room beside the card. */
+@media (500px <= width <= 700px) and (height < 450px) {
+  .chosen { max-width: 272px; max-height: none; }
 }

@@ -977,3 +977,38 @@ test "a sector keeps the focus while the causes change places around it" {
 
   expect tab.texts(css("tbody button"))[..before.size] != before
 }
+
+// How much of the map's height is uncovered down the right of a narrow window.
+fn room_for_map(tab: BrowserTab, width: Int, height: Int) -> F64 {
+  tab.resize(width, height)
+  (board, card) = (tab.bounding_box(css(".board")), tab.bounding_box(css(".chosen")))
+  is_beside = card.x + card.width < F64(width) / 2.0
+  (if is_beside { tab.bounding_box(css(".toolbar")).y } else { card.y }) - (board.y + board.height)
+}
+
+test "on a phone, a long card scrolls to its last row, and leaves a third of the height for the map" {
+  set_time_limit(10m)
+  tab = open_still_world()
+  _ = fly_on(tab, 16s)
+  if each(false, true) {
+    tab.press("d")
+  } else {
+    tap(tab, Airport.copenhagen.place())
+    expect tab.count(css("tbody tr")) >= 20
+  }
+
+  for (width, height) in [(320, 480), (360, 540), (375, 667), (568, 320), (667, 375), (390, 780)] {
+    expect room_for_map(tab, width, height) >= F64(height) / 3.0
+    expect not tab.overflows_horizontally(css(".panel"))
+  }
+
+  (card, last) = (tab.bounding_box(css(".chosen")), css("tbody tr:last-child"))
+  expect tab.bounding_box(last).y > card.y + card.height
+  tab.scroll_by(
+    if tab.count(css(".causes")) == 0 { css(".rows") } else { css(".chosen") },
+    0.0,
+    2000.0,
+  )
+  wait(500ms)
+  expect card.y < tab.bounding_box(last).y < card.y + card.height - 20.0
+}
