@@ -4,7 +4,7 @@ import ./rules/airspace { Airspace }
 import ./rules/chart { Limit, Sector }
 import ./rules/forecast { period_ticks }
 import ./rules/route { Tick }
-import ./traffic/dispatcher { Dispatcher }
+import ./traffic/dispatcher { Dispatcher, serve_some }
 import ./traffic/logbook { Logbook }
 import ./traffic/trails { Trails }
 import ./traffic/unseen_fleet { UnseenFleet }
@@ -40,6 +40,22 @@ pub type World {
   claim @is_chart_stale or @dispatcher.is_pressed()
   // The ash keeps the same time as the aircraft.
   claim @plume.first == @dispatcher.now() - @dispatcher.now() % period_ticks
+  // The real fleet only stands in for the unseen one while it has the usual borders and limits.
+  claim if @unseen is none { @dispatcher.has_usual_chart() and not @is_chart_stale }
+  // Nothing that the viewer does to the ash sets the two apart.
+  claim every method except [extend, set_limit, restore_chart, part_ways] {
+    (@unseen is none) == (old @unseen is none)
+  }
+  // The unseen fleet has as many aircraft, and meets the same ash at the same time.
+  claim if @unseen is some(fleet) {
+    fleet.dispatcher.fleet().size == @dispatcher.fleet().size
+      and fleet.dispatcher.airspace.forecast == @dispatcher.airspace.forecast
+      and fleet.dispatcher.now() == @dispatcher.now()
+  }
+  // Only the clock changes either fleet's count, so neither a pause nor restoring the chart does.
+  claim every method except [step, advance] {
+    identical(@logbook, old @logbook) and identical(@unseen_logbook(), old @unseen_logbook())
+  }
   // No aircraft appears or vanishes.
   claim every method { @dispatcher.fleet().size == old @dispatcher.fleet().size }
   // Nothing that the viewer does moves the clock, or takes an aircraft between a gate and the air.
@@ -86,16 +102,8 @@ pub fn World.progress(self) -> F32 { F32(@step_in_tick) / steps_per_tick }
 pub fn World.since(self) -> F32 { F32(@now() - @plume.first) + @progress() }
 
 pub fn World.step(edit self) {
-  for _ in 0..plans_per_step {
-    if not @dispatcher.serve_one() { break }
-  }
-
-  if edit @unseen is some(fleet) {
-    for _ in 0..plans_per_step {
-      if not fleet.serve_one() { break }
-    }
-  }
-
+  serve_some(edit @dispatcher, plans_per_step)
+  if edit @unseen is some(fleet) { fleet.serve_some(plans_per_step) }
   @step_in_tick = (@step_in_tick + 1) % steps_per_tick
 
   // This is too slow for every step of a drag, but it's always done just before takeoffs.
@@ -189,4 +197,26 @@ pub fn World.restore_chart(edit self) {
 // Call this before any change to the chart.
 fn World.part_ways(edit self) {
   if @unseen is none { @unseen = UnseenFleet.new(@dispatcher, @logbook) }
+}
+
+// ## The real fleet is its own
+
+// Whether two worlds are the same, apart from what they've counted and their unseen fleets.
+spec fn World.flies_as(self, other: World) -> Bool {
+  identical(@dispatcher, other.dispatcher)
+    and identical(@plume, other.plume)
+    and @step_in_tick == other.step_in_tick
+    and @is_forecast_stale == other.is_forecast_stale
+    and @is_chart_stale == other.is_chart_stale
+}
+
+// Nothing calls this. It proves that neither the counting nor the unseen fleet changes a real
+// flight.
+pub fn stay_alike(edit one: World, edit other: World) -> ProofOnly<Bool> {
+  claim result
+
+  spec were_alike = one.flies_as(other)
+  one.step()
+  other.step()
+  proof_only(not were_alike or one.flies_as(other))
 }

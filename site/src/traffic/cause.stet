@@ -1,5 +1,6 @@
 // Why a flight is losing time.
 import ../rules/chart { Sector }
+import ../rules/ledger { horizon }
 import ../rules/route { Passage, Route }
 import ./dispatcher { Dispatcher }
 
@@ -22,6 +23,25 @@ pub fn Cause.at_gate(
   start: Size,
 ) -> Cause {
   require id < dispatcher.flights.size
+  spec schedule = dispatcher.airspace.schedule
+  claim result != :detours
+
+  // Ash is blamed just when it's on the booked route, or else on every route that the flight has.
+  claim (result == :ash) == match dispatcher.fleet()[id] {
+    :booked(_, booked) => meets_ash(dispatcher, booked.route, start)
+    else => meets_ash(dispatcher, direct, start)
+      and every option in dispatcher.flights[id].options {
+        meets_ash(dispatcher, option.route, start)
+      }
+  }
+
+  // A sector that has room to spare, and isn't draining, is never blamed.
+  claim if result is :sector(sector) {
+    dispatcher.handover.draining.has(sector)
+      or any tick in dispatcher.now()..dispatcher.now() + horizon {
+        schedule.ledger.count(sector, tick) >= schedule.chart.limit(sector)
+      }
+  }
 
   route = clear_route(dispatcher, id, direct, start) else return :ash
   for i, fix in route.fixes {
@@ -35,6 +55,10 @@ pub fn Cause.at_gate(
   }
 
   :waiting
+}
+
+spec fn meets_ash(dispatcher: Dispatcher, route: Frozen<Route>, start: Size) -> Bool {
+  any i, fix in route.fixes { dispatcher.airspace.forecast.has_ash(fix.cell, start + i) }
 }
 
 // The route that a flight is judged by, unless ash rules that out. The direct one wins a tie.

@@ -96,7 +96,7 @@ spec fn is_tracked(craft: Aircraft, flight: Flight, forecast: Forecast, now: Tic
 
 pub fn Dispatcher.new(fleet_size: Size, take forecast: Forecast, seed: Int) -> Dispatcher {
   claim result.airspace.forecast == forecast and result.now() == forecast.first
-  claim result.fleet().size == fleet_size and result.is_pressed()
+  claim result.fleet().size == fleet_size and result.is_pressed() and result.has_usual_chart()
 
   now = forecast.first
   flights = List.filled_by(fleet_size, id => first_flight(seed, id, now))
@@ -145,10 +145,15 @@ pub fn Dispatcher.fleet(self) -> [Aircraft] { @airspace.schedule.fleet }
 // Whether the borders and limits that the viewer wants have been handed over as far as they can be.
 pub spec fn Dispatcher.is_pressed(self) -> Bool { @handover.is_pressed(@airspace) }
 
+pub spec fn Dispatcher.has_usual_chart(self) -> Bool {
+  @airspace.schedule.chart == Chart.usual() and @handover.wanted == Chart.usual()
+}
+
 // Moves on by one tick, and gives each aircraft that has landed its next flight.
 pub fn Dispatcher.advance(edit self) {
   proved require @is_pressed()
   claim @now() == old @now() + 1 and @is_pressed()
+  claim if old @has_usual_chart() { @has_usual_chart() }
   claim every id, craft in old @fleet() {
     if craft is not :flying(_) and @fleet()[id] is :flying(passage) {
       @airspace.forecast.clears(passage)
@@ -189,6 +194,7 @@ pub spec fn Dispatcher.would_overfill(self, chart: Chart) -> Bool {
 pub fn Dispatcher.press_handover(edit self) {
   claim @airspace.schedule.chart == @handover.wanted or @would_overfill(@handover.wanted)
   claim @is_pressed() and @handover.wanted == old @handover.wanted
+  claim if old @has_usual_chart() { @has_usual_chart() }
   claim every sector: Sector {
     if @handover.is_granted(sector, old @airspace.schedule.chart) {
       @handover.is_granted(sector, @airspace.schedule.chart)
@@ -285,6 +291,7 @@ fn is_owed_a_look(flight: Flight, opened: Tick?) -> Bool {
 // Deals with the flight that most needs attention, and returns false if none needs any. Planning is
 // slow, so the world spreads these calls over its steps.
 pub fn Dispatcher.serve_one(edit self) -> ignorable Bool {
+  claim if old @has_usual_chart() { @has_usual_chart() }
   claim if old @is_pressed() { @is_pressed() }
   claim result or every id in 0..@flights.size { (old self).need_of(id) is none }
 
@@ -318,6 +325,13 @@ pub fn Dispatcher.serve_one(edit self) -> ignorable Bool {
   id = @most_urgent() else return false
   if @fleet()[id] is :flying(_) { @plan_aloft(id) } else { @plan_departure(id) }
   true
+}
+
+// Deals with the flights that most need attention, up to a number.
+pub fn serve_some(edit dispatcher: Dispatcher, most: Size) {
+  for _ in 0..most {
+    if not dispatcher.serve_one() { break }
+  }
 }
 
 // Whether a flight is now bound for its destination, clear of ash and of draining sectors, and has

@@ -18,6 +18,7 @@ fn Entry.of(flight: Flight) -> Entry {
 
 // `entries` has one for each aircraft, and `tolls` has one for each recent tick, oldest first.
 pub type Logbook { entries: List<Entry>, pub readonly tolls: List<Toll> = [] }
+  claim @tolls.size <= ticks_kept
 
 // Call this before any flight is due out.
 pub fn Logbook.new(dispatcher: Dispatcher) -> Logbook {
@@ -28,15 +29,27 @@ pub fn Logbook.new(dispatcher: Dispatcher) -> Logbook {
 pub fn Logbook.record(edit self, dispatcher: Dispatcher) {
   require @entries.size == dispatcher.flights.size
 
-  var toll = Toll {}
+  // Each flight that's losing this tick is charged once, to one cause, and adds it to its lost
+  // time.
+  spec losses = (old self).causes_of_loss(dispatcher)
+  claim @tolls.last() is some(latest) and latest.is_made_of(losses)
+  claim every id, loss in losses {
+    @lost_by(dispatcher, id)
+      == (old self).lost_by(dispatcher, id) + (if loss is none { 0 } else { 1 })
+  }
+
+  // What was charged earlier stays with its cause, until it's six hours old.
+  claim @tolls.size == min(old @tolls.size + 1, 6 * 60 / 2)
+  claim every age in 1..@tolls.size {
+    identical(@tolls[@tolls.size - 1 - age], (old @tolls)[old @tolls.size - age])
+  }
+
+  causes = @causes_of_loss(dispatcher)
+  var toll = Toll.of(causes)
   for id, flight in dispatcher.flights {
     if flight.leg.call_offs > @entries[id].leg.call_offs { toll.called_off += 1 }
     var entry = @entry_for(id, flight)
-    if entry.cause_of_loss(dispatcher, id) is some(cause) {
-      toll.charge(cause, 1)
-      entry.lost += 1
-    }
-
+    if causes[id] is not none { entry.lost += 1 }
     if dispatcher.fleet()[id] is :flying(passage) {
       entry.aloft += 1
       is_landing = passage.arrival() == dispatcher.now() + 1
@@ -48,6 +61,30 @@ pub fn Logbook.record(edit self, dispatcher: Dispatcher) {
 
   if @tolls.size == ticks_kept { @tolls.remove_range(0, 1) }
   @tolls.push(toll)
+}
+
+// Why each flight is losing the present tick, if it is.
+fn Logbook.causes_of_loss(self, dispatcher: Dispatcher) -> List<Cause?> {
+  require @entries.size == dispatcher.flights.size
+  claim result.size == dispatcher.flights.size
+
+  // A flight loses every tick from when it's due out until it takes off. In the air it loses those
+  // beyond its direct route's time, and only to Detours.
+  claim every id, flight in dispatcher.flights {
+    spec entry = @entry_for(id, flight)
+    if dispatcher.fleet()[id] is :flying(_) {
+      result[id]
+        == if entry.aloft + 1 > entry.direct.fixes.size { some(Cause.detours) } else { none }
+    } else {
+      (result[id] is not none) == (flight.ready <= dispatcher.now())
+        and result[id] != some(Cause.detours)
+    }
+  }
+
+  List.filled_by(
+    dispatcher.flights.size,
+    id => @entry_for(id, dispatcher.flights[id]).cause_of_loss(dispatcher, id),
+  )
 }
 
 // An aircraft may have been given another flight since the last tick was charged.
@@ -73,8 +110,21 @@ fn Entry.cause_of_loss(self, dispatcher: Dispatcher, id: Size) -> Cause? {
 pub fn Logbook.forget_tolls(edit self) { @tolls.clear() }
 
 pub fn Logbook.recent_toll(self) -> Toll {
+  claim result.sum() == @tolls.sum(toll => toll.sum())
+  claim every cause: Cause {
+    result.due_to(cause) == @tolls.sum(toll => toll.due_to(cause))
+  }
+
   var recent = Toll {}
-  for toll in @tolls { recent.add(toll) }
+  for k, toll in @tolls {
+    invariant recent.sum() == @tolls[..k].sum(each => each.sum())
+    invariant every cause: Cause {
+      recent.due_to(cause) == @tolls[..k].sum(each => each.due_to(cause))
+    }
+
+    recent.add(toll)
+  }
+
   recent
 }
 

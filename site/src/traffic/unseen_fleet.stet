@@ -1,23 +1,25 @@
 // The fleet as it would have flown if the viewer had left the borders and limits alone. It's only
 // told of the ash and the time.
 import ../rules/forecast { Forecast }
-import ./dispatcher { Dispatcher }
+import ./dispatcher { Dispatcher, serve_some }
 import ./logbook { Logbook }
 
 pub type UnseenFleet { pub readonly dispatcher: Dispatcher, pub readonly logbook: Logbook }
-  claim @dispatcher.is_pressed()
+  claim @dispatcher.is_pressed() and @dispatcher.has_usual_chart()
 
 pub fn UnseenFleet.new(take dispatcher: Dispatcher, take logbook: Logbook) -> UnseenFleet {
-  proved require dispatcher.is_pressed()
+  proved require dispatcher.is_pressed() and dispatcher.has_usual_chart()
 
   UnseenFleet { dispatcher, logbook }
 }
 
-pub fn UnseenFleet.serve_one(edit self) -> ignorable Bool { @dispatcher.serve_one() }
+pub fn UnseenFleet.serve_some(edit self, most: Size) { serve_some(edit @dispatcher, most) }
 
 pub fn UnseenFleet.issue(edit self, take forecast: Forecast) { @dispatcher.issue(forecast) }
 
 pub fn UnseenFleet.advance(edit self) {
+  claim @dispatcher.now() == old @dispatcher.now() + 1
+
   @logbook.record(@dispatcher)
   @dispatcher.advance()
 }
