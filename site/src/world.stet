@@ -160,8 +160,10 @@ pub fn World.smear(edit self, from: Vec2, to: Vec2) {
   @is_forecast_stale = true
 }
 
-// Drying the ash doesn't move it, but one more forecast is cheap, and keeps the rule simple.
+// Drying the ash doesn't move it, but one more forecast is cheap, and keeps the rule simple. Even
+// that can change when a flight next looks, so a tap or a border's stroke mustn't cause one.
 pub fn World.end_stroke(edit self) {
+  if not @plume.puffs.any(puff => puff.is_wet) { return }
   @plume.end_stroke()
   @is_forecast_stale = true
 }

@@ -608,7 +608,7 @@ test "the unseen fleet flies as in a world with the same ash, where the chart is
   for _ in 0..30 {
     act = any_act(edit rng)
     perform(edit world, act)
-    if is_about_ash(act) { perform(edit alone, act) } else { alone.end_stroke() }
+    if is_about_ash(act) { perform(edit alone, act) }
     if rng.below(3) == 0 {
       pause(edit world)
       pause(edit alone)
