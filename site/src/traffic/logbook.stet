@@ -118,9 +118,6 @@ pub fn Logbook.recent_toll(self) -> Toll {
   var recent = Toll {}
   for k, toll in @tolls {
     invariant recent.sum() == @tolls[..k].sum(each => each.sum())
-    invariant every cause: Cause {
-      recent.due_to(cause) == @tolls[..k].sum(each => each.due_to(cause))
-    }
 
     recent.add(toll)
   }

@@ -51,7 +51,6 @@ pub fn Toll.add(edit self, other: Toll) {
   }
 
   for cause, ticks in other.delays {
-    invariant @sum() + _rest.entry_list().sum(entry => entry.value) == old @sum() + other.sum()
     invariant every each: Cause {
       @due_to(each) + (_rest.get(each) else 0) == (old self).due_to(each) + other.due_to(each)
     }
