@@ -66,7 +66,7 @@ h1 { margin: 0; font: italic 400 23px/1.15 Georgia, "Times New Roman", serif; le
 .chosen header { display: flex; align-items: center; justify-content: space-between; margin-right: -8px; }
 .chosen h2 { margin: 0; font-size: 15px; font-weight: 600; }
 .chosen p { margin: 0; color: var(--faint); line-height: 1.45; }
-.chosen .link { justify-self: start; color: var(--faint); font-size: 12px; }
+.chosen .link { justify-self: start; min-height: auto; color: var(--faint); font-size: 12px; }
 
 .facts { display: grid; gap: 2px; margin: 0; }
 .facts div { display: flex; justify-content: space-between; gap: 8px; }
