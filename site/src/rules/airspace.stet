@@ -220,6 +220,93 @@ pub fn Airspace.issue(edit self, take forecast: Forecast) {
   @forecast = forecast
 }
 
+// ## Going first
+
+// The airspace as a flight that goes first finds it. `is_first` says of each aircraft whether it
+// has already been sent, and so doesn't give way.
+pub fn Airspace.without_queue(self, is_first: [Bool]) -> Airspace {
+  require is_first.size == @schedule.fleet.size
+
+  Airspace { schedule: @schedule.without_queue(is_first), forecast: @forecast }
+}
+
+// Books a flight ahead of the others at the gates, and returns false if it wouldn't land any
+// sooner.
+pub fn Airspace.go_first(
+  edit self,
+  id: Size,
+  from: Airport,
+  routes: [Frozen<Route>],
+  is_first: [Bool],
+) -> Bool {
+  require id < @schedule.fleet.size, is_first.size == @schedule.fleet.size
+  require @schedule.fleet[id].unbooked() == :parked(from)
+  spec open = (old self).without_queue(is_first)
+
+  // Either nothing changes, or it's booked on one of the routes, to land sooner than it would have.
+  claim if result {
+    @schedule.fleet[id] is :booked(_, taken)
+      and routes.has(taken.route)
+      and open.can_clear(id, from, taken)
+      and if (old @schedule.fleet)[id] is :booked(_, held) { taken.arrival() < held.arrival() }
+  } else {
+    identical(self, old self)
+  }
+
+  // It lands as early as it could with no queue, and if it's moved, leaves as soon as that allows.
+  claim every route in routes {
+    every start in @now() + 1..=@now() + longest_wait {
+      if open.can_clear(id, from, Passage { route, start }) {
+        @schedule.fleet[id] is :booked(_, taken)
+          and taken.arrival() <= start + route.fixes.size
+          and if result and taken.arrival() == start + route.fixes.size { taken.start <= start }
+      }
+    }
+  }
+
+  // No other flight is touched, except to cancel a booking that's in its way and no longer fits.
+  claim every other, craft in old @schedule.fleet {
+    if other != id and @schedule.fleet[other] != craft {
+      not is_first[other]
+        and @schedule.has_crowded_out(other, craft)
+        and @schedule.fleet[id] is :booked(_, taken)
+        and shares_a_sector(craft, taken, @schedule.chart)
+    }
+  }
+
+  best = @without_queue(is_first).soonest(id, from, routes) else return false
+  if @schedule.fleet[id] is :booked(_, held) and held.arrival() <= best.arrival() { return false }
+  @schedule.let_by(id, from, best, is_first)
+  true
+}
+
+// The passage that could be cleared to arrive first, and among those, the one that leaves first.
+fn Airspace.soonest(self, id: Size, from: Airport, routes: [Frozen<Route>]) -> Passage? {
+  require id < @schedule.fleet.size
+  claim if result is some(best) {
+    routes.has(best.route) and @first_slot(id, from, best.route) == best.start
+  }
+
+  claim every route in routes {
+    if @first_slot(id, from, route) is some(start) {
+      result is some(best) and (best.arrival(), best.start) <= (start + route.fixes.size, start)
+    }
+  }
+
+  var best: Passage? = none
+  for route in routes {
+    start = @first_slot(id, from, route) else continue
+    passage = Passage { route, start }
+    if best is some(rival) and (rival.arrival(), rival.start) <= (passage.arrival(), start) {
+      continue
+    }
+
+    best = passage
+  }
+
+  best
+}
+
 // ## Changes of plan
 
 // Whether an aircraft could turn onto a route from where it is now, without overfilling a sector.

@@ -173,3 +173,57 @@ test "a lower limit leaves as many bookings as still fit" {
   expect airspace.redraw(one_sector(2))
   expect airspace.schedule.fleet == [booked(direct(), 1), booked(direct(), 1), :parked(:london)]
 }
+
+// ## Going first
+
+// Aircraft that each ask in turn for the direct route, a tick before the first of them leaves.
+fn queue_of(size: Size, limit: chart.Limit) -> Airspace {
+  var airspace =
+    Airspace.new(one_sector(limit), Forecast.clear(0), List.filled(size, Airport.london), 0)
+  for id in 0..size { airspace.book(id, :london, [direct()]) }
+  airspace
+}
+
+test "a flight that goes first takes the place of one at a gate, and not of one in the air" {
+  var airspace = queue_of(3, 1)
+  airspace.advance()
+  before = copy airspace.schedule.fleet
+  expect airspace.go_first(2, :london, [detour(), direct()], [false; 3])
+  expect airspace.schedule.fleet == [before[0], :parked(:london), before[1]]
+}
+
+test "no more flights give way than have to" {
+  var airspace = queue_of(4, 2)
+  before = copy airspace.schedule.fleet
+  expect airspace.go_first(3, :london, [direct()], [false; 4])
+  expect airspace.schedule.fleet == [before[0], :parked(:london), before[2], before[0]]
+}
+
+test "nothing changes if it wouldn't land sooner, or if the flight in its way is already first" {
+  var airspace = queue_of(2, 1)
+  before = copy airspace
+  expect not airspace.go_first(0, :london, [direct()], [false, false])
+  expect not airspace.go_first(1, :london, [direct()], [true, false])
+  expect not airspace.go_first(1, :london, [], [false, false])
+  expect airspace == before
+}
+
+test "going first is no way into ash or a closed sector" {
+  var ashy = two_in_london(1, ash_over(Airport.milan.place(), 60)), closed = queue_of(2, 0)
+  expect not ashy.go_first(0, :london, [direct(), detour()], [false, false])
+  expect not closed.go_first(0, :london, [direct(), detour()], [false, false])
+}
+
+test "a flight that goes first waits if that lands sooner, and on a tie it leaves at once" {
+  var airspace = two_in_london(1, ash_over(halfway, 100, periods: 3)), tied = copy airspace
+  wait = (airspace.first_slot(0, :london, direct()) else panic("the ash goes")) - 1
+  expect airspace.go_first(0, :london, [detour(), direct()], [false, false])
+  expect wait > 0 and airspace.schedule.fleet[0] == booked(direct(), 1 + wait)
+
+  around = List
+      .filled_by(100, k => route_from(gate_of(:london), [halfway + vec2(-3, 3) * F32(k)], :milan))
+      .last_where(route => route.fixes.size == direct().fixes.size + wait)
+    else panic("there's a route of every length")
+  expect tied.go_first(0, :london, [direct(), around], [false, false])
+  expect tied.schedule.fleet[0] == booked(around, 1)
+}

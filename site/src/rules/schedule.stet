@@ -153,6 +153,50 @@ pub fn Schedule.make_way(edit self, id: Size, passage: Passage) {
   self = next
 }
 
+// The schedule as a flight that goes first finds it. Of the flights at the gates, only those that
+// are already first still have their bookings.
+pub fn Schedule.without_queue(self, is_first: [Bool]) -> Schedule {
+  require is_first.size == @fleet.size
+  claim result.chart == @chart and result.now() == @now() and result.fleet.size == @fleet.size
+  claim every id, craft in @fleet {
+    result.fleet[id] == if is_first[id] { craft } else { craft.unbooked() }
+  }
+
+  var open = copy self
+  for id, craft in @fleet {
+    if craft is :booked(airport, _) and not is_first[id] { open.assign(id, :parked(airport)) }
+  }
+
+  open
+}
+
+// Books a flight ahead of the queue, and cancels just the bookings that it leaves no room for.
+pub fn Schedule.let_by(edit self, id: Size, from: Airport, passage: Passage, is_first: [Bool]) {
+  proved require id < @fleet.size and is_first.size == @fleet.size
+  proved require Aircraft.booked(from, passage).is_accounted_for(@now())
+  proved require @without_queue(is_first).has_room(id, passage)
+  claim @chart == old @chart and @now() == old @now() and @fleet.size == old @fleet.size
+  claim @fleet[id] == :booked(from, passage)
+  claim every other, craft in old @fleet {
+    if other != id and @fleet[other] != craft {
+      not is_first[other]
+        and @has_crowded_out(other, craft)
+        and shares_a_sector(craft, passage, @chart)
+    }
+  }
+
+  var next = @without_queue(is_first)
+  next.assign(id, :booked(from, passage))
+  next.reinstate(@fleet)
+  prove every other, craft in @fleet {
+    if next.has_crowded_out(other, craft) { shares_a_sector(craft, passage, @chart) }
+  } by {
+    only_the_newcomer_crowds(self, next, passage, other)
+  }
+
+  self = next
+}
+
 // Whether an aircraft would ever be in the same sector as this passage, at the same tick.
 pub spec fn shares_a_sector(craft: Aircraft, passage: Passage, chart: Chart) -> Bool {
   any tick in passage.start..passage.arrival() {
@@ -195,15 +239,17 @@ pub spec fn Schedule.has_crowded_out(self, id: Size, craft: Aircraft) -> Bool {
     and not @has_room(id, passage)
 }
 
-// Gives back each of an earlier fleet's bookings that there's still room for.
+// Gives each parked aircraft back its booking in an earlier fleet, if there's still room for it.
 fn Schedule.reinstate(edit self, earlier: [Aircraft]) {
   proved require earlier.size == @fleet.size and every id, craft in earlier {
-    if craft is :booked(_, _) { is_sound(craft, @now()) and @fleet[id] == craft.unbooked() }
+    if craft is :booked(_, _) and @fleet[id] is :parked(_) {
+      is_sound(craft, @now()) and @fleet[id] == craft.unbooked()
+    }
   }
 
   claim @chart == old @chart and @now() == old @now() and @fleet.size == earlier.size
   claim every id, craft in earlier {
-    if craft is :booked(_, _) {
+    if craft is :booked(_, _) and (old @fleet)[id] is :parked(_) {
       @fleet[id] == craft or @has_crowded_out(id, craft)
     } else {
       @fleet[id] == (old @fleet)[id]
@@ -212,14 +258,16 @@ fn Schedule.reinstate(edit self, earlier: [Aircraft]) {
 
   for id, craft in earlier {
     invariant every other, was in earlier {
-      if other < id and was is :booked(_, _) {
+      if other < id and was is :booked(_, _) and (old @fleet)[other] is :parked(_) {
         @fleet[other] == was or @has_crowded_out(other, was)
       } else {
         @fleet[other] == (old @fleet)[other]
       }
     }
 
-    if craft is :booked(_, passage) and @has_room(id, passage) { @assign(id, craft) }
+    if craft is :booked(_, passage) and @fleet[id] is :parked(_) and @has_room(id, passage) {
+      @assign(id, craft)
+    }
   }
 }
 

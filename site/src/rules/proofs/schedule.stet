@@ -6,7 +6,7 @@ proof fn only_the_newcomer_crowds(before: Schedule, after: Schedule, passage: Pa
   require after.chart == before.chart, after.now() == before.now()
   require id < before.fleet.size, after.fleet.size == before.fleet.size
   require every k, craft in after.fleet {
-    craft == before.fleet[k] or craft is :parked(_) or craft == :flying(passage)
+    craft == before.fleet[k] or craft is :parked(_) or craft.passage() == passage
   }
 
   require after.has_crowded_out(id, before.fleet[id])
