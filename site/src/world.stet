@@ -20,9 +20,9 @@ const plans_per_step = 3
 // The volcano has been erupting for this many periods before the first flight.
 const eruption_periods = 62
 
-// `revision` goes up at each tick, and whenever the forecast or the chart changes. The unseen
-// fleet would do just what the real one does until the viewer touches the chart, so there's none to
-// fly until then.
+// `revision` goes up at each tick, and whenever the viewer changes the forecast, the chart or the
+// queue. The unseen fleet would do just what the real one does until the viewer touches the chart,
+// so there's none to fly until then.
 pub type World {
   pub readonly plume: Plume,
   pub readonly dispatcher: Dispatcher,
@@ -42,7 +42,7 @@ pub type World {
   claim @plume.first == @dispatcher.now() - @dispatcher.now() % period_ticks
   // The real fleet only stands in for the unseen one while it has the usual borders and limits.
   claim if @unseen is none { @dispatcher.has_usual_chart() and not @is_chart_stale }
-  // Nothing that the viewer does to the ash sets the two apart.
+  // Nothing that the viewer does to the ash or the queue sets the two apart.
   claim every method except [extend, set_limit, restore_chart, part_ways] {
     (@unseen is none) == (old @unseen is none)
   }
@@ -176,6 +176,19 @@ pub fn World.wipe(edit self, from: Vec2, to: Vec2) {
 pub fn World.toggle(edit self, volcano: Volcano) {
   @plume.toggle(volcano)
   @is_forecast_stale = true
+}
+
+// Returns false if the flight wouldn't land any sooner. The unseen fleet does likewise, so that
+// only the borders and limits set the two apart.
+pub fn World.go_first(edit self, id: Size) -> Bool {
+  require id < @dispatcher.flights.size
+
+  // Nobody should give way for a booking that the viewer's last stroke is about to cancel.
+  @take_edits()
+  if not @dispatcher.go_first(id) { return false }
+  if edit @unseen is some(fleet) { fleet.go_first(id, @dispatcher.flights[id]) }
+  @revision += 1
+  true
 }
 
 pub fn World.extend(edit self, sector: Sector, from: Vec2, to: Vec2) {

@@ -1,4 +1,5 @@
 import random { Rng }
+import ./page/clock { time_of }
 import ./rules/aircraft { Aircraft }
 import ./rules/airports { Airport }
 import ./rules/chart { Chart }
@@ -8,7 +9,7 @@ import ./traffic/audit { Tally, cause_due, is_any_sector_overbooked, judge_plans
 import ./traffic/cause { Cause }
 import ./traffic/census { Census }
 import ./traffic/dispatcher { due_out }
-import ./traffic/flight { Manner }
+import ./traffic/flight { Flight, Manner }
 import ./traffic/timetable
 import ./traffic/toll { Toll }
 
@@ -486,11 +487,11 @@ test "flights go on leaving, and held ones go on looking, while the viewer wipes
 
 // ## Delay
 
-// A world with no ash, whose only aircraft are due out on these trips at 00:02.
-pub fn clear_world(trips: [(Airport, Airport)]) -> World {
+// A world with no ash, whose only aircraft are due out on these trips at the tick `ready`.
+pub fn clear_world(trips: [(Airport, Airport)], ready: Int = 1) -> World {
   var plume = Plume.new(:vesuvius)
   plume.toggle(:vesuvius)
-  dispatcher = due_out(trips)
+  dispatcher = due_out(trips, ready: ready)
   World { logbook: Logbook.new(dispatcher), dispatcher, plume }
 }
 
@@ -677,4 +678,155 @@ test "raising every limit to 60 saves time" {
   expect hours_saved(six_hours_after((edit world) => {
     for sector in Sector.all { world.set_limit(sector, 60) }
   })) > 15
+}
+
+// ## Going first
+
+// It's 12:26, and these flights to Rome were all due out of Madrid at 12:00.
+pub fn queue_in_madrid(flights: Size, limit: Limit) -> World {
+  var world = clear_world(List.filled(flights, (Airport.madrid, Airport.rome)), ready: 360)
+  world.set_limit(:spain, limit)
+  run(edit world, 373)
+  world
+}
+
+// When each flight left or is booked to, with a star if it's first.
+pub fn takeoffs(world: World) -> List<Text> {
+  List.filled_by(world.dispatcher.flights.size, id => {
+    passage = world.dispatcher.fleet()[id].passage() else return "none"
+    time_of(passage.start) + (if world.dispatcher.is_first(id) { "*" } else { "" })
+  })
+}
+
+test "the last of three goes first, and the one that gives way asks again at once" {
+  var world = queue_in_madrid(3, limit: 1)
+  airborne_first = copy world.dispatcher.fleet()[0]
+  expect time_of(world.now()) == "12:26" and takeoffs(world) == ["12:00", "12:28", "12:56"]
+  expect world.go_first(2) and takeoffs(world) == ["12:00", "none", "12:28*"]
+  world.step()
+  expect takeoffs(world) == ["12:00", "12:56", "12:28*"]
+  expect world.dispatcher.fleet()[0] == airborne_first and world.dispatcher.flights[2].gave_way == 1
+}
+
+test "each flight loses just the time that it waits, and Spain is charged with it all" {
+  var world = queue_in_madrid(3, limit: 1)
+  charged = copy world.logbook
+  expect world.go_first(2) and world.logbook == charged
+  run(edit world, 16)
+  expect world.dispatcher.fleet().all(craft => craft is :flying(_))
+  expect [0, 1, 2].map(id => world.logbook.lost_by(world.dispatcher, id) * 2) == [0, 56, 28]
+  expect world.logbook.recent_toll().ranking() == [(Cause.sector(:spain), 84 / 2)]
+}
+
+test "where two can leave together, just one gives way" {
+  var world = queue_in_madrid(6, limit: 2)
+  expect takeoffs(world) == ["12:00", "12:00", "12:28", "12:28", "12:56", "12:56"]
+  expect world.go_first(5) and world.dispatcher.flights[5].gave_way == 1
+  expect takeoffs(world) == ["12:00", "12:00", "12:28", "none", "12:56", "12:28*"]
+  run(edit world, 1)
+  expect takeoffs(world) == ["12:00", "12:00", "12:28", "12:56", "12:56", "12:28"]
+}
+
+test "nothing changes for a flight that's next anyway, is in the air or is boarding" {
+  var world = queue_in_madrid(3, limit: 1), early = clear_world([(:madrid, :rome)], ready: 9)
+  (before, boarding) = (copy world, copy early)
+  expect not world.go_first(1) and not world.go_first(0) and world == before
+  expect not early.go_first(0) and early == boarding
+}
+
+test "a flight that's first doesn't give way to the one that gave way to it" {
+  var world = queue_in_madrid(3, limit: 1)
+  expect world.go_first(2)
+  if each(false, true) {
+    world.step()
+    expect not world.go_first(1) and takeoffs(world) == ["12:00", "12:56", "12:28*"]
+  } else {
+    // With the clock stopped it hasn't asked again, so any booking is a gain.
+    expect world.go_first(1) and takeoffs(world) == ["12:00", "12:56*", "12:28*"]
+  }
+}
+
+// The last of four is sent behind the third, so it has half an hour to wait as a flight that's
+// first.
+fn first_until_12_56() -> World {
+  var world = queue_in_madrid(4, limit: 1)
+  expect world.go_first(2) and world.go_first(3)
+  world.step()
+  expect takeoffs(world) == ["12:00", "13:24", "12:28*", "12:56*"]
+  world
+}
+
+test "a flight stays first when it thinks again, and until it takes off" {
+  var world = first_until_12_56()
+  run(edit world, 14)
+  expect time_of(world.dispatcher.flights[3].asked) == "12:42" and takeoffs(world)[3] == "12:56*"
+  run(edit world, 1)
+  expect takeoffs(world)[3] == "12:56"
+  while world.dispatcher.fleet()[3] is :flying(_) { run(edit world, 1) }
+  expect world.dispatcher.flights[3].gave_way is none
+}
+
+test "a flight that loses its booking is no longer first, even once it has another" {
+  var world = first_until_12_56()
+  (west, east) = (Airport.lisbon.place(), Airport.barcelona.place())
+  if each(false, true) { world.smear(west, east) } else { world.set_limit(:tyrrhenian, 0) }
+  pause(edit world)
+  expect takeoffs(world)[3] == "none" and not world.dispatcher.is_first(3)
+  wipe_everything(edit world)
+  world.set_limit(:tyrrhenian, 20)
+  pause(edit world)
+  world.step()
+  expect world.dispatcher.fleet()[3] is :booked(_, _) and not world.dispatcher.is_first(3)
+}
+
+test "going first heeds a sector that was closed a moment before" {
+  var world = queue_in_madrid(3, limit: 1)
+  world.set_limit(:spain, 0)
+  expect not world.go_first(2) and takeoffs(world) == ["12:00", "none", "none"]
+}
+
+test "a flight that has waited over four hours keeps its destination when it's sent" {
+  var world = clear_world([(:madrid, :rome)])
+  world.set_limit(:spain, 0)
+  run(edit world, 124)
+  world.restore_chart()
+  expect world.go_first(0) and world.dispatcher.fleet()[0].passage()?.route.to == :rome
+}
+
+pub fn held_by_sectors(world: World) -> List<Size> {
+  List<Size>
+    .filled_by(world.dispatcher.flights.size, id => id)
+    .filter(id => world.logbook.held_by(world.dispatcher, id) is some(:sector(_)))
+}
+
+test "sending flights first doesn't set the fleets apart, even if the chart has been touched" {
+  set_time_limit(2m)
+  var world = World.new(), touched = copy world, rng = random.new(1), sent = 0
+  touched.set_limit(:rhine, Sector.rhine.usual_limit)
+  for _ in 0..60 {
+    held = held_by_sectors(world)
+    id = if held.is_empty() { 0 } else { held[rng.below(held.size)] }
+    is_sent = world.go_first(id)
+    expect touched.go_first(id) == is_sent
+    if is_sent { sent += 1 }
+    run(edit world, 1)
+    run(edit touched, 1)
+    expect touched.unseen is some(fleet) and fleet.dispatcher.fleet() == world.dispatcher.fleet()
+    expect touched.unseen_logbook().tolls == touched.logbook.tolls
+  }
+
+  expect sent > 10 and world.unseen is none
+}
+
+test "the unseen fleet doesn't send some other flight of the same aircraft" {
+  var dispatcher = due_out(List.filled(30, (Airport.madrid, Airport.rome)))
+  serve_some(edit dispatcher, 30)
+  var fleet = UnseenFleet.new(dispatcher, Logbook.new(dispatcher))
+  flight = dispatcher.flights[29]
+  fleet.go_first(29, Flight { ..flight, to: :paris })
+  fleet.go_first(29, Flight { ..flight, from: :lisbon })
+  fleet.go_first(29, Flight { ..flight, leg: flight.leg.after_landing() })
+  expect fleet.dispatcher == dispatcher
+  fleet.go_first(29, flight)
+  expect fleet.dispatcher.is_first(29)
 }

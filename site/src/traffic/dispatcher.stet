@@ -7,7 +7,7 @@ import ../rules/chart { Chart, Sector }
 import ../rules/forecast { Forecast }
 import ../rules/grid { Cell }
 import ../rules/route { Passage, Route, Tick, gate_of, minutes_per_tick }
-import ../rules/schedule { overfills }
+import ../rules/schedule { overfills, shares_a_sector }
 import ./flight { Flight, Need, Option, Slot }
 import ./handover { Handover }
 import ./planner
@@ -428,14 +428,22 @@ fn Dispatcher.plan_departure(edit self, id: Size) {
   claim (@flights[id].to != was.to)
     == ((old @fleet())[id] is :parked(_) and (@now() - was.ready) * minutes_per_tick > 4 * 60)
 
+  // A flight that's first stays so, and one that has lost its booking doesn't become so again.
+  claim @is_first(id) == (old self).is_first(id)
+
+  if @fleet()[id] is :parked(_) { @flights[id].gave_way = none }
   if @fleet()[id] is :parked(_) and @now() - patience_ticks > @flights[id].ready {
     @flights[id] = other_flight(@seed, id, @flights[id], @now())
   }
 
-  (routes, direct) = @routes_for(id)
+  (routes, direct) = @routes_for(id, @airspace)
   @airspace.cancel(id)
-  options =
-    routes.map(route => Option { route, slot: @slot_for(id, route), is_direct: route == direct })
+  options = routes.map(route => Option {
+    route,
+    slot: slot_in(@airspace, id, @flights[id].from, route),
+    is_direct: route == direct,
+  })
+
   @airspace.book(id, @flights[id].from, routes)
   prove if @airspace.schedule.fleet[id] is :booked(_, taken) {
     any option in options { option.route == taken.route and option.slot is :at(_) }
@@ -451,8 +459,95 @@ fn Dispatcher.plan_departure(edit self, id: Size) {
   }
 }
 
-// The routes for a departure to consider, and the direct one, which may not be among them.
-fn Dispatcher.routes_for(self, id: Size) -> (List<Frozen<Route>>, Frozen<Route>?) {
+pub fn Dispatcher.is_first(self, id: Size) -> Bool {
+  require id < @flights.size
+
+  @flights[id].is_first(@fleet()[id])
+}
+
+// Books a held flight ahead of the others at the gates, and returns whether it will land sooner.
+pub fn Dispatcher.go_first(edit self, id: Size) -> ignorable Bool {
+  require id < @flights.size
+  spec was = old @flights[id]
+  claim if old @has_usual_chart() { @has_usual_chart() }
+  claim if old @is_pressed() { @is_pressed() }
+
+  // Either nothing changes, or a flight that was held is now first, and is still the same flight.
+  claim if result {
+    was.is_held((old @fleet())[id], @now())
+      and @is_first(id)
+      and (@flights[id].to, @flights[id].ready, @flights[id].leg) == (was.to, was.ready, was.leg)
+  } else {
+    identical(self, old self)
+  }
+
+  // It's never left unbooked or made later, and it's only moved to land sooner.
+  claim if (old @fleet())[id] is :booked(_, held) {
+    @fleet()[id] is :booked(_, taken)
+      and if result { taken.arrival() < held.arrival() } else { taken == held }
+  }
+
+  // No flight in the air changes its route, and one that's already first keeps its booking.
+  claim every other, craft in old @fleet() {
+    if craft is :flying(_) or (other != id and (old self).is_first(other)) {
+      @fleet()[other] == craft
+    }
+  }
+
+  // A booking is only given up if it shares a sector with this one, and no longer fits.
+  claim every other, craft in old @fleet() {
+    if other != id and @fleet()[other] != craft {
+      @airspace.schedule.has_crowded_out(other, craft)
+        and @fleet()[id] is :booked(_, taken)
+        and shares_a_sector(craft, taken, @airspace.schedule.chart)
+    }
+  }
+
+  flight = copy @flights[id]
+  if not flight.is_held(@fleet()[id], @now()) { return false }
+  is_first = List.filled_by(@flights.size, other => @is_first(other))
+  open = @airspace.without_queue(is_first)
+
+  // A route that was full when it last asked may be the best one now, and a search can miss it.
+  (routes, direct) = @routes_for(id, open, earlier: flight.options)
+  options = routes.map(route => Option {
+    route,
+    slot: slot_in(open, id, flight.from, route),
+    is_direct: route == direct,
+  })
+
+  before = copy @fleet()
+  if not @airspace.go_first(id, flight.from, routes, is_first) { return false }
+
+  is_direct = @airspace.schedule.fleet[id].passage()?.route == direct
+  @flights[id] = Flight {
+    ..flight,
+    manner: if is_direct { :direct } else { :detour },
+    next_look: @airspace.now() + retry_ticks,
+    options,
+    asked: @airspace.now(),
+    gave_way: count_canceled(before, @airspace.schedule.fleet),
+  }
+
+  true
+}
+
+fn count_canceled(before: [Aircraft], after: [Aircraft]) -> Size {
+  require before.size == after.size
+
+  List
+    .filled_by(before.size, id => before[id] is :booked(_, _) and after[id] is :parked(_))
+    .count(is_canceled => is_canceled)
+}
+
+// The routes for a departure to consider, given the traffic in `airspace`, and the direct one,
+// which may not be among them.
+fn Dispatcher.routes_for(
+  self,
+  id: Size,
+  airspace: Airspace,
+  earlier: [Option] = [],
+) -> (List<Frozen<Route>>, Frozen<Route>?) {
   require id < @flights.size
   claim if @is_pressed() {
     every route in result.0 { @handover.admits(route.value) }
@@ -461,8 +556,12 @@ fn Dispatcher.routes_for(self, id: Size) -> (List<Frozen<Route>>, Frozen<Route>?
   // A route that's already booked is offered again, so that asking never makes things worse.
   claim if @fleet()[id] is :booked(_, passage) { result.0.has(passage.route) }
 
-  var routes = planner.departures(@scout, @airspace, @handover, id, @flights[id])
+  var routes = planner.departures(@scout, airspace, @handover, id, @flights[id])
   direct = copy routes.first()
+  for option in earlier {
+    if not routes.has(option.route) { routes.push(option.route) }
+  }
+
   routes.retain(route => @handover.admits(route.value))
   if @fleet()[id] is :booked(_, passage) and not routes.has(passage.route) {
     routes.push(passage.route)
@@ -471,14 +570,14 @@ fn Dispatcher.routes_for(self, id: Size) -> (List<Frozen<Route>>, Frozen<Route>?
   (routes, direct)
 }
 
-fn Dispatcher.slot_for(self, id: Size, route: Frozen<Route>) -> Slot {
-  require id < @flights.size
+fn slot_in(airspace: Airspace, id: Size, from: Airport, route: Frozen<Route>) -> Slot {
+  require id < airspace.schedule.fleet.size
   claim (if result is :at(start) { some(start) } else { none })
-    == @airspace.first_slot(id, @flights[id].from, route)
+    == airspace.first_slot(id, from, route)
 
-  if @airspace.first_slot(id, @flights[id].from, route) is some(start) { return :at(start) }
-  for start in @now() + 1..=@now() + longest_wait {
-    if @airspace.forecast.clears(Passage { route, start }) { return :full }
+  if airspace.first_slot(id, from, route) is some(start) { return :at(start) }
+  for start in airspace.now() + 1..=airspace.now() + longest_wait {
+    if airspace.forecast.clears(Passage { route, start }) { return :full }
   }
 
   :ash

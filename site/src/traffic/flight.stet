@@ -23,7 +23,8 @@ pub fn Option.arrival(self) -> Int? {
 // should next think about it. `lane` is how far its own idea of a straight line bulges, so that
 // flights between the same cities don't all leave the same trail. It's threatened if it's in the
 // air, and the forecast has put ash in its way. `options` are what it considered at the
-// tick `asked`, and are only kept for the viewer.
+// tick `asked`, and are only kept for the viewer. If the viewer has sent it first, `gave_way` is how
+// many flights gave up their bookings for it.
 pub data Flight {
   from: Airport,
   to: Airport,
@@ -35,10 +36,25 @@ pub data Flight {
   is_threatened: Bool = false,
   options: List<Option> = [],
   asked: Tick = 0,
+  gave_way: Size? = none,
 }
 
 // Whether a flight that's still at its gate should have left by now.
 pub fn Flight.is_late(self, now: Tick) -> Bool { now > @ready }
+
+// Whether it's at its gate, and is late or has booked a late takeoff.
+pub fn Flight.is_held(self, craft: Aircraft, now: Tick) -> Bool {
+  match craft {
+    :parked(_) => @is_late(now)
+    :booked(_, passage) => @is_late(now) or passage.start > @ready
+    :flying(_) => false
+  }
+}
+
+// A flight that was sent first stays so until it takes off or loses its booking.
+pub fn Flight.is_first(self, craft: Aircraft) -> Bool {
+  @gave_way is not none and craft is :booked(_, _)
+}
 
 // Its destination, and the alternate that this passage leads to if it's been diverted.
 pub fn Flight.airports_on(self, passage: Passage) -> List<Airport> {
