@@ -5,7 +5,7 @@ import ./rules/airports { Airport }
 import ./rules/chart { Chart }
 import ./rules/grid
 import ./rules/route { Passage }
-import ./traffic/audit { Tally, cause_due, is_any_sector_overbooked, judge_plans }
+import ./traffic/audit { Tally, cause_due, is_any_sector_overbooked, judge_plans, judge_send, meet }
 import ./traffic/cause { Cause }
 import ./traffic/census { Census }
 import ./traffic/dispatcher { due_out }
@@ -258,17 +258,6 @@ test "nothing takes off into ash that was smeared in the last moment of a tick" 
   }
 }
 
-// Whether two passages are ever in one sector at the same tick.
-fn meet(world: World, one: Passage, other: Passage) -> Bool {
-  owners = world.airspace().schedule.chart.owners
-  for i, fix in one.route.fixes {
-    rival = other.route.fixes.get(one.start + i - other.start) else continue
-    if owners[rival.cell] == owners[fix.cell] { return true }
-  }
-
-  false
-}
-
 test "a smear over London only costs the bookings that are in ash, or in a fleeing flight's way" {
   var world = World.new(), in_ash = 0, in_the_way = 0
   smear_london(edit world)
@@ -283,7 +272,7 @@ test "a smear over London only costs the bookings that are in ash, or in a fleei
     for id, craft in before {
       if craft is :booked(_, passage) and world.dispatcher.fleet()[id] is :parked(_) {
         if world.airspace().forecast.clears(passage) {
-          expect turned.any(fleeing => meet(world, fleeing, passage))
+          expect turned.any(fleeing => meet(world.airspace().schedule.chart, fleeing, passage))
           in_the_way += 1
         } else {
           in_ash += 1
@@ -797,6 +786,38 @@ pub fn held_by_sectors(world: World) -> List<Size> {
   List<Size>
     .filled_by(world.dispatcher.flights.size, id => id)
     .filter(id => world.logbook.held_by(world.dispatcher, id) is some(:sector(_)))
+}
+
+// Most presses are on a flight that a sector is holding, and the rest are on any flight at all.
+fn send_any(edit world: World, edit rng: Rng, edit tally: Tally) {
+  held = held_by_sectors(world)
+  id = if held.is_empty() or rng.below(4) == 0 {
+    rng.below(fleet_size)
+  } else {
+    held[rng.below(held.size)]
+  }
+
+  var edited = copy world
+  edited.take_edits()
+  is_sent = world.go_first(id)
+  judge_send(edited.dispatcher, world.dispatcher, id, is_sent, edit tally)
+  judge_plans(world.dispatcher, edit tally)
+  expect world.logbook == edited.logbook
+}
+
+test "through hours of meddling, each press of Go first does what a slow model says" {
+  set_time_limit(5m)
+  var rng = random.new(each(1..=3)), world = World.new(), tally = Tally {}
+  world.set_limit(:rhine, 19)
+  for _ in 0..60 {
+    watch(edit world, rng.below(3 * steps_per_tick), edit tally)
+    if rng.below(4) == 0 { perform(edit world, any_act(edit rng)) }
+
+    // These come with no step between them, as on a page that's paused.
+    for _ in 0..=rng.below(4) { send_any(edit world, edit rng, edit tally) }
+  }
+
+  expect tally.sent > 20 and tally.no_sooner > 5 and tally.gave_way > 20
 }
 
 test "sending flights first doesn't set the fleets apart, even if the chart has been touched" {

@@ -16,11 +16,13 @@ const ticks_counted = 200
 // How many aircraft are in each sector, or are booked to be, at each tick from `now` on.
 type Crowd { chart: Chart, now: Int, counts: List<Int> }
 
-fn Crowd.of(dispatcher: Dispatcher, without: Size? = none) -> Crowd {
+// With `skips_queue`, it leaves out the flights at the gates that aren't first.
+fn Crowd.of(dispatcher: Dispatcher, without: Size? = none, skips_queue: Bool = false) -> Crowd {
   (chart, now) = (dispatcher.airspace.schedule.chart, dispatcher.now())
   var counts = List.filled(Sector.all.size * ticks_counted, 0)
   for id, craft in dispatcher.fleet() {
     if id == without { continue }
+    if skips_queue and craft is not :flying(_) and not dispatcher.is_first(id) { continue }
     passage = craft.passage() else continue
     for i, fix in passage.route.fixes {
       ahead = passage.start + i - now
@@ -73,6 +75,9 @@ pub data Tally {
   given_up: Int = 0,
   turned_back: Int = 0,
   shortcuts: Int = 0,
+  sent: Int = 0,
+  no_sooner: Int = 0,
+  gave_way: Int = 0,
 }
 
 // The flight whose turn it is: one with ash ahead, or else one that has lost its booking, or else
@@ -105,7 +110,12 @@ pub fn judge_plans(take dispatcher: Dispatcher, edit tally: Tally) {
     before = copy planning.fleet()
     looks = planning.flights.map(flight => flight.next_look)
     was_threatened = planning.flights[id].is_threatened
+    were_first = List.filled_by(before.size, other => planning.is_first(other))
     expect planning.serve_one()
+    for other, craft in planning.fleet() {
+      expect planning.is_first(other) == (were_first[other] and craft is :booked(_, _))
+    }
+
     for other, flight in planning.flights { expect flight.next_look == looks[other] or other == id }
 
     expect planning.flights[id].next_look > planning.now()
@@ -157,9 +167,13 @@ fn judge_departure(dispatcher: Dispatcher, id: Size, before: [Aircraft], edit ta
 
 // Whether a flight could take a passage without an emergency's rights.
 fn is_free_way(dispatcher: Dispatcher, id: Size, passage: Passage) -> Bool {
+  is_open(dispatcher, Crowd.of(dispatcher, without: id), passage)
+}
+
+fn is_open(dispatcher: Dispatcher, crowd: Crowd, passage: Passage) -> Bool {
   handover = dispatcher.handover
   ticks_in_ash(dispatcher, passage) == 0
-    and Crowd.of(dispatcher, without: id).has_room_for(passage)
+    and crowd.has_room_for(passage)
     and not passage.route.fixes.any(fix => handover.draining.has(handover.wanted.owners[fix.cell]))
 }
 
@@ -219,6 +233,77 @@ fn judge_look_aloft(
     expect was is :booked(_, lost) and not Crowd.of(dispatcher).has_room_for(lost)
     tally.given_up += 1
   }
+}
+
+// ## Going first
+
+// Whether two passages are ever in one sector at the same tick.
+pub fn meet(chart: Chart, one: Passage, other: Passage) -> Bool {
+  for i, fix in one.route.fixes {
+    rival = other.route.fixes.get(one.start + i - other.start) else continue
+    if chart.owners[rival.cell] == chart.owners[fix.cell] { return true }
+  }
+
+  false
+}
+
+// The landing and the takeoff of a flight's best passage by these routes, if it went first.
+fn best_ahead_of_queue(dispatcher: Dispatcher, id: Size, routes: [Frozen<Route>]) -> (Int, Int)? {
+  crowd = Crowd.of(dispatcher, without: id, skips_queue: true)
+  routes
+    .flat_map(route => List.filled_by(ticks_in_ninety_minutes, wait => Passage {
+      route,
+      start: dispatcher.now() + 1 + wait,
+    }))
+    .filter(passage => is_open(dispatcher, crowd, passage))
+    .map(passage => (passage.arrival(), Int(passage.start)))
+    .min()
+}
+
+// Judges a press of Go first.
+pub fn judge_send(
+  before: Dispatcher,
+  after: Dispatcher,
+  id: Size,
+  is_sent: Bool,
+  edit tally: Tally,
+) {
+  (was, flight, held) = (before.flights[id], after.flights[id], before.fleet()[id].passage())
+  if before.fleet()[id] is :flying(_) or max(before.now(), held?.start else 0) <= was.ready {
+    expect not is_sent and after == before
+    return
+  }
+
+  routes = [direct_route_of(was)] + (was.options + flight.options).map(option => option.route)
+  best = best_ahead_of_queue(before, id, routes)
+  expect is_sent
+    == (best is some((landing, _)) and not (held is some(kept) and kept.arrival() <= landing))
+  if not is_sent {
+    expect after == before
+    tally.no_sooner += 1
+    return
+  }
+
+  :booked(_, taken) = after.fleet()[id] else panic("it was left unbooked")
+  expect best == (taken.arrival(), taken.start) and taken.start >= was.ready
+  expect taken.route.to == was.to and after.is_first(id) and not is_any_sector_overbooked(after)
+  expect flight.options.filter_map(option => option.arrival()).min() == taken.arrival()
+  expect (flight.manner == :direct) == (taken.route == direct_route_of(was))
+
+  var gave_way = 0
+  for other, craft in before.fleet() {
+    expect other == id or after.flights[other] == before.flights[other]
+    if other == id or after.fleet()[other] == craft { continue }
+    :booked(airport, lost) = craft else panic("only a booking can be given up")
+    expect after.fleet()[other] == :parked(airport) and not before.is_first(other)
+    expect meet(after.airspace.schedule.chart, taken, lost)
+      and not Crowd.of(after).has_room_for(lost)
+    gave_way += 1
+  }
+
+  expect flight.gave_way == gave_way
+  tally.sent += 1
+  tally.gave_way += gave_way
 }
 
 // ## Delay

@@ -23,8 +23,8 @@ pub fn Option.arrival(self) -> Int? {
 // should next think about it. `lane` is how far its own idea of a straight line bulges, so that
 // flights between the same cities don't all leave the same trail. It's threatened if it's in the
 // air, and the forecast has put ash in its way. `options` are what it considered at the
-// tick `asked`, and are only kept for the viewer. If the viewer has sent it first, `gave_way` is how
-// many flights gave up their bookings for it.
+// tick `asked`, and are only kept for the viewer. If the viewer has sent it first, `gave_way` is
+// how many flights gave up their bookings for it.
 pub data Flight {
   from: Airport,
   to: Airport,
