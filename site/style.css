@@ -110,6 +110,10 @@ h1 { margin: 0; font: italic 400 23px/1.15 Georgia, "Times New Roman", serif; le
 .limit output { width: 2ch; text-align: right; }
 
 .chosen .summary { color: var(--ink); }
+.go-first { min-height: auto; padding-block: 7px; font-size: inherit; }
+.chosen .sending p { color: var(--ink); }
+.sending:not(:has(p)) { position: absolute; }
+.first { padding: 0 5px; border-radius: 9px; background: var(--held); color: #241003; font-size: 11px; font-weight: 700; }
 .key span { color: var(--mark); }
 .options { display: grid; gap: 1px; margin: 0 -6px; padding: 0; list-style: none; color: var(--faint); font-size: 12px; }
 .options li { display: grid; grid-template-columns: 4.4em 1fr 2.9em; align-items: center; gap: 6px; margin: 0; padding: 1px 6px; border-radius: 5px; }

@@ -1,5 +1,6 @@
 import shading { Vec2, direction, round, vec2 }
 import test_tabs { BrowserTab, TestColor, becomes_true, css, open_blank_tab, open_tab, wait }
+import ./page/airport_card { Departures }
 import ./page/clock
 import ./page/tool { Tool }
 import ./picture/aprons
@@ -1011,4 +1012,96 @@ test "on a phone, a long card scrolls to its last row, and leaves a third of the
   )
   wait(500ms)
   expect card.y < tab.bounding_box(last).y < card.y + card.height - 20.0
+}
+
+// ## Going first
+
+// Where an aircraft's flight is on its departure board as the page opens, counting from 1.
+fn row_of(id: Size) -> Int {
+  twin = World.new()
+  rows = Departures.of(twin, twin.dispatcher.flights[id].from).rows
+  1 + (rows.find_where(row => row.id == id) else panic("it's at a gate"))
+}
+
+// As the page opens, sectors are holding these two. The second has nothing to gain.
+const milan_to_vienna = 409
+const kyiv_to_warsaw = 232
+
+test "with keys alone and the clock stopped, a flight is sent first, and its board marks it" {
+  set_time_limit(10m)
+  tab = open_still_world()
+  tab.press("c")
+  _ = walk_to(tab, Airport.milan.place())
+  tab.press("enter")
+  expect tab.texts(css("h2")) == ["Milan departures"] and tab.count(css(".first")) == 0
+  row = row_of(milan_to_vienna)
+  for _ in 0..=row { tab.press("tab") }
+  tab.press("enter")
+  expect tab.texts(css(".summary")) == ["Held at the gate until 15:06."]
+  tab.press("tab")
+  expect tab.is_focused("Go first")
+  tab.press("enter")
+  sent = "It goes first, and leaves at 14:52. 2 flights gave way."
+  expect tab.texts(css(".sending p")) == [sent] and tab.is_focused("Go first")
+  expect tab.texts(css(".summary")) == ["Held at the gate until 14:52."]
+
+  for key in ["escape", "enter"] { tab.press(key) }
+  expect tab.texts(css("td:has(.first)")) == ["Vienna First"]
+  expect tab.count(css("tr:nth-child({row}) .first")) == 1
+
+  // The button goes at takeoff, and leaves the focus in the card.
+  for _ in 0..=row { tab.press("tab") }
+  for key in ["enter", "tab", "enter"] { tab.press(key) }
+  expect tab.texts(css(".sending p"))
+    == [sent, "It wouldn't land any sooner, so nothing has changed."]
+  expect fly_on(tab, 400ms) >= 2
+  expect tab.texts(css(".sending p")) == ["It went first. 2 flights gave way."]
+  expect not tab.is_visible("Go first") and tab.count(css(".chosen:focus-within")) == 1
+}
+
+test "a card says that its flight wouldn't land any sooner, and one that's boarding has no button" {
+  set_time_limit(10m)
+  tab = open_still_world()
+  tap(tab, Airport.kyiv.place())
+  (board, row) = (tab.texts(css("tbody tr")), css("tr:nth-child({row_of(kyiv_to_warsaw)}) button"))
+  tab.click(row)
+  card = tab.texts(css(".summary, .facts, .options"))
+  tab.click("Go first")
+  wait(1s)
+  expect tab.texts(css(".sending p")) == ["It wouldn't land any sooner, so nothing has changed."]
+  expect tab.texts(css(".summary, .facts, .options")) == card
+
+  tap(tab, Airport.kyiv.place())
+  expect tab.texts(css("tbody tr")) == board
+  tab.click(row)
+  expect tab.is_visible("Go first") and tab.count(css(".sending p")) == 0
+
+  tap(tab, Airport.london.place())
+  tab.click(css("tr:has(.muted):last-child button"))
+  expect tab.texts(css(".summary"))[0].starts_with("Boarding") and not tab.is_visible("Go first")
+}
+
+// Whether all of an element shows in the card, as that's scrolled now.
+fn is_in_sight(tab: BrowserTab, target: Str) -> Bool {
+  (card, box) = (tab.bounding_box(css(".chosen")), tab.bounding_box(target))
+  box.height > 0.0 and card.y <= box.y and box.y + box.height <= card.y + card.height
+}
+
+test "on a phone, a finger sends a flight first, and the answer needs no scrolling" {
+  set_time_limit(10m)
+  tab = open_blank_tab()
+  tab.add_touch_screen()
+  tab.add_gpu()
+  tab.resize(960, 600)
+  tab.visit("/")
+  wait(40ms)
+  tab.set_gpu_drawing(false)
+  tab.tap("Pause")
+  tap(tab, Airport.milan.place())
+  tab.resize(390, 780)
+  tab.tap(css("tr:nth-child({row_of(milan_to_vienna)}) button"))
+  expect is_in_sight(tab, "Go first") and tab.bounding_box("Go first").height >= 32.0
+  tab.tap("Go first")
+  expect tab.texts(css(".sending p")) == ["It goes first, and leaves at 14:52. 2 flights gave way."]
+  expect is_in_sight(tab, css(".sending p")) and room_for_map(tab, 390, 780) >= 260.0
 }

@@ -8,7 +8,13 @@ import ./clock { duration_of }
 import ./session
 
 // One flight at a gate. If it's boarding, it has no wait, and says so in place of a cause.
-pub data Departure { id: Size, to: Text, wait: Text = "", cause: Text = "Boarding" }
+pub data Departure {
+  id: Size,
+  to: Text,
+  wait: Text = "",
+  cause: Text = "Boarding",
+  is_first: Bool = false,
+}
 
 pub Departure is fields.Fields
 
@@ -26,20 +32,21 @@ pub fn Departures.of(world: World, airport: Airport) -> Departures {
 }
 
 fn Departure.of(world: World, id: Size) -> Departure {
-  flight = world.dispatcher.flights[id]
+  (flight, is_first) = (world.dispatcher.flights[id], world.dispatcher.is_first(id))
   cause = world.logbook.held_by(world.dispatcher, id)
-    else return Departure { id, to: flight.to.city }
+    else return Departure { id, to: flight.to.city, is_first }
   Departure {
     id,
     to: flight.to.city,
     wait: duration_of(world.now() - flight.ready),
     cause: cause.title(),
+    is_first,
   }
 }
 
 pub view AirportCard(departures: Departures) {
   live columns = [
-    data_table.column("to", "To", sortable: false),
+    data_table.column("to", "To", sortable: false, cell_class: "wrap"),
     data_table.column("wait", "Wait", sortable: false, numeric: true),
     data_table.column("cause", "Cause", sortable: false, cell_class: "wrap"),
   ]
@@ -58,9 +65,12 @@ pub view AirportCard(departures: Departures) {
     >
       view cell(row, field) {
         match field {
-          "to" => <button class="plain row-link" on.click={session.open_card(:flight(row.id))}>
-            {row.to}
-          </button>
+          "to" => {
+            <button class="plain row-link" on.click={session.open_card(:flight(row.id))}>
+              {row.to}
+            </button>
+            if row.is_first { " " <span class="first">"First"</span> }
+          }
           "cause" if row.wait.is_empty() => <span class="muted">{row.cause}</span>
           else => "{@table.cell_text(row, field)}"
         }

@@ -1,5 +1,5 @@
 import ../traffic/census { Census }
-import ../world { run, two_out_of_madrid }
+import ../world { queue_in_madrid, run, two_out_of_madrid }
 
 test "a board lists the flights at its gates, with each one's wait and its cause" {
   world = two_out_of_madrid()
@@ -24,4 +24,18 @@ test "every board agrees with its airport's dots, and has the earliest due first
     due = rows.map(row => world.dispatcher.flights[row.id].ready)
     expect due == due.sorted()
   }
+}
+
+fn marks_at(world: World, airport: Airport) -> List<(Size, Bool)> {
+  Departures.of(world, airport).rows.map(row => (row.id, row.is_first))
+}
+
+test "a board marks the flight that was sent first at once, and not its aircraft's next flight" {
+  var world = queue_in_madrid(3, limit: 1)
+  expect not world.go_first(1) and marks_at(world, :madrid) == [(1, false), (2, false)]
+  expect world.go_first(2) and marks_at(world, :madrid) == [(1, false), (2, true)]
+  run(edit world, 1)
+  expect marks_at(world, :madrid) == [(1, false)]
+  while world.dispatcher.fleet()[2] is :flying(_) { run(edit world, 1) }
+  expect marks_at(world, :rome).has((2, false))
 }

@@ -6,32 +6,36 @@ import ../traffic/flight { Flight, Option }
 import ../world { World }
 import ./card { Card, Fact }
 import ./clock { duration_of, time_of }
+import ./session
 
 // One route that the flight considered. `wait` and `flying` are its two bars, in percent.
 pub data Row { name: Text, outcome: Text, is_taken: Bool, wait: Int = 0, flying: Int = 0 }
 
-// `lost` is in ticks, and there's only a `cause` if the flight is held.
-pub data Story { title: Text, status: Text, cause: Cause?, lost: Int, rows: List<Row> }
+// `lost` is in ticks, and there's only a `cause` if the flight is held. `sending` is empty unless
+// it was sent first.
+pub data Story {
+  title: Text,
+  status: Text,
+  sending: Text,
+  cause: Cause?,
+  lost: Int,
+  rows: List<Row>,
+}
 
 pub fn Story.of(world: World, id: Size) -> Story {
   (flight, craft) = (world.dispatcher.flights[id], world.dispatcher.fleet()[id])
   Story {
     title: "{flight.from.city} to {flight.to.city}",
     status: status_of(flight, craft, world.now()),
-    cause: cause_of(world, id),
+    sending: sending_of(flight, craft),
+    cause: if flight.is_held(craft, world.now()) {
+      world.logbook.cause_at_gate(world.dispatcher, id)
+    } else {
+      none
+    },
     lost: world.logbook.lost_by(world.dispatcher, id),
     rows: rows_of(flight, craft),
   }
-}
-
-// Its card calls a flight held as soon as it has booked a late takeoff.
-fn cause_of(world: World, id: Size) -> Cause? {
-  if world.dispatcher.fleet()[id] is :booked(_, passage)
-      and passage.start > world.dispatcher.flights[id].ready {
-    return world.logbook.cause_at_gate(world.dispatcher, id)
-  }
-
-  world.logbook.held_by(world.dispatcher, id)
 }
 
 fn status_of(flight: Flight, craft: Aircraft, now: Tick) -> Text {
@@ -56,6 +60,17 @@ fn status_of(flight: Flight, craft: Aircraft, now: Tick) -> Text {
 
       "{doing}, to land at {time_of(passage.arrival())}."
     }
+  }
+}
+
+// A flight often leaves too soon after it's sent for this to be read, so it's told in the air too.
+fn sending_of(flight: Flight, craft: Aircraft) -> Text {
+  count = flight.gave_way else return ""
+  others = "{count.with_noun("flight", "flights")} gave way."
+  match craft {
+    :parked(_) => ""
+    :booked(_, passage) => "It goes first, and leaves at {time_of(passage.start)}. {others}"
+    :flying(_) => "It went first. {others}"
   }
 }
 
@@ -94,6 +109,15 @@ fn name_of(option: Option, shortest: Int) -> Text {
 pub view FlightCard(story: Story) {
   <Card title={story.title}>
     <p class="summary">{story.status}</p>
+    if story.cause is not none {
+      <button class="go-first" on.click={session.go_first()}>"Go first"</button>
+    }
+    <div class="sending" role="status">
+      if not story.sending.is_empty() { <p>{story.sending}</p> }
+      if session.is_refused {
+        <p>"It wouldn't land any sooner, so nothing has changed."</p>
+      }
+    </div>
     <dl class="facts">
       if story.cause is some(cause) { <Fact name="Cause" figure={cause.title()}/> }
       <Fact name="Time lost" figure={duration_of(story.lost)}/>

@@ -4,7 +4,7 @@ import ../rules/fixtures { route_from, straight }
 import ../rules/route { Passage, gate_of }
 import ../traffic/flight { Slot }
 import ../traffic/timetable
-import ../world { clear_world, run, two_out_of_madrid }
+import ../world { clear_world, queue_in_madrid, run, two_out_of_madrid }
 
 const to_paris: Flight = Flight {
   from: :london,
@@ -138,4 +138,28 @@ test "a flight's cause follows the ash while the clock is stopped, and its lost 
   story = Story.of(world, 0)
   expect story.status == "Held for 1 h 00, with no way open."
   expect story.cause == Cause.ash and duration_of(story.lost) == "1 h 00"
+}
+
+test "a flight that's sent first says when it leaves, and how many gave way" {
+  var world = queue_in_madrid(3, limit: 1)
+  expect Story.of(world, 2).sending == "" and world.go_first(2)
+  story = Story.of(world, 2)
+  expect story.sending == "It goes first, and leaves at 12:28. 1 flight gave way."
+  expect story.rows.filter(row => row.is_taken).map(row => (row.name, row.wait)) == [("Direct", 0)]
+  expect Story.of(world, 1).status == "Its booking was canceled, and it will look for another."
+
+  // Only a card that has a cause has the button.
+  run(edit world, 1)
+  expect Story.of(world, 2).sending == "It went first. 1 flight gave way."
+  expect Story.of(world, 2).cause is none and Story.of(world, 1).sending == ""
+  while world.dispatcher.fleet()[2] is :flying(_) { run(edit world, 1) }
+  expect Story.of(world, 2).sending == "" and Story.of(world, 2).cause is none
+}
+
+test "a flight that was sent first says no more of it once it has lost its booking" {
+  var world = queue_in_madrid(3, limit: 1)
+  expect world.go_first(2)
+  world.set_limit(:spain, 0)
+  world.take_edits()
+  expect Story.of(world, 2).sending == ""
 }

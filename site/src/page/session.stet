@@ -6,8 +6,10 @@ import extra/gestures { Motion }
 import ../picture/camera { Camera }
 import ../picture/choice { Choice, choice_at, sector_at }
 import ../picture/scene { Scene }
+import ../rules/aircraft { Aircraft }
 import ../rules/chart { Limit, Sector }
 import ../traffic/census { Census }
+import ../traffic/timetable { Leg }
 import ../weather/volcano { Volcano }
 import ../world { World }
 import ./airport_card { Departures }
@@ -27,6 +29,7 @@ pub var is_paused = false
 pub var is_fast = false
 pub var cursor: Vec2? = none  // Where the keyboard's cursor is in the window, while it shows.
 var chosen: Choice? = none
+var refused: (Leg, Aircraft)? = none  // How the chosen flight stood when it couldn't go first.
 var is_dragging = false
 var is_pinching = false
 var is_cursor_down = false
@@ -39,6 +42,7 @@ pub var story: Story? = none
 pub var departures: Departures? = none
 pub var delays: Delays? = none
 pub live has_card = @chosen is not none
+pub live is_refused = @refused is not none
 
 // Steps the world 60 times a second, and draws it on each frame.
 pub fn play(canvas: HTMLCanvasElement) {
@@ -70,6 +74,7 @@ fn step() {
 }
 
 fn report() {
+  if @refused != chosen_standing() { @refused = none }
   @census = Census.of(@world.dispatcher)
   @erupting = erupting_in(@world)
   @outlook = if @chosen is some(:sector(sector)) { Outlook.of(@world, sector) } else { none }
@@ -80,6 +85,12 @@ fn report() {
   } else {
     none
   }
+}
+
+// A refusal is only shown for as long as this stays the same.
+fn chosen_standing() -> (Leg, Aircraft)? {
+  some(:flight(id)) = @chosen else return none
+  (@world.dispatcher.flights[id].leg, @world.dispatcher.fleet()[id])
 }
 
 fn erupting_in(seen: World) -> List<Volcano> {
@@ -152,6 +163,7 @@ pub fn tap(pixel: Vec2) { choose(choice_at(@camera.place_at(pixel), @world, @cam
 
 pub fn choose(picked: Choice?) {
   @chosen = picked
+  @refused = none
   report()
 }
 
@@ -172,6 +184,13 @@ pub fn toggle_delays() {
   lift_cursor()
   open_card(:delays)
   focus_cursor()
+}
+
+pub fn go_first() {
+  some(:flight(id)) = @chosen else return
+  is_sent = @world.go_first(id)
+  @refused = if is_sent { none } else { chosen_standing() }
+  report()
 }
 
 pub fn set_limit(sector: Sector, limit: Limit) {
