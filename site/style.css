@@ -83,7 +83,7 @@ h1 { margin: 0; font: italic 400 23px/1.15 Georgia, "Times New Roman", serif; le
 .rows button { min-height: 0; padding: 0; font-size: inherit; }
 .rows th:nth-child(2) { width: 5.4em; }
 
-.verdict strong { display: block; color: var(--ink); font-weight: 600; text-wrap: balance; }
+.chosen .verdict { color: var(--ink); font-weight: 600; text-wrap: balance; }
 .causes { overflow: visible; }
 .causes th { position: static; }
 .causes th:nth-child(2) { width: 6.4em; }

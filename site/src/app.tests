@@ -894,8 +894,9 @@ test "the card claims no saving and no cost when only the ash has been changed" 
   _ = fly_on(tab, 2s)
   elsewhere = tab.texts(css(".facts dd"))[1]
   expect elsewhere != "0"
-    and tab.texts(css(".verdict")) == [
-      "Your borders and limits have neither saved nor cost any time. With the usual ones, "
+    and tab.texts(css(".verdict, .unseen-counts")) == [
+      "Your borders and limits have neither saved nor cost any time.",
+      "With the usual borders and limits, "
         + "0 flights would have been called off, and {elsewhere} landed at an alternate.",
     ]
 }
@@ -922,9 +923,9 @@ test "six hours after the Rhine's limit is halved, the cards say what that has c
     == ["{clock.duration_of(real.total())} lost in the last six hours."]
   expect tab.texts(css(".facts div"))
     == ["Called off {real.called_off}", "Landed at an alternate {real.landed_elsewhere}"]
-  expect tab.texts(css(".verdict")) == [
-    "Your borders and limits have cost {clock.duration_of(real.total() - usual.total())}. "
-      + "With the usual ones, {usual.called_off} flights would have been called off, "
+  expect tab.texts(css(".verdict, .unseen-counts")) == [
+    "Your borders and limits have cost {clock.duration_of(real.total() - usual.total())}.",
+    "With the usual borders and limits, {usual.called_off} flights would have been called off, "
       + "and 0 landed at an alternate.",
   ]
 
@@ -933,6 +934,15 @@ test "six hours after the Rhine's limit is halved, the cards say what that has c
   expect top != line and points_of(tab, "polygon.band-waiting").ends_with(" 180,-{top} 180,0")
   expect points_of(tab, "polyline").ends_with(" 180,-{line}")
 
+  // What matters most needs no scrolling, even in a small window.
+  expect tab.texts(css("tbody tr > :first-child"))[..3] == ["Ash", "Detours", "Rhine"]
+  for (width, height) in [(1280, 720), (390, 780)] {
+    tab.resize(width, height)
+    expect [".summary", ".verdict"].all(part => is_in_sight(tab, css(part)))
+    expect [1, 2, 3].all(row => is_in_sight(tab, css("tbody tr:nth-child({row})")))
+  }
+
+  expect room_for_map(tab, 390, 780) >= 260.0
   expect tab.texts(css("tbody button"))[0] == "Rhine"
   tab.click("Rhine")
   facts = tab.texts(css(".facts div"))

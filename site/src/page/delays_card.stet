@@ -44,20 +44,22 @@ fn Delays.verdict(self) -> Text {
 }
 
 fn Delays.unseen_counts(self) -> Text {
-  "With the usual ones, {@unseen.called_off.with_noun("flight", "flights")} would have been called off, "
+  "With the usual borders and limits, {@unseen.called_off.with_noun("flight", "flights")} would have been called off, "
     + "and {@unseen.landed_elsewhere} landed at an alternate."
 }
 
+// A small window only shows the top of the card, so the causes come before the chart.
 pub view DelaysCard(delays: Delays) {
   <Card title="Delays">
     <p class="summary">"{duration_of(delays.real.total())} lost {delays.span}."</p>
+    <p class="verdict">{delays.verdict()}</p>
+    if not delays.real.delays.is_empty() { <Causes shares={delays.shares()}/> }
     <DelayChart plot={delays.plot}/>
     <dl class="facts">
       <Fact name="Called off" figure="{delays.real.called_off}"/>
       <Fact name="Landed at an alternate" figure="{delays.real.landed_elsewhere}"/>
     </dl>
-    <p class="verdict"><strong>{delays.verdict()}</strong>" {delays.unseen_counts()}"</p>
-    if not delays.real.delays.is_empty() { <Causes shares={delays.shares()}/> }
+    <p class="unseen-counts">{delays.unseen_counts()}</p>
   </Card>
 }
 

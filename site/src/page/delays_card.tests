@@ -25,5 +25,5 @@ test "the card tells of a saving, beside the unseen fleet's own counts" {
   expect delays.shares() == [Share { cause: "Ash", delay: "20 min", sector: none }]
   expect delays.verdict() == "Your borders and limits have saved 1 h 10."
   expect delays.unseen_counts()
-    == "With the usual ones, 1 flight would have been called off, and 2 landed at an alternate."
+    == "With the usual borders and limits, 1 flight would have been called off, and 2 landed at an alternate."
 }
