@@ -235,3 +235,13 @@ pub fn stay_alike(edit one: World, edit other: World) -> ProofOnly<Bool> {
   other.step()
   proof_only(not were_alike or one.flies_as(other))
 }
+
+// The same for a press of Go first.
+pub fn send_alike(edit one: World, edit other: World, id: Size) -> ProofOnly<Bool> {
+  claim result
+
+  spec were_alike = one.flies_as(other)
+  _ = one.go_first(id)
+  _ = other.go_first(id)
+  proof_only(not were_alike or one.flies_as(other))
+}

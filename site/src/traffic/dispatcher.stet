@@ -75,6 +75,14 @@ pub type Dispatcher {
   claim every method except [advance, press_handover] {
     every id, craft in old @airspace.schedule.fleet { is_treated_fairly(craft, id, @airspace) }
   }
+  // Only the viewer makes a flight first, and it stays so until it takes off or loses its booking.
+  claim every method except [go_first] {
+    every id, craft in @airspace.schedule.fleet {
+      @flights[id].is_first(craft)
+        == ((old @flights)[id].is_first((old @airspace.schedule.fleet)[id])
+          and craft is :booked(_, _))
+    }
+  }
 
 // Whether an aircraft that was `craft` still has as good a booking, or else couldn't fly that one.
 spec fn is_treated_fairly(craft: Aircraft, id: Size, airspace: Airspace) -> Bool {
@@ -171,6 +179,12 @@ pub fn Dispatcher.advance(edit self) {
 
   were_flying = @fleet().map(craft => craft is :flying(_))
   @airspace.advance()
+  prove every id, craft in old @fleet() {
+    if craft is not :flying(_) and @airspace.schedule.fleet[id] is :flying(passage) {
+      @handover.is_respected_by(passage.route.value, @airspace.schedule.chart)
+    }
+  }
+
   for id, was_flying in were_flying {
     // Only the aircraft that have landed, and haven't been reached yet, lack their next flight.
     invariant @flights.size == were_flying.size
@@ -428,9 +442,7 @@ fn Dispatcher.plan_departure(edit self, id: Size) {
   claim (@flights[id].to != was.to)
     == ((old @fleet())[id] is :parked(_) and (@now() - was.ready) * minutes_per_tick > 4 * 60)
 
-  // A flight that's first stays so, and one that has lost its booking doesn't become so again.
-  claim @is_first(id) == (old self).is_first(id)
-
+  // A flight that has lost its booking isn't first again when it gets another.
   if @fleet()[id] is :parked(_) { @flights[id].gave_way = none }
   if @fleet()[id] is :parked(_) and @now() - patience_ticks > @flights[id].ready {
     @flights[id] = other_flight(@seed, id, @flights[id], @now())
@@ -465,6 +477,8 @@ pub fn Dispatcher.is_first(self, id: Size) -> Bool {
   @flights[id].is_first(@fleet()[id])
 }
 
+fn Dispatcher.firsts(self) -> List<Bool> { List.filled_by(@flights.size, id => @is_first(id)) }
+
 // Books a held flight ahead of the others at the gates, and returns whether it will land sooner.
 pub fn Dispatcher.go_first(edit self, id: Size) -> ignorable Bool {
   require id < @flights.size
@@ -487,6 +501,18 @@ pub fn Dispatcher.go_first(edit self, id: Size) -> ignorable Bool {
       and if result { taken.arrival() < held.arrival() } else { taken == held }
   }
 
+  // A held flight lands as early as any route on its card would let it, if there were no queue.
+  spec unqueued = (old @airspace).without_queue((old self).firsts())
+  claim every option in was.options {
+    every start in @now() + 1..=@now() + 90 / minutes_per_tick {
+      if was.is_held((old @fleet())[id], @now())
+          and @handover.admits(option.route.value)
+          and unqueued.can_clear(id, was.from, Passage { route: option.route, start }) {
+        @fleet()[id] is :booked(_, taken) and taken.arrival() <= start + option.route.fixes.size
+      }
+    }
+  }
+
   // No flight in the air changes its route, and one that's already first keeps its booking.
   claim every other, craft in old @fleet() {
     if craft is :flying(_) or (other != id and (old self).is_first(other)) {
@@ -505,7 +531,7 @@ pub fn Dispatcher.go_first(edit self, id: Size) -> ignorable Bool {
 
   flight = copy @flights[id]
   if not flight.is_held(@fleet()[id], @now()) { return false }
-  is_first = List.filled_by(@flights.size, other => @is_first(other))
+  is_first = @firsts()
   open = @airspace.without_queue(is_first)
 
   // A route that was full when it last asked may be the best one now, and a search can miss it.
@@ -551,6 +577,10 @@ fn Dispatcher.routes_for(
   require id < @flights.size
   claim if @is_pressed() {
     every route in result.0 { @handover.admits(route.value) }
+  }
+
+  claim every option in earlier {
+    if @handover.admits(option.route.value) { result.0.has(option.route) }
   }
 
   // A route that's already booked is offered again, so that asking never makes things worse.

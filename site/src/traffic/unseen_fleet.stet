@@ -20,6 +20,10 @@ pub fn UnseenFleet.issue(edit self, take forecast: Forecast) { @dispatcher.issue
 
 // By now this fleet's aircraft may be on another flight than the real one that was sent.
 pub fn UnseenFleet.go_first(edit self, id: Size, sent: Flight) {
+  claim @dispatcher.now() == old @dispatcher.now() and identical(@logbook, old @logbook)
+  claim @dispatcher.airspace.forecast == old @dispatcher.airspace.forecast
+  claim @dispatcher.flights.size == old @dispatcher.flights.size
+
   own = @dispatcher.flights[id]
   if (own.leg, own.from, own.to) == (sent.leg, sent.from, sent.to) { @dispatcher.go_first(id) }
 }
