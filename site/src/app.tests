@@ -1115,3 +1115,54 @@ test "on a phone, a finger sends a flight first, and the answer needs no scrolli
   expect tab.texts(css(".sending p")) == ["It goes first, and leaves at 14:52. 2 flights gave way."]
   expect is_in_sight(tab, css(".sending p")) and room_for_map(tab, 390, 780) >= 260.0
 }
+
+// ## Touch
+
+// The world on a touch screen of this size, with its clock stopped and nothing drawn.
+fn open_touch_screen(width: Int, height: Int) -> BrowserTab {
+  tab = open_blank_tab()
+  tab.add_touch_screen()
+  tab.add_gpu()
+  tab.resize(width, height)
+  tab.visit("/")
+  tab.set_gpu_drawing(false)
+  wait(40ms)
+  tab.set_frame_rate(10)
+  tab.press("p")
+  tab
+}
+
+// Taps a pixel of the window with a finger, whatever is there.
+fn touch(tab: BrowserTab, x: F64, y: F64) {
+  tab.finger_down(css("body"), x, y)
+  tab.finger_up()
+}
+
+test "a finger's tap doesn't press the Restore button or the slider of the card that it opens" {
+  set_time_limit(10m)
+  tab = open_touch_screen(768, 1024)
+  touch(tab, 566, 513)
+  tab.type("Limit", "50")
+  tab.tap("Close")
+  touch(tab, 185, 534)
+  wait(200ms)
+  expect tab.texts(css("h2")) == ["Atlantic sector"] and tab.is_visible("28/50")
+
+  tab.tap("Close")
+  touch(tab, 200, 457)
+  expect tab.texts(css("h2")) == ["Atlantic sector"] and tab.value("Limit") == "10"
+  tab.tap("Restore every border and limit")
+  wait(200ms)
+  expect tab.is_visible("28/34") and not tab.is_visible("28/50")
+}
+
+test "on a phone, a finger's tap doesn't close the card that it opens" {
+  set_time_limit(10m)
+  tab = open_touch_screen(390, 780)
+  for (x, y, title) in [(355.0, 442.0, "Bosporus sector"), (359.0, 470.0, "Istanbul to Milan")] {
+    touch(tab, x, y)
+    wait(500ms)
+    expect tab.texts(css("h2")) == [title]
+    tab.tap("Close")
+  }
+}
