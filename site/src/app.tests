@@ -1,5 +1,7 @@
 import shading { Vec2, direction, round, vec2 }
-import test_tabs { BrowserTab, TestColor, becomes_true, css, open_blank_tab, open_tab, wait }
+import test_tabs {
+  BoundingBox, BrowserTab, TestColor, becomes_true, css, open_blank_tab, open_tab, wait,
+}
 import ./page/airport_card { Departures }
 import ./page/clock
 import ./page/tool { Tool }
@@ -1165,4 +1167,89 @@ test "on a phone, a finger's tap doesn't close the card that it opens" {
     expect tab.texts(css("h2")) == [title]
     tab.tap("Close")
   }
+}
+
+fn point_at_pixel(tab: BrowserTab, pixel: Vec2) {
+  tab.point_at(css("body"), F64(pixel.x), F64(pixel.y))
+}
+
+fn is_inside(box: BoundingBox, pixel: Vec2) -> Bool {
+  box.overlaps(BoundingBox { x: F64(pixel.x), y: F64(pixel.y), width: 1, height: 1 })
+}
+
+// All that the page says and what has the focus, before the card is closed again.
+fn aftermath(tab: BrowserTab) -> (Text, Bool, Int) {
+  seen = (tab.screen(), tab.is_focused(css("canvas")), tab.count(css(":focus-visible")))
+  tab.click("Close")
+  seen
+}
+
+test "wherever a card is about to open, a finger's tap does just what a mouse's click does" {
+  set_time_limit(10m)
+  (width, height) = each((768, 1024), (390, 780), (667, 375))
+  tab = open_touch_screen(width, height)
+
+  // Zoomed in, the sectors fill the window. With a limit changed, a press of Restore would show.
+  for _ in 0..3 { tab.press_in(css("canvas"), "+") }
+  panels = tab.bounding_boxes(css(".panel, .volcano"))
+  tab.point_at(css("canvas"), F64(width) - 20.0, F64(height) / 3.0)
+  tab.pointer_down()
+  tab.pointer_up()
+  tab.type("Limit", "50")
+  controls = tab.bounding_boxes(css(".chosen :is(button, input, figure, dl), .tools button"))
+  tab.click("Close")
+
+  pixels = controls
+    .flat_map(box => [0.1, 0.5, 0.9].map(along => Vec2 {
+      x: F32(box.x + box.width * along).round(),
+      y: F32(box.y + box.height / 2.0).round(),
+    }))
+    .filter(pixel => not panels.any(panel => is_inside(panel, pixel)))
+  expect pixels.size >= 6
+  for pixel in pixels {
+    point_at_pixel(tab, pixel)
+    tab.pointer_down()
+    tab.pointer_up()
+    by_mouse = aftermath(tab)
+    touch(tab, F64(pixel.x), F64(pixel.y))
+    expect aftermath(tab) == by_mouse
+  }
+}
+
+// Keeps a finger on a pixel while the clock runs for a few ticks.
+fn touch_slowly(tab: BrowserTab, x: F64, y: F64) {
+  tab.finger_down(css("body"), x, y)
+  _ = fly_on(tab, 300ms)
+  tab.finger_up()
+}
+
+test "a tap on an aircraft opens its card, though it has flown on before the finger lifts" {
+  set_time_limit(10m)
+  (tab, twin) = (open_touch_screen(960, 600), World.new())
+  stroke = lone_strokes(twin, 0, each(Manner.direct, Manner.detour))[0]
+  (flight, pixel) = (twin.dispatcher.flights[stroke.id], Camera { window }.pixel_of(stroke.fix))
+  touch_slowly(tab, F64(pixel.x), F64(pixel.y))
+  expect tab.texts(css("h2")) == ["{flight.from.city} to {flight.to.city}"]
+}
+
+test "a tap on a board opens the row that it touched, and never one that has moved under it" {
+  set_time_limit(10m)
+  tab = open_touch_screen(768, 1024)
+  milan = Camera { window: vec2(768, 1024) }.pixel_of(Airport.milan.place()).to_f64()
+  var opened = 0, dropped = 0
+  for row in [1, 9, 8, 7, 6, 5, 4, 3, 2] {
+    touch(tab, milan.x, milan.y)
+    button = css("tbody tr:nth-child({row}) button")
+    (box, city) = (tab.bounding_box(button), tab.texts(button)[0])
+    touch_slowly(tab, box.x + 5.0, box.y + 5.0)
+    if tab.texts(css("h2")) == ["Milan departures"] {
+      expect not tab.bounding_boxes(css("tbody button", text: city)).has(box)
+      dropped += 1
+    } else {
+      expect tab.texts(css("h2")) == ["Milan to {city}"]
+      opened += 1
+    }
+  }
+
+  expect opened > 0 and dropped > 0
 }
