@@ -1,7 +1,6 @@
 // The page: it finds a GPU, lays out the map and its panels, and passes on the pointer and keys.
 import browser
 import gpu
-import shading { vec2 }
 import extra/gestures
 import widgets/shortcuts
 import widgets/tooltips { Tooltips }
@@ -12,12 +11,12 @@ import ./page/cursor { Cursor }
 import ./page/delays_card { DelaysCard }
 import ./page/flight_card { FlightCard }
 import ./page/labels { Labels }
+import ./page/pointer
 import ./page/sector_card { SectorCard }
 import ./page/session
 
 var screen: HTMLCanvasElement? = none
 var has_gpu: Bool? = none
-var pointers = gestures.Pointers.new()
 var listener = shortcuts.Listener()
 
 // A browser may take its GPU away, as after a long sleep, and then have none for a while.
@@ -76,20 +75,11 @@ view Map() {
     aria-label="A map of Europe, where aircraft fly around a crimson cloud of volcanic ash"
     tabindex="0"
     on.mount={@screen = element}
-    on.pointerdown={
-      if event.button != 0 { return }
-      @pointers.press(event)
-      session.press(@pointers.count())
-    }
-    on.pointermove={if @pointers.move(event) is some(motion) { session.follow(motion) }}
-    on.pointerup={
-      if @pointers.lift(event) { session.tap(vec2(F32(event.x), F32(event.y))) }
-      session.end_drag()
-    }
-    on.pointercancel={
-      @pointers.cancel(event)
-      session.end_drag()
-    }
+    on.pointerdown={pointer.press(event)}
+    on.pointermove={pointer.move(event)}
+    on.pointerup={pointer.lift(event)}
+    on.pointercancel={pointer.cancel(event)}
+    on.touchend.prevent={}
     on.wheel.prevent={session.follow(gestures.wheel(event, always_zooms: true))}
     on.keydown={
       if cursor.is_moved_by(event) { return }

@@ -1156,6 +1156,14 @@ test "a finger's tap doesn't press the Restore button or the slider of the card 
   tab.tap("Restore every border and limit")
   wait(200ms)
   expect tab.is_visible("28/34") and not tab.is_visible("28/50")
+
+  // A second tap counts at once, even in the same place.
+  touch(tab, 566, 513)
+  tab.type("Limit", "50")
+  tab.tap("Close")
+  for _ in 0..2 { touch(tab, 185, 534) }
+  wait(200ms)
+  expect tab.is_visible("28/34")
 }
 
 test "on a phone, a finger's tap doesn't close the card that it opens" {
@@ -1243,7 +1251,8 @@ test "a tap on a board opens the row that it touched, and never one that has mov
     (box, city) = (tab.bounding_box(button), tab.texts(button)[0])
     touch_slowly(tab, box.x + 5.0, box.y + 5.0)
     if tab.texts(css("h2")) == ["Milan departures"] {
-      expect not tab.bounding_boxes(css("tbody button", text: city)).has(box)
+      same = css("tbody button", text: city)
+      expect tab.count(same) == 0 or not tab.bounding_boxes(same).has(box)
       dropped += 1
     } else {
       expect tab.texts(css("h2")) == ["Milan to {city}"]

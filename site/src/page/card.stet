@@ -11,10 +11,12 @@ pub view Card(title: Str, children: view()) {
   >
     <header>
       <h2>{title}</h2>
+      // With no click for the tap between them, closing two cards could pass for a double press.
       <button
         id="close-card"
         class="ghost icon small"
         aria-label="Close"
+        data-allow-double-press=""
         on.click={session.close_card()}
       >
         <Icon name={icons.x}/>

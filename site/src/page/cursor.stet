@@ -57,7 +57,7 @@ fn tap(pixel: Vec2) {
   session.lift_cursor()
   match labels.volcano_at(pixel) {
     some(volcano) => session.toggle_volcano(volcano)
-    none => session.tap(pixel)
+    none => session.choose(session.choice_under(pixel))
   }
 }
 

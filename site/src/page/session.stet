@@ -159,7 +159,7 @@ pub fn end_drag() {
   @world.end_stroke()
 }
 
-pub fn tap(pixel: Vec2) { choose(choice_at(@camera.place_at(pixel), @world, @camera)) }
+pub fn choice_under(pixel: Vec2) -> Choice? { choice_at(@camera.place_at(pixel), @world, @camera) }
 
 pub fn choose(picked: Choice?) {
   @chosen = picked
