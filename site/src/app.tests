@@ -1262,3 +1262,13 @@ test "a tap on a board opens the row that it touched, and never one that has mov
 
   expect opened > 0 and dropped > 0
 }
+
+test "on a phone, a tap on an aircraft isn't taken by a sector's label that's hidden" {
+  set_time_limit(10m)
+  tab = open_touch_screen(390, 780)
+  for (x, y, title) in [(156.0, 527.0, "Algiers to Rome"), (122.0, 431.0, "London to Algiers")] {
+    touch(tab, x, y)
+    expect tab.texts(css("h2")) == [title]
+    tab.tap("Close")
+  }
+}
