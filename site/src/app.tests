@@ -7,6 +7,7 @@ import ./page/clock
 import ./page/tool { Tool }
 import ./picture/aprons
 import ./picture/camera { Camera }
+import ./picture/choice { choice_at }
 import ./picture/sectors
 import ./rules/airports { Airport }
 import ./rules/chart { Chart, Sector }
@@ -557,10 +558,11 @@ fn open_still_world() -> BrowserTab {
   tab
 }
 
-fn cursor_pixel(tab: BrowserTab) -> Vec2 {
-  box = tab.bounding_box(css(".cursor"))
+fn middle_of(box: BoundingBox) -> Vec2 {
   vec2(F32(box.x + box.width / 2.0), F32(box.y + box.height / 2.0))
 }
+
+fn cursor_pixel(tab: BrowserTab) -> Vec2 { middle_of(tab.bounding_box(css(".cursor"))) }
 
 fn is_near(pixel: Vec2, other: Vec2) -> Bool { (pixel - other).length() < 0.1 }
 
@@ -1270,5 +1272,39 @@ test "on a phone, a tap on an aircraft isn't taken by a sector's label that's hi
     touch(tab, x, y)
     expect tab.texts(css("h2")) == [title]
     tab.tap("Close")
+  }
+}
+
+test "in any window and at any zoom, a sector takes an aircraft's tap just where its label shows" {
+  set_time_limit(10m)
+  (tab, twin) = (open_touch_screen(960, 600), World.new())
+  for zoom in [F32(1), 2] {
+    for (width, height) in [(320, 480), (390, 780), (700, 400), (701, 400), (1280, 800)] {
+      tab.resize(width, height)
+      wait(100ms)
+      camera = Camera { window: vec2(F32(width), F32(height)), zoom }
+      labels = tab.bounding_boxes(css(".sector")).map(middle_of)
+      for stroke in twin.trails.present {
+        place = stroke.place(twin.progress())
+        gap = labels.map(label => (label - camera.pixel_of(place)).length()).min()
+          else panic("the Alps are full")
+
+        // A label is drawn at a whole pixel, so the very edge of its reach could go either way.
+        if 12 < gap < 14 { continue }
+        expect (choice_at(place, twin, camera) is some(:sector(_))) == (gap < 13)
+      }
+    }
+
+    // Two fingers double the zoom, about the middle of the map.
+    middle = Camera {}.middle_pixel().to_f64()
+    for finger in 1..=2 {
+      tab.finger_down(css("body"), middle.x + F64(finger * 2 - 3) * 50.0, middle.y, finger: finger)
+    }
+
+    for finger in 1..=2 {
+      tab.finger_move(css("body"), middle.x + F64(finger * 2 - 3) * 100.0, middle.y, finger: finger)
+    }
+
+    for finger in 1..=2 { tab.finger_up(finger: finger) }
   }
 }
