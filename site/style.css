@@ -157,7 +157,6 @@ h1 { margin: 0; font: italic 400 23px/1.15 Georgia, "Times New Roman", serif; le
   .side-panels { inset: 8px; width: auto; gap: 6px; }
   .board { display: grid; grid-template-columns: 1fr auto; align-items: center; gap: 2px 8px; padding: 8px 12px; }
   .far .city { font-size: 9px; }
-  .far .sector:not(.full, .draining) { display: none; }
   h1 { font-size: min(18px, 4.6vw); }
   .clock { margin: 0; }
   .clock time { margin-right: 4px; }

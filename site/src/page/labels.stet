@@ -3,6 +3,7 @@
 import shading { Vec2, round }
 import extra/gestures
 import ../picture/aprons
+import ../picture/choice { label_of }
 import ../traffic/census { Apron, Load }
 import ../weather/volcano { Volcano }
 import ./session
@@ -11,11 +12,11 @@ pub view Labels() {
   // A volcano's button takes the wheel from the canvas.
   <div
     class="labels"
-    class.far={session.camera.scale() > 5.5}
+    class.far={session.camera.is_far()}
     on.wheel.prevent={session.follow(gestures.wheel(event, always_zooms: true))}
   >
     for load in session.census.loads key load.sector {
-      if load.middle is some(middle) { <SectorLabel load={load} place={middle}/> }
+      if label_of(load, session.camera) is some(middle) { <SectorLabel load={load} place={middle}/> }
     }
     for apron in session.census.aprons key apron.airport { <CityLabel apron={apron}/> }
     for volcano in Volcano.all { <VolcanoButton volcano={volcano}/> }

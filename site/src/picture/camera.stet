@@ -17,7 +17,10 @@ const cursor_margin: F32 = 16
 // map.
 pub data Camera { window: Vec2 = vec2(1280, 800), middle: Vec2 = vec2(3080, 1990), zoom: F32 = 1 }
 
-fn Camera.is_narrow(self) -> Bool { @window.x <= narrow_window }
+pub fn Camera.is_narrow(self) -> Bool { @window.x <= narrow_window }
+
+// Whether the map is too small for all of its labels.
+pub fn Camera.is_far(self) -> Bool { @scale() > 5.5 }
 
 pub fn Camera.middle_pixel(self) -> Vec2 {
   if @is_narrow() { @window * vec2(0.55, 0.46) } else { (@window + vec2(panel_width, 0)) / 2 }

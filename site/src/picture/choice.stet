@@ -3,7 +3,7 @@ import shading { Vec2 }
 import ../rules/airports { Airport }
 import ../rules/chart { Sector }
 import ../rules/grid
-import ../traffic/census { Census }
+import ../traffic/census { Census, Load }
 import ../world { World }
 import ./aprons
 import ./camera { Camera }
@@ -16,10 +16,9 @@ const reach: F32 = 13
 // Looks from the top down: at labels, airports, aircraft, and then the sector beneath.
 pub fn choice_at(place: Vec2, world: World, camera: Camera) -> Choice? {
   census = Census.of(world.dispatcher)
-  near = reach * camera.scale()
-  if label_near(place, census, near) is some(sector) { return :sector(sector) }
+  if label_near(place, census, camera) is some(sector) { return :sector(sector) }
   if airport_at(place, census, camera) is some(airport) { return :airport(airport) }
-  if flying_near(place, world, near) is some(id) { return :flight(id) }
+  if flying_near(place, world, reach * camera.scale()) is some(id) { return :flight(id) }
   sector_at(place, world).map(sector => Choice.sector(sector))
 }
 
@@ -28,12 +27,19 @@ pub fn sector_at(place: Vec2, world: World) -> Sector? {
   world.dispatcher.handover.wanted.owner(grid.cell_at(place))
 }
 
-fn label_near(place: Vec2, census: Census, near: F32) -> Sector? {
+// Where a sector's label is, if it shows. From far away, a narrow window only has room for those
+// that are full or draining.
+pub fn label_of(load: Load, camera: Camera) -> Vec2? {
+  is_cramped = camera.is_narrow() and camera.is_far()
+  if is_cramped and load.count != load.limit and not load.is_draining { none } else { load.middle }
+}
+
+fn label_near(place: Vec2, census: Census, camera: Camera) -> Sector? {
   labels = census.loads.filter_map(
-    load => load.middle.map(middle => (load.sector, (middle - place).length()))
+    load => label_of(load, camera).map(middle => (load.sector, (middle - place).length()))
   )
   (sector, distance) = try labels.min_by(label => label.1)
-  if distance < near { sector } else { none }
+  if distance < reach * camera.scale() { sector } else { none }
 }
 
 // The airport whose disc covers a place.
