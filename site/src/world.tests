@@ -782,6 +782,46 @@ test "a flight that has waited over four hours keeps its destination when it's s
   expect world.go_first(0) and world.dispatcher.fleet()[0].passage()?.route.to == :rome
 }
 
+test "a flight that gives way after four hours is booked again, to its own destination" {
+  var world = queue_in_madrid(12, limit: 1)
+  run(edit world, 109)
+  expect time_of(world.now()) == "16:04" and takeoffs(world)[9..=10] == ["16:12", "16:40"]
+  expect world.go_first(10)
+  run(edit world, 1)
+  expect takeoffs(world)[9..=10] == ["16:40", "16:12*"]
+  expect world.dispatcher.fleet()[9].passage()?.route.to == :rome
+}
+
+// The flight that has waited longest at its gate for this trip.
+pub fn waiting_for(world: World, from: Airport, to: Airport) -> Size {
+  (flights, fleet) = (world.dispatcher.flights, world.dispatcher.fleet())
+  List<Size>
+      .filled_by(flights.size, id => id)
+      .filter(
+        id => (flights[id].from, flights[id].to) == (from, to) and fleet[id] is not :flying(_)
+      )
+      .min_by(id => flights[id].ready)
+    else panic("none is waiting")
+}
+
+test "Copenhagen to Stockholm gives way after nearly five hours, and isn't called off for that" {
+  set_time_limit(2m)
+  var world = World.new()
+  run(edit world, 123)
+  (sent, id) = (waiting_for(world, :helsinki, :bergen), waiting_for(world, :copenhagen, :stockholm))
+  expect time_of(world.now()) == "18:54" and time_of(world.dispatcher.flights[id].ready) == "14:02"
+  var alone = copy world
+  expect world.go_first(sent) and world.dispatcher.flights[sent].gave_way == 1
+  expect takeoffs(world)[id] == "none"
+
+  run(edit world, 1)
+  run(edit alone, 1)
+  expect takeoffs(world)[id] == "19:16"
+  expect world.dispatcher.fleet()[id].passage()?.route.to == :stockholm
+  expect world.logbook.lost_by(world.dispatcher, id) * 2 == 4 * 60 + 54
+  expect world.logbook.recent_toll().called_off == alone.logbook.recent_toll().called_off
+}
+
 pub fn held_by_sectors(world: World) -> List<Size> {
   List<Size>
     .filled_by(world.dispatcher.flights.size, id => id)
