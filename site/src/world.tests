@@ -822,6 +822,34 @@ test "Copenhagen to Stockholm gives way after nearly five hours, and isn't calle
   expect world.logbook.recent_toll().called_off == alone.logbook.recent_toll().called_off
 }
 
+test "whatever cancels a booking after four hours, the flight asks once more before it's called off" {
+  var world = queue_in_madrid(12, limit: 1), tally = Tally {}
+  run(edit world, 109)
+  (west, east) = (Airport.lisbon.place(), Airport.barcelona.place())
+  match each(0..3) {
+    0 => world.smear(west, east)
+    1 => world.set_limit(:tyrrhenian, 0)
+    else => {
+      world.set_limit(:volga, 0)
+      world.extend(:volga, Airport.rome.place(), Airport.rome.place())
+    }
+  }
+
+  world.take_edits()
+  lost = copy world.dispatcher.flights[11]
+  expect lost.has_lost_its_booking(world.dispatcher.fleet()[11])
+  judge_plans(world.dispatcher, edit tally)
+  expect tally.spared > 0 and tally.called_off == 0
+
+  // It finds nothing, and its next turn comes in a quarter of an hour.
+  watch(edit world, 8 * steps_per_tick, edit tally)
+  flight = copy world.dispatcher.flights[11]
+  expect (flight.to, flight.leg, time_of(flight.asked)) == (lost.to, lost.leg, "16:04")
+  expect takeoffs(world)[11] == "none" and tally.called_off > 0
+  run(edit world, 1)
+  expect world.dispatcher.flights[11].leg == lost.leg.after_call_off()
+}
+
 pub fn held_by_sectors(world: World) -> List<Size> {
   List<Size>
     .filled_by(world.dispatcher.flights.size, id => id)
@@ -858,6 +886,7 @@ test "through hours of meddling, each press of Go first does what a slow model s
   }
 
   expect tally.sent > 20 and tally.no_sooner > 5 and tally.gave_way > 20
+  expect tally.called_off > 0 and tally.spared > 0
 }
 
 test "sending flights first doesn't set the fleets apart, even if the chart has been touched" {

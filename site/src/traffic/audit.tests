@@ -71,6 +71,8 @@ pub data Tally {
   waits: Int = 0,
   detours: Int = 0,
   refusals: Int = 0,
+  called_off: Int = 0,
+  spared: Int = 0,
   turns: Int = 0,
   given_up: Int = 0,
   turned_back: Int = 0,
@@ -109,7 +111,7 @@ pub fn judge_plans(take dispatcher: Dispatcher, edit tally: Tally) {
   while next_in_line(planning) is some(id) {
     before = copy planning.fleet()
     looks = planning.flights.map(flight => flight.next_look)
-    was_threatened = planning.flights[id].is_threatened
+    was = copy planning.flights[id]
     were_first = List.filled_by(before.size, other => planning.is_first(other))
     expect planning.serve_one()
     for other, craft in planning.fleet() {
@@ -120,13 +122,26 @@ pub fn judge_plans(take dispatcher: Dispatcher, edit tally: Tally) {
 
     expect planning.flights[id].next_look > planning.now()
     if before[id] is :flying(passage) {
-      judge_look_aloft(planning, id, passage, was_threatened, before, edit tally)
+      judge_look_aloft(planning, id, passage, was.is_threatened, before, edit tally)
     } else {
+      judge_call_off(was, planning.flights[id], planning.now(), edit tally)
       judge_departure(planning, id, before, edit tally)
     }
   }
 
   expect not planning.serve_one()
+}
+
+// After four hours a flight is called off, unless it got a booking the last time that it asked.
+fn judge_call_off(was: Flight, flight: Flight, now: Int, edit tally: Tally) {
+  is_overdue = (now - was.ready) * 2 > 4 * 60
+  if is_overdue and was.options.all(option => option.arrival() is none) {
+    expect flight.to != was.to and flight.ready == now + 1
+    tally.called_off += 1
+  } else {
+    expect (flight.to, flight.ready, flight.leg) == (was.to, was.ready, was.leg)
+    if is_overdue { tally.spared += 1 }
+  }
 }
 
 fn judge_departure(dispatcher: Dispatcher, id: Size, before: [Aircraft], edit tally: Tally) {

@@ -52,6 +52,14 @@ pub type Dispatcher {
   claim every id, craft in @airspace.schedule.fleet {
     if craft is :booked(_, _) { @flights[id].has_lost_its_booking(craft.unbooked()) }
   }
+  // No flight is called off while it has a booking, or has lost one and hasn't yet asked again.
+  claim every method {
+    every id, craft in old @airspace.schedule.fleet {
+      if (old @flights)[id].has_lost_its_booking(craft.unbooked()) {
+        is_kept((old @flights)[id], @flights[id], @airspace.now())
+      }
+    }
+  }
   // A flight only counts as diverted while it's bound for some other airport.
   claim every id, craft in @airspace.schedule.fleet {
     if @flights[id].manner == :diverted {
@@ -94,6 +102,12 @@ spec fn is_treated_fairly(craft: Aircraft, id: Size, airspace: Airspace) -> Bool
   not airspace.forecast.clears(held) or airspace.schedule.has_crowded_out(id, craft)
 }
 
+// Whether a flight is still the one that it was, and has only forgotten its booking by asking now.
+spec fn is_kept(was: Flight, flight: Flight, now: Tick) -> Bool {
+  (flight.to, flight.ready, flight.leg) == (was.to, was.ready, was.leg)
+    and (flight.options == was.options or flight.asked == now)
+}
+
 // A flight is planned from the gate where its aircraft really is, and ash in its way is noticed.
 spec fn is_tracked(craft: Aircraft, flight: Flight, forecast: Forecast, now: Tick) -> Bool {
   match craft {
@@ -128,6 +142,8 @@ fn next_flight(seed: Int, id: Size, flown: Leg, from: Airport, now: Tick) -> Fli
 
 // The flight that takes the place of one that's called off.
 fn other_flight(seed: Int, id: Size, called_off: Flight, now: Tick) -> Flight {
+  claim result.from == called_off.from and result.to != called_off.to and not result.is_threatened
+
   leg = called_off.leg.after_call_off()
   var dice = leg.dice(seed, id)
   draw_flight(edit dice, leg, called_off.from, now + 1, given_up: called_off.to)
@@ -446,6 +462,10 @@ fn Dispatcher.plan_departure(edit self, id: Size) {
   if @fleet()[id] is :parked(_) { @flights[id].gave_way = none }
   if @fleet()[id] is :parked(_) and @now() - patience_ticks > @flights[id].ready {
     @flights[id] = other_flight(@seed, id, @flights[id], @now())
+  }
+
+  prove every other, craft in @airspace.schedule.fleet {
+    is_tracked(craft, @flights[other], @airspace.forecast, @airspace.now())
   }
 
   (routes, direct) = @routes_for(id, @airspace)
