@@ -30,7 +30,7 @@ const diverted_retry_ticks = 5
 // soon, such as when the viewer had only begun to slide a limit up from 0.
 const opening_ticks = 15
 
-// After this long with no booking, a flight is called off, and its aircraft is given another.
+// After this long, a flight that last asked in vain is called off. Its aircraft is given another.
 const patience_ticks = 120
 
 // Each aircraft's flight is at the same index as it is in the fleet. `opened` is when the viewer
@@ -454,13 +454,18 @@ fn Dispatcher.plan_departure(edit self, id: Size) {
     }
   }
 
-  // It's given another destination just when it has no booking after four hours.
+  // It's given another destination just when it has no booking after four hours, and hasn't lost
+  // one since it last asked.
   claim (@flights[id].to != was.to)
-    == ((old @fleet())[id] is :parked(_) and (@now() - was.ready) * minutes_per_tick > 4 * 60)
+    == ((old @fleet())[id] is :parked(_)
+      and not was.has_lost_its_booking((old @fleet())[id])
+      and (@now() - was.ready) * minutes_per_tick > 4 * 60)
 
   // A flight that has lost its booking isn't first again when it gets another.
   if @fleet()[id] is :parked(_) { @flights[id].gave_way = none }
-  if @fleet()[id] is :parked(_) and @now() - patience_ticks > @flights[id].ready {
+  if @fleet()[id] is :parked(_)
+      and not @flights[id].has_lost_its_booking(@fleet()[id])
+      and @now() - patience_ticks > @flights[id].ready {
     @flights[id] = other_flight(@seed, id, @flights[id], @now())
   }
 
