@@ -1296,15 +1296,57 @@ test "in any window and at any zoom, a sector takes an aircraft's tap just where
     }
 
     // Two fingers double the zoom, about the middle of the map.
-    middle = Camera {}.middle_pixel().to_f64()
-    for finger in 1..=2 {
-      tab.finger_down(css("body"), middle.x + F64(finger * 2 - 3) * 50.0, middle.y, finger: finger)
-    }
-
-    for finger in 1..=2 {
-      tab.finger_move(css("body"), middle.x + F64(finger * 2 - 3) * 100.0, middle.y, finger: finger)
-    }
-
-    for finger in 1..=2 { tab.finger_up(finger: finger) }
+    middle = Camera {}.middle_pixel()
+    put_fingers(tab, [middle - vec2(50, 0), middle + vec2(50, 0)])
+    move_fingers(tab, [middle - vec2(100, 0), middle + vec2(100, 0)])
+    lift_fingers(tab)
   }
+}
+
+// Puts down a finger on each pixel, in order.
+fn put_fingers(tab: BrowserTab, pixels: [Vec2]) {
+  for k, pixel in pixels {
+    tab.finger_down(css("body"), F64(pixel.x), F64(pixel.y), finger: k + 1)
+  }
+}
+
+fn move_fingers(tab: BrowserTab, pixels: [Vec2]) {
+  for k, pixel in pixels {
+    tab.finger_move(css("body"), F64(pixel.x), F64(pixel.y), finger: k + 1)
+  }
+}
+
+fn lift_fingers(tab: BrowserTab) {
+  for finger in 1..=2 { tab.finger_up(finger: finger) }
+  wait(100ms)
+}
+
+// How far apart two cities are drawn, which tells the zoom.
+fn spread_of(tab: BrowserTab) -> F64 { label_x(tab, :moscow) - label_x(tab, :lisbon) }
+
+// Lets the clock run, and expects the fleet to fly as it does in a world that's left alone.
+fn expect_untouched(tab: BrowserTab) {
+  expect tapped(tab) == ["true", "false", "false"]
+  var twin = World.new()
+  run(edit twin, fly_on(tab, 1s))
+  census = Census.of(twin.dispatcher)
+  expect ["direct", "detour", "diverted", "held"].map(kind => count_of(tab, kind))
+    == [census.direct, census.detouring, census.diverted, census.held()]
+  tab.press("d")
+  expect tab.texts(css(".summary"))
+    == ["{clock.duration_of(twin.logbook.recent_toll().total())} lost since 14:48."]
+}
+
+test "a pinch with a finger on Puy de Dôme zooms, and leaves the ash and the borders alone" {
+  set_time_limit(10m)
+  tab = open_touch_screen(390, 780)
+  (tool, is_volcano_first) = each(("Ash", true), ("Borders", true), ("Ash", false))
+  (from, to) = ([vec2(136, 434), vec2(184, 402)], [vec2(76, 474), vec2(284, 342)])
+  tab.tap(tool)
+  before = spread_of(tab)
+  put_fingers(tab, if is_volcano_first { from } else { from.reversed() })
+  move_fingers(tab, if is_volcano_first { to } else { to.reversed() })
+  lift_fingers(tab)
+  expect 4.1 < spread_of(tab) / before < 4.4
+  expect_untouched(tab)
 }
