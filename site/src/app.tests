@@ -1350,3 +1350,58 @@ test "a pinch with a finger on Puy de Dôme zooms, and leaves the ash and the bo
   expect 4.1 < spread_of(tab) / before < 4.4
   expect_untouched(tab)
 }
+
+test "wherever two fingers land, with any tool, they only move and zoom the map" {
+  set_time_limit(10m)
+  tab = open_touch_screen(390, 780)
+  tab.tap(each(Tool.smear, Tool.wipe, Tool.border).label)
+  (iceland, puy, vesuvius) = (
+    middle_of(tab.bounding_box("Eyjafjallajökull")),
+    middle_of(tab.bounding_box("Puy de Dôme")),
+    middle_of(tab.bounding_box("Vesuvius")),
+  )
+  (plume, tools) = (vec2(200, 290), middle_of(tab.bounding_box("Move")))
+  rome = label_x(tab, :rome)
+  for (first, second, zoom) in [
+    (iceland, plume, 1.4),
+    (plume, vesuvius, 1.4),
+    (puy, vesuvius, 1.4),
+    (plume, tools, 1.0),
+    (tools, plume, 1.0),
+    (puy, tools, 1.0),
+  ] {
+    (before, spread) = (spread_of(tab), (second - first) * 0.2)
+    put_fingers(tab, [first, second])
+    move_fingers(tab, [first - spread, second + spread])
+    expect (spread_of(tab) / before - zoom).abs() < 0.01
+
+    // Going back leaves the map as it was. Nor does it count as a tap if they don't move at all.
+    move_fingers(tab, [first, second])
+    lift_fingers(tab)
+    put_fingers(tab, [first, second])
+    lift_fingers(tab)
+    expect (label_x(tab, :rome) - rome).abs() <= 1.0 and tapped(tab) == ["true", "false", "false"]
+  }
+
+  expect tab.attribute("Move", "aria-pressed") == "false"
+  expect_untouched(tab)
+}
+
+test "a pinch doesn't move the Limit slider, though one finger is on it" {
+  set_time_limit(10m)
+  tab = open_touch_screen(390, 780)
+  touch(tab, 355, 442)
+  (slider, plume) = (middle_of(tab.bounding_box("Limit")), vec2(200, 290))
+  for from in [[plume, slider], [slider, plume]] {
+    put_fingers(tab, from)
+    move_fingers(tab, from.map(pixel => pixel - vec2(60, 0)))
+    lift_fingers(tab)
+    expect tab.value("Limit") == "22" and tab.texts(css("output")) == ["22"]
+  }
+
+  // By itself, the finger does move it.
+  put_fingers(tab, [slider])
+  move_fingers(tab, [slider - vec2(60, 0)])
+  tab.finger_up()
+  expect tab.texts(css("output")) == ["16"]
+}
