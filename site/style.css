@@ -32,7 +32,7 @@ canvas.tool-move { cursor: grab; }
 .far .sector { font-size: 9px; line-height: 13px; }
 .sector.full { background: var(--full); color: #03241d; font-weight: 700; }
 .sector.draining { background: #e8fffa; color: #03241d; }
-.volcano { translate: -50% -50%; display: grid; place-items: center; width: 24px; height: 24px; min-height: 0; padding: 0; pointer-events: auto; }
+.volcano { translate: -50% -50%; display: grid; place-items: center; width: 24px; height: 24px; min-height: 0; padding: 0; pointer-events: auto; touch-action: none; }
 .volcano svg { width: 15px; fill: #1a0a10; stroke: #f0566a; stroke-width: 1.3; stroke-linejoin: round; }
 .volcano:hover svg, .volcano[aria-pressed="true"] svg { stroke: #ffd9a0; }
 

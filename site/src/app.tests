@@ -1392,7 +1392,11 @@ test "a pinch doesn't move the Limit slider, though one finger is on it" {
   tab = open_touch_screen(390, 780)
   touch(tab, 355, 442)
   (slider, plume) = (middle_of(tab.bounding_box("Limit")), vec2(200, 290))
-  for from in [[plume, slider], [slider, plume]] {
+
+  // A finger that lands first has set the slider before there's any pinch, unless it's on the
+  // thumb.
+  thumb = slider - vec2(35, 0)
+  for from in [[plume, slider], [thumb, plume]] {
     put_fingers(tab, from)
     move_fingers(tab, from.map(pixel => pixel - vec2(60, 0)))
     lift_fingers(tab)

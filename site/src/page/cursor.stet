@@ -1,7 +1,6 @@
 // The cursor that stands in for a pointer, and the keys that work it.
 import shading { Vec2, floor, vec2 }
 import ../picture/camera { Camera }
-import ./labels
 import ./session
 
 // A key that's held down takes this many steps at a time.
@@ -52,13 +51,9 @@ pub fn press_on_map(event: KeyEvent) {
   }
 }
 
-// A pointer's tap on a volcano goes to its button, and never reaches the map.
 fn tap(pixel: Vec2) {
   session.lift_cursor()
-  match labels.volcano_at(pixel) {
-    some(volcano) => session.toggle_volcano(volcano)
-    none => session.choose(session.choice_under(pixel))
-  }
+  session.tap(session.target_under(pixel))
 }
 
 // Shift is down all through a stroke, so while the cursor shows it makes no odds to a shortcut.

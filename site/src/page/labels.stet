@@ -1,19 +1,25 @@
 // The words on the map: cities, volcanoes, and how full each sector is. They're ordinary elements
 // that lie over the canvas.
-import shading { Vec2, round }
+import shading { Vec2 }
 import extra/gestures
 import ../picture/aprons
 import ../picture/choice { label_of }
 import ../traffic/census { Apron, Load }
 import ../weather/volcano { Volcano }
+import ./pointer
 import ./session
 
 pub view Labels() {
-  // A volcano's button takes the wheel from the canvas.
+  // A volcano's button takes the wheel and the fingers from the canvas, so they're passed on.
   <div
     class="labels"
     class.far={session.camera.is_far()}
     on.wheel.prevent={session.follow(gestures.wheel(event, always_zooms: true))}
+    on.pointerdown={if not pointer.is_mouse(event) { pointer.press(event) }}
+    on.pointermove={pointer.move(event, is_on_volcano: true)}
+    on.pointerup={pointer.lift(event)}
+    on.pointercancel={pointer.cancel(event)}
+    on.touchend.prevent={}
   >
     for load in session.census.loads key load.sector {
       if label_of(load, session.camera) is some(middle) { <SectorLabel load={load} place={middle}/> }
@@ -57,17 +63,6 @@ view CityLabel(apron: Apron) {
   </Pin>
 }
 
-// This matches style.css, in which a volcano's button is a square of twice this many pixels.
-const volcano_reach: F32 = 12
-
-// The volcano whose button covers a pixel.
-pub fn volcano_at(pixel: Vec2) -> Volcano? {
-  Volcano.all.last_where(volcano => {
-    offset = pixel - session.camera.pixel_of(volcano.place()).map(round)
-    [offset.x, offset.y].all(along => -volcano_reach <= along < volcano_reach)
-  })
-}
-
 view VolcanoButton(volcano: Volcano) {
   live is_erupting = session.erupting.has(volcano)
 
@@ -77,7 +72,7 @@ view VolcanoButton(volcano: Volcano) {
       aria-label={volcano.title}
       aria-pressed={@is_erupting}
       data-tip="{if @is_erupting { "Still" } else { "Wake" }} {volcano.title}"
-      on.click={session.toggle_volcano(volcano)}
+      on.click={if pointer.is_mouse(event) { session.tap(:volcano(volcano)) }}
     >
       <svg viewBox="0 0 16 16" aria-hidden="true"><path d="M1 13 6 3l2 1.5L10 3l5 10z"/></svg>
     </button>

@@ -4,28 +4,35 @@
 import browser
 import shading { vec2 }
 import extra/gestures
-import ../picture/choice { Choice }
+import ../picture/choice { Target }
 import ./session
 
 var pointers = gestures.Pointers.new()
-var aim: Choice? = none  // What was under the last pointer as it went down.
+var aim = Target.card(none)  // What was under the last pointer as it went down.
+
+pub live is_mid_pinch = session.is_pinching and @pointers.count() > 0
+
+// A key's click counts as a mouse's.
+pub fn is_mouse(event: PointerEvent) -> Bool { not event.touch and not event.pen }
 
 pub fn press(event: PointerEvent) {
   if event.button != 0 { return }
   @pointers.press(event)
-  @aim = session.choice_under(vec2(F32(event.x), F32(event.y)))
+  @aim = session.target_under(vec2(F32(event.x), F32(event.y)))
   session.press(@pointers.count())
 }
 
-pub fn move(event: PointerEvent) {
-  if @pointers.move(event) is some(motion) { session.follow(motion) }
+// A finger that went down on a volcano can pinch, but doesn't use the tool.
+pub fn move(event: PointerEvent, is_on_volcano: Bool = false) {
+  motion = @pointers.move(event) else return
+  if session.is_pinching or not is_on_volcano { session.follow(motion) }
 }
 
 pub fn lift(event: PointerEvent) {
-  if @pointers.lift(event) {
+  if @pointers.lift(event) and not session.is_pinching {
     // A finger has no click to do this.
     document.get_element_by_id("map")?.focus(focus_visible: false)
-    session.choose(@aim)
+    session.tap(@aim)
   }
 
   session.end_drag()
@@ -34,6 +41,11 @@ pub fn lift(event: PointerEvent) {
 pub fn cancel(event: PointerEvent) {
   @pointers.cancel(event)
   session.end_drag()
+}
+
+// A finger on a panel makes a pinch too, so that the one on the map doesn't use the tool.
+task pinch_over_panels {
+  window.on_touchstart(start => if start.touches.size > 1 { session.press(start.touches.size) }, capture: true)
 }
 
 // On a panel, the click is only dropped if something else has come under the finger, such as another

@@ -4,7 +4,7 @@ import graphics
 import shading { Vec2, round, vec2 }
 import extra/gestures { Motion }
 import ../picture/camera { Camera }
-import ../picture/choice { Choice, choice_at, sector_at }
+import ../picture/choice { Choice, Target, sector_at, target_at }
 import ../picture/scene { Scene }
 import ../rules/aircraft { Aircraft }
 import ../rules/chart { Limit, Sector }
@@ -31,7 +31,7 @@ pub var cursor: Vec2? = none  // Where the keyboard's cursor is in the window, w
 var chosen: Choice? = none
 var refused: (Leg, Aircraft)? = none  // How the chosen flight stood when it couldn't go first.
 var is_dragging = false
-var is_pinching = false
+pub var is_pinching = false
 var is_cursor_down = false
 
 // The views read these and not the world, which changes at every frame.
@@ -116,11 +116,6 @@ pub fn toggle_pause() { @is_paused = not @is_paused }
 
 pub fn toggle_speed() { @is_fast = not @is_fast }
 
-pub fn toggle_volcano(volcano: Volcano) {
-  @world.toggle(volcano)
-  report()
-}
-
 // Fingers seldom lift together, so a pinch lasts until a pointer next goes down alone.
 pub fn press(pointer_count: Size) {
   lift_cursor()
@@ -159,9 +154,19 @@ pub fn end_drag() {
   @world.end_stroke()
 }
 
-pub fn choice_under(pixel: Vec2) -> Choice? { choice_at(@camera.place_at(pixel), @world, @camera) }
+pub fn target_under(pixel: Vec2) -> Target { target_at(pixel, @world, @camera) }
 
-pub fn choose(picked: Choice?) {
+pub fn tap(target: Target) {
+  match target {
+    :card(picked) => choose(picked)
+    :volcano(volcano) => {
+      @world.toggle(volcano)
+      report()
+    }
+  }
+}
+
+fn choose(picked: Choice?) {
   @chosen = picked
   @refused = none
   report()

@@ -1,14 +1,34 @@
 // What the viewer has picked out to look into.
-import shading { Vec2 }
+import shading { Vec2, round }
 import ../rules/airports { Airport }
 import ../rules/chart { Sector }
 import ../rules/grid
 import ../traffic/census { Census, Load }
+import ../weather/volcano { Volcano }
 import ../world { World }
 import ./aprons
 import ./camera { Camera }
 
 pub type Choice = flight(Size) | sector(Sector) | airport(Airport) | delays
+
+// What a tap acts on. Off the edge of the map it has no card to open, and closes any that is.
+pub type Target = volcano(Volcano) | card(Choice?)
+
+// This matches style.css, in which a volcano's button is a square of twice this many pixels.
+const volcano_reach: F32 = 12
+
+pub fn target_at(pixel: Vec2, world: World, camera: Camera) -> Target {
+  if volcano_at(pixel, camera) is some(volcano) { return :volcano(volcano) }
+  :card(choice_at(camera.place_at(pixel), world, camera))
+}
+
+// The volcano whose button covers a pixel.
+fn volcano_at(pixel: Vec2, camera: Camera) -> Volcano? {
+  Volcano.all.last_where(volcano => {
+    offset = pixel - camera.pixel_of(volcano.place()).map(round)
+    [offset.x, offset.y].all(along => -volcano_reach <= along < volcano_reach)
+  })
+}
 
 // How near a tap has to be to a label or an aircraft, in CSS pixels.
 const reach: F32 = 13
