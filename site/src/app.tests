@@ -1409,3 +1409,41 @@ test "a pinch doesn't move the Limit slider, though one finger is on it" {
   tab.finger_up()
   expect tab.texts(css("output")) == ["16"]
 }
+
+test "on a phone, a tap, a click or Enter on Reykjavík opens its board, and the volcano goes on" {
+  set_time_limit(10m)
+  tab = open_touch_screen(390, 780)
+  touch(tab, 33, 179)
+  expect tab.texts(css("h2")) == ["Reykjavík departures"]
+  board = tapped(tab)
+  expect board[1..] == ["true", "false", "false"]
+  tab.tap("Close")
+  for is_erupting in ["false", "true"] {
+    touch(tab, 44, 191)
+    expect tapped(tab) == [is_erupting, "false", "false"]
+  }
+
+  // The cursor goes two pixels at a press, and three times as far at each repeat.
+  tab.press("c")
+  hold(tab, "left", repeats: 30)
+  hold(tab, "up", repeats: 29)
+  tab.press("up")
+  tab.press("up")
+  expect is_near(cursor_pixel(tab), vec2(33, 179)) and expect_same_tap(tab) == board
+}
+
+test "Tab and Enter wake and still each volcano" {
+  set_time_limit(10m)
+  tab = open_touch_screen(390, 780)
+  tab.focus(css("canvas"))
+  for k, volcano in Volcano.all {
+    var expected = tapped(tab)
+    tab.press("tab")
+    expect tab.is_focused(volcano.title)
+    for _ in 0..2 {
+      tab.press("enter")
+      expected[k] = if expected[k] == "true" { "false" } else { "true" }
+      expect tapped(tab) == expected
+    }
+  }
+}
