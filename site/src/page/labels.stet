@@ -72,7 +72,7 @@ view VolcanoButton(volcano: Volcano) {
       aria-label={volcano.title}
       aria-pressed={@is_erupting}
       data-tip="{if @is_erupting { "Still" } else { "Wake" }} {volcano.title}"
-      on.click={if pointer.is_mouse(event) { session.tap(:volcano(volcano)) }}
+      on.click={pointer.click_volcano(event, volcano)}
     >
       <svg viewBox="0 0 16 16" aria-hidden="true"><path d="M1 13 6 3l2 1.5L10 3l5 10z"/></svg>
     </button>

@@ -5,6 +5,7 @@ import browser
 import shading { vec2 }
 import extra/gestures
 import ../picture/choice { Target }
+import ../weather/volcano { Volcano }
 import ./session
 
 var pointers = gestures.Pointers.new()
@@ -12,13 +13,12 @@ var aim = Target.card(none)  // What was under the last pointer as it went down.
 
 pub live is_mid_pinch = session.is_pinching and @pointers.count() > 0
 
-// A key's click counts as a mouse's.
 pub fn is_mouse(event: PointerEvent) -> Bool { not event.touch and not event.pen }
 
 pub fn press(event: PointerEvent) {
   if event.button != 0 { return }
   @pointers.press(event)
-  @aim = session.target_under(vec2(F32(event.x), F32(event.y)))
+  @aim = target_of(event)
   session.press(@pointers.count())
 }
 
@@ -29,18 +29,29 @@ pub fn move(event: PointerEvent, is_on_volcano: Bool = false) {
 }
 
 pub fn lift(event: PointerEvent) {
-  if @pointers.lift(event) and not session.is_pinching {
-    // A finger has no click to do this.
-    document.get_element_by_id("map")?.focus(focus_visible: false)
-    session.tap(@aim)
-  }
-
+  if @pointers.lift(event) and not session.is_pinching { tap(@aim) }
   session.end_drag()
 }
 
 pub fn cancel(event: PointerEvent) {
   @pointers.cancel(event)
   session.end_drag()
+}
+
+// A click on a volcano's button goes by where it is, unless it comes from a key.
+pub fn click_volcano(event: PointerEvent, volcano: Volcano) {
+  if event.click_count == 0 { return tap(:volcano(volcano)) }
+  if is_mouse(event) { tap(target_of(event)) }
+}
+
+fn target_of(event: PointerEvent) -> Target {
+  session.target_under(vec2(F32(event.client_x), F32(event.client_y)))
+}
+
+fn tap(target: Target) {
+  // The browser only does this for a mouse on the canvas itself.
+  if target is :card(_) { document.get_element_by_id("map")?.focus(focus_visible: false) }
+  session.tap(target)
 }
 
 // A finger on a panel makes a pinch too, so that the one on the map doesn't use the tool.

@@ -3,7 +3,7 @@ import shading { Vec2, round }
 import ../rules/airports { Airport }
 import ../rules/chart { Sector }
 import ../rules/grid
-import ../traffic/census { Census, Load }
+import ../traffic/census { Apron, Census, Load }
 import ../weather/volcano { Volcano }
 import ../world { World }
 import ./aprons
@@ -17,9 +17,19 @@ pub type Target = volcano(Volcano) | card(Choice?)
 // This matches style.css, in which a volcano's button is a square of twice this many pixels.
 const volcano_reach: F32 = 12
 
+// Where a volcano's button lies over an airport's disc, the nearer middle wins.
 pub fn target_at(pixel: Vec2, world: World, camera: Camera) -> Target {
-  if volcano_at(pixel, camera) is some(volcano) { return :volcano(volcano) }
-  :card(choice_at(camera.place_at(pixel), world, camera))
+  place = camera.place_at(pixel)
+  if volcano_at(pixel, camera) is some(volcano) {
+    is_nearest = Census.of(world.dispatcher).aprons.all(each => {
+      not covers(each, place, camera)
+        or (volcano.place() - place).length() < (each.airport.place() - place).length()
+    })
+
+    if is_nearest { return :volcano(volcano) }
+  }
+
+  :card(choice_at(place, world, camera))
 }
 
 // The volcano whose button covers a pixel.
@@ -62,12 +72,14 @@ fn label_near(place: Vec2, census: Census, camera: Camera) -> Sector? {
   if distance < reach * camera.scale() { sector } else { none }
 }
 
-// The airport whose disc covers a place.
 fn airport_at(place: Vec2, census: Census, camera: Camera) -> Airport? {
-  census.aprons.first_where(each => {
-    (each.airport.place() - place).length()
-      < aprons.radius_for(aprons.crowd_of(each)) * camera.unit()
-  })?.airport
+  census.aprons.first_where(each => covers(each, place, camera))?.airport
+}
+
+// Whether an airport's disc covers a place.
+fn covers(apron: Apron, place: Vec2, camera: Camera) -> Bool {
+  (apron.airport.place() - place).length()
+    < aprons.radius_for(aprons.crowd_of(apron)) * camera.unit()
 }
 
 fn flying_near(place: Vec2, world: World, near: F32) -> Size? {

@@ -1,6 +1,7 @@
 import random
 import shading { vec2 }
 import ../traffic/timetable
+import ../world { clear_world }
 
 test "a tap on a sector's label chooses it, though another's border is waiting to cover it" {
   var seen = World.new()
@@ -35,7 +36,11 @@ test "a tap on an airport chooses it, even if its gates are empty" {
 
 test "in any window, a volcano only takes a tap from a disc if that's nearer to its own middle" {
   set_time_limit(2m)
-  seen = World.new()
+
+  // Reykjavík's disc swells right over its volcano, and Rome's and Bordeaux's over part of theirs.
+  seen = clear_world(
+    [Airport.reykjavik, :rome, :bordeaux].flat_map(from => List.filled(80, (from, Airport.london)))
+  )
   discs = Census.of(seen.dispatcher).aprons
   var kept = 0, taken = 0
   for window in [vec2(320, 480), vec2(390, 780), vec2(667, 280), vec2(844, 390), vec2(1280, 800)] {
