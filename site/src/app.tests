@@ -1447,3 +1447,35 @@ test "Tab and Enter wake and still each volcano" {
     }
   }
 }
+
+// ## A phone that's held sideways
+
+// Whether the four tools, the clock and its three buttons are wholly inside the window, with no
+// card over them.
+fn are_controls_in_sight(tab: BrowserTab, width: Int, height: Int) -> Bool {
+  boxes = tab.bounding_boxes(css(".tools button, .clock > *, .chosen"))
+  boxes.size == 8 + tab.count(css(".chosen")) and boxes.all(box => {
+    0.0 <= box.x <= F64(width) - box.width
+      and 0.0 <= box.y <= F64(height) - box.height
+      and boxes.count(other => other.overlaps(box)) == 1
+  })
+}
+
+test "in a window that's 280 tall, the tools can be reached, and a card scrolls to its last line" {
+  set_time_limit(10m)
+  width = each(780, 667)
+  tab = open_touch_screen(width, 280)
+  expect are_controls_in_sight(tab, width, 280)
+  wipe = middle_of(tab.bounding_box("Wipe"))
+  touch(tab, F64(wipe.x), F64(wipe.y))
+  expect tab.attribute("Wipe", "aria-pressed") == "true"
+
+  _ = fly_on(tab, 300ms)
+  tab.tap("Delays")
+  expect are_controls_in_sight(tab, width, 280)
+  expect tab.bounding_box(css(".chosen")).height >= 100.0
+  expect not is_in_sight(tab, css(".unseen-counts"))
+  tab.scroll_by(css(".chosen"), 0.0, 2000.0)
+  wait(500ms)
+  expect is_in_sight(tab, css(".unseen-counts"))
+}
