@@ -1479,3 +1479,23 @@ test "in a window that's 280 tall, the tools can be reached, and a card scrolls 
   wait(500ms)
   expect is_in_sight(tab, css(".unseen-counts"))
 }
+
+test "from 640 by 280 up, the controls are in sight, and any card is at least 100 pixels tall" {
+  set_time_limit(10m)
+  tab = if each(true, false) { open_touch_screen(960, 600) } else { open_still_world() }
+  flight = lone_strokes(World.new(), 0, :direct)[0].fix
+  for place in [none, some(flight), Airport.copenhagen.place(), grid.project(-10, 46)] {
+    tab.resize(960, 600)
+    wait(100ms)
+    if place is some(at) { tap(tab, at) }
+
+    // These have both sides of each size at which the layout changes.
+    for width in [640, 700, 701] {
+      for height in [280, 310, 349, 350, 449, 450, 520, 521, 800, 801] {
+        tab.resize(width, height)
+        expect are_controls_in_sight(tab, width, height)
+        expect place is none or tab.bounding_box(css(".chosen")).height >= 100.0
+      }
+    }
+  }
+}
