@@ -143,7 +143,7 @@ h1 { margin: 0; font: italic 400 23px/1.15 Georgia, "Times New Roman", serif; le
 }
 
 /* On a phone that's held sideways, it needs the counts' room too. */
-@media (max-height: 520px) and (min-width: 701px) {
+@media (max-height: 520px) and (width > 700px) {
   .board:has(+ .chosen) :is(.fleet, .legend) { display: none; }
 }
 
@@ -181,4 +181,22 @@ h1 { margin: 0; font: italic 400 23px/1.15 Georgia, "Times New Roman", serif; le
 /* Held sideways, a small phone has that room beside the card. */
 @media (500px <= width <= 700px) and (height < 450px) {
   .chosen { max-width: 272px; max-height: none; }
+}
+
+/* Under a browser's bars there's less height still. The tools, the clock and a card come first. */
+@media (width >= 640px) and (height < 350px) {
+  .side-panels { inset-block: 8px; gap: 6px; }
+  .board { padding-block: 8px; }
+  h1 { font-size: 18px; }
+  .clock { margin: 0; }
+  .board:has(+ .chosen) .fleet, .legend, main:not(:has(.cursor)) .hint { display: none; }
+
+  /* A board's headings would hide its rows, so they scroll away with the rest of the card. */
+  .rows { overflow: visible; }
+  .rows th { position: static; }
+}
+
+@media (width > 700px) and (height < 350px) {
+  .fleet { gap: 0; font-size: 13px; }
+  .board:has(+ .chosen) h1, main:has(.cursor) .fleet { display: none; }
 }

@@ -1478,6 +1478,17 @@ test "in a window that's 280 tall, the tools can be reached, and a card scrolls 
   tab.scroll_by(css(".chosen"), 0.0, 2000.0)
   wait(500ms)
   expect is_in_sight(tab, css(".unseen-counts"))
+
+  // A board has room for its rows too.
+  camera = Camera { window: vec2(F32(width), 280) }
+  (copenhagen, last) = (camera.pixel_of(Airport.copenhagen.place()), css("tr:last-child button"))
+  touch(tab, F64(copenhagen.x), F64(copenhagen.y))
+  expect is_in_sight(tab, css("tbody tr:first-child button"))
+  tab.scroll_by(css(".chosen"), 0.0, 2000.0)
+  wait(500ms)
+  (city, row) = (tab.texts(last)[0], middle_of(tab.bounding_box(last)))
+  touch(tab, F64(row.x), F64(row.y))
+  expect tab.texts(css("h2")) == ["Copenhagen to {city}"]
 }
 
 test "from 640 by 280 up, the controls are in sight, and any card is at least 100 pixels tall" {
