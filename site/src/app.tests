@@ -18,7 +18,7 @@ import ./traffic/handover { Handover }
 import ./traffic/trails { Stroke }
 import ./weather/volcano { Volcano }
 import ./weather/wind
-import ./world { World, run }
+import ./world { World, run, waiting_for }
 
 with test_tabs
 
@@ -1093,6 +1093,28 @@ test "a card says that its flight wouldn't land any sooner, and one that's board
   tap(tab, Airport.london.place())
   tab.click(css("tr:has(.muted):last-child button"))
   expect tab.texts(css(".summary"))[0].starts_with("Boarding") and not tab.is_visible("Go first")
+}
+
+test "a flight that's booked for the next tick is about to leave, unless something is in its way" {
+  set_time_limit(10m)
+  (tab, twin) = (open_still_world(), World.new())
+  tap(tab, Airport.bucharest.place())
+  row = "tbody tr:nth-child({row_of(waiting_for(twin, :bucharest, :amsterdam))})"
+  expect tab.texts(css(row)) == ["Amsterdam 16 min Danube"]
+  tab.click(css("{row} button"))
+  tab.click("Go first")
+  expect tab.texts(css(".sending p"))[0].starts_with("It goes first, and leaves at 14:50.")
+  expect tab.texts(css(".facts div")) == ["Cause About to leave", "Time lost 16 min"]
+  tap(tab, Airport.bucharest.place())
+  expect tab.texts(css(row)) == ["Amsterdam First 16 min About to leave"]
+  tab.close()
+
+  fresh = open_still_world()
+  tap(fresh, Airport.rome.place())
+  fresh.click(css("tr:nth-child({row_of(waiting_for(twin, :rome, :stockholm))}) button"))
+  fresh.click("Go first")
+  expect fresh.texts(css(".sending p"))[0].starts_with("It goes first, and leaves at 14:50.")
+  expect fresh.texts(css(".facts div"))[0] == "Cause Alps"
 }
 
 // Whether all of an element shows in the card, as that's scrolled now.
