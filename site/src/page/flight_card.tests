@@ -2,9 +2,11 @@ import random
 import ../rules/airports { Airport }
 import ../rules/fixtures { route_from, straight }
 import ../rules/route { Passage, gate_of }
+import ../traffic/audit { cause_due }
 import ../traffic/flight { Slot }
 import ../traffic/timetable
-import ../world { clear_world, queue_in_madrid, run, two_out_of_madrid }
+import ../world { clear_world, held_by_sectors, queue_in_madrid, run, two_out_of_madrid }
+import ./airport_card { Departures }
 
 const to_paris: Flight = Flight {
   from: :london,
@@ -162,4 +164,30 @@ test "a flight that was sent first says no more of it once it has lost its booki
   world.set_limit(:spain, 0)
   world.take_edits()
   expect Story.of(world, 2).sending == ""
+}
+
+test "on every card and board, no flight that's about to take off is waiting to ask again" {
+  set_time_limit(2m)
+  var world = World.new(), rng = random.new(1), seen = Set<(Text, Bool, Bool)>()
+  for _ in 0..40 {
+    held = held_by_sectors(world)
+    if not held.is_empty() { _ = world.go_first(held[rng.below(held.size)]) }
+    var next = copy world.dispatcher
+    next.advance()
+    for airport in Airport.all {
+      for row in Departures.of(world, airport).rows {
+        if row.wait.is_empty() { continue }
+        charged = cause_due(world.dispatcher, row.id, 0) else panic("it's late")
+        is_leaving = next.fleet()[row.id] is :flying(_)
+        shown = if charged == :waiting and is_leaving { "About to leave" } else { charged.title() }
+        expect row.cause == shown and Story.of(world, row.id).cause?.title() == shown
+        seen.add((shown, is_leaving, row.is_first))
+      }
+    }
+
+    for _ in 0..=rng.below(30) { world.step() }
+  }
+
+  expect [true, false].all(is_first => seen.has(("About to leave", true, is_first)))
+  expect seen.has(("Waiting to ask again", false, false)) and seen.has(("Alps", true, true))
 }
