@@ -39,7 +39,7 @@ fn Departure.of(world: World, id: Size) -> Departure {
     id,
     to: flight.to.city,
     wait: duration_of(world.now() - flight.ready),
-    cause: cause.title(),
+    cause: cause.title_for(world.dispatcher.fleet()[id], world.now()),
     is_first,
   }
 }

@@ -1,7 +1,6 @@
 // The card for a chosen flight: what it's doing, and how it weighed each route against a wait.
 import ../rules/aircraft { Aircraft }
 import ../rules/route { Tick }
-import ../traffic/cause { Cause }
 import ../traffic/flight { Flight, Option }
 import ../world { World }
 import ./card { Card, Fact }
@@ -17,7 +16,7 @@ pub data Story {
   title: Text,
   status: Text,
   sending: Text,
-  cause: Cause?,
+  cause: Text?,
   lost: Int,
   rows: List<Row>,
 }
@@ -29,7 +28,7 @@ pub fn Story.of(world: World, id: Size) -> Story {
     status: status_of(flight, craft, world.now()),
     sending: sending_of(flight, craft),
     cause: if flight.is_held(craft, world.now()) {
-      world.logbook.cause_at_gate(world.dispatcher, id)
+      world.logbook.cause_at_gate(world.dispatcher, id).title_for(craft, world.now())
     } else {
       none
     },
@@ -119,7 +118,7 @@ pub view FlightCard(story: Story) {
       }
     </div>
     <dl class="facts">
-      if story.cause is some(cause) { <Fact name="Cause" figure={cause.title()}/> }
+      if story.cause is some(cause) { <Fact name="Cause" figure={cause}/> }
       <Fact name="Time lost" figure={duration_of(story.lost)}/>
     </dl>
     if not story.rows.is_empty() {

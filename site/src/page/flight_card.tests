@@ -122,7 +122,7 @@ test "the card of a flight that has turned back gives its new landing time" {
 
 test "a held flight's card names its cause, and it keeps its lost time once it has left" {
   var world = two_out_of_madrid()
-  expect [0, 1].map(id => Story.of(world, id)).map(story => (story.cause?.title(), story.lost))
+  expect [0, 1].map(id => Story.of(world, id)).map(story => (story.cause, story.lost))
     == [(none, 0), (some("Spain"), 5)]
 
   takeoff = world.dispatcher.fleet()[1].passage()?.start else panic("it's booked")
@@ -134,12 +134,12 @@ test "a flight's cause follows the ash while the clock is stopped, and its lost 
   var world = clear_world([(:madrid, :rome)])
   world.set_limit(:spain, 0)
   run(edit world, 31)
-  expect Story.of(world, 0).cause == Cause.sector(:spain)
+  expect Story.of(world, 0).cause == "Spain"
   world.smear(Airport.madrid.place(), Airport.madrid.place())
   world.take_edits()
   story = Story.of(world, 0)
   expect story.status == "Held for 1 h 00, with no way open."
-  expect story.cause == Cause.ash and duration_of(story.lost) == "1 h 00"
+  expect story.cause == "Ash" and duration_of(story.lost) == "1 h 00"
 }
 
 test "a flight that's sent first says when it leaves, and how many gave way" {
@@ -169,7 +169,7 @@ test "a flight that was sent first says no more of it once it has lost its booki
 test "on every card and board, no flight that's about to take off is waiting to ask again" {
   set_time_limit(2m)
   var world = World.new(), rng = random.new(1), seen = Set<(Text, Bool, Bool)>()
-  for _ in 0..40 {
+  for _ in 0..150 {
     held = held_by_sectors(world)
     if not held.is_empty() { _ = world.go_first(held[rng.below(held.size)]) }
     var next = copy world.dispatcher
@@ -180,7 +180,7 @@ test "on every card and board, no flight that's about to take off is waiting to 
         charged = cause_due(world.dispatcher, row.id, 0) else panic("it's late")
         is_leaving = next.fleet()[row.id] is :flying(_)
         shown = if charged == :waiting and is_leaving { "About to leave" } else { charged.title() }
-        expect row.cause == shown and Story.of(world, row.id).cause?.title() == shown
+        expect row.cause == shown and Story.of(world, row.id).cause == shown
         seen.add((shown, is_leaving, row.is_first))
       }
     }

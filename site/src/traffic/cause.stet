@@ -1,7 +1,8 @@
 // Why a flight is losing time.
+import ../rules/aircraft { Aircraft }
 import ../rules/chart { Sector }
 import ../rules/ledger { horizon }
-import ../rules/route { Passage, Route }
+import ../rules/route { Passage, Route, Tick }
 import ./dispatcher { Dispatcher }
 
 pub type Cause = ash | sector(Sector) | waiting | detours
@@ -13,6 +14,12 @@ pub fn Cause.title(self) -> Text {
     :waiting => "Waiting to ask again"
     :detours => "Detours"
   }
+}
+
+// What a held flight's own card and row call its cause. Its time is still charged to the cause.
+pub fn Cause.title_for(self, craft: Aircraft, now: Tick) -> Text {
+  is_leaving = craft is :booked(_, passage) and passage.start == now + 1
+  if self == :waiting and is_leaving { "About to leave" } else { @title() }
 }
 
 // Whatever is in the way of a flight's taking off at the tick `start`.
