@@ -60,6 +60,12 @@ pub type Dispatcher {
       }
     }
   }
+  // Only planning a departure can make a flight forget that it has lost its booking.
+  claim every method except [serve_one, plan_departure, go_first] {
+    every id, craft in old @airspace.schedule.fleet {
+      craft is :flying(_) or @flights[id].options == (old @flights)[id].options
+    }
+  }
   // A flight only counts as diverted while it's bound for some other airport.
   claim every id, craft in @airspace.schedule.fleet {
     if @flights[id].manner == :diverted {
