@@ -22,7 +22,9 @@ pub view Labels() {
     on.touchend.prevent={}
   >
     for load in session.census.loads key load.sector {
-      if label_of(load, session.camera) is some(middle) { <SectorLabel load={load} place={middle}/> }
+      if label_of(load, session.camera) is some(middle) {
+        <SectorLabel load={load} place={middle}/>
+      }
     }
     for apron in session.census.aprons key apron.airport { <CityLabel apron={apron}/> }
     for volcano in Volcano.all { <VolcanoButton volcano={volcano}/> }

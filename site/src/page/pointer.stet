@@ -50,17 +50,23 @@ fn target_of(event: PointerEvent) -> Target {
 
 fn tap(target: Target) {
   // The browser only does this for a mouse on the canvas itself.
-  if target is :card(_) { document.get_element_by_id("map")?.focus(focus_visible: false) }
+  if target is :card(_) {
+    document.get_element_by_id("map")?.focus(focus_visible: false)
+  }
+
   session.tap(target)
 }
 
 // A finger on a panel makes a pinch too, so that the one on the map doesn't use the tool.
 task pinch_over_panels {
-  window.on_touchstart(start => if start.touches.size > 1 { session.press(start.touches.size) }, capture: true)
+  window.on_touchstart(
+    start => if start.touches.size > 1 { session.press(start.touches.size) },
+    capture: true,
+  )
 }
 
-// On a panel, the click is only dropped if something else has come under the finger, such as another
-// row of a board.
+// On a panel, the click is only dropped if something else has come under the finger, such as
+// another row of a board.
 task drop_stray_clicks {
   loop {
     start = await window.next_touchstart()
