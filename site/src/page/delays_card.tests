@@ -27,3 +27,30 @@ test "the card tells of a saving, beside the unseen fleet's own counts" {
   expect delays.unseen_counts()
     == "With the usual borders and limits, 1 flight would have been called off, and 2 landed at an alternate."
 }
+
+fn three_largest(delays: Delays) -> List<Text> {
+  delays.shares()[..3].map(share => "{share.cause} {share.delay}")
+}
+
+test "left alone for six hours, a new world loses 568 h 26" {
+  set_time_limit(2m)
+  var world = World.new()
+  run(edit world, 180)
+  delays = Delays.of(world)
+  expect clock.time_of(world.now()) == "20:48" and duration_of(delays.real.total()) == "568 h 26"
+  expect three_largest(delays) == ["Ash 435 h 38", "Detours 113 h 38", "Scotland 4 h 16"]
+  expect (delays.real.called_off, delays.real.landed_elsewhere) == (14, 0)
+}
+
+test "closing Sweden for six hours costs 279 h 38, most of which is charged to Ash" {
+  set_time_limit(2m)
+  var world = World.new()
+  world.set_limit(:sweden, 0)
+  world.take_edits()
+  run(edit world, 180)
+  delays = Delays.of(world)
+  expect duration_of(delays.real.total()) == "848 h 04"
+  expect delays.verdict() == "Your borders and limits have cost 279 h 38."
+  expect three_largest(delays) == ["Ash 650 h 34", "Detours 101 h 26", "Sweden 80 h 12"]
+  expect (delays.real.called_off, delays.unseen.called_off) == (76, 14)
+}

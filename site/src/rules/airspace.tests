@@ -214,16 +214,32 @@ test "going first is no way into ash or a closed sector" {
   expect not closed.go_first(0, :london, [direct(), detour()], [false, false])
 }
 
-test "a flight that goes first waits if that lands sooner, and on a tie it leaves at once" {
-  var airspace = two_in_london(1, ash_over(halfway, 100, periods: 3)), tied = copy airspace
-  wait = (airspace.first_slot(0, :london, direct()) else panic("the ash goes")) - 1
-  expect airspace.go_first(0, :london, [detour(), direct()], [false, false])
-  expect wait > 0 and airspace.schedule.fleet[0] == booked(direct(), 1 + wait)
+// Ash lies halfway to Milan for 36 minutes, so the direct route has to wait 8.
+fn with_passing_ash() -> Airspace { two_in_london(1, ash_over(halfway, 100, periods: 3)) }
 
-  around = List
+// A way around that ash, which can leave at once and is 8 minutes longer.
+fn as_long_as_the_wait() -> Frozen<Route> {
+  List
       .filled_by(100, k => route_from(gate_of(:london), [halfway + vec2(-3, 3) * F32(k)], :milan))
-      .last_where(route => route.fixes.size == direct().fixes.size + wait)
+      .last_where(route => route.fixes.size == direct().fixes.size + 4)
     else panic("there's a route of every length")
+}
+
+test "a flight that goes first waits if that lands sooner, and on a tie it leaves at once" {
+  var airspace = with_passing_ash(), tied = copy airspace
+  expect airspace.go_first(0, :london, [detour(), direct()], [false, false])
+  expect airspace.schedule.fleet[0] == booked(direct(), 1 + 4)
+
+  around = as_long_as_the_wait()
   expect tied.go_first(0, :london, [direct(), around], [false, false])
   expect tied.schedule.fleet[0] == booked(around, 1)
+}
+
+test "on the same tie, an ordinary booking takes the route that was offered first" {
+  var airspace = with_passing_ash(), reversed = copy airspace
+  around = as_long_as_the_wait()
+  airspace.book(0, :london, [direct(), around])
+  reversed.book(0, :london, [around, direct()])
+  expect airspace.schedule.fleet[0] == booked(direct(), 1 + 4)
+  expect reversed.schedule.fleet[0] == booked(around, 1)
 }
