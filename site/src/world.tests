@@ -694,7 +694,8 @@ test "the last of three goes first, and the one that gives way asks again at onc
   expect world.go_first(2) and takeoffs(world) == ["12:00", "none", "12:28*"]
   world.step()
   expect takeoffs(world) == ["12:00", "12:56", "12:28*"]
-  expect world.dispatcher.fleet()[0] == airborne_first and world.dispatcher.flights[2].gave_way == 1
+  expect world.dispatcher.fleet()[0] == airborne_first
+    and world.dispatcher.flights[2].granted == :first(gave_way: 1)
 }
 
 test "each flight loses just the time that it waits, and Spain is charged with it all" {
@@ -710,7 +711,7 @@ test "each flight loses just the time that it waits, and Spain is charged with i
 test "where two can leave together, just one gives way" {
   var world = queue_in_madrid(6, limit: 2)
   expect takeoffs(world) == ["12:00", "12:00", "12:28", "12:28", "12:56", "12:56"]
-  expect world.go_first(5) and world.dispatcher.flights[5].gave_way == 1
+  expect world.go_first(5) and world.dispatcher.flights[5].granted == :first(gave_way: 1)
   expect takeoffs(world) == ["12:00", "12:00", "12:28", "none", "12:56", "12:28*"]
   run(edit world, 1)
   expect takeoffs(world) == ["12:00", "12:00", "12:28", "12:56", "12:56", "12:28"]
@@ -752,7 +753,7 @@ test "a flight stays first when it thinks again, and until it takes off" {
   run(edit world, 1)
   expect takeoffs(world)[3] == "12:56"
   while world.dispatcher.fleet()[3] is :flying(_) { run(edit world, 1) }
-  expect world.dispatcher.flights[3].gave_way is none
+  expect world.dispatcher.flights[3].granted == :nothing
 }
 
 test "a flight that loses its booking is no longer first, even once it has another" {
@@ -811,7 +812,7 @@ test "Copenhagen to Stockholm gives way after nearly five hours, and isn't calle
   (sent, id) = (waiting_for(world, :helsinki, :bergen), waiting_for(world, :copenhagen, :stockholm))
   expect time_of(world.now()) == "18:54" and time_of(world.dispatcher.flights[id].ready) == "14:02"
   var alone = copy world
-  expect world.go_first(sent) and world.dispatcher.flights[sent].gave_way == 1
+  expect world.go_first(sent) and world.dispatcher.flights[sent].granted == :first(gave_way: 1)
   expect takeoffs(world)[id] == "none"
 
   run(edit world, 1)

@@ -64,7 +64,7 @@ fn status_of(flight: Flight, craft: Aircraft, now: Tick) -> Text {
 
 // A flight often leaves too soon after it's sent for this to be read, so it's told in the air too.
 fn sending_of(flight: Flight, craft: Aircraft) -> Text {
-  count = flight.gave_way else return ""
+  :first(count) = flight.granted else return ""
   others = "{count.with_noun("flight", "flights")} gave way."
   match craft {
     :parked(_) => ""

@@ -59,6 +59,7 @@ test "a flight that has lost its booking says so, and no longer shows when it co
   flight = Flight {
     ..to_paris,
     options: [Option { route: direct().route, slot: :at(30), is_direct: true }],
+    granted: :booking,
   }
 
   expect status_of(flight, :parked(:london), 15)

@@ -316,7 +316,7 @@ pub fn judge_send(
     gave_way += 1
   }
 
-  expect flight.gave_way == gave_way
+  expect flight.granted == :first(gave_way)
   tally.sent += 1
   tally.gave_way += gave_way
 }

@@ -52,6 +52,12 @@ pub type Dispatcher {
   claim every id, craft in @airspace.schedule.fleet {
     if craft is :booked(_, _) { @flights[id].has_lost_its_booking(craft.unbooked()) }
   }
+  // A flight at a gate was granted something just if one of the routes that it weighed had a slot.
+  claim every id, craft in @airspace.schedule.fleet {
+    craft is :flying(_)
+      or (@flights[id].granted != :nothing)
+        == @flights[id].options.any(option => option.slot is :at(_))
+  }
   // No flight is called off while it has a booking, or has lost one and hasn't yet asked again.
   claim every method {
     every id, craft in old @airspace.schedule.fleet {
@@ -63,7 +69,7 @@ pub type Dispatcher {
   // Only planning a departure can make a flight forget that it has lost its booking.
   claim every method except [serve_one, plan_departure, go_first] {
     every id, craft in old @airspace.schedule.fleet {
-      craft is :flying(_) or @flights[id].options == (old @flights)[id].options
+      craft is :flying(_) or has_same_answer((old @flights)[id], @flights[id])
     }
   }
   // A flight only counts as diverted while it's bound for some other airport.
@@ -111,7 +117,11 @@ spec fn is_treated_fairly(craft: Aircraft, id: Size, airspace: Airspace) -> Bool
 // Whether a flight is still the one that it was, and has only forgotten its booking by asking now.
 spec fn is_kept(was: Flight, flight: Flight, now: Tick) -> Bool {
   (flight.to, flight.ready, flight.leg) == (was.to, was.ready, was.leg)
-    and (flight.options == was.options or flight.asked == now)
+    and (has_same_answer(was, flight) or flight.asked == now)
+}
+
+spec fn has_same_answer(was: Flight, flight: Flight) -> Bool {
+  flight.granted == was.granted and flight.options == was.options
 }
 
 // A flight is planned from the gate where its aircraft really is, and ash in its way is noticed.
@@ -467,8 +477,6 @@ fn Dispatcher.plan_departure(edit self, id: Size) {
       and not was.has_lost_its_booking((old @fleet())[id])
       and (@now() - was.ready) * minutes_per_tick > 4 * 60)
 
-  // A flight that has lost its booking isn't first again when it gets another.
-  if @fleet()[id] is :parked(_) { @flights[id].gave_way = none }
   if @fleet()[id] is :parked(_)
       and not @flights[id].has_lost_its_booking(@fleet()[id])
       and @now() - patience_ticks > @flights[id].ready {
@@ -480,6 +488,7 @@ fn Dispatcher.plan_departure(edit self, id: Size) {
   }
 
   (routes, direct) = @routes_for(id, @airspace)
+  was_first = @is_first(id)
   @airspace.cancel(id)
   options = routes.map(route => Option {
     route,
@@ -499,6 +508,11 @@ fn Dispatcher.plan_departure(edit self, id: Size) {
     next_look: @airspace.now() + retry_ticks,
     options,
     asked: @airspace.now(),
+    granted: match @airspace.schedule.fleet[id] {
+      :booked(_, _) if was_first => @flights[id].granted
+      :booked(_, _) => :booking
+      else => :nothing
+    },
   }
 }
 
@@ -583,7 +597,7 @@ pub fn Dispatcher.go_first(edit self, id: Size) -> ignorable Bool {
     next_look: @airspace.now() + retry_ticks,
     options,
     asked: @airspace.now(),
-    gave_way: count_canceled(before, @airspace.schedule.fleet),
+    granted: :first(count_canceled(before, @airspace.schedule.fleet)),
   }
 
   true

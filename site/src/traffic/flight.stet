@@ -19,24 +19,30 @@ pub fn Option.arrival(self) -> Int? {
   if @slot is :at(start) { start + @route.fixes.size } else { none }
 }
 
-// `ready` is the tick at which it was meant to take off, and `next_look` is when the dispatcher
-// should next think about it. `lane` is how far its own idea of a straight line bulges, so that
-// flights between the same cities don't all leave the same trail. It's threatened if it's in the
-// air, and the forecast has put ash in its way. `options` are what it considered at the
-// tick `asked`, and are only kept for the viewer. If the viewer has sent it first, `gave_way` is
-// how many flights gave up their bookings for it.
+// What a flight got the last time that it asked for a departure. A booking can be canceled without
+// a word to the flight, so only its aircraft can say whether it still has one.
+pub type Grant = nothing | booking | first(gave_way: Size)
+
 pub data Flight {
   from: Airport,
   to: Airport,
+  // The tick at which it's due out.
   ready: Int,
+  // When the dispatcher should next think about it.
   next_look: Int,
+  // How far its own idea of a straight line bulges, so that flights between the same cities don't
+  // all leave the same trail.
   lane: F32,
   leg: Leg = Leg {},
   manner: Manner = :direct,
+  // Whether it's in the air, and the forecast has put ash in its way.
   is_threatened: Bool = false,
-  options: List<Option> = [],
+  // When it last asked for a departure, and what it got.
   asked: Tick = 0,
-  gave_way: Size? = none,
+  granted: Grant = :nothing,
+  // The routes that it weighed then, until it turns in the air. Its card and the map show them, Go
+  // first weighs them again, and while it has no booking they decide the cause of its delay.
+  options: List<Option> = [],
 }
 
 // Whether a flight that's still at its gate should have left by now.
@@ -53,7 +59,7 @@ pub fn Flight.is_held(self, craft: Aircraft, now: Tick) -> Bool {
 
 // A flight that was sent first stays so until it takes off or loses its booking.
 pub fn Flight.is_first(self, craft: Aircraft) -> Bool {
-  @gave_way is not none and craft is :booked(_, _)
+  @granted is :first(_) and craft is :booked(_, _)
 }
 
 // Its destination, and the alternate that this passage leads to if it's been diverted.
@@ -61,8 +67,7 @@ pub fn Flight.airports_on(self, passage: Passage) -> List<Airport> {
   if passage.route.to == @to { [@to] } else { [@to, passage.route.to] }
 }
 
-// A flight is always booked if one of its options has a slot, so this holds from when its booking
-// is canceled, by whatever cause, until it next asks.
+// This holds from when its booking is canceled, by whatever cause, until it next asks.
 pub fn Flight.has_lost_its_booking(self, craft: Aircraft) -> Bool {
-  craft is :parked(_) and @options.any(option => option.slot is :at(_))
+  craft is :parked(_) and @granted != :nothing
 }
