@@ -463,7 +463,7 @@ test "flights go on leaving, and held ones go on looking, while the viewer wipes
       flight = world.dispatcher.flights[id]
       if craft is :flying(_) {
         if not were_flying[id] { takeoffs[step * 4 / (30 * steps_per_tick)] += 1 }
-      } else if flight.is_late(world.now()) {
+      } else if flight.is_held(craft, world.now()) {
         expect (world.now() - max(flight.asked, flight.ready)) * 2 < 30
       }
     }

@@ -10,8 +10,8 @@ import ./session
 // One route that the flight considered. `wait` and `flying` are its two bars, in percent.
 pub data Row { name: Text, outcome: Text, is_taken: Bool, wait: Int = 0, flying: Int = 0 }
 
-// `lost` is in ticks, and there's only a `cause` if the flight is held. `sending` is empty unless
-// it was sent first.
+// `lost` is in ticks, and there's only a `cause` if the flight will leave late. `sending` is empty
+// unless it was sent first.
 pub data Story {
   title: Text,
   status: Text,
@@ -27,7 +27,7 @@ pub fn Story.of(world: World, id: Size) -> Story {
     title: "{flight.from.city} to {flight.to.city}",
     status: status_of(flight, craft, world.now()),
     sending: sending_of(flight, craft),
-    cause: if flight.is_held(craft, world.now()) {
+    cause: if flight.will_leave_late(craft, world.now()) {
       world.logbook.cause_at_gate(world.dispatcher, id).title_for(craft, world.now())
     } else {
       none
@@ -41,7 +41,7 @@ fn status_of(flight: Flight, craft: Aircraft, now: Tick) -> Text {
   match craft {
     _ if flight.has_lost_its_booking(craft) =>
       "Its booking was canceled, and it will look for another."
-    :parked(_) if flight.is_late(now) =>
+    :parked(_) if flight.is_held(craft, now) =>
       "Held for {duration_of(now - flight.ready)}, with no way open."
     :parked(_) => "Boarding, to leave at {time_of(flight.ready)}."
     :booked(_, passage) if passage.start > flight.ready =>

@@ -45,7 +45,7 @@ pub fn Census.of(dispatcher: Dispatcher) -> Census {
     match craft {
       :parked(airport) | :booked(airport, _) => {
         edit apron = census.aprons[Int(airport)]
-        if flight.is_late(now) { apron.held += 1 } else { apron.boarding += 1 }
+        if flight.is_held(craft, now) { apron.held += 1 } else { apron.boarding += 1 }
       }
       :flying(_) => match flight.manner {
         :direct => census.direct += 1

@@ -16,7 +16,7 @@ import ./timetable { Leg }
 
 must only panic explicitly
 
-// A flight that's held asks again this often, in case something better has opened. So does one on a
+// A flight at a gate asks again this often, in case something better has opened. So does one on a
 // detour, for a while after the sky has opened.
 const retry_ticks = 8
 
@@ -106,12 +106,12 @@ pub type Dispatcher {
 
 // Whether an aircraft that was `craft` still has as good a booking, or else couldn't fly that one.
 spec fn is_treated_fairly(craft: Aircraft, id: Size, airspace: Airspace) -> Bool {
-  :booked(_, held) = craft else return true
+  :booked(_, booking) = craft else return true
   if airspace.schedule.fleet.get(id) is some(:booked(_, taken)) {
-    return taken.arrival() <= held.arrival()
+    return taken.arrival() <= booking.arrival()
   }
 
-  not airspace.forecast.clears(held) or airspace.schedule.has_crowded_out(id, craft)
+  not airspace.forecast.clears(booking) or airspace.schedule.has_crowded_out(id, craft)
 }
 
 // Whether a flight is still the one that it was, and has only forgotten its booking by asking now.
@@ -451,8 +451,8 @@ fn Dispatcher.plan_departure(edit self, id: Size) {
   claim if old @is_pressed() { @is_pressed() }
 
   // Thinking again never costs a flight its booking, or makes it land later.
-  claim if (old @fleet())[id] is :booked(_, held) {
-    @fleet()[id] is :booked(_, taken) and taken.arrival() <= held.arrival()
+  claim if (old @fleet())[id] is :booked(_, booking) {
+    @fleet()[id] is :booked(_, taken) and taken.arrival() <= booking.arrival()
   }
 
   // It's booked on one of the options that are shown for it, and none of them could land sooner.
@@ -524,16 +524,17 @@ pub fn Dispatcher.is_first(self, id: Size) -> Bool {
 
 fn Dispatcher.firsts(self) -> List<Bool> { List.filled_by(@flights.size, id => @is_first(id)) }
 
-// Books a held flight ahead of the others at the gates, and returns whether it will land sooner.
+// Books a flight that will leave late ahead of the others at the gates, and returns whether it will
+// land sooner.
 pub fn Dispatcher.go_first(edit self, id: Size) -> ignorable Bool {
   require id < @flights.size
   spec was = old @flights[id]
   claim if old @has_usual_chart() { @has_usual_chart() }
   claim if old @is_pressed() { @is_pressed() }
 
-  // Either nothing changes, or a flight that was held is now first, and is still the same flight.
+  // Either nothing changes, or one that would have left late is now first, and is the same flight.
   claim if result {
-    was.is_held((old @fleet())[id], @now())
+    was.will_leave_late((old @fleet())[id], @now())
       and @is_first(id)
       and (@flights[id].to, @flights[id].ready, @flights[id].leg) == (was.to, was.ready, was.leg)
   } else {
@@ -541,16 +542,16 @@ pub fn Dispatcher.go_first(edit self, id: Size) -> ignorable Bool {
   }
 
   // It's never left unbooked or made later, and it's only moved to land sooner.
-  claim if (old @fleet())[id] is :booked(_, held) {
+  claim if (old @fleet())[id] is :booked(_, booking) {
     @fleet()[id] is :booked(_, taken)
-      and if result { taken.arrival() < held.arrival() } else { taken == held }
+      and if result { taken.arrival() < booking.arrival() } else { taken == booking }
   }
 
-  // A held flight lands as early as any route on its card would let it, if there were no queue.
+  // It lands as early as any route on its card would let it, if there were no queue.
   spec unqueued = (old @airspace).without_queue((old self).firsts())
   claim every option in was.options {
     every start in @now() + 1..=@now() + 90 / minutes_per_tick {
-      if was.is_held((old @fleet())[id], @now())
+      if was.will_leave_late((old @fleet())[id], @now())
           and @handover.admits(option.route.value)
           and unqueued.can_clear(id, was.from, Passage { route: option.route, start }) {
         @fleet()[id] is :booked(_, taken) and taken.arrival() <= start + option.route.fixes.size
@@ -575,7 +576,7 @@ pub fn Dispatcher.go_first(edit self, id: Size) -> ignorable Bool {
   }
 
   flight = copy @flights[id]
-  if not flight.is_held(@fleet()[id], @now()) { return false }
+  if not flight.will_leave_late(@fleet()[id], @now()) { return false }
   is_first = @firsts()
   open = @airspace.without_queue(is_first)
 

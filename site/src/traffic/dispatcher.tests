@@ -146,7 +146,8 @@ test "a held flight thinks again every quarter of an hour, and is called off aft
         expect (flight.asked - before[id].asked) * 2 == 16
       }
 
-      expect not flight.is_late(dispatcher.now()) or (dispatcher.now() - flight.asked) * 2 < 16
+      expect not flight.is_held(dispatcher.fleet()[id], dispatcher.now())
+        or (dispatcher.now() - flight.asked) * 2 < 16
     }
 
     dispatcher.advance()

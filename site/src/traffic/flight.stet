@@ -45,16 +45,16 @@ pub data Flight {
   options: List<Option> = [],
 }
 
-// Whether a flight that's still at its gate should have left by now.
-pub fn Flight.is_late(self, now: Tick) -> Bool { now > @ready }
-
-// Whether it's at its gate, and is late or has booked a late takeoff.
+// Whether it's still at its gate, though the tick at which it was due out has passed. These are the
+// flights that the map, the counts, the boards and the sectors' cards show as held.
 pub fn Flight.is_held(self, craft: Aircraft, now: Tick) -> Bool {
-  match craft {
-    :parked(_) => @is_late(now)
-    :booked(_, passage) => @is_late(now) or passage.start > @ready
-    :flying(_) => false
-  }
+  craft is not :flying(_) and now > @ready
+}
+
+// Whether it's held, or has booked a takeoff after it's due out. Such a flight's card gives a
+// cause, and it can be sent first.
+pub fn Flight.will_leave_late(self, craft: Aircraft, now: Tick) -> Bool {
+  @is_held(craft, now) or (craft is :booked(_, passage) and passage.start > @ready)
 }
 
 // A flight that was sent first stays so until it takes off or loses its booking.

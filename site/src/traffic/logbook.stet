@@ -140,11 +140,10 @@ pub fn Logbook.cause_at_gate(self, dispatcher: Dispatcher, id: Size) -> Cause {
   Cause.at_gate(dispatcher, id, @entry_for(id, flight).direct, max(dispatcher.now(), flight.ready))
 }
 
-// Returns none unless a flight is one of those that the census counts as held.
+// Returns none unless a flight is held.
 pub fn Logbook.held_by(self, dispatcher: Dispatcher, id: Size) -> Cause? {
   require id < @entries.size, id < dispatcher.flights.size
 
-  is_held =
-    dispatcher.fleet()[id] is not :flying(_) and dispatcher.flights[id].is_late(dispatcher.now())
+  is_held = dispatcher.flights[id].is_held(dispatcher.fleet()[id], dispatcher.now())
   if is_held { @cause_at_gate(dispatcher, id) } else { none }
 }
