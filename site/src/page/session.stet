@@ -9,7 +9,7 @@ import ../picture/scene { Scene }
 import ../rules/aircraft { Aircraft }
 import ../rules/chart { Limit, Sector }
 import ../traffic/census { Census }
-import ../traffic/timetable { Leg }
+import ../traffic/flight { Leg }
 import ../weather/volcano { Volcano }
 import ../world { World }
 import ./airport_card { Departures }

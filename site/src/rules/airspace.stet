@@ -248,7 +248,9 @@ pub fn Airspace.go_first(
     @schedule.fleet[id] is :booked(_, taken)
       and routes.has(taken.route)
       and open.can_clear(id, from, taken)
-      and if (old @schedule.fleet)[id] is :booked(_, booking) { taken.arrival() < booking.arrival() }
+      and if (old @schedule.fleet)[id] is :booked(_, booking) {
+        taken.arrival() < booking.arrival()
+      }
   } else {
     identical(self, old self)
   }
@@ -275,7 +277,10 @@ pub fn Airspace.go_first(
   }
 
   best = @without_queue(is_first).soonest(id, from, routes) else return false
-  if @schedule.fleet[id] is :booked(_, booking) and booking.arrival() <= best.arrival() { return false }
+  if @schedule.fleet[id] is :booked(_, booking) and booking.arrival() <= best.arrival() {
+    return false
+  }
+
   @schedule.let_by(id, from, best, is_first)
   true
 }

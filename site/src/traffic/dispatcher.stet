@@ -1,5 +1,4 @@
 // Runs the airlines: it gives each aircraft somewhere to go, and asks the airspace for a passage.
-import random { Rng }
 import ../rules/aircraft { Aircraft }
 import ../rules/airports { Airport }
 import ../rules/airspace { Airspace, longest_wait }
@@ -12,7 +11,7 @@ import ./flight { Flight, Need, Option, Slot }
 import ./handover { Handover }
 import ./planner
 import ./scout { Scout }
-import ./timetable { Leg }
+import ./timetable
 
 must only panic explicitly
 
@@ -137,45 +136,10 @@ pub fn Dispatcher.new(fleet_size: Size, take forecast: Forecast, seed: Int) -> D
   claim result.fleet().size == fleet_size and result.is_pressed() and result.has_usual_chart()
 
   now = forecast.first
-  flights = List.filled_by(fleet_size, id => first_flight(seed, id, now))
+  flights = List.filled_by(fleet_size, id => timetable.first_flight(seed, id, now))
   bases = flights.map(flight => flight.from)
   scout = Scout.new(forecast)
   Dispatcher { airspace: Airspace.new(Chart.usual(), forecast, bases, now), flights, scout, seed }
-}
-
-fn first_flight(seed: Int, id: Size, now: Tick) -> Flight {
-  var dice = Leg {}.dice(seed, id)
-  base = timetable.any_airport(edit dice)
-  draw_flight(edit dice, Leg {}, base, now + 1 + dice.below(50))
-}
-
-// The flight that follows a landing, after the aircraft has been turned around.
-fn next_flight(seed: Int, id: Size, flown: Leg, from: Airport, now: Tick) -> Flight {
-  leg = flown.after_landing()
-  var dice = leg.dice(seed, id)
-  draw_flight(edit dice, leg, from, now + 8 + dice.below(14))
-}
-
-// The flight that takes the place of one that's called off.
-fn other_flight(seed: Int, id: Size, called_off: Flight, now: Tick) -> Flight {
-  claim result.from == called_off.from and result.to != called_off.to and not result.is_threatened
-
-  leg = called_off.leg.after_call_off()
-  var dice = leg.dice(seed, id)
-  draw_flight(edit dice, leg, called_off.from, now + 1, given_up: called_off.to)
-}
-
-fn draw_flight(
-  edit dice: Rng,
-  leg: Leg,
-  from: Airport,
-  ready: Size,
-  given_up: Airport? = none,
-) -> Flight {
-  claim result.from == from and result.to != given_up and not result.is_threatened
-
-  to = timetable.destination(edit dice, from, given_up)
-  Flight { from, to, ready, next_look: ready - 1, lane: F32(dice.float()) * 0.09 - 0.025, leg }
 }
 
 pub fn Dispatcher.now(self) -> Tick { @airspace.now() }
@@ -226,7 +190,7 @@ pub fn Dispatcher.advance(edit self) {
     }
 
     if was_flying and @airspace.schedule.fleet[id] is :parked(airport) {
-      @flights[id] = next_flight(@seed, id, @flights[id].leg, airport, @airspace.now())
+      @flights[id] = timetable.next_flight(@seed, id, @flights[id].leg, airport, @airspace.now())
     }
   }
 
@@ -480,7 +444,7 @@ fn Dispatcher.plan_departure(edit self, id: Size) {
   if @fleet()[id] is :parked(_)
       and not @flights[id].has_lost_its_booking(@fleet()[id])
       and @now() - patience_ticks > @flights[id].ready {
-    @flights[id] = other_flight(@seed, id, @flights[id], @now())
+    @flights[id] = timetable.other_flight(@seed, id, @flights[id], @now())
   }
 
   prove every other, craft in @airspace.schedule.fleet {

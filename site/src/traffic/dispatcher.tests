@@ -1,8 +1,10 @@
+import random
 import shading { vec2 }
 import ../rules/fixtures { ash_over, one_sector, route_from, straight, wall_with_a_gap }
 import ../rules/forecast { period_count }
 import ../rules/grid { Cell }
 import ./census { Census }
+import ./flight { Leg }
 import ./trails { Trails }
 
 pub fn run(edit dispatcher: Dispatcher, ticks: Int) {
@@ -604,14 +606,4 @@ test "nor do they depend on how many of its flights were called off" {
   delayed.flights[0].leg = Leg { call_offs: 3 }
   stops = stops_in(edit prompt, 180)
   expect stops[0].size >= 2 and stops_in(edit delayed, 180) == stops
-}
-
-test "an aircraft whose flights keep being called off doesn't go back and forth between two" {
-  var flight = lone_flight(:madrid, :rome).flights[0], tried = Set<Airport>()
-  for _ in 0..10 {
-    flight = other_flight(1, 0, flight, 0)
-    tried.add(flight.to)
-  }
-
-  expect tried.size > 4
 }

@@ -2,7 +2,14 @@
 import ../rules/aircraft { Aircraft }
 import ../rules/airports { Airport }
 import ../rules/route { Passage, Route, Tick }
-import ./timetable { Leg }
+
+// Which of an aircraft's flights this is: how often it has landed, and how many flights have been
+// called off since.
+pub data Leg { landings: Int = 0, call_offs: Int = 0 }
+
+pub fn Leg.after_landing(self) -> Leg { Leg { landings: @landings + 1 } }
+
+pub fn Leg.after_call_off(self) -> Leg { Leg { ..self, call_offs: @call_offs + 1 } }
 
 pub type Manner = direct | detour | diverted
 

@@ -2,9 +2,8 @@
 import ../rules/route { Route, minutes_per_tick }
 import ./cause { Cause }
 import ./dispatcher { Dispatcher }
-import ./flight { Flight }
+import ./flight { Flight, Leg }
 import ./planner
-import ./timetable { Leg }
 import ./toll { Toll }
 
 pub const ticks_kept = 6 * 60 / minutes_per_tick
