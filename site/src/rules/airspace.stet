@@ -168,15 +168,48 @@ pub fn Airspace.book(edit self, id: Size, from: Airport, routes: [Frozen<Route>]
     }
   }
 
+  if @soonest(id, from, routes, :offered_first) is some(passage) {
+    @schedule.assign(id, :booked(from, passage))
+  }
+}
+
+// Which wins, of two passages that arrive together. The two differ on purpose: an ordinary booking
+// keeps to the planner's order, which has the direct route first, but the viewer who sends a flight
+// first wants to see it go.
+type Tie = offered_first | leaves_first
+
+// The passage that could be cleared to arrive first.
+fn Airspace.soonest(self, id: Size, from: Airport, routes: [Frozen<Route>], tie: Tie) -> Passage? {
+  require id < @schedule.fleet.size
+  claim if result is some(best) {
+    routes.has(best.route) and @first_slot(id, from, best.route) == best.start
+  }
+
+  claim every route in routes {
+    if @first_slot(id, from, route) is some(start) {
+      result is some(best)
+        and best.arrival() <= start + route.fixes.size
+        and if tie == :leaves_first and best.arrival() == start + route.fixes.size {
+          best.start <= start
+        }
+    }
+  }
+
   var best: Passage? = none
   for route in routes {
     start = @first_slot(id, from, route) else continue
     passage = Passage { route, start }
-    if best is some(rival) and rival.arrival() <= passage.arrival() { continue }
+    if best is some(rival) and not beats(passage, rival, tie) { continue }
     best = passage
   }
 
-  if best is some(passage) { @schedule.assign(id, :booked(from, passage)) }
+  best
+}
+
+// Whether a passage is better than a rival that was offered before it.
+fn beats(passage: Passage, rival: Passage, tie: Tie) -> Bool {
+  if passage.arrival() != rival.arrival() { return passage.arrival() < rival.arrival() }
+  tie == :leaves_first and passage.start < rival.start
 }
 
 // Gives up an aircraft's booking, if it hasn't taken off.
@@ -276,40 +309,13 @@ pub fn Airspace.go_first(
     }
   }
 
-  best = @without_queue(is_first).soonest(id, from, routes) else return false
+  best = @without_queue(is_first).soonest(id, from, routes, :leaves_first) else return false
   if @schedule.fleet[id] is :booked(_, booking) and booking.arrival() <= best.arrival() {
     return false
   }
 
   @schedule.let_by(id, from, best, is_first)
   true
-}
-
-// The passage that could be cleared to arrive first, and among those, the one that leaves first.
-fn Airspace.soonest(self, id: Size, from: Airport, routes: [Frozen<Route>]) -> Passage? {
-  require id < @schedule.fleet.size
-  claim if result is some(best) {
-    routes.has(best.route) and @first_slot(id, from, best.route) == best.start
-  }
-
-  claim every route in routes {
-    if @first_slot(id, from, route) is some(start) {
-      result is some(best) and (best.arrival(), best.start) <= (start + route.fixes.size, start)
-    }
-  }
-
-  var best: Passage? = none
-  for route in routes {
-    start = @first_slot(id, from, route) else continue
-    passage = Passage { route, start }
-    if best is some(rival) and (rival.arrival(), rival.start) <= (passage.arrival(), start) {
-      continue
-    }
-
-    best = passage
-  }
-
-  best
 }
 
 // ## Changes of plan

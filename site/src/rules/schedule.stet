@@ -141,16 +141,8 @@ pub fn Schedule.make_way(edit self, id: Size, passage: Passage) {
     other == id or @fleet[other] == craft or shares_a_sector(craft, passage, @chart)
   }
 
-  var next = @with_only_flights(@chart) else panic("the flights in the air already fit")
-  next.assign(id, :flying(passage))
-  next.reinstate(@fleet)
-  prove every other, craft in @fleet {
-    if next.has_crowded_out(other, craft) { shares_a_sector(craft, passage, @chart) }
-  } by {
-    only_the_newcomer_crowds(self, next, passage, other)
-  }
-
-  self = next
+  open = @with_only_flights(@chart) else panic("the flights in the air already fit")
+  @put_ahead(open, id, :flying(passage))
 }
 
 // The schedule as a flight that goes first finds it. Of the flights at the gates, only those that
@@ -185,16 +177,41 @@ pub fn Schedule.let_by(edit self, id: Size, from: Airport, passage: Passage, is_
     }
   }
 
-  var next = @without_queue(is_first)
-  next.assign(id, :booked(from, passage))
-  next.reinstate(@fleet)
-  prove every other, craft in @fleet {
-    if next.has_crowded_out(other, craft) { shares_a_sector(craft, passage, @chart) }
-  } by {
-    only_the_newcomer_crowds(self, next, passage, other)
+  @put_ahead(@without_queue(is_first), id, :booked(from, passage))
+}
+
+// Gives an aircraft a new state ahead of some bookings, which only stay if they still fit. `open`
+// is this schedule without them.
+fn Schedule.put_ahead(edit self, take open: Schedule, id: Size, newcomer: Aircraft) {
+  proved require open.chart == @chart and open.now() == @now() and open.fleet.size == @fleet.size
+  proved require every other, craft in @fleet {
+    open.fleet[other] == craft or open.fleet[other] == craft.unbooked()
   }
 
-  self = next
+  proved require id < @fleet.size and newcomer.is_accounted_for(@now())
+  proved require newcomer.passage() is some(passage) and open.has_room(id, passage)
+  claim @chart == old @chart and @now() == old @now() and @fleet.size == old @fleet.size
+  claim @fleet[id] == newcomer
+  claim every other, craft in old @fleet {
+    if other != id and @fleet[other] != craft {
+      (old open).fleet[other] != craft
+        and @has_crowded_out(other, craft)
+        and newcomer.passage() is some(passage)
+        and shares_a_sector(craft, passage, @chart)
+    }
+  }
+
+  open.assign(id, newcomer)
+  open.reinstate(@fleet)
+  prove every other, craft in @fleet {
+    if open.has_crowded_out(other, craft) and newcomer.passage() is some(passage) {
+      shares_a_sector(craft, passage, @chart)
+    }
+  } by {
+    if newcomer.passage() is some(passage) { only_the_newcomer_crowds(self, open, passage, other) }
+  }
+
+  self = open
 }
 
 // Whether an aircraft would ever be in the same sector as this passage, at the same tick.

@@ -7,7 +7,7 @@ import ../rules/forecast { Forecast }
 import ../rules/grid { Cell }
 import ../rules/route { Passage, Route, Tick, gate_of, minutes_per_tick }
 import ../rules/schedule { overfills, shares_a_sector }
-import ./flight { Flight, Need, Option, Slot }
+import ./flight { Flight, Grant, Need, Option, Slot }
 import ./handover { Handover }
 import ./planner
 import ./scout { Scout }
@@ -66,7 +66,7 @@ pub type Dispatcher {
     }
   }
   // Only planning a departure can make a flight forget that it has lost its booking.
-  claim every method except [serve_one, plan_departure, go_first] {
+  claim every method except [serve_one, serve_at_gate, plan_departure, go_first] {
     every id, craft in old @airspace.schedule.fleet {
       craft is :flying(_) or has_same_answer((old @flights)[id], @flights[id])
     }
@@ -115,8 +115,11 @@ spec fn is_treated_fairly(craft: Aircraft, id: Size, airspace: Airspace) -> Bool
 
 // Whether a flight is still the one that it was, and has only forgotten its booking by asking now.
 spec fn is_kept(was: Flight, flight: Flight, now: Tick) -> Bool {
+  is_same_flight(was, flight) and (has_same_answer(was, flight) or flight.asked == now)
+}
+
+spec fn is_same_flight(was: Flight, flight: Flight) -> Bool {
   (flight.to, flight.ready, flight.leg) == (was.to, was.ready, was.leg)
-    and (has_same_answer(was, flight) or flight.asked == now)
 }
 
 spec fn has_same_answer(was: Flight, flight: Flight) -> Bool {
@@ -333,7 +336,7 @@ pub fn Dispatcher.serve_one(edit self) -> ignorable Bool {
   }
 
   id = @most_urgent() else return false
-  if @fleet()[id] is :flying(_) { @plan_aloft(id) } else { @plan_departure(id) }
+  if @fleet()[id] is :flying(_) { @plan_aloft(id) } else { @serve_at_gate(id) }
   true
 }
 
@@ -408,6 +411,33 @@ fn Dispatcher.need_of(self, id: Size) -> Need? {
   }
 }
 
+// A flight's turn at its gate. If it's called off, the one that takes its place has the turn.
+fn Dispatcher.serve_at_gate(edit self, id: Size) {
+  proved require id < @flights.size and @fleet()[id] is not :flying(_)
+  spec was = old @flights[id]
+  claim @fleet() == (old @fleet()).with_item_at(id, @fleet()[id])
+  claim if old @is_pressed() { @is_pressed() }
+
+  // It's given another destination just when it has no booking after four hours, and hasn't lost
+  // one since it last asked.
+  claim (@flights[id].to != was.to)
+    == ((old @fleet())[id] is :parked(_)
+      and not was.has_lost_its_booking((old @fleet())[id])
+      and (@now() - was.ready) * minutes_per_tick > 4 * 60)
+
+  if has_waited_in_vain(@flights[id], @now()) {
+    @flights[id] = timetable.other_flight(@seed, id, @flights[id], @now())
+  }
+
+  @plan_departure(id)
+}
+
+// One that was granted a booking still has it, or else is owed another chance to ask.
+fn has_waited_in_vain(flight: Flight, now: Tick) -> Bool {
+  flight.granted == :nothing and now - patience_ticks > flight.ready
+}
+
+// Books a flight on its earliest arrival, behind all the bookings that others already have.
 fn Dispatcher.plan_departure(edit self, id: Size) {
   proved require id < @flights.size and @fleet()[id] is not :flying(_)
   spec was = old @flights[id]
@@ -434,50 +464,20 @@ fn Dispatcher.plan_departure(edit self, id: Size) {
     }
   }
 
-  // It's given another destination just when it has no booking after four hours, and hasn't lost
-  // one since it last asked.
-  claim (@flights[id].to != was.to)
-    == ((old @fleet())[id] is :parked(_)
-      and not was.has_lost_its_booking((old @fleet())[id])
-      and (@now() - was.ready) * minutes_per_tick > 4 * 60)
+  // It's still the same flight.
+  claim is_same_flight(was, @flights[id])
 
-  if @fleet()[id] is :parked(_)
-      and not @flights[id].has_lost_its_booking(@fleet()[id])
-      and @now() - patience_ticks > @flights[id].ready {
-    @flights[id] = timetable.other_flight(@seed, id, @flights[id], @now())
-  }
-
-  prove every other, craft in @airspace.schedule.fleet {
-    is_tracked(craft, @flights[other], @airspace.forecast, @airspace.now())
-  }
-
-  (routes, direct) = @routes_for(id, @airspace)
+  (from, options) = (@flights[id].from, @options_for(id, @airspace))
   was_first = @is_first(id)
   @airspace.cancel(id)
-  options = routes.map(route => Option {
-    route,
-    slot: slot_in(@airspace, id, @flights[id].from, route),
-    is_direct: route == direct,
-  })
-
-  @airspace.book(id, @flights[id].from, routes)
-  prove if @airspace.schedule.fleet[id] is :booked(_, taken) {
-    any option in options { option.route == taken.route and option.slot is :at(_) }
+  @airspace.book(id, from, routes_of(options))
+  granted: Grant = match @airspace.schedule.fleet[id] {
+    :booked(_, _) if was_first => @flights[id].granted
+    :booked(_, _) => :booking
+    else => :nothing
   }
 
-  is_direct = @airspace.schedule.fleet[id].passage()?.route == direct
-  @flights[id] = Flight {
-    ..@flights[id],
-    manner: if is_direct { :direct } else { :detour },
-    next_look: @airspace.now() + retry_ticks,
-    options,
-    asked: @airspace.now(),
-    granted: match @airspace.schedule.fleet[id] {
-      :booked(_, _) if was_first => @flights[id].granted
-      :booked(_, _) => :booking
-      else => :nothing
-    },
-  }
+  note_answer(edit @flights[id], options, granted, @airspace.schedule.fleet[id], @airspace.now())
 }
 
 pub fn Dispatcher.is_first(self, id: Size) -> Bool {
@@ -500,7 +500,7 @@ pub fn Dispatcher.go_first(edit self, id: Size) -> ignorable Bool {
   claim if result {
     was.will_leave_late((old @fleet())[id], @now())
       and @is_first(id)
-      and (@flights[id].to, @flights[id].ready, @flights[id].leg) == (was.to, was.ready, was.leg)
+      and is_same_flight(was, @flights[id])
   } else {
     identical(self, old self)
   }
@@ -539,32 +539,15 @@ pub fn Dispatcher.go_first(edit self, id: Size) -> ignorable Bool {
     }
   }
 
-  flight = copy @flights[id]
-  if not flight.will_leave_late(@fleet()[id], @now()) { return false }
-  is_first = @firsts()
-  open = @airspace.without_queue(is_first)
+  if not @flights[id].will_leave_late(@fleet()[id], @now()) { return false }
+  (from, is_first, before) = (@flights[id].from, @firsts(), copy @fleet())
 
   // A route that was full when it last asked may be the best one now, and a search can miss it.
-  (routes, direct) = @routes_for(id, open, earlier: flight.options)
-  options = routes.map(route => Option {
-    route,
-    slot: slot_in(open, id, flight.from, route),
-    is_direct: route == direct,
-  })
+  options = @options_for(id, @airspace.without_queue(is_first), earlier: @flights[id].options)
+  if not @airspace.go_first(id, from, routes_of(options), is_first) { return false }
 
-  before = copy @fleet()
-  if not @airspace.go_first(id, flight.from, routes, is_first) { return false }
-
-  is_direct = @airspace.schedule.fleet[id].passage()?.route == direct
-  @flights[id] = Flight {
-    ..flight,
-    manner: if is_direct { :direct } else { :detour },
-    next_look: @airspace.now() + retry_ticks,
-    options,
-    asked: @airspace.now(),
-    granted: :first(count_canceled(before, @airspace.schedule.fleet)),
-  }
-
+  granted = Grant.first(gave_way: count_canceled(before, @airspace.schedule.fleet))
+  note_answer(edit @flights[id], options, granted, @airspace.schedule.fleet[id], @airspace.now())
   true
 }
 
@@ -576,8 +559,46 @@ fn count_canceled(before: [Aircraft], after: [Aircraft]) -> Size {
     .count(is_canceled => is_canceled)
 }
 
-// The routes for a departure to consider, given the traffic in `airspace`, and the direct one,
-// which may not be among them.
+// Brings a flight up to date, after it has asked for a departure and its aircraft is `craft`.
+fn note_answer(
+  edit flight: Flight,
+  take options: List<Option>,
+  granted: Grant,
+  craft: Aircraft,
+  now: Tick,
+) {
+  is_direct = options.any(option => option.is_direct and option.route == craft.passage()?.route)
+  flight.manner = if is_direct { :direct } else { :detour }
+  flight.next_look = now + retry_ticks
+  flight.asked = now
+  flight.granted = granted
+  flight.options = options
+}
+
+// What a departure has to choose from, given the traffic in `airspace`.
+fn Dispatcher.options_for(
+  self,
+  id: Size,
+  airspace: Airspace,
+  earlier: [Option] = [],
+) -> List<Option> {
+  require id < @flights.size, id < airspace.schedule.fleet.size
+  claim routes_of(result) == @routes_for(id, airspace, earlier: earlier).0
+  claim every option in result {
+    option.slot == slot_in(airspace, id, @flights[id].from, option.route)
+  }
+
+  (routes, direct) = @routes_for(id, airspace, earlier: earlier)
+  routes.map(route => Option {
+    route,
+    slot: slot_in(airspace, id, @flights[id].from, route),
+    is_direct: route == direct,
+  })
+}
+
+fn routes_of(options: [Option]) -> List<Frozen<Route>> { options.map(option => option.route) }
+
+// The routes for a departure to consider, and the direct one, which may not be among them.
 fn Dispatcher.routes_for(
   self,
   id: Size,
