@@ -3,7 +3,7 @@ import shading { Vec2 }
 import ./airports { Airport }
 import ./chart { Chart, Limit, Sector, sector_count }
 import ./forecast { Forecast }
-import ./grid
+import ./grid { Cell }
 import ./route { Fix, Passage, Route, gate_of }
 
 // A route of straight legs, from a place through each of `turns` to an airport.
@@ -40,15 +40,21 @@ pub fn ash_over(at: Vec2, radius: F32, periods: Int = forecast.period_count) -> 
   ash
 }
 
-// A wall of ash that runs north and south through Munich, with one gap 700 km to the north.
-pub fn wall_with_a_gap() -> Forecast {
-  var wall = Forecast.clear(0)
+// Ash over each of the cells that pass a test, for as long as the forecast lasts.
+pub fn ash_where(is_covered: fn(Cell) -> Bool) -> Forecast {
+  var ash = Forecast.clear(0)
   for cell in 0..grid.cell_count {
-    at = grid.center(cell) - Airport.munich.place()
-    if at.x.abs() < 120 and (at.y + 700).abs() > 140 {
-      for period in 0..forecast.period_count { wall.close(cell, period) }
-    }
+    if not is_covered(cell) { continue }
+    for period in 0..forecast.period_count { ash.close(cell, period) }
   }
 
-  wall
+  ash
+}
+
+// A wall of ash that runs north and south through Munich, with one gap 700 km to the north.
+pub fn wall_with_a_gap() -> Forecast {
+  ash_where(cell => {
+    at = grid.center(cell) - Airport.munich.place()
+    at.x.abs() < 120 and (at.y + 700).abs() > 140
+  })
 }

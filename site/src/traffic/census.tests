@@ -1,14 +1,11 @@
 import ../rules/fixtures { ash_over, one_sector }
+import ./dispatcher { run }
 
 test "the census counts each aircraft once, and those at a closed airport as held" {
   var dispatcher = Dispatcher.new(100, ash_over(Airport.london.place(), 80), 1)
   stuck = dispatcher.fleet().count(craft => craft == :parked(:london))
   expect Census.of(dispatcher).boarding() == 100
-  for _ in 0..55 {
-    while dispatcher.serve_one() {}
-    dispatcher.advance()
-  }
-
+  run(edit dispatcher, 55)
   census = Census.of(dispatcher)
   expect census.aprons.filter(apron => apron.is_closed)
     == [Apron { airport: :london, is_closed: true, held: stuck }]

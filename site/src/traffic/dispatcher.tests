@@ -1,11 +1,43 @@
+// The fixtures come first. They're here since only this module's tests can set a dispatcher's
+// fields.
 import random
 import shading { vec2 }
-import ../rules/fixtures { ash_over, one_sector, route_from, straight, wall_with_a_gap }
-import ../rules/forecast { period_count }
-import ../rules/grid { Cell }
+import ../rules/fixtures { ash_over, ash_where, one_sector, route_from, straight, wall_with_a_gap }
 import ./census { Census }
 import ./flight { Leg }
 import ./trails { Trails }
+
+// ## Fixtures
+
+// An aircraft for each trip, under a clear sky. They're all due out at the tick `ready`.
+pub fn due_out(
+  trips: [(Airport, Airport)],
+  ready: Int = 1,
+  chart: Chart = Chart.usual(),
+) -> Dispatcher {
+  with_trips(Dispatcher.new(0, Forecast.clear(0), 1), trips, ready, chart)
+}
+
+// A dispatcher that has these trips in place of its own fleet, and keeps its ash.
+fn with_trips(
+  take dispatcher: Dispatcher,
+  trips: [(Airport, Airport)],
+  ready: Int,
+  chart: Chart,
+) -> Dispatcher {
+  dispatcher.airspace =
+    Airspace.new(chart, dispatcher.airspace.forecast, trips.map(trip => trip.0), 0)
+  dispatcher.flights =
+    trips.map(((from, to)) => Flight { from, to, ready, next_look: ready - 1, lane: 0 })
+  dispatcher
+}
+
+pub fn lone_flight(from: Airport, to: Airport) -> Dispatcher { due_out([(from, to)]) }
+
+// The flight stays at its gate, unless a test books it by hand.
+fn keep_from_asking(edit dispatcher: Dispatcher, id: Size) {
+  dispatcher.flights[id].next_look = 999
+}
 
 pub fn run(edit dispatcher: Dispatcher, ticks: Int) {
   for _ in 0..ticks {
@@ -13,6 +45,19 @@ pub fn run(edit dispatcher: Dispatcher, ticks: Int) {
     dispatcher.advance()
   }
 }
+
+// Runs for some minutes, and makes the plans that are due as they end.
+fn run_minutes(edit dispatcher: Dispatcher, minutes: Int) {
+  run(edit dispatcher, minutes / 2)
+  while dispatcher.serve_one() {}
+}
+
+pub fn set_limit(edit dispatcher: Dispatcher, sector: Sector, limit: Int) {
+  dispatcher.handover.set_limit(sector, limit)
+  dispatcher.press_handover()
+}
+
+// ## Flying
 
 test "in a clear and empty sky, flights leave on time and land where they meant to" {
   var dispatcher = Dispatcher.new(8, Forecast.clear(0), 1), landings = 0
@@ -114,10 +159,9 @@ test "each booking arrives as early as the best of the options that are shown fo
 }
 
 test "a flight at its gate gives up its place to one that has to get around the ash" {
-  var dispatcher = Dispatcher.new(2, Forecast.clear(0), 1)
-  dispatcher.airspace = Airspace.new(one_sector(1), Forecast.clear(0), [:london, :london], 0)
+  var dispatcher = due_out([(:london, :milan), (:london, :milan)], chart: one_sector(1))
   for id in 0..2 {
-    dispatcher.flights[id] = Flight { from: :london, to: :milan, ready: 1, next_look: 99, lane: 0 }
+    keep_from_asking(edit dispatcher, id)
     dispatcher.airspace.book(id, :london, [straight(:london, :milan)])
   }
 
@@ -159,29 +203,17 @@ test "a held flight thinks again every quarter of an hour, and is called off aft
 }
 
 test "a held flight keeps its booking when it can only think of longer routes" {
-  var dispatcher = Dispatcher.new(1, Forecast.clear(0), 1)
-  dispatcher.airspace =
-    Airspace.new(one_sector(1), ash_over(Airport.london.place(), 80, periods: 3), [:london], 0)
+  var dispatcher = due_out([(:london, :athens)], chart: one_sector(1))
+  dispatcher.issue(ash_over(Airport.london.place(), 80, periods: 3))
 
   // In this lane, even the route that it takes for direct is bent.
-  dispatcher.flights[0] = Flight { from: :london, to: :athens, ready: 1, next_look: 0, lane: 0.065 }
+  dispatcher.flights[0].lane = 0.065
   dispatcher.airspace.book(0, :london, [straight(:london, :athens)])
   expect dispatcher.serve_one()
   expect dispatcher.fleet()[0]
     == :booked(:london, Passage { route: straight(:london, :athens), start: 18 })
   expect dispatcher.flights[0].options.size > 5
 }
-
-// An aircraft for each trip, under a clear sky. They're all due out at the tick `ready`.
-pub fn due_out(trips: [(Airport, Airport)], ready: Int = 1) -> Dispatcher {
-  var dispatcher = Dispatcher.new(trips.size, Forecast.clear(0), 1)
-  dispatcher.airspace = Airspace.new(Chart.usual(), Forecast.clear(0), trips.map(trip => trip.0), 0)
-  dispatcher.flights =
-    trips.map(((from, to)) => Flight { from, to, ready, next_look: ready - 1, lane: 0 })
-  dispatcher
-}
-
-pub fn lone_flight(from: Airport, to: Airport) -> Dispatcher { due_out([(from, to)]) }
 
 // Runs until that aircraft has landed, and returns where.
 fn land_clear_of_ash(edit dispatcher: Dispatcher) -> Airport {
@@ -209,17 +241,6 @@ test "a flight circles while ash passes over its destination, and doesn't divert
   expect land_clear_of_ash(edit dispatcher) == :frankfurt
 }
 
-// Ash over each of the cells that pass a test, for as long as the forecast lasts.
-fn ash_where(is_covered: fn(Cell) -> Bool) -> Forecast {
-  var ash = Forecast.clear(0)
-  for cell in 0..grid.cell_count {
-    if not is_covered(cell) { continue }
-    for period in 0..period_count { ash.close(cell, period) }
-  }
-
-  ash
-}
-
 test "a flight that has to cross ash whichever way it goes keeps its destination" {
   var dispatcher = lone_flight(:madrid, :berlin)
   run(edit dispatcher, 15)
@@ -244,20 +265,15 @@ test "a diverted flight whose alternate closes goes back to its own airport, if 
 }
 
 test "a departure goes around a sector that's closed, or that's draining to be" {
-  var dispatcher = Dispatcher.new(2, Forecast.clear(0), 1)
-  dispatcher.airspace = Airspace.new(Chart.usual(), Forecast.clear(0), [:bordeaux, :frankfurt], 0)
-  dispatcher.flights = [
-    Flight { from: :bordeaux, to: :berlin, ready: 1, next_look: 0, lane: 0 },
-    Flight { from: :frankfurt, to: :rome, ready: 1, next_look: 99, lane: 0 },
-  ]
+  var dispatcher = due_out([(:bordeaux, :berlin), (:frankfurt, :rome)])
+  keep_from_asking(edit dispatcher, 1)
   is_occupied = each(false, true)
   if is_occupied {
     dispatcher.airspace.book(1, :frankfurt, [straight(:frankfurt, :rome)])
   }
 
   dispatcher.airspace.advance()
-  dispatcher.handover.set_limit(:rhine, 0)
-  dispatcher.press_handover()
+  set_limit(edit dispatcher, :rhine, 0)
   expect dispatcher.handover.draining.has(:rhine) == is_occupied
   expect dispatcher.serve_one()
   expect dispatcher.fleet()[0] is :booked(_, _)
@@ -268,8 +284,7 @@ test "a flight in the air finds the far gap in the ash, when the near one is in 
   run(edit dispatcher, 4)
   munich = Airport.munich.place()
   dispatcher.handover.extend(:atlantic, munich - vec2(0, 60), munich + vec2(0, 60))
-  dispatcher.handover.set_limit(:atlantic, 0)
-  dispatcher.press_handover()
+  set_limit(edit dispatcher, :atlantic, 0)
   expect dispatcher.handover.draining.is_empty()
 
   wall = wall_with_a_gap()
@@ -280,10 +295,8 @@ test "a flight in the air finds the far gap in the ash, when the near one is in 
 }
 
 // Whether a flight is booked at once, if it has this dispatcher's sky to itself.
-fn finds_a_way(take dispatcher: Dispatcher, from: Airport, to: Airport) -> Bool {
-  var alone = dispatcher
-  alone.airspace = Airspace.new(alone.airspace.schedule.chart, alone.airspace.forecast, [from], 0)
-  alone.flights = [Flight { from, to, ready: 1, next_look: 0, lane: 0 }]
+fn finds_a_way(dispatcher: Dispatcher, from: Airport, to: Airport) -> Bool {
+  var alone = with_trips(dispatcher, [(from, to)], 1, dispatcher.airspace.schedule.chart)
   alone.serve_one() and alone.fleet()[0] is :booked(_, _)
 }
 
@@ -292,11 +305,9 @@ test "a flight gets around any closed or draining sector that it would get aroun
   (sector, usual) = (Sector.all[each(0..Sector.all.size)], Chart.usual())
   ashy = Dispatcher.new(0, ash_where(cell => usual.owner(cell) == sector), 1)
   var closed = Dispatcher.new(40, Forecast.clear(0), 1), draining = copy closed
-  closed.handover.set_limit(sector, 0)
-  closed.press_handover()
+  set_limit(edit closed, sector, 0)
   run(edit draining, 40)
-  draining.handover.set_limit(sector, 0)
-  draining.press_handover()
+  set_limit(edit draining, sector, 0)
 
   var rng = random.new(Int(sector))
   for _ in 0..100 {
@@ -331,23 +342,13 @@ fn ash_over_rome() -> Forecast { ash_over(Airport.rome.place(), 100) }
 // Aircraft 0 has just been diverted on its way from Istanbul to Rome. Aircraft 1 is parked in
 // Palermo, and never asks to leave.
 fn diverted_from_rome() -> Dispatcher {
-  var dispatcher = Dispatcher.new(2, Forecast.clear(0), 1)
-  dispatcher.airspace = Airspace.new(Chart.usual(), Forecast.clear(0), [:istanbul, :palermo], 0)
-  dispatcher.flights = [
-    Flight { from: :istanbul, to: :rome, ready: 1, next_look: 0, lane: 0 },
-    Flight { from: :palermo, to: :tunis, ready: 1, next_look: 999, lane: 0 },
-  ]
+  var dispatcher = due_out([(:istanbul, :rome), (:palermo, :tunis)])
+  keep_from_asking(edit dispatcher, 1)
   run(edit dispatcher, 20)
   dispatcher.issue(ash_over_rome())
   expect dispatcher.serve_one() and dispatcher.flights[0].manner == :diverted
   expect (dispatcher.passage_of(0).arrival() - dispatcher.now()) * 2 > 20
   dispatcher
-}
-
-// Runs for some minutes, and makes the plans that are due as they end.
-fn run_minutes(edit dispatcher: Dispatcher, minutes: Int) {
-  run(edit dispatcher, minutes / 2)
-  while dispatcher.serve_one() {}
 }
 
 test "a diverted flight turns back when the ash is wiped, though its alternate is nearer" {
@@ -375,11 +376,6 @@ test "while the ash stays, a diverted flight looks every ten minutes, and lands 
 
   expect looks == List.filled_by((diversion.arrival() - 21) / 5, k => 25 + k * 5)
   expect looks.size >= 2 and dispatcher.fleet()[0] == :parked(diversion.route.to)
-}
-
-pub fn set_limit(edit dispatcher: Dispatcher, sector: Sector, limit: Int) {
-  dispatcher.handover.set_limit(sector, limit)
-  dispatcher.press_handover()
 }
 
 // A route from Palermo that wanders about Rome's sector for over three hours.
@@ -438,12 +434,11 @@ fn ash_across_germany() -> Forecast {
 // Aircraft 0 has just set out from Stockholm to Rome, around that wall. Aircraft 1 is flying direct
 // from Lisbon to Athens, by a route that's bent enough for a straight line to be sooner.
 fn around_the_wall() -> Dispatcher {
-  var dispatcher = Dispatcher.new(2, ash_across_germany(), 1)
-  dispatcher.airspace = Airspace.new(Chart.usual(), ash_across_germany(), [:stockholm, :lisbon], 0)
-  dispatcher.flights = [
-    Flight { from: :stockholm, to: :rome, ready: 1, next_look: 0, lane: 0 },
-    Flight { from: :lisbon, to: :athens, ready: 1, next_look: 8, lane: 0 },
-  ]
+  var dispatcher = due_out([(:stockholm, :rome), (:lisbon, :athens)])
+  dispatcher.issue(ash_across_germany())
+
+  // The second is booked by hand, and is next due a look just as if it had asked.
+  dispatcher.flights[1].next_look = retry_ticks
   bent = route_from(gate_of(:lisbon), [Airport.tunis.place()], :athens)
   dispatcher.airspace.book(1, :lisbon, [bent])
   run(edit dispatcher, 2)
@@ -483,8 +478,7 @@ test "a shortcut goes around a draining sector, if that's still sooner" {
   sicily = dispatcher.passage_of(1).fix_at(70).place()
   dispatcher.handover.extend(sector, sicily, sicily)
   dispatcher.handover.extend(sector, across - vec2(200, 0), across + vec2(200, 0))
-  dispatcher.handover.set_limit(sector, 0)
-  dispatcher.press_handover()
+  set_limit(edit dispatcher, sector, 0)
   expect dispatcher.handover.draining == [sector]
   dispatcher.issue(Forecast.clear(0))
   run_minutes(edit dispatcher, 30)
@@ -524,12 +518,8 @@ test "a look for a shortcut that has had to wait is still made" {
 // Aircraft 0 has just left Bordeaux for Berlin, around the Rhine, whose limit has been set to 0.
 // If aircraft 1 is crossing the Rhine, that's still draining.
 fn around_the_rhine(is_draining: Bool) -> Dispatcher {
-  var dispatcher = Dispatcher.new(2, Forecast.clear(0), 1)
-  dispatcher.airspace = Airspace.new(Chart.usual(), Forecast.clear(0), [:bordeaux, :madrid], 0)
-  dispatcher.flights = [
-    Flight { from: :bordeaux, to: :berlin, ready: 1, next_look: 0, lane: 0 },
-    Flight { from: :madrid, to: :frankfurt, ready: 1, next_look: 999, lane: 0 },
-  ]
+  var dispatcher = due_out([(:bordeaux, :berlin), (:madrid, :frankfurt)])
+  keep_from_asking(edit dispatcher, 1)
   if is_draining {
     dispatcher.airspace.book(1, :madrid, [straight(:madrid, :frankfurt)])
   }

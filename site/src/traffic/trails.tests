@@ -1,11 +1,11 @@
 import ../rules/forecast { Forecast }
 import ../rules/route { gate_of }
+import ./dispatcher { run }
 
 test "each aircraft in the air has a stroke, which carries on from its last one" {
   var dispatcher = Dispatcher.new(30, Forecast.clear(0), 1), trails = Trails.new()
   for _ in 0..60 {
-    while dispatcher.serve_one() {}
-    dispatcher.advance()
+    run(edit dispatcher, 1)
     before = copy trails.present
     trails.record(dispatcher)
     expect trails.present.size == dispatcher.fleet().count(craft => craft is :flying(_))
