@@ -12,13 +12,14 @@ import ./picture/sectors
 import ./rules/airports { Airport }
 import ./rules/chart { Chart, Sector }
 import ./rules/grid
+import ./tests/scenes { run, waiting_for }
 import ./traffic/census { Census }
 import ./traffic/flight { Manner }
 import ./traffic/handover { Handover }
 import ./traffic/trails { Stroke }
 import ./weather/volcano { Volcano }
 import ./weather/wind
-import ./world { World, run, waiting_for }
+import ./world { World }
 
 with test_tabs
 

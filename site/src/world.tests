@@ -5,6 +5,10 @@ import ./rules/airports { Airport }
 import ./rules/chart { Chart }
 import ./rules/grid
 import ./rules/route { Passage }
+import ./tests/scenes {
+  airborne, clear_world, held_by_sectors, pause, queue_in_madrid, run, smear_london, waiting_for,
+  wipe_everything,
+}
 import ./traffic/audit { Tally, cause_due, is_any_sector_overbooked, judge_plans, judge_send, meet }
 import ./traffic/cause { Cause }
 import ./traffic/census { Census }
@@ -13,8 +17,9 @@ import ./traffic/flight { Flight, Manner }
 import ./traffic/timetable
 import ./traffic/toll { Toll }
 
-pub fn run(edit world: World, ticks: Int) {
-  for _ in 0..ticks * steps_per_tick { world.step() }
+// Only this module's tests can put a world together, so they do it for the scenes.
+pub fn world_of(take dispatcher: Dispatcher, take plume: Plume) -> World {
+  World { logbook: Logbook.new(dispatcher), dispatcher, plume }
 }
 
 // This looks at the puffs themselves, and not at the forecast.
@@ -27,8 +32,6 @@ fn aircraft_in_ash(world: World) -> Int {
     )
   })
 }
-
-fn airborne(world: World) -> Int { world.dispatcher.fleet().count(craft => craft is :flying(_)) }
 
 test "left alone for a day, the sky stays busy, and no aircraft ever touches ash" {
   set_time_limit(2m)
@@ -180,8 +183,6 @@ test "whatever the viewer does, and whenever, the rules hold" (acts: [(Act, Earl
 
   expect world.dispatcher.fleet().size == 120
 }
-
-fn smear_london(edit world: World) { world.smear(grid.project(-2, 51.5), grid.project(3, 51.5)) }
 
 // An act where the traffic is, since most of the map has none.
 fn any_act(edit rng: Rng) -> Act {
@@ -393,10 +394,6 @@ test "flights that lose their bookings to ash ask after those that flee it, and 
   expect turns.count(turn => turn == 1) > canceled_since(world, before).size > 0
 }
 
-fn wipe_everything(edit world: World) {
-  for puff in copy world.plume.puffs { world.wipe(puff.at, puff.at) }
-}
-
 fn opens_the_sky(act: fn(edit World)) -> Bool {
   var world = World.new(fleet: 0, flying_ticks: 0)
   act(edit world)
@@ -476,23 +473,6 @@ test "flights go on leaving, and held ones go on looking, while the viewer wipes
 
 // ## Delay
 
-// A world with no ash, whose only aircraft are due out on these trips at the tick `ready`.
-pub fn clear_world(trips: [(Airport, Airport)], ready: Int = 1) -> World {
-  var plume = Plume.new(:vesuvius)
-  plume.toggle(:vesuvius)
-  dispatcher = due_out(trips, ready: ready)
-  World { logbook: Logbook.new(dispatcher), dispatcher, plume }
-}
-
-// It's 00:12. Spain only had room for the flight to Rome, and the one to Paris is still waiting.
-pub fn two_out_of_madrid() -> World {
-  var world = clear_world([(:madrid, :rome), (:madrid, :paris)])
-  world.set_limit(:spain, 1)
-  world.take_edits()
-  run(edit world, 6)
-  world
-}
-
 test "the count starts as the page opens, though a flight knows what it lost before that" {
   var world = World.new()
   expect world.logbook.tolls.is_empty()
@@ -559,9 +539,6 @@ test "through hours of meddling, each tick is charged as a slow model says" {
 }
 
 // ## The unseen fleet
-
-// The page calls this in place of `step` while it's paused.
-fn pause(edit world: World) { world.take_edits() }
 
 test "a fleet whose chart is touched but not changed agrees with the unseen one at every tick" {
   set_time_limit(2m)
@@ -671,16 +648,8 @@ test "raising every limit to 60 saves time" {
 
 // ## Going first
 
-// It's 12:26, and these flights to Rome were all due out of Madrid at 12:00.
-pub fn queue_in_madrid(flights: Size, limit: Limit) -> World {
-  var world = clear_world(List.filled(flights, (Airport.madrid, Airport.rome)), ready: 360)
-  world.set_limit(:spain, limit)
-  run(edit world, 373)
-  world
-}
-
 // When each flight left or is booked to, with a star if it's first.
-pub fn takeoffs(world: World) -> List<Text> {
+fn takeoffs(world: World) -> List<Text> {
   List.filled_by(world.dispatcher.flights.size, id => {
     passage = world.dispatcher.fleet()[id].passage() else return "none"
     time_of(passage.start) + (if world.dispatcher.is_first(id) { "*" } else { "" })
@@ -793,18 +762,6 @@ test "a flight that gives way after four hours is booked again, to its own desti
   expect world.dispatcher.fleet()[9].passage()?.route.to == :rome
 }
 
-// The flight that has waited longest at its gate for this trip.
-pub fn waiting_for(world: World, from: Airport, to: Airport) -> Size {
-  (flights, fleet) = (world.dispatcher.flights, world.dispatcher.fleet())
-  List<Size>
-      .filled_by(flights.size, id => id)
-      .filter(
-        id => (flights[id].from, flights[id].to) == (from, to) and fleet[id] is not :flying(_)
-      )
-      .min_by(id => flights[id].ready)
-    else panic("none is waiting")
-}
-
 test "Copenhagen to Stockholm gives way after nearly five hours, and isn't called off for that" {
   set_time_limit(2m)
   var world = World.new()
@@ -849,12 +806,6 @@ test "whatever cancels a booking after four hours, the flight asks once more bef
   expect takeoffs(world)[11] == "none" and tally.called_off > 0
   run(edit world, 1)
   expect world.dispatcher.flights[11].leg == lost.leg.after_call_off()
-}
-
-pub fn held_by_sectors(world: World) -> List<Size> {
-  List<Size>
-    .filled_by(world.dispatcher.flights.size, id => id)
-    .filter(id => world.logbook.held_by(world.dispatcher, id) is some(:sector(_)))
 }
 
 // Most presses are on a flight that a sector is holding, and the rest are on any flight at all.

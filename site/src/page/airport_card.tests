@@ -1,5 +1,5 @@
+import ../tests/scenes { queue_in_madrid, run, two_out_of_madrid }
 import ../traffic/census { Census }
-import ../world { queue_in_madrid, run, two_out_of_madrid }
 
 test "a board lists the flights at its gates, with each one's wait and its cause" {
   world = two_out_of_madrid()

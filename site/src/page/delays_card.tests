@@ -1,5 +1,5 @@
+import ../tests/scenes { clear_world, run, two_out_of_madrid }
 import ../traffic/cause { Cause }
-import ../world { clear_world, run, two_out_of_madrid }
 
 test "with no delay, the total is 0 and no cause is listed" {
   var world = clear_world([(:madrid, :rome)])

@@ -2,10 +2,10 @@ import random
 import ../rules/airports { Airport }
 import ../rules/fixtures { route_from, straight }
 import ../rules/route { Passage, gate_of }
+import ../tests/scenes { clear_world, held_by_sectors, queue_in_madrid, run, two_out_of_madrid }
 import ../traffic/audit { cause_due }
 import ../traffic/flight { Slot }
 import ../traffic/timetable
-import ../world { clear_world, held_by_sectors, queue_in_madrid, run, two_out_of_madrid }
 import ./airport_card { Departures }
 
 const to_paris: Flight = Flight {

@@ -1,4 +1,4 @@
-import ../world { run, two_out_of_madrid }
+import ../tests/scenes { run, two_out_of_madrid }
 
 fn delay_of(world: World, sector: Sector) -> Text {
   outlook = Outlook.of(world, sector)

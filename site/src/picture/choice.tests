@@ -1,7 +1,7 @@
 import random
 import shading { vec2 }
+import ../tests/scenes { clear_world }
 import ../traffic/timetable
-import ../world { clear_world }
 
 test "a tap on a sector's label chooses it, though another's border is waiting to cover it" {
   var seen = World.new()
