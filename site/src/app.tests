@@ -1,7 +1,5 @@
 import shading { Vec2, direction, round, vec2 }
-import test_tabs {
-  BoundingBox, BrowserTab, TestColor, becomes_true, css, open_blank_tab, open_tab, wait,
-}
+import test_tabs { BoundingBox, BrowserTab, TestColor, becomes_true, css, open_tab, wait }
 import ./page/airport_card { Departures }
 import ./page/clock
 import ./page/tool { Tool }
@@ -12,6 +10,14 @@ import ./picture/sectors
 import ./rules/airports { Airport }
 import ./rules/chart { Chart, Sector }
 import ./rules/grid
+import ./tests/page/hands {
+  Effect, Pointer, drag, expect_same_tap, hold, lift, lift_fingers, move_fingers, move_to, put_down,
+  put_fingers, stride, tap, walk_to,
+}
+import ./tests/page/tab {
+  card_on, count_of, cursor_pixel, erupting_on, fly_on, is_near, label_x, middle_of,
+  open_still_world, open_touch_screen, open_world, phone, pixel_of, skip, usual_window,
+}
 import ./tests/scenes { run, waiting_for }
 import ./traffic/census { Census }
 import ./traffic/flight { Manner }
@@ -23,22 +29,8 @@ import ./world { World }
 
 with test_tabs
 
-const window: Vec2 = vec2(960, 600)
-
-fn open_world() -> BrowserTab {
-  tab = open_blank_tab()
-  tab.add_gpu()
-  tab.resize(960, 600)
-  tab.visit("/")
-  wait(40ms)
-
-  // The GPU is drawn in software, so each frame is slow.
-  tab.set_frame_rate(10)
-  tab
-}
-
 fn color_at(tab: BrowserTab, place: Vec2) -> TestColor {
-  pixel = Camera { window }.pixel_of(place)
+  pixel = pixel_of(place)
   tab.color_at(css("canvas"), F64(pixel.x), F64(pixel.y))
 }
 
@@ -67,7 +59,7 @@ test "the cloud is crimson where its puffs are, and nowhere else" {
 
 // The brightest pixel at or next to a place, since a thin mark may fall between pixels.
 fn brightest_near(tab: BrowserTab, place: Vec2) -> TestColor {
-  reach = Camera { window }.scale()
+  reach = Camera { window: usual_window }.scale()
   [vec2(0, 0), vec2(1, 0), vec2(0, 1), vec2(-1, 0), vec2(0, -1)]
       .map(offset => color_at(tab, place + offset * reach))
       .max_by(color => color.r + color.g + color.b)
@@ -110,7 +102,7 @@ test "the airport that holds most flights is a swollen disc, with an orange dot 
   set_time_limit(10m)
   (tab, twin) = (open_world(), World.new())
   apron = Census.of(twin.dispatcher).aprons.max_by(each => each.held) else panic("no airports")
-  unit = Camera { window }.unit()
+  unit = Camera { window: usual_window }.unit()
   expect apron.held > 5 and apron.held != apron.boarding
   colors = aprons.dots_of(apron).map(dot => brightest_near(tab, dot.place(unit)))
   expect colors.count(color => color.r > 200 and color.b < 110) == apron.held
@@ -161,31 +153,6 @@ test "the sky is hatched in red where ash is about to come" {
 
 // ## The panels and the tools
 
-fn point_at(tab: BrowserTab, place: Vec2) {
-  pixel = Camera { window }.pixel_of(place)
-  tab.point_at(css("canvas"), F64(pixel.x), F64(pixel.y))
-}
-
-fn drag(tab: BrowserTab, from: Vec2, to: Vec2) {
-  point_at(tab, from)
-  tab.pointer_down()
-  point_at(tab, to)
-  tab.pointer_up()
-  wait(100ms)
-}
-
-// Lets time pass without drawing, which is much quicker.
-fn skip(tab: BrowserTab, time: Duration) {
-  tab.set_gpu_drawing(false)
-  wait(time)
-  tab.set_gpu_drawing(true)
-  wait(100ms)
-}
-
-fn count_of(tab: BrowserTab, kind: Str) -> Int {
-  tab.texts(css(".fleet .{kind} dd"))[0].to_int() else panic("{kind} isn't a number")
-}
-
 test "the board accounts for the whole fleet" {
   set_time_limit(10m)
   (tab, twin) = (open_world(), World.new())
@@ -213,8 +180,7 @@ test "the board accounts for the whole fleet" {
 
 test "the clock runs, stops while paused, and hurries on fast forward" {
   set_time_limit(10m)
-  tab = open_world()
-  tab.set_gpu_drawing(false)
+  tab = open_world(is_drawn: false)
   expect tab.texts(css("time")) == ["14:48"]
   wait(800ms)
   expect tab.texts(css("time")) == ["14:54"]
@@ -239,7 +205,7 @@ test "a drag smears ash, which diverts flights, and wiping clears it" {
   tab = open_world()
   (west, east) = (Airport.lisbon.place(), Airport.barcelona.place())
   expect not is_crimson(color_at(tab, west.mix(east, 0.75)))
-  drag(tab, west, east)
+  drag(tab, [pixel_of(west), pixel_of(east)])
   expect is_crimson(color_at(tab, west.mix(east, 0.75)))
   expect not is_reached_in_violet(tab, :bordeaux)
   skip(tab, 1s)
@@ -251,7 +217,7 @@ test "a drag smears ash, which diverts flights, and wiping clears it" {
 
   tab.click("Wipe")
   expect tab.is_visible("Drag over ash to wipe it from the sky.")
-  drag(tab, west, east)
+  drag(tab, [pixel_of(west), pixel_of(east)])
   expect not is_crimson(color_at(tab, west.mix(east, 0.75)))
 }
 
@@ -261,7 +227,7 @@ test "the map can be moved, and is drawn again after the GPU has been lost" {
   (land, sea) = (grid.project(31, 64), grid.project(-20, 45))
   expect color_at(tab, land).r > 19
   tab.press("4")
-  drag(tab, sea, land)
+  drag(tab, [pixel_of(sea), pixel_of(land)])
   expect color_at(tab, land).r < 13
 
   tab.set_frame_rate(1)
@@ -282,10 +248,8 @@ test "each sector's label counts the aircraft in it, and a city under ash is mar
   })
 
   expect tab.texts(css(".city.closed")) == ["Oslo"]
-  (label, pixel) = (
-    tab.bounding_box(css(".city", text: "Rome")),
-    Camera { window }.pixel_of(Airport.rome.place()).to_f64(),
-  )
+  (label, pixel) =
+    (tab.bounding_box(css(".city", text: "Rome")), pixel_of(Airport.rome.place()).to_f64())
   expect label.x < pixel.x < label.x + label.width and 0 < label.y - pixel.y < 25
 }
 
@@ -300,16 +264,9 @@ test "a volcano that's woken sends up a plume" {
   expect is_crimson(color_at(tab, downwind))
 }
 
-fn tap(tab: BrowserTab, place: Vec2) {
-  point_at(tab, place)
-  tab.pointer_down()
-  tab.pointer_up()
-  wait(100ms)
-}
-
 // Whether a white line crosses the stretch between two places.
 fn is_crossed_in_white(tab: BrowserTab, from: Vec2, to: Vec2) -> Bool {
-  count = ((to - from).length() / Camera { window }.scale()).to_int_clamped(1, 99)
+  count = ((to - from).length() / Camera { window: usual_window }.scale()).to_int_clamped(1, 99)
   List
     .filled_by(count, k => color_at(tab, from.mix(to, F32(k) / F32(count))))
     .any(color => color.r > 150 and color.b > 150)
@@ -322,7 +279,7 @@ test "a drag pushes a sector's border, and the card can restore it" {
   new_edge = (outside - vec2(0, 170), outside - vec2(0, 60))
   expect not is_crossed_in_white(tab, new_edge.0, new_edge.1)
   tab.click("Borders")
-  drag(tab, inside, outside)
+  drag(tab, [pixel_of(inside), pixel_of(outside)])
   expect tab.is_visible("Biscay sector")
   expect is_crossed_in_white(tab, new_edge.0, new_edge.1)
 
@@ -348,7 +305,7 @@ test "a border that would overfill a sector is dotted, and isn't yet in force" {
     )
 
   tab.press("3")
-  drag(tab, inside, outside)
+  drag(tab, [pixel_of(inside), pixel_of(outside)])
   expect tab.texts(css(".sector.draining")) == ["9/16 draining"]
   expect dots.size > 6
     and dots.count(place => brightest_near(tab, place).b > 200) > dots.size * 2 / 3
@@ -356,9 +313,8 @@ test "a border that would overfill a sector is dotted, and isn't yet in force" {
 
 test "a sector's card shows its bookings, and a lower limit waits for it to drain" {
   set_time_limit(10m)
-  (tab, twin) = (open_world(), World.new())
-  tab.set_gpu_drawing(false)
-  tap(tab, grid.project(-10, 46))
+  (tab, twin) = (open_world(is_drawn: false), World.new())
+  tap(tab, pixel_of(grid.project(-10, 46)))
   count = twin.airspace().schedule.ledger.count(:biscay, twin.now())
   expect count > 4 and tab.texts(css(".summary")) == ["{count} in the air, of 16 allowed."]
   expect tab.attribute(css(".bookings rect:first-of-type"), "height") == "{count}"
@@ -380,7 +336,8 @@ test "a tap on an aircraft shows its route ahead, and that it took the earliest 
   passage = twin.dispatcher.fleet()[stroke.id].passage() else panic("it's in the air")
   ahead = passage.fix_at((twin.now() + passage.arrival()) / 2).place()
   expect brightest_near(tab, ahead).b < 240
-  tap(tab, stroke.fix)
+  tap(tab, pixel_of(stroke.fix))
+  wait(100ms)
   expect brightest_near(tab, ahead).b >= 240
 
   landing = clock.time_of(passage.arrival())
@@ -402,7 +359,7 @@ test "a tap on a closed airport shows its board, and a row of that opens a fligh
     .filter_map(((craft, flight)) => if craft == :parked(:copenhagen) { flight } else { none })
     .sorted_by(flight => flight.ready)
   waits = due.map(flight => clock.duration_of(twin.now() - flight.ready))
-  tap(tab, Airport.copenhagen.place())
+  tap(tab, pixel_of(Airport.copenhagen.place()))
   expect tab.texts(css("h2")) == ["Copenhagen departures"] and due.size > 9
   expect tab.texts(css("tbody tr"))
     == List.filled_by(due.size, k => "{due[k].to.city} {waits[k]} Ash")
@@ -420,7 +377,7 @@ test "night darkens the east first, and lights its towns" {
   // No gold contrail passes east of Kazan, which an arrow key brings into the window.
   tab.press_in(css("canvas"), "right")
   wait(100ms)
-  shift = vec2(window.x / 10 * Camera { window }.scale(), 0)
+  shift = vec2(usual_window.x / 10 * Camera { window: usual_window }.scale(), 0)
   (east, west) = (grid.project(44, 60) - shift, grid.project(-3, 34.3) - shift)
   suburbs = List.filled_by(
     30,
@@ -438,24 +395,17 @@ fn is_lamplit(color: TestColor) -> Bool { color.r > 50 and color.r > color.b }
 
 test "the sky can be wiped quite clean" {
   set_time_limit(10m)
-  (tab, twin) = (open_world(), World.new())
-  tab.press("p")
+  (tab, twin) = (open_still_world(), World.new())
   tab.press("2")
-  tab.set_gpu_drawing(false)
-  point_at(tab, Airport.london.place())
-  tab.pointer_down()
-  for puff in twin.plume.puffs { point_at(tab, puff.at) }
-
-  tab.pointer_up()
-  skip(tab, 200ms)
+  drag(tab, [pixel_of(Airport.london.place())] + twin.plume.puffs.map(puff => pixel_of(puff.at)))
+  skip(tab, 100ms)
   expect not is_crimson(color_at(tab, grid.project(9, 57.6)))
   expect tab.count(css(".city.closed")) == 0
 }
 
 test "the panels fit a phone, and leave most of it for the map" {
   set_time_limit(10m)
-  tab = open_world()
-  tab.set_gpu_drawing(false)
+  tab = open_world(is_drawn: false)
   tab.resize(390, 800)
   (board, toolbar) = (tab.bounding_box(css(".board")), tab.bounding_box(css(".toolbar")))
   expect not tab.overflows_horizontally(css(".panel"))
@@ -463,52 +413,38 @@ test "the panels fit a phone, and leave most of it for the map" {
 }
 
 // Pinches at a place, and lifts one finger. The other slides ten pixels before it lifts too.
-fn pinch_unevenly(tab: BrowserTab, place: Vec2, last_finger: Int) {
-  pixel = Camera { window }.pixel_of(place).to_f64()
-  other = 3 - last_finger
-  for finger in 1..=2 {
-    tab.finger_down(
-      css("canvas"),
-      pixel.x,
-      pixel.y - (if finger == other { 80.0 } else { 0.0 }),
-      finger: finger,
-    )
+fn pinch_unevenly(tab: BrowserTab, place: Vec2, last: Pointer) {
+  pixel = pixel_of(place)
+  (other, pixels) = if last == :finger {
+    (Pointer.other_finger, [pixel, pixel - vec2(0, 80)])
+  } else {
+    (Pointer.finger, [pixel - vec2(0, 80), pixel])
   }
 
-  for spread in [100.0, 80.0] {
-    tab.finger_move(css("canvas"), pixel.x, pixel.y - spread, finger: other)
-  }
-
-  tab.finger_up(finger: other)
-  tab.finger_move(css("canvas"), pixel.x + 10.0, pixel.y, finger: last_finger)
-  tab.finger_up(finger: last_finger)
+  put_fingers(tab, pixels)
+  for spread in [F32(100), 80] { move_to(tab, other, pixel - vec2(0, spread)) }
+  lift(tab, other)
+  move_to(tab, last, pixel + vec2(10, 0))
+  lift(tab, last)
   wait(200ms)
 }
 
 test "the last finger of a pinch leaves no ash" {
   set_time_limit(10m)
-  tab = open_world()
-  tab.set_gpu_drawing(false)
-  tab.press("p")
-  pinch_unevenly(tab, Airport.madrid.place(), last_finger: 1)
+  tab = open_still_world()
+  pinch_unevenly(tab, Airport.madrid.place(), :finger)
   expect tab.texts(css(".city.closed")) == ["Oslo"]
-}
-
-fn label_x(tab: BrowserTab, airport: Airport) -> F64 {
-  tab.bounding_box(css(".city", text: airport.city)).x
 }
 
 test "a pinch only moves the map, whichever tool is held and whichever finger lifts first" {
   set_time_limit(10m)
-  tab = open_world()
-  tab.set_gpu_drawing(false)
-  tab.press("p")
+  tab = open_still_world()
   (cities, counts) = (tab.texts(css(".city.closed")), tab.texts(css(".sector")))
   for tool in Tool.all {
     tab.click(tool.label)
-    for last_finger in 1..=2 {
+    for last in [Pointer.finger, :other_finger] {
       before = label_x(tab, :rome)
-      pinch_unevenly(tab, Airport.paris.place(), last_finger)
+      pinch_unevenly(tab, Airport.paris.place(), last)
       expect label_x(tab, :rome) == before + 10.0 and tab.count(css(".chosen")) == 0
       expect tab.texts(css(".city.closed")) == cities and tab.texts(css(".sector")) == counts
     }
@@ -516,14 +452,13 @@ test "a pinch only moves the map, whichever tool is held and whichever finger li
 
   // The next drag uses the tool again.
   tab.click("Borders")
-  drag(tab, Airport.paris.place(), Airport.rome.place())
+  drag(tab, [pixel_of(Airport.paris.place()), pixel_of(Airport.rome.place())])
   expect tab.count(css(".chosen")) == 1
 }
 
 test "the wheel zooms, over the map or over a volcano on it" {
   set_time_limit(10m)
-  tab = open_world()
-  tab.set_gpu_drawing(false)
+  tab = open_world(is_drawn: false)
   for target in [css("canvas"), "Puy de Dôme"] {
     before = label_x(tab, :rome) - label_x(tab, :london)
     tab.scroll_by(target, 0.0, -200.0)
@@ -541,41 +476,14 @@ fn is_card_usable(tab: BrowserTab, width: Int, height: Int) -> Bool {
 
 test "a card can be read in a window of any size, down to a phone's either way up" {
   set_time_limit(10m)
-  tab = open_world()
-  tab.set_gpu_drawing(false)
-  tap(tab, grid.project(-10, 46))
+  tab = open_world(is_drawn: false)
+  tap(tab, pixel_of(grid.project(-10, 46)))
   for width in [360, 667, 701, 844, 1280] {
     for height in [360, 390, 430, 480, 521, 800] { expect is_card_usable(tab, width, height) }
   }
 }
 
 // ## The keyboard
-
-// The world with its clock stopped, and nothing drawn.
-fn open_still_world() -> BrowserTab {
-  tab = open_world()
-  tab.set_gpu_drawing(false)
-  tab.press("p")
-  tab
-}
-
-fn middle_of(box: BoundingBox) -> Vec2 {
-  vec2(F32(box.x + box.width / 2.0), F32(box.y + box.height / 2.0))
-}
-
-fn cursor_pixel(tab: BrowserTab) -> Vec2 { middle_of(tab.bounding_box(css(".cursor"))) }
-
-fn is_near(pixel: Vec2, other: Vec2) -> Bool { (pixel - other).length() < 0.1 }
-
-// How many pixels one press of an arrow moves the cursor.
-const stride: F32 = 3
-
-// Holds a key down through a number of repeats.
-fn hold(tab: BrowserTab, key: Str, repeats: Int) {
-  tab.key_down(key)
-  for _ in 0..repeats { tab.key_repeat(key) }
-  tab.key_up(key)
-}
 
 test "C shows a cursor that the arrows move, and while it's hidden they pan the map" {
   set_time_limit(10m)
@@ -613,27 +521,6 @@ test "at the window's edge the map pans, and the cursor stays in a window that s
   expect is_near(cursor_pixel(tab), vec2(784, 300))
 }
 
-// Presses the arrows until the cursor is as near as it can be to a place, across and then down.
-// Returns the pixel that it's at after each press.
-fn walk_to(tab: BrowserTab, place: Vec2) -> List<Vec2> {
-  var pixel = cursor_pixel(tab), path = List<Vec2>()
-  steps = ((Camera { window }.pixel_of(place) - pixel) / stride).map(round)
-  for (key, way) in [
-    ("right", vec2(1, 0)),
-    ("left", vec2(-1, 0)),
-    ("down", vec2(0, 1)),
-    ("up", vec2(0, -1)),
-  ] {
-    for _ in 0..steps.dot(way).to_int_clamped(0, 999) {
-      tab.press(key)
-      pixel += way * stride
-      path.push(pixel)
-    }
-  }
-
-  path
-}
-
 fn stroke_to(tab: BrowserTab, place: Vec2) {
   tab.key_down("shift")
   _ = walk_to(tab, place)
@@ -661,13 +548,12 @@ test "a stroke by keyboard does what a pointer does at the same places, with eve
   keyboard.set_gpu_drawing(false)
 
   // The pinch before it mustn't turn the stroke into a move of the map.
-  keyboard.finger_down(css("canvas"), 500.0, 500.0, finger: 1)
-  keyboard.finger_down(css("canvas"), 600.0, 500.0, finger: 2)
-  for finger in 1..=2 { keyboard.finger_up(finger: finger) }
+  put_fingers(keyboard, [vec2(500, 500), vec2(600, 500)])
+  lift_fingers(keyboard)
   keyboard.click(tool.label)
   keyboard.press("c")
   _ = walk_to(keyboard, from)
-  start = cursor_pixel(keyboard).to_f64()
+  start = cursor_pixel(keyboard)
   keyboard.key_down("shift")
   path = walk_to(keyboard, to)
   keyboard.key_up("shift")
@@ -676,10 +562,7 @@ test "a stroke by keyboard does what a pointer does at the same places, with eve
 
   pointer = open_still_world()
   pointer.click(tool.label)
-  pointer.point_at(css("canvas"), start.x, start.y)
-  pointer.pointer_down()
-  for pixel in path { pointer.point_at(css("canvas"), F64(pixel.x), F64(pixel.y)) }
-  pointer.pointer_up()
+  drag(pointer, [start] + path)
   by_pointer = impression(pointer, from, to)
   expect by_keys != untouched and by_keys.0 == by_pointer.0
   for k, color in by_keys.1 { expect is_alike(color, by_pointer.1[k]) }
@@ -692,7 +575,7 @@ test "a stroke ends with Shift, the cursor, a change of tool or the map's focus,
   tab = open_still_world()
   tab.press("3")
   tab.press("c")
-  poland = Camera { window }.middle + vec2(300, 0)
+  poland = Camera { window: usual_window }.middle + vec2(300, 0)
   for ending in Ending.all {
     // A stroke pushes the border of the sector that it began in, and opens its card just once.
     _ = walk_to(tab, poland)
@@ -725,33 +608,6 @@ test "a stroke ends with Shift, the cursor, a change of tool or the map's focus,
   }
 }
 
-// The card, and which volcanoes are awake.
-fn tapped(tab: BrowserTab) -> List<Text> {
-  tab.texts(css(".chosen")) + Volcano.all.map(
-    volcano => tab.attribute(volcano.title, "aria-pressed") else panic("unmarked")
-  )
-}
-
-// Taps with Enter and then with the pointer, and undoes each.
-fn expect_same_tap(tab: BrowserTab) -> List<Text> {
-  (before, pixel) = (tapped(tab), cursor_pixel(tab).to_f64())
-  tab.press_in(css("canvas"), "enter")
-  by_key = tapped(tab)
-  tab.press(if tab.count(css(".chosen")) == 0 { "enter" } else { "escape" })
-  expect by_key != before and tapped(tab) == before
-
-  tab.point_at(css("body"), pixel.x, pixel.y)
-  for is_undoing in [false, true] {
-    tab.pointer_down()
-    tab.pointer_up()
-    expect is_undoing or tapped(tab) == by_key
-    tab.press("escape")
-  }
-
-  expect tapped(tab) == before
-  by_key
-}
-
 test "Enter taps what a pointer would: a sector, a flight, an airport or a volcano" {
   set_time_limit(10m)
   (tab, twin) = (open_still_world(), World.new())
@@ -767,11 +623,11 @@ test "Enter taps what a pointer would: a sector, a flight, an airport or a volca
     (grid.project(-10, 46), "Biscay sector"),
   ] {
     _ = walk_to(tab, place)
-    expect expect_same_tap(tab)[0].starts_with(words)
+    expect expect_same_tap(tab).card is some(card) and card.starts_with(words)
   }
 
   _ = walk_to(tab, Volcano.puy_de_dome.place())
-  expect expect_same_tap(tab) == ["true", "true", "false"]
+  expect expect_same_tap(tab) == Effect { card: none, erupting: [:eyjafjallajokull, :puy_de_dome] }
 
   // This goes out past the edge of its button, and then round its corner.
   var cards = 0
@@ -779,7 +635,7 @@ test "Enter taps what a pointer would: a sector, a flight, an airport or a volca
     "left", "left", "left", "left", "left", "up", "up", "up", "up", "right", "right", "down",
   ] {
     tab.press(key)
-    if expect_same_tap(tab).size == 4 { cards += 1 }
+    if expect_same_tap(tab).card is not none { cards += 1 }
   }
 
   expect 0 < cards < 12
@@ -849,19 +705,6 @@ test "the toolbar tells of the keys, in a short window too" {
 
 // ## Delays
 
-// Fast forwards a page that's paused, and pauses it again. Returns how many ticks have passed.
-fn fly_on(tab: BrowserTab, time: Duration) -> Int {
-  before = tab.texts(css("time"))[0]
-  for key in ["f", "p"] { tab.press(key) }
-  wait(time)
-  for key in ["p", "f"] { tab.press(key) }
-  wait(100ms)
-  ticks = [before, tab.texts(css("time"))[0]].map(
-    shown => List.filled_by(720, clock.time_of).find(shown) else panic("{shown} isn't a time")
-  )
-  (ticks[1] - ticks[0]).floor_mod(720)
-}
-
 test "D and the button by the clock open and close the Delays card, and pausing stops its count" {
   set_time_limit(10m)
   tab = open_still_world()
@@ -891,10 +734,10 @@ test "the card claims no saving and no cost when only the ash has been changed" 
   set_time_limit(10m)
   tab = open_still_world()
   tab.press("d")
-  drag(tab, Airport.lisbon.place(), Airport.barcelona.place())
+  drag(tab, [pixel_of(Airport.lisbon.place()), pixel_of(Airport.barcelona.place())])
   _ = fly_on(tab, 2s)
   tab.press("2")
-  drag(tab, Airport.madrid.place(), Airport.barcelona.place())
+  drag(tab, [pixel_of(Airport.madrid.place()), pixel_of(Airport.barcelona.place())])
   tab.click("Vesuvius")
   _ = fly_on(tab, 2s)
   elsewhere = tab.texts(css(".facts dd"))[1]
@@ -914,7 +757,10 @@ test "six hours after the Rhine's limit is halved, the cards say what that has c
   set_time_limit(10m)
   tab = open_still_world()
   var twin = World.new(), alone = copy twin
-  tap(tab, Census.of(twin.dispatcher).loads[Int(Sector.rhine)].middle else panic("it has cells"))
+  tap(
+    tab,
+    pixel_of(Census.of(twin.dispatcher).loads[Int(Sector.rhine)].middle else panic("it has cells")),
+  )
   tab.type("Limit", "19")
   wait(100ms)
   ticks = fly_on(tab, 16100ms)
@@ -1009,7 +855,7 @@ test "on a phone, a long card scrolls to its last row, and leaves a third of the
   if each(false, true) {
     tab.press("d")
   } else {
-    tap(tab, Airport.copenhagen.place())
+    tap(tab, pixel_of(Airport.copenhagen.place()))
     expect tab.count(css("tbody tr")) >= 20
   }
 
@@ -1077,7 +923,7 @@ test "with keys alone and the clock stopped, a flight is sent first, and its boa
 test "a card says that its flight wouldn't land any sooner, and one that's boarding has no button" {
   set_time_limit(10m)
   tab = open_still_world()
-  tap(tab, Airport.kyiv.place())
+  tap(tab, pixel_of(Airport.kyiv.place()))
   (board, row) = (tab.texts(css("tbody tr")), css("tr:nth-child({row_of(kyiv_to_warsaw)}) button"))
   tab.click(row)
   card = tab.texts(css(".summary, .facts, .options"))
@@ -1086,12 +932,12 @@ test "a card says that its flight wouldn't land any sooner, and one that's board
   expect tab.texts(css(".sending p")) == ["It wouldn't land any sooner, so nothing has changed."]
   expect tab.texts(css(".summary, .facts, .options")) == card
 
-  tap(tab, Airport.kyiv.place())
+  tap(tab, pixel_of(Airport.kyiv.place()))
   expect tab.texts(css("tbody tr")) == board
   tab.click(row)
   expect tab.is_visible("Go first") and tab.count(css(".sending p")) == 0
 
-  tap(tab, Airport.london.place())
+  tap(tab, pixel_of(Airport.london.place()))
   tab.click(css("tr:has(.muted):last-child button"))
   expect tab.texts(css(".summary"))[0].starts_with("Boarding") and not tab.is_visible("Go first")
 }
@@ -1099,19 +945,19 @@ test "a card says that its flight wouldn't land any sooner, and one that's board
 test "a flight that's booked for the next tick is about to leave, unless something is in its way" {
   set_time_limit(10m)
   (tab, twin) = (open_still_world(), World.new())
-  tap(tab, Airport.bucharest.place())
+  tap(tab, pixel_of(Airport.bucharest.place()))
   row = "tbody tr:nth-child({row_of(waiting_for(twin, :bucharest, :amsterdam))})"
   expect tab.texts(css(row)) == ["Amsterdam 16 min Danube"]
   tab.click(css("{row} button"))
   tab.click("Go first")
   expect tab.texts(css(".sending p"))[0].starts_with("It goes first, and leaves at 14:50.")
   expect tab.texts(css(".facts div")) == ["Cause About to leave", "Time lost 16 min"]
-  tap(tab, Airport.bucharest.place())
+  tap(tab, pixel_of(Airport.bucharest.place()))
   expect tab.texts(css(row)) == ["Amsterdam First 16 min About to leave"]
   tab.close()
 
   fresh = open_still_world()
-  tap(fresh, Airport.rome.place())
+  tap(fresh, pixel_of(Airport.rome.place()))
   fresh.click(css("tr:nth-child({row_of(waiting_for(twin, :rome, :stockholm))}) button"))
   fresh.click("Go first")
   expect fresh.texts(css(".sending p"))[0].starts_with("It goes first, and leaves at 14:50.")
@@ -1126,15 +972,9 @@ fn is_in_sight(tab: BrowserTab, target: Str) -> Bool {
 
 test "on a phone, a finger sends a flight first, and the answer needs no scrolling" {
   set_time_limit(10m)
-  tab = open_blank_tab()
-  tab.add_touch_screen()
-  tab.add_gpu()
-  tab.resize(960, 600)
-  tab.visit("/")
-  wait(40ms)
-  tab.set_gpu_drawing(false)
+  tab = open_world(has_touch_screen: true, is_drawn: false)
   tab.tap("Pause")
-  tap(tab, Airport.milan.place())
+  tap(tab, pixel_of(Airport.milan.place()))
   tab.resize(390, 780)
   tab.tap(css("tr:nth-child({row_of(milan_to_vienna)}) button"))
   expect is_in_sight(tab, "Go first") and tab.bounding_box("Go first").height >= 32.0
@@ -1145,65 +985,43 @@ test "on a phone, a finger sends a flight first, and the answer needs no scrolli
 
 // ## Touch
 
-// The world on a touch screen of this size, with its clock stopped and nothing drawn.
-fn open_touch_screen(width: Int, height: Int) -> BrowserTab {
-  tab = open_blank_tab()
-  tab.add_touch_screen()
-  tab.add_gpu()
-  tab.resize(width, height)
-  tab.visit("/")
-  tab.set_gpu_drawing(false)
-  wait(40ms)
-  tab.set_frame_rate(10)
-  tab.press("p")
-  tab
-}
-
-// Taps a pixel of the window with a finger, whatever is there.
-fn touch(tab: BrowserTab, x: F64, y: F64) {
-  tab.finger_down(css("body"), x, y)
-  tab.finger_up()
-}
-
 test "a finger's tap doesn't press the Restore button or the slider of the card that it opens" {
   set_time_limit(10m)
-  tab = open_touch_screen(768, 1024)
-  touch(tab, 566, 513)
+  tab = open_touch_screen(vec2(768, 1024))
+  tap(tab, vec2(566, 513), pointer: :finger)
   tab.type("Limit", "50")
   tab.tap("Close")
-  touch(tab, 185, 534)
+  tap(tab, vec2(185, 534), pointer: :finger)
   wait(200ms)
   expect tab.texts(css("h2")) == ["Atlantic sector"] and tab.is_visible("28/50")
 
   tab.tap("Close")
-  touch(tab, 200, 457)
+  tap(tab, vec2(200, 457), pointer: :finger)
   expect tab.texts(css("h2")) == ["Atlantic sector"] and tab.value("Limit") == "10"
   tab.tap("Restore every border and limit")
   wait(200ms)
   expect tab.is_visible("28/34") and not tab.is_visible("28/50")
 
   // A second tap counts at once, even in the same place.
-  touch(tab, 566, 513)
+  tap(tab, vec2(566, 513), pointer: :finger)
   tab.type("Limit", "50")
   tab.tap("Close")
-  for _ in 0..2 { touch(tab, 185, 534) }
+  for _ in 0..2 { tap(tab, vec2(185, 534), pointer: :finger) }
   wait(200ms)
   expect tab.is_visible("28/34")
 }
 
 test "on a phone, a finger's tap doesn't close the card that it opens" {
   set_time_limit(10m)
-  tab = open_touch_screen(390, 780)
-  for (x, y, title) in [(355.0, 442.0, "Bosporus sector"), (359.0, 470.0, "Istanbul to Milan")] {
-    touch(tab, x, y)
+  tab = open_touch_screen(phone)
+  for (pixel, title) in [
+    (vec2(355, 442), "Bosporus sector"), (vec2(359, 470), "Istanbul to Milan"),
+  ] {
+    tap(tab, pixel, pointer: :finger)
     wait(500ms)
     expect tab.texts(css("h2")) == [title]
     tab.tap("Close")
   }
-}
-
-fn point_at_pixel(tab: BrowserTab, pixel: Vec2) {
-  tab.point_at(css("body"), F64(pixel.x), F64(pixel.y))
 }
 
 fn is_inside(box: BoundingBox, pixel: Vec2) -> Bool {
@@ -1219,15 +1037,13 @@ fn aftermath(tab: BrowserTab) -> (Text, Bool, Int) {
 
 test "wherever a card is about to open, a finger's tap does just what a mouse's click does" {
   set_time_limit(10m)
-  (width, height) = each((768, 1024), (390, 780), (667, 375))
-  tab = open_touch_screen(width, height)
+  window = each(vec2(768, 1024), phone, vec2(667, 375))
+  tab = open_touch_screen(window)
 
   // Zoomed in, the sectors fill the window. With a limit changed, a press of Restore would show.
   for _ in 0..3 { tab.press_in(css("canvas"), "+") }
   panels = tab.bounding_boxes(css(".panel, .volcano"))
-  tab.point_at(css("canvas"), F64(width) - 20.0, F64(height) / 3.0)
-  tab.pointer_down()
-  tab.pointer_up()
+  tap(tab, vec2(window.x - 20, window.y / 3))
   tab.type("Limit", "50")
   controls = tab.bounding_boxes(css(".chosen :is(button, input, figure, dl), .tools button"))
   tab.click("Close")
@@ -1240,41 +1056,39 @@ test "wherever a card is about to open, a finger's tap does just what a mouse's 
     .filter(pixel => not panels.any(panel => is_inside(panel, pixel)))
   expect pixels.size >= 6
   for pixel in pixels {
-    point_at_pixel(tab, pixel)
-    tab.pointer_down()
-    tab.pointer_up()
+    tap(tab, pixel)
     by_mouse = aftermath(tab)
-    touch(tab, F64(pixel.x), F64(pixel.y))
+    tap(tab, pixel, pointer: :finger)
     expect aftermath(tab) == by_mouse
   }
 }
 
 // Keeps a finger on a pixel while the clock runs for a few ticks.
-fn touch_slowly(tab: BrowserTab, x: F64, y: F64) {
-  tab.finger_down(css("body"), x, y)
+fn touch_slowly(tab: BrowserTab, pixel: Vec2) {
+  put_down(tab, :finger, pixel)
   _ = fly_on(tab, 300ms)
-  tab.finger_up()
+  lift(tab, :finger)
 }
 
 test "a tap on an aircraft opens its card, though it has flown on before the finger lifts" {
   set_time_limit(10m)
-  (tab, twin) = (open_touch_screen(960, 600), World.new())
+  (tab, twin) = (open_touch_screen(usual_window), World.new())
   stroke = lone_strokes(twin, 0, each(Manner.direct, Manner.detour))[0]
-  (flight, pixel) = (twin.dispatcher.flights[stroke.id], Camera { window }.pixel_of(stroke.fix))
-  touch_slowly(tab, F64(pixel.x), F64(pixel.y))
+  (flight, pixel) = (twin.dispatcher.flights[stroke.id], pixel_of(stroke.fix))
+  touch_slowly(tab, pixel)
   expect tab.texts(css("h2")) == ["{flight.from.city} to {flight.to.city}"]
 }
 
 test "a tap on a board opens the row that it touched, and never one that has moved under it" {
   set_time_limit(10m)
-  tab = open_touch_screen(768, 1024)
-  milan = Camera { window: vec2(768, 1024) }.pixel_of(Airport.milan.place()).to_f64()
+  tab = open_touch_screen(vec2(768, 1024))
+  milan = pixel_of(Airport.milan.place(), window: vec2(768, 1024))
   var opened = 0, dropped = 0
   for row in [1, 9, 8, 7, 6, 5, 4, 3, 2] {
-    touch(tab, milan.x, milan.y)
+    tap(tab, milan, pointer: :finger)
     button = css("tbody tr:nth-child({row}) button")
     (box, city) = (tab.bounding_box(button), tab.texts(button)[0])
-    touch_slowly(tab, box.x + 5.0, box.y + 5.0)
+    touch_slowly(tab, vec2(F32(box.x), F32(box.y)) + 5)
     if tab.texts(css("h2")) == ["Milan departures"] {
       same = css("tbody button", text: city)
       expect tab.count(same) == 0 or not tab.bounding_boxes(same).has(box)
@@ -1290,9 +1104,11 @@ test "a tap on a board opens the row that it touched, and never one that has mov
 
 test "on a phone, a tap on an aircraft isn't taken by a sector's label that's hidden" {
   set_time_limit(10m)
-  tab = open_touch_screen(390, 780)
-  for (x, y, title) in [(156.0, 527.0, "Algiers to Rome"), (122.0, 431.0, "London to Algiers")] {
-    touch(tab, x, y)
+  tab = open_touch_screen(phone)
+  for (pixel, title) in [
+    (vec2(156, 527), "Algiers to Rome"), (vec2(122, 431), "London to Algiers"),
+  ] {
+    tap(tab, pixel, pointer: :finger)
     expect tab.texts(css("h2")) == [title]
     tab.tap("Close")
   }
@@ -1300,7 +1116,7 @@ test "on a phone, a tap on an aircraft isn't taken by a sector's label that's hi
 
 test "in any window and at any zoom, a sector takes an aircraft's tap just where its label shows" {
   set_time_limit(10m)
-  (tab, twin) = (open_touch_screen(960, 600), World.new())
+  (tab, twin) = (open_touch_screen(usual_window), World.new())
   for zoom in [F32(1), 2] {
     for (width, height) in [(320, 480), (390, 780), (700, 400), (701, 400), (1280, 800)] {
       tab.resize(width, height)
@@ -1326,30 +1142,16 @@ test "in any window and at any zoom, a sector takes an aircraft's tap just where
   }
 }
 
-// Puts down a finger on each pixel, in order.
-fn put_fingers(tab: BrowserTab, pixels: [Vec2]) {
-  for k, pixel in pixels {
-    tab.finger_down(css("body"), F64(pixel.x), F64(pixel.y), finger: k + 1)
-  }
-}
-
-fn move_fingers(tab: BrowserTab, pixels: [Vec2]) {
-  for k, pixel in pixels {
-    tab.finger_move(css("body"), F64(pixel.x), F64(pixel.y), finger: k + 1)
-  }
-}
-
-fn lift_fingers(tab: BrowserTab) {
-  for finger in 1..=2 { tab.finger_up(finger: finger) }
-  wait(100ms)
-}
-
 // How far apart two cities are drawn, which tells the zoom.
 fn spread_of(tab: BrowserTab) -> F64 { label_x(tab, :moscow) - label_x(tab, :lisbon) }
 
+fn has_tapped_nothing(tab: BrowserTab) -> Bool {
+  card_on(tab) is none and erupting_on(tab) == [:eyjafjallajokull]
+}
+
 // Lets the clock run, and expects the fleet to fly as it does in a world that's left alone.
 fn expect_untouched(tab: BrowserTab) {
-  expect tapped(tab) == ["true", "false", "false"]
+  expect has_tapped_nothing(tab)
   var twin = World.new()
   run(edit twin, fly_on(tab, 1s))
   census = Census.of(twin.dispatcher)
@@ -1362,7 +1164,7 @@ fn expect_untouched(tab: BrowserTab) {
 
 test "a pinch with a finger on Puy de Dôme zooms, and leaves the ash and the borders alone" {
   set_time_limit(10m)
-  tab = open_touch_screen(390, 780)
+  tab = open_touch_screen(phone)
   (tool, is_volcano_first) = each(("Ash", true), ("Borders", true), ("Ash", false))
   (from, to) = ([vec2(136, 434), vec2(184, 402)], [vec2(76, 474), vec2(284, 342)])
   tab.tap(tool)
@@ -1376,7 +1178,7 @@ test "a pinch with a finger on Puy de Dôme zooms, and leaves the ash and the bo
 
 test "wherever two fingers land, with any tool, they only move and zoom the map" {
   set_time_limit(10m)
-  tab = open_touch_screen(390, 780)
+  tab = open_touch_screen(phone)
   tab.tap(each(Tool.smear, Tool.wipe, Tool.border).label)
   (iceland, puy, vesuvius) = (
     middle_of(tab.bounding_box("Eyjafjallajökull")),
@@ -1403,7 +1205,7 @@ test "wherever two fingers land, with any tool, they only move and zoom the map"
     lift_fingers(tab)
     put_fingers(tab, [first, second])
     lift_fingers(tab)
-    expect (label_x(tab, :rome) - rome).abs() <= 1.0 and tapped(tab) == ["true", "false", "false"]
+    expect (label_x(tab, :rome) - rome).abs() <= 1.0 and has_tapped_nothing(tab)
   }
 
   expect tab.attribute("Move", "aria-pressed") == "false"
@@ -1412,8 +1214,8 @@ test "wherever two fingers land, with any tool, they only move and zoom the map"
 
 test "a pinch doesn't move the Limit slider, though one finger is on it" {
   set_time_limit(10m)
-  tab = open_touch_screen(390, 780)
-  touch(tab, 355, 442)
+  tab = open_touch_screen(phone)
+  tap(tab, vec2(355, 442), pointer: :finger)
   (slider, plume) = (middle_of(tab.bounding_box("Limit")), vec2(200, 290))
 
   // A finger that lands first has set the slider before there's any pinch, unless it's on the
@@ -1427,24 +1229,22 @@ test "a pinch doesn't move the Limit slider, though one finger is on it" {
   }
 
   // By itself, the finger does move it.
-  put_fingers(tab, [slider])
-  move_fingers(tab, [slider - vec2(60, 0)])
-  tab.finger_up()
+  drag(tab, [slider, slider - vec2(60, 0)], pointer: :finger)
   expect tab.texts(css("output")) == ["16"]
 }
 
 test "on a phone, a tap, a click or Enter on Reykjavík opens its board, and the volcano goes on" {
   set_time_limit(10m)
-  tab = open_touch_screen(390, 780)
-  touch(tab, 33, 179)
+  tab = open_touch_screen(phone)
+  tap(tab, vec2(33, 179), pointer: :finger)
   expect tab.texts(css("h2")) == ["Reykjavík departures"]
-  board = tapped(tab)
-  expect board[1..] == ["true", "false", "false"]
+  board = Effect { card: card_on(tab), erupting: erupting_on(tab) }
+  expect board.erupting == [:eyjafjallajokull]
   tab.tap("Close")
-  for is_erupting in ["false", "true"] {
-    touch(tab, 44, 191)
-    expect tapped(tab) == [is_erupting, "false", "false"]
-  }
+  tap(tab, vec2(44, 191), pointer: :finger)
+  expect card_on(tab) is none and erupting_on(tab) == []
+  tap(tab, vec2(44, 191), pointer: :finger)
+  expect card_on(tab) is none and erupting_on(tab) == [:eyjafjallajokull]
 
   // The cursor goes two pixels at a press, and three times as far at each repeat.
   tab.press("c")
@@ -1457,16 +1257,16 @@ test "on a phone, a tap, a click or Enter on Reykjavík opens its board, and the
 
 test "Tab and Enter wake and still each volcano" {
   set_time_limit(10m)
-  tab = open_touch_screen(390, 780)
+  tab = open_touch_screen(phone)
   tab.focus(css("canvas"))
-  for k, volcano in Volcano.all {
-    var expected = tapped(tab)
+  for volcano in Volcano.all {
+    before = erupting_on(tab)
+    toggled = Volcano.all.filter(other => before.has(other) != (other == volcano))
     tab.press("tab")
     expect tab.is_focused(volcano.title)
-    for _ in 0..2 {
+    for expected in [toggled, before] {
       tab.press("enter")
-      expected[k] = if expected[k] == "true" { "false" } else { "true" }
-      expect tapped(tab) == expected
+      expect erupting_on(tab) == expected and card_on(tab) is none
     }
   }
 }
@@ -1487,10 +1287,10 @@ fn are_controls_in_sight(tab: BrowserTab, width: Int, height: Int) -> Bool {
 test "in a window that's 280 tall, the tools can be reached, and a card scrolls to its last line" {
   set_time_limit(10m)
   width = each(780, 667)
-  tab = open_touch_screen(width, 280)
+  tab = open_touch_screen(vec2(F32(width), 280))
   expect are_controls_in_sight(tab, width, 280)
   wipe = middle_of(tab.bounding_box("Wipe"))
-  touch(tab, F64(wipe.x), F64(wipe.y))
+  tap(tab, wipe, pointer: :finger)
   expect tab.attribute("Wipe", "aria-pressed") == "true"
 
   _ = fly_on(tab, 300ms)
@@ -1505,23 +1305,23 @@ test "in a window that's 280 tall, the tools can be reached, and a card scrolls 
   // A board has room for its rows too.
   camera = Camera { window: vec2(F32(width), 280) }
   (copenhagen, last) = (camera.pixel_of(Airport.copenhagen.place()), css("tr:last-child button"))
-  touch(tab, F64(copenhagen.x), F64(copenhagen.y))
+  tap(tab, copenhagen, pointer: :finger)
   expect is_in_sight(tab, css("tbody tr:first-child button"))
   tab.scroll_by(css(".chosen"), 0.0, 2000.0)
   wait(500ms)
   (city, row) = (tab.texts(last)[0], middle_of(tab.bounding_box(last)))
-  touch(tab, F64(row.x), F64(row.y))
+  tap(tab, row, pointer: :finger)
   expect tab.texts(css("h2")) == ["Copenhagen to {city}"]
 }
 
 test "from 640 by 280 up, the controls are in sight, and any card is at least 100 pixels tall" {
   set_time_limit(10m)
-  tab = if each(true, false) { open_touch_screen(960, 600) } else { open_still_world() }
+  tab = if each(true, false) { open_touch_screen(usual_window) } else { open_still_world() }
   flight = lone_strokes(World.new(), 0, :direct)[0].fix
   for place in [none, some(flight), Airport.copenhagen.place(), grid.project(-10, 46)] {
     tab.resize(960, 600)
     wait(100ms)
-    if place is some(at) { tap(tab, at) }
+    if place is some(at) { tap(tab, pixel_of(at)) }
 
     // These have both sides of each size at which the layout changes.
     for width in [640, 700, 701] {
