@@ -3,6 +3,8 @@ import ../rules/airports { Airport }
 import ../rules/chart { Limit }
 import ../rules/grid
 import ../traffic/dispatcher { due_out }
+import ../traffic/flight { Manner }
+import ../traffic/trails { Stroke }
 import ../weather/plume { Plume }
 import ../world { World, steps_per_tick, world_of }
 
@@ -71,4 +73,18 @@ pub fn held_by_sectors(world: World) -> List<Size> {
   List<Size>
     .filled_by(world.dispatcher.flights.size, id => id)
     .filter(id => world.logbook.held_by(world.dispatcher, id) is some(:sector(_)))
+}
+
+// A few strokes of this age and manner, which have no others near them.
+pub fn lone_strokes(world: World, age: Int, manner: Manner) -> List<Stroke> {
+  strokes = world.trails.past + world.trails.present
+  chosen = strokes
+    .filter(stroke => stroke.tick == F32(world.now() - age) and stroke.manner == manner)
+    .filter(
+      stroke => strokes.all(
+        other => other.id == stroke.id or (other.fix - stroke.fix).length() > 30
+      )
+    )
+  expect chosen.size >= 2
+  chosen[..min(chosen.size, 4)]
 }
