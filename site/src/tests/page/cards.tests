@@ -9,7 +9,6 @@ import ../../traffic/census { Census }
 import ../../world { World }
 import ../scenes { run, waiting_for, lone_strokes }
 import ./hands { drag, tap }
-import ./layout { is_in_sight, room_for_map }
 import ./picture { brightest_near }
 import ./tab { fly_on, open_still_world, open_world, pixel_of }
 
@@ -126,18 +125,24 @@ fn points_of(tab: BrowserTab, shape: Str) -> Text {
   tab.attribute(css(".delay-chart {shape}"), "points") else panic("it has no points")
 }
 
-test "six hours after the Rhine's limit is halved, the cards say what that has cost" {
-  set_time_limit(10m)
+// The Delays card, just over six hours after the Rhine's limit was halved, and how many ticks that
+// is.
+pub fn with_the_rhine_halved() -> (BrowserTab, Int) {
   tab = open_still_world()
-  var twin = World.new(), alone = copy twin
-  tap(
-    tab,
-    pixel_of(Census.of(twin.dispatcher).loads[Int(Sector.rhine)].middle else panic("it has cells")),
-  )
+  label =
+    Census.of(World.new().dispatcher).loads[Int(Sector.rhine)].middle else panic("it has cells")
+  tap(tab, pixel_of(label))
   tab.type("Limit", "19")
   wait(100ms)
   ticks = fly_on(tab, 16100ms)
   tab.press("d")
+  (tab, ticks)
+}
+
+test "six hours after the Rhine's limit is halved, the cards say what that has cost" {
+  set_time_limit(10m)
+  (tab, ticks) = with_the_rhine_halved()
+  var twin = World.new(), alone = copy twin
   twin.set_limit(:rhine, 19)
   twin.take_edits()
   run(edit twin, ticks)
@@ -158,15 +163,7 @@ test "six hours after the Rhine's limit is halved, the cards say what that has c
   expect top != line and points_of(tab, "polygon.band-waiting").ends_with(" 180,-{top} 180,0")
   expect points_of(tab, "polyline").ends_with(" 180,-{line}")
 
-  // What matters most needs no scrolling, even in a small window.
   expect tab.texts(css("tbody tr > :first-child"))[..3] == ["Ash", "Detours", "Rhine"]
-  for (width, height) in [(1280, 720), (390, 780)] {
-    tab.resize(width, height)
-    expect [".summary", ".verdict"].all(part => is_in_sight(tab, css(part)))
-    expect [1, 2, 3].all(row => is_in_sight(tab, css("tbody tr:nth-child({row})")))
-  }
-
-  expect room_for_map(tab, 390, 780) >= 260.0
   expect tab.texts(css("tbody button"))[0] == "Rhine"
   tab.click("Rhine")
   facts = tab.texts(css(".facts div"))

@@ -1,12 +1,11 @@
 // What shows in a window of each size, and where.
 import shading { vec2 }
-import test_tabs { BrowserTab, css, wait }
-import ../../picture/camera { Camera }
+import test_tabs { BoundingBox, BrowserTab, css, wait }
 import ../../rules/airports { Airport }
 import ../../rules/grid
 import ../../world { World }
 import ../scenes { lone_strokes }
-import ./cards { row_of, milan_to_vienna }
+import ./cards { milan_to_vienna, row_of, with_the_rhine_halved }
 import ./hands { tap }
 import ./tab {
   fly_on, middle_of, open_still_world, open_touch_screen, open_world, pixel_of, usual_window,
@@ -14,45 +13,66 @@ import ./tab {
 
 with test_tabs
 
-// How much of the map's height is uncovered down the right of a narrow window.
-pub fn room_for_map(tab: BrowserTab, width: Int, height: Int) -> F64 {
+// Where the panels are. The controls are the four tools, the clock and its three buttons.
+data Layout {
+  window: BoundingBox,
+  board: BoundingBox,
+  card: BoundingBox?,
+  toolbar: BoundingBox,
+  controls: List<BoundingBox>,
+}
+
+// Resizes the window, and measures the page.
+fn layout_at(tab: BrowserTab, width: Int, height: Int) -> Layout {
   tab.resize(width, height)
-  (board, card) = (tab.bounding_box(css(".board")), tab.bounding_box(css(".chosen")))
-  is_beside = card.x + card.width < F64(width) / 2.0
-  (if is_beside { tab.bounding_box(css(".toolbar")).y } else { card.y }) - (board.y + board.height)
+  Layout {
+    window: BoundingBox { x: 0, y: 0, width: F64(width), height: F64(height) },
+    board: tab.bounding_box(css(".board")),
+    card: if tab.count(css(".chosen")) == 0 { none } else { tab.bounding_box(css(".chosen")) },
+    toolbar: tab.bounding_box(css(".toolbar")),
+    controls: tab.bounding_boxes(css(".tools button, .clock > *")),
+  }
+}
+
+fn Layout.card_height(self) -> F64 { @card?.height else panic("no card is open") }
+
+// How much of the map's height is uncovered down the right of a narrow window.
+fn Layout.room_for_map(self) -> F64 {
+  below = if @card is some(card) and card.x + card.width >= @window.width / 2.0 {
+    card
+  } else {
+    @toolbar
+  }
+
+  below.y - (@board.y + @board.height)
+}
+
+// Whether the controls and any card are wholly inside the window, and none covers another.
+fn Layout.has_controls_in_sight(self) -> Bool {
+  boxes = if @card is some(card) { @controls + [card] } else { @controls }
+  @controls.size == 8
+    and boxes.all(box => is_within(box, @window) and boxes.count(other => other.overlaps(box)) == 1)
+}
+
+fn is_within(box: BoundingBox, outer: BoundingBox) -> Bool {
+  box.height > 0.0
+    and outer.x <= box.x <= outer.x + outer.width - box.width
+    and outer.y <= box.y <= outer.y + outer.height - box.height
 }
 
 // Whether all of an element shows in the card, as that's scrolled now.
-pub fn is_in_sight(tab: BrowserTab, target: Str) -> Bool {
-  (card, box) = (tab.bounding_box(css(".chosen")), tab.bounding_box(target))
-  box.height > 0.0 and card.y <= box.y and box.y + box.height <= card.y + card.height
+fn shows_on_card(tab: BrowserTab, target: Str) -> Bool {
+  is_within(tab.bounding_box(target), tab.bounding_box(css(".chosen")))
 }
 
-// Whether the card has room for its title and a few lines, with the tools still on the screen.
-fn is_card_usable(tab: BrowserTab, width: Int, height: Int) -> Bool {
-  tab.resize(width, height)
-  (card, toolbar) = (tab.bounding_box(css(".chosen")), tab.bounding_box(css(".toolbar")))
-  card.height >= 120.0 and toolbar.y + toolbar.height <= F64(height)
-}
-
-// Whether the four tools, the clock and its three buttons are wholly inside the window, with no
-// card over them.
-fn are_controls_in_sight(tab: BrowserTab, width: Int, height: Int) -> Bool {
-  boxes = tab.bounding_boxes(css(".tools button, .clock > *, .chosen"))
-  boxes.size == 8 + tab.count(css(".chosen")) and boxes.all(box => {
-    0.0 <= box.x <= F64(width) - box.width
-      and 0.0 <= box.y <= F64(height) - box.height
-      and boxes.count(other => other.overlaps(box)) == 1
-  })
-}
+// ## Room for the controls, a card and the map
 
 test "the panels fit a phone, and leave most of it for the map" {
   set_time_limit(10m)
   tab = open_world(is_drawn: false)
-  tab.resize(390, 800)
-  (board, toolbar) = (tab.bounding_box(css(".board")), tab.bounding_box(css(".toolbar")))
+  layout = layout_at(tab, 390, 800)
   expect not tab.overflows_horizontally(css(".panel"))
-  expect toolbar.y - (board.y + board.height) > 520 and toolbar.y + toolbar.height <= 800
+  expect layout.room_for_map() > 520 and is_within(layout.toolbar, layout.window)
 }
 
 test "a card can be read in a window of any size, down to a phone's either way up" {
@@ -60,7 +80,10 @@ test "a card can be read in a window of any size, down to a phone's either way u
   tab = open_world(is_drawn: false)
   tap(tab, pixel_of(grid.project(-10, 46)))
   for width in [360, 667, 701, 844, 1280] {
-    for height in [360, 390, 430, 480, 521, 800] { expect is_card_usable(tab, width, height) }
+    for height in [360, 390, 430, 480, 521, 800] {
+      layout = layout_at(tab, width, height)
+      expect layout.card_height() >= 120.0 and is_within(layout.toolbar, layout.window)
+    }
   }
 }
 
@@ -69,9 +92,8 @@ test "the toolbar tells of the keys, in a short window too" {
   tab = open_still_world()
   expect tab.is_visible("C cursor, arrows move, Shift drags, Enter taps, Tab to card.")
   tab.press("c")
-  tab.resize(844, 390)
-  hint = tab.bounding_box(css(".keys"))
-  expect hint.height > 0.0 and hint.y + hint.height <= 390.0
+  layout = layout_at(tab, 844, 390)
+  expect is_within(tab.bounding_box(css(".keys")), layout.window)
 }
 
 test "on a phone, a long card scrolls to its last row, and leaves a third of the height for the map" {
@@ -86,7 +108,7 @@ test "on a phone, a long card scrolls to its last row, and leaves a third of the
   }
 
   for (width, height) in [(320, 480), (360, 540), (375, 667), (568, 320), (667, 375), (390, 780)] {
-    expect room_for_map(tab, width, height) >= F64(height) / 3.0
+    expect layout_at(tab, width, height).room_for_map() >= F64(height) / 3.0
     expect not tab.overflows_horizontally(css(".panel"))
   }
 
@@ -101,6 +123,18 @@ test "on a phone, a long card scrolls to its last row, and leaves a third of the
   expect card.y < tab.bounding_box(last).y < card.y + card.height - 20.0
 }
 
+test "the Delays card's total, verdict and largest causes need no scrolling, even on a phone" {
+  set_time_limit(10m)
+  (tab, _) = with_the_rhine_halved()
+  for (width, height) in [(1280, 720), (390, 780)] {
+    tab.resize(width, height)
+    expect [".summary", ".verdict"].all(part => shows_on_card(tab, css(part)))
+    expect [1, 2, 3].all(row => shows_on_card(tab, css("tbody tr:nth-child({row})")))
+  }
+
+  expect layout_at(tab, 390, 780).room_for_map() >= 260.0
+}
+
 test "on a phone, a finger sends a flight first, and the answer needs no scrolling" {
   set_time_limit(10m)
   tab = open_world(has_touch_screen: true, is_drawn: false)
@@ -108,35 +142,34 @@ test "on a phone, a finger sends a flight first, and the answer needs no scrolli
   tap(tab, pixel_of(Airport.milan.place()))
   tab.resize(390, 780)
   tab.tap(css("tr:nth-child({row_of(milan_to_vienna)}) button"))
-  expect is_in_sight(tab, "Go first") and tab.bounding_box("Go first").height >= 32.0
+  expect shows_on_card(tab, "Go first") and tab.bounding_box("Go first").height >= 32.0
   tab.tap("Go first")
   expect tab.texts(css(".sending p")) == ["It goes first, and leaves at 14:52. 2 flights gave way."]
-  expect is_in_sight(tab, css(".sending p")) and room_for_map(tab, 390, 780) >= 260.0
+  expect shows_on_card(tab, css(".sending p")) and layout_at(tab, 390, 780).room_for_map() >= 260.0
 }
 
 test "in a window that's 280 tall, the tools can be reached, and a card scrolls to its last line" {
   set_time_limit(10m)
   width = each(780, 667)
-  tab = open_touch_screen(vec2(F32(width), 280))
-  expect are_controls_in_sight(tab, width, 280)
-  wipe = middle_of(tab.bounding_box("Wipe"))
-  tap(tab, wipe, pointer: :finger)
+  window = vec2(F32(width), 280)
+  tab = open_touch_screen(window)
+  expect layout_at(tab, width, 280).has_controls_in_sight()
+  tap(tab, middle_of(tab.bounding_box("Wipe")), pointer: :finger)
   expect tab.attribute("Wipe", "aria-pressed") == "true"
 
   _ = fly_on(tab, 300ms)
   tab.tap("Delays")
-  expect are_controls_in_sight(tab, width, 280)
-  expect tab.bounding_box(css(".chosen")).height >= 100.0
-  expect not is_in_sight(tab, css(".unseen-counts"))
+  layout = layout_at(tab, width, 280)
+  expect layout.has_controls_in_sight() and layout.card_height() >= 100.0
+  expect not shows_on_card(tab, css(".unseen-counts"))
   tab.scroll_by(css(".chosen"), 0.0, 2000.0)
   wait(500ms)
-  expect is_in_sight(tab, css(".unseen-counts"))
+  expect shows_on_card(tab, css(".unseen-counts"))
 
   // A board has room for its rows too.
-  camera = Camera { window: vec2(F32(width), 280) }
-  (copenhagen, last) = (camera.pixel_of(Airport.copenhagen.place()), css("tr:last-child button"))
-  tap(tab, copenhagen, pointer: :finger)
-  expect is_in_sight(tab, css("tbody tr:first-child button"))
+  last = css("tr:last-child button")
+  tap(tab, pixel_of(Airport.copenhagen.place(), window: window), pointer: :finger)
+  expect shows_on_card(tab, css("tbody tr:first-child button"))
   tab.scroll_by(css(".chosen"), 0.0, 2000.0)
   wait(500ms)
   (city, row) = (tab.texts(last)[0], middle_of(tab.bounding_box(last)))
@@ -156,9 +189,8 @@ test "from 640 by 280 up, the controls are in sight, and any card is at least 10
     // These have both sides of each size at which the layout changes.
     for width in [640, 700, 701] {
       for height in [280, 310, 349, 350, 449, 450, 520, 521, 800, 801] {
-        tab.resize(width, height)
-        expect are_controls_in_sight(tab, width, height)
-        expect place is none or tab.bounding_box(css(".chosen")).height >= 100.0
+        layout = layout_at(tab, width, height)
+        expect layout.has_controls_in_sight() and (place is none or layout.card_height() >= 100.0)
       }
     }
   }
