@@ -1,4 +1,5 @@
 // What the cards say, and what their controls do.
+import shading { vec2 }
 import test_tabs { BrowserTab, becomes_true, css, wait }
 import ../../page/airport_card { Departures }
 import ../../page/clock
@@ -10,7 +11,7 @@ import ../../world { World }
 import ../scenes { run, waiting_for, lone_strokes }
 import ./hands { drag, tap }
 import ./picture { brightest_near }
-import ./tab { fly_on, open_still_world, open_world, pixel_of }
+import ./tab { fly_on, laptop, open_still_world, open_world, pixel_of }
 
 with test_tabs
 
@@ -205,6 +206,17 @@ test "a card says that its flight wouldn't land any sooner, and one that's board
   tap(tab, pixel_of(Airport.london.place()))
   tab.click(css("tr:has(.muted):last-child button"))
   expect tab.texts(css(".summary"))[0].starts_with("Boarding") and not tab.is_visible("Go first")
+}
+
+test "a flight that has booked a late takeoff is boarding on its board, and held on its card" {
+  tab = open_still_world(window: laptop)
+  tap(tab, vec2(731, 406))
+  expect tab.texts(css("h2")) == ["Frankfurt departures"]
+  expect tab.texts(css("tbody tr"))[2] == "Dublin Boarding"
+  tab.click(css("tbody tr:nth-child(3) button"))
+  expect tab.texts(css(".summary")) == ["Held at the gate until 14:52."]
+  expect tab.texts(css(".facts div")) == ["Cause Rhine", "Time lost 0 min"]
+  expect tab.is_visible("Go first")
 }
 
 test "a flight that's booked for the next tick is about to leave, unless something is in its way" {

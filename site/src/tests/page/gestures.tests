@@ -1,4 +1,4 @@
-// Taps, pinches and the wheel.
+// Taps, drags, pinches and the wheel.
 import shading { Vec2, vec2 }
 import test_tabs { BoundingBox, BrowserTab, css, wait }
 import ../../page/clock
@@ -15,11 +15,28 @@ import ./hands {
   put_fingers, tap,
 }
 import ./tab {
-  card_on, count_of, cursor_pixel, erupting_on, fly_on, is_near, label_x, middle_of,
+  card_on, count_of, cursor_pixel, erupting_on, fly_on, is_near, label_x, middle_of, laptop,
   open_still_world, open_touch_screen, open_world, phone, pixel_of, usual_window,
 }
 
 with test_tabs
+
+fn has_tapped_nothing(tab: BrowserTab) -> Bool {
+  card_on(tab) is none and erupting_on(tab) == [:eyjafjallajokull]
+}
+
+// Lets the clock run, and expects the fleet to fly as it does in a world that's left alone.
+fn expect_untouched(tab: BrowserTab) {
+  expect has_tapped_nothing(tab)
+  var twin = World.new()
+  run(edit twin, fly_on(tab, 1s))
+  census = Census.of(twin.dispatcher)
+  expect ["direct", "detour", "diverted", "held"].map(kind => count_of(tab, kind))
+    == [census.direct, census.detouring, census.diverted, census.held()]
+  tab.press("d")
+  expect tab.texts(css(".summary"))
+    == ["{clock.duration_of(twin.logbook.recent_toll().total())} lost since 14:48."]
+}
 
 // ## Taps
 
@@ -202,6 +219,22 @@ test "on a phone, a tap, a click or Enter on Reykjavík opens its board, and the
   expect is_near(cursor_pixel(tab), vec2(33, 179)) and expect_same_tap(tab) == board
 }
 
+// ## Drags
+
+test "a drag that begins on a volcano does nothing, and one that begins beside it uses the tool" {
+  set_time_limit(10m)
+  pointer = each(Pointer.finger, Pointer.mouse)
+  tab = open_touch_screen(laptop)
+  to_madrid = [vec2(600, 540), vec2(538, 581)]
+  (closed, rome) = (tab.texts(css(".city.closed")), label_x(tab, :rome))
+  drag(tab, [vec2(651, 489)] + to_madrid, pointer: pointer)
+  expect tab.texts(css(".city.closed")) == closed and label_x(tab, :rome) == rome
+  expect_untouched(tab)
+
+  drag(tab, [vec2(625, 515)] + to_madrid, pointer: pointer)
+  expect tab.texts(css(".city.closed")).has("Madrid") and not closed.has("Madrid")
+}
+
 // ## Pinches and the wheel
 
 // Pinches at a place, and lifts one finger. The other slides ten pixels before it lifts too.
@@ -261,23 +294,6 @@ test "the wheel zooms, over the map or over a volcano on it" {
 
 // How far apart two cities are drawn, which tells the zoom.
 fn spread_of(tab: BrowserTab) -> F64 { label_x(tab, :moscow) - label_x(tab, :lisbon) }
-
-fn has_tapped_nothing(tab: BrowserTab) -> Bool {
-  card_on(tab) is none and erupting_on(tab) == [:eyjafjallajokull]
-}
-
-// Lets the clock run, and expects the fleet to fly as it does in a world that's left alone.
-fn expect_untouched(tab: BrowserTab) {
-  expect has_tapped_nothing(tab)
-  var twin = World.new()
-  run(edit twin, fly_on(tab, 1s))
-  census = Census.of(twin.dispatcher)
-  expect ["direct", "detour", "diverted", "held"].map(kind => count_of(tab, kind))
-    == [census.direct, census.detouring, census.diverted, census.held()]
-  tab.press("d")
-  expect tab.texts(css(".summary"))
-    == ["{clock.duration_of(twin.logbook.recent_toll().total())} lost since 14:48."]
-}
 
 test "a pinch with a finger on Puy de Dôme zooms, and leaves the ash and the borders alone" {
   set_time_limit(10m)

@@ -10,11 +10,13 @@ import ../../weather/volcano { Volcano }
 import ../../world { World }
 import ../scenes { lone_strokes }
 import ./cards { row_of, milan_to_vienna }
-import ./hands { Effect, drag, expect_same_tap, hold, lift_fingers, put_fingers, stride, walk_to }
+import ./hands {
+  Effect, drag, expect_same_tap, hold, lift_fingers, put_fingers, stride, tap, walk_to,
+}
 import ./picture { color_at, is_crimson }
 import ./tab {
-  card_on, cursor_pixel, erupting_on, fly_on, is_near, label_x, open_still_world, open_touch_screen,
-  phone, skip, usual_window,
+  card_on, cursor_pixel, erupting_on, fly_on, is_near, label_x, laptop, open_still_world,
+  open_touch_screen, phone, skip, usual_window,
 }
 
 with test_tabs
@@ -220,6 +222,21 @@ test "with keys alone, ash is smeared and wiped, a border is pushed and a limit 
 }
 
 // ## The focus
+
+test "while the cursor is hidden, the arrows and + only move the map once it has the focus" {
+  tab = open_still_world(window: laptop)
+  rome = tab.bounding_box(css(".city", text: "Rome"))
+  for key in ["right", "+"] { tab.press(key) }
+  expect tab.bounding_box(css(".city", text: "Rome")) == rome
+
+  // The second click is beyond the edge of the sky.
+  tap(tab, vec2(731, 406))
+  expect tab.texts(css("h2")) == ["Frankfurt departures"]
+  tap(tab, vec2(1270, 360))
+  expect tab.count(css(".chosen")) == 0
+  tab.press("right")
+  expect label_x(tab, :rome) == rome.x - 128.0
+}
 
 test "the labels stay on their places when Tab goes past a volcano that's out of the window" {
   set_time_limit(10m)

@@ -8,7 +8,8 @@ import ../scenes { lone_strokes }
 import ./cards { milan_to_vienna, row_of, with_the_rhine_halved }
 import ./hands { tap }
 import ./tab {
-  fly_on, middle_of, open_still_world, open_touch_screen, open_world, pixel_of, usual_window,
+  fly_on, laptop, middle_of, open_still_world, open_touch_screen, open_world, pixel_of,
+  usual_window,
 }
 
 with test_tabs
@@ -85,15 +86,6 @@ test "a card can be read in a window of any size, down to a phone's either way u
       expect layout.card_height() >= 120.0 and is_within(layout.toolbar, layout.window)
     }
   }
-}
-
-test "the toolbar tells of the keys, in a short window too" {
-  set_time_limit(10m)
-  tab = open_still_world()
-  expect tab.is_visible("C cursor, arrows move, Shift drags, Enter taps, Tab to card.")
-  tab.press("c")
-  layout = layout_at(tab, 844, 390)
-  expect is_within(tab.bounding_box(css(".keys")), layout.window)
 }
 
 test "on a phone, a long card scrolls to its last row, and leaves a third of the height for the map" {
@@ -194,4 +186,73 @@ test "from 640 by 280 up, the controls are in sight, and any card is at least 10
       }
     }
   }
+}
+
+// ## What makes way
+
+// Which of the title, the counts and the legend show in a window, and how many of the hints.
+fn shown_at(tab: BrowserTab, width: Int, height: Int) -> (Text, Int) {
+  tab.resize(width, height)
+  parts = [("title", "h1"), ("counts", ".fleet"), ("legend", ".legend")]
+    .filter(((_, selector)) => tab.is_visible(css(selector)))
+    .map(((name, _)) => name)
+  (parts.join(" "), tab.texts(css(".hint")).size)
+}
+
+test "with no card open, only the legend and the hints make way" {
+  set_time_limit(10m)
+  tab = open_still_world(window: laptop)
+  expect shown_at(tab, 1280, 1200) == ("title counts legend", 3)
+  expect shown_at(tab, 1280, 900) == ("title counts legend", 3)
+  expect shown_at(tab, 1280, 720) == ("title counts legend", 3)
+  expect shown_at(tab, 844, 390) == ("title counts legend", 3)
+  expect shown_at(tab, 780, 280) == ("title counts", 0)
+  expect shown_at(tab, 667, 280) == ("title counts", 0)
+  expect shown_at(tab, 667, 375) == ("title counts", 3)
+  expect shown_at(tab, 390, 480) == ("title counts", 3)
+  expect shown_at(tab, 390, 780) == ("title counts", 3)
+}
+
+test "a card takes the room that it needs, and the Delays card needs more than a sector's" {
+  set_time_limit(10m)
+  (tab, is_delays) = (open_still_world(window: laptop), each(false, true))
+  if is_delays { tab.press("d") } else { tap(tab, pixel_of(grid.project(-10, 46), window: laptop)) }
+  expect tab.texts(css("h2")) == [if is_delays { "Delays" } else { "Biscay sector" }]
+  expect shown_at(tab, 1280, 1200) == ("title counts legend", 3)
+  expect shown_at(tab, 1280, 900) == ("title counts legend", if is_delays { 0 } else { 3 })
+  expect shown_at(tab, 1280, 720) == ("title counts legend", 0)
+  expect shown_at(tab, 844, 390) == ("title", 0)
+  expect shown_at(tab, 780, 280) == ("", 0)
+  expect shown_at(tab, 667, 280) == ("title", 0)
+  expect shown_at(tab, 667, 375) == ("title counts", 0)
+  expect shown_at(tab, 390, 480) == ("title", 0)
+  expect shown_at(tab, 390, 780) == ("title counts", 0)
+}
+
+test "while the cursor shows, a short window has just the hint about the keys" {
+  set_time_limit(10m)
+  tab = open_still_world(window: laptop)
+  tab.press("c")
+  for (width, height, parts, hints) in [
+    (1280, 1200, "title counts legend", 3),
+    (1280, 900, "title counts legend", 3),
+    (1280, 720, "title counts legend", 3),
+    (844, 390, "title counts legend", 1),
+    (780, 280, "title", 1),
+    (667, 280, "title counts", 1),
+    (667, 375, "title counts", 1),
+    (390, 480, "title counts", 1),
+    (390, 780, "title counts", 3),
+  ] {
+    expect shown_at(tab, width, height) == (parts, hints) and tab.is_visible(css(".keys"))
+  }
+}
+
+test "the toolbar tells of the keys, in a short window too" {
+  set_time_limit(10m)
+  tab = open_still_world()
+  expect tab.is_visible("C cursor, arrows move, Shift drags, Enter taps, Tab to card.")
+  tab.press("c")
+  layout = layout_at(tab, 844, 390)
+  expect is_within(tab.bounding_box(css(".keys")), layout.window)
 }

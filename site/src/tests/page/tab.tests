@@ -9,6 +9,7 @@ import ../../weather/volcano { Volcano }
 // ## Opening it
 
 pub const usual_window: Vec2 = vec2(960, 600)
+pub const laptop: Vec2 = vec2(1280, 720)
 pub const phone: Vec2 = vec2(390, 780)
 
 // The page as it opens at 14:48, with its clock running.
