@@ -13,7 +13,7 @@ test "a browser with no GPU is told so" {
 
 test "the board accounts for the whole fleet" {
   set_time_limit(10m)
-  (tab, twin) = (open_world(), World.new())
+  (tab, twin) = (open_world(is_drawn: false), World.new())
   var counts = [0; 4]
   for id, craft in twin.dispatcher.fleet() {
     flight = twin.dispatcher.flights[id]
@@ -53,7 +53,7 @@ test "the clock runs, stops while paused, and hurries on fast forward" {
 
 test "each sector's label counts the aircraft in it, and a city under ash is marked" {
   set_time_limit(10m)
-  (tab, twin) = (open_world(), World.new())
+  (tab, twin) = (open_world(is_drawn: false), World.new())
   usual = Chart.usual()
   expect tab.texts(css(".sector")) == Sector.all.map(sector => {
     inside = twin.dispatcher.fleet().count(

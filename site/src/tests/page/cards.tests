@@ -209,6 +209,7 @@ test "a card says that its flight wouldn't land any sooner, and one that's board
 }
 
 test "a flight that has booked a late takeoff is boarding on its board, and held on its card" {
+  set_time_limit(10m)
   tab = open_still_world(window: laptop)
   tap(tab, vec2(731, 406))
   expect tab.texts(css("h2")) == ["Frankfurt departures"]

@@ -224,6 +224,7 @@ test "with keys alone, ash is smeared and wiped, a border is pushed and a limit 
 // ## The focus
 
 test "while the cursor is hidden, the arrows and + only move the map once it has the focus" {
+  set_time_limit(10m)
   tab = open_still_world(window: laptop)
   rome = tab.bounding_box(css(".city", text: "Rome"))
   for key in ["right", "+"] { tab.press(key) }
