@@ -18,10 +18,11 @@
 html, body { margin: 0; height: 100%; overflow: hidden; background: #04080f; }
 main { color: var(--ink); background: none; font-variant-numeric: tabular-nums; user-select: none; }
 
-canvas { position: fixed; inset: 0; width: 100%; height: 100%; max-width: none; touch-action: none; outline-offset: -2px; cursor: crosshair; }
-canvas.tool-move { cursor: grab; }
+.surface { position: fixed; inset: 0; touch-action: none; cursor: crosshair; }
+.surface.tool-move { cursor: grab; }
+canvas { position: fixed; inset: 0; width: 100%; height: 100%; max-width: none; outline-offset: -2px; }
 
-.labels { position: fixed; inset: 0; overflow: clip; pointer-events: none; }
+.labels { position: fixed; inset: 0; overflow: clip; pointer-events: none; cursor: auto; }
 .pin { position: absolute; }
 .pin > * { position: absolute; white-space: nowrap; }
 .city { translate: -50% 1px; color: #c3d0dc; font-size: 11px; text-shadow: 0 0 3px #000, 0 0 3px #000, 0 0 2px #000; }
@@ -32,7 +33,7 @@ canvas.tool-move { cursor: grab; }
 .far .sector { font-size: 9px; line-height: 13px; }
 .sector.full { background: var(--full); color: #03241d; font-weight: 700; }
 .sector.draining { background: #e8fffa; color: #03241d; }
-.volcano { translate: -50% -50%; display: grid; place-items: center; width: 24px; height: 24px; min-height: 0; padding: 0; pointer-events: auto; touch-action: none; }
+.volcano { translate: -50% -50%; display: grid; place-items: center; width: 24px; height: 24px; min-height: 0; padding: 0; pointer-events: auto; }
 .volcano svg { width: 15px; fill: #1a0a10; stroke: #f0566a; stroke-width: 1.3; stroke-linejoin: round; }
 .volcano:hover svg, .volcano[aria-pressed="true"] svg { stroke: #ffd9a0; }
 

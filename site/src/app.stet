@@ -1,7 +1,6 @@
-// The page: it finds a GPU, lays out the map and its panels, and passes on the pointer and keys.
+// The page: it finds a GPU, lays out the map and its panels, and passes on the keys.
 import browser
 import gpu
-import extra/gestures
 import widgets/shortcuts
 import widgets/tooltips { Tooltips }
 import ./page/airport_card { AirportCard }
@@ -11,7 +10,7 @@ import ./page/cursor { Cursor }
 import ./page/delays_card { DelaysCard }
 import ./page/flight_card { FlightCard }
 import ./page/labels { Labels }
-import ./page/pointer
+import ./page/pointer { Surface }
 import ./page/sector_card { SectorCard }
 import ./page/session
 
@@ -48,11 +47,13 @@ view Page() {
       }
     }
   >
-    <Map/>
+    <Surface>
+      <Map/>
+      if @has_gpu != false { <Labels/> }
+    </Surface>
     if @has_gpu == false {
       <p class="no-gpu panel">"This page needs WebGPU."</p>
     } else {
-      <Labels/>
       <div class="side-panels">
         <Board/>
         if session.outlook is some(outlook) { <SectorCard outlook={outlook}/> }
@@ -61,7 +62,7 @@ view Page() {
         if session.delays is some(delays) { <DelaysCard delays={delays}/> }
         <Toolbar/>
       </div>
-      if session.cursor is some(pixel) { <Cursor pixel={pixel}/> }
+      if cursor.position is some(pixel) { <Cursor pixel={pixel}/> }
     }
     <Tooltips/>
   </main>
@@ -70,26 +71,12 @@ view Page() {
 view Map() {
   <canvas
     id="map"
-    class="tool-{session.tool.name}"
     role="img"
     aria-label="A map of Europe, where aircraft fly around a crimson cloud of volcanic ash"
     tabindex="0"
     on.mount={@screen = element}
-    on.pointerdown={pointer.press(event)}
-    on.pointermove={pointer.move(event)}
-    on.pointerup={pointer.lift(event)}
-    on.pointercancel={pointer.cancel(event)}
-    on.touchend.prevent={}
-    on.wheel.prevent={session.follow(gestures.wheel(event, always_zooms: true))}
-    on.keydown={
-      if cursor.is_moved_by(event) { return }
-      cursor.press_on_map(event)
-      window_size = session.camera.window.to_f64()
-      if gestures.key(event, window_size.x, window_size.y) is some(motion) {
-        session.follow(motion)
-      }
-    }
-    on.keyup={if not event.shift { session.lift_cursor() }}
-    on.blur={session.lift_cursor()}
+    on.keydown={cursor.press_on_map(event)}
+    on.keyup={if not event.shift { cursor.lift() }}
+    on.blur={cursor.lift()}
   ></canvas>
 }

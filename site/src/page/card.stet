@@ -1,5 +1,6 @@
 import icons { Icon }
 import ./cursor
+import ./pointer { RecurringButton }
 import ./session
 
 // The panel about whatever the viewer has chosen. It keeps the arrow keys, for its
@@ -11,16 +12,14 @@ pub view Card(title: Str, children: view()) {
   >
     <header>
       <h2>{title}</h2>
-      // With no click for the tap between them, closing two cards could pass for a double press.
-      <button
+      <RecurringButton
         id="close-card"
         class="ghost icon small"
         aria-label="Close"
-        data-allow-double-press=""
         on.click={session.close_card()}
       >
         <Icon name={icons.x}/>
-      </button>
+      </RecurringButton>
     </header>
     children()
   </section>

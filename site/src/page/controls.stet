@@ -1,6 +1,7 @@
 // The toolbar, and the keys that do the same things.
 import icons { Icon }
 import widgets/shortcuts { Command }
+import ./cursor
 import ./session
 import ./tool { Tool }
 
@@ -28,7 +29,7 @@ pub fn run(action: Action) {
     :pause => session.toggle_pause()
     :hurry => session.toggle_speed()
     :delays => session.toggle_delays()
-    :cursor => session.toggle_cursor()
+    :cursor => cursor.toggle()
     :close => session.close_card()
   }
 }

@@ -1,7 +1,6 @@
 // The words on the map: cities, volcanoes, and how full each sector is. They're ordinary elements
 // that lie over the canvas.
 import shading { Vec2 }
-import extra/gestures
 import ../picture/aprons
 import ../picture/choice { label_of }
 import ../traffic/census { Apron, Load }
@@ -10,17 +9,7 @@ import ./pointer
 import ./session
 
 pub view Labels() {
-  // A volcano's button takes the wheel and the fingers from the canvas, so they're passed on.
-  <div
-    class="labels"
-    class.far={session.camera.is_far()}
-    on.wheel.prevent={session.follow(gestures.wheel(event, always_zooms: true))}
-    on.pointerdown={if not pointer.is_mouse(event) { pointer.press(event) }}
-    on.pointermove={pointer.move(event, is_on_volcano: true)}
-    on.pointerup={pointer.lift(event)}
-    on.pointercancel={pointer.cancel(event)}
-    on.touchend.prevent={}
-  >
+  <div class="labels" class.far={session.camera.is_far()}>
     for load in session.census.loads key load.sector {
       if label_of(load, session.camera) is some(middle) {
         <SectorLabel load={load} place={middle}/>

@@ -1,39 +1,71 @@
-// The mouse and the fingers. A browser sends a finger's click to whatever is under it once it has
-// lifted, such as the card that it has just opened. So the map prevents every `touchend`, which
-// drops that click.
+// All that the mouse and the fingers do, on the map and on the panels.
 import browser
 import shading { vec2 }
 import extra/gestures
 import ../picture/choice { Target }
+import ../rules/chart { Limit }
 import ../weather/volcano { Volcano }
+import ./cursor
 import ./session
 
+// What began when a pointer last went down. One pointer taps its `aim`, which is what was under it
+// as it landed, or else drags the tool, unless it's on a volcano. A pinch only moves the map.
+// Fingers seldom lift together, so a pinch lasts until a pointer next goes down alone.
+type Gesture = on_map(aim: Target) | on_volcano(aim: Target) | pinch
+
 var pointers = gestures.Pointers.new()
-var aim = Target.card(none)  // What was under the last pointer as it went down.
+var gesture = Gesture.on_map(aim: :card(none))
 
-pub live is_mid_pinch = session.is_pinching and @pointers.count() > 0
+// ## On the map
 
-pub fn is_mouse(event: PointerEvent) -> Bool { not event.touch and not event.pen }
+// Takes the pointers and the wheel for the canvas, and for the volcanoes' buttons that lie over it.
+// A browser sends a finger's click to whatever is under it once it has lifted, such as the card
+// that it has just opened. Preventing `touchend` drops that click.
+pub view Surface(children: view()) {
+  <div
+    class="surface tool-{session.tool.name}"
+    on.pointerdown={press(event)}
+    on.pointermove={move(event)}
+    on.pointerup={lift(event)}
+    on.pointercancel={cancel(event)}
+    on.touchend.prevent={}
+    on.wheel.prevent={session.follow(:move, gestures.wheel(event, always_zooms: true))}
+  >
+    children()
+  </div>
+}
 
-pub fn press(event: PointerEvent) {
-  if event.button != 0 { return }
+fn press(event: PointerEvent) {
+  is_on_volcano = browser.event_of(event.handle)?.target_element?.id != "map"
+
+  // A mouse is left to click the volcano's button.
+  if event.button != 0 or (is_on_volcano and is_mouse(event)) { return }
   @pointers.press(event)
-  @aim = target_of(event)
-  session.press(@pointers.count())
+  if @pointers.count() > 1 { return begin(:pinch) }
+  aim = target_of(event)
+  begin(if is_on_volcano { :on_volcano(aim) } else { :on_map(aim) })
 }
 
-// A finger that went down on a volcano can pinch, but doesn't use the tool.
-pub fn move(event: PointerEvent, is_on_volcano: Bool = false) {
+fn begin(next: Gesture) {
+  cursor.lift()
+  @gesture = next
+}
+
+fn move(event: PointerEvent) {
   motion = @pointers.move(event) else return
-  if session.is_pinching or not is_on_volcano { session.follow(motion) }
+  match @gesture {
+    :on_map(_) => session.follow(session.tool, motion)
+    :on_volcano(_) => {}
+    :pinch => session.follow(:move, motion)
+  }
 }
 
-pub fn lift(event: PointerEvent) {
-  if @pointers.lift(event) and not session.is_pinching { tap(@aim) }
+fn lift(event: PointerEvent) {
+  if @pointers.lift(event) and @gesture is :on_map(aim) | :on_volcano(aim) { tap(aim) }
   session.end_drag()
 }
 
-pub fn cancel(event: PointerEvent) {
+fn cancel(event: PointerEvent) {
   @pointers.cancel(event)
   session.end_drag()
 }
@@ -43,6 +75,8 @@ pub fn click_volcano(event: PointerEvent, volcano: Volcano) {
   if event.click_count == 0 { return tap(:volcano(volcano)) }
   if is_mouse(event) { tap(target_of(event)) }
 }
+
+fn is_mouse(event: PointerEvent) -> Bool { not event.touch and not event.pen }
 
 fn target_of(event: PointerEvent) -> Target {
   session.target_under(vec2(F32(event.client_x), F32(event.client_y)))
@@ -57,12 +91,11 @@ fn tap(target: Target) {
   session.tap(target)
 }
 
+// ## On the panels
+
 // A finger on a panel makes a pinch too, so that the one on the map doesn't use the tool.
 task pinch_over_panels {
-  window.on_touchstart(
-    start => if start.touches.size > 1 { session.press(start.touches.size) },
-    capture: true,
-  )
+  window.on_touchstart(start => if start.touches.size > 1 { begin(:pinch) }, capture: true)
 }
 
 // On a panel, the click is only dropped if something else has come under the finger, such as
@@ -81,4 +114,20 @@ task drop_stray_clicks {
       once: true,
     )
   }
+}
+
+// A slider for a limit, which takes no notice of a finger that's half of a pinch.
+pub view Slider(position: Limit, on.slide: Limit, ...input) {
+  <input
+    type="range"
+    value={position}
+    on.input={if @gesture is not :pinch or @pointers.count() == 0 { on.slide(value) }}
+    ...
+  />
+}
+
+// A button that a tap on the map can bring back under the finger. With no click for that tap, two
+// presses of it could pass for a double press, and the second would be dropped.
+pub view RecurringButton(children: view(), ...button) {
+  <button data-allow-double-press="" ...>children()</button>
 }

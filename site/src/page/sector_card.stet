@@ -3,7 +3,7 @@ import ../rules/chart { Limit, Sector, highest_limit }
 import ../world { World }
 import ./card { Card, Fact }
 import ./clock { duration_of, span_before }
-import ./pointer
+import ./pointer { Slider }
 import ./session
 
 // The card looks this many ticks ahead, which is three hours.
@@ -43,14 +43,12 @@ pub view SectorCard(outlook: Outlook) {
     <Bookings outlook={outlook}/>
     <label class="limit">
       "Limit"
-      // It takes no notice of a finger that's half of a pinch.
-      <input
-        type="range"
+      <Slider
         aria-label="Limit"
         min="0"
         max={highest_limit}
-        value={outlook.wanted_limit}
-        on.input={if not pointer.is_mid_pinch { session.set_limit(outlook.sector, value) }}
+        position={outlook.wanted_limit}
+        on.slide={session.set_limit(outlook.sector, value)}
       />
       <output>{outlook.wanted_limit}</output>
     </label>

@@ -1,7 +1,7 @@
 // The page's state: the world, the camera on it, and what the viewer is doing to them.
 import browser
 import graphics
-import shading { Vec2, round, vec2 }
+import shading { Vec2, vec2 }
 import extra/gestures { Motion }
 import ../picture/camera { Camera }
 import ../picture/choice { Choice, Target, sector_at, target_at }
@@ -13,6 +13,7 @@ import ../traffic/flight { Leg }
 import ../weather/volcano { Volcano }
 import ../world { World }
 import ./airport_card { Departures }
+import ./cursor
 import ./delays_card { Delays }
 import ./flight_card { Story }
 import ./sector_card { Outlook }
@@ -27,12 +28,9 @@ pub var camera = Camera {}
 pub var tool = Tool.smear
 pub var is_paused = false
 pub var is_fast = false
-pub var cursor: Vec2? = none  // Where the keyboard's cursor is in the window, while it shows.
 var chosen: Choice? = none
 var refused: (Leg, Aircraft)? = none  // How the chosen flight stood when it couldn't go first.
-var is_dragging = false
-pub var is_pinching = false
-var is_cursor_down = false
+var is_pushing_border = false
 
 // The views read these and not the world, which changes at every frame.
 pub var census = Census.of(@world.dispatcher)
@@ -102,13 +100,13 @@ fn fit_camera(canvas: HTMLCanvasElement) {
   size = vec2(F32(max(canvas.client_width, 1)), F32(max(canvas.client_height, 1)))
   if size == @camera.window { return }
   @camera.window = size
-  @cursor = @cursor.map(pixel => @camera.confine(pixel))
+  cursor.keep_in_window()
 }
 
 // ## What the viewer does
 
 pub fn pick_up(picked: Tool) {
-  lift_cursor()
+  cursor.lift()
   @tool = picked
 }
 
@@ -116,21 +114,14 @@ pub fn toggle_pause() { @is_paused = not @is_paused }
 
 pub fn toggle_speed() { @is_fast = not @is_fast }
 
-// Fingers seldom lift together, so a pinch lasts until a pointer next goes down alone.
-pub fn press(pointer_count: Size) {
-  lift_cursor()
-  @is_pinching = pointer_count > 1
-}
-
-// One pointer uses the tool. Two fingers, a wheel or a key move the map.
-pub fn follow(motion: Motion) {
+// Drags a tool as a pointer, the wheel or a key has moved.
+pub fn follow(used: Tool, motion: Motion) {
   (pixel, shift) = (vec2(F32(motion.x), F32(motion.y)), vec2(F32(motion.dx), F32(motion.dy)))
-  used = if motion.pointer_count == 1 and not @is_pinching { @tool } else { Tool.move }
   drag(used, @camera.place_at(pixel - shift), pixel, zoom: F32(motion.scale))
 }
 
 // Drags a tool from a place on the map to a pixel of the window.
-fn drag(used: Tool, from: Vec2, pixel: Vec2, zoom: F32 = 1) {
+pub fn drag(used: Tool, from: Vec2, pixel: Vec2, zoom: F32 = 1) {
   to = @camera.place_at(pixel)
   match used {
     :smear => @world.smear(from, to)
@@ -142,7 +133,7 @@ fn drag(used: Tool, from: Vec2, pixel: Vec2, zoom: F32 = 1) {
 
 // The sector in which a drag begins is the one that grows.
 fn push_border(from: Vec2, to: Vec2) {
-  if not replace(edit @is_dragging, true) {
+  if not replace(edit @is_pushing_border, true) {
     choose(sector_at(from, @world).map(sector => Choice.sector(sector)))
   }
 
@@ -150,9 +141,12 @@ fn push_border(from: Vec2, to: Vec2) {
 }
 
 pub fn end_drag() {
-  @is_dragging = false
+  @is_pushing_border = false
   @world.end_stroke()
 }
+
+// Returns the cursor's new pixel, and pans the map if that's at the window's edge.
+pub fn move_cursor(pixel: Vec2, shift: Vec2) -> Vec2 { @camera.move_cursor(pixel, shift) }
 
 pub fn target_under(pixel: Vec2) -> Target { target_at(pixel, @world, @camera) }
 
@@ -180,15 +174,15 @@ pub fn open_card(picked: Choice) {
 
 pub fn close_card() {
   choose(none)
-  focus_cursor()
+  cursor.focus()
 }
 
 // While the cursor shows, the map keeps the focus, as it does after a tap.
 pub fn toggle_delays() {
   if @chosen is some(:delays) { return close_card() }
-  lift_cursor()
+  cursor.lift()
   open_card(:delays)
-  focus_cursor()
+  cursor.focus()
 }
 
 pub fn go_first() {
@@ -206,33 +200,4 @@ pub fn set_limit(sector: Sector, limit: Limit) {
 pub fn restore_chart() {
   @world.restore_chart()
   report()
-}
-
-// ## The keyboard's cursor
-
-pub fn toggle_cursor() {
-  lift_cursor()
-  @cursor = if @cursor is none { @camera.middle_pixel().map(round) } else { none }
-  focus_cursor()
-}
-
-// Gives the map the focus, if the cursor is showing.
-pub fn focus_cursor() {
-  if @cursor is not none { Window.focus("map") }
-}
-
-// `shift` is in pixels.
-pub fn move_cursor(shift: Vec2, drags_tool: Bool) {
-  pixel = @cursor else return
-  from = @camera.place_at(pixel)
-  next = @camera.move_cursor(pixel, shift)
-  @cursor = next
-  if not drags_tool { return lift_cursor() }
-  @is_cursor_down = true
-  drag(@tool, from, next)
-}
-
-// Ends the cursor's stroke, if it's making one.
-pub fn lift_cursor() {
-  if replace(edit @is_cursor_down, false) { end_drag() }
 }

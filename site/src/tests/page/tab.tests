@@ -1,7 +1,8 @@
 // Opens the page in a browser's tab, lets time pass there, and reads what it says.
 //
-// Begin each test that opens the world with `set_time_limit(10m)`. On a busy machine even a short one
-// can reach the usual 30 seconds, and Stet only takes the limit as a literal in the test itself.
+// Begin each test that opens the world with `set_time_limit(10m)`. On a busy machine even a short
+// one can reach the usual 30 seconds, and Stet only takes the limit as a literal in the test
+// itself.
 import shading { Vec2, vec2 }
 import test_tabs { BoundingBox, BrowserTab, css, open_blank_tab, wait }
 import ../../page/clock
