@@ -3,15 +3,12 @@ import browser
 import gpu
 import widgets/shortcuts
 import widgets/tooltips { Tooltips }
-import ./page/airport_card { AirportCard }
 import ./page/board { Board }
 import ./page/controls { Toolbar }
 import ./page/cursor { Cursor }
-import ./page/delays_card { DelaysCard }
-import ./page/flight_card { FlightCard }
 import ./page/labels { Labels }
+import ./page/open_card { ChosenCard }
 import ./page/pointer { Surface }
-import ./page/sector_card { SectorCard }
 import ./page/session
 
 var screen: HTMLCanvasElement? = none
@@ -56,10 +53,7 @@ view Page() {
     } else {
       <div class="side-panels">
         <Board/>
-        if session.outlook is some(outlook) { <SectorCard outlook={outlook}/> }
-        if session.story is some(story) { <FlightCard story={story}/> }
-        if session.departures is some(departures) { <AirportCard departures={departures}/> }
-        if session.delays is some(delays) { <DelaysCard delays={delays}/> }
+        if session.card is some(card) { <ChosenCard card={card}/> }
         <Toolbar/>
       </div>
       if cursor.position is some(pixel) { <Cursor pixel={pixel}/> }

@@ -97,7 +97,7 @@ pub view DelaysButton() {
   <button
     class="ghost icon small"
     aria-label="Delays"
-    aria-pressed={session.delays is not none}
+    aria-pressed={session.card is some(:delays(_))}
     data-tip="Delays"
     data-tip-keys="D"
     on.click={run(:delays)}

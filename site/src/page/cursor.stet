@@ -80,7 +80,7 @@ fn press_at(pixel: Vec2, event: KeyEvent) {
     "Enter" if not event.repeat => tap(pixel)
 
     // The volcanoes and the clock's buttons would otherwise come before the card.
-    "Tab" if not event.shift and session.has_card => {
+    "Tab" if not event.shift and session.card is not none => {
       event.prevent_default()
       Window.focus("close-card")
     }

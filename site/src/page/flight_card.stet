@@ -13,6 +13,7 @@ pub data Row { name: Text, outcome: Text, is_taken: Bool, wait: Int = 0, flying:
 // `lost` is in ticks, and there's only a `cause` if the flight will leave late. `sending` is empty
 // unless it was sent first.
 pub data Story {
+  id: Size,
   title: Text,
   status: Text,
   sending: Text,
@@ -24,6 +25,7 @@ pub data Story {
 pub fn Story.of(world: World, id: Size) -> Story {
   (flight, craft) = (world.dispatcher.flights[id], world.dispatcher.fleet()[id])
   Story {
+    id,
     title: "{flight.from.city} to {flight.to.city}",
     status: status_of(flight, craft, world.now()),
     sending: sending_of(flight, craft),

@@ -12,11 +12,8 @@ import ../traffic/census { Census }
 import ../traffic/flight { Leg }
 import ../weather/volcano { Volcano }
 import ../world { World }
-import ./airport_card { Departures }
 import ./cursor
-import ./delays_card { Delays }
-import ./flight_card { Story }
-import ./sector_card { Outlook }
+import ./open_card { OpenCard }
 import ./tool { Tool }
 
 const step_ms = 1000.0 / 60.0
@@ -28,18 +25,13 @@ pub var camera = Camera {}
 pub var tool = Tool.smear
 pub var is_paused = false
 pub var is_fast = false
-var chosen: Choice? = none
 var refused: (Leg, Aircraft)? = none  // How the chosen flight stood when it couldn't go first.
 var is_pushing_border = false
 
 // The views read these and not the world, which changes at every frame.
 pub var census = Census.of(@world.dispatcher)
 pub var erupting = erupting_in(@world)
-pub var outlook: Outlook? = none
-pub var story: Story? = none
-pub var departures: Departures? = none
-pub var delays: Delays? = none
-pub live has_card = @chosen is not none
+pub var card: OpenCard? = none
 pub live is_refused = @refused is not none
 
 // Steps the world 60 times a second, and draws it on each frame.
@@ -62,7 +54,7 @@ pub fn play(canvas: HTMLCanvasElement) {
     if replace(edit reported, @world.revision) != @world.revision { report() }
     fit_camera(canvas)
     scene.follow(@world, F32(gap / 1000))
-    scene.draw(canvas, @camera, @world, @chosen)
+    scene.draw(canvas, @camera, @world, chosen())
   }
 }
 
@@ -71,23 +63,21 @@ fn step() {
   for _ in 0..(if @is_fast { fast_forward } else { 1 }) { @world.step() }
 }
 
-fn report() {
-  if @refused != chosen_standing() { @refused = none }
+fn report() { report_on(chosen()) }
+
+// Brings what the views read up to date, with the card for a choice or else with none.
+fn report_on(picked: Choice?) {
   @census = Census.of(@world.dispatcher)
   @erupting = erupting_in(@world)
-  @outlook = if @chosen is some(:sector(sector)) { Outlook.of(@world, sector) } else { none }
-  @story = if @chosen is some(:flight(id)) { Story.of(@world, id) } else { none }
-  @delays = if @chosen is some(:delays) { Delays.of(@world) } else { none }
-  @departures = if @chosen is some(:airport(airport)) {
-    Departures.of(@world, airport)
-  } else {
-    none
-  }
+  @card = if picked is some(subject) { OpenCard.of(@world, subject) } else { none }
+  if @refused != chosen_standing() { @refused = none }
 }
+
+fn chosen() -> Choice? { @card?.choice() }
 
 // A refusal is only shown for as long as this stays the same.
 fn chosen_standing() -> (Leg, Aircraft)? {
-  some(:flight(id)) = @chosen else return none
+  some(:flight(id)) = chosen() else return none
   (@world.dispatcher.flights[id].leg, @world.dispatcher.fleet()[id])
 }
 
@@ -137,7 +127,7 @@ fn push_border(from: Vec2, to: Vec2) {
     choose(sector_at(from, @world).map(sector => Choice.sector(sector)))
   }
 
-  if @chosen is some(:sector(sector)) { @world.extend(sector, from, to) }
+  if chosen() is some(:sector(sector)) { @world.extend(sector, from, to) }
 }
 
 pub fn end_drag() {
@@ -161,9 +151,8 @@ pub fn tap(target: Target) {
 }
 
 fn choose(picked: Choice?) {
-  @chosen = picked
   @refused = none
-  report()
+  report_on(picked)
 }
 
 // Opens a card from a control that the card takes the place of, so it takes the focus too.
@@ -179,14 +168,14 @@ pub fn close_card() {
 
 // While the cursor shows, the map keeps the focus, as it does after a tap.
 pub fn toggle_delays() {
-  if @chosen is some(:delays) { return close_card() }
+  if chosen() is some(:delays) { return close_card() }
   cursor.lift()
   open_card(:delays)
   cursor.focus()
 }
 
 pub fn go_first() {
-  some(:flight(id)) = @chosen else return
+  some(:flight(id)) = chosen() else return
   is_sent = @world.go_first(id)
   @refused = if is_sent { none } else { chosen_standing() }
   report()
