@@ -133,28 +133,13 @@ h1 { margin: 0; font: italic 400 23px/1.15 Georgia, "Times New Roman", serif; le
 .hint { min-height: 2.9em; margin: 8px 8px 2px; color: var(--faint); font-size: 13px; line-height: 1.45; }
 .hint kbd { padding: 0; border: 0; background: none; box-shadow: none; color: var(--ink); font: inherit; font-weight: 600; }
 
-/* A card needs the room more than the hints do. */
-@media (max-height: 800px), (max-width: 700px) {
-  .chosen + .toolbar .hint { display: none; }
-}
+/* ## Where the panels lie
 
-/* A card with a table is long enough to need it in a taller window too. */
-@media (max-height: 1100px) {
-  .chosen:has(.rows, .delay-chart) + .toolbar .hint { display: none; }
-}
+   They lie down the left unless the window is narrow, as camera.stet also knows. These two blocks
+   move and shrink them. What's hidden for want of room comes after. */
 
-/* On a phone that's held sideways, it needs the counts' room too. */
-@media (max-height: 520px) and (width > 700px) {
-  .board:has(+ .chosen) :is(.fleet, .legend) { display: none; }
-}
-
-/* A short window has room for one hint, and someone with a cursor needs the keys. */
-@media (max-height: 520px) {
-  main:has(.cursor) .hint:not(.keys) { display: none; }
-}
-
-/* On a narrow screen the panels lie along the top and the bottom. */
-@media (max-width: 700px) {
+/* In a narrow window they lie along the top and the bottom. */
+@media (width <= 700px) {
   .side-panels { inset: 8px; width: auto; gap: 6px; }
   .board { display: grid; grid-template-columns: 1fr auto; align-items: center; gap: 2px 8px; padding: 8px 12px; }
   .far .city { font-size: 9px; }
@@ -163,41 +148,60 @@ h1 { margin: 0; font: italic 400 23px/1.15 Georgia, "Times New Roman", serif; le
   .clock time { margin-right: 4px; }
   .fleet { grid-column: 1 / -1; display: flex; justify-content: space-between; font-size: 10px; }
   .fleet div { flex-direction: column-reverse; gap: 0; }
-  .fleet div::before, .legend { display: none; }
+  .fleet div::before { content: none; }
   .fleet dd { font-size: 14px; }
   .chosen { margin-top: auto; max-height: 36vh; }
   .chosen + .toolbar { margin-top: 0; }
   .hint { min-height: 0; margin-top: 4px; font-size: 12px; }
+
+  /* A card leaves a third of the height for the map: above it, or beside it if the phone is sideways. */
+  .board:has(+ .chosen) { @media (height >= 450px) { margin-bottom: 33.4vh; } }
+  .chosen { @media (width >= 500px) and (height < 450px) { max-width: 272px; max-height: none; } }
 }
 
-/* There a card leaves a third of the window's height for the map, and scrolls if it has to. */
-@media (max-width: 700px) and (min-height: 450px) {
-  .board:has(+ .chosen) { margin-bottom: 33.4vh; }
-}
-
-@media (max-width: 700px) and (450px <= height <= 520px) {
-  .board:has(+ .chosen) .fleet { display: none; }
-}
-
-/* Held sideways, a small phone has that room beside the card. */
-@media (500px <= width <= 700px) and (height < 450px) {
-  .chosen { max-width: 272px; max-height: none; }
-}
-
-/* Under a browser's bars there's less height still. The tools, the clock and a card come first. */
+/* A phone that's held sideways has very little height under a browser's bars, so they close up. */
 @media (width >= 640px) and (height < 350px) {
   .side-panels { inset-block: 8px; gap: 6px; }
   .board { padding-block: 8px; }
   h1 { font-size: 18px; }
   .clock { margin: 0; }
-  .board:has(+ .chosen) .fleet, .legend, main:not(:has(.cursor)) .hint { display: none; }
+  .fleet { @media (width > 700px) { gap: 0; font-size: 13px; } }
 
   /* A board's headings would hide its rows, so they scroll away with the rest of the card. */
   .rows { overflow: visible; }
   .rows th { position: static; }
 }
 
-@media (width > 700px) and (height < 350px) {
-  .fleet { gap: 0; font-size: 13px; }
-  .board:has(+ .chosen) h1, main:has(.cursor) .fleet { display: none; }
+/* ## What makes way
+
+   The tools, the clock and a card always show. Each of the other four parts has one rule here,
+   which lists every window that hides it. Commas mean "or". tests/page/layout.tests has a table of
+   what then shows in nine windows. */
+
+/* The title only makes way for a card. */
+h1 {
+  .side-panels:has(> .chosen) & { @media (width > 700px) and (height < 350px) { display: none; } }
+}
+
+/* The counts make way for a card in most short windows, and for the cursor's hint in a very short one. */
+.fleet {
+  .side-panels:has(> .chosen) & {
+    @media (width > 700px) and (height <= 520px), (450px <= height <= 520px), (width >= 640px) and (height < 350px) { display: none; }
+  }
+  .side-panels:has(~ .cursor) & { @media (width > 700px) and (height < 350px) { display: none; } }
+}
+
+/* The legend needs a wide window that isn't very short, and more height beside a card. */
+.legend {
+  @media (width <= 700px), (height < 350px) { display: none; }
+  .side-panels:has(> .chosen) & { @media (height <= 520px) { display: none; } }
+}
+
+/* The hints make way for a card, and sooner for one with a table or a chart. With the cursor showing, a
+   short window keeps just the one about the keys. Without it, a very short window has none. */
+.hint {
+  .side-panels:has(> .chosen) & { @media (width <= 700px), (height <= 800px) { display: none; } }
+  .chosen:has(.rows, .delay-chart) + .toolbar & { @media (height <= 1100px) { display: none; } }
+  .side-panels:has(~ .cursor) &:not(.keys) { @media (height <= 520px) { display: none; } }
+  .side-panels:not(:has(~ .cursor)) & { @media (width >= 640px) and (height < 350px) { display: none; } }
 }
