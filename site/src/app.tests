@@ -3,7 +3,8 @@ import test_tabs { css, open_tab, wait }
 import ./rules/airports { Airport }
 import ./rules/chart { Chart, Sector }
 import ./world { World }
-import ./tests/page/tab { open_world, pixel_of }
+import ./tests/page/hands { drag, tap }
+import ./tests/page/tab { count_of, open_world, pixel_of }
 
 with test_tabs
 
@@ -66,4 +67,26 @@ test "each sector's label counts the aircraft in it, and a city under ash is mar
   (label, pixel) =
     (tab.bounding_box(css(".city", text: "Rome")), pixel_of(Airport.rome.place()).to_f64())
   expect label.x < pixel.x < label.x + label.width and 0 < label.y - pixel.y < 25
+}
+
+test "README.md's first thing to try goes as it says, soon after the page opens or later" {
+  set_time_limit(10m)
+  tab = open_world(is_drawn: false)
+  wait(each(1s, 20s))
+  tab.press("p")
+  drag(tab, [pixel_of(Airport.lisbon.place()), pixel_of(Airport.barcelona.place())])
+  expect tab.texts(css(".city.closed")).has("Madrid") and count_of(tab, "diverted") == 0
+
+  tab.press("p")
+  wait(1s)
+  tab.press("p")
+  expect count_of(tab, "diverted") > 0
+
+  tap(tab, pixel_of(Airport.madrid.place()))
+  expect tab.texts(css("h2")) == ["Madrid departures"]
+  tab.click(css("tbody tr:first-child button"))
+  expect tab.texts(css(".facts div"))[0] == "Cause Ash"
+
+  tab.press("d")
+  expect tab.texts(css("tbody tr > :first-child")).has("Ash")
 }
